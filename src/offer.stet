@@ -1,0 +1,61 @@
+// The shifts on offer, and how they're written in a text message.
+
+import time
+
+const minutes_per_day = 24 * 60
+
+// Minutes after midnight, on the food bank's own clock.
+pub type Minute = Int where 0 <= it < minutes_per_day
+
+// A shift whose end is before its start runs past midnight. The task may be empty.
+pub data Shift { date: time.Date, start: Minute, end: Minute, task: Text }
+
+// Why an offer was refused. A case's number is that of the shift at fault.
+pub type OfferError = no_shifts | no_length(Int) | unprintable_task(Int)
+
+// A shift's number is its position in the list, counted from 1.
+pub type Offer { pub readonly shifts: List<Shift> }
+
+pub fn Offer.new(shifts: [Shift]) -> Offer fails OfferError {
+  claim if succeeds { result.shifts == shifts }
+
+  if shifts.is_empty() { fail OfferError.no_shifts }
+  for index, shift in shifts {
+    if shift.start == shift.end { fail OfferError.no_length(index + 1) }
+
+    // A line break in a task could pass for another numbered shift.
+    if shift.task.char_list().any(c => c.is_unsafe_to_print()) {
+      fail OfferError.unprintable_task(index + 1)
+    }
+  }
+
+  Offer { shifts: copy shifts }
+}
+
+pub fn Offer.message(self) -> Text {
+  lines = List.filled_by(@shifts.size, index => @line(index + 1)).join("\n")
+  request = if @shifts.size == 1 { "yes or no" } else { "with the numbers you can do" }
+  "Can you help at the food bank?\n{lines}\nPlease reply {request}."
+}
+
+// Describes one shift, as in "2) Fri 15 Jan 9am-12:30pm Sorting".
+pub fn Offer.line(self, number: Int) -> Text {
+  require 1 <= number <= @shifts.size
+
+  shift = @shifts[number - 1]
+  when = "{date_text(shift.date)} {clock_text(shift.start)}-{clock_text(shift.end)}"
+  if shift.task.is_blank() { "{number}) {when}" } else { "{number}) {when} {shift.task.trim()}" }
+}
+
+const weekday_names: [Str; 7] = ["Mon", "Tue", "Wed", "Thu", "Fri", "Sat", "Sun"]
+
+fn date_text(date: time.Date) -> Text {
+  month = time.month_names[date.month - 1].first_bytes(3)
+  "{weekday_names[date.weekday() - 1]} {date.day} {month}"
+}
+
+fn clock_text(minute: Minute) -> Text {
+  hour = (minute / 60 + 11) % 12 + 1
+  half = if minute < 12 * 60 { "am" } else { "pm" }
+  if minute % 60 == 0 { "{hour}{half}" } else { "{hour}:{(minute % 60).zero_pad(2)}{half}" }
+}

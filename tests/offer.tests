@@ -1,0 +1,32 @@
+import /shifts { write_offer }
+import /src/offer { Shift }
+import ./samples { shift_on, week }
+
+test "an offer numbers its shifts in the order given" {
+  expect write_offer(week()) == """
+    Can you help at the food bank?
+    1) Thu 14 Jan 9am-12pm Sorting
+    2) Fri 15 Jan 9am-12pm Packing
+    3) Thu 14 Jan 5pm-8pm Front desk
+    4) Sat 16 Jan 9am-12pm Deliveries
+    5) Sat 16 Jan 2pm-5pm Deliveries
+    Please reply with the numbers you can do.
+    """
+}
+
+test "an offer of one shift asks for a yes or a no" {
+  overnight = Shift { ..shift_on(17, 22, 0), end: 5 }
+  expect write_offer([overnight]) == """
+    Can you help at the food bank?
+    1) Sun 17 Jan 10pm-12:05am
+    Please reply yes or no.
+    """
+}
+
+test "an offer that would mislead is refused" {
+  expect write_offer([]) fails :no_shifts
+  expect write_offer([shift_on(14, 9, 12), shift_on(14, 9, 9)]) fails :no_length(2)
+
+  line_break = each("\n", "\r", "\u{2028}")
+  expect write_offer([shift_on(14, 9, 12, "Van{line_break}2) Fri")]) fails :unprintable_task(1)
+}
