@@ -1,0 +1,3 @@
+module foodbank
+
+go 1.22

@@ -1,0 +1,2 @@
+#include "lib/shifts_rt.c"
+#include "lib/shifts_try.c"
