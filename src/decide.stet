@@ -1,0 +1,90 @@
+// Weighs all that a reply says about a shift, and decides it. Nothing here depends on wording, or
+// on the order in which things were said.
+
+// Why a clause was set aside for the coordinator.
+pub type Reason = unknown_words | question | not_offered | ambiguous
+
+// A choice offers at most one of its shifts. A condition is a yes with an "if" or a "maybe".
+pub type Stance = yes | no | choice | condition | unclear(Reason)
+
+// One thing that a reply says, about the shifts with these numbers.
+pub data Statement {
+  stance: Stance,
+  shifts: Set<Int>,
+  phrase: Text,
+  // Whether it also bears on every shift that's offered elsewhere in the reply, as "if needed" or
+  // "just kidding" does. This only counts for a condition or an unclear statement.
+  is_open_ended: Bool = false,
+}
+
+pub type Status =
+  // The reply doesn't mention the shift.
+  | unanswered
+  // This is the only status that books a shift.
+  | accepted
+  | declined
+  // It's one of several, of which at most one may be booked.
+  | choice
+  | conditional
+  // The reply says both yes and no.
+  | contradicted
+  // It depends on a clause that was set aside.
+  | unclear
+
+// Someone said yes to the shift, and nothing that they said takes away from that.
+pub spec fn is_plain_yes(statements: [Statement], number: Int) -> Bool {
+  (any said in statements { said.stance is :yes and said.shifts.has(number) })
+    and every said in statements {
+      match said.stance {
+        :yes => true
+        :no | :choice => not said.shifts.has(number)
+        :condition | :unclear(_) => not said.shifts.has(number) and not said.is_open_ended
+      }
+    }
+}
+
+pub fn status_of(statements: [Statement], number: Int) -> Status {
+  claim (result is :accepted) == is_plain_yes(statements, number)
+  claim (result is :unanswered) == every said in statements { not said.shifts.has(number) }
+  claim (result is :declined)
+    == (result is not :unanswered
+      and every said in statements { said.stance is :no or not said.shifts.has(number) })
+
+  is_refused = statements.any(said => said.stance is :no and said.shifts.has(number))
+  if not is_offered(statements, number) {
+    return if is_refused { :declined } else { :unanswered }
+  }
+
+  if statements.any(said => said.stance is :unclear(_) and said.bears_on(number)) {
+    :unclear
+  } else if is_refused {
+    :contradicted
+  } else if statements.any(said => said.stance is :condition and said.bears_on(number)) {
+    :conditional
+  } else if statements.any(said => said.stance is :choice and said.shifts.has(number)) {
+    :choice
+  } else {
+    :accepted
+  }
+}
+
+// Whether the volunteer might work the shift: something other than a no names it.
+fn is_offered(statements: [Statement], number: Int) -> Bool {
+  statements.any(said => said.stance is not :no and said.shifts.has(number))
+}
+
+fn Statement.bears_on(self, number: Int) -> Bool {
+  @shifts.has(number) or (@is_open_ended and @stance is :condition | :unclear(_))
+}
+
+// The words that led to a shift's status, without repeats.
+pub fn phrases_about(statements: [Statement], number: Int) -> List<Text> {
+  offered = is_offered(statements, number)
+
+  var phrases = Set<Text>()
+  for said in statements {
+    if said.shifts.has(number) or (offered and said.bears_on(number)) { phrases.add(said.phrase) }
+  }
+
+  phrases.into_list()
+}
