@@ -1,0 +1,103 @@
+// Turns a reply into the words of the vocabulary, remembering where each was written.
+
+import unicode
+import ./vocabulary { Word, longest_phrase, phrases }
+
+// The positions are in bytes.
+pub data Token { word: Word, start: Size, end: Size }
+
+// A run of letters and digits, or a single symbol, spelled as the vocabulary spells it.
+data Piece { spelling: Text, start: Size, end: Size }
+
+pub fn tokenize(reply: Str) -> List<Token> {
+  pieces = without_list_markers(split_pieces(reply))
+
+  var tokens = List<Token>(), at = 0
+  while at < pieces.size {
+    (words, size) = longest_match(pieces[at..])
+    for word in words {
+      tokens.push(Token { word, start: pieces[at].start, end: pieces[at + size - 1].end })
+    }
+
+    at += size
+  }
+
+  tokens
+}
+
+// Returns the meaning of the longest phrase at the start of the pieces, and how many it takes up.
+fn longest_match(pieces: [Piece]) -> (List<Word>, Int) {
+  require not pieces.is_empty()
+  claim 1 <= result.1 <= pieces.size
+
+  var words: List<Word> = [numeral(pieces[0].spelling)], size = 1, phrase = ""
+  for index, piece in pieces.first_items(longest_phrase) {
+    if index > 0 { phrase.push(' ') }
+    phrase.add(piece.spelling)
+    if phrases.get(phrase) is some(meaning) {
+      words = meaning
+      size = index + 1
+    }
+  }
+
+  (words, size)
+}
+
+// A leading zero suggests a time or a date, so "02" isn't shift 2.
+fn numeral(spelling: Str) -> Word {
+  if spelling.starts_with("0") { return :unknown }
+  if spelling.to_int() is some(number) { :number(number) } else { :unknown }
+}
+
+fn split_pieces(reply: Str) -> List<Piece> {
+  var pieces = List<Piece>(), is_in_word = false
+  for (start, char) in unicode.char_indices(reply) {
+    end = start + char.utf8_size()
+    next = reply.get(end)
+    if is_decoration(char) { continue }
+
+    if is_in_word and edit pieces.last() is some(word) and continues_word(char, next) {
+      // People often leave out apostrophes, but "Saturday's" isn't "Saturdays".
+      if char is not '\'' | '’' {
+        word.spelling.push_char(char.lower_ascii())
+      } else if next is some('s' | 'S') {
+        word.spelling.push('\'')
+      }
+
+      word.end = end
+    } else {
+      is_in_word = unicode.is_letter(char) or char.is_digit()
+      if char == '\n' or not char.is_space() {
+        pieces.push(Piece { spelling: "{char.lower_ascii()}", start, end })
+      }
+    }
+  }
+
+  pieces
+}
+
+// A time such as 1.30 or 2:30 stays in one piece, so that it can't be taken for shift 1 or 2.
+fn continues_word(char: Char, next: u8?) -> Bool {
+  match char {
+    '\'' | '’' => true
+    '.' | ':' => next is some(byte) and byte.is_digit()
+    else => unicode.is_letter(char) or char.is_digit()
+  }
+}
+
+// An emoji's style or skin tone.
+fn is_decoration(char: Char) -> Bool { char is '\u{FE0F}' | '\u{1F3FB}'..='\u{1F3FF}' }
+
+// Drops the mark after a number that begins a line, as in "2. no", since it ends no sentence.
+fn without_list_markers(pieces: [Piece]) -> List<Piece> {
+  var kept = List<Piece>()
+  for at, piece in pieces {
+    is_marker = (piece.spelling == "." or piece.spelling == ")")
+      and at >= 1
+      and numeral(pieces[at - 1].spelling) is :number(_)
+      and (at == 1 or pieces[at - 2].spelling == "\n")
+    if not is_marker { kept.push(piece) }
+  }
+
+  kept
+}

@@ -1,0 +1,22 @@
+fn words_of(reply: Str) -> List<Word> { tokenize(reply).map(token => token.word) }
+
+test words_of {
+  ""                                        => []
+  "YES to #1&3"                             => [:answer(:yes, :before), :noun, :number(1), :also, :number(3)]
+  "I can’t make it"                         => [:answer(:no, :either)]
+  "i can not"                               => [:answer(:no, :either)]
+  "no problem"                              => [:answer(:yes, :either)]
+  "👍🏽\u{A0}❤️"                              => [:answer(:yes, :either), :courtesy]
+  "I work 2"                                => [:unknown, :unknown, :number(2)]
+  "1.30 2:30 02 2nite 99999999999999999999" => [:unknown, :unknown, :unknown, :unknown, :unknown]
+  "1. y\r\n2) n."                           => [:number(1), :answer(:yes, :either), :comma, :number(2), :answer(:no, :either), :full_stop]
+}
+
+test "a token knows where its phrase was written" {
+  reply = "Olá,  I can’t do 2"
+  expect tokenize(reply).map(it => "{reply[it.start..it.end]}") == ["Olá", ",", "I can’t do", "2"]
+}
+
+test "every phrase in the vocabulary can be typed" {
+  for phrase, words in phrases { expect (phrase, words_of(phrase)) == (phrase, words) }
+}
