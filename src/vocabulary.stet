@@ -24,6 +24,12 @@ pub type Word =
   // "Shift" or "number".
   | noun
 
+// Whether the word can be part of the name of a shift.
+pub fn Word.names_shifts(self) -> Bool { self is :number(_) | :noun }
+
+// Whether the word can stand between the items of a list.
+pub fn Word.is_joiner(self) -> Bool { self is :comma | :also }
+
 // A pattern is a row of slots with spaces between them. A slot lists its alternatives with `|`, and
 // may be left out if it ends in `?`. An `_` is a space inside an alternative. Patterns are in lower
 // case, and keep an apostrophe only before an s.

@@ -1,0 +1,87 @@
+// Splits a reply into clauses. A clause is understood as a whole, or set aside as a whole.
+
+import ./tokens { Token, tokenize }
+import ./vocabulary { Word }
+
+pub data Clause {
+  // These leave out fillers, and the punctuation around the clause.
+  words: List<Word>,
+  // As it was written.
+  text: Text,
+  opening: Opening,
+  is_question: Bool,
+}
+
+// What comes before a clause. A line break counts as a comma, since people list shifts with both.
+pub type Opening = sentence | comma | but
+
+// The words between two breaks, and where they were written.
+data Fragment { words: List<Word>, start: Size, end: Size, opening: Opening, is_question: Bool }
+
+pub fn clauses_of(reply: Str) -> List<Clause> {
+  fragments = split_at_breaks(tokenize(reply))
+
+  var joined = List<Fragment>()
+  for at, fragment in fragments {
+    if at > 0 and continues(fragments[at - 1], fragment) and edit joined.last() is some(clause) {
+      clause.words.push(:comma)
+      clause.words.extend(fragment.words)
+      clause.end = fragment.end
+      clause.is_question = fragment.is_question
+    } else {
+      joined.push(fragment)
+    }
+  }
+
+  joined.map(clause => Clause {
+    words: clause.words,
+    text: reply.slice(clause.start, clause.end) else panic("tokens lie in the reply, in order"),
+    opening: clause.opening,
+    is_question: clause.is_question,
+  })
+}
+
+fn split_at_breaks(tokens: [Token]) -> List<Fragment> {
+  var fragments = List<Fragment>(), opening = Opening.sentence, start = 0
+  for at in 0..=tokens.size {
+    ending = tokens.get(at)?.word else Word.full_stop
+    if ending is not :full_stop | :question_mark | :comma | :but { continue }
+
+    inside = tokens[start..at]
+    words = inside.map(token => token.word).filter(word => word is not :filler)
+    if not words.is_empty() {
+      end = inside[inside.size - 1].end
+      fragments.push(Fragment { words, start: inside[0].start, end, opening, is_question: false })
+      opening = :comma
+    }
+
+    if ending is :question_mark and edit fragments.last() is some(asked) {
+      asked.is_question = true
+      asked.end = tokens[at].end
+    }
+
+    if ending is :but { opening = :but } else if ending is not :comma { opening = :sentence }
+    start = at + 1
+  }
+
+  fragments
+}
+
+// Whether a comma is inside a list, as in "not 1, 2 or 3", and not between two clauses, as in
+// "not 1, 2 is fine". Splitting a list would let part of it escape the list's "not".
+fn continues(before: Fragment, after: Fragment) -> Bool {
+  if after.opening is not :comma { return false }
+
+  next = after.words[after.words.find_where(word => not word.is_joiner()) else 0..]
+  is_between_shifts = before.words.last() is some(last)
+    and last.names_shifts()
+    and next.first() is some(first)
+    and first.names_shifts()
+  is_end_of_list = next.any(word => word.is_joiner()) and not next.any(word => word is :answer(..))
+
+  is_between_shifts and (is_only_a_list(before.words) or is_only_a_list(next) or is_end_of_list)
+}
+
+fn is_only_a_list(words: [Word]) -> Bool {
+  words.all(word => word.names_shifts() or word.is_joiner())
+}

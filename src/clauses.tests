@@ -1,0 +1,20 @@
+fn split(reply: Str) -> Text { clauses_of(reply).map(clause => clause.text).join(" | ") }
+
+test split {
+  " ,. ?"                             => ""
+  "Hi! Yes to 1, but not 2."          => "Hi | Yes to 1 | not 2"
+  "not 1, 2, and 3"                   => "not 1, 2, and 3"
+  "not 1, 2 is fine"                  => "not 1 | 2 is fine"
+  "1, 2 and 3 don't work"             => "1, 2 and 3 don't work"
+  "yes 1, 2 and 3 don't work"         => "yes 1 | 2 and 3 don't work"
+  "yes 1, 2 and 3 weather permitting" => "yes 1, 2 and 3 weather permitting"
+  "1 - yes\n2 - no"                   => "1 - yes | 2 - no"
+  "not 1\n2"                          => "not 1\n2"
+  "not 1. 2"                          => "not 1 | 2"
+}
+
+test "a clause knows what came before it, and whether it asks something" {
+  clauses = clauses_of("yes 1, not 2, but, 3 works. 4, 5!?")
+  expect clauses.map(clause => clause.opening) == [:sentence, :comma, :but, :sentence]
+  expect clauses.map(clause => clause.is_question) == [false, false, false, true]
+}
