@@ -33,105 +33,92 @@ pub fn Word.is_joiner(self) -> Bool { self is :comma | :also }
 // A pattern is a row of slots with spaces between them. A slot lists its alternatives with `|`, and
 // may be left out if it ends in `?`. An `_` is a space inside an alternative. Patterns are in lower
 // case, and keep an apostrophe only before an s.
-data Entry { pattern: Text, words: List<Word> }
+data Entry { words: List<Word>, patterns: List<Text> }
 
-fn means(words: [Word], patterns: [Str]) -> List<Entry> {
-  patterns.map(pattern => Entry { pattern, words: copy words })
-}
+fn means(take words: List<Word>, take patterns: List<Text>) -> Entry { Entry { words, patterns } }
 
 const work = "do|make|take|work|cover|help|help_with|help_out|come"
 const i_am = "im|i_am|were|we_are"
 const cannot = "cant|cannot|can_not|wont_be_able_to|will_not_be_able_to"
 const good = "fine|ok|okay|good|great|perfect"
 
-fn answers() -> List<Entry> {
-  means(
-    [:answer(:yes, :either)],
-    [
-      "yes|y|yeah|yep|yup|sure|ok|okay|fine|definitely|absolutely|of_course|👍|✅",
-      "no problem|prob",
-      "i|we can {work}?",
-      "can|i_could|we_could|ill|i_will|we_will|happy_to|glad_to|id_love_to {work}",
-      "i_can|we_can|can make it",
-      "ill|i_will|we_will be there",
-      "{i_am}? free|available",
-      "{i_am} in",
-      "count me|us in",
-      "sign me|us up",
-      "sounds {good}",
-    ],
-  )
-    + means(
-      [:answer(:yes, :before)],
-      [
-        "yes|yeah|yep|ok|okay please? to|for",
-        "{i_am} in|good|down|up|free|available|ok|fine for",
-        "count me|us in for",
-        "sign me|us up for",
-        "put me|us down for",
-        "id like",
-      ],
-    )
-    + means(
-      [:answer(:yes, :after)],
-      [
-        "works|suits|would_work|will_work for_me|for_us|me|us?",
-        "is|are|would_be|will_be {good} for_me|for_us?",
-        "good|great|perfect",
-        "{good} for me|us",
-      ],
-    )
-    + means(
-      [:answer(:no, :either)],
-      [
-        "no|n|nope|nah|no_can_do|👎|❌",
-        "i|we? {cannot} {work}?",
-        "i|we? {cannot} make it",
-        "{i_am}? busy|away|unavailable|not_free|not_available",
-        "{i_am} out",
-        "count me|us out",
-        "not this time",
-      ],
-    )
-    + means([:answer(:no, :before)], ["not", "no thanks? to|for", "count me|us out for|of"])
-    + means(
-      [:answer(:no, :after)],
-      [
-        "doesnt|dont|wont|does_not|do_not|will_not work|suit? for_me|for_us|me|us?",
-        "isnt|arent|is_not|are_not {good}|possible for_me|for_us?",
-        "is|are? no good for_me|for_us?",
-        "is|are out|bad",
-      ],
-    )
+const yes_on_either_side: List<Text> = [
+  "yes|y|yeah|yep|yup|sure|ok|okay|fine|definitely|absolutely|of_course|👍|✅",
+  "no problem|prob",
+  "i|we can {work}?",
+  "can|i_could|we_could|ill|i_will|we_will|happy_to|glad_to|id_love_to {work}",
+  "i_can|we_can|can make it",
+  "ill|i_will|we_will be there",
+  "{i_am}? free|available",
+  "{i_am} in",
+  "count me|us in",
+  "sign me|us up",
+  "sounds {good}",
+]
+
+const yes_before: List<Text> = [
+  "yes|yeah|yep|ok|okay please? to|for",
+  "{i_am} in|good|down|up|free|available|ok|fine for",
+  "count me|us in for",
+  "sign me|us up for",
+  "put me|us down for",
+  "id like",
+]
+
+const yes_after: List<Text> = [
+  "works|suits|would_work|will_work for_me|for_us|me|us?",
+  "is|are|would_be|will_be {good} for_me|for_us?",
+  "good|great|perfect",
+  "{good} for me|us",
+]
+
+const no_on_either_side: List<Text> = [
+  "no|n|nope|nah|no_can_do|👎|❌",
+  "i|we? {cannot} {work}?",
+  "i|we? {cannot} make it",
+  "{i_am}? busy|away|unavailable|not_free|not_available",
+  "{i_am} out",
+  "count me|us out",
+  "not this time",
+]
+
+const no_before: List<Text> = ["not", "no thanks? to|for", "count me|us out for|of"]
+
+const no_after: List<Text> = [
+  "doesnt|dont|wont|does_not|do_not|will_not work|suit? for_me|for_us|me|us?",
+  "isnt|arent|is_not|are_not {good}|possible for_me|for_us?",
+  "is|are? no good for_me|for_us?",
+  "is|are out|bad",
+]
+
+const courtesies: List<Text> = [
+  "hi|hello|hey there|all|both|everyone|team?",
+  "good morning|afternoon|evening",
+  "thanks|thank_you|many_thanks|thx|ty|cheers all|both|everyone|so_much|for_asking|anyway?",
+  "please|pls|plz|this_time|cant_wait|all_the_best",
+  "see you then|there|soon?",
+  ":_)|:_-_)|🙂|😊|😀|🙏|❤",
+]
+
+fn entries() -> List<Entry> {
+  [
+    means([:answer(:yes, :either)], yes_on_either_side),
+    means([:answer(:yes, :before)], yes_before),
+    means([:answer(:yes, :after)], yes_after),
+    means([:answer(:no, :either)], no_on_either_side),
+    means([:answer(:no, :before)], no_before),
+    means([:answer(:no, :after)], no_after),
+    means([:noun], ["shift|shifts|number|numbers|#"]),
+    means([:full_stop], [".|!|;|…|)"]),
+    means([:question_mark], ["?"]),
+    means([:comma], [",|\n|("]),
+    means([:but], ["but|however"]),
+    means([:also], ["and|also|plus|&|+", "and also"]),
+    means([:filler], ["on|the|too|as_well|:|-|–|—"]),
+    means([:courtesy], courtesies),
+    means([:apology], ["{i_am}? so? sorry", "im_afraid|unfortunately|sadly|apologies|:_(|:_-_("]),
+  ]
 }
-
-fn references() -> List<Entry> { means([:noun], ["shift|shifts|number|numbers|#"]) }
-
-fn joiners() -> List<Entry> {
-  means([:full_stop], [".|!|;|…|)"])
-    + means([:question_mark], ["?"])
-    + means([:comma], [",|\n|("])
-    + means([:but], ["but|however"])
-    + means([:also], ["and|also|plus|&|+", "and also"])
-}
-
-fn small_talk() -> List<Entry> {
-  means([:filler], ["on|the|too|as_well|:|-|–|—"])
-    + means(
-      [:courtesy],
-      [
-        "hi|hello|hey there|all|both|everyone|team?",
-        "good morning|afternoon|evening",
-        "thanks|thank_you|many_thanks|thx|ty|cheers all|both|everyone|so_much|for_asking|anyway?",
-        "please|pls|plz|this_time|cant_wait|all_the_best",
-        "see you then|there|soon?",
-        ":_)|:_-_)|🙂|😊|😀|🙏|❤",
-      ],
-    )
-    + means([:apology], ["{i_am}? so? sorry", "im_afraid|unfortunately|sadly|apologies|:_(|:_-_("])
-}
-
-fn entries() -> List<Entry> { answers() + references() + joiners() + small_talk() }
 
 // Lists every phrase that a pattern matches.
 fn expand(pattern: Str) -> List<Text> {
@@ -156,7 +143,7 @@ fn expand(pattern: Str) -> List<Text> {
 fn index_phrases() -> Map<Text, List<Word>> {
   var meanings = Map<Text, List<Word>>()
   for entry in entries() {
-    for phrase in expand(entry.pattern) { meanings[phrase] = entry.words }
+    for phrase in entry.patterns.flat_map(it => expand(it)) { meanings[phrase] = entry.words }
   }
 
   meanings

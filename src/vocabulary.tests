@@ -3,7 +3,7 @@ expect expand("?") == ["?"]
 
 test "no phrase has two meanings" {
   for entry in entries() {
-    for phrase in expand(entry.pattern) {
+    for phrase in entry.patterns.flat_map(it => expand(it)) {
       expect (phrase, phrases.get(phrase)) == (phrase, entry.words)
     }
   }
