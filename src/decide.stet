@@ -2,7 +2,15 @@
 // on the order in which things were said.
 
 // Why a clause was set aside for the coordinator.
-pub type Reason = unknown_words | question | not_offered | ambiguous
+pub type Reason =
+  | unknown_words
+  | question
+  // It names a shift that the offer doesn't have.
+  | not_offered
+  // It could be about one shift or another.
+  | which_shift
+  // Its words are known, but could be put together in more than one way.
+  | ambiguous
 
 // A choice offers at most one of its shifts. A condition is a yes with an "if" or a "maybe".
 pub type Stance = yes | no | choice | condition | unclear(Reason)

@@ -32,6 +32,10 @@ pub fn Offer.new(shifts: [Shift]) -> Offer fails OfferError {
   Offer { shifts: copy shifts }
 }
 
+pub fn Offer.has(self, number: Int) -> Bool { 1 <= number <= @shifts.size }
+
+pub fn Offer.numbers(self) -> Set<Int> { Set.of(List.filled_by(@shifts.size, index => index + 1)) }
+
 pub fn Offer.message(self) -> Text {
   lines = List.filled_by(@shifts.size, index => @line(index + 1)).join("\n")
   request = if @shifts.size == 1 { "yes or no" } else { "with the numbers you can do" }

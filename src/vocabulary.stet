@@ -10,6 +10,8 @@ pub type Side = before | after | either
 
 pub type Word =
   | unknown
+  // An unknown word that suggests that its clause reaches beyond the shifts that it names.
+  | vague
   // Adds nothing, even in the middle of a list.
   | filler
   | courtesy
@@ -23,6 +25,8 @@ pub type Word =
   | number(Int)
   // "Shift" or "number".
   | noun
+
+pub fn Word.is_unknown(self) -> Bool { self is :unknown | :vague }
 
 // Whether the word can be part of the name of a shift.
 pub fn Word.names_shifts(self) -> Bool { self is :number(_) | :noun }
@@ -100,6 +104,13 @@ const courtesies: List<Text> = [
   ":_)|:_-_)|🙂|😊|😀|🙏|❤",
 ]
 
+const vague_words: List<Text> = [
+  "actually|instead|rather|meant|mean|wait|oops|correction|switch|swap|change|better|cancel",
+  "it|it's|its|that|that's|thats|this|them|those|these|other|else|same",
+  "today|tonight|tomorrow|week|next|month",
+  "hour|hours|hrs|minutes|mins|oclock|till|until|before|after|late|early|leave",
+]
+
 fn entries() -> List<Entry> {
   [
     means([:answer(:yes, :either)], yes_on_either_side),
@@ -115,6 +126,7 @@ fn entries() -> List<Entry> {
     means([:but], ["but|however"]),
     means([:also], ["and|also|plus|&|+", "and also"]),
     means([:filler], ["on|the|too|as_well|:|-|–|—"]),
+    means([:vague], vague_words),
     means([:courtesy], courtesies),
     means([:apology], ["{i_am}? so? sorry", "im_afraid|unfortunately|sadly|apologies|:_(|:_-_("]),
   ]

@@ -1,6 +1,7 @@
-// Offers that several tests share.
+// Offers and helpers that several tests share.
 
 import time
+import /shifts { read_reply }
 import /src/offer { Shift }
 
 // A shift in January 2027, whose 14th is a Thursday.
@@ -18,4 +19,27 @@ pub fn week() -> List<Shift> {
     shift_on(16, 9, 12, "Deliveries"),
     shift_on(16, 14, 17, "Deliveries"),
   ]
+}
+
+// Has a mark for each shift, followed by the reason for each clause that was set aside. The marks
+// are Y for accepted, N for declined, E for a choice ("either"), C for conditional, X for
+// contradicted, ? for unclear and - for unanswered.
+pub fn outcome(shifts: [Shift], reply: Str) -> Text {
+  reading = read_reply(shifts, reply) catch _ { panic("the offer is valid") }
+
+  var text = ""
+  for decision in reading.decisions {
+    text.add(match decision.status {
+      :accepted => "Y"
+      :declined => "N"
+      :choice => "E"
+      :conditional => "C"
+      :contradicted => "X"
+      :unclear => "?"
+      :unanswered => "-"
+    })
+  }
+
+  for unclear in reading.set_aside { text.add(" {unclear.reason}") }
+  text
 }

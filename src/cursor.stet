@@ -1,0 +1,28 @@
+// Steps through the words of one clause.
+
+import ./vocabulary { Word }
+
+pub type Cursor { words: List<Word>, at: Size = 0 }
+
+pub fn Cursor.new(take words: List<Word>) -> Cursor { Cursor { words } }
+
+// Returns the next word, or one further on, or none past the end.
+pub fn Cursor.peek(self, ahead: Int = 0) -> Word? { @words.get(@at + ahead) }
+
+pub fn Cursor.last(self) -> Word? { @words.last() }
+
+pub fn Cursor.is_done(self) -> Bool { @at >= @words.size }
+
+pub fn Cursor.advance(edit self, count: Int = 1) { @at += count }
+
+// Whether the next word, or one further on, can begin the name of a shift.
+pub fn Cursor.sees_shifts(self, ahead: Int = 0) -> Bool {
+  @peek(ahead) is some(word) and word.names_shifts()
+}
+
+// Returns the commas and conjunctions that come next.
+pub fn Cursor.joiners(self) -> List<Word> {
+  var joiners = List<Word>()
+  while @peek(joiners.size) is some(word) and word.is_joiner() { joiners.push(word) }
+  joiners
+}

@@ -1,0 +1,31 @@
+// What the scheduler is told about a reply.
+
+import ./decide { Reason, Statement, Status, phrases_about, status_of }
+import ./offer { Offer }
+import ./statements { statements_of }
+
+// The phrases are the volunteer's own words that led to the status.
+pub data Decision { status: Status, phrases: List<Text> }
+
+// A clause for the coordinator to read, as it was written.
+pub data Unclear { phrase: Text, reason: Reason }
+
+pub data Reading {
+  // There's one for each shift, in the order of the offer.
+  decisions: List<Decision>,
+  set_aside: List<Unclear>,
+}
+
+pub fn Reading.new(reply: Str, offer: Offer) -> Reading {
+  statements = statements_of(reply, offer)
+  decisions = List.filled_by(offer.shifts.size, index => Decision {
+    status: status_of(statements, index + 1),
+    phrases: phrases_about(statements, index + 1),
+  })
+
+  Reading { decisions, set_aside: statements.filter_map(as_unclear) }
+}
+
+fn as_unclear(said: Statement) -> Unclear? {
+  if said.stance is :unclear(reason) { Unclear { phrase: said.phrase, reason } } else { none }
+}

@@ -1,0 +1,146 @@
+// Completes each clause from the ones around it, so that every answer has its shifts.
+
+import ./clauses { Clause }
+import ./decide { Reason, Statement }
+import ./offer { Offer }
+import ./parts { Part, parts_of }
+import ./set_aside { set_aside }
+import ./targets { Target }
+import ./vocabulary { Answer }
+
+// An answer and the shifts that it covers.
+pub data Remark { answer: Answer, target: Target, phrase: Text }
+
+// Each clause of a reply ends up in one of these lists, unless it adds nothing.
+pub data Remarks { understood: List<Remark>, set_aside: List<Statement> }
+
+type Parse = parts(List<Part>) | failed(Reason)
+
+// What the reply has, as a whole.
+data Survey {
+  // Whether any clause says which shifts it's about.
+  names_shifts: Bool,
+  // The position of the first clause that may offer some named shifts.
+  first_offer: Int?,
+  // Whether the first shifts that it names are refused.
+  opens_with_a_refusal: Bool,
+}
+
+// What's known about a clause's neighbors.
+data Surroundings {
+  // The last thing said before it, if anything was.
+  mood: Mood,
+  follows_an_offer: Bool,
+  is_before_an_apology: Bool,
+}
+
+type Mood = neutral | willing | refusing | doubtful
+
+pub fn remarks_of(clauses: [Clause], offer: Offer) -> Remarks {
+  parses = clauses.map(clause => parse(clause, offer))
+  all_parts = parses.flat_map(parse => if parse is :parts(parts) { parts } else { [] })
+  survey = Survey {
+    names_shifts: clauses.any(clause => clause.words.any(word => word.names_shifts())),
+    first_offer: parses.find_where(parse => parse is :parts(parts) and parts.any(is_an_offer)),
+    opens_with_a_refusal: all_parts.first_where(part => part.target is not none) is some(first)
+      and first.answer == :no,
+  }
+
+  var understood = List<Remark>(), unclear = List<Statement>(), mood = Mood.neutral
+  for at, clause in clauses {
+    around = Surroundings {
+      mood,
+      follows_an_offer: survey.first_offer is some(first) and first < at,
+      is_before_an_apology: clauses.get(at + 1) is some(next) and is_only_an_apology(next),
+    }
+
+    remarks = complete(clause, parses[at], around, survey, offer) catch reason {
+      unclear.push(set_aside(clause, reason, offer))
+      mood = :doubtful
+      continue
+    }
+
+    understood.extend(remarks)
+    mood = mood_after(clause, parses[at], mood)
+  }
+
+  Remarks { understood, set_aside: unclear }
+}
+
+fn parse(clause: Clause, offer: Offer) -> Parse {
+  :parts(parts_of(clause, offer) catch reason { return :failed(reason) })
+}
+
+fn is_an_offer(part: Part) -> Bool { part.target is not none and part.answer != :no }
+
+fn is_only_an_apology(clause: Clause) -> Bool {
+  clause.words.has(:apology) and clause.words.all(word => word is :apology | :courtesy)
+}
+
+fn mood_after(clause: Clause, parse: Parse, before: Mood) -> Mood {
+  if is_only_an_apology(clause) and before is not :refusing { return :doubtful }
+  :parts([.., last]) = parse else return before
+
+  match last.answer {
+    none | some(:yes) => :willing
+    some(:no) => :refusing
+  }
+}
+
+fn complete(
+  clause: Clause,
+  parse: Parse,
+  around: Surroundings,
+  survey: Survey,
+  offer: Offer,
+) -> List<Remark> fails Reason {
+  parts = match parse {
+    :parts(parts) => parts
+    :failed(reason) => fail reason
+  }
+
+  var remarks = List<Remark>()
+  for part in parts {
+    if part.answer is none and not implies_yes(clause, parts, around) { fail Reason.ambiguous }
+    answer = part.answer else Answer.yes
+
+    if part.target is some(target) {
+      remarks.push(Remark { answer, target, phrase: clause.text })
+    } else if covers_whole_offer(answer, around, survey, offer) {
+      remarks.push(Remark {
+        answer,
+        target: Target { shifts: offer.numbers() },
+        phrase: clause.text,
+      })
+    }
+  }
+
+  remarks
+}
+
+// The offer asks for numbers, so shifts with no answer are a yes. But they may also be the end of
+// an earlier refusal, an exception ("all of them but 2") or a regret ("2, sorry").
+fn implies_yes(clause: Clause, parts: [Part], around: Surroundings) -> Bool {
+  is_regret = parts.size == 1 and (clause.words.has(:apology) or around.is_before_an_apology)
+
+  not is_regret and match around.mood {
+    :neutral => true
+    :willing => clause.opening is not :but
+    :refusing => clause.opening is :but
+    :doubtful => false
+  }
+}
+
+// Says what an answer with no shifts covers: the whole offer, or nothing, as in "Yes, 1 and 3".
+fn covers_whole_offer(answer: Answer, around: Surroundings, survey: Survey, offer: Offer) -> Bool
+    fails Reason {
+  match answer {
+    :yes if survey.first_offer is not none => false
+    :yes if offer.shifts.size == 1 => true
+    :yes => fail Reason.which_shift
+    :no if not survey.names_shifts => true
+    :no if survey.opens_with_a_refusal and not around.follows_an_offer => false
+    // It may take back what came before, as in "1, no, 2".
+    :no => fail Reason.ambiguous
+  }
+}

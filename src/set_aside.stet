@@ -1,0 +1,43 @@
+// Works out how much of a reply is held up by a clause that wasn't understood.
+
+import ./clauses { Clause }
+import ./decide { Reason, Statement }
+import ./offer { Offer }
+import ./vocabulary { Word }
+
+pub fn set_aside(clause: Clause, reason: Reason, offer: Offer) -> Statement {
+  Statement {
+    stance: :unclear(reason),
+    shifts: shifts_mentioned(clause.words, offer),
+    phrase: clause.text,
+    is_open_ended: reason is :ambiguous or not is_self_contained(clause.words),
+  }
+}
+
+fn shifts_mentioned(words: [Word], offer: Offer) -> Set<Int> {
+  var shifts = Set<Int>()
+  for word in words {
+    if word is :number(number) and offer.has(number) { shifts.add(number) }
+  }
+
+  shifts
+}
+
+// Whether a clause is plainly about the shifts that it names, as "2 is my birthday" is. Any other
+// might take back a yes elsewhere, as "just kidding" or "leaving at 2" does.
+fn is_self_contained(words: [Word]) -> Bool {
+  if not words.any(word => word is :number(_)) or words.has(:vague) { return false }
+
+  for at in 1..words.size {
+    match (words[at - 1], words[at]) {
+      // The number may be a time or a count.
+      (:unknown, :number(_)) => return false
+      // The unknown word may be a misspelled item in a list.
+      (:unknown, next) if next.is_joiner() => return false
+      (previous, :unknown) if previous.is_joiner() => return false
+      else => {}
+    }
+  }
+
+  true
+}

@@ -1,0 +1,78 @@
+import /shifts { read_reply }
+import /src/reading { Unclear }
+import ./samples { outcome, shift_on, week }
+
+fn by_number(reply: Str) -> Text { outcome(week(), reply) }
+
+test by_number {
+  ""                          => "-----"
+  "Hi, thanks!"               => "-----"
+  "yes to 1 and 3"            => "Y-Y--"
+  "1, 3 & 5 please"           => "Y-Y-Y"
+  "Yes, shift #2"             => "-Y---"
+  "not 1, 2 and 4"            => "NN-N-"
+  "1, 2 and 4 don't work"     => "NN-N-"
+  "can't do 1, 2 is fine"     => "NY---"
+  "No, sorry, I can't make 2" => "-N---"
+  "yes 1 no 2"                => "YN---"
+  "1 no 2 yes"                => "NY---"
+  "1. yes\n2. no\n3. yes"     => "YNY--"
+  "1 and not 2, sorry"        => "YN---"
+  "not 1 but 2"               => "NY---"
+  "yes to 1 and 2. Not 2"     => "YX---"
+  "Sorry, can't make it"      => "NNNNN"
+}
+
+// Each of these would book a shift by mistake, if it were read a word at a time.
+fn misleading(reply: Str) -> Text { outcome(week(), reply) }
+
+test misleading {
+  "yes"                         => "----- which_shift"
+  "yes to 1 and 6"              => "?---- not_offered"
+  "I can do 2 shifts"           => "-?--- which_shift"
+  "Can I do 2"                  => "-?--- unknown_words"
+  "2 is ok?"                    => "-?--- question"
+  "yes to 1 and 2 doesn't work" => "??--- ambiguous"
+  "ok 1 no 2 no"                => "??--- ambiguous"
+  "1 no 2"                      => "??--- ambiguous"
+  "1, no, 2"                    => "??--- ambiguous ambiguous"
+  "2, no"                       => "-?--- ambiguous"
+  "Can't do:\n1\n2"             => "??--- ambiguous ambiguous"
+  "can't do 1. 2. 3."           => "N??-- ambiguous ambiguous"
+  "2, sorry"                    => "-?--- ambiguous"
+  "yes 1, sorry 2"              => "??--- ambiguous"
+  "I can do 1.30"               => "----- unknown_words"
+}
+
+fn beside_an_unclear_clause(reply: Str) -> Text { outcome(week(), reply) }
+
+test beside_an_unclear_clause {
+  "yes to 1, 2 is my birthday"    => "Y?--- unknown_words"
+  "yes to 1. 2 is indoors?"       => "Y?--- unknown_words"
+  "yes to 1. Is 2 indoors?"       => "??--- unknown_words"
+  "yes to 1, not 9"               => "Y---- not_offered"
+  "yes to 1, not 2, just kidding" => "?N--- unknown_words"
+  "yes to 1, leaving at 3"        => "?-?-- unknown_words"
+  "yes to 1, 2 hours max"         => "??--- unknown_words"
+  "yes to 1, actually I can do 2" => "??--- unknown_words"
+  "yes to 1, not 2 and tomorow"   => "??--- unknown_words"
+}
+
+fn to_one_shift(reply: Str) -> Text { outcome([shift_on(14, 9, 12)], reply) }
+
+test to_one_shift {
+  "Yes!"                      => "Y"
+  "👍"                        => "Y"
+  "No problem, see you there" => "Y"
+  "no thanks"                 => "N"
+  "yes, no"                   => "X"
+  "yes, weather permitting"   => "? unknown_words"
+}
+
+test "the coordinator gets the volunteer's own words" {
+  reading = read_reply(week(), "Yes to 1,  2 is Zoë’s recital. Not 1")
+  expect reading.set_aside == [Unclear { phrase: "2 is Zoë’s recital", reason: :unknown_words }]
+  expect reading.decisions[0].phrases == ["Yes to 1", "Not 1"]
+}
+
+test "a reply can't be read against a bad offer" { expect read_reply([], "yes") fails :no_shifts }
