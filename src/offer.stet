@@ -10,6 +10,11 @@ pub type Minute = Int where 0 <= it < minutes_per_day
 // A shift whose end is before its start runs past midnight. The task may be empty.
 pub data Shift { date: time.Date, start: Minute, end: Minute, task: Text }
 
+// The end, in minutes after the midnight before the start.
+pub fn Shift.finish(self) -> Int {
+  if @end < @start { @end + minutes_per_day } else { @end }
+}
+
 // Why an offer was refused. A case's number is that of the shift at fault.
 pub type OfferError = no_shifts | no_length(Int) | unprintable_task(Int)
 
@@ -34,7 +39,20 @@ pub fn Offer.new(shifts: [Shift]) -> Offer fails OfferError {
 
 pub fn Offer.has(self, number: Int) -> Bool { 1 <= number <= @shifts.size }
 
-pub fn Offer.numbers(self) -> Set<Int> { Set.of(List.filled_by(@shifts.size, index => index + 1)) }
+pub fn Offer.shift(self, number: Int) -> read Shift {
+  @shifts.get(number - 1) else panic("a shift's number comes from the offer")
+}
+
+pub fn Offer.numbers(self) -> Set<Int> { @numbers_where(_ => true) }
+
+pub fn Offer.numbers_where(self, matches: fn(Shift) -> Bool) -> Set<Int> {
+  var numbers = Set<Int>()
+  for index, shift in @shifts {
+    if matches(shift) { numbers.add(index + 1) }
+  }
+
+  numbers
+}
 
 pub fn Offer.message(self) -> Text {
   lines = List.filled_by(@shifts.size, index => @line(index + 1)).join("\n")
@@ -44,9 +62,7 @@ pub fn Offer.message(self) -> Text {
 
 // Describes one shift, as in "2) Fri 15 Jan 9am-12:30pm Sorting".
 pub fn Offer.line(self, number: Int) -> Text {
-  require 1 <= number <= @shifts.size
-
-  shift = @shifts[number - 1]
+  shift = @shift(number)
   when = "{date_text(shift.date)} {clock_text(shift.start)}-{clock_text(shift.end)}"
   if shift.task.is_blank() { "{number}) {when}" } else { "{number}) {when} {shift.task.trim()}" }
 }

@@ -38,6 +38,7 @@ fn read_part(edit cursor: Cursor, offer: Offer) -> Part fails Reason {
   while cursor.peek() is some(:answer(next, side)) {
     answer = combined(answer, next)
     is_misplaced = side is :after
+    if side is :after_plural { fail Reason.ambiguous }
     cursor.advance()
   }
 
@@ -50,6 +51,7 @@ fn read_part(edit cursor: Cursor, offer: Offer) -> Part fails Reason {
     // In "yes 1 no 2" the no belongs to 2, but in "1 no 2 yes" it belongs to 1.
     is_next_lead = has_lead and cursor.sees_shifts(1) and cursor.last() is not some(:answer(..))
     if side is :either and is_next_lead { break }
+    if side is :after_plural and not target.is_plural { fail Reason.ambiguous }
 
     answer = combined(answer, next)
     cursor.advance()

@@ -109,7 +109,7 @@ fn complete(
     } else if covers_whole_offer(answer, around, survey, offer) {
       remarks.push(Remark {
         answer,
-        target: Target { shifts: offer.numbers() },
+        target: Target { by_group: offer.numbers() },
         phrase: clause.text,
       })
     }

@@ -1,5 +1,6 @@
 // Works out how much of a reply is held up by a clause that wasn't understood.
 
+import ./calendar { in_period, on_date, on_days }
 import ./clauses { Clause }
 import ./decide { Reason, Statement }
 import ./offer { Offer }
@@ -16,8 +17,21 @@ pub fn set_aside(clause: Clause, reason: Reason, offer: Offer) -> Statement {
 
 fn shifts_mentioned(words: [Word], offer: Offer) -> Set<Int> {
   var shifts = Set<Int>()
-  for word in words {
-    if word is :number(number) and offer.has(number) { shifts.add(number) }
+  for at, word in words {
+    match word {
+      :number(number) if offer.has(number) => shifts.add(number)
+      :days(days) => shifts.add_all(on_days(offer, days))
+      :date(day, month) => {
+        shifts.add_all(on_date(offer, day, month))
+        if month is none and offer.has(day) { shifts.add(day) }
+      }
+      // After a day, a period adds nothing to that day's shifts.
+      :period(period, _) if words.get(at - 1) is not some(:days(_) | :date(..)) => {
+        shifts.add_all(in_period(offer, period, :inside))
+        shifts.add_all(in_period(offer, period, :partly))
+      }
+      else => {}
+    }
   }
 
   shifts
@@ -26,7 +40,9 @@ fn shifts_mentioned(words: [Word], offer: Offer) -> Set<Int> {
 // Whether a clause is plainly about the shifts that it names, as "2 is my birthday" is. Any other
 // might take back a yes elsewhere, as "just kidding" or "leaving at 2" does.
 fn is_self_contained(words: [Word]) -> Bool {
-  if not words.any(word => word is :number(_)) or words.has(:vague) { return false }
+  if not words.any(word => word is :number(_) | :days(_) | :date(..)) or words.has(:vague) {
+    return false
+  }
 
   for at in 1..words.size {
     match (words[at - 1], words[at]) {

@@ -1,20 +1,74 @@
-// Turns a reply into the statements that its shifts are decided by.
+// Turns a reply into the statements that its shifts are decided by. This is where one remark can
+// narrow another, wherever the two stand in the reply.
 
 import ./clauses { clauses_of }
-import ./decide { Stance, Statement }
+import ./decide { Statement }
 import ./offer { Offer }
 import ./remarks { Remark, remarks_of }
 
-pub fn statements_of(reply: Str, offer: Offer) -> List<Statement> {
-  remarks = remarks_of(clauses_of(reply), offer)
-  remarks.understood.map(statement_for) + remarks.set_aside
+// What all of a reply's remarks add up to.
+data Totals {
+  refused: Set<Int> = Set(),
+  offered_by_number: Set<Int> = Set(),
+  // How many remarks aren't refusals.
+  offer_count: Size = 0,
 }
 
-fn statement_for(remark: Remark) -> Statement {
-  stance: Stance = match remark.answer {
-    :yes => :yes
-    :no => :no
+pub fn statements_of(reply: Str, offer: Offer) -> List<Statement> {
+  remarks = remarks_of(clauses_of(reply), offer)
+  totals = totals_of(remarks.understood)
+  remarks.understood.flat_map(remark => statements_for(remark, totals)) + remarks.set_aside
+}
+
+fn totals_of(remarks: [Remark]) -> Totals {
+  var totals = Totals { offer_count: remarks.count(remark => remark.answer is not :no) }
+  for remark in remarks {
+    if remark.answer is :no {
+      totals.refused.add_all(remark.target.shifts())
+    } else {
+      totals.offered_by_number.add_all(remark.target.by_number)
+    }
   }
 
-  Statement { stance, shifts: remark.target.shifts, phrase: remark.phrase }
+  totals
+}
+
+fn statements_for(remark: Remark, totals: Totals) -> List<Statement> {
+  phrase = remark.phrase
+  if remark.answer is :no {
+    return [Statement { stance: :no, shifts: remark.target.shifts(), phrase }]
+  }
+
+  shifts = without_exceptions(remark, totals)
+  if may_limit_other_offers(remark, totals) {
+    return [Statement { stance: :unclear(:ambiguous), shifts, phrase, is_open_ended: true }]
+  }
+
+  if may_be_limited_by_a_number(remark, totals) {
+    return [Statement { stance: :unclear(:which_shift), shifts, phrase }]
+  }
+
+  [Statement { stance: :yes, shifts, phrase }]
+}
+
+// In "Saturday, but not 4", the no is an exception. A no to the whole of a group, or to a shift
+// that was offered by its number, is a contradiction, so the yes is left to clash with it.
+fn without_exceptions(remark: Remark, totals: Totals) -> Set<Int> {
+  remaining = remark.target.by_group.difference(totals.refused)
+  if remaining.is_empty() {
+    remark.target.shifts()
+  } else {
+    remaining.union(remark.target.by_number)
+  }
+}
+
+// "Saturday is fine. Mornings are best" doesn't offer all of Saturday and every morning.
+fn may_limit_other_offers(remark: Remark, totals: Totals) -> Bool {
+  remark.target.is_loose and totals.offer_count > 1
+}
+
+// "Saturday is fine, 4 please" may offer just one of Saturday's shifts.
+fn may_be_limited_by_a_number(remark: Remark, totals: Totals) -> Bool {
+  group = remark.target.by_group.difference(totals.refused)
+  group.has_any(totals.offered_by_number) and not totals.offered_by_number.has_all(group)
 }

@@ -1,30 +1,135 @@
-// Works out which shifts a list such as "1, 2 and 4" names.
+// Works out which shifts a list such as "1, 2 and Saturday morning" names.
 
+import ./calendar { Period, are_in_one_week, in_period, on_date, on_days }
 import ./cursor { Cursor }
 import ./decide { Reason }
 import ./offer { Offer }
 
-pub data Target { shifts: Set<Int> }
+pub data Target {
+  by_number: Set<Int> = Set(),
+  // Those that are named as part of a day or another group.
+  by_group: Set<Int> = Set(),
+  // It names no number and no day, as with "mornings".
+  is_loose: Bool = false,
+  is_plural: Bool = false,
+}
+
+pub fn Target.shifts(self) -> Set<Int> { @by_number.union(@by_group) }
+
+// One entry in a list. It means the shifts that match all of its fields.
+data Item { number: Int?, days: Set<Int>?, period: Period? }
 
 pub fn read_target(edit cursor: Cursor, offer: Offer) -> Target fails Reason {
-  var shifts = Set<Int>()
+  var items = List<Item>()
   loop {
-    shifts.add(read_number(edit cursor, offer))
+    item = read_item(edit cursor, offer, items.last())
+    items.push(item)
 
     joiners = cursor.joiners()
     if not cursor.sees_shifts(joiners.size) { break }
     cursor.advance(joiners.size)
+
+    // In "Saturday 2", the number could be a shift, a date or a time.
+    is_day_next = cursor.peek() is some(:days(_))
+    if joiners.is_empty() and item.number is none and not is_day_next { fail Reason.which_shift }
   }
 
-  Target { shifts }
+  target_of(items, offer)
 }
 
-// The noun has to come first, since "2 shifts" is a count.
-fn read_number(edit cursor: Cursor, offer: Offer) -> Int fails Reason {
+fn read_item(edit cursor: Cursor, offer: Offer, previous: Item?) -> Item fails Reason {
+  number = read_number(edit cursor, offer)
+  var days = read_days(edit cursor, offer)
+  some(:period(period, needs_day)) = cursor.peek() else return Item { number, days, period: none }
+  cursor.advance()
+
+  // "Friday morning and afternoon" is all about Friday.
+  if days is none and previous is some(earlier) and earlier.period is not none {
+    days = earlier.days
+  }
+
+  // "2 in the afternoon" may be a time, and "Morning!" a greeting.
+  if number is not none or (needs_day and days is none) { fail Reason.which_shift }
+  Item { number, days, period }
+}
+
+// The noun has to come first, since "2 shifts" is a count. So is "2 Saturdays".
+fn read_number(edit cursor: Cursor, offer: Offer) -> Int? fails Reason {
+  has_noun = cursor.peek() is some(:noun)
   while cursor.peek() is some(:noun) { cursor.advance() }
-  some(:number(number)) = cursor.peek() else fail Reason.which_shift
-  if not offer.has(number) { fail Reason.not_offered }
+
+  some(:number(number)) = cursor.peek() else {
+    if has_noun { fail Reason.which_shift }
+    return none
+  }
 
   cursor.advance()
+  if not offer.has(number) { fail Reason.not_offered }
+  if cursor.peek() is some(:days(days)) and days.is_plural { fail Reason.which_shift }
   number
+}
+
+// Reads a day of the week, a date, or both.
+fn read_days(edit cursor: Cursor, offer: Offer) -> Set<Int>? fails Reason {
+  var found: Set<Int>? = none, is_plural = false
+  if cursor.peek() is some(:days(days)) {
+    cursor.advance()
+    found = on_days(offer, days)
+    is_plural = days.is_plural
+  }
+
+  if cursor.peek() is some(:date(day, month)) {
+    cursor.advance()
+
+    // "The 2nd" could be the second shift.
+    if found is none and month is none and offer.has(day) { fail Reason.which_shift }
+    found = on_date(offer, day, month).intersection(found else offer.numbers())
+  }
+
+  shifts = try found
+  if not is_plural and not are_in_one_week(offer, shifts) { fail Reason.which_shift }
+  shifts
+}
+
+fn target_of(items: [Item], offer: Offer) -> Target fails Reason {
+  is_loose = items.all(item => item.is_loose())
+
+  // "Saturday, mornings" may be narrowing the day, and not adding to it.
+  if not is_loose and items.any(item => item.is_loose()) { fail Reason.which_shift }
+
+  var target = Target { is_loose, is_plural: is_loose or items.size > 1 }
+  var later_period: Period? = none
+  for item in reverse items {
+    shifts = item.shifts(offer)
+    if item.number is not none {
+      target.by_number.add_all(shifts)
+      continue
+    }
+
+    target.by_group.add_all(shifts)
+
+    // In "Friday and Saturday morning", the morning may go with Friday too.
+    if item.period is not none {
+      later_period = item.period
+    } else if later_period is some(period)
+        and not in_period(offer, period, :inside).has_all(shifts) {
+      fail Reason.which_shift
+    }
+  }
+
+  target
+}
+
+fn Item.is_loose(self) -> Bool { @number is none and @days is none }
+
+fn Item.shifts(self, offer: Offer) -> Set<Int> fails Reason {
+  var shifts = @days else offer.numbers()
+  if @number is some(number) { shifts.retain(each => each == number) }
+  if @period is some(period) {
+    if shifts.has_any(in_period(offer, period, :partly)) { fail Reason.which_shift }
+    shifts.retain_all(in_period(offer, period, :inside))
+  }
+
+  if shifts.is_empty() { fail Reason.not_offered }
+  shifts
 }

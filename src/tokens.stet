@@ -22,7 +22,30 @@ pub fn tokenize(reply: Str) -> List<Token> {
     at += size
   }
 
-  tokens
+  with_dates(tokens)
+}
+
+// Joins each month to the number on either side of it.
+fn with_dates(tokens: [Token]) -> List<Token> {
+  var joined = List<Token>()
+  for token in tokens {
+    if edit joined.last() is some(previous) and date_of(previous.word, token.word) is some(date) {
+      previous.word = date
+      previous.end = token.end
+    } else {
+      joined.push(token)
+    }
+  }
+
+  joined
+}
+
+fn date_of(first: Word, second: Word) -> Word? {
+  match (first, second) {
+    (:number(day) | :date(day, none), :month(month)) => :date(day, month)
+    (:month(month), :number(day) | :date(day, none)) => :date(day, month)
+    else => none
+  }
 }
 
 // Returns the meaning of the longest phrase at the start of the pieces, and how many it takes up.
@@ -46,7 +69,13 @@ fn longest_match(pieces: [Piece]) -> (List<Word>, Int) {
 // A leading zero suggests a time or a date, so "02" isn't shift 2.
 fn numeral(spelling: Str) -> Word {
   if spelling.starts_with("0") { return :unknown }
-  if spelling.to_int() is some(number) { :number(number) } else { :unknown }
+  if spelling.to_int() is some(number) { return :number(number) }
+
+  for suffix in ["st", "nd", "rd", "th"] {
+    if spelling.strip_suffix(suffix)?.to_int() is some(day) { return :date(day, none) }
+  }
+
+  :unknown
 }
 
 fn split_pieces(reply: Str) -> List<Piece> {

@@ -7,7 +7,8 @@ test words_of {
   "i can not"                               => [:answer(:no, :either)]
   "no problem"                              => [:answer(:yes, :either)]
   "👍🏽\u{A0}❤️"                              => [:answer(:yes, :either), :courtesy]
-  "I work 2"                                => [:unknown, :unknown, :number(2)]
+  "I babysit 2"                             => [:unknown, :unknown, :number(2)]
+  "16 Jan, 3rd of May, 2nd"                 => [:date(16, 1), :comma, :date(3, 5), :comma, :date(2, none)]
   "1.30 2:30 02 2nite 99999999999999999999" => [:unknown, :unknown, :unknown, :unknown, :unknown]
   "1. y\r\n2) n."                           => [:number(1), :answer(:yes, :either), :comma, :number(2), :answer(:no, :either), :full_stop]
 }

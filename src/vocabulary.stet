@@ -3,10 +3,13 @@
 // Words are known only as part of these phrases, and there's no list of small words to skip. That's
 // how "Saturday works" can be a yes while "I work Saturday" goes to the coordinator.
 
+import ./calendar { Days, Period }
+
 pub type Answer = yes | no
 
 // Where an answer stands in relation to its shifts: "not 2", "2 works", and "yes 2" or "2 yes".
-pub type Side = before | after | either
+// "Work" has to follow a plural, since "Saturday work" may mean that the volunteer is at work.
+pub type Side = before | after | after_plural | either
 
 pub type Word =
   | unknown
@@ -25,11 +28,20 @@ pub type Word =
   | number(Int)
   // "Shift" or "number".
   | noun
+  | days(Days)
+  // A day of the month, and the month if it's given.
+  | date(Int, Int?)
+  // A month that hasn't been joined to its day, which makes it an unknown word.
+  | month(Int)
+  // The flag is set if it only makes sense after a day, as "am" does.
+  | period(Period, Bool)
 
-pub fn Word.is_unknown(self) -> Bool { self is :unknown | :vague }
+pub fn Word.is_unknown(self) -> Bool { self is :unknown | :vague | :month(_) }
 
 // Whether the word can be part of the name of a shift.
-pub fn Word.names_shifts(self) -> Bool { self is :number(_) | :noun }
+pub fn Word.names_shifts(self) -> Bool {
+  self is :number(_) | :noun | :days(_) | :date(..) | :period(..)
+}
 
 // Whether the word can stand between the items of a list.
 pub fn Word.is_joiner(self) -> Bool { self is :comma | :also }
@@ -109,6 +121,7 @@ const vague_words: List<Text> = [
   "it|it's|its|that|that's|thats|this|them|those|these|other|else|same",
   "today|tonight|tomorrow|week|next|month",
   "hour|hours|hrs|minutes|mins|oclock|till|until|before|after|late|early|leave",
+  "-|–|—|: work",
 ]
 
 fn entries() -> List<Entry> {
@@ -116,6 +129,7 @@ fn entries() -> List<Entry> {
     means([:answer(:yes, :either)], yes_on_either_side),
     means([:answer(:yes, :before)], yes_before),
     means([:answer(:yes, :after)], yes_after),
+    means([:answer(:yes, :after_plural)], ["work for_me|for_us?"]),
     means([:answer(:no, :either)], no_on_either_side),
     means([:answer(:no, :before)], no_before),
     means([:answer(:no, :after)], no_after),
@@ -125,10 +139,58 @@ fn entries() -> List<Entry> {
     means([:comma], [",|\n|("]),
     means([:but], ["but|however"]),
     means([:also], ["and|also|plus|&|+", "and also"]),
-    means([:filler], ["on|the|too|as_well|:|-|–|—"]),
+    means([:filler], ["on|the|too|as_well|all_day|:|-|–|—"]),
     means([:vague], vague_words),
     means([:courtesy], courtesies),
     means([:apology], ["{i_am}? so? sorry", "im_afraid|unfortunately|sadly|apologies|:_(|:_-_("]),
+  ] + calendar_entries()
+}
+
+const day_names: List<Text> = [
+  "monday|mon",
+  "tuesday|tue|tues",
+  "wednesday|wed|weds",
+  "thursday|thu|thur|thurs",
+  "friday|fri",
+  "saturday|sat",
+  "sunday|sun",
+]
+
+const month_names: List<Text> = [
+  "january|jan", "february|feb", "march|mar", "april|apr", "may", "june|jun", "july|jul",
+  "august|aug", "september|sep|sept", "october|oct", "november|nov", "december|dec",
+]
+
+// As in "the Friday one" and "the morning shift".
+const shift_noun = "shift|shifts|one|ones?"
+
+fn calendar_entries() -> List<Entry> {
+  var found = day_entries("weekend", 6, 7) + [
+    means([:days(Days { first: 1, last: 5, is_plural: true })], ["weekdays|weekday_shifts"]),
+    means([:period(:morning, true)], ["am|a_._m_."]),
+    means([:period(:afternoon, true)], ["pm|p_._m_."]),
+    means([:period(:evening, true)], ["night|eve {shift_noun}"]),
+    means([:period(:evening, false)], ["nights"]),
+  ]
+
+  for index, names in day_names { found.extend(day_entries(names, index + 1, index + 1)) }
+  for index, names in month_names { found.push(means([:month(index + 1)], ["of? {names}"])) }
+  for period in Period.all {
+    name = period.name
+    standalone: List<Text> = ["in? the? {name}s", "in? the {name} {shift_noun}", "{name} shifts"]
+    found.push(means([:period(period, false)], standalone))
+    found.push(means([:period(period, true)], ["{name} shift|one?"]))
+  }
+
+  found
+}
+
+// The first of the names is the full one.
+fn day_entries(names: Str, first: Int, last: Int) -> List<Entry> {
+  (name, _) = names.cut('|')
+  [
+    means([:days(Days { first, last, is_plural: false })], ["{names}|{name}'s {shift_noun}"]),
+    means([:days(Days { first, last, is_plural: true })], ["{name}s"]),
   ]
 }
 

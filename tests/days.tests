@@ -1,0 +1,70 @@
+import ./samples { outcome, shift_on, week }
+
+fn by_day(reply: Str) -> Text { outcome(week(), reply) }
+
+test by_day {
+  "Friday"                              => "-Y---"
+  "yes to 1 and 3, not Saturday"        => "Y-YNN"
+  "Thurs and Fri work for me"           => "YYY--"
+  "Saturday's fine, I'm away on Friday" => "-N-YY"
+  "weekdays yes, weekend no"            => "YYYNN"
+  "the Friday one please"               => "-Y---"
+  "2 on Friday"                         => "-Y---"
+  "Sat 16 Jan"                          => "---YY"
+  "I can do January 15th"               => "-Y---"
+  "not the 14th"                        => "N-N--"
+  "Sat pm, Thursday night"              => "--Y-Y"
+  "Saturday morning and afternoon"      => "---YY"
+  "Friday and Saturday morning"         => "-Y-Y-"
+  "mornings work, no evenings"          => "YYNY-"
+  "Saturday but not 4"                  => "---NY"
+  "not mornings, Thursday is fine"      => "NNYN-"
+  "yes to 1 and 4, not Saturday"        => "Y--XN"
+  "yes Saturday. Can't do Saturday"     => "---XX"
+}
+
+fn misleading(reply: Str) -> Text { outcome(week(), reply) }
+
+test misleading {
+  "I work Saturday"                     => "---?? unknown_words"
+  "Saturday - work"                     => "---?? unknown_words"
+  "Saturday work"                       => "---?? ambiguous"
+  "Thanks for Saturday"                 => "---?? unknown_words"
+  "Sunday"                              => "----- not_offered"
+  "Friday evening"                      => "-?--- not_offered"
+  "Friday 16th"                         => "-?-?? not_offered"
+  "1 on Friday"                         => "??--- not_offered"
+  "Saturday 2"                          => "-?-?? which_shift"
+  "the 2nd"                             => "-?--- which_shift"
+  "2 pm"                                => "-?--? which_shift"
+  "Morning!"                            => "??-?- which_shift"
+  "Thursday and Saturday morning"       => "?-??? which_shift"
+  "Saturday, mornings"                  => "??-?? which_shift"
+  "Saturday is fine. Mornings are good" => "??-?? ambiguous"
+  "Saturday is fine, 4 please"          => "---?? which_shift"
+  "Saturday, 4"                         => "---?? which_shift"
+  "yes to 2, Saturday is my birthday"   => "-Y-?? unknown_words"
+  "yes to 2, not Saturday this week"    => "-?-?? unknown_words"
+}
+
+fn with_two_saturdays(reply: Str) -> Text {
+  outcome([shift_on(23, 9, 12), shift_on(16, 9, 12), shift_on(17, 9, 12)], reply)
+}
+
+test with_two_saturdays {
+  "Saturday"          => "??- which_shift"
+  "Saturday's fine"   => "??- which_shift"
+  "the weekend"       => "??? which_shift"
+  "Saturdays"         => "YY-"
+  "Saturday the 23rd" => "Y--"
+  "Sunday"            => "--Y"
+}
+
+fn from_ten_until(hour: Int, reply: Str) -> Text { outcome([shift_on(14, 10, hour)], reply) }
+
+test from_ten_until {
+  13, "mornings"             => "Y"
+  13, "yes 1, no afternoons" => "? not_offered"
+  14, "mornings"             => "? which_shift"
+  14, "yes 1, no afternoons" => "? which_shift"
+}
