@@ -27,6 +27,11 @@ pub fn in_period(offer: Offer, period: Period, wanted: Fit) -> Set<Int> {
   offer.numbers_where(shift => fit(shift, period) == wanted)
 }
 
+// Whether any shift starts in this hour, in the morning or later in the day.
+pub fn starts_at_hour(offer: Offer, hour: Int) -> Bool {
+  offer.shifts.any(shift => shift.start / 60 % 12 == hour % 12)
+}
+
 pub fn are_in_one_week(offer: Offer, numbers: Set<Int>) -> Bool {
   // Day 0 was a Thursday, and a week begins on Monday.
   Set.of(numbers.map(number => (offer.shift(number).date.day_number() + 3).floor_div(7))).size <= 1

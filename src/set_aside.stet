@@ -19,7 +19,8 @@ fn shifts_mentioned(words: [Word], offer: Offer) -> Set<Int> {
   var shifts = Set<Int>()
   for at, word in words {
     match word {
-      :number(number) if offer.has(number) => shifts.add(number)
+      :number(number) | :spelled(number) if offer.has(number) => shifts.add(number)
+      :range(first, last) => shifts.add_all(offer.numbers().filter(it => first <= it <= last))
       :days(days) => shifts.add_all(on_days(offer, days))
       :date(day, month) => {
         shifts.add_all(on_date(offer, day, month))

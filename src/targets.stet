@@ -1,6 +1,6 @@
 // Works out which shifts a list such as "1, 2 and Saturday morning" names.
 
-import ./calendar { Period, are_in_one_week, in_period, on_date, on_days }
+import ./calendar { Period, are_in_one_week, in_period, on_date, on_days, starts_at_hour }
 import ./cursor { Cursor }
 import ./decide { Reason }
 import ./offer { Offer }
@@ -17,9 +17,11 @@ pub data Target {
 pub fn Target.shifts(self) -> Set<Int> { @by_number.union(@by_group) }
 
 // One entry in a list. It means the shifts that match all of its fields.
-data Item { number: Int?, days: Set<Int>?, period: Period? }
+data Item { numbers: Set<Int>?, days: Set<Int>?, period: Period? }
 
 pub fn read_target(edit cursor: Cursor, offer: Offer) -> Target fails Reason {
+  is_spelled = cursor.peek() is some(:spelled(_))
+
   var items = List<Item>()
   loop {
     item = read_item(edit cursor, offer, items.last())
@@ -31,16 +33,18 @@ pub fn read_target(edit cursor: Cursor, offer: Offer) -> Target fails Reason {
 
     // In "Saturday 2", the number could be a shift, a date or a time.
     is_day_next = cursor.peek() is some(:days(_))
-    if joiners.is_empty() and item.number is none and not is_day_next { fail Reason.which_shift }
+    if joiners.is_empty() and item.numbers is none and not is_day_next { fail Reason.which_shift }
   }
 
+  // "I can do two" may be a count, but "two and three" can't be.
+  if is_spelled and items.size == 1 { fail Reason.which_shift }
   target_of(items, offer)
 }
 
 fn read_item(edit cursor: Cursor, offer: Offer, previous: Item?) -> Item fails Reason {
-  number = read_number(edit cursor, offer)
+  numbers = read_numbers(edit cursor, offer)
   var days = read_days(edit cursor, offer)
-  some(:period(period, needs_day)) = cursor.peek() else return Item { number, days, period: none }
+  some(:period(period, needs_day)) = cursor.peek() else return Item { numbers, days, period: none }
   cursor.advance()
 
   // "Friday morning and afternoon" is all about Friday.
@@ -49,24 +53,28 @@ fn read_item(edit cursor: Cursor, offer: Offer, previous: Item?) -> Item fails R
   }
 
   // "2 in the afternoon" may be a time, and "Morning!" a greeting.
-  if number is not none or (needs_day and days is none) { fail Reason.which_shift }
-  Item { number, days, period }
+  if numbers is not none or (needs_day and days is none) { fail Reason.which_shift }
+  Item { numbers, days, period }
 }
 
 // The noun has to come first, since "2 shifts" is a count. So is "2 Saturdays".
-fn read_number(edit cursor: Cursor, offer: Offer) -> Int? fails Reason {
+fn read_numbers(edit cursor: Cursor, offer: Offer) -> Set<Int>? fails Reason {
   has_noun = cursor.peek() is some(:noun)
   while cursor.peek() is some(:noun) { cursor.advance() }
 
-  some(:number(number)) = cursor.peek() else {
-    if has_noun { fail Reason.which_shift }
-    return none
+  (first, last) = match cursor.peek() {
+    some(:number(number) | :spelled(number)) => (number, number)
+    some(:range(first, last)) if first < last and not starts_at_hour(offer, first) => (first, last)
+    // "2-5" may be the hours of a shift.
+    some(:range(..)) => fail Reason.which_shift
+    _ if has_noun => fail Reason.which_shift
+    else => return none
   }
 
   cursor.advance()
-  if not offer.has(number) { fail Reason.not_offered }
+  if not offer.has(first) or not offer.has(last) { fail Reason.not_offered }
   if cursor.peek() is some(:days(days)) and days.is_plural { fail Reason.which_shift }
-  number
+  offer.numbers().filter(number => first <= number <= last)
 }
 
 // Reads a day of the week, a date, or both.
@@ -101,7 +109,7 @@ fn target_of(items: [Item], offer: Offer) -> Target fails Reason {
   var later_period: Period? = none
   for item in reverse items {
     shifts = item.shifts(offer)
-    if item.number is not none {
+    if item.numbers is not none {
       target.by_number.add_all(shifts)
       continue
     }
@@ -120,11 +128,11 @@ fn target_of(items: [Item], offer: Offer) -> Target fails Reason {
   target
 }
 
-fn Item.is_loose(self) -> Bool { @number is none and @days is none }
+fn Item.is_loose(self) -> Bool { @numbers is none and @days is none }
 
 fn Item.shifts(self, offer: Offer) -> Set<Int> fails Reason {
   var shifts = @days else offer.numbers()
-  if @number is some(number) { shifts.retain(each => each == number) }
+  if @numbers is some(numbers) { shifts.retain_all(numbers) }
   if @period is some(period) {
     if shifts.has_any(in_period(offer, period, :partly)) { fail Reason.which_shift }
     shifts.retain_all(in_period(offer, period, :inside))

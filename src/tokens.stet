@@ -22,7 +22,32 @@ pub fn tokenize(reply: Str) -> List<Token> {
     at += size
   }
 
-  with_dates(tokens)
+  with_ranges(with_dates(tokens))
+}
+
+// Joins the numbers on both sides of a dash or a "to". Other ranges, such as "Thu-Sat", aren't
+// understood, and mustn't be read as just their two ends.
+fn with_ranges(tokens: [Token]) -> List<Token> {
+  var joined = List<Token>(), at = 0
+  while at < tokens.size {
+    var token = tokens[at]
+    match tokens[at..].first_items(3).map(each => each.word) {
+      [:number(first), :dash | :through, :number(last)] => {
+        token.word = :range(first, last)
+        token.end = tokens[at + 2].end
+        at += 2
+      }
+      [:dash, next, ..] if next.names_shifts() and at > 0 and tokens[at - 1].word.names_shifts() =>
+        token.word = :vague
+      [:dash, ..] => token.word = :filler
+      else => {}
+    }
+
+    joined.push(token)
+    at += 1
+  }
+
+  joined
 }
 
 // Joins each month to the number on either side of it.

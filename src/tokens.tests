@@ -19,5 +19,8 @@ test "a token knows where its phrase was written" {
 }
 
 test "every phrase in the vocabulary can be typed" {
-  for phrase, words in phrases { expect (phrase, words_of(phrase)) == (phrase, words) }
+  for phrase, words in phrases {
+    pieces = split_pieces(phrase)
+    expect (phrase, longest_match(pieces)) == (phrase, (words, pieces.size))
+  }
 }

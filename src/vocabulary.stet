@@ -26,6 +26,14 @@ pub type Word =
   | also
   | answer(Answer, Side)
   | number(Int)
+  // A number that's spelled out.
+  | spelled(Int)
+  // The first and last of a run of numbers.
+  | range(Int, Int)
+  // A dash, which may make a range, or just be a pause.
+  | dash
+  // "To" or "through", which is an unknown word outside a range.
+  | through
   // "Shift" or "number".
   | noun
   | days(Days)
@@ -36,11 +44,11 @@ pub type Word =
   // The flag is set if it only makes sense after a day, as "am" does.
   | period(Period, Bool)
 
-pub fn Word.is_unknown(self) -> Bool { self is :unknown | :vague | :month(_) }
+pub fn Word.is_unknown(self) -> Bool { self is :unknown | :vague | :month(_) | :through }
 
 // Whether the word can be part of the name of a shift.
 pub fn Word.names_shifts(self) -> Bool {
-  self is :number(_) | :noun | :days(_) | :date(..) | :period(..)
+  self is :number(_) | :spelled(_) | :range(..) | :noun | :days(_) | :date(..) | :period(..)
 }
 
 // Whether the word can stand between the items of a list.
@@ -139,11 +147,20 @@ fn entries() -> List<Entry> {
     means([:comma], [",|\n|("]),
     means([:but], ["but|however"]),
     means([:also], ["and|also|plus|&|+", "and also"]),
-    means([:filler], ["on|the|too|as_well|all_day|:|-|–|—"]),
+    means([:filler], ["on|the|too|as_well|all_day|:"]),
+    means([:dash], ["-|–|—"]),
+    means([:through], ["to|through|thru"]),
     means([:vague], vague_words),
     means([:courtesy], courtesies),
     means([:apology], ["{i_am}? so? sorry", "im_afraid|unfortunately|sadly|apologies|:_(|:_-_("]),
-  ] + calendar_entries()
+  ]
+    + spelled_numbers()
+    + calendar_entries()
+}
+
+fn spelled_numbers() -> List<Entry> {
+  names = "one two three four five six seven eight nine ten".words().list()
+  List.filled_by(names.size, index => means([:spelled(index + 1)], [names[index]]))
 }
 
 const day_names: List<Text> = [

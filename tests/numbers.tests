@@ -18,6 +18,10 @@ test by_number {
   "1 no 2 yes"                => "NY---"
   "1. yes\n2. no\n3. yes"     => "YNY--"
   "1 and not 2, sorry"        => "YN---"
+  "1-3"                       => "YYY--"
+  "can't do 3 to 5"           => "--NNN"
+  "one and three"             => "Y-Y--"
+  "number two"                => "-Y---"
   "not 1 but 2"               => "NY---"
   "yes to 1 and 2. Not 2"     => "YX---"
   "Sorry, can't make it"      => "NNNNN"
@@ -30,6 +34,11 @@ test misleading {
   "yes"                         => "----- which_shift"
   "yes to 1 and 6"              => "?---- not_offered"
   "I can do 2 shifts"           => "-?--- which_shift"
+  "I can do two"                => "-?--- which_shift"
+  "I can do 2-5"                => "-???? which_shift"
+  "yes 1, 9-11"                 => "?---- which_shift"
+  "3-1"                         => "----- which_shift"
+  "Thu-Sat"                     => "?-??? unknown_words"
   "Can I do 2"                  => "-?--- unknown_words"
   "2 is ok?"                    => "-?--- question"
   "yes to 1 and 2 doesn't work" => "??--- ambiguous"
