@@ -20,6 +20,18 @@ pub fn Cursor.sees_shifts(self, ahead: Int = 0) -> Bool {
   @peek(ahead) is some(word) and word.names_shifts()
 }
 
+// Whether the next word, or one further on, can begin a list of shifts.
+pub fn Cursor.sees_target(self, ahead: Int = 0) -> Bool {
+  @sees_shifts(ahead) or @peek(ahead) is some(:any_one)
+}
+
+// Steps over the next word if it's this one, and says whether it was.
+pub fn Cursor.accept(edit self, word: Word) -> Bool {
+  is_next = @peek() == word
+  if is_next { @advance() }
+  is_next
+}
+
 // Returns the commas and conjunctions that come next.
 pub fn Cursor.joiners(self) -> List<Word> {
   var joiners = List<Word>()

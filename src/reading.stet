@@ -13,6 +13,8 @@ pub data Unclear { phrase: Text, reason: Reason }
 pub data Reading {
   // There's one for each shift, in the order of the offer.
   decisions: List<Decision>,
+  // Each has the numbers of some shifts, in order, of which at most one may be booked.
+  choices: List<List<Int>>,
   set_aside: List<Unclear>,
 }
 
@@ -23,7 +25,20 @@ pub fn Reading.new(reply: Str, offer: Offer) -> Reading {
     phrases: phrases_about(statements, index + 1),
   })
 
-  Reading { decisions, set_aside: statements.filter_map(as_unclear) }
+  choices = statements.filter(said => said.stance is :choice).map(said => said.shifts)
+  Reading { decisions, choices: widest(choices), set_aside: statements.filter_map(as_unclear) }
+}
+
+// Leaves out each choice that's part of another, since it adds nothing.
+fn widest(choices: [Set<Int>]) -> List<List<Int>> {
+  var kept = List<Set<Int>>()
+  for choice in choices {
+    if choice.is_empty() or kept.any(other => other.has_all(choice)) { continue }
+    kept.retain(other => not choice.has_all(other))
+    kept.push(choice)
+  }
+
+  kept.map(choice => choice.keys().sorted())
 }
 
 fn as_unclear(said: Statement) -> Unclear? {

@@ -9,7 +9,13 @@ import ./targets { Target }
 import ./vocabulary { Answer }
 
 // An answer and the shifts that it covers.
-pub data Remark { answer: Answer, target: Target, phrase: Text }
+pub data Remark {
+  answer: Answer,
+  target: Target,
+  phrase: Text,
+  // It's offered in place of the reply's other shifts, as in "yes to 1, or I can do 2".
+  is_alternative: Bool = false,
+}
 
 // Each clause of a reply ends up in one of these lists, unless it adds nothing.
 pub data Remarks { understood: List<Remark>, set_aside: List<Statement> }
@@ -40,7 +46,9 @@ pub fn remarks_of(clauses: [Clause], offer: Offer) -> Remarks {
   parses = clauses.map(clause => parse(clause, offer))
   all_parts = parses.flat_map(parse => if parse is :parts(parts) { parts } else { [] })
   survey = Survey {
-    names_shifts: clauses.any(clause => clause.words.any(word => word.names_shifts())),
+    names_shifts: clauses.any(
+      clause => clause.words.any(word => word.names_shifts() or word is :any_one)
+    ),
     first_offer: parses.find_where(parse => parse is :parts(parts) and parts.any(is_an_offer)),
     opens_with_a_refusal: all_parts.first_where(part => part.target is not none) is some(first)
       and first.answer == :no,
@@ -105,7 +113,12 @@ fn complete(
     answer = part.answer else Answer.yes
 
     if part.target is some(target) {
-      remarks.push(Remark { answer, target, phrase: clause.text })
+      remarks.push(Remark {
+        answer,
+        target,
+        phrase: clause.text,
+        is_alternative: part.is_alternative,
+      })
     } else if covers_whole_offer(answer, around, survey, offer) {
       remarks.push(Remark {
         answer,

@@ -45,6 +45,8 @@ fn is_self_contained(words: [Word]) -> Bool {
     return false
   }
 
+  if words.has(:any_one) or words.first() == :otherwise { return false }
+
   for at in 1..words.size {
     match (words[at - 1], words[at]) {
       // The number may be a time or a count.

@@ -4,11 +4,13 @@
 import ./clauses { clauses_of }
 import ./decide { Statement }
 import ./offer { Offer }
-import ./remarks { Remark, remarks_of }
+import ./remarks { Remark, Remarks, remarks_of }
 
 // What all of a reply's remarks add up to.
 data Totals {
   refused: Set<Int> = Set(),
+  // This has the shifts of unclear clauses too, since those may be offers.
+  offered: Set<Int> = Set(),
   offered_by_number: Set<Int> = Set(),
   // How many remarks aren't refusals.
   offer_count: Size = 0,
@@ -16,16 +18,18 @@ data Totals {
 
 pub fn statements_of(reply: Str, offer: Offer) -> List<Statement> {
   remarks = remarks_of(clauses_of(reply), offer)
-  totals = totals_of(remarks.understood)
+  totals = totals_of(remarks)
   remarks.understood.flat_map(remark => statements_for(remark, totals)) + remarks.set_aside
 }
 
-fn totals_of(remarks: [Remark]) -> Totals {
-  var totals = Totals { offer_count: remarks.count(remark => remark.answer is not :no) }
-  for remark in remarks {
+fn totals_of(remarks: Remarks) -> Totals {
+  var totals = Totals { offer_count: remarks.understood.count(remark => remark.answer is not :no) }
+  for unclear in remarks.set_aside { totals.offered.add_all(unclear.shifts) }
+  for remark in remarks.understood {
     if remark.answer is :no {
       totals.refused.add_all(remark.target.shifts())
-    } else {
+    } else if not remark.target.is_unnamed {
+      totals.offered.add_all(remark.target.shifts())
       totals.offered_by_number.add_all(remark.target.by_number)
     }
   }
@@ -39,7 +43,21 @@ fn statements_for(remark: Remark, totals: Totals) -> List<Statement> {
     return [Statement { stance: :no, shifts: remark.target.shifts(), phrase }]
   }
 
+  // In "1 and 2, either is fine", the "either" means those two.
+  if remark.target.is_unnamed and not totals.offered.is_empty() {
+    return [
+      Statement { stance: :choice, shifts: totals.offered.difference(totals.refused), phrase },
+    ]
+  }
+
   shifts = without_exceptions(remark, totals)
+
+  // Nothing says how far back an "or" reaches, so it's set against every other offer.
+  if remark.is_alternative {
+    choices = totals.offered.difference(totals.refused).union(shifts)
+    return [Statement { stance: :choice, shifts: choices, phrase }]
+  }
+
   if may_limit_other_offers(remark, totals) {
     return [Statement { stance: :unclear(:ambiguous), shifts, phrase, is_open_ended: true }]
   }
@@ -48,7 +66,7 @@ fn statements_for(remark: Remark, totals: Totals) -> List<Statement> {
     return [Statement { stance: :unclear(:which_shift), shifts, phrase }]
   }
 
-  [Statement { stance: :yes, shifts, phrase }]
+  [Statement { stance: if remark.target.is_choice { :choice } else { :yes }, shifts, phrase }]
 }
 
 // In "Saturday, but not 4", the no is an exception. A no to the whole of a group, or to a shift

@@ -12,6 +12,10 @@ pub data Target {
   // It names no number and no day, as with "mornings".
   is_loose: Bool = false,
   is_plural: Bool = false,
+  // At most one of its shifts is meant.
+  is_choice: Bool = false,
+  // It's just "either" or "any", which may refer to shifts that are named elsewhere.
+  is_unnamed: Bool = false,
 }
 
 pub fn Target.shifts(self) -> Set<Int> { @by_number.union(@by_group) }
@@ -20,9 +24,16 @@ pub fn Target.shifts(self) -> Set<Int> { @by_number.union(@by_group) }
 data Item { numbers: Set<Int>?, days: Set<Int>?, period: Period? }
 
 pub fn read_target(edit cursor: Cursor, offer: Offer) -> Target fails Reason {
-  is_spelled = cursor.peek() is some(:spelled(_))
+  starts_with_any = cursor.accept(:any_one)
+  if starts_with_any and not cursor.sees_shifts() {
+    return Target { by_group: offer.numbers(), is_plural: true, is_choice: true, is_unnamed: true }
+  }
 
-  var items = List<Item>()
+  // "I can do two" and "any 2" may be counts, but "two and three" can't be.
+  may_be_count =
+    cursor.peek() is some(:spelled(_)) or (starts_with_any and cursor.peek() is some(:number(_)))
+
+  var items = List<Item>(), has_or = false
   loop {
     item = read_item(edit cursor, offer, items.last())
     items.push(item)
@@ -30,15 +41,19 @@ pub fn read_target(edit cursor: Cursor, offer: Offer) -> Target fails Reason {
     joiners = cursor.joiners()
     if not cursor.sees_shifts(joiners.size) { break }
     cursor.advance(joiners.size)
+    has_or = has_or or joiners.has(:otherwise)
 
     // In "Saturday 2", the number could be a shift, a date or a time.
     is_day_next = cursor.peek() is some(:days(_))
     if joiners.is_empty() and item.numbers is none and not is_day_next { fail Reason.which_shift }
   }
 
-  // "I can do two" may be a count, but "two and three" can't be.
-  if is_spelled and items.size == 1 { fail Reason.which_shift }
-  target_of(items, offer)
+  if may_be_count and items.size == 1 { fail Reason.which_shift }
+
+  // An "or" anywhere makes the whole list a choice, since "1 and 2 or 3" can be grouped two ways.
+  target = target_of(items, offer)
+  has_any = cursor.accept(:any_one) or starts_with_any
+  Target { ..target, is_choice: has_or or (has_any and target.shifts().size > 1) }
 }
 
 fn read_item(edit cursor: Cursor, offer: Offer, previous: Item?) -> Item fails Reason {

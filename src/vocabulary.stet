@@ -24,6 +24,9 @@ pub type Word =
   | comma
   | but
   | also
+  | otherwise
+  // "Either" or "any", which picks one shift out of several.
+  | any_one
   | answer(Answer, Side)
   | number(Int)
   // A number that's spelled out.
@@ -52,7 +55,7 @@ pub fn Word.names_shifts(self) -> Bool {
 }
 
 // Whether the word can stand between the items of a list.
-pub fn Word.is_joiner(self) -> Bool { self is :comma | :also }
+pub fn Word.is_joiner(self) -> Bool { self is :comma | :also | :otherwise }
 
 // A pattern is a row of slots with spaces between them. A slot lists its alternatives with `|`, and
 // may be left out if it ends in `?`. An `_` is a space inside an alternative. Patterns are in lower
@@ -115,6 +118,21 @@ const no_after: List<Text> = [
   "is|are out|bad",
 ]
 
+const any_of: List<Text> = [
+  "any|either|whichever one? of|of_them|of_those?",
+  "any day|time|shift",
+  "anything|anytime|whatever|whenever",
+  "just|only one of|of_them|of_those?",
+  "one of them|those?",
+  "one or the other",
+]
+
+const none_of: List<Text> = [
+  "none|neither of|of_them|of_those? work|works?",
+  "nothing",
+  "no to all|both|everything",
+]
+
 const courtesies: List<Text> = [
   "hi|hello|hey there|all|both|everyone|team?",
   "good morning|afternoon|evening",
@@ -147,6 +165,10 @@ fn entries() -> List<Entry> {
     means([:comma], [",|\n|("]),
     means([:but], ["but|however"]),
     means([:also], ["and|also|plus|&|+", "and also"]),
+    means([:otherwise], ["or|nor|/|otherwise|alternatively|or_else|and_/_or|failing_that|if_not"]),
+    means([:any_one], any_of),
+    means([:answer(:yes, :before), :any_one], ["not both"]),
+    means([:answer(:no, :before), :any_one], none_of),
     means([:filler], ["on|the|too|as_well|all_day|:"]),
     means([:dash], ["-|–|—"]),
     means([:through], ["to|through|thru"]),
@@ -196,6 +218,7 @@ fn calendar_entries() -> List<Entry> {
     name = period.name
     standalone: List<Text> = ["in? the? {name}s", "in? the {name} {shift_noun}", "{name} shifts"]
     found.push(means([:period(period, false)], standalone))
+    found.push(means([:any_one, :period(period, false)], ["any {name}"]))
     found.push(means([:period(period, true)], ["{name} shift|one?"]))
   }
 

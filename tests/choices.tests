@@ -1,0 +1,58 @@
+import /shifts { read_reply }
+import ./samples { outcome, week }
+
+fn either_or(reply: Str) -> Text { outcome(week(), reply) }
+
+test either_or {
+  "1 or 2"                                => "EE---"
+  "yes to 1/2"                            => "EE---"
+  "I can do 1, 2, or Saturday"            => "EE-EE"
+  "1 and 2 or 3"                          => "EEE--"
+  "either Friday or Sat am works"         => "-E-E-"
+  "one of 1 and 2"                        => "EE---"
+  "yes to 1 and either 2 or 3"            => "YEE--"
+  "yes to 1. 2 or 3 is fine too"          => "YEE--"
+  "I can do 1 or I can do 2"              => "EE---"
+  "I can do 1, I can do 2, or I can do 3" => "EEE--"
+  "Yes to 1. Otherwise 2."                => "EE---"
+  "yes 1, not 2, or I can do 3"           => "ENE--"
+  "1 and 2 but not both"                  => "EE---"
+  "Just one please. 1 and 2 are fine"     => "EE---"
+  "1 or 2, either is fine"                => "EE---"
+  "1 or 2. Yes to 1. Yes to 2"            => "EE---"
+  "1 or 2, not 2"                         => "EX---"
+  "any is fine"                           => "EEEEE"
+  "any morning"                           => "EE-E-"
+  "any time Friday"                       => "-Y---"
+  "not 1, any is fine"                    => "NEEEE"
+}
+
+fn refusals(reply: Str) -> Text { outcome(week(), reply) }
+
+test refusals {
+  "not 1 or 2"                     => "NN---"
+  "yes 1, not Saturday, or Friday" => "YN-NN"
+  "neither 1 nor 2"                => "NN---"
+  "can't do 1, can't do 2 either"  => "NN---"
+  "None of them work"              => "NNNNN"
+  "no, I can't do any"             => "NNNNN"
+}
+
+fn misleading(reply: Str) -> Text { outcome(week(), reply) }
+
+test misleading {
+  "any 2"                           => "-?--- which_shift"
+  "yes to 1 or"                     => "?---- ambiguous"
+  "yes to 1, or not"                => "?---- ambiguous"
+  "yes to 1 or not 2"               => "??--- ambiguous"
+  "yes to 1, or Friday perchance"   => "??--- unknown_words"
+  "Friday perchance, or I can do 1" => "E?--- unknown_words"
+}
+
+fn choices_in(reply: Str) -> List<List<Int>> { read_reply(week(), reply).choices }
+
+test choices_in {
+  "1 and 2"                               => []
+  "2 or 1. 4 or 5"                        => [[1, 2], [4, 5]]
+  "1 or 2, or I can do 3, either is fine" => [[1, 2, 3]]
+}
