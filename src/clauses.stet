@@ -23,7 +23,8 @@ pub fn clauses_of(reply: Str) -> List<Clause> {
 
   var joined = List<Fragment>()
   for at, fragment in fragments {
-    if at > 0 and continues(fragments[at - 1], fragment) and edit joined.last() is some(clause) {
+    if edit joined.last() is some(clause)
+        and (continues_condition(clause, fragment) or continues_list(fragments[at - 1], fragment)) {
       clause.words.push(:comma)
       clause.words.extend(fragment.words)
       clause.end = fragment.end
@@ -67,9 +68,17 @@ fn split_at_breaks(tokens: [Token]) -> List<Fragment> {
   fragments
 }
 
+// A condition that opens a sentence covers all of it, as in "If needed, I can do 1, and 2 works".
+fn continues_condition(clause: Fragment, after: Fragment) -> Bool {
+  clause.opening is :sentence
+    and after.opening is not :sentence
+    and clause.words.first() is some(first)
+    and first.is_condition()
+}
+
 // Whether a comma is inside a list, as in "not 1, 2 or 3", and not between two clauses, as in
 // "not 1, 2 is fine". Splitting a list would let part of it escape the list's "not".
-fn continues(before: Fragment, after: Fragment) -> Bool {
+fn continues_list(before: Fragment, after: Fragment) -> Bool {
   if after.opening is not :comma { return false }
 
   next = after.words[after.words.find_where(word => not word.is_joiner()) else 0..]

@@ -1,11 +1,12 @@
 // Pairs each yes or no in one clause with the shifts that it covers.
 
+import ./calendar { Period }
 import ./clauses { Clause }
 import ./cursor { Cursor }
 import ./decide { Reason }
 import ./offer { Offer }
 import ./targets { Target, read_target }
-import ./vocabulary { Answer }
+import ./vocabulary { Answer, Condition }
 
 // "Yes 1 no 2" has two parts. A part may lack its answer, as "1 and 3" does, or its target, as a
 // plain "yes" does. The rest of the reply then has to supply it.
@@ -14,6 +15,8 @@ pub data Part {
   target: Target?,
   // It comes after an "or".
   is_alternative: Bool = false,
+  // It only holds in this part of the day.
+  period: Period? = none,
 }
 
 // Fails if the clause has to be set aside. One that's only a courtesy has no parts.
@@ -21,7 +24,30 @@ pub fn parts_of(clause: Clause, offer: Offer) -> List<Part> fails Reason {
   if clause.words.any(word => word.is_unknown()) { fail Reason.unknown_words }
   if clause.is_question { fail Reason.question }
 
-  var cursor = Cursor.new(clause.words.filter(word => word is not :courtesy | :apology))
+  words = clause.words.filter(word => word is not :courtesy | :apology | :condition(_))
+  parts = read_parts(Cursor.new(words), offer)
+  match clause.words.filter(word => word is :condition(_)) {
+    [] => parts
+    [:condition(condition)] => under_condition(parts, condition)
+    else => fail Reason.ambiguous
+  }
+}
+
+// Nothing says how much of its clause a condition covers, so it's taken to cover all of it.
+fn under_condition(parts: [Part], condition: Condition) -> List<Part> fails Reason {
+  match parts {
+    [] if not condition.is_unless => [Part { answer: :maybe, target: none }]
+    [] => fail Reason.ambiguous
+    // "Not Friday unless it's mornings" means the same as "Friday if it's mornings".
+    [part] if (part.answer == :no) == condition.is_unless => [
+      Part { ..part, answer: :maybe, period: condition.period },
+    ]
+    _ if parts.any(part => part.answer == :no) => fail Reason.ambiguous
+    else => parts.map(part => Part { ..part, answer: :maybe })
+  }
+}
+
+fn read_parts(take cursor: Cursor, offer: Offer) -> List<Part> fails Reason {
   var parts = List<Part>()
   loop {
     joiners = cursor.joiners()
@@ -37,8 +63,7 @@ pub fn parts_of(clause: Clause, offer: Offer) -> List<Part> fails Reason {
   parts
 }
 
-// Only the first part of a clause can be incomplete, apart from the choice in "1 and either 2 or
-// 3".
+// Only a clause's first part can be incomplete, apart from the choice in "1 and either 2 or 3".
 fn can_follow(previous: Part?, part: Part) -> Bool {
   // "Yes to 1, or not 2" offers no second choice, but it does cast doubt on the first.
   if part.is_alternative and part.answer == :no { return false }
@@ -78,6 +103,7 @@ fn read_part(edit cursor: Cursor, offer: Offer) -> Part fails Reason {
 // Answers to the same shifts have to agree. In "yes to 1 and 2 doesn't work", they don't, and
 // nothing says where one ends and the other begins.
 fn combined(earlier: Answer?, next: Answer) -> Answer fails Reason {
-  if earlier is some(answer) and answer != next { fail Reason.ambiguous }
-  next
+  answer = earlier else return next
+  if (answer is :no) != (next is :no) { fail Reason.ambiguous }
+  if answer is :maybe { answer } else { next }
 }

@@ -1,5 +1,6 @@
 // Completes each clause from the ones around it, so that every answer has its shifts.
 
+import ./calendar { in_period }
 import ./clauses { Clause }
 import ./decide { Reason, Statement }
 import ./offer { Offer }
@@ -15,6 +16,8 @@ pub data Remark {
   phrase: Text,
   // It's offered in place of the reply's other shifts, as in "yes to 1, or I can do 2".
   is_alternative: Bool = false,
+  // Its condition may cover the reply's other offers too.
+  is_open_ended: Bool = false,
 }
 
 // Each clause of a reply ends up in one of these lists, unless it adds nothing.
@@ -92,6 +95,7 @@ fn mood_after(clause: Clause, parse: Parse, before: Mood) -> Mood {
   match last.answer {
     none | some(:yes) => :willing
     some(:no) => :refusing
+    some(:maybe) => :doubtful
   }
 }
 
@@ -111,24 +115,52 @@ fn complete(
   for part in parts {
     if part.answer is none and not implies_yes(clause, parts, around) { fail Reason.ambiguous }
     answer = part.answer else Answer.yes
+    target = part.target else (implied_target(answer, around, survey, offer) else continue)
 
-    if part.target is some(target) {
+    // In "not Saturday, or Friday if it's mornings", the "or" may belong to the refusal.
+    is_alternative = part.is_alternative and not (answer is :maybe and around.mood is :refusing)
+    is_open_ended = answer is :maybe and (part.target is none or has_floating_condition(clause))
+
+    ruled_out = ruled_out_by_condition(part, offer)
+    kept = Target { ..target, by_group: target.by_group.difference(ruled_out) }
+    remarks.push(Remark {
+      answer,
+      target: kept,
+      phrase: clause.text,
+      is_alternative,
+      is_open_ended,
+    })
+
+    if not ruled_out.is_empty() {
       remarks.push(Remark {
-        answer,
-        target,
-        phrase: clause.text,
-        is_alternative: part.is_alternative,
-      })
-    } else if covers_whole_offer(answer, around, survey, offer) {
-      remarks.push(Remark {
-        answer,
-        target: Target { by_group: offer.numbers() },
+        answer: :no,
+        target: Target { by_group: ruled_out },
         phrase: clause.text,
       })
     }
   }
 
   remarks
+}
+
+// In "yes to 1, if needed I can do 2", the condition could go with either shift.
+fn has_floating_condition(clause: Clause) -> Bool {
+  at = clause.words.find_where(word => word.is_condition()) else return false
+  opens_sentence = at == 0 and clause.opening is :sentence
+  not opens_sentence and not clause.words[..at].any(word => word.names_shifts())
+}
+
+// "Friday if it's mornings" turns down Friday's other shifts. A shift that was picked by its number
+// isn't turned down, since the condition may be meant for something else in the list.
+fn ruled_out_by_condition(part: Part, offer: Offer) -> Set<Int> {
+  if part.period is some(period)
+      and part.target is some(target)
+      and target.by_number.is_empty()
+      and not target.is_unnamed {
+    target.by_group.intersection(in_period(offer, period, :outside))
+  } else {
+    Set()
+  }
 }
 
 // The offer asks for numbers, so shifts with no answer are a yes. But they may also be the end of
@@ -144,15 +176,17 @@ fn implies_yes(clause: Clause, parts: [Part], around: Surroundings) -> Bool {
   }
 }
 
-// Says what an answer with no shifts covers: the whole offer, or nothing, as in "Yes, 1 and 3".
-fn covers_whole_offer(answer: Answer, around: Surroundings, survey: Survey, offer: Offer) -> Bool
+// What an answer with no shifts covers. It's none if the answer adds nothing, as in "Yes, 1 and 3".
+fn implied_target(answer: Answer, around: Surroundings, survey: Survey, offer: Offer) -> Target?
     fails Reason {
+  whole_offer = Target { by_group: offer.numbers() }
   match answer {
-    :yes if survey.first_offer is not none => false
-    :yes if offer.shifts.size == 1 => true
-    :yes => fail Reason.which_shift
-    :no if not survey.names_shifts => true
-    :no if survey.opens_with_a_refusal and not around.follows_an_offer => false
+    :yes if survey.first_offer is not none => none
+    :maybe if survey.first_offer is not none => Target {}
+    :yes | :maybe if offer.shifts.size == 1 => whole_offer
+    :yes | :maybe => fail Reason.which_shift
+    :no if not survey.names_shifts => whole_offer
+    :no if survey.opens_with_a_refusal and not around.follows_an_offer => none
     // It may take back what came before, as in "1, no, 2".
     :no => fail Reason.ambiguous
   }

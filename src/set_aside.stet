@@ -40,12 +40,12 @@ fn shifts_mentioned(words: [Word], offer: Offer) -> Set<Int> {
 
 // Whether a clause is plainly about the shifts that it names, as "2 is my birthday" is. Any other
 // might take back a yes elsewhere, as "just kidding" or "leaving at 2" does.
-fn is_self_contained(words: [Word]) -> Bool {
-  if not words.any(word => word is :number(_) | :days(_) | :date(..)) or words.has(:vague) {
-    return false
-  }
+fn is_self_contained(clause: [Word]) -> Bool {
+  // Whatever its condition says, "2 if I can leave at 3" is about shift 2.
+  words = clause[..clause.find_where(word => word.is_condition()) else clause.size]
 
-  if words.has(:any_one) or words.first() == :otherwise { return false }
+  if not words.any(word => word is :number(_) | :days(_) | :date(..)) { return false }
+  if words.any(word => word is :vague | :any_one) or words.first() == :otherwise { return false }
 
   for at in 1..words.size {
     match (words[at - 1], words[at]) {

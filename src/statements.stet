@@ -12,7 +12,7 @@ data Totals {
   // This has the shifts of unclear clauses too, since those may be offers.
   offered: Set<Int> = Set(),
   offered_by_number: Set<Int> = Set(),
-  // How many remarks aren't refusals.
+  // How many remarks offer some shifts.
   offer_count: Size = 0,
 }
 
@@ -23,7 +23,7 @@ pub fn statements_of(reply: Str, offer: Offer) -> List<Statement> {
 }
 
 fn totals_of(remarks: Remarks) -> Totals {
-  var totals = Totals { offer_count: remarks.understood.count(remark => remark.answer is not :no) }
+  var totals = Totals { offer_count: remarks.understood.count(is_an_offer) }
   for unclear in remarks.set_aside { totals.offered.add_all(unclear.shifts) }
   for remark in remarks.understood {
     if remark.answer is :no {
@@ -37,17 +37,33 @@ fn totals_of(remarks: Remarks) -> Totals {
   totals
 }
 
+fn is_an_offer(remark: Remark) -> Bool {
+  remark.answer is not :no and not remark.target.shifts().is_empty()
+}
+
 fn statements_for(remark: Remark, totals: Totals) -> List<Statement> {
-  phrase = remark.phrase
-  if remark.answer is :no {
-    return [Statement { stance: :no, shifts: remark.target.shifts(), phrase }]
+  Remark { phrase, is_open_ended, .. } = remark
+  match remark.answer {
+    :no => [Statement { stance: :no, shifts: remark.target.shifts(), phrase }]
+    :yes => [offer_in(remark, totals)]
+    :maybe => {
+      offered = offer_in(remark, totals)
+
+      // The condition in "yes to 1, or maybe 2" is only on 2, though the choice has both.
+      shifts = offered.shifts.intersection(remark.target.shifts())
+      condition = Statement { stance: :condition, shifts, phrase, is_open_ended }
+      if offered.stance is :yes { [condition] } else { [offered, condition] }
+    }
   }
+}
+
+// What a remark offers, leaving aside any condition.
+fn offer_in(remark: Remark, totals: Totals) -> Statement {
+  phrase = remark.phrase
 
   // In "1 and 2, either is fine", the "either" means those two.
   if remark.target.is_unnamed and not totals.offered.is_empty() {
-    return [
-      Statement { stance: :choice, shifts: totals.offered.difference(totals.refused), phrase },
-    ]
+    return Statement { stance: :choice, shifts: totals.offered.difference(totals.refused), phrase }
   }
 
   shifts = without_exceptions(remark, totals)
@@ -55,18 +71,18 @@ fn statements_for(remark: Remark, totals: Totals) -> List<Statement> {
   // Nothing says how far back an "or" reaches, so it's set against every other offer.
   if remark.is_alternative {
     choices = totals.offered.difference(totals.refused).union(shifts)
-    return [Statement { stance: :choice, shifts: choices, phrase }]
+    return Statement { stance: :choice, shifts: choices, phrase }
   }
 
   if may_limit_other_offers(remark, totals) {
-    return [Statement { stance: :unclear(:ambiguous), shifts, phrase, is_open_ended: true }]
+    return Statement { stance: :unclear(:ambiguous), shifts, phrase, is_open_ended: true }
   }
 
   if may_be_limited_by_a_number(remark, totals) {
-    return [Statement { stance: :unclear(:which_shift), shifts, phrase }]
+    return Statement { stance: :unclear(:which_shift), shifts, phrase }
   }
 
-  [Statement { stance: if remark.target.is_choice { :choice } else { :yes }, shifts, phrase }]
+  Statement { stance: if remark.target.is_choice { :choice } else { :yes }, shifts, phrase }
 }
 
 // In "Saturday, but not 4", the no is an exception. A no to the whole of a group, or to a shift

@@ -5,7 +5,10 @@
 
 import ./calendar { Days, Period }
 
-pub type Answer = yes | no
+pub type Answer = yes | no | maybe
+
+// A whole condition, such as "if needed". The period is the one in "if it's mornings".
+pub data Condition { is_unless: Bool, period: Period? }
 
 // Where an answer stands in relation to its shifts: "not 2", "2 works", and "yes 2" or "2 yes".
 // "Work" has to follow a plural, since "Saturday work" may mean that the volunteer is at work.
@@ -28,6 +31,9 @@ pub type Word =
   // "Either" or "any", which picks one shift out of several.
   | any_one
   | answer(Answer, Side)
+  | condition(Condition)
+  // An "if" or the like, where what follows isn't a known condition.
+  | unknown_condition
   | number(Int)
   // A number that's spelled out.
   | spelled(Int)
@@ -47,7 +53,11 @@ pub type Word =
   // The flag is set if it only makes sense after a day, as "am" does.
   | period(Period, Bool)
 
-pub fn Word.is_unknown(self) -> Bool { self is :unknown | :vague | :month(_) | :through }
+pub fn Word.is_unknown(self) -> Bool {
+  self is :unknown | :vague | :unknown_condition | :month(_) | :through
+}
+
+pub fn Word.is_condition(self) -> Bool { self is :condition(_) | :unknown_condition }
 
 // Whether the word can be part of the name of a shift.
 pub fn Word.names_shifts(self) -> Bool {
@@ -118,6 +128,30 @@ const no_after: List<Text> = [
   "is|are out|bad",
 ]
 
+const maybe_on_either_side: List<Text> = [
+  "maybe|perhaps|possibly|probably|hopefully|tentatively",
+  "maybe|probably not",
+  "i|we? might|should be_able_to? {work}",
+  "i|we? might|should be_able_to|be_free",
+  "i|we? can|could probably|maybe|possibly {work}",
+  "{i_am}? not_sure|unsure|dunno about|yet?",
+  "i think so?",
+  "at a pinch|push",
+  "as a backup",
+]
+
+const provided = "if|only_if|provided|providing|as_long_as|so_long_as|assuming"
+
+const circumstances: List<Text> = [
+  "really? needed|necessary|need_be|possible",
+  "you really? need me|us|someone|help|people?",
+  "youre|you_are short|stuck|desperate|short_handed|short_-_handed",
+  "nobody|no_one else can",
+  "i|we can? get|find a ride|lift|sitter|babysitter",
+  "i|we can",
+  "{i_am} free",
+]
+
 const any_of: List<Text> = [
   "any|either|whichever one? of|of_them|of_those?",
   "any day|time|shift",
@@ -159,6 +193,9 @@ fn entries() -> List<Entry> {
     means([:answer(:no, :either)], no_on_either_side),
     means([:answer(:no, :before)], no_before),
     means([:answer(:no, :after)], no_after),
+    means([:answer(:maybe, :either)], maybe_on_either_side),
+    means([:answer(:maybe, :after)], ["may|could work", "might|may|should be ok|fine"]),
+    means([:unknown_condition], ["{provided}|unless|when|depending|depends"]),
     means([:noun], ["shift|shifts|number|numbers|#"]),
     means([:full_stop], [".|!|;|…|)"]),
     means([:question_mark], ["?"]),
@@ -176,8 +213,19 @@ fn entries() -> List<Entry> {
     means([:courtesy], courtesies),
     means([:apology], ["{i_am}? so? sorry", "im_afraid|unfortunately|sadly|apologies|:_(|:_-_("]),
   ]
+    + conditions(none, circumstances)
     + spelled_numbers()
     + calendar_entries()
+}
+
+fn conditions(period: Period?, endings: [Text]) -> List<Entry> {
+  [
+    means(
+      [:condition(Condition { is_unless: false, period })],
+      endings.map(it => "{provided} {it}"),
+    ),
+    means([:condition(Condition { is_unless: true, period })], endings.map(it => "unless {it}")),
+  ]
 }
 
 fn spelled_numbers() -> List<Entry> {
@@ -218,6 +266,7 @@ fn calendar_entries() -> List<Entry> {
     name = period.name
     standalone: List<Text> = ["in? the? {name}s", "in? the {name} {shift_noun}", "{name} shifts"]
     found.push(means([:period(period, false)], standalone))
+    found.extend(conditions(period, ["it's|its|it_is? in|in_the|the|a|an? {name}|{name}s shift?"]))
     found.push(means([:any_one, :period(period, false)], ["any {name}"]))
     found.push(means([:period(period, true)], ["{name} shift|one?"]))
   }

@@ -1,0 +1,60 @@
+import /shifts { read_reply }
+import ./samples { outcome, shift_on, week }
+
+const example = "yes to 1 and 3, not Saturday, or Friday if it's mornings"
+
+test "the spec's example" {
+  expect outcome(week(), example) == "YCYNN"
+  expect read_reply(week(), example).decisions[1].phrases == ["or Friday if it's mornings"]
+}
+
+test "in the spec's example, a yes by number gives way to what's said about its day" {
+  shifts = [shift_on(15, 9, 12), shift_on(15, 14, 17), shift_on(16, 9, 12)]
+  expect outcome(shifts, example) == "CNX"
+}
+
+fn conditional(reply: Str) -> Text { outcome(week(), reply) }
+
+test conditional {
+  "2 if needed"                                  => "-C---"
+  "yes to 1, 2 if I can get a ride"              => "YC---"
+  "yes to 1 and 2 if you're short"               => "CC---"
+  "I can do 1, 2 and 3 if needed"                => "CCC--"
+  "yes to 1 and 2, but only if needed"           => "CC---"
+  "yes to 1 (if needed), not 2"                  => "CN---"
+  "yes to 1, if needed I can do 2"               => "CC---"
+  "Yes to 1. If needed, I can do 2, and 3 works" => "YCC--"
+  "Yes to 1. 1 if needed"                        => "C----"
+  "yes 1 maybe 2"                                => "YC---"
+  "I can do 1, I think"                          => "C----"
+  "I think I can do 1"                           => "C----"
+  "yes 1, not sure about Saturday"               => "Y--CC"
+  "yes to 1, or maybe 2"                         => "EC---"
+  "1 or 2 if needed"                             => "CC---"
+  "Saturday if it's the morning"                 => "---CN"
+  "not Saturday unless it's mornings"            => "---CN"
+  "Saturday unless it's mornings"                => "---CC"
+  "Friday if it's an evening shift"              => "-N---"
+  "3 and Friday if it's mornings"                => "-CC--"
+}
+
+fn unclear(reply: Str) -> Text { outcome(week(), reply) }
+
+test unclear {
+  "maybe"                              => "----- which_shift"
+  "can't do 1 if needed"               => "?---- ambiguous"
+  "yes 2, not 1, unless needed"        => "N?--- ambiguous"
+  "2 if needed, and 3"                 => "-??-- ambiguous"
+  "yes to 1, 2 if I can leave early"   => "Y?--- unknown_words"
+  "yes to 1, if my car is fixed"       => "?---- unknown_words"
+  "yes to 1, provided Saturday is dry" => "?--?? unknown_words"
+  "If my car is fixed, I can do 2"     => "-?--- unknown_words"
+}
+
+fn to_one_shift(reply: Str) -> Text { outcome([shift_on(14, 9, 12)], reply) }
+
+test to_one_shift {
+  "probably"       => "C"
+  "Yes, if needed" => "C"
+  "yes if I can"   => "C"
+}
