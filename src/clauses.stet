@@ -79,6 +79,7 @@ fn continues_condition(clause: Fragment, after: Fragment) -> Bool {
 // Whether a comma is inside a list, as in "not 1, 2 or 3", and not between two clauses, as in
 // "not 1, 2 is fine". Splitting a list would let part of it escape the list's "not".
 fn continues_list(before: Fragment, after: Fragment) -> Bool {
+  if after.opening is not :sentence and after.words.first() == :except { return true }
   if after.opening is not :comma { return false }
 
   next = after.words[after.words.find_where(word => not word.is_joiner()) else 0..]

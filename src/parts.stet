@@ -13,6 +13,8 @@ import ./vocabulary { Answer, Condition }
 pub data Part {
   answer: Answer?,
   target: Target?,
+  // The shifts after an "except", which get the opposite answer. The target leaves them out.
+  exception: Target? = none,
   // It comes after an "or".
   is_alternative: Bool = false,
   // It only holds in this part of the day.
@@ -35,6 +37,8 @@ pub fn parts_of(clause: Clause, offer: Offer) -> List<Part> fails Reason {
 
 // Nothing says how much of its clause a condition covers, so it's taken to cover all of it.
 fn under_condition(parts: [Part], condition: Condition) -> List<Part> fails Reason {
+  if parts.any(part => part.exception is not none) { fail Reason.ambiguous }
+
   match parts {
     [] if not condition.is_unless => [Part { answer: :maybe, target: none }]
     [] => fail Reason.ambiguous
@@ -85,6 +89,7 @@ fn read_part(edit cursor: Cursor, offer: Offer) -> Part fails Reason {
   if cursor.is_done() { return Part { answer, target: none } }
   if is_misplaced or not cursor.sees_target() { fail Reason.ambiguous }
   target = read_target(edit cursor, offer)
+  exception = read_exception(edit cursor, target, offer)
 
   has_lead = answer is not none
   while cursor.peek() is some(:answer(next, side)) and side is not :before {
@@ -97,7 +102,21 @@ fn read_part(edit cursor: Cursor, offer: Offer) -> Part fails Reason {
     cursor.advance()
   }
 
-  Part { answer, target }
+  // "I can't do both" doesn't say which of them is ruled out.
+  if answer == :no and (target.is_total or target.is_only) { fail Reason.ambiguous }
+  Part { answer, target: target.without(exception?.shifts() else Set()), exception }
+}
+
+fn read_exception(edit cursor: Cursor, from: Target, offer: Offer) -> Target? fails Reason {
+  commas = if cursor.peek() == :comma { 1 } else { 0 }
+  if cursor.peek(commas) != :except { return none }
+  cursor.advance(commas + 1)
+
+  // In "Saturday except mornings", only Saturday's morning is meant.
+  exception = read_target(edit cursor, offer).within(from.shifts())
+  if exception.shifts().is_empty() or exception.shifts() == from.shifts() { fail Reason.ambiguous }
+  if exception.is_rest or exception.is_unnamed { fail Reason.ambiguous }
+  exception
 }
 
 // Answers to the same shifts have to agree. In "yes to 1 and 2 doesn't work", they don't, and

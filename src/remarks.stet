@@ -50,7 +50,7 @@ pub fn remarks_of(clauses: [Clause], offer: Offer) -> Remarks {
   all_parts = parses.flat_map(parse => if parse is :parts(parts) { parts } else { [] })
   survey = Survey {
     names_shifts: clauses.any(
-      clause => clause.words.any(word => word.names_shifts() or word is :any_one)
+      clause => clause.words.any(word => word.names_shifts() or word.is_quantifier())
     ),
     first_offer: parses.find_where(parse => parse is :parts(parts) and parts.any(is_an_offer)),
     opens_with_a_refusal: all_parts.first_where(part => part.target is not none) is some(first)
@@ -82,7 +82,9 @@ fn parse(clause: Clause, offer: Offer) -> Parse {
   :parts(parts_of(clause, offer) catch reason { return :failed(reason) })
 }
 
-fn is_an_offer(part: Part) -> Bool { part.target is not none and part.answer != :no }
+fn is_an_offer(part: Part) -> Bool {
+  part.target is not none and (part.answer != :no or part.exception is not none)
+}
 
 fn is_only_an_apology(clause: Clause) -> Bool {
   clause.words.has(:apology) and clause.words.all(word => word is :apology | :courtesy)
@@ -122,7 +124,7 @@ fn complete(
     is_open_ended = answer is :maybe and (part.target is none or has_floating_condition(clause))
 
     ruled_out = ruled_out_by_condition(part, offer)
-    kept = Target { ..target, by_group: target.by_group.difference(ruled_out) }
+    kept = target.without(ruled_out)
     remarks.push(Remark {
       answer,
       target: kept,
@@ -130,6 +132,11 @@ fn complete(
       is_alternative,
       is_open_ended,
     })
+
+    if part.exception is some(exception) {
+      opposite: Answer = if answer is :no { :yes } else { :no }
+      remarks.push(Remark { answer: opposite, target: exception, phrase: clause.text })
+    }
 
     if not ruled_out.is_empty() {
       remarks.push(Remark {
@@ -147,7 +154,7 @@ fn complete(
 fn has_floating_condition(clause: Clause) -> Bool {
   at = clause.words.find_where(word => word.is_condition()) else return false
   opens_sentence = at == 0 and clause.opening is :sentence
-  not opens_sentence and not clause.words[..at].any(word => word.names_shifts())
+  not opens_sentence and not clause.words[..at].any(word => word.names_shifts() or word is :rest)
 }
 
 // "Friday if it's mornings" turns down Friday's other shifts. A shift that was picked by its number
@@ -156,7 +163,8 @@ fn ruled_out_by_condition(part: Part, offer: Offer) -> Set<Int> {
   if part.period is some(period)
       and part.target is some(target)
       and target.by_number.is_empty()
-      and not target.is_unnamed {
+      and not target.is_unnamed
+      and not target.is_rest {
     target.by_group.intersection(in_period(offer, period, :outside))
   } else {
     Set()
@@ -172,7 +180,7 @@ fn implies_yes(clause: Clause, parts: [Part], around: Surroundings) -> Bool {
     :neutral => true
     :willing => clause.opening is not :but
     :refusing => clause.opening is :but
-    :doubtful => false
+    :doubtful => clause.words.first() == :only
   }
 }
 

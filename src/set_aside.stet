@@ -45,7 +45,10 @@ fn is_self_contained(clause: [Word]) -> Bool {
   words = clause[..clause.find_where(word => word.is_condition()) else clause.size]
 
   if not words.any(word => word is :number(_) | :days(_) | :date(..)) { return false }
-  if words.any(word => word is :vague | :any_one) or words.first() == :otherwise { return false }
+  if words.any(word => word is :vague | :only | :except or word.is_quantifier())
+      or words.first() == :otherwise {
+    return false
+  }
 
   for at in 1..words.size {
     match (words[at - 1], words[at]) {

@@ -6,10 +6,10 @@ import ./decide { Statement }
 import ./offer { Offer }
 import ./remarks { Remark, Remarks, remarks_of }
 
-// What all of a reply's remarks add up to.
+// What all of a reply's remarks add up to. An unclear clause counts as an offer, since it may be
+// one.
 data Totals {
   refused: Set<Int> = Set(),
-  // This has the shifts of unclear clauses too, since those may be offers.
   offered: Set<Int> = Set(),
   offered_by_number: Set<Int> = Set(),
   // How many remarks offer some shifts.
@@ -17,14 +17,35 @@ data Totals {
 }
 
 pub fn statements_of(reply: Str, offer: Offer) -> List<Statement> {
-  remarks = remarks_of(clauses_of(reply), offer)
+  remarks = with_rest_resolved(remarks_of(clauses_of(reply), offer))
   totals = totals_of(remarks)
   remarks.understood.flat_map(remark => statements_for(remark, totals)) + remarks.set_aside
 }
 
+// Takes every shift that the reply names out of "the rest".
+fn with_rest_resolved(take remarks: Remarks) -> Remarks {
+  var named = Set<Int>()
+  for unclear in remarks.set_aside { named.add_all(unclear.shifts) }
+  for remark in remarks.understood {
+    if not remark.target.is_rest and not remark.target.is_unnamed {
+      named.add_all(remark.target.shifts())
+    }
+  }
+
+  for edit remark in remarks.understood {
+    if remark.target.is_rest { remark.target = remark.target.without(named) }
+  }
+
+  remarks
+}
+
 fn totals_of(remarks: Remarks) -> Totals {
   var totals = Totals { offer_count: remarks.understood.count(is_an_offer) }
-  for unclear in remarks.set_aside { totals.offered.add_all(unclear.shifts) }
+  for unclear in remarks.set_aside {
+    totals.offered.add_all(unclear.shifts)
+    if not unclear.shifts.is_empty() { totals.offer_count += 1 }
+  }
+
   for remark in remarks.understood {
     if remark.answer is :no {
       totals.refused.add_all(remark.target.shifts())
@@ -63,7 +84,8 @@ fn offer_in(remark: Remark, totals: Totals) -> Statement {
 
   // In "1 and 2, either is fine", the "either" means those two.
   if remark.target.is_unnamed and not totals.offered.is_empty() {
-    return Statement { stance: :choice, shifts: totals.offered.difference(totals.refused), phrase }
+    shifts = totals.offered.intersection(remark.target.shifts()).difference(totals.refused)
+    return Statement { stance: :choice, shifts, phrase }
   }
 
   shifts = without_exceptions(remark, totals)
@@ -96,9 +118,10 @@ fn without_exceptions(remark: Remark, totals: Totals) -> Set<Int> {
   }
 }
 
-// "Saturday is fine. Mornings are best" doesn't offer all of Saturday and every morning.
+// After "1 and 4 are fine", "mornings are good" or "just 4" may narrow the offer, and not add to
+// it.
 fn may_limit_other_offers(remark: Remark, totals: Totals) -> Bool {
-  remark.target.is_loose and totals.offer_count > 1
+  (remark.target.is_loose or remark.target.is_only) and totals.offer_count > 1
 }
 
 // "Saturday is fine, 4 please" may offer just one of Saturday's shifts.

@@ -4,6 +4,7 @@ import ./calendar { Period, are_in_one_week, in_period, on_date, on_days, starts
 import ./cursor { Cursor }
 import ./decide { Reason }
 import ./offer { Offer }
+import ./vocabulary { Word }
 
 pub data Target {
   by_number: Set<Int> = Set(),
@@ -16,6 +17,12 @@ pub data Target {
   is_choice: Bool = false,
   // It's just "either" or "any", which may refer to shifts that are named elsewhere.
   is_unnamed: Bool = false,
+  // It leaves out whatever the reply names elsewhere, as "the rest" does.
+  is_rest: Bool = false,
+  // It has an "all" or a "both".
+  is_total: Bool = false,
+  // It has an "only" or a "just".
+  is_only: Bool = false,
 }
 
 pub fn Target.shifts(self) -> Set<Int> { @by_number.union(@by_group) }
@@ -23,15 +30,55 @@ pub fn Target.shifts(self) -> Set<Int> { @by_number.union(@by_group) }
 // One entry in a list. It means the shifts that match all of its fields.
 data Item { numbers: Set<Int>?, days: Set<Int>?, period: Period? }
 
+pub fn Target.without(self, shifts: Set<Int>) -> Target {
+  Target {
+    ..self,
+    by_number: @by_number.difference(shifts),
+    by_group: @by_group.difference(shifts),
+  }
+}
+
+pub fn Target.within(self, shifts: Set<Int>) -> Target { @without(@shifts().difference(shifts)) }
+
+// Reads a list, along with any word before or after it that says how many of its shifts are meant.
 pub fn read_target(edit cursor: Cursor, offer: Offer) -> Target fails Reason {
-  starts_with_any = cursor.accept(:any_one)
-  if starts_with_any and not cursor.sees_shifts() {
-    return Target { by_group: offer.numbers(), is_plural: true, is_choice: true, is_unnamed: true }
+  starts_with_only = cursor.accept(:only)
+  leading = read_quantifier(edit cursor)
+  everything = Target { by_group: offer.numbers(), is_plural: true }
+
+  var target = if cursor.accept(:rest) {
+    Target { ..everything, is_rest: true }
+  } else if cursor.sees_shifts() {
+    read_list(edit cursor, offer, is_quantified: leading is not none)
+  } else if leading is not none {
+    Target { ..everything, is_loose: true, is_unnamed: leading == :any_one }
+  } else {
+    fail Reason.ambiguous
   }
 
-  // "I can do two" and "any 2" may be counts, but "two and three" can't be.
+  size = target.shifts().size
+  match leading else read_quantifier(edit cursor) {
+    some(:any_one) => target.is_choice = target.is_choice or size > 1
+    some(:both) if size != 2 => fail Reason.which_shift
+    some(_) => target.is_total = true
+    none => {}
+  }
+
+  target.is_only = cursor.accept(:only) or starts_with_only
+  target
+}
+
+fn read_quantifier(edit cursor: Cursor) -> Word? {
+  word = try cursor.peek()
+  if word is not :any_one | :all | :both { return none }
+  cursor.advance()
+  word
+}
+
+fn read_list(edit cursor: Cursor, offer: Offer, is_quantified: Bool) -> Target fails Reason {
+  // "I can do two" and "all 3" may be counts, but "two and three" can't be.
   may_be_count =
-    cursor.peek() is some(:spelled(_)) or (starts_with_any and cursor.peek() is some(:number(_)))
+    cursor.peek() is some(:spelled(_)) or (is_quantified and cursor.peek() is some(:number(_)))
 
   var items = List<Item>(), has_or = false
   loop {
@@ -51,9 +98,7 @@ pub fn read_target(edit cursor: Cursor, offer: Offer) -> Target fails Reason {
   if may_be_count and items.size == 1 { fail Reason.which_shift }
 
   // An "or" anywhere makes the whole list a choice, since "1 and 2 or 3" can be grouped two ways.
-  target = target_of(items, offer)
-  has_any = cursor.accept(:any_one) or starts_with_any
-  Target { ..target, is_choice: has_or or (has_any and target.shifts().size > 1) }
+  Target { ..target_of(items, offer), is_choice: has_or }
 }
 
 fn read_item(edit cursor: Cursor, offer: Offer, previous: Item?) -> Item fails Reason {

@@ -30,6 +30,12 @@ pub type Word =
   | otherwise
   // "Either" or "any", which picks one shift out of several.
   | any_one
+  | all
+  | both
+  // The shifts that the reply doesn't otherwise name.
+  | rest
+  | except
+  | only
   | answer(Answer, Side)
   | condition(Condition)
   // An "if" or the like, where what follows isn't a known condition.
@@ -63,6 +69,9 @@ pub fn Word.is_condition(self) -> Bool { self is :condition(_) | :unknown_condit
 pub fn Word.names_shifts(self) -> Bool {
   self is :number(_) | :spelled(_) | :range(..) | :noun | :days(_) | :date(..) | :period(..)
 }
+
+// Whether the word can stand for some shifts by itself, as in "all" or "the rest".
+pub fn Word.is_quantifier(self) -> Bool { self is :any_one | :all | :both | :rest }
 
 // Whether the word can stand between the items of a list.
 pub fn Word.is_joiner(self) -> Bool { self is :comma | :also | :otherwise }
@@ -182,6 +191,7 @@ const vague_words: List<Text> = [
   "today|tonight|tomorrow|week|next|month",
   "hour|hours|hrs|minutes|mins|oclock|till|until|before|after|late|early|leave",
   "-|–|—|: work",
+  "all good|ok|fine",
 ]
 
 fn entries() -> List<Entry> {
@@ -206,7 +216,21 @@ fn entries() -> List<Entry> {
     means([:any_one], any_of),
     means([:answer(:yes, :before), :any_one], ["not both"]),
     means([:answer(:no, :before), :any_one], none_of),
-    means([:filler], ["on|the|too|as_well|all_day|:"]),
+    means([:all], ["all of|of_them|of_those|shifts?", "everything|every_shift|every_day"]),
+    means([:both], ["both of|of_them|of_those|shifts?"]),
+    means([:rest], ["the rest", "all|all_of? the? others", "everything else"]),
+    means(
+      [:any_one, :rest],
+      ["any other|others|of_the_others|other_day|other_shift", "anything else"],
+    ),
+    means([:answer(:no, :before), :rest], ["nothing else", "none of the others|rest"]),
+    means([:except], ["except for?", "apart from", "other than"]),
+    means([:all, :except], ["all|all_of_them|everything|every_shift|every_day but not?"]),
+    means([:any_one, :except], ["any|any_day|anything but not?"]),
+    means([:answer(:no, :before), :any_one, :except], ["none|nothing but"]),
+    means([:only], ["only|just"]),
+    means([:answer(:yes, :before), :only], ["i|we? can only {work}"]),
+    means([:filler], ["on|the|too|as_well|all_day|at_all|:"]),
     means([:dash], ["-|–|—"]),
     means([:through], ["to|through|thru"]),
     means([:vague], vague_words),
@@ -264,11 +288,10 @@ fn calendar_entries() -> List<Entry> {
   for index, names in month_names { found.push(means([:month(index + 1)], ["of? {names}"])) }
   for period in Period.all {
     name = period.name
-    standalone: List<Text> = ["in? the? {name}s", "in? the {name} {shift_noun}", "{name} shifts"]
-    found.push(means([:period(period, false)], standalone))
+    found.push(means([:period(period, false)], ["in? the? {name}s", "{name} shifts|ones"]))
     found.extend(conditions(period, ["it's|its|it_is? in|in_the|the|a|an? {name}|{name}s shift?"]))
     found.push(means([:any_one, :period(period, false)], ["any {name}"]))
-    found.push(means([:period(period, true)], ["{name} shift|one?"]))
+    found.push(means([:period(period, true)], ["in_the? {name} shift|one?"]))
   }
 
   found

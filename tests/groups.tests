@@ -1,0 +1,53 @@
+import ./samples { outcome, shift_on, week }
+
+fn whole_groups(reply: Str) -> Text { outcome(week(), reply) }
+
+test whole_groups {
+  "Hi all, I can do all of them"    => "YYYYY"
+  "both Saturday shifts"            => "---YY"
+  "1 and 2 both work"               => "YY---"
+  "no to all"                       => "NNNNN"
+  "can't do 2 at all"               => "-N---"
+  "yes to 1, no to the rest"        => "YNNNN"
+  "can't do 2, the others are fine" => "YNYYY"
+  "1 please, nothing else"          => "YNNNN"
+  "yes 1, the rest if needed"       => "YCCCC"
+  "not 2, any other day is fine"    => "ENEEE"
+  "I can only do 2"                 => "-Y---"
+  "Sorry, just Saturday morning"    => "---Y-"
+  "mornings only, not Thursday"     => "NYNY-"
+}
+
+fn exceptions(reply: Str) -> Text { outcome(week(), reply) }
+
+test exceptions {
+  "all but 2"                                => "YNYYY"
+  "all but not 2"                            => "YNYYY"
+  "yes to everything, except 2 and Saturday" => "YNYNN"
+  "all except 2 don't work"                  => "-?--- ambiguous"
+  "anything but Thursday is fine"            => "NENEE"
+  "Saturday except mornings"                 => "---NY"
+  "can't do any apart from 2"                => "NYNNN"
+  "nothing but 1 or 2"                       => "EENNN"
+  "not Saturday, except 4"                   => "---YN"
+}
+
+fn misleading(reply: Str) -> Text { outcome(week(), reply) }
+
+test misleading {
+  "both"                                   => "----- which_shift"
+  "all 3"                                  => "--?-- which_shift"
+  "can't do all of them"                   => "----- ambiguous"
+  "can't do both 1 and 2"                  => "??--- ambiguous"
+  "not only 1"                             => "?---- ambiguous"
+  "can't do 2, all good"                   => "-N--- unknown_words"
+  "1 and 2 are fine. Just 2 please"        => "??--- ambiguous"
+  "yes to 1 and 2, all are fine"           => "????? ambiguous"
+  "can't do Saturday, the morning is fine" => "??-?N which_shift"
+  "Saturday is tricky, just mornings"      => "??-?? ambiguous unknown_words"
+  "weekdays but Friday"                    => "???-- ambiguous"
+  "Saturday except 1"                      => "?--?? ambiguous"
+  "yes to all. Except 2"                   => "????? ambiguous ambiguous"
+}
+
+expect outcome([shift_on(14, 9, 12), shift_on(15, 9, 12)], "Both please") == "YY"
