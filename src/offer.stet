@@ -15,6 +15,17 @@ pub fn Shift.finish(self) -> Int {
   if @end < @start { @end + minutes_per_day } else { @end }
 }
 
+// These two count minutes from 1970, so that shifts on different dates can be compared.
+pub fn Shift.begins(self) -> Int { @date.day_number() * minutes_per_day + @start }
+fn Shift.ends(self) -> Int { @date.day_number() * minutes_per_day + @finish() }
+
+pub fn Shift.is_under_way(self, minute: Int) -> Bool { @begins() <= minute < @ends() }
+
+// One shift may start at the minute that another ends.
+pub fn Shift.overlaps(self, other: Shift) -> Bool {
+  @is_under_way(other.begins()) or other.is_under_way(@begins())
+}
+
 // Why an offer was refused. A case's number is that of the shift at fault.
 pub type OfferError = no_shifts | no_length(Int) | unprintable_task(Int)
 

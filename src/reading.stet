@@ -1,5 +1,6 @@
 // What the scheduler is told about a reply.
 
+import ./clashes { clashing_groups, status_given_clashes }
 import ./decide { Reason, Statement, Status, phrases_about, status_of }
 import ./offer { Offer }
 import ./statements { statements_of }
@@ -20,12 +21,14 @@ pub data Reading {
 
 pub fn Reading.new(reply: Str, offer: Offer) -> Reading {
   statements = statements_of(reply, offer)
-  decisions = List.filled_by(offer.shifts.size, index => Decision {
-    status: status_of(statements, index + 1),
+  as_said = List.filled_by(offer.shifts.size, index => status_of(statements, index + 1))
+  decisions = List.filled_by(as_said.size, index => Decision {
+    status: status_given_clashes(as_said, offer.shifts, index),
     phrases: phrases_about(statements, index + 1),
   })
 
   choices = statements.filter(said => said.stance is :choice).map(said => said.shifts)
+    + clashing_groups(as_said, offer.shifts)
   Reading { decisions, choices: widest(choices), set_aside: statements.filter_map(as_unclear) }
 }
 

@@ -1,5 +1,5 @@
 import /shifts { read_reply }
-import ./samples { outcome, week }
+import ./samples { outcome, shift_on, week }
 
 fn either_or(reply: Str) -> Text { outcome(week(), reply) }
 
@@ -55,4 +55,16 @@ test choices_in {
   "1 and 2"                               => []
   "2 or 1. 4 or 5"                        => [[1, 2], [4, 5]]
   "1 or 2, or I can do 3, either is fine" => [[1, 2, 3]]
+}
+
+test "a yes to shifts that overlap is a choice between them" {
+  shifts = [shift_on(14, 9, 12), shift_on(14, 11, 13), shift_on(14, 13, 15)]
+  expect outcome(shifts, "Thursday") == "EEY"
+  expect read_reply(shifts, "Thursday").choices == [[1, 2]]
+  expect outcome(shifts, "1, maybe 2") == "YC-"
+}
+
+test "a shift that runs past midnight overlaps the next day's" {
+  expect outcome([shift_on(15, 1, 4), shift_on(14, 22, 2)], "both") == "EE"
+  expect outcome([shift_on(15, 2, 4), shift_on(14, 22, 2)], "both") == "YY"
 }

@@ -1,0 +1,38 @@
+// Nobody can work two shifts at once, so a yes to both of them is taken as a choice. In this module
+// the statuses are those that the reply's words give, with one for each shift.
+
+import ./decide { Status }
+import ./offer { Shift }
+
+pub fn status_given_clashes(statuses: [Status], shifts: [Shift], index: Int) -> Status {
+  require statuses.size == shifts.size, 0 <= index < shifts.size
+
+  if statuses[index] is not :accepted { return statuses[index] }
+  for other, shift in shifts {
+    if other != index and statuses[other] is :accepted and shift.overlaps(shifts[index]) {
+      return :choice
+    }
+  }
+
+  :accepted
+}
+
+// The numbers of accepted shifts that are all under way at once. If two overlap, one of them starts
+// during the other, so it's enough to look at each start.
+pub fn clashing_groups(statuses: [Status], shifts: [Shift]) -> List<Set<Int>> {
+  require statuses.size == shifts.size
+
+  var groups = List<Set<Int>>()
+  for starting in shifts {
+    var group = Set<Int>()
+    for index, shift in shifts {
+      if statuses[index] is :accepted and shift.is_under_way(starting.begins()) {
+        group.add(index + 1)
+      }
+    }
+
+    if group.size > 1 { groups.push(group) }
+  }
+
+  groups
+}
