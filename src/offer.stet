@@ -67,8 +67,11 @@ pub fn Offer.numbers_where(self, matches: fn(Shift) -> Bool) -> Set<Int> {
 
 pub fn Offer.message(self) -> Text {
   lines = List.filled_by(@shifts.size, index => @line(index + 1)).join("\n")
-  request = if @shifts.size == 1 { "yes or no" } else { "with the numbers you can do" }
-  "Can you help at the food bank?\n{lines}\nPlease reply {request}."
+  "Can you help at the food bank?\n{lines}\n{@request()}"
+}
+
+pub fn Offer.request(self) -> Text {
+  "Please reply {if @shifts.size == 1 { "yes or no" } else { "with the numbers you can do" }}."
 }
 
 // Describes one shift, as in "2) Fri 15 Jan 9am-12:30pm Sorting".

@@ -1,6 +1,7 @@
 // What the scheduler is told about a reply.
 
 import ./clashes { clashing_groups, status_given_clashes }
+import ./confirmation { confirmation }
 import ./decide { Reason, Statement, Status, phrases_about, status_of }
 import ./offer { Offer }
 import ./statements { statements_of }
@@ -17,6 +18,8 @@ pub data Reading {
   // Each has the numbers of some shifts, in order, of which at most one may be booked.
   choices: List<List<Int>>,
   set_aside: List<Unclear>,
+  // The text to send back.
+  confirmation: Text,
 }
 
 pub fn Reading.new(reply: Str, offer: Offer) -> Reading {
@@ -27,9 +30,13 @@ pub fn Reading.new(reply: Str, offer: Offer) -> Reading {
     phrases: phrases_about(statements, index + 1),
   })
 
-  choices = statements.filter(said => said.stance is :choice).map(said => said.shifts)
-    + clashing_groups(as_said, offer.shifts)
-  Reading { decisions, choices: widest(choices), set_aside: statements.filter_map(as_unclear) }
+  either_ors = statements.filter(said => said.stance is :choice).map(said => said.shifts)
+  choices = widest(either_ors + clashing_groups(as_said, offer.shifts))
+  set_aside = statements.filter_map(as_unclear)
+
+  text =
+    confirmation(offer, decisions.map(it => it.status), choices, set_aside.map(it => it.phrase))
+  Reading { decisions, choices, set_aside, confirmation: text }
 }
 
 // Leaves out each choice that's part of another, since it adds nothing.
