@@ -1,13 +1,13 @@
 // Splits a reply into clauses. A clause is understood as a whole, or set aside as a whole.
 
+import ./span { Span }
 import ./tokens { Token, tokenize }
 import ./vocabulary { Word }
 
 pub data Clause {
   // These leave out fillers, and the punctuation around the clause.
   words: List<Word>,
-  // As it was written.
-  text: Text,
+  phrase: Span,
   opening: Opening,
   is_question: Bool,
 }
@@ -15,35 +15,27 @@ pub data Clause {
 // What comes before a clause. A line break counts as a comma, since people list shifts with both.
 pub type Opening = sentence | comma | but
 
-// The words between two breaks, and where they were written.
-data Fragment { words: List<Word>, start: Size, end: Size, opening: Opening, is_question: Bool }
-
 pub fn clauses_of(reply: Str) -> List<Clause> {
   fragments = split_at_breaks(tokenize(reply))
 
-  var joined = List<Fragment>()
+  var joined = List<Clause>()
   for at, fragment in fragments {
     if edit joined.last() is some(clause)
         and (continues_condition(clause, fragment) or continues_list(fragments[at - 1], fragment)) {
       clause.words.push(:comma)
       clause.words.extend(fragment.words)
-      clause.end = fragment.end
+      clause.phrase.end = fragment.phrase.end
       clause.is_question = fragment.is_question
     } else {
       joined.push(fragment)
     }
   }
 
-  joined.map(clause => Clause {
-    words: clause.words,
-    text: reply.slice(clause.start, clause.end) else panic("tokens lie in the reply, in order"),
-    opening: clause.opening,
-    is_question: clause.is_question,
-  })
+  joined
 }
 
-fn split_at_breaks(tokens: [Token]) -> List<Fragment> {
-  var fragments = List<Fragment>(), opening = Opening.sentence, start = 0
+fn split_at_breaks(tokens: [Token]) -> List<Clause> {
+  var fragments = List<Clause>(), opening = Opening.sentence, start = 0
   for at in 0..=tokens.size {
     ending = tokens.get(at)?.word else Word.full_stop
     if ending is not :full_stop | :question_mark | :comma | :but { continue }
@@ -51,14 +43,14 @@ fn split_at_breaks(tokens: [Token]) -> List<Fragment> {
     inside = tokens[start..at]
     words = inside.map(token => token.word).filter(word => word is not :filler)
     if not words.is_empty() {
-      end = inside[inside.size - 1].end
-      fragments.push(Fragment { words, start: inside[0].start, end, opening, is_question: false })
+      phrase = Span { start: inside[0].start, end: inside[inside.size - 1].end }
+      fragments.push(Clause { words, phrase, opening, is_question: false })
       opening = :comma
     }
 
     if ending is :question_mark and edit fragments.last() is some(asked) {
       asked.is_question = true
-      asked.end = tokens[at].end
+      asked.phrase.end = tokens[at].end
     }
 
     if ending is :but { opening = :but } else if ending is not :comma { opening = :sentence }
@@ -69,7 +61,7 @@ fn split_at_breaks(tokens: [Token]) -> List<Fragment> {
 }
 
 // A condition that opens a sentence covers all of it, as in "If needed, I can do 1, and 2 works".
-fn continues_condition(clause: Fragment, after: Fragment) -> Bool {
+fn continues_condition(clause: Clause, after: Clause) -> Bool {
   clause.opening is :sentence
     and after.opening is not :sentence
     and clause.words.first() is some(first)
@@ -78,7 +70,7 @@ fn continues_condition(clause: Fragment, after: Fragment) -> Bool {
 
 // Whether a comma is inside a list, as in "not 1, 2 or 3", and not between two clauses, as in
 // "not 1, 2 is fine". Splitting a list would let part of it escape the list's "not".
-fn continues_list(before: Fragment, after: Fragment) -> Bool {
+fn continues_list(before: Clause, after: Clause) -> Bool {
   if after.opening is not :sentence and after.words.first() == :except { return true }
   if after.opening is not :comma { return false }
 

@@ -1,4 +1,6 @@
-fn split(reply: Str) -> Text { clauses_of(reply).map(clause => clause.text).join(" | ") }
+fn split(reply: Str) -> Text {
+  clauses_of(reply).map(clause => clause.phrase.text_in(reply)).join(" | ")
+}
 
 test split {
   " ,. ?"                             => ""

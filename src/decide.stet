@@ -1,6 +1,8 @@
 // Weighs all that a reply says about a shift, and decides it. Nothing here depends on wording, or
 // on the order in which things were said.
 
+import ./span { Span }
+
 // Why a clause was set aside for the coordinator.
 pub type Reason =
   | unknown_words
@@ -19,7 +21,7 @@ pub type Stance = yes | no | choice | condition | unclear(Reason)
 pub data Statement {
   stance: Stance,
   shifts: Set<Int>,
-  phrase: Text,
+  phrase: Span,
   // Whether it also bears on every shift that's offered elsewhere in the reply, as "if needed" or
   // "just kidding" does. This only counts for a condition or an unclear statement.
   is_open_ended: Bool = false,
@@ -85,14 +87,10 @@ fn Statement.bears_on(self, number: Int) -> Bool {
   @shifts.has(number) or (@is_open_ended and @stance is :condition | :unclear(_))
 }
 
-// The words that led to a shift's status, without repeats.
-pub fn phrases_about(statements: [Statement], number: Int) -> List<Text> {
+// The clauses that led to a shift's status.
+pub fn phrases_about(statements: [Statement], number: Int) -> List<Span> {
   offered = is_offered(statements, number)
-
-  var phrases = Set<Text>()
-  for said in statements {
-    if said.shifts.has(number) or (offered and said.bears_on(number)) { phrases.add(said.phrase) }
-  }
-
-  phrases.into_list()
+  relevant =
+    statements.filter(said => said.shifts.has(number) or (offered and said.bears_on(number)))
+  Set.of(relevant.map(said => said.phrase)).keys().sorted_by(phrase => phrase.start)
 }

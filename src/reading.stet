@@ -4,6 +4,7 @@ import ./clashes { clashing_groups, status_given_clashes }
 import ./confirmation { confirmation }
 import ./decide { Reason, Statement, Status, phrases_about, status_of }
 import ./offer { Offer }
+import ./span { Span }
 import ./statements { statements_of }
 
 // The phrases are the volunteer's own words that led to the status.
@@ -27,12 +28,12 @@ pub fn Reading.new(reply: Str, offer: Offer) -> Reading {
   as_said = List.filled_by(offer.shifts.size, index => status_of(statements, index + 1))
   decisions = List.filled_by(as_said.size, index => Decision {
     status: status_given_clashes(as_said, offer.shifts, index),
-    phrases: phrases_about(statements, index + 1),
+    phrases: phrases_about(statements, index + 1).map(phrase => phrase.text_in(reply)),
   })
 
   either_ors = statements.filter(said => said.stance is :choice).map(said => said.shifts)
   choices = widest(either_ors + clashing_groups(as_said, offer.shifts))
-  set_aside = statements.filter_map(as_unclear)
+  set_aside = unclear_clauses(statements, reply)
 
   text =
     confirmation(offer, decisions.map(it => it.status), choices, set_aside.map(it => it.phrase))
@@ -51,6 +52,12 @@ fn widest(choices: [Set<Int>]) -> List<List<Int>> {
   kept.map(choice => choice.keys().sorted())
 }
 
-fn as_unclear(said: Statement) -> Unclear? {
-  if said.stance is :unclear(reason) { Unclear { phrase: said.phrase, reason } } else { none }
+// Lists each clause once, in the order that they were written.
+fn unclear_clauses(statements: [Statement], reply: Str) -> List<Unclear> {
+  var reasons = Map<Span, Reason>()
+  for said in statements.sorted_by(said => said.phrase.start) {
+    if said.stance is :unclear(reason) { reasons[said.phrase] = reason }
+  }
+
+  reasons.map((phrase, reason) => Unclear { phrase: phrase.text_in(reply), reason })
 }

@@ -6,6 +6,7 @@ import ./decide { Reason, Statement }
 import ./offer { Offer }
 import ./parts { Part, parts_of }
 import ./set_aside { set_aside }
+import ./span { Span }
 import ./targets { Target }
 import ./vocabulary { Answer }
 
@@ -13,7 +14,7 @@ import ./vocabulary { Answer }
 pub data Remark {
   answer: Answer,
   target: Target,
-  phrase: Text,
+  phrase: Span,
   // It's offered in place of the reply's other shifts, as in "yes to 1, or I can do 2".
   is_alternative: Bool = false,
   // Its condition may cover the reply's other offers too.
@@ -113,37 +114,35 @@ fn complete(
     :failed(reason) => fail reason
   }
 
+  phrase = clause.phrase
+  is_floating = has_floating_condition(clause)
+
   var remarks = List<Remark>()
   for part in parts {
     if part.answer is none and not implies_yes(clause, parts, around) { fail Reason.ambiguous }
     answer = part.answer else Answer.yes
     target = part.target else (implied_target(answer, around, survey, offer) else continue)
-
-    // In "not Saturday, or Friday if it's mornings", the "or" may belong to the refusal.
-    is_alternative = part.is_alternative and not (answer is :maybe and around.mood is :refusing)
-    is_open_ended = answer is :maybe and (part.target is none or has_floating_condition(clause))
-
     ruled_out = ruled_out_by_condition(part, offer)
-    kept = target.without(ruled_out)
+
     remarks.push(Remark {
       answer,
-      target: kept,
-      phrase: clause.text,
-      is_alternative,
-      is_open_ended,
+      target: target.without(ruled_out),
+      phrase,
+      // In "not Saturday, or Friday if it's mornings", the "or" may belong to the refusal.
+      is_alternative: part.is_alternative and not (answer is :maybe and around.mood is :refusing),
+      is_open_ended: answer is :maybe and (part.target is none or is_floating),
     })
 
     if part.exception is some(exception) {
-      opposite: Answer = if answer is :no { :yes } else { :no }
-      remarks.push(Remark { answer: opposite, target: exception, phrase: clause.text })
+      remarks.push(Remark {
+        answer: if answer is :no { :yes } else { :no },
+        target: exception,
+        phrase,
+      })
     }
 
     if not ruled_out.is_empty() {
-      remarks.push(Remark {
-        answer: :no,
-        target: Target { by_group: ruled_out },
-        phrase: clause.text,
-      })
+      remarks.push(Remark { answer: :no, target: Target { by_group: ruled_out }, phrase })
     }
   }
 

@@ -10,7 +10,7 @@ pub fn set_aside(clause: Clause, reason: Reason, offer: Offer) -> Statement {
   Statement {
     stance: :unclear(reason),
     shifts: shifts_mentioned(clause.words, offer),
-    phrase: clause.text,
+    phrase: clause.phrase,
     is_open_ended: reason is :ambiguous or not is_self_contained(clause.words),
   }
 }

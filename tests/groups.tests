@@ -44,7 +44,7 @@ test misleading {
   "1 and 2 are fine. Just 2 please"        => "??--- ambiguous"
   "yes to 1 and 2, all are fine"           => "????? ambiguous"
   "can't do Saturday, the morning is fine" => "??-?N which_shift"
-  "Saturday is tricky, just mornings"      => "??-?? ambiguous unknown_words"
+  "Saturday is tricky, just mornings"      => "??-?? unknown_words ambiguous"
   "weekdays but Friday"                    => "???-- ambiguous"
   "Saturday except 1"                      => "?--?? ambiguous"
   "yes to all. Except 2"                   => "????? ambiguous ambiguous"
