@@ -6,7 +6,7 @@ import ./cursor { Cursor }
 import ./decide { Reason }
 import ./offer { Offer }
 import ./targets { Target, read_target }
-import ./vocabulary { Answer, Condition }
+import ./vocabulary { Answer, Condition, Word }
 
 // "Yes 1 no 2" has two parts. A part may lack its answer, as "1 and 3" does, or its target, as a
 // plain "yes" does. The rest of the reply then has to supply it.
@@ -25,6 +25,7 @@ pub data Part {
 pub fn parts_of(clause: Clause, offer: Offer) -> List<Part> fails Reason {
   if clause.words.any(word => word.is_unknown()) { fail Reason.unknown_words }
   if clause.is_question { fail Reason.question }
+  if has_correction(clause.words) { fail Reason.ambiguous }
 
   words = clause.words.filter(word => word is not :courtesy | :apology | :condition(_))
   parts = read_parts(Cursor.new(words), offer)
@@ -33,6 +34,19 @@ pub fn parts_of(clause: Clause, offer: Offer) -> List<Part> fails Reason {
     [:condition(condition)] => under_condition(parts, condition)
     else => fail Reason.ambiguous
   }
+}
+
+// In "yes 1 sorry 2" and "no sorry 2", the apology takes back what came before it.
+fn has_correction(words: [Word]) -> Bool {
+  var is_after_shifts = false
+  for at in 1..words.size - 1 {
+    is_after_shifts = is_after_shifts or words[at - 1].names_shifts()
+    next = words[at + 1]
+    if words[at] is not :apology { continue }
+    if next.names_shifts() or (is_after_shifts and next is :answer(:yes, _)) { return true }
+  }
+
+  false
 }
 
 // Nothing says how much of its clause a condition covers, so it's taken to cover all of it.

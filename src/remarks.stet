@@ -44,7 +44,7 @@ data Surroundings {
   is_before_an_apology: Bool,
 }
 
-type Mood = neutral | willing | refusing | doubtful
+type Mood = neutral | willing | refusing | apologetic | doubtful
 
 pub fn remarks_of(clauses: [Clause], offer: Offer) -> Remarks {
   parses = clauses.map(clause => parse(clause, offer))
@@ -92,7 +92,7 @@ fn is_only_an_apology(clause: Clause) -> Bool {
 }
 
 fn mood_after(clause: Clause, parse: Parse, before: Mood) -> Mood {
-  if is_only_an_apology(clause) and before is not :refusing { return :doubtful }
+  if is_only_an_apology(clause) and before is not :refusing { return :apologetic }
   :parts([.., last]) = parse else return before
 
   match last.answer {
@@ -113,6 +113,8 @@ fn complete(
     :parts(parts) => parts
     :failed(reason) => fail reason
   }
+
+  if may_be_a_correction(clause, parts, around) { fail Reason.ambiguous }
 
   phrase = clause.phrase
   is_floating = has_floating_condition(clause)
@@ -149,6 +151,14 @@ fn complete(
   remarks
 }
 
+// In "yes to 1, sorry, yes to 2", the second yes may replace the first.
+fn may_be_a_correction(clause: Clause, parts: [Part], around: Surroundings) -> Bool {
+  around.follows_an_offer
+    and (around.mood is :apologetic or clause.words.first() == :apology)
+    and parts.first() is some(first)
+    and is_an_offer(first)
+}
+
 // In "yes to 1, if needed I can do 2", the condition could go with either shift.
 fn has_floating_condition(clause: Clause) -> Bool {
   at = clause.words.find_where(word => word.is_condition()) else return false
@@ -179,7 +189,8 @@ fn implies_yes(clause: Clause, parts: [Part], around: Surroundings) -> Bool {
     :neutral => true
     :willing => clause.opening is not :but
     :refusing => clause.opening is :but
-    :doubtful => clause.words.first() == :only
+    :apologetic => clause.words.first() == :only
+    :doubtful => false
   }
 }
 

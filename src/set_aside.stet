@@ -7,12 +7,16 @@ import ./offer { Offer }
 import ./vocabulary { Word }
 
 pub fn set_aside(clause: Clause, reason: Reason, offer: Offer) -> Statement {
-  Statement {
-    stance: :unclear(reason),
-    shifts: shifts_mentioned(clause.words, offer),
-    phrase: clause.phrase,
-    is_open_ended: reason is :ambiguous or not is_self_contained(clause.words),
+  shifts = shifts_mentioned(clause.words, offer)
+  is_open_ended = match reason {
+    :ambiguous => true
+    :not_offered => not is_self_contained(clause.words)
+    // A day with no shifts may be there for another purpose, as in "I'll tell you on Monday".
+    :unknown_words | :question | :which_shift =>
+      shifts.is_empty() or not is_self_contained(clause.words)
   }
+
+  Statement { stance: :unclear(reason), shifts, phrase: clause.phrase, is_open_ended }
 }
 
 fn shifts_mentioned(words: [Word], offer: Offer) -> Set<Int> {

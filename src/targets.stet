@@ -60,6 +60,8 @@ pub fn read_target(edit cursor: Cursor, offer: Offer) -> Target fails Reason {
   match leading else read_quantifier(edit cursor) {
     some(:any_one) => target.is_choice = target.is_choice or size > 1
     some(:both) if size != 2 => fail Reason.which_shift
+    // "Yes 2 all" is short for "yes to all".
+    some(:all) if size == 1 and leading is none => fail Reason.which_shift
     some(_) => target.is_total = true
     none => {}
   }
@@ -77,8 +79,8 @@ fn read_quantifier(edit cursor: Cursor) -> Word? {
 
 fn read_list(edit cursor: Cursor, offer: Offer, is_quantified: Bool) -> Target fails Reason {
   // "I can do two" and "all 3" may be counts, but "two and three" can't be.
-  may_be_count =
-    cursor.peek() is some(:spelled(_)) or (is_quantified and cursor.peek() is some(:number(_)))
+  is_spelled = cursor.peek() is some(:spelled(_))
+  may_be_count = is_spelled or (is_quantified and cursor.peek() is some(:number(_)))
 
   var items = List<Item>(), has_or = false
   loop {
@@ -89,6 +91,8 @@ fn read_list(edit cursor: Cursor, offer: Offer, is_quantified: Bool) -> Target f
     if not cursor.sees_shifts(joiners.size) { break }
     cursor.advance(joiners.size)
     has_or = has_or or joiners.has(:otherwise)
+
+    if cursor.peek() is some(:spelled(_)) and not is_spelled { fail Reason.which_shift }
 
     // In "Saturday 2", the number could be a shift, a date or a time.
     is_day_next = cursor.peek() is some(:days(_))

@@ -176,7 +176,9 @@ const none_of: List<Text> = [
   "no to all|both|everything",
 ]
 
+// These add nothing either, but unlike a filler they end a list.
 const courtesies: List<Text> = [
+  "too|as_well|though",
   "hi|hello|hey there|all|both|everyone|team?",
   "good morning|afternoon|evening",
   "thanks|thank_you|many_thanks|thx|ty|cheers all|both|everyone|so_much|for_asking|anyway?",
@@ -192,6 +194,7 @@ const vague_words: List<Text> = [
   "hour|hours|hrs|minutes|mins|oclock|till|until|before|after|late|early|leave",
   "-|–|—|: work",
   "all good|ok|fine",
+  "confirm|check|know|permitting|pending|subject",
 ]
 
 fn entries() -> List<Entry> {
@@ -230,7 +233,7 @@ fn entries() -> List<Entry> {
     means([:answer(:no, :before), :any_one, :except], ["none|nothing but"]),
     means([:only], ["only|just"]),
     means([:answer(:yes, :before), :only], ["i|we? can only {work}"]),
-    means([:filler], ["on|the|too|as_well|all_day|at_all|:"]),
+    means([:filler], ["on|the|all_day|at_all|:"]),
     means([:dash], ["-|–|—"]),
     means([:through], ["to|through|thru"]),
     means([:vague], vague_words),

@@ -22,6 +22,7 @@ test by_number {
   "can't do 3 to 5"           => "--NNN"
   "one and three"             => "Y-Y--"
   "number two"                => "-Y---"
+  "Yes to 1. Sorry, can't do 2. 3 is fine too" => "YNY--"
   "not 1 but 2"               => "NY---"
   "yes to 1 and 2. Not 2"     => "YX---"
   "Sorry, can't make it"      => "NNNNN"
@@ -50,21 +51,30 @@ test misleading {
   "can't do 1. 2. 3."           => "N??-- ambiguous ambiguous"
   "2, sorry"                    => "-?--- ambiguous"
   "yes 1, sorry 2"              => "??--- ambiguous"
+  "yes 1 sorry 2"               => "??--- ambiguous"
+  "yes 1 sorry yes 2"           => "??--- ambiguous"
+  "yes 1, no sorry 2"           => "??--- ambiguous"
+  "yes to 1, sorry, yes to 2"   => "??--- ambiguous"
+  "1 is out, 2 too, 3 is fine"  => "N??-- ambiguous"
+  "yes to 1 and 2, one"         => "??--- which_shift"
+  "yes 2 all"                   => "-?--- which_shift"
   "I can do 1.30"               => "----- unknown_words"
 }
 
 fn beside_an_unclear_clause(reply: Str) -> Text { outcome(week(), reply) }
 
 test beside_an_unclear_clause {
-  "yes to 1, 2 is my birthday"    => "Y?--- unknown_words"
-  "yes to 1. 2 is indoors?"       => "Y?--- unknown_words"
-  "yes to 1. Is 2 indoors?"       => "??--- unknown_words"
-  "yes to 1, not 9"               => "Y---- not_offered"
-  "yes to 1, not 2, just kidding" => "?N--- unknown_words"
-  "yes to 1, leaving at 3"        => "?-?-- unknown_words"
-  "yes to 1, 2 hours max"         => "??--- unknown_words"
-  "yes to 1, actually I can do 2" => "??--- unknown_words"
-  "yes to 1, not 2 and tomorow"   => "??--- unknown_words"
+  "yes to 1, 2 is my birthday"        => "Y?--- unknown_words"
+  "yes to 1. 2 is indoors?"           => "Y?--- unknown_words"
+  "yes to 1. Is 2 indoors?"           => "??--- unknown_words"
+  "yes to 1, not 9"                   => "Y---- not_offered"
+  "yes to 1, not 2, just kidding"     => "?N--- unknown_words"
+  "yes to 1, leaving at 3"            => "?-?-- unknown_words"
+  "yes to 1, I'll tell you on Monday" => "?---- unknown_words"
+  "yes to 1, will confirm Friday"     => "??--- unknown_words"
+  "yes to 1, 2 hours max"             => "??--- unknown_words"
+  "yes to 1, actually I can do 2"     => "??--- unknown_words"
+  "yes to 1, not 2 and tomorow"       => "??--- unknown_words"
 }
 
 fn to_one_shift(reply: Str) -> Text { outcome([shift_on(14, 9, 12)], reply) }
