@@ -187,7 +187,7 @@ fn implies_yes(clause: Clause, parts: [Part], around: Surroundings) -> Bool {
 
   not is_regret and match around.mood {
     :neutral => true
-    :willing => clause.opening is not :but
+    :willing => clause.opening is not :but or clause.words.first() == :any_one
     :refusing => clause.opening is :but
     :apologetic => clause.words.first() == :only
     :doubtful => false

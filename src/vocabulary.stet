@@ -89,10 +89,11 @@ const cannot = "cant|cannot|can_not|wont_be_able_to|will_not_be_able_to"
 const good = "fine|ok|okay|good|great|perfect"
 
 const yes_on_either_side: List<Text> = [
-  "yes|y|yeah|yep|yup|sure|ok|okay|fine|definitely|absolutely|of_course|👍|✅",
+  "yes|y|yeah|yep|yup|sure|ok|okay|fine|for_sure|definitely|absolutely|of_course|👍|✅",
   "no problem|prob",
   "i|we can {work}?",
   "can|i_could|we_could|ill|i_will|we_will|happy_to|glad_to|id_love_to {work}",
+  "id|ill|im be? happy|glad to {work}",
   "i_can|we_can|can make it",
   "ill|i_will|we_will be there",
   "{i_am}? free|available",
@@ -109,6 +110,7 @@ const yes_before: List<Text> = [
   "sign me|us up for",
   "put me|us down for",
   "id like",
+  "no problem with",
 ]
 
 const yes_after: List<Text> = [
@@ -144,7 +146,7 @@ const maybe_on_either_side: List<Text> = [
   "i|we? might|should be_able_to|be_free",
   "i|we? can|could probably|maybe|possibly {work}",
   "{i_am}? not_sure|unsure|dunno about|yet?",
-  "i think so?",
+  "i think|guess so?",
   "at a pinch|push",
   "as a backup",
 ]
@@ -162,16 +164,17 @@ const circumstances: List<Text> = [
 ]
 
 const any_of: List<Text> = [
-  "any|either|whichever one? of|of_them|of_those?",
+  "any|either|whichever one? of|of_them|of_these|of_those?",
+  "whichever|whatever|wherever you need|prefer|like me?",
   "any day|time|shift",
   "anything|anytime|whatever|whenever",
-  "just|only one of|of_them|of_those?",
-  "one of them|those?",
+  "just|only one of|of_them|of_these|of_those?",
+  "one of them|these|those?",
   "one or the other",
 ]
 
 const none_of: List<Text> = [
-  "none|neither of|of_them|of_those? work|works?",
+  "none|neither of|of_them|of_these|of_those? work|works?",
   "nothing",
   "no to all|both|everything",
 ]
@@ -219,8 +222,8 @@ fn entries() -> List<Entry> {
     means([:any_one], any_of),
     means([:answer(:yes, :before), :any_one], ["not both"]),
     means([:answer(:no, :before), :any_one], none_of),
-    means([:all], ["all of|of_them|of_those|shifts?", "everything|every_shift|every_day"]),
-    means([:both], ["both of|of_them|of_those|shifts?"]),
+    means([:all], ["all of|of_them|of_these|of_those|shifts?", "everything|every_shift|every_day"]),
+    means([:both], ["both of|of_them|of_these|of_those|shifts?"]),
     means([:rest], ["the rest", "all|all_of? the? others", "everything else"]),
     means(
       [:any_one, :rest],

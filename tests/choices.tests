@@ -21,6 +21,8 @@ test either_or {
   "1 or 2, either is fine"                => "EE---"
   "1 or 2. Yes to 1. Yes to 2"            => "EE---"
   "1 or 2, not 2"                         => "EX---"
+  "I could do 1 or 2, whichever you need" => "EE---"
+  "I can do 1, I can do 2, but only one"  => "EE---"
   "any is fine"                           => "EEEEE"
   "any morning"                           => "EE-E-"
   "any time Friday"                       => "-Y---"
@@ -30,12 +32,13 @@ test either_or {
 fn refusals(reply: Str) -> Text { outcome(week(), reply) }
 
 test refusals {
-  "not 1 or 2"                     => "NN---"
-  "yes 1, not Saturday, or Friday" => "YN-NN"
-  "neither 1 nor 2"                => "NN---"
-  "can't do 1, can't do 2 either"  => "NN---"
-  "None of them work"              => "NNNNN"
-  "no, I can't do any"             => "NNNNN"
+  "not 1 or 2"                      => "NN---"
+  "yes 1, not Saturday, or Friday"  => "YN-NN"
+  "neither 1 nor 2"                 => "NN---"
+  "can't do 1, can't do 2 either"   => "NN---"
+  "Sorry I can't make any of these" => "NNNNN"
+  "None of them work"               => "NNNNN"
+  "no, I can't do any"              => "NNNNN"
 }
 
 fn misleading(reply: Str) -> Text { outcome(week(), reply) }

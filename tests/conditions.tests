@@ -27,6 +27,7 @@ test conditional {
   "Yes to 1. 1 if needed"                        => "C----"
   "yes 1 maybe 2"                                => "YC---"
   "I can do 1, I think"                          => "C----"
+  "1 for sure, 2 I guess"                        => "YC---"
   "I think I can do 1"                           => "C----"
   "yes 1, not sure about Saturday"               => "Y--CC"
   "yes to 1, or maybe 2"                         => "EC---"

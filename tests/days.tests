@@ -3,24 +3,26 @@ import ./samples { outcome, shift_on, week }
 fn by_day(reply: Str) -> Text { outcome(week(), reply) }
 
 test by_day {
-  "Friday"                              => "-Y---"
-  "yes to 1 and 3, not Saturday"        => "Y-YNN"
-  "Thurs and Fri work for me"           => "YYY--"
-  "Saturday's fine, I'm away on Friday" => "-N-YY"
-  "weekdays yes, weekend no"            => "YYYNN"
-  "the Friday one please"               => "-Y---"
-  "2 on Friday"                         => "-Y---"
-  "Sat 16 Jan"                          => "---YY"
-  "I can do January 15th"               => "-Y---"
-  "not the 14th"                        => "N-N--"
-  "Sat pm, Thursday night"              => "--Y-Y"
-  "Saturday morning and afternoon"      => "---YY"
-  "Friday and Saturday morning"         => "-Y-Y-"
-  "mornings work, no evenings"          => "YYNY-"
-  "Saturday but not 4"                  => "---NY"
-  "not mornings, Thursday is fine"      => "NNYN-"
-  "yes to 1 and 4, not Saturday"        => "Y--XN"
-  "yes Saturday. Can't do Saturday"     => "---XX"
+  "Friday"                                  => "-Y---"
+  "yes to 1 and 3, not Saturday"            => "Y-YNN"
+  "Thurs and Fri work for me"               => "YYY--"
+  "Saturday's fine, I'm away on Friday"     => "-N-YY"
+  "weekdays yes, weekend no"                => "YYYNN"
+  "Can't do Thursday. Friday's good though" => "NYN--"
+  "I'd be happy to do Saturday morning"     => "---Y-"
+  "the Friday one please"                   => "-Y---"
+  "2 on Friday"                             => "-Y---"
+  "Sat 16 Jan"                              => "---YY"
+  "I can do January 15th"                   => "-Y---"
+  "not the 14th"                            => "N-N--"
+  "Sat pm, Thursday night"                  => "--Y-Y"
+  "Saturday morning and afternoon"          => "---YY"
+  "Friday and Saturday morning"             => "-Y-Y-"
+  "mornings work, no evenings"              => "YYNY-"
+  "Saturday but not 4"                      => "---NY"
+  "not mornings, Thursday is fine"          => "NNYN-"
+  "yes to 1 and 4, not Saturday"            => "Y--XN"
+  "yes Saturday. Can't do Saturday"         => "---XX"
 }
 
 fn misleading(reply: Str) -> Text { outcome(week(), reply) }
