@@ -7,21 +7,24 @@ pub type Cursor { words: List<Word>, at: Size = 0 }
 pub fn Cursor.new(take words: List<Word>) -> Cursor { Cursor { words } }
 
 // Returns the next word, or one further on, or none past the end.
-pub fn Cursor.peek(self, ahead: Int = 0) -> Word? { @words.get(@at + ahead) }
+pub fn Cursor.peek(self, ahead: Size = 0) -> Word? { @words.get(@at + ahead) }
 
 pub fn Cursor.last(self) -> Word? { @words.last() }
 
 pub fn Cursor.is_done(self) -> Bool { @at >= @words.size }
 
-pub fn Cursor.advance(edit self, count: Int = 1) { @at += count }
+pub fn Cursor.advance(edit self, count: Size = 1) {
+  if @at + count > @words.size { panic("only words that have been seen are stepped over") }
+  @at += count
+}
 
 // Whether the next word, or one further on, can begin the name of a shift.
-pub fn Cursor.sees_shifts(self, ahead: Int = 0) -> Bool {
+pub fn Cursor.sees_shifts(self, ahead: Size = 0) -> Bool {
   @peek(ahead) is some(word) and word.names_shifts()
 }
 
 // Whether the next word, or one further on, can begin a list of shifts.
-pub fn Cursor.sees_target(self, ahead: Int = 0) -> Bool {
+pub fn Cursor.sees_target(self, ahead: Size = 0) -> Bool {
   @sees_shifts(ahead) or (@peek(ahead) is some(word) and (word.is_quantifier() or word is :only))
 }
 

@@ -51,7 +51,8 @@ pub fn Offer.new(shifts: [Shift]) -> Offer fails OfferError {
 pub fn Offer.has(self, number: Int) -> Bool { 1 <= number <= @shifts.size }
 
 pub fn Offer.shift(self, number: Int) -> read Shift {
-  @shifts.get(number - 1) else panic("a shift's number comes from the offer")
+  if not @has(number) { panic("a shift's number comes from the offer") }
+  @shifts[number - 1]
 }
 
 pub fn Offer.numbers(self) -> Set<Int> { @numbers_where(_ => true) }
