@@ -4,8 +4,22 @@
 import ./decide { Status }
 import ./offer { Shift }
 
+// Each shift starts before the other ends. This doesn't use the code's own arithmetic on shifts.
+pub spec fn are_simultaneous(a: Shift, b: Shift) -> Bool {
+  gap = (b.date.day_number() - a.date.day_number()) * 1440 + b.start - a.start
+  -(b.end - b.start).floor_mod(1440) < gap < (a.end - a.start).floor_mod(1440)
+}
+
 pub fn status_given_clashes(statuses: [Status], shifts: [Shift], index: Int) -> Status {
   require statuses.size == shifts.size, 0 <= index < shifts.size
+  proved require every shift in shifts { shift.start != shift.end }
+  claim result == statuses[index] or (statuses[index] is :accepted and result is :choice)
+  claim (result is :accepted)
+    == (statuses[index] is :accepted and every other in 0..shifts.size {
+      other == index
+        or statuses[other] is not :accepted
+        or not are_simultaneous(shifts[other], shifts[index])
+    })
 
   if statuses[index] is not :accepted { return statuses[index] }
   for other, shift in shifts {

@@ -12,6 +12,8 @@ pub data Clause {
   is_question: Bool,
 }
 
+pub fn Clause.has_unknown_words(self) -> Bool { @words.any(word => word.is_unknown()) }
+
 // What comes before a clause. A line break counts as a comma, since people list shifts with both.
 pub type Opening = sentence | comma | but
 

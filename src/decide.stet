@@ -53,6 +53,10 @@ pub spec fn is_plain_yes(statements: [Statement], number: Int) -> Bool {
     }
 }
 
+pub spec fn is_set_aside(statements: [Statement], phrase: Span) -> Bool {
+  any said in statements { said.stance is :unclear(_) and said.phrase == phrase }
+}
+
 pub fn status_of(statements: [Statement], number: Int) -> Status {
   claim (result is :accepted) == is_plain_yes(statements, number)
   claim (result is :unanswered) == every said in statements { not said.shifts.has(number) }

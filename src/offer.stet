@@ -31,6 +31,7 @@ pub type OfferError = no_shifts | no_length(Int) | unprintable_task(Int)
 
 // A shift's number is its position in the list, counted from 1.
 pub type Offer { pub readonly shifts: List<Shift> }
+  claim every shift in @shifts { shift.start != shift.end }
 
 pub fn Offer.new(shifts: [Shift]) -> Offer fails OfferError {
   claim if succeeds { result.shifts == shifts }

@@ -23,7 +23,9 @@ pub data Part {
 
 // Fails if the clause has to be set aside. One that's only a courtesy has no parts.
 pub fn parts_of(clause: Clause, offer: Offer) -> List<Part> fails Reason {
-  if clause.words.any(word => word.is_unknown()) { fail Reason.unknown_words }
+  claim if clause.has_unknown_words() { fails }
+
+  if clause.has_unknown_words() { fail Reason.unknown_words }
   if clause.is_question { fail Reason.question }
   if has_correction(clause.words) { fail Reason.ambiguous }
 

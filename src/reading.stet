@@ -1,8 +1,9 @@
 // What the scheduler is told about a reply.
 
-import ./clashes { clashing_groups, status_given_clashes }
+import ./clashes { are_simultaneous, clashing_groups, status_given_clashes }
+import ./clauses { clauses_of }
 import ./confirmation { confirmation }
-import ./decide { Reason, Statement, Status, phrases_about, status_of }
+import ./decide { Reason, Statement, Status, is_plain_yes, phrases_about, status_of }
 import ./offer { Offer }
 import ./span { Span }
 import ./statements { statements_of }
@@ -24,7 +25,26 @@ pub data Reading {
 }
 
 pub fn Reading.new(reply: Str, offer: Offer) -> Reading {
-  statements = statements_of(reply, offer)
+  Reading.of(statements_of(clauses_of(reply), offer), reply, offer)
+}
+
+fn Reading.of(statements: [Statement], reply: Str, offer: Offer) -> Reading {
+  spec shifts = offer.shifts
+  claim result.decisions.size == shifts.size
+
+  // A shift is booked by a plain yes, unless that would put the volunteer in two places at once.
+  claim every i in 0..shifts.size {
+    (result.decisions[i].status is :accepted)
+      == (is_plain_yes(statements, i + 1) and every j in 0..shifts.size {
+        j == i or not is_plain_yes(statements, j + 1) or not are_simultaneous(shifts[j], shifts[i])
+      })
+  }
+
+  claim every i in 0..shifts.size {
+    (result.decisions[i].status is :unanswered)
+      == every said in statements { not said.shifts.has(i + 1) }
+  }
+
   as_said = List.filled_by(offer.shifts.size, index => status_of(statements, index + 1))
   decisions = List.filled_by(as_said.size, index => Decision {
     status: status_given_clashes(as_said, offer.shifts, index),

@@ -2,7 +2,7 @@
 
 import ./calendar { in_period }
 import ./clauses { Clause }
-import ./decide { Reason, Statement }
+import ./decide { Reason, Statement, is_set_aside }
 import ./offer { Offer }
 import ./parts { Part, parts_of }
 import ./set_aside { set_aside }
@@ -47,6 +47,10 @@ data Surroundings {
 type Mood = neutral | willing | refusing | apologetic | doubtful
 
 pub fn remarks_of(clauses: [Clause], offer: Offer) -> Remarks {
+  claim every clause in clauses {
+    if clause.has_unknown_words() { is_set_aside(result.set_aside, clause.phrase) }
+  }
+
   parses = clauses.map(clause => parse(clause, offer))
   all_parts = parses.flat_map(parse => if parse is :parts(parts) { parts } else { [] })
   survey = Survey {
@@ -60,6 +64,10 @@ pub fn remarks_of(clauses: [Clause], offer: Offer) -> Remarks {
 
   var understood = List<Remark>(), unclear = List<Statement>(), mood = Mood.neutral
   for at, clause in clauses {
+    invariant every done in clauses[..at] {
+      if done.has_unknown_words() { is_set_aside(unclear, done.phrase) }
+    }
+
     around = Surroundings {
       mood,
       follows_an_offer: survey.first_offer is some(first) and first < at,
@@ -80,6 +88,8 @@ pub fn remarks_of(clauses: [Clause], offer: Offer) -> Remarks {
 }
 
 fn parse(clause: Clause, offer: Offer) -> Parse {
+  claim if clause.has_unknown_words() { result is :failed(_) }
+
   :parts(parts_of(clause, offer) catch reason { return :failed(reason) })
 }
 
@@ -109,6 +119,8 @@ fn complete(
   survey: Survey,
   offer: Offer,
 ) -> List<Remark> fails Reason {
+  claim if parse is :failed(_) { fails }
+
   parts = match parse {
     :parts(parts) => parts
     :failed(reason) => fail reason

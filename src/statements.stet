@@ -1,8 +1,8 @@
 // Turns a reply into the statements that its shifts are decided by. This is where one remark can
 // narrow another, wherever the two stand in the reply.
 
-import ./clauses { clauses_of }
-import ./decide { Statement }
+import ./clauses { Clause }
+import ./decide { Statement, is_set_aside }
 import ./offer { Offer }
 import ./remarks { Remark, Remarks, remarks_of }
 
@@ -16,8 +16,12 @@ data Totals {
   offer_count: Size = 0,
 }
 
-pub fn statements_of(reply: Str, offer: Offer) -> List<Statement> {
-  remarks = with_rest_resolved(remarks_of(clauses_of(reply), offer))
+pub fn statements_of(clauses: [Clause], offer: Offer) -> List<Statement> {
+  claim every clause in clauses {
+    if clause.has_unknown_words() { is_set_aside(result, clause.phrase) }
+  }
+
+  remarks = with_rest_resolved(remarks_of(clauses, offer))
   totals = totals_of(remarks)
   remarks.understood.flat_map(remark => statements_for(remark, totals)) + remarks.set_aside
 }
