@@ -14,6 +14,12 @@ pub data Clause {
 
 pub fn Clause.has_unknown_words(self) -> Bool { @words.any(word => word.is_unknown()) }
 
+// Only a clause like this can book a shift.
+pub spec fn is_firm(clause: Clause) -> Bool {
+  not clause.is_question
+    and every word in clause.words { not word.is_unknown() and word is not :condition(_) }
+}
+
 // What comes before a clause. A line break counts as a comma, since people list shifts with both.
 pub type Opening = sentence | comma | but
 

@@ -1,7 +1,7 @@
 // Pairs each yes or no in one clause with the shifts that it covers.
 
 import ./calendar { Period }
-import ./clauses { Clause }
+import ./clauses { Clause, is_firm }
 import ./cursor { Cursor }
 import ./decide { Reason }
 import ./offer { Offer }
@@ -24,6 +24,9 @@ pub data Part {
 // Fails if the clause has to be set aside. One that's only a courtesy has no parts.
 pub fn parts_of(clause: Clause, offer: Offer) -> List<Part> fails Reason {
   claim if clause.has_unknown_words() { fails }
+  claim if succeeds and not is_firm(clause) {
+    every part in result { part.answer == :maybe and part.exception is none }
+  }
 
   if clause.has_unknown_words() { fail Reason.unknown_words }
   if clause.is_question { fail Reason.question }

@@ -45,6 +45,19 @@ fn Reading.of(statements: [Statement], reply: Str, offer: Offer) -> Reading {
       == every said in statements { not said.shifts.has(i + 1) }
   }
 
+  // Nothing is booked outright if it's also left for the scheduler to pick.
+  claim every choice in result.choices {
+    every i in 0..shifts.size {
+      not (choice.has(i + 1) and result.decisions[i].status is :accepted)
+    }
+  }
+
+  claim every said in statements {
+    if said.stance is :unclear(_) {
+      result.set_aside.any(it => it.phrase == said.phrase.text_in(reply))
+    }
+  }
+
   as_said = List.filled_by(offer.shifts.size, index => status_of(statements, index + 1))
   decisions = List.filled_by(as_said.size, index => Decision {
     status: status_given_clashes(as_said, offer.shifts, index),
@@ -62,8 +75,18 @@ fn Reading.of(statements: [Statement], reply: Str, offer: Offer) -> Reading {
 
 // Leaves out each choice that's part of another, since it adds nothing.
 fn widest(choices: [Set<Int>]) -> List<List<Int>> {
+  claim every numbers in result {
+    any choice in choices {
+      every number in numbers { choice.has(number) }
+    }
+  }
+
   var kept = List<Set<Int>>()
   for choice in choices {
+    invariant every each in kept {
+      any source in choices { identical(source, each) }
+    }
+
     if choice.is_empty() or kept.any(other => other.has_all(choice)) { continue }
     kept.retain(other => not choice.has_all(other))
     kept.push(choice)
@@ -74,10 +97,24 @@ fn widest(choices: [Set<Int>]) -> List<List<Int>> {
 
 // Lists each clause once, in the order that they were written.
 fn unclear_clauses(statements: [Statement], reply: Str) -> List<Unclear> {
-  var reasons = Map<Span, Reason>()
-  for said in statements.sorted_by(said => said.phrase.start) {
-    if said.stance is :unclear(reason) { reasons[said.phrase] = reason }
+  claim every said in statements {
+    if said.stance is :unclear(_) { result.any(it => it.phrase == said.phrase.text_in(reply)) }
   }
 
-  reasons.map((phrase, reason) => Unclear { phrase: phrase.text_in(reply), reason })
+  sorted = statements.sorted_by(said => said.phrase.start)
+
+  var clauses = List<Unclear>(), previous: Span? = none
+  for at, said in sorted {
+    invariant if previous is some(phrase) { clauses.any(it => it.phrase == phrase.text_in(reply)) }
+    invariant every done in sorted[..at] {
+      if done.stance is :unclear(_) { clauses.any(it => it.phrase == done.phrase.text_in(reply)) }
+    }
+
+    if said.stance is :unclear(reason) and previous != said.phrase {
+      clauses.push(Unclear { phrase: said.phrase.text_in(reply), reason })
+      previous = said.phrase
+    }
+  }
+
+  clauses
 }

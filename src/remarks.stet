@@ -1,7 +1,7 @@
 // Completes each clause from the ones around it, so that every answer has its shifts.
 
 import ./calendar { in_period }
-import ./clauses { Clause }
+import ./clauses { Clause, is_firm }
 import ./decide { Reason, Statement, is_set_aside }
 import ./offer { Offer }
 import ./parts { Part, parts_of }
@@ -47,6 +47,13 @@ data Surroundings {
 type Mood = neutral | willing | refusing | apologetic | doubtful
 
 pub fn remarks_of(clauses: [Clause], offer: Offer) -> Remarks {
+  claim every said in result.set_aside { said.stance is :unclear(_) }
+  claim every remark in result.understood {
+    if remark.answer is :yes {
+      any clause in clauses { is_firm(clause) and clause.phrase == remark.phrase }
+    }
+  }
+
   claim every clause in clauses {
     if clause.has_unknown_words() { is_set_aside(result.set_aside, clause.phrase) }
   }
@@ -64,6 +71,13 @@ pub fn remarks_of(clauses: [Clause], offer: Offer) -> Remarks {
 
   var understood = List<Remark>(), unclear = List<Statement>(), mood = Mood.neutral
   for at, clause in clauses {
+    invariant every said in unclear { said.stance is :unclear(_) }
+    invariant every remark in understood {
+      if remark.answer is :yes {
+        any source in clauses { is_firm(source) and source.phrase == remark.phrase }
+      }
+    }
+
     invariant every done in clauses[..at] {
       if done.has_unknown_words() { is_set_aside(unclear, done.phrase) }
     }
@@ -87,8 +101,14 @@ pub fn remarks_of(clauses: [Clause], offer: Offer) -> Remarks {
   Remarks { understood, set_aside: unclear }
 }
 
+spec fn has_only_maybes(parse: Parse) -> Bool {
+  :parts(parts) = parse else return true
+  every part in parts { part.answer == :maybe and part.exception is none }
+}
+
 fn parse(clause: Clause, offer: Offer) -> Parse {
   claim if clause.has_unknown_words() { result is :failed(_) }
+  claim is_firm(clause) or has_only_maybes(result)
 
   :parts(parts_of(clause, offer) catch reason { return :failed(reason) })
 }
@@ -120,6 +140,11 @@ fn complete(
   offer: Offer,
 ) -> List<Remark> fails Reason {
   claim if parse is :failed(_) { fails }
+  claim if succeeds {
+    every remark in result {
+      remark.phrase == clause.phrase and not (has_only_maybes(parse) and remark.answer is :yes)
+    }
+  }
 
   parts = match parse {
     :parts(parts) => parts

@@ -1,7 +1,7 @@
 // Turns a reply into the statements that its shifts are decided by. This is where one remark can
 // narrow another, wherever the two stand in the reply.
 
-import ./clauses { Clause }
+import ./clauses { Clause, is_firm }
 import ./decide { Statement, is_set_aside }
 import ./offer { Offer }
 import ./remarks { Remark, Remarks, remarks_of }
@@ -17,6 +17,12 @@ data Totals {
 }
 
 pub fn statements_of(clauses: [Clause], offer: Offer) -> List<Statement> {
+  claim every said in result {
+    if said.stance is :yes {
+      any clause in clauses { is_firm(clause) and clause.phrase == said.phrase }
+    }
+  }
+
   claim every clause in clauses {
     if clause.has_unknown_words() { is_set_aside(result, clause.phrase) }
   }
@@ -67,6 +73,13 @@ fn is_an_offer(remark: Remark) -> Bool {
 }
 
 fn statements_for(remark: Remark, totals: Totals) -> List<Statement> {
+  claim every said in result {
+    said.phrase == remark.phrase
+      and if said.stance is :yes {
+        remark.answer is :yes and not remark.is_alternative and not remark.target.is_choice
+      }
+  }
+
   Remark { phrase, is_open_ended, .. } = remark
   match remark.answer {
     :no => [Statement { stance: :no, shifts: remark.target.shifts(), phrase }]
