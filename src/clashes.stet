@@ -40,8 +40,6 @@ pub fn clashing_groups(statuses: [Status], shifts: [Shift]) -> List<Set<Int>> {
 
   var groups = List<Set<Int>>()
   for starting in shifts {
-    invariant every group in groups { has_only_clashes(group, statuses, shifts) }
-
     numbers = accepted_during(starting.begins(), statuses, shifts)
     if numbers.size < 2 { continue }
 

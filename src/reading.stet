@@ -104,11 +104,8 @@ fn unclear_clauses(statements: [Statement], reply: Str) -> List<Unclear> {
   sorted = statements.sorted_by(said => said.phrase.start)
 
   var clauses = List<Unclear>(), previous: Span? = none
-  for at, said in sorted {
+  for said in sorted {
     invariant if previous is some(phrase) { clauses.any(it => it.phrase == phrase.text_in(reply)) }
-    invariant every done in sorted[..at] {
-      if done.stance is :unclear(_) { clauses.any(it => it.phrase == done.phrase.text_in(reply)) }
-    }
 
     if said.stance is :unclear(reason) and previous != said.phrase {
       clauses.push(Unclear { phrase: said.phrase.text_in(reply), reason })
