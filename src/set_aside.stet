@@ -25,12 +25,12 @@ fn shifts_mentioned(words: [Word], offer: Offer) -> Set<Int> {
     match word {
       :number(number) | :spelled(number) if offer.has(number) => shifts.add(number)
       :range(first, last) => shifts.add_all(offer.numbers().filter(it => first <= it <= last))
-      :days(days) => shifts.add_all(on_days(offer, days))
+      :days(days) => shifts.add_all(narrowed(on_days(offer, days), words.get(at + 1), offer))
       :date(day, month) => {
-        shifts.add_all(on_date(offer, day, month))
+        shifts.add_all(narrowed(on_date(offer, day, month), words.get(at + 1), offer))
         if month is none and offer.has(day) { shifts.add(day) }
       }
-      // After a day, a period adds nothing to that day's shifts.
+      // After a day, a period only narrows it.
       :period(period, _) if words.get(at - 1) is not some(:days(_) | :date(..)) => {
         shifts.add_all(in_period(offer, period, :inside))
         shifts.add_all(in_period(offer, period, :partly))
@@ -40,6 +40,14 @@ fn shifts_mentioned(words: [Word], offer: Offer) -> Set<Int> {
   }
 
   shifts
+}
+
+// A day's shifts, less those that are outside the period that follows it. If that would leave
+// none, the volunteer may have mistaken the time, so the whole day stays in doubt.
+fn narrowed(day: Set<Int>, next: Word?, offer: Offer) -> Set<Int> {
+  some(:period(period, _)) = next else return day
+  inside = day.difference(in_period(offer, period, :outside))
+  if inside.is_empty() { day } else { inside }
 }
 
 // Whether a clause is plainly about the shifts that it names, as "2 is my birthday" is. Any other

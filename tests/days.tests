@@ -40,12 +40,13 @@ test misleading {
   "the 2nd"                             => "-?--- which_shift"
   "2 pm"                                => "-?--? which_shift"
   "Morning!"                            => "??-?- which_shift"
-  "Thursday and Saturday morning"       => "?-??? which_shift"
+  "Thursday and Saturday morning"       => "?-??- which_shift"
   "Saturday, mornings"                  => "??-?? which_shift"
   "Saturday is fine. Mornings are good" => "??-?? ambiguous"
   "Saturday is fine, 4 please"          => "---?? which_shift"
   "Saturday, 4"                         => "---?? which_shift"
   "yes to 2, Saturday is my birthday"   => "-Y-?? unknown_words"
+  "yes to 1, Thursday evening is choir" => "Y-?-- unknown_words"
   "yes to 2, not Saturday this week"    => "-?-?? unknown_words"
 }
 

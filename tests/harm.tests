@@ -1,0 +1,77 @@
+// Checks the rules on jumbles of known words, which reach corners that no sensible reply does.
+
+import /shifts { read_reply }
+import ./samples { outcome, week }
+
+const pool: List<Text> = [
+  "1", "2", "3", "4", "5", "1-3", "one", "Friday", "Saturday", "16th", "mornings", "evening",
+  "shift", "yes", "I can do", "works", "work", "no", "not", "won't work", "maybe", "sorry",
+  "thanks", "and", "or", "but", "either", "all", "both", "the rest", "except", "only", "none",
+  "not both", "if needed", "if it's mornings", "unless needed", ",", ",", ".", "?", "-", "\n",
+]
+
+type Number = Int where 1 <= it <= 5
+
+// Short jumbles are far likelier to be understood, so each run of up to five words is tried.
+fn jumbles(picks: [u8]) -> List<Text> {
+  words = picks.first_items(30).map(pick => pool[Int(pick) % pool.size])
+
+  var found = List<Text>()
+  for start in 0..words.size {
+    for size in 1..=5 { found.push(words[start..].first_items(size).join(" ")) }
+  }
+
+  found
+}
+
+fn is_booked(reply: Str, number: Int) -> Bool { outcome(week(), reply)[number - 1] == 'Y' }
+
+test "a no, a condition or an either-or is never overridden" (picks: List<u8>, number: Number) {
+  for jumble in jumbles(picks) {
+    for objection in [
+      "Not {number}",
+      "{number} if needed",
+      "Yes to {number} or 3",
+      "Just kidding",
+    ] {
+      for reply in ["{jumble}. {objection}", "{objection}. {jumble}"] {
+        expect (reply, is_booked(reply, number)) == (reply, false)
+      }
+    }
+  }
+}
+
+test "an unknown word always reaches the coordinator" (before: List<u8>, after: List<u8>) {
+  reply = "{jumbles(before).last() else ""} zzz {jumbles(after).get(4) else ""}"
+  expect read_reply(week(), reply).set_aside.any(unclear => unclear.phrase.contains("zzz"))
+}
+
+test "the confirmation books just the shifts that were accepted" (picks: List<u8>) {
+  for reply in jumbles(picks) {
+    var listed = List<Int>(), is_under_heading = false
+    for line in read_reply(week(), reply).confirmation.lines() {
+      if line.cut(')').0.to_int() is some(number) {
+        if is_under_heading { listed.push(number) }
+      } else {
+        is_under_heading = line == "You're booked for:"
+      }
+    }
+
+    expect (reply, listed) == (reply, [1, 2, 3, 4, 5].filter(number => is_booked(reply, number)))
+  }
+}
+
+test "a shift whose status is a choice is in one of the choices" (picks: List<u8>) {
+  for reply in jumbles(picks) {
+    reading = read_reply(week(), reply)
+    for index, decision in reading.decisions {
+      is_listed = reading.choices.any(choice => choice.has(index + 1))
+      expect (reply, is_listed or decision.status is not :choice) == (reply, true)
+    }
+  }
+}
+
+test "any text at all is read, and quoted as it was written" (reply: Text) {
+  reading = read_reply(week(), reply)
+  expect reading.set_aside.all(unclear => reply.contains(unclear.phrase))
+}
