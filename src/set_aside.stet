@@ -62,10 +62,12 @@ fn is_self_contained(clause: [Word]) -> Bool {
     return false
   }
 
+  first_answer = words.find_where(word => word is :answer(..) | :noun) else words.size
   for at in 1..words.size {
     match (words[at - 1], words[at]) {
       // The number may be a time or a count.
-      (:unknown, :number(_)) => return false
+      (:unknown | :verb, :number(_)) => return false
+      (:number(_), :unknown) if at <= first_answer => return false
       // The unknown word may be a misspelled item in a list.
       (:unknown, next) if next.is_joiner() => return false
       (previous, :unknown) if previous.is_joiner() => return false

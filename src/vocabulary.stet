@@ -18,6 +18,8 @@ pub type Word =
   | unknown
   // An unknown word that suggests that its clause reaches beyond the shifts that it names.
   | vague
+  // An unknown word that shows that a number before it is a name, and not a count.
+  | verb
   // Adds nothing, even in the middle of a list.
   | filler
   | courtesy
@@ -60,7 +62,7 @@ pub type Word =
   | period(Period, Bool)
 
 pub fn Word.is_unknown(self) -> Bool {
-  self is :unknown | :vague | :unknown_condition | :month(_) | :through
+  self is :unknown | :vague | :verb | :unknown_condition | :month(_) | :through
 }
 
 pub fn Word.is_condition(self) -> Bool { self is :condition(_) | :unknown_condition }
@@ -239,6 +241,7 @@ fn entries() -> List<Entry> {
     means([:filler], ["on|the|all_day|at_all|:"]),
     means([:dash], ["-|–|—"]),
     means([:through], ["to|through|thru"]),
+    means([:verb], ["is|are|isnt|arent|would|will|might|clashes|conflicts"]),
     means([:vague], vague_words),
     means([:courtesy], courtesies),
     means([:apology], ["{i_am}? so? sorry", "im_afraid|unfortunately|sadly|apologies|:_(|:_-_("]),

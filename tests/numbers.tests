@@ -64,17 +64,19 @@ test misleading {
 fn beside_an_unclear_clause(reply: Str) -> Text { outcome(week(), reply) }
 
 test beside_an_unclear_clause {
-  "yes to 1, 2 is my birthday"        => "Y?--- unknown_words"
-  "yes to 1. 2 is indoors?"           => "Y?--- unknown_words"
-  "yes to 1. Is 2 indoors?"           => "??--- unknown_words"
-  "yes to 1, not 9"                   => "Y---- not_offered"
-  "yes to 1, not 2, just kidding"     => "?N--- unknown_words"
-  "yes to 1, leaving at 3"            => "?-?-- unknown_words"
-  "yes to 1, I'll tell you on Monday" => "?---- unknown_words"
-  "yes to 1, will confirm Friday"     => "??--- unknown_words"
-  "yes to 1, 2 hours max"             => "??--- unknown_words"
-  "yes to 1, actually I can do 2"     => "??--- unknown_words"
-  "yes to 1, not 2 and tomorow"       => "??--- unknown_words"
+  "yes to 1, 2 is my birthday"            => "Y?--- unknown_words"
+  "yes to 1. 2 is indoors?"               => "Y?--- unknown_words"
+  "yes to 1. Is 2 indoors?"               => "??--- unknown_words"
+  "yes to 1, not 9"                       => "Y---- not_offered"
+  "yes to 1, not 2, just kidding"         => "?N--- unknown_words"
+  "yes to 1, leaving at 3"                => "?-?-- unknown_words"
+  "yes to 1, I'll tell you on Monday"     => "?---- unknown_words"
+  "yes to 1, will confirm Friday"         => "??--- unknown_words"
+  "yes to 1, 2 kids to find a sitter for" => "??--- unknown_words"
+  "yes to 1, not 2 because of choir"      => "Y?--- unknown_words"
+  "yes to 1, 2 hours max"                 => "??--- unknown_words"
+  "yes to 1, actually I can do 2"         => "??--- unknown_words"
+  "yes to 1, not 2 and tomorow"           => "??--- unknown_words"
 }
 
 fn to_one_shift(reply: Str) -> Text { outcome([shift_on(14, 9, 12)], reply) }
