@@ -25,6 +25,18 @@ pub data Reading {
 }
 
 pub fn Reading.new(reply: Str, offer: Offer) -> Reading {
+  claim every clause in clauses_of(reply) {
+    if clause.has_unknown_words() {
+      result.set_aside.any(it => it.phrase == clause.phrase.text_in(reply))
+    }
+  }
+
+  claim every index, decision in result.decisions {
+    if decision.status is :accepted {
+      is_plain_yes(statements_of(clauses_of(reply), offer), index + 1)
+    }
+  }
+
   Reading.of(statements_of(clauses_of(reply), offer), reply, offer)
 }
 

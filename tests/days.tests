@@ -37,6 +37,7 @@ test misleading {
   "Friday 16th"                         => "-?-?? not_offered"
   "1 on Friday"                         => "??--- not_offered"
   "Saturday 2"                          => "-?-?? which_shift"
+  "4 Saturdays"                         => "---?? which_shift"
   "the 2nd"                             => "-?--- which_shift"
   "2 pm"                                => "-?--? which_shift"
   "Morning!"                            => "??-?- which_shift"
@@ -68,6 +69,7 @@ fn from_ten_until(hour: Int, reply: Str) -> Text { outcome([shift_on(14, 10, hou
 test from_ten_until {
   13, "mornings"             => "Y"
   13, "yes 1, no afternoons" => "? not_offered"
+  14, "evenings"             => "- not_offered"
   14, "mornings"             => "? which_shift"
   14, "yes 1, no afternoons" => "? which_shift"
 }

@@ -46,6 +46,7 @@ test misleading {
   "can't do Saturday, the morning is fine" => "??-?N which_shift"
   "Saturday is tricky, just mornings"      => "??-?? unknown_words ambiguous"
   "weekdays but Friday"                    => "???-- ambiguous"
+  "all except the rest"                    => "----- ambiguous"
   "Saturday except 1"                      => "?--?? ambiguous"
   "yes to all. Except 2"                   => "????? ambiguous ambiguous"
 }
