@@ -2,7 +2,7 @@
 
 ## Open questions
 - **What does "or Friday if it's mornings" attach to in the spec's example?** It could add to the no before it, or offer Friday in place of 1 and 3. We accept 1 and 3, decline Saturday, and leave Friday morning conditional, so Friday isn't booked on either reading.
-- **Does an unclear clause hold up the rest of the reply?** We can't tell "just kidding" from a signature. So a clause that's plainly about certain shifts holds up only those, and any other holds up every yes.
+- **Does an unclear clause hold up the rest of the reply?** We can't tell "just kidding" from a signature. So a clause that's plainly about certain shifts holds up only those, and any other holds up every yes. That makes "Yes to 1. Bob" a job for the coordinator.
 - **Who picks in an either-or?** Neither half is an unconditional yes, so we book neither, and the scheduler picks one.
 - **Does "yes to Saturday" mean both of Saturday's shifts?** We take it that it does. If the offer has two different Saturdays, the coordinator is asked.
 
@@ -13,3 +13,21 @@
 4. Any clause of mine with a word that the library doesn't know goes to the coordinator, as I wrote it, and books nothing.
 5. I'm never booked for two shifts at the same time.
 6. The confirmation tells me that I'm booked for just the shifts that were accepted, by the numbers that the offer gave them.
+
+## Other rules
+- An offer needs at least one shift. Each has to last less than a day, and its task has to be one line. A shift that runs past midnight belongs to the day that it starts on.
+- Each reply is read by itself, in English. Combining it with the volunteer's earlier replies is up to the scheduler.
+- A clause ends at punctuation, a line break or "but". A comma inside a list doesn't end one, and a condition that opens a sentence keeps that sentence together.
+- Numbers or days with no yes or no are a yes, unless they trail a refusal, a maybe or an unclear clause, or come with an apology.
+- A plain "no" declines every shift. A plain "yes" accepts an offer of one shift, and goes to the coordinator if there are more.
+- A later answer never overrides an earlier one. A correction, such as "actually" or "yes 1, sorry 2", goes to the coordinator.
+- A no to part of a group is an exception, as in "Saturday, but not 4". A no to a shift that was offered by number, or to the whole of the group, is a contradiction.
+- An "or" in a list makes the whole list a choice. An "or" before another yes makes one choice of everything that the reply offers.
+- A yes to shifts that overlap is a choice between them.
+- A condition covers its whole clause. If it stands apart, as in "1 and 2, if needed", it covers every yes in the reply.
+- A condition books nothing even if the offer meets it. "Friday if it's mornings" also declines Friday's later shifts.
+- Morning ends at noon, and evening begins at 5pm. A shift may run an hour outside its part of the day. If it straddles two parts by more, naming either goes to the coordinator.
+- "Mornings" with no day means all of the offer's mornings. If it's a yes and the reply offers other shifts too, it may be narrowing them, so it goes to the coordinator. So do "all" and "only".
+- A question goes to the coordinator, and so does a clause that names a number, a day or a part of the day that isn't on offer.
+- So does a number that may be a count, a time or a date, as in "2 shifts", "Saturday 2" and "the 2nd". "1-3" is a range of shifts unless one starts at 1 o'clock.
+- Tasks, clock times, "today" and "tomorrow" are unknown words.
