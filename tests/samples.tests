@@ -21,6 +21,23 @@ pub fn week() -> List<Shift> {
   ]
 }
 
+// Tuesday evening, Thursday morning, Friday morning, Saturday morning and Saturday afternoon.
+pub fn long_week() -> List<Shift> {
+  [
+    shift_on(12, 17, 20, "Front desk"),
+    shift_on(14, 9, 12, "Sorting"),
+    shift_on(15, 9, 12, "Packing"),
+    shift_on(16, 9, 12, "Deliveries"),
+    shift_on(16, 13, 16, "Sorting"),
+  ]
+}
+
+// The clauses that go to the coordinator, as they were written.
+pub fn clauses_set_aside(shifts: [Shift], reply: Str) -> List<Text> {
+  reading = read_reply(shifts, reply) catch _ { panic("the offer is valid") }
+  reading.set_aside.map(unclear => unclear.phrase)
+}
+
 // Has a mark for each shift, followed by the reason for each clause that was set aside. The marks
 // are Y for accepted, N for declined, E for a choice ("either"), C for conditional, X for
 // contradicted, ? for unclear and - for unanswered.
