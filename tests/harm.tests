@@ -75,3 +75,41 @@ test "any text at all is read, and quoted as it was written" (reply: Text) {
   reading = read_reply(week(), reply)
   expect reading.set_aside.all(unclear => reply.contains(unclear.phrase))
 }
+
+const goodbyes: List<Text> = [
+  "see you", "See you on", "see you then", "see you all", "see you soon",
+]
+
+const goodbye_endings: List<Text> = [
+  "",
+  "Saturday",
+  "Friday morning",
+  "the 16th",
+  "in the evening",
+  "Thursday and Saturday",
+  "Thursday, Saturday too",
+  "weekdays but Friday",
+  "Saturday 👍",
+  "Saturday if needed",
+  "shift 2",
+]
+
+const joints: List<Text> = [". ", ", ", " ", " and ", " but ", "\n"]
+
+fn pick_from(choices: [Text], pick: u8) -> Text { choices[Int(pick) % choices.size] }
+
+fn booked(reply: Str) -> Set<Int> {
+  marks = outcome(week(), reply)
+  Set.of([1, 2, 3, 4, 5].filter(number => marks[number - 1] == 'Y'))
+}
+
+test "a goodbye books no more than a thanks" (picks: List<u8>, opening: u8, ending: u8, joint: u8) {
+  goodbye = "{pick_from(goodbyes, opening)} {pick_from(goodbye_endings, ending)}"
+  for jumble in jumbles(picks.first_items(8)) + ["Hi"] {
+    for frame in ["{jumble}{pick_from(joints, joint)}_", "_. {jumble}"] {
+      reply = frame.replace("_", goodbye)
+      added = booked(reply).difference(booked(frame.replace("_", "thanks")))
+      expect (reply, added.keys()) == (reply, [])
+    }
+  }
+}

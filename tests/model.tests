@@ -1,7 +1,7 @@
 // Writes replies whose meaning is known, and compares what's read with what was meant. The model
 // comes from the spec's words, and uses none of the library's code.
 
-import ./samples { outcome, week }
+import ./samples { clauses_set_aside, outcome, week }
 
 type Kind = yes | no | conditional | either_or | unknown
 type Style = Int where 0 <= it <= 3
@@ -84,4 +84,28 @@ test "however they're joined, only what was meant is booked" (joined: List<(Mean
     if mark == "Y" { expect (text, model(reply, number)) == (text, "Y") }
     expect (text, mark == "-") == (text, model(reply, number) == "-")
   }
+}
+
+test "a goodbye adds nothing, or holds up just the shifts that it names" (
+  drawn: List<Meant>,
+  day: Name,
+  position: u8,
+) {
+  if Int(day) < 5 { return }
+  reply = drawn.first_items(3).filter(meant => meant.names().all(name => Int(name) < 5))
+  is_expected = reply.any(meant => {
+    meant.kind is :yes | :conditional | :either_or
+      and meant.names().any(name => day.first <= name.first <= day.last)
+  })
+
+  var sentences = reply.map(meant => meant.text())
+  sentences.insert(Int(position) % (sentences.size + 1), "See you {day.text}")
+  text = sentences.join(". ")
+
+  marks = [1, 2, 3, 4, 5].map(number => {
+    if not is_expected and day.first <= number <= day.last { "?" } else { "{model(reply, number)}" }
+  })
+
+  is_set_aside = clauses_set_aside(week(), text).has("See you {day.text}")
+  expect (text, outcome(week(), text)[..5], is_set_aside) == (text, marks.join(""), not is_expected)
 }
