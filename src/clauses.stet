@@ -1,5 +1,6 @@
 // Splits a reply into clauses. A clause is understood as a whole, or set aside as a whole.
 
+import ./goodbyes { with_goodbye_apart }
 import ./span { Span }
 import ./tokens { Token, tokenize }
 import ./vocabulary { Word }
@@ -10,6 +11,10 @@ pub data Clause {
   phrase: Span,
   opening: Opening,
   is_question: Bool,
+  // Where its first "see you" was written, in bytes.
+  goodbye_start: Size?,
+  // The "Saturday" in "see you Saturday". It's left out of the words, since it answers nothing.
+  goodbye_list: List<Word> = [],
 }
 
 pub fn Clause.has_unknown_words(self) -> Bool { @words.any(word => word.is_unknown()) }
@@ -34,12 +39,13 @@ pub fn clauses_of(reply: Str) -> List<Clause> {
       clause.words.extend(fragment.words)
       clause.phrase.end = fragment.phrase.end
       clause.is_question = fragment.is_question
+      clause.goodbye_start = clause.goodbye_start else fragment.goodbye_start
     } else {
       joined.push(fragment)
     }
   }
 
-  joined
+  joined.map(clause => with_goodbye_apart(clause))
 }
 
 fn split_at_breaks(tokens: [Token]) -> List<Clause> {
@@ -52,7 +58,8 @@ fn split_at_breaks(tokens: [Token]) -> List<Clause> {
     words = inside.map(token => token.word).filter(word => word is not :filler)
     if not words.is_empty() {
       phrase = Span { start: inside[0].start, end: inside[inside.size - 1].end }
-      fragments.push(Clause { words, phrase, opening, is_question: false })
+      goodbye_start = inside.first_where(token => token.word is :goodbye)?.start
+      fragments.push(Clause { words, phrase, opening, is_question: false, goodbye_start })
       opening = :comma
     }
 
@@ -82,12 +89,18 @@ fn continues_list(before: Clause, after: Clause) -> Bool {
   if after.opening is not :sentence and after.words.first() == :except { return true }
   if after.opening is not :comma { return false }
 
+  // "See you then, Saturday" is one goodbye.
+  if before.words.last() == :goodbye {
+    return after.words.all(word => word.names_a_time() or word.is_quantifier() or word.is_joiner())
+  }
+
   next = after.words[after.words.find_where(word => not word.is_joiner()) else 0..]
   is_between_shifts = before.words.last() is some(last)
     and last.names_shifts()
     and next.first() is some(first)
     and first.names_shifts()
-  is_end_of_list = next.any(word => word.is_joiner()) and not next.any(word => word is :answer(..))
+  is_end_of_list = next[..next.find(:goodbye) else next.size].any(word => word.is_joiner())
+    and not next.any(word => word is :answer(..))
 
   is_between_shifts and (is_only_a_list(before.words) or is_only_a_list(next) or is_end_of_list)
 }

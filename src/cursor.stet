@@ -25,7 +25,7 @@ pub fn Cursor.sees_shifts(self, ahead: Size = 0) -> Bool {
 
 // Whether the next word, or one further on, can begin a list of shifts.
 pub fn Cursor.sees_target(self, ahead: Size = 0) -> Bool {
-  @sees_shifts(ahead) or (@peek(ahead) is some(word) and (word.is_quantifier() or word is :only))
+  @peek(ahead) is some(word) and word.begins_target()
 }
 
 // Steps over the next word if it's this one, and says whether it was.

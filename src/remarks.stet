@@ -41,6 +41,7 @@ data Surroundings {
   // The last thing said before it, if anything was.
   mood: Mood,
   follows_an_offer: Bool,
+  follows_a_goodbye: Bool,
   is_before_an_apology: Bool,
 }
 
@@ -85,6 +86,7 @@ pub fn remarks_of(clauses: [Clause], offer: Offer) -> Remarks {
     around = Surroundings {
       mood,
       follows_an_offer: survey.first_offer is some(first) and first < at,
+      follows_a_goodbye: clauses.get(at - 1) is some(last) and not last.goodbye_list.is_empty(),
       is_before_an_apology: clauses.get(at + 1) is some(next) and is_only_an_apology(next),
     }
 
@@ -220,6 +222,7 @@ fn ruled_out_by_condition(part: Part, offer: Offer) -> Set<Int> {
 // The offer asks for numbers, so shifts with no answer are a yes. But they may also be the end of
 // an earlier refusal, an exception ("all of them but 2") or a regret ("2, sorry").
 fn implies_yes(clause: Clause, parts: [Part], around: Surroundings) -> Bool {
+  if around.follows_a_goodbye and may_continue_a_goodbye(clause) { return false }
   is_regret = parts.size == 1 and (clause.words.has(:apology) or around.is_before_an_apology)
 
   not is_regret and match around.mood {
@@ -229,6 +232,13 @@ fn implies_yes(clause: Clause, parts: [Part], around: Surroundings) -> Bool {
     :apologetic => clause.words.first() == :only
     :doubtful => false
   }
+}
+
+// As in "see you Thursday, Saturday too" and "see you weekdays but Friday".
+fn may_continue_a_goodbye(clause: Clause) -> Bool {
+  is_attached = clause.opening is :comma or clause.words.first() == :also
+  has_group = clause.words.any(word => word.names_a_time() or word.is_quantifier())
+  clause.opening is :but or (is_attached and has_group)
 }
 
 // What an answer with no shifts covers. It's none if the answer adds nothing, as in "Yes, 1 and 3".

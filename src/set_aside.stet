@@ -19,7 +19,7 @@ pub fn set_aside(clause: Clause, reason: Reason, offer: Offer) -> Statement {
   Statement { stance: :unclear(reason), shifts, phrase: clause.phrase, is_open_ended }
 }
 
-fn shifts_mentioned(words: [Word], offer: Offer) -> Set<Int> {
+pub fn shifts_mentioned(words: [Word], offer: Offer) -> Set<Int> {
   var shifts = Set<Int>()
   for at, word in words {
     match word {

@@ -3,6 +3,7 @@
 
 import ./clauses { Clause, is_firm }
 import ./decide { Statement, is_set_aside }
+import ./goodbyes { unexpected_goodbyes }
 import ./offer { Offer }
 import ./remarks { Remark, Remarks, remarks_of }
 
@@ -29,7 +30,8 @@ pub fn statements_of(clauses: [Clause], offer: Offer) -> List<Statement> {
 
   remarks = with_rest_resolved(remarks_of(clauses, offer))
   totals = totals_of(remarks)
-  remarks.understood.flat_map(remark => statements_for(remark, totals)) + remarks.set_aside
+  answers = remarks.understood.flat_map(remark => statements_for(remark, totals))
+  answers + remarks.set_aside + unexpected_goodbyes(clauses, answers, offer)
 }
 
 // Takes every shift that the reply names out of "the rest".

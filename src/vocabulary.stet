@@ -23,6 +23,8 @@ pub type Word =
   // Adds nothing, even in the middle of a list.
   | filler
   | courtesy
+  // "See you", which is a courtesy unless shifts follow it.
+  | goodbye
   | apology
   | full_stop
   | question_mark
@@ -68,12 +70,18 @@ pub fn Word.is_unknown(self) -> Bool {
 pub fn Word.is_condition(self) -> Bool { self is :condition(_) | :unknown_condition }
 
 // Whether the word can be part of the name of a shift.
-pub fn Word.names_shifts(self) -> Bool {
-  self is :number(_) | :spelled(_) | :range(..) | :noun | :days(_) | :date(..) | :period(..)
-}
+pub fn Word.names_shifts(self) -> Bool { @is_numeric() or @names_a_time() or self is :noun }
+
+pub fn Word.is_numeric(self) -> Bool { self is :number(_) | :spelled(_) | :range(..) }
+
+// Whether the word is a day, a date or a part of the day.
+pub fn Word.names_a_time(self) -> Bool { self is :days(_) | :date(..) | :period(..) }
 
 // Whether the word can stand for some shifts by itself, as in "all" or "the rest".
 pub fn Word.is_quantifier(self) -> Bool { self is :any_one | :all | :both | :rest }
+
+// Whether the word can begin a list of shifts.
+pub fn Word.begins_target(self) -> Bool { @names_shifts() or @is_quantifier() or self is :only }
 
 // Whether the word can stand between the items of a list.
 pub fn Word.is_joiner(self) -> Bool { self is :comma | :also | :otherwise }
@@ -188,7 +196,6 @@ const courtesies: List<Text> = [
   "good morning|afternoon|evening",
   "thanks|thank_you|many_thanks|thx|ty|cheers all|both|everyone|so_much|for_asking|anyway?",
   "please|pls|plz|this_time|cant_wait|all_the_best",
-  "see you then|there|soon?",
   ":_)|:_-_)|🙂|😊|😀|🙏|❤",
 ]
 
@@ -244,6 +251,7 @@ fn entries() -> List<Entry> {
     means([:verb], ["is|are|isnt|arent|would|will|might|clashes|conflicts"]),
     means([:vague], vague_words),
     means([:courtesy], courtesies),
+    means([:goodbye], ["see you then|there|soon?"]),
     means([:apology], ["{i_am}? so? sorry", "im_afraid|unfortunately|sadly|apologies|:_(|:_-_("]),
   ]
     + conditions(none, circumstances)

@@ -103,13 +103,17 @@ fn booked(reply: Str) -> Set<Int> {
   Set.of([1, 2, 3, 4, 5].filter(number => marks[number - 1] == 'Y'))
 }
 
-test "a goodbye books no more than a thanks" (picks: List<u8>, opening: u8, ending: u8, joint: u8) {
+fn expect_within(reply: Str, allowed: Set<Int>) {
+  expect (reply, booked(reply).difference(allowed).keys()) == (reply, [])
+}
+
+test "a goodbye never adds a booking" (picks: List<u8>, opening: u8, ending: u8, joint: u8) {
   goodbye = "{pick_from(goodbyes, opening)} {pick_from(goodbye_endings, ending)}"
   for jumble in jumbles(picks.first_items(8)) + ["Hi"] {
-    for frame in ["{jumble}{pick_from(joints, joint)}_", "_. {jumble}"] {
-      reply = frame.replace("_", goodbye)
-      added = booked(reply).difference(booked(frame.replace("_", "thanks")))
-      expect (reply, added.keys()) == (reply, [])
-    }
+    start = "{jumble}{pick_from(joints, joint)}"
+
+    // If it's set aside, a goodbye holds up as much as any other unclear clause about its shifts.
+    expect_within(start + goodbye, booked(start + "thanks").union(booked("{start}{goodbye} zzz")))
+    expect_within("{goodbye}. Thanks.\n{jumble}", booked(jumble))
   }
 }
