@@ -1,4 +1,4 @@
-import ./samples { outcome, shift_on, week }
+import ./samples { long_week, outcome, shift_on, week }
 
 fn whole_groups(reply: Str) -> Text { outcome(week(), reply) }
 
@@ -52,3 +52,10 @@ test misleading {
 }
 
 expect outcome([shift_on(14, 9, 12), shift_on(15, 9, 12)], "Both please") == "YY"
+
+fn with_a_pick(reply: Str) -> Text { outcome(long_week(), reply) }
+
+test with_a_pick {
+  "I'm free Saturday. Put me down for Saturday morning" => "---?? which_shift"
+  "I'm free weekdays. Put me down for Thursday"         => "???-- which_shift"
+}
