@@ -1,0 +1,38 @@
+// Someone who offers a group and then picks from it means the same, however they name the pick.
+
+import ./samples { long_week, outcome }
+
+// Ways to name shifts of the long week, and the numbers that they stand for.
+table Group          | text: Str                       | numbers: Str {
+  tuesday            | "Tuesday"                       | "1"
+  thursday           | "Thursday"                      | "2"
+  fifteenth          | "the 15th"                      | "3"
+  saturday_morning   | "Saturday morning"              | "4"
+  saturday_afternoon | "16 Jan pm"                     | "5"
+  saturday           | "Saturday"                      | "4 and 5"
+  weekend            | "the weekend"                   | "4 and 5"
+  weekdays           | "weekdays"                      | "1, 2 and 3"
+  weekday_mornings   | "weekdays in the morning"       | "2 and 3"
+  two_days           | "Thursday and Friday"           | "2 and 3"
+  three_days         | "Thursday, Friday and Saturday" | "2, 3, 4 and 5"
+}
+
+fn Group.has(self, number: Int) -> Bool { @numbers.contains("{number}") }
+
+test "a pick from a group is read as its numbers are, and books none that it leaves out" {
+  group = each(Group.all)
+  pick = each(Group.all)
+  frame = each(
+    "I'm free GROUP. Put me down for PICK",
+    "PICK please. GROUP would be fine",
+    "Yes to GROUP, but PICK if needed",
+  ).replace("GROUP", group.text)
+
+  all = [1, 2, 3, 4, 5]
+  if all.any(it => pick.has(it) and not group.has(it)) { return }
+
+  reply = frame.replace("PICK", pick.text)
+  marks = outcome(long_week(), reply)
+  expect (reply, marks) == (reply, outcome(long_week(), frame.replace("PICK", pick.numbers)))
+  expect (reply, all.filter(it => marks[it - 1] == 'Y' and not pick.has(it))) == (reply, [])
+}
