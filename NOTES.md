@@ -22,6 +22,7 @@
 - A plain "no" declines every shift. A plain "yes" accepts an offer of one shift, and goes to the coordinator if there are more.
 - A later answer never overrides an earlier one. A correction, such as "actually" or "yes 1, sorry 2", goes to the coordinator.
 - A no to part of a group is an exception, as in "Saturday, but not 4". A no to a shift that was offered by number, or to the whole of the group, is a contradiction.
+- A group goes to the coordinator if the reply also picks just some of its shifts, by number or by name, as in "I'm free weekdays. Put me down for Thursday". A list of days is a group too.
 - An "or" in a list makes the whole list a choice. An "or" before another yes makes one choice of everything that the reply offers.
 - A yes to shifts that overlap is a choice between them.
 - A condition covers its whole clause. If it stands apart, as in "1 and 2, if needed", it covers every yes in the reply.

@@ -6,6 +6,7 @@ import ./decide { Statement, is_set_aside }
 import ./goodbyes { unexpected_goodbyes }
 import ./offer { Offer }
 import ./remarks { Remark, Remarks, remarks_of }
+import ./targets { Target }
 
 // What all of a reply's remarks add up to. An unclear clause counts as an offer, since it may be
 // one.
@@ -13,8 +14,17 @@ data Totals {
   refused: Set<Int> = Set(),
   offered: Set<Int> = Set(),
   offered_by_number: Set<Int> = Set(),
+  // Each is listed once, however often it's named.
+  offered_groups: List<OfferedGroup> = [],
   // How many remarks offer some shifts.
   offer_count: Size = 0,
+}
+
+// A day, a date or a part of a day that the reply offers.
+data OfferedGroup {
+  shifts: Set<Int>,
+  // The shifts that are offered wherever this group is, including its own.
+  always_with: Set<Int>,
 }
 
 pub fn statements_of(clauses: [Clause], offer: Offer) -> List<Statement> {
@@ -64,10 +74,21 @@ fn totals_of(remarks: Remarks) -> Totals {
     } else if not remark.target.is_unnamed {
       totals.offered.add_all(remark.target.shifts())
       totals.offered_by_number.add_all(remark.target.by_number)
+      totals.add_groups(remark.target)
     }
   }
 
   totals
+}
+
+fn Totals.add_groups(edit self, target: Target) {
+  for shifts in target.groups {
+    if edit @offered_groups.first_where(group => group.shifts == shifts) is some(known) {
+      known.always_with.retain_all(target.by_group)
+    } else {
+      @offered_groups.push(OfferedGroup { shifts, always_with: target.by_group })
+    }
+  }
 }
 
 fn is_an_offer(remark: Remark) -> Bool {
@@ -119,7 +140,7 @@ fn offer_in(remark: Remark, totals: Totals) -> Statement {
     return Statement { stance: :unclear(:ambiguous), shifts, phrase, is_open_ended: true }
   }
 
-  if may_be_limited_by_a_number(remark, totals) {
+  if may_be_limited_by_a_pick(remark.target, totals) {
     return Statement { stance: :unclear(:which_shift), shifts, phrase }
   }
 
@@ -143,8 +164,22 @@ fn may_limit_other_offers(remark: Remark, totals: Totals) -> Bool {
   (remark.target.is_loose or remark.target.is_only) and totals.offer_count > 1
 }
 
-// "Saturday is fine, 4 please" may offer just one of Saturday's shifts.
-fn may_be_limited_by_a_number(remark: Remark, totals: Totals) -> Bool {
-  group = remark.target.by_group.difference(totals.refused)
-  group.has_any(totals.offered_by_number) and not totals.offered_by_number.has_all(group)
+// "Saturday is fine, 4 please" and "Saturday is fine, Saturday morning please" may offer just one
+// of Saturday's shifts.
+fn may_be_limited_by_a_pick(target: Target, totals: Totals) -> Bool {
+  remaining = target.by_group.difference(totals.refused)
+
+  var picked = copy totals.offered_by_number
+  for other in totals.offered_groups {
+    // As "Thursday" does to "weekdays".
+    splits_a_group =
+      target.groups.any(group => other.shifts.has_any(group) and not other.shifts.has_all(group))
+
+    // As "Thursday" does to "Thursday and Friday", if it also comes without Friday.
+    splits_the_list =
+      target.by_group.has_all(other.shifts) and not other.always_with.has_all(remaining)
+    if splits_a_group or splits_the_list { picked.add_all(other.shifts) }
+  }
+
+  remaining.has_any(picked) and not picked.has_all(remaining)
 }

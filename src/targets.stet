@@ -10,6 +10,8 @@ pub data Target {
   by_number: Set<Int> = Set(),
   // Those that are named as part of a day or another group.
   by_group: Set<Int> = Set(),
+  // The shifts of each day, date or part of a day that it lists.
+  groups: List<Set<Int>> = [],
   // It names no number and no day, as with "mornings".
   is_loose: Bool = false,
   is_plural: Bool = false,
@@ -35,6 +37,7 @@ pub fn Target.without(self, shifts: Set<Int>) -> Target {
     ..self,
     by_number: @by_number.difference(shifts),
     by_group: @by_group.difference(shifts),
+    groups: @groups.map(group => group.difference(shifts)),
   }
 }
 
@@ -179,6 +182,7 @@ fn target_of(items: [Item], offer: Offer) -> Target fails Reason {
     }
 
     target.by_group.add_all(shifts)
+    if not is_loose { target.groups.push_unique(shifts) }
 
     // In "Friday and Saturday morning", the morning may go with Friday too.
     if item.period is not none {

@@ -58,4 +58,17 @@ fn with_a_pick(reply: Str) -> Text { outcome(long_week(), reply) }
 test with_a_pick {
   "I'm free Saturday. Put me down for Saturday morning" => "---?? which_shift"
   "I'm free weekdays. Put me down for Thursday"         => "???-- which_shift"
+  "I'm free Saturday, Saturday morning"                 => "---?? which_shift"
+  "I'm free weekdays. Thursday and Saturday please"     => "???YY which_shift"
+  "Saturday is fine. Sat am please. Sat pm too"         => "---YY"
+  "Saturday is fine. 4 please. Sat pm too"              => "---YY"
+  "Saturday is fine, but not 5. Yes to Sat am"          => "---YN"
+  "Thursday is fine. Saturday morning please"           => "-Y-Y-"
+  "Thursday and Friday. Yes to Friday and Thursday"     => "-YY--"
+  "I'm free Saturday. Saturday morning. See you Sat"    => "---?? which_shift"
+}
+
+test "a pick that reaches outside its group still narrows it" {
+  reply = "I'm free weekdays in the morning. Put me down for Thursday"
+  expect outcome(week(), reply) == "???-- which_shift which_shift"
 }
