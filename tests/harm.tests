@@ -1,7 +1,7 @@
 // Checks the rules on jumbles of known words, which reach corners that no sensible reply does.
 
 import /shifts { read_reply }
-import ./samples { outcome, week }
+import ./samples { clauses_set_aside, long_week, outcome, week }
 
 const pool: List<Text> = [
   "1", "2", "3", "4", "5", "1-3", "one", "Friday", "Saturday", "16th", "mornings", "evening",
@@ -115,5 +115,34 @@ test "a goodbye never adds a booking" (picks: List<u8>, opening: u8, ending: u8,
     // If it's set aside, a goodbye holds up as much as any other unclear clause about its shifts.
     expect_within(start + goodbye, booked(start + "thanks").union(booked("{start}{goodbye} zzz")))
     expect_within("{goodbye}. Thanks.\n{jumble}", booked(jumble))
+  }
+}
+
+// Whatever else the reply says, nothing is booked, and the coordinator gets these words.
+fn expect_held_up(reply: Str, words: Str) {
+  is_set_aside = clauses_set_aside(long_week(), reply).any(clause => clause.contains(words))
+  expect (reply, outcome(long_week(), reply).contains("Y"), is_set_aside) == (reply, false, true)
+}
+
+const hours_wordings: List<Text> = [
+  "I can do _ on Saturday",
+  "Friday is fine. Not _",
+  "_ please. See you on the 16th",
+  "_ works. No mornings",
+  "Yes to _. 5 if it's the afternoon",
+  "Saturday if I can do _",
+  "Tuesday _?",
+  "See you Saturday, _",
+]
+
+type Hour = Int where 1 <= it <= 12
+
+test "hours book nothing" (picks: List<u8>, from: Hour, to: Hour, wording: u8, dash: u8) {
+  hours = "{from}{pick_from(["-", " – ", " to "], dash)}{to}"
+  for jumble in jumbles(picks.first_items(6)) + ["Hi"] {
+    expect_held_up(
+      "{jumble}. Thanks. {pick_from(hours_wordings, wording).replace("_", hours)}",
+      hours,
+    )
   }
 }
