@@ -7,7 +7,7 @@
 - **Does "yes to Saturday" mean both of Saturday's shifts?** We take it that it does. If the offer has two different Saturdays, the coordinator is asked.
 
 ## Rules that must always hold
-1. I'm booked only for a shift that I said yes to, with no condition, and with nothing else in my reply against it. A goodbye never adds one.
+1. I'm booked only for a shift that I said yes to, with no condition, and with nothing else in my reply against it. A goodbye or my hours never add one.
 2. If I offer one shift or another, I'm never booked for both.
 3. A shift that I didn't mention stays unanswered.
 4. Any clause of mine with a word that the library doesn't know goes to the coordinator, as I wrote it, and books nothing.
@@ -32,5 +32,7 @@
 - A "see you" with a day, a date, a part of the day or a number books nothing. It adds nothing if the rest of the reply offers one of its shifts, by a yes, a choice or a condition. Otherwise it goes to the coordinator, and holds up only the shifts that it names.
 - A "see you" with a question, an unknown word, or a no, a maybe or a condition of its own is an unclear clause like any other. So are days that trail one, as in "see you Thursday, Saturday too".
 - A question goes to the coordinator, and so does a clause that names a number, a day or a part of the day that isn't on offer.
-- So does a number that may be a count, a time or a date, as in "2 shifts", "Saturday 2" and "the 2nd". "1-3" is a range of shifts unless one starts at 1 o'clock.
+- So does a number that may be a count, a time or a date, as in "2 shifts", "Saturday 2" and "the 2nd".
+- If a reply names a day, a date or a part of the day anywhere, a range such as "2-4" may be hours, unless "shift", "shifts", "number", "numbers" or "#" comes straight before it. Its clause goes to the coordinator, decides nothing and holds up every yes. The range itself mentions no shift, though "the rest" leaves its numbers out.
+- Any other "2-4" is a range of shifts, unless one starts at 2 o'clock.
 - Tasks, clock times, "today" and "tomorrow" are unknown words.

@@ -69,3 +69,5 @@ The library turns a reply into clauses, turns those into statements (a yes, a no
 **Understanding English isn't proved:** splitting a reply into clauses, recognizing words, and working out what kind of statement each makes and which shifts it covers. That's tested on about 200 written replies, on generated ones against a model, and on jumbles of known words. The wording of the offer and the confirmation, and the Go package, are only tested too.
 
 An unclear clause that seems to be about other shifts doesn't hold up a yes, though a person might see that it should, as in "yes to 1, Saturday's scan will decide". The coordinator still gets that clause.
+
+A range is only suspected of being hours if the reply names a day, a date or a part of the day, or a shift starts at its first hour. So "I'm free 2-4", with no day, is still taken for shifts 2 to 4.

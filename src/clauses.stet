@@ -19,6 +19,8 @@ pub data Clause {
 
 pub fn Clause.has_unknown_words(self) -> Bool { @words.any(word => word.is_unknown()) }
 
+pub fn Clause.has_doubtful_numbers(self) -> Bool { @words.any(word => word is :doubtful(..)) }
+
 // Only a clause like this can book a shift.
 pub spec fn is_firm(clause: Clause) -> Bool {
   not clause.is_question

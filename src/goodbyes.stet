@@ -10,7 +10,9 @@ import ./vocabulary { Word }
 // Turns a "see you" into a courtesy, and moves its shifts out of the words. One that can't
 // be told apart from the rest of its clause stays where it is, which sets the clause aside.
 pub fn with_goodbye_apart(take clause: Clause) -> Clause {
-  if clause.has_unknown_words() or clause.is_question { return clause }
+  if clause.has_unknown_words() or clause.has_doubtful_numbers() or clause.is_question {
+    return clause
+  }
 
   var words = take clause.words
   for at in 0..words.size {

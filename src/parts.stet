@@ -30,6 +30,7 @@ pub fn parts_of(clause: Clause, offer: Offer) -> List<Part> fails Reason {
 
   if clause.has_unknown_words() { fail Reason.unknown_words }
   if clause.is_question { fail Reason.question }
+  if clause.has_doubtful_numbers() { fail Reason.which_shift }
   if has_correction(clause.words) { fail Reason.ambiguous }
   if clause.words.has(:goodbye) { fail Reason.which_shift }
 

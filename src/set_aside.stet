@@ -8,7 +8,7 @@ import ./vocabulary { Word }
 
 pub fn set_aside(clause: Clause, reason: Reason, offer: Offer) -> Statement {
   shifts = shifts_mentioned(clause.words, offer)
-  is_open_ended = match reason {
+  is_open_ended = clause.has_doubtful_numbers() or match reason {
     :ambiguous => true
     :not_offered => not is_self_contained(clause.words)
     // A day with no shifts may be there for another purpose, as in "I'll tell you on Monday".

@@ -38,15 +38,23 @@ pub fn statements_of(clauses: [Clause], offer: Offer) -> List<Statement> {
     if clause.has_unknown_words() { is_set_aside(result, clause.phrase) }
   }
 
-  remarks = with_rest_resolved(remarks_of(clauses, offer))
+  remarks = with_rest_resolved(remarks_of(clauses, offer), doubtful_shifts(clauses, offer))
   totals = totals_of(remarks)
   answers = remarks.understood.flat_map(remark => statements_for(remark, totals))
   answers + remarks.set_aside + unexpected_goodbyes(clauses, answers, offer)
 }
 
-// Takes every shift that the reply names out of "the rest".
-fn with_rest_resolved(take remarks: Remarks) -> Remarks {
-  var named = Set<Int>()
+// The shifts that doubtful numbers would name. They don't count as mentioned, but "no to the rest"
+// mustn't turn them down.
+fn doubtful_shifts(clauses: [Clause], offer: Offer) -> Set<Int> {
+  offer.numbers().filter(number => clauses.any(clause => {
+    clause.words.any(word => word is :doubtful(first, last) and first <= number <= last)
+  }))
+}
+
+// Takes every shift that the reply names, or may name, out of "the rest".
+fn with_rest_resolved(take remarks: Remarks, take doubtful: Set<Int>) -> Remarks {
+  var named = doubtful
   for unclear in remarks.set_aside { named.add_all(unclear.shifts) }
   for remark in remarks.understood {
     if not remark.target.is_rest and not remark.target.is_unnamed {

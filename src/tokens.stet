@@ -3,8 +3,14 @@
 import unicode
 import ./vocabulary { Word, longest_phrase, phrases }
 
-// The positions are in bytes.
-pub data Token { word: Word, start: Size, end: Size }
+pub data Token {
+  word: Word,
+  // The positions are in bytes.
+  start: Size,
+  end: Size,
+  // Its phrase ends in "shift", "number" or the like, as "the Friday shifts" does.
+  ends_with_noun: Bool,
+}
 
 // A run of letters and digits, or a single symbol, spelled as the vocabulary spells it.
 data Piece { spelling: Text, start: Size, end: Size }
@@ -15,14 +21,33 @@ pub fn tokenize(reply: Str) -> List<Token> {
   var tokens = List<Token>(), at = 0
   while at < pieces.size {
     (words, size) = longest_match(pieces[at..])
+    last = pieces[at + size - 1]
+    ends_with_noun = phrases.get(last.spelling) is some([:noun])
     for word in words {
-      tokens.push(Token { word, start: pieces[at].start, end: pieces[at + size - 1].end })
+      tokens.push(Token { word, start: pieces[at].start, end: last.end, ends_with_noun })
     }
 
     at += size
   }
 
-  with_ranges(with_dates(tokens))
+  with_hours(with_ranges(with_dates(tokens)))
+}
+
+// Once a reply names a day or a part of one, "2-4" may be hours, though "shifts 2-4" can't be.
+fn with_hours(take tokens: List<Token>) -> List<Token> {
+  if not tokens.any(token => mentions_a_time(token.word)) { return tokens }
+
+  for at in 0..tokens.size {
+    if tokens[at].word is :range(first, last) and (at == 0 or not tokens[at - 1].ends_with_noun) {
+      tokens[at].word = :doubtful(first, last)
+    }
+  }
+
+  tokens
+}
+
+fn mentions_a_time(word: Word) -> Bool {
+  word.names_a_time() or (word is :condition(condition) and condition.period is not none)
 }
 
 // Joins the numbers on both sides of a dash or a "to". Other ranges, such as "Thu-Sat", aren't

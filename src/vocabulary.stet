@@ -49,6 +49,8 @@ pub type Word =
   | spelled(Int)
   // The first and last of a run of numbers.
   | range(Int, Int)
+  // A range that may be hours, and not shifts.
+  | doubtful(Int, Int)
   // A dash, which may make a range, or just be a pause.
   | dash
   // "To" or "through", which is an unknown word outside a range.
@@ -72,7 +74,9 @@ pub fn Word.is_condition(self) -> Bool { self is :condition(_) | :unknown_condit
 // Whether the word can be part of the name of a shift.
 pub fn Word.names_shifts(self) -> Bool { @is_numeric() or @names_a_time() or self is :noun }
 
-pub fn Word.is_numeric(self) -> Bool { self is :number(_) | :spelled(_) | :range(..) }
+pub fn Word.is_numeric(self) -> Bool {
+  self is :number(_) | :spelled(_) | :range(..) | :doubtful(..)
+}
 
 // Whether the word is a day, a date or a part of the day.
 pub fn Word.names_a_time(self) -> Bool { self is :days(_) | :date(..) | :period(..) }
