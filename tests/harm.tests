@@ -146,3 +146,24 @@ test "hours book nothing" (picks: List<u8>, from: Hour, to: Hour, wording: u8, d
     )
   }
 }
+
+const guest_wordings: List<Text> = [
+  "Friday _",
+  "5 _",
+  "2 (_)",
+  "Yes to 1. Saturday morning_",
+  "2) _",
+  "Yes to 1, _",
+  "16 Jan _",
+  "_ for Friday",
+  "Yes to 1. Friday if needed _",
+  "4 please. See you Saturday _",
+]
+
+test "a guest books nothing" (picks: List<u8>, count: Number, wording: u8, sign: u8) {
+  guests = "{pick_from(["+", "+ ", " Plus "], sign)}{count}"
+  for jumble in jumbles(picks.first_items(6)) + ["Hi"] {
+    reply = "{jumble}. Thanks.\n{pick_from(guest_wordings, wording).replace("_", guests)}"
+    expect_held_up(reply, guests.trim())
+  }
+}
