@@ -7,7 +7,7 @@
 - **Does "yes to Saturday" mean both of Saturday's shifts?** We take it that it does. If the offer has two different Saturdays, the coordinator is asked.
 
 ## Rules that must always hold
-1. I'm booked only for a shift that I said yes to, with no condition, and with nothing else in my reply against it. A goodbye or my hours never add one.
+1. I'm booked only for a shift that I said yes to, with no condition, and with nothing else in my reply against it. A goodbye, my hours or a guest never adds one.
 2. If I offer one shift or another, I'm never booked for both.
 3. A shift that I didn't mention stays unanswered.
 4. Any clause of mine with a word that the library doesn't know goes to the coordinator, as I wrote it, and books nothing.
@@ -33,6 +33,7 @@
 - A "see you" with a question, an unknown word, or a no, a maybe or a condition of its own is an unclear clause like any other. So are days that trail one, as in "see you Thursday, Saturday too".
 - A question goes to the coordinator, and so does a clause that names a number, a day or a part of the day that isn't on offer.
 - So does a number that may be a count, a time or a date, as in "2 shifts", "Saturday 2" and "the 2nd".
-- If a reply names a day, a date or a part of the day anywhere, a range such as "2-4" may be hours, unless "shift", "shifts", "number", "numbers" or "#" comes straight before it. Its clause goes to the coordinator, decides nothing and holds up every yes. The range itself mentions no shift, though "the rest" leaves its numbers out.
-- Any other "2-4" is a range of shifts, unless one starts at 2 o'clock.
+- If a reply names a day, a date or a part of the day anywhere, a range such as "2-4" may be hours, unless "shift", "shifts", "number", "numbers" or "#" comes straight before it. Any other "2-4" is a range of shifts, unless one starts at 2 o'clock.
+- A number straight after "+" or "plus" may count guests, unless a smaller shift number comes straight before the sign, as in "1+3".
+- A clause with such hours or guests goes to the coordinator, decides nothing and holds up every yes. Those numbers mention no shift, though "the rest" leaves them out.
 - Tasks, clock times, "today" and "tomorrow" are unknown words.

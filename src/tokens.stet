@@ -1,6 +1,7 @@
 // Turns a reply into the words of the vocabulary, remembering where each was written.
 
 import unicode
+import ./span { Span }
 import ./vocabulary { Word, longest_phrase, phrases }
 
 pub data Token {
@@ -30,7 +31,25 @@ pub fn tokenize(reply: Str) -> List<Token> {
     at += size
   }
 
-  with_hours(with_ranges(with_dates(tokens)))
+  with_hours(with_guests(with_ranges(with_dates(tokens)), reply))
+}
+
+// The number in "Friday +1" or "3+1" may count guests, though the 3 in "1+3" is taken for a shift.
+fn with_guests(take tokens: List<Token>, reply: Str) -> List<Token> {
+  for at in 0..tokens.size {
+    if tokens[at].word is not :plus { continue }
+    tokens[at].word = :also
+
+    (first, last) = tokens.get(at + 1)?.word.bounds() else continue
+    continues_list = tokens.get(at - 1) is some(before)
+      and before.word.bounds() is some((_, previous))
+      and previous < first
+      // The mark in "1) +2" has no token.
+      and unicode.trim(Span { start: before.end, end: tokens[at].start }.text_in(reply)).is_empty()
+    if not continues_list { tokens[at + 1].word = :doubtful(first, last) }
+  }
+
+  tokens
 }
 
 // Once a reply names a day or a part of one, "2-4" may be hours, though "shifts 2-4" can't be.

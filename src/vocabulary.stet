@@ -49,10 +49,12 @@ pub type Word =
   | spelled(Int)
   // The first and last of a run of numbers.
   | range(Int, Int)
-  // A range that may be hours, and not shifts.
+  // A range that may be hours, or a number that may count guests, and not name shifts.
   | doubtful(Int, Int)
   // A dash, which may make a range, or just be a pause.
   | dash
+  // A plus, which joins a list as "and" does, but may also bring guests.
+  | plus
   // "To" or "through", which is an unknown word outside a range.
   | through
   // "Shift" or "number".
@@ -74,8 +76,15 @@ pub fn Word.is_condition(self) -> Bool { self is :condition(_) | :unknown_condit
 // Whether the word can be part of the name of a shift.
 pub fn Word.names_shifts(self) -> Bool { @is_numeric() or @names_a_time() or self is :noun }
 
-pub fn Word.is_numeric(self) -> Bool {
-  self is :number(_) | :spelled(_) | :range(..) | :doubtful(..)
+pub fn Word.is_numeric(self) -> Bool { @bounds() is not none }
+
+// The first and last of the numbers that the word stands for.
+pub fn Word.bounds(self) -> (Int, Int)? {
+  match self {
+    :number(number) | :spelled(number) => (number, number)
+    :range(first, last) | :doubtful(first, last) => (first, last)
+    else => none
+  }
 }
 
 // Whether the word is a day, a date or a part of the day.
@@ -230,7 +239,8 @@ fn entries() -> List<Entry> {
     means([:question_mark], ["?"]),
     means([:comma], [",|\n|("]),
     means([:but], ["but|however"]),
-    means([:also], ["and|also|plus|&|+", "and also"]),
+    means([:also], ["and|also|&", "and also"]),
+    means([:plus], ["plus|+"]),
     means([:otherwise], ["or|nor|/|otherwise|alternatively|or_else|and_/_or|failing_that|if_not"]),
     means([:any_one], any_of),
     means([:answer(:yes, :before), :any_one], ["not both"]),
