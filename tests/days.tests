@@ -1,4 +1,4 @@
-import ./samples { outcome, shift_on, week }
+import ./samples { clauses_set_aside, long_week, outcome, shift_on, week }
 
 fn by_day(reply: Str) -> Text { outcome(week(), reply) }
 
@@ -72,4 +72,17 @@ test from_ten_until {
   14, "evenings"             => "- not_offered"
   14, "mornings"             => "? which_shift"
   14, "yes 1, no afternoons" => "? which_shift"
+}
+
+fn with_am(reply: Str) -> (Text, List<Text>) {
+  (outcome(long_week(), reply), clauses_set_aside(long_week(), reply))
+}
+
+test with_am {
+  "Sorry, I am on holiday"        => ("----- unknown_words", ["I am on holiday"])
+  "Yes to 1. I am working Friday" => ("Y-?-- unknown_words", ["I am working Friday"])
+  "Am I needed on Friday?"        => ("--?-- unknown_words", ["Am I needed on Friday?"])
+  "Saturday am"                   => ("---Y-", [])
+  "I am free Saturday am"         => ("---Y-", [])
+  "Saturday am I can do"          => ("---Y-", [])
 }
