@@ -167,3 +167,29 @@ test "a guest books nothing" (picks: List<u8>, count: Number, wording: u8, sign:
     expect_held_up(reply, guests.trim())
   }
 }
+
+const small_talk: List<Text> = [
+  "I am on holiday",
+  "i am ill",
+  "I AM so tired",
+  "as I am working",
+  "here I am",
+  "I am",
+  "am I needed",
+  "I'm at the dentist",
+  "we are moving house",
+  "good morning",
+  "Sam says hi",
+  "I may be late",
+]
+
+test "small talk mentions no shift" (picks: List<u8>, talk: u8, joint: u8) {
+  for jumble in jumbles(picks.first_items(6)) + ["Hi"] {
+    start = "{jumble} thanks{pick_from(joints, joint)}"
+    reply = "{start}{pick_from(small_talk, talk)} zzz"
+    marks = outcome(week(), reply)
+    plain = outcome(week(), "{start}zzz")
+    expect (reply, [0, 1, 2, 3, 4].filter(at => plain[at] == '-' and marks[at] != '-'))
+      == (reply, [])
+  }
+}
