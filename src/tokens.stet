@@ -21,7 +21,12 @@ pub fn tokenize(reply: Str) -> List<Token> {
 
   var tokens = List<Token>(), at = 0
   while at < pieces.size {
-    (words, size) = longest_match(pieces[at..])
+    (words, size) = if starts_with_am_i(pieces[at..], tokens.last()?.word) {
+      ([Word.unknown], 1)
+    } else {
+      longest_match(pieces[at..])
+    }
+
     last = pieces[at + size - 1]
     ends_with_noun = phrases.get(last.spelling) is some([:noun])
     for word in words {
@@ -32,6 +37,15 @@ pub fn tokenize(reply: Str) -> List<Token> {
   }
 
   with_hours(with_guests(with_ranges(with_dates(tokens)), reply))
+}
+
+// The "am" in "am I needed" is a verb, unlike those in "Sat am I work" and "pm or am I think".
+fn starts_with_am_i(pieces: [Piece], previous: Word?) -> Bool {
+  [first, second, ..] = pieces else return false
+  first.spelling == "am"
+    and second.spelling == "i"
+    and longest_match(pieces[1..]).1 == 1
+    and not (previous is some(word) and word.names_shifts())
 }
 
 // The number in "Friday +1" or "3+1" may count guests, though the 3 in "1+3" is taken for a shift.

@@ -264,6 +264,8 @@ fn entries() -> List<Entry> {
     means([:through], ["to|through|thru"]),
     means([:verb], ["is|are|isnt|arent|would|will|might|clashes|conflicts"]),
     means([:vague], vague_words),
+    // Outside a longer phrase, this keeps its "am" from being read as the morning.
+    means([:unknown], ["i am"]),
     means([:courtesy], courtesies),
     means([:goodbye], ["see you then|there|soon?"]),
     means([:apology], ["{i_am}? so? sorry", "im_afraid|unfortunately|sadly|apologies|:_(|:_-_("]),

@@ -84,5 +84,7 @@ test with_am {
   "Am I needed on Friday?"        => ("--?-- unknown_words", ["Am I needed on Friday?"])
   "Saturday am"                   => ("---Y-", [])
   "I am free Saturday am"         => ("---Y-", [])
+  "Sat am I work"                 => ("---?- unknown_words", ["Sat am I work"])
+  "Sat pm or am I think"          => ("---CC", [])
   "Saturday am I can do"          => ("---Y-", [])
 }
