@@ -57,6 +57,11 @@ pub spec fn is_set_aside(statements: [Statement], phrase: Span) -> Bool {
   any said in statements { said.stance is :unclear(_) and said.phrase == phrase }
 }
 
+// Something unclear holds up every yes.
+pub spec fn is_held_up(statements: [Statement]) -> Bool {
+  any said in statements { said.stance is :unclear(_) and said.is_open_ended }
+}
+
 pub fn status_of(statements: [Statement], number: Int) -> Status {
   claim (result is :accepted) == is_plain_yes(statements, number)
   claim (result is :unanswered) == every said in statements { not said.shifts.has(number) }

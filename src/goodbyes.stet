@@ -72,6 +72,8 @@ pub fn unexpected_goodbyes(
   answers: [Statement],
   offer: Offer,
 ) -> List<Statement> {
+  claim every said in result { said.stance is :unclear(_) and not said.is_open_ended }
+
   var offered = Set<Int>()
   for said in answers {
     if said.stance is not :no { offered.add_all(said.shifts) }

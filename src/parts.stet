@@ -23,7 +23,7 @@ pub data Part {
 
 // Fails if the clause has to be set aside. One that's only a courtesy has no parts.
 pub fn parts_of(clause: Clause, offer: Offer) -> List<Part> fails Reason {
-  claim if clause.has_unknown_words() { fails }
+  claim if clause.has_unknown_words() or clause.has_doubtful_numbers() { fails }
   claim if succeeds and not is_firm(clause) {
     every part in result { part.answer == :maybe and part.exception is none }
   }

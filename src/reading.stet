@@ -31,6 +31,14 @@ pub fn Reading.new(reply: Str, offer: Offer) -> Reading {
     }
   }
 
+  // Whatever else it says, a reply with what may be hours or guests books nothing.
+  claim every clause in clauses_of(reply) {
+    if clause.has_doubtful_numbers() {
+      result.set_aside.any(it => it.phrase == clause.phrase.text_in(reply))
+        and every decision in result.decisions { decision.status is not :accepted }
+    }
+  }
+
   claim every index, decision in result.decisions {
     if decision.status is :accepted {
       is_plain_yes(statements_of(clauses_of(reply), offer), index + 1)

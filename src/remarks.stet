@@ -2,7 +2,7 @@
 
 import ./calendar { in_period }
 import ./clauses { Clause, is_firm }
-import ./decide { Reason, Statement, is_set_aside }
+import ./decide { Reason, Statement, is_held_up, is_set_aside }
 import ./offer { Offer }
 import ./parts { Part, parts_of }
 import ./set_aside { set_aside }
@@ -59,6 +59,12 @@ pub fn remarks_of(clauses: [Clause], offer: Offer) -> Remarks {
     if clause.has_unknown_words() { is_set_aside(result.set_aside, clause.phrase) }
   }
 
+  claim every clause in clauses {
+    if clause.has_doubtful_numbers() {
+      is_set_aside(result.set_aside, clause.phrase) and is_held_up(result.set_aside)
+    }
+  }
+
   parses = clauses.map(clause => parse(clause, offer))
   all_parts = parses.flat_map(parse => if parse is :parts(parts) { parts } else { [] })
   survey = Survey {
@@ -81,6 +87,10 @@ pub fn remarks_of(clauses: [Clause], offer: Offer) -> Remarks {
 
     invariant every done in clauses[..at] {
       if done.has_unknown_words() { is_set_aside(unclear, done.phrase) }
+    }
+
+    invariant every done in clauses[..at] {
+      if done.has_doubtful_numbers() { is_set_aside(unclear, done.phrase) and is_held_up(unclear) }
     }
 
     around = Surroundings {
@@ -109,7 +119,7 @@ spec fn has_only_maybes(parse: Parse) -> Bool {
 }
 
 fn parse(clause: Clause, offer: Offer) -> Parse {
-  claim if clause.has_unknown_words() { result is :failed(_) }
+  claim if clause.has_unknown_words() or clause.has_doubtful_numbers() { result is :failed(_) }
   claim is_firm(clause) or has_only_maybes(result)
 
   :parts(parts_of(clause, offer) catch reason { return :failed(reason) })

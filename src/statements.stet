@@ -2,7 +2,7 @@
 // narrow another, wherever the two stand in the reply.
 
 import ./clauses { Clause, is_firm }
-import ./decide { Statement, is_set_aside }
+import ./decide { Statement, is_held_up, is_set_aside }
 import ./goodbyes { unexpected_goodbyes }
 import ./offer { Offer }
 import ./remarks { Remark, Remarks, remarks_of }
@@ -36,6 +36,10 @@ pub fn statements_of(clauses: [Clause], offer: Offer) -> List<Statement> {
 
   claim every clause in clauses {
     if clause.has_unknown_words() { is_set_aside(result, clause.phrase) }
+  }
+
+  claim every clause in clauses {
+    if clause.has_doubtful_numbers() { is_set_aside(result, clause.phrase) and is_held_up(result) }
   }
 
   remarks = with_rest_resolved(remarks_of(clauses, offer), doubtful_shifts(clauses, offer))
