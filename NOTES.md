@@ -1,10 +1,8 @@
 # Notes
 
 ## Open questions
-- **What does "or Friday if it's mornings" attach to in the spec's example?** It could add to the no before it, or offer Friday in place of 1 and 3. We accept 1 and 3, decline Saturday, and leave Friday morning conditional, so Friday isn't booked on either reading.
-- **Does an unclear clause hold up the rest of the reply?** We can't tell "just kidding" from a signature. So a clause that's plainly about certain shifts holds up only those, and any other holds up every yes. That makes "Yes to 1. Bob" a job for the coordinator.
-- **Who picks in an either-or?** Neither half is an unconditional yes, so we book neither, and the scheduler picks one.
-- **Does "yes to Saturday" mean both of Saturday's shifts?** We take it that it does. If the offer has two different Saturdays, the coordinator is asked.
+- **Does "2-4" or "+1" mention those shifts, when it may be hours or a guest?** We take it that it doesn't, so "Friday +1" leaves shift 1 unanswered, and the volunteer isn't asked about it. The coordinator reads the clause either way.
+- **Does "4 please, hopefully see you Saturday" book 4?** A goodbye should add nothing here, but rule 1 forbids booking a yes that may have a condition. So it goes to the coordinator, and holds up Saturday.
 
 ## Rules that must always hold
 1. I'm booked only for a shift that I said yes to, with no condition, and with nothing else in my reply against it. A goodbye, my hours or a guest never adds one.
@@ -18,11 +16,15 @@
 - An offer needs at least one shift. Each has to last less than a day, and its task has to be one line. A shift that runs past midnight belongs to the day that it starts on.
 - Each reply is read by itself, in English. Combining it with the volunteer's earlier replies is up to the scheduler.
 - A clause ends at punctuation, a line break or "but". A comma inside a list doesn't end one, and a condition that opens a sentence keeps that sentence together.
+- An unclear clause that's plainly about certain shifts holds up only those. Any other holds up every yes, as in "Yes to 1. Bob".
+- "Yes to Saturday" means all of that day's shifts. If the offer has two different Saturdays, the coordinator is asked.
 - Numbers or days with no yes or no are a yes, unless they trail a refusal, a maybe or an unclear clause, or come with an apology.
 - A plain "no" declines every shift. A plain "yes" accepts an offer of one shift, and goes to the coordinator if there are more.
 - A later answer never overrides an earlier one. A correction, such as "actually" or "yes 1, sorry 2", goes to the coordinator.
 - A no to part of a group is an exception, as in "Saturday, but not 4". A no to a shift that was offered by number, or to the whole of the group, is a contradiction.
 - A group goes to the coordinator if the reply also picks just some of its shifts, by number or by name, as in "I'm free weekdays. Put me down for Thursday". A list of days is a group too.
+- An either-or books neither shift, and the scheduler picks one.
+- The spec's example accepts 1 and 3, declines Saturday, and leaves Friday morning conditional.
 - An "or" in a list makes the whole list a choice. An "or" before another yes makes one choice of everything that the reply offers.
 - A yes to shifts that overlap is a choice between them.
 - A condition covers its whole clause. If it stands apart, as in "1 and 2, if needed", it covers every yes in the reply.

@@ -63,10 +63,11 @@ The library turns a reply into clauses, turns those into statements (a yes, a no
 - No shift that a choice covers is accepted, and nor is any that's listed in `Choices`.
 - A shift is unanswered exactly when no statement covers it.
 - A clause with a word that wasn't recognized is returned in `SetAside`. A yes never comes from such a clause, or from one that was found to be a question or to have a condition such as "if needed".
+- If a range was found to be possible hours, or a number to be possible guests, its clause is returned in `SetAside` and no shift at all is accepted.
 - No index or sum can go out of range. Three assumptions about the library's own positions are checked at run time, and would come back to Go as an error.
 
 ## What's only tested
-**Understanding English isn't proved:** splitting a reply into clauses, recognizing words, and working out what kind of statement each makes and which shifts it covers. That's tested on about 200 written replies, on generated ones against a model, and on jumbles of known words. The wording of the offer and the confirmation, and the Go package, are only tested too.
+**Understanding English isn't proved:** splitting a reply into clauses, recognizing words, and working out what kind of statement each makes and which shifts it covers. That includes spotting hours, guests, goodbyes and a pick from a group. It's tested on about 300 written replies, on generated ones against a model, and on jumbles of known words. The wording of the offer and the confirmation, and the Go package, are only tested too.
 
 An unclear clause that seems to be about other shifts doesn't hold up a yes, though a person might see that it should, as in "yes to 1, Saturday's scan will decide". The coordinator still gets that clause.
 
