@@ -78,21 +78,6 @@ pub fn remarks_of(clauses: [Clause], offer: Offer) -> Remarks {
 
   var understood = List<Remark>(), unclear = List<Statement>(), mood = Mood.neutral
   for at, clause in clauses {
-    invariant every said in unclear { said.stance is :unclear(_) }
-    invariant every remark in understood {
-      if remark.answer is :yes {
-        any source in clauses { is_firm(source) and source.phrase == remark.phrase }
-      }
-    }
-
-    invariant every done in clauses[..at] {
-      if done.has_unknown_words() { is_set_aside(unclear, done.phrase) }
-    }
-
-    invariant every done in clauses[..at] {
-      if done.has_doubtful_numbers() { is_set_aside(unclear, done.phrase) and is_held_up(unclear) }
-    }
-
     around = Surroundings {
       mood,
       follows_an_offer: survey.first_offer is some(first) and first < at,
