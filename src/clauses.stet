@@ -101,6 +101,8 @@ fn continues_list(before: Clause, after: Clause) -> Bool {
     and last.names_shifts()
     and next.first() is some(first)
     and first.names_shifts()
+
+  // An "and" inside a goodbye isn't part of this list.
   is_end_of_list = next[..next.find(:goodbye) else next.size].any(word => word.is_joiner())
     and not next.any(word => word is :answer(..))
 

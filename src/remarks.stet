@@ -229,7 +229,7 @@ fn implies_yes(clause: Clause, parts: [Part], around: Surroundings) -> Bool {
   }
 }
 
-// As in "see you Thursday, Saturday too" and "see you weekdays but Friday".
+// The end of "see you Thursday, Saturday too" or "see you weekdays but Friday" isn't a yes.
 fn may_continue_a_goodbye(clause: Clause) -> Bool {
   is_attached = clause.opening is :comma or clause.words.first() == :also
   has_group = clause.words.any(word => word.names_a_time() or word.is_quantifier())
