@@ -1,4 +1,5 @@
-import ./samples { long_week, outcome }
+import /src/vocabulary { phrases }
+import ./samples { long_week, outcome, shift_on }
 
 fn with_all(reply: Str) -> Text { outcome(long_week(), reply) }
 
@@ -9,4 +10,19 @@ test with_all {
   "Hi, all please"                 => "YYYYY"
   "Hi, all but 2"                  => "YNYYY"
   "Thanks all but I can only do 2" => "-Y---"
+}
+
+test "no courtesy books a shift by addressing everyone, or one that it excepts" {
+  two_days = [shift_on(14, 9, 12), shift_on(15, 9, 12)]
+  for phrase, words in phrases {
+    // "Please, all" asks for every shift.
+    if words is not [:courtesy | :goodbye] or phrase is "please" | "pls" | "plz" { continue }
+
+    for ending in [
+      " all", ", all", ", all!", ", both.", ", all 😊", " all but 2", " all but Friday",
+    ] {
+      reply = "{phrase}{ending}"
+      expect (reply, outcome(two_days, reply)[1] == 'Y') == (reply, false)
+    }
+  }
 }
