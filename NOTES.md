@@ -34,6 +34,7 @@
 - "Mornings" with no day means all of the offer's mornings. If it's a yes and the reply offers other shifts too, it may be narrowing them, so it goes to the coordinator. So do "all" and "only".
 - A "see you" with a day, a date, a part of the day or a number books nothing. It adds nothing if the rest of the reply offers one of its shifts, by a yes, a choice or a condition. Otherwise it goes to the coordinator, and holds up only the shifts that it names.
 - A "see you" with a question, an unknown word, or a no, a maybe or a condition of its own is an unclear clause like any other. So are days that trail one, as in "see you Thursday, Saturday too".
+- An "all" that may be addressing the readers goes to the coordinator, as in "Thanks, all!" and "Hi all but 2".
 - A question goes to the coordinator, and so does a clause that names a number, a day or a part of the day that isn't on offer.
 - So does a number that may be a count, a time or a date, as in "2 shifts", "Saturday 2" and "the 2nd".
 - If a reply names a day, a date or a part of the day anywhere, a range such as "2-4" may be hours, unless "shift", "shifts", "number", "numbers" or "#" comes straight before it. Any other "2-4" is a range of shifts, unless one starts at 2 o'clock.

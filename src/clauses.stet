@@ -93,7 +93,8 @@ fn continues_list(before: Clause, after: Clause) -> Bool {
 
   // "See you then, Saturday" is one goodbye.
   if before.words.last() == :goodbye {
-    return after.words.all(word => word.names_a_time() or word.is_quantifier() or word.is_joiner())
+    list = after.words.filter(word => not word.is_joiner() and word is not :courtesy)
+    return not list.is_empty() and list.all(word => word.names_a_time() or word.is_quantifier())
   }
 
   next = after.words[after.words.find_where(word => not word.is_joiner()) else 0..]

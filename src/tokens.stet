@@ -36,8 +36,38 @@ pub fn tokenize(reply: Str) -> List<Token> {
     at += size
   }
 
-  with_hours(with_guests(with_ranges(with_dates(tokens)), reply))
+  joined = with_ranges(with_dates(tokens))
+  with_greetings(with_hours(with_guests(joined, reply)), reply)
 }
+
+fn Token.spelling(self, reply: Str) -> Text {
+  Span { start: @start, end: @end }.text_in(reply).lower_ascii()
+}
+
+// The "all" in "Thanks, all!" or "Hi all but 2" may mean the readers or the shifts, so the word
+// that would book something is made unknown.
+fn with_greetings(take tokens: List<Token>, reply: Str) -> List<Token> {
+  for at in 1..tokens.size {
+    courtesy = tokens[if at > 1 and tokens[at - 1].word is :comma { at - 2 } else { at - 1 }]
+    if courtesy.word is not :courtesy { continue }
+
+    said = courtesy.spelling(reply)
+    next = tokens.get(at + 1)?.word else Word.full_stop
+    is_in_doubt = match tokens[at].spelling(reply) {
+      "all" | "both" => not is_please(said)
+        and (next is :full_stop | :comma
+          or (next is :courtesy and not is_please(tokens[at + 1].spelling(reply))))
+      "but" => said.ends_with(" all") and next.names_shifts()
+      else => false
+    }
+
+    if is_in_doubt { tokens[at].word = :vague }
+  }
+
+  tokens
+}
+
+fn is_please(spelling: Str) -> Bool { spelling is "please" | "pls" | "plz" }
 
 // The "am" in "am I needed" is a verb, unlike those in "Sat am I work" and "pm or am I think".
 fn starts_with_am_i(pieces: [Piece], previous: Word?) -> Bool {

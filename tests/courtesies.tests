@@ -6,6 +6,8 @@ fn with_all(reply: Str) -> Text { outcome(long_week(), reply) }
 test with_all {
   "Thanks, all!"                   => "----- unknown_words"
   "Hi all but 2"                   => "-?--- unknown_words"
+  "Good morning all"               => "----- unknown_words"
+  "Yes please, all"                => "YYYYY"
   "Hi, all of them"                => "YYYYY"
   "Hi, all please"                 => "YYYYY"
   "Hi, all but 2"                  => "YNYYY"

@@ -27,6 +27,7 @@ test with_a_goodbye {
   "Saturday but not 4. See you Saturday morning"     => "---?Y which_shift"
   "can't do 2 see you Saturday"                      => "-N-?? which_shift"
   "See you Saturday"                                 => "---?? which_shift"
+  "See you then, Saturday 😊"                        => "---?? which_shift"
   "Yes, see you Saturday"                            => "---?? which_shift which_shift"
 }
 
