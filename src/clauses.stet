@@ -47,7 +47,11 @@ pub fn clauses_of(reply: Str) -> List<Clause> {
     }
   }
 
-  joined.map(clause => with_goodbye_apart(clause))
+  for edit clause in joined {
+    if clause.goodbye_start is not none { clause = with_goodbye_apart(clause) }
+  }
+
+  joined
 }
 
 fn split_at_breaks(tokens: [Token]) -> List<Clause> {

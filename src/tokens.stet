@@ -28,7 +28,7 @@ pub fn tokenize(reply: Str) -> List<Token> {
     }
 
     last = pieces[at + size - 1]
-    ends_with_noun = phrases.get(last.spelling) is some([:noun])
+    ends_with_noun = words is [:noun] or (size > 1 and phrases.get(last.spelling) is some([:noun]))
     for word in words {
       tokens.push(Token { word, start: pieces[at].start, end: last.end, ends_with_noun })
     }
