@@ -84,7 +84,10 @@ fn Reading.of(statements: [Statement], reply: Str, offer: Offer) -> Reading {
     phrases: phrases_about(statements, index + 1).map(phrase => phrase.text_in(reply)),
   })
 
-  either_ors = statements.filter(said => said.stance is :choice).map(said => said.shifts)
+  // The scheduler books from a choice without asking, so a shift that's in doubt is left out.
+  open = offer.numbers().filter(number => decisions.get(number - 1)?.status == :choice)
+  either_ors =
+    statements.filter(said => said.stance is :choice).map(said => said.shifts.intersection(open))
   choices = widest(either_ors + clashing_groups(as_said, offer.shifts))
   set_aside = unclear_clauses(statements, reply)
 

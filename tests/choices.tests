@@ -60,6 +60,21 @@ test choices_in {
   "1 or 2, or I can do 3, either is fine" => [[1, 2, 3]]
 }
 
+// The scheduler books from these lists without asking anyone.
+test choices_in {
+  "2 or 3, not 3"                   => [[2]]
+  "2 or 3 if needed"                => []
+  "2 or 3. Just kidding"            => []
+  "1, 2 or 3. 2 if needed"          => [[1, 3]]
+  "1, 2 or 3. 1 is my birthday"     => [[2, 3]]
+  "Friday perchance, or I can do 1" => [[1]]
+  "2 or 3. 4 or 5 on Saturday +1"   => []
+}
+
+test "the confirmation promises no choice among shifts that are in doubt" {
+  expect not read_reply(week(), "2 or 3. Just kidding").confirmation.contains("We'll book")
+}
+
 test "a yes to shifts that overlap is a choice between them" {
   shifts = [shift_on(14, 9, 12), shift_on(14, 11, 13), shift_on(14, 13, 15)]
   expect outcome(shifts, "Thursday") == "EEY"

@@ -61,12 +61,12 @@ test "the confirmation books just the shifts that were accepted" (picks: List<u8
   }
 }
 
-test "a shift whose status is a choice is in one of the choices" (picks: List<u8>) {
+test "a shift is in one of the choices exactly when its status is a choice" (picks: List<u8>) {
   for reply in jumbles(picks) {
     reading = read_reply(week(), reply)
     for index, decision in reading.decisions {
       is_listed = reading.choices.any(choice => choice.has(index + 1))
-      expect (reply, is_listed or decision.status is not :choice) == (reply, true)
+      expect (reply, is_listed) == (reply, decision.status is :choice)
     }
   }
 }
