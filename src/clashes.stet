@@ -1,5 +1,4 @@
-// Nobody can work two shifts at once, so a yes to both of them is taken as a choice. In this module
-// the statuses are those that the reply's words give, with one for each shift.
+// Nobody can work two shifts at once. In this module there's one status for each shift.
 
 import ./decide { Status }
 import ./offer { Shift }
@@ -10,25 +9,44 @@ pub spec fn are_simultaneous(a: Shift, b: Shift) -> Bool {
   -(b.end - b.start).floor_mod(1440) < gap < (a.end - a.start).floor_mod(1440)
 }
 
-pub fn status_given_clashes(statuses: [Status], shifts: [Shift], index: Int) -> Status {
-  require statuses.size == shifts.size, 0 <= index < shifts.size
-  proved require every shift in shifts { shift.start != shift.end }
-  claim result == statuses[index] or (statuses[index] is :accepted and result is :choice)
-  claim (result is :accepted)
-    == (statuses[index] is :accepted and every other in 0..shifts.size {
-      other == index
-        or statuses[other] is not :accepted
-        or not are_simultaneous(shifts[other], shifts[index])
-    })
+// Takes the statuses that the reply's words give. A yes to two shifts at once is taken as a choice,
+// and a yes that still stands rules out any choice of a shift at the same time.
+pub fn statuses_given_clashes(as_said: [Status], shifts: [Shift]) -> List<Status> {
+  require as_said.size == shifts.size
 
-  if statuses[index] is not :accepted { return statuses[index] }
+  firm = List.filled_by(shifts.size, index => match as_said[index] {
+    :accepted if clashes_with_a_yes(index, as_said, shifts) => :choice
+    status => status
+  })
+
+  List.filled_by(shifts.size, index => match firm[index] {
+    :choice if clashes_with_a_yes(index, firm, shifts) => :contradicted
+    status => status
+  })
+}
+
+fn clashes_with_a_yes(index: Int, statuses: [Status], shifts: [Shift]) -> Bool {
+  require statuses.size == shifts.size, 0 <= index < shifts.size
+
   for other, shift in shifts {
     if other != index and statuses[other] is :accepted and shift.overlaps(shifts[index]) {
-      return :choice
+      return true
     }
   }
 
-  :accepted
+  false
+}
+
+// The numbers of the shifts that have this status, and overlap this shift.
+pub fn overlapping(shift: Shift, status: Status, statuses: [Status], shifts: [Shift]) -> Set<Int> {
+  require statuses.size == shifts.size
+
+  var numbers = Set<Int>()
+  for index, other in shifts {
+    if statuses[index] == status and other.overlaps(shift) { numbers.add(index + 1) }
+  }
+
+  numbers
 }
 
 // The numbers of accepted shifts that are all under way at once. If two overlap, one of them starts

@@ -36,7 +36,7 @@ pub type Status =
   // It's one of several, of which at most one may be booked.
   | choice
   | conditional
-  // The reply says both yes and no.
+  // The reply says both yes and no, or makes it a choice and books another shift at the same time.
   | contradicted
   // It depends on a clause that was set aside.
   | unclear
@@ -96,10 +96,14 @@ fn Statement.bears_on(self, number: Int) -> Bool {
   @shifts.has(number) or (@is_open_ended and @stance is :condition | :unclear(_))
 }
 
-// The clauses that led to a shift's status.
-pub fn phrases_about(statements: [Statement], number: Int) -> List<Span> {
+// The clauses that led to a shift's status. Its rivals are the accepted shifts that ruled it out.
+pub fn phrases_about(statements: [Statement], number: Int, rivals: Set<Int> = Set()) -> List<Span> {
   offered = is_offered(statements, number)
-  relevant =
-    statements.filter(said => said.shifts.has(number) or (offered and said.bears_on(number)))
+  relevant = statements.filter(said => {
+    said.shifts.has(number)
+      or (offered and said.bears_on(number))
+      or rivals.any(rival => said.shifts.has(rival))
+  })
+
   Set.of(relevant.map(said => said.phrase)).keys().sorted_by(phrase => phrase.start)
 }

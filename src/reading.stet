@@ -1,6 +1,6 @@
 // What the scheduler is told about a reply.
 
-import ./clashes { are_simultaneous, clashing_groups, status_given_clashes }
+import ./clashes { are_simultaneous, clashing_groups, overlapping, statuses_given_clashes }
 import ./clauses { clauses_of }
 import ./confirmation { confirmation }
 import ./decide { Reason, Statement, Status, is_plain_yes, phrases_about, status_of }
@@ -79,20 +79,26 @@ fn Reading.of(statements: [Statement], reply: Str, offer: Offer) -> Reading {
   }
 
   as_said = List.filled_by(offer.shifts.size, index => status_of(statements, index + 1))
-  decisions = List.filled_by(as_said.size, index => Decision {
-    status: status_given_clashes(as_said, offer.shifts, index),
-    phrases: phrases_about(statements, index + 1).map(phrase => phrase.text_in(reply)),
+  statuses = statuses_given_clashes(as_said, offer.shifts)
+  decisions = List.filled_by(statuses.size, index => {
+    rivals = if as_said[index] is :choice and statuses[index] is :contradicted {
+      overlapping(offer.shifts[index], :accepted, statuses, offer.shifts)
+    } else {
+      Set()
+    }
+
+    phrases = phrases_about(statements, index + 1, rivals)
+    Decision { status: statuses[index], phrases: phrases.map(phrase => phrase.text_in(reply)) }
   })
 
   // The scheduler books from a choice without asking, so a shift that's in doubt is left out.
-  open = offer.numbers().filter(number => decisions.get(number - 1)?.status == :choice)
+  open = offer.numbers().filter(number => statuses.get(number - 1) == :choice)
   either_ors =
     statements.filter(said => said.stance is :choice).map(said => said.shifts.intersection(open))
   choices = widest(either_ors + clashing_groups(as_said, offer.shifts))
   set_aside = unclear_clauses(statements, reply)
 
-  text =
-    confirmation(offer, decisions.map(it => it.status), choices, set_aside.map(it => it.phrase))
+  text = confirmation(offer, statuses, choices, set_aside.map(it => it.phrase))
   Reading { decisions, choices, set_aside, confirmation: text }
 }
 

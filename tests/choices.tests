@@ -86,3 +86,15 @@ test "a shift that runs past midnight overlaps the next day's" {
   expect outcome([shift_on(15, 1, 4), shift_on(14, 22, 2)], "both") == "EE"
   expect outcome([shift_on(15, 2, 4), shift_on(14, 22, 2)], "both") == "YY"
 }
+
+test "a shift that overlaps an accepted one can't be picked, and the coordinator sees why" {
+  shifts = [shift_on(14, 9, 12), shift_on(14, 11, 13), shift_on(15, 9, 12)]
+  reading = read_reply(shifts, "Yes to 1. 2 or 3")
+  expect reading.decisions.map(it => it.status) == [:accepted, :contradicted, :choice]
+  expect reading.choices == [[3]]
+  expect reading.decisions.map(it => it.phrases)
+    == [["Yes to 1"], ["Yes to 1", "2 or 3"], ["2 or 3"]]
+
+  // Nothing is booked here, so nothing stands in 2's way.
+  expect outcome(shifts, "Maybe 1. Yes to 2 or 3") == "CEE"
+}

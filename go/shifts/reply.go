@@ -14,7 +14,7 @@ const (
 	Declined     Status = "declined"
 	Choice       Status = "choice"       // It's in one of the Reading's Choices.
 	Conditional  Status = "conditional"  // The yes came with an "if" or a "maybe".
-	Contradicted Status = "contradicted" // The reply says both yes and no.
+	Contradicted Status = "contradicted" // The reply says both yes and no, or it's a choice that overlaps an accepted shift.
 	Unclear      Status = "unclear"      // It depends on a clause that was set aside.
 )
 

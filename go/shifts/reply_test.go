@@ -79,6 +79,13 @@ func TestChoicesArrive(t *testing.T) {
 	expectEqual(t, read(t, week, "1 or 2. Any Saturday shift").Choices, [][]int{{1, 2}, {4, 5}})
 }
 
+func TestAChoiceThatOverlapsABookingNeedsTheCoordinator(t *testing.T) {
+	offer := []Shift{shiftOn(14, 9, 12, ""), shiftOn(14, 11, 13, ""), shiftOn(15, 9, 12, "")}
+	reading := read(t, offer, "Yes to 1. 2 or 3")
+	expectEqual(t, reading.Choices, [][]int{{3}})
+	expectEqual(t, reading.NeedsCoordinator(), true)
+}
+
 func TestAReplyToABadOfferIsAnError(t *testing.T) {
 	if _, err := ReadReply(nil, "yes"); !errors.Is(err, ErrNoShifts) {
 		t.Errorf("got %v", err)
