@@ -28,6 +28,7 @@
 - An "or" in a list makes the whole list a choice. An "or" before another yes makes one choice of everything that the reply offers.
 - A yes to shifts that overlap is a choice between them.
 - A shift in an either-or can't be picked if it overlaps an accepted one. It counts as contradicted, so the coordinator sees it, along with the yes that ruled it out.
+- Choices that share a shift, or whose shifts overlap, are joined into one. So "1 or 2. 2 or 3" gets at most one of the three.
 - A condition covers its whole clause. If it stands apart, as in "1 and 2, if needed", it covers every yes in the reply.
 - A condition books nothing even if the offer meets it. "Friday if it's mornings" also declines Friday's later shifts.
 - Morning ends at noon, and evening begins at 5pm. A shift may run an hour outside its part of the day. If it straddles two parts by more, naming either goes to the coordinator.

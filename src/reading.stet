@@ -1,6 +1,7 @@
 // What the scheduler is told about a reply.
 
-import ./clashes { are_simultaneous, clashing_groups, overlapping, statuses_given_clashes }
+import ./choices { choices_of }
+import ./clashes { are_simultaneous, overlapping, statuses_given_clashes }
 import ./clauses { clauses_of }
 import ./confirmation { confirmation }
 import ./decide { Reason, Statement, Status, is_plain_yes, phrases_about, status_of }
@@ -17,7 +18,8 @@ pub data Unclear { phrase: Text, reason: Reason }
 pub data Reading {
   // There's one for each shift, in the order of the offer.
   decisions: List<Decision>,
-  // Each has the numbers of some shifts, in order, of which at most one may be booked.
+  // Each has the numbers of some shifts, in order, of which at most one may be booked. Any such
+  // pick is safe, whatever is picked from the other lists.
   choices: List<List<Int>>,
   set_aside: List<Unclear>,
   // The text to send back.
@@ -91,37 +93,11 @@ fn Reading.of(statements: [Statement], reply: Str, offer: Offer) -> Reading {
     Decision { status: statuses[index], phrases: phrases.map(phrase => phrase.text_in(reply)) }
   })
 
-  // The scheduler books from a choice without asking, so a shift that's in doubt is left out.
-  open = offer.numbers().filter(number => statuses.get(number - 1) == :choice)
-  either_ors =
-    statements.filter(said => said.stance is :choice).map(said => said.shifts.intersection(open))
-  choices = widest(either_ors + clashing_groups(as_said, offer.shifts))
+  choices = choices_of(statements, statuses, offer.shifts)
   set_aside = unclear_clauses(statements, reply)
 
   text = confirmation(offer, statuses, choices, set_aside.map(it => it.phrase))
   Reading { decisions, choices, set_aside, confirmation: text }
-}
-
-// Leaves out each choice that's part of another, since it adds nothing.
-fn widest(choices: [Set<Int>]) -> List<List<Int>> {
-  claim every numbers in result {
-    any choice in choices {
-      every number in numbers { choice.has(number) }
-    }
-  }
-
-  var kept = List<Set<Int>>()
-  for choice in choices {
-    invariant every each in kept {
-      any source in choices { identical(source, each) }
-    }
-
-    if choice.is_empty() or kept.any(other => other.has_all(choice)) { continue }
-    kept.retain(other => not choice.has_all(other))
-    kept.push(choice)
-  }
-
-  kept.map(choice => choice.keys().sorted())
 }
 
 // Lists each clause once, in the order that they were written.

@@ -71,6 +71,13 @@ test choices_in {
   "2 or 3. 4 or 5 on Saturday +1"   => []
 }
 
+// Picking 1 from [1, 2] and then 2 from [2, 3] would book both halves of the first.
+test choices_in {
+  "1 or 2. 2 or 3"         => [[1, 2, 3]]
+  "1 or 2. 4 or 5. 2 or 4" => [[1, 2, 4, 5]]
+  "1 or 2. 2 or 3. Not 2"  => [[1], [3]]
+}
+
 test "the confirmation promises no choice among shifts that are in doubt" {
   expect not read_reply(week(), "2 or 3. Just kidding").confirmation.contains("We'll book")
 }
@@ -97,4 +104,13 @@ test "a shift that overlaps an accepted one can't be picked, and the coordinator
 
   // Nothing is booked here, so nothing stands in 2's way.
   expect outcome(shifts, "Maybe 1. Yes to 2 or 3") == "CEE"
+}
+
+test "shifts that overlap are in one list, so two picks can't clash" {
+  shifts = [shift_on(13, 9, 12), shift_on(14, 22, 2), shift_on(15, 1, 4), shift_on(16, 9, 12)]
+  expect read_reply(shifts, "1 or 2. 3 or 4").choices == [[1, 2, 3, 4]]
+  expect read_reply(shifts, "1 or 2. 3 or 4. Not 3").choices == [[1, 2], [4]]
+
+  chain = [shift_on(14, 9, 12), shift_on(14, 11, 14), shift_on(14, 13, 16)]
+  expect read_reply(chain, "Thursday").choices == [[1, 2, 3]]
 }

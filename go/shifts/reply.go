@@ -45,7 +45,7 @@ type Clause struct {
 // A Reading is all that was worked out from one reply.
 type Reading struct {
 	Decisions    []Decision // There's one for each shift, in the order of the offer.
-	Choices      [][]int    // Each has shift numbers, of which at most one may be booked.
+	Choices      [][]int    // Each has shift numbers, of which any one may be booked, but no more.
 	SetAside     []Clause
 	Confirmation string // The text to send back.
 }
