@@ -1,28 +1,10 @@
-// Checks the rules on jumbles of known words, which reach corners that no sensible reply does.
+// Checks the rules on jumbles of known words.
 
 import /shifts { read_reply }
+import ./jumbles { jumbles }
 import ./samples { clauses_set_aside, long_week, outcome, week }
 
-const pool: List<Text> = [
-  "1", "2", "3", "4", "5", "1-3", "one", "Friday", "Saturday", "16th", "mornings", "evening",
-  "shift", "yes", "I can do", "works", "work", "no", "not", "won't work", "maybe", "sorry",
-  "thanks", "and", "or", "but", "either", "all", "both", "the rest", "except", "only", "none",
-  "not both", "if needed", "if it's mornings", "unless needed", ",", ",", ".", "?", "-", "\n",
-]
-
 type Number = Int where 1 <= it <= 5
-
-// Short jumbles are far likelier to be understood, so each run of up to five words is tried.
-fn jumbles(picks: [u8]) -> List<Text> {
-  words = picks.first_items(30).map(pick => pool[Int(pick) % pool.size])
-
-  var found = List<Text>()
-  for start in 0..words.size {
-    for size in 1..=5 { found.push(words[start..].first_items(size).join(" ")) }
-  }
-
-  found
-}
 
 fn is_booked(reply: Str, number: Int) -> Bool { outcome(week(), reply)[number - 1] == 'Y' }
 

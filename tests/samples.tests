@@ -32,6 +32,43 @@ pub fn long_week() -> List<Shift> {
   ]
 }
 
+// Drawn offers have few days and hours, so that their shifts often overlap.
+pub table Day   | date: Int | weekday: Str {
+  thursday      | 14        | "Thursday"
+  friday        | 15        | "Friday"
+  saturday      | 16        | "Saturday"
+  sunday        | 17        | "Sunday"
+  next_friday   | 22        | "Friday"
+  next_saturday | 23        | "Saturday"
+}
+
+// An hour past 24 is on the next day.
+pub table Hours | first: Int | end: Int {
+  morning       | 9          | 12
+  midday        | 10         | 14
+  afternoon     | 12         | 17
+  evening       | 17         | 23
+  overnight     | 22         | 34
+  small_hours   | 1          | 4
+}
+
+pub data Slot { day: Day, hours: Hours }
+
+pub type Slots = List<Slot> where 1 <= it.size <= 6
+
+pub fn offer_of(slots: [Slot]) -> List<Shift> {
+  slots.map(slot => shift_on(slot.day.date, slot.hours.first, slot.hours.end % 24))
+}
+
+// This counts off the hours of January, and shares no arithmetic with the library.
+pub fn share_an_hour(a: Slot, b: Slot) -> Bool { hours_of(a).has_any(hours_of(b)) }
+
+fn hours_of(slot: Slot) -> Set<Int> {
+  var hours = Set<Int>()
+  for hour in slot.hours.first..slot.hours.end { hours.add(slot.day.date * 24 + hour) }
+  hours
+}
+
 // The clauses that go to the coordinator, as they were written.
 pub fn clauses_set_aside(shifts: [Shift], reply: Str) -> List<Text> {
   reading = read_reply(shifts, reply) catch _ { panic("the offer is valid") }

@@ -1,0 +1,74 @@
+// Plays the scheduler on drawn offers, and checks every roster that it could end up with.
+
+import /shifts { read_reply }
+import /src/reading { Reading }
+import ./jumbles { jumbles }
+import ./samples { Slots, offer_of, share_an_hour }
+
+// Each has the accepted shifts, and one shift from each of the choices.
+fn rosters(reading: Reading) -> List<List<Int>> {
+  numbers = List.filled_by(reading.decisions.size, index => index + 1)
+
+  var found: List<List<Int>> = [numbers.filter(it => reading.decisions[it - 1].status is :accepted)]
+  for choice in reading.choices {
+    found = found.flat_map(roster => choice.map(pick => roster + [pick]))
+  }
+
+  found
+}
+
+// A jumble by itself seldom books much, so it's also tried beside replies that do.
+const offers: List<Text> = ["Hi", "Yes to all", "Yes to 1. Yes to 2 or 3", "1 or 2. 3 or 4"]
+
+test "no roster has two shifts at once, or one shift twice" (slots: Slots, picks: List<u8>) {
+  for jumble in jumbles(picks.first_items(6)) + ["Thanks"] {
+    for offer in offers {
+      reply = "{offer}. {jumble}"
+      for roster in rosters(read_reply(offer_of(slots), reply)) {
+        for at, number in roster {
+          clashes = roster[..at].filter(it => share_an_hour(slots[it - 1], slots[number - 1]))
+          expect (reply, number, clashes) == (reply, number, [])
+        }
+      }
+    }
+  }
+}
+
+test "no roster has a shift that the reply objects to" (slots: Slots, picks: List<u8>, pick: u8) {
+  number = Int(pick) % slots.size + 1
+  for jumble in jumbles(picks.first_items(6)) + ["Any", "Yes to all", "1 or {number}"] {
+    for objection in [
+      "Not {number}",
+      "{number} if needed",
+      "{number} is my birthday",
+      "Just kidding",
+    ] {
+      for reply in ["{jumble}. {objection}", "{objection}. {jumble}"] {
+        is_booked = rosters(read_reply(offer_of(slots), reply)).any(roster => roster.has(number))
+        expect (reply, is_booked) == (reply, false)
+      }
+    }
+  }
+}
+
+const either_ors: List<Text> = [
+  "Yes to A or B",
+  "I can do A, or I can do B",
+  "Yes to A and B, but not both",
+]
+
+test "no roster has both halves of an either-or" (slots: Slots, picks: List<u8>, a: u8, b: u8) {
+  (first, second) = (Int(a) % slots.size + 1, Int(b) % slots.size + 1)
+  if first == second { return }
+
+  for jumble in jumbles(picks.first_items(6)) + ["Yes to all", "Yes to {second} or 1"] {
+    for wording in either_ors {
+      either_or = wording.replace("A", "{first}").replace("B", "{second}")
+      for reply in ["{jumble}. {either_or}", "{either_or}. {jumble}"] {
+        has_both = rosters(read_reply(offer_of(slots), reply))
+          .any(roster => roster.has(first) and roster.has(second))
+        expect (reply, has_both) == (reply, false)
+      }
+    }
+  }
+}
