@@ -19,6 +19,7 @@ test by_number {
   "1. yes\n2. no\n3. yes"     => "YNY--"
   "1 and not 2, sorry"        => "YN---"
   "1-3"                       => "YYY--"
+  "1) - 3)"                   => "YYY--"
   "can't do 3 to 5"           => "--NNN"
   "one and three"             => "Y-Y--"
   "number two"                => "-Y---"
