@@ -1,7 +1,8 @@
 // Writes replies whose meaning is known, and compares what's read with what was meant. The model
 // comes from the spec's words, and uses none of the library's code.
 
-import ./samples { clauses_set_aside, outcome, week }
+import /shifts { read_reply }
+import ./samples { Slot, clauses_set_aside, offer_of, outcome, share_an_hour, week }
 
 type Kind = yes | no | conditional | either_or | unknown
 type Style = Int where 0 <= it <= 3
@@ -46,7 +47,10 @@ fn Meant.text(self) -> Text {
 }
 
 fn model(reply: [Meant], number: Int) -> Str {
-  kinds = Set.of(reply.filter(meant => meant.covers(number)).map(meant => meant.kind))
+  mark_for(Set.of(reply.filter(meant => meant.covers(number)).map(meant => meant.kind)))
+}
+
+fn mark_for(kinds: Set<Kind>) -> Str {
   if kinds.is_empty() { return "-" }
   if kinds.has(:unknown) { return "?" }
   if kinds.has(:no) {
@@ -108,4 +112,108 @@ test "a goodbye adds nothing, or holds up just the shifts that it names" (
 
   is_set_aside = clauses_set_aside(week(), text).has("See you {day.text}")
   expect (text, outcome(week(), text)[..5], is_set_aside) == (text, marks.join(""), not is_expected)
+}
+
+const numbers: List<Int> = [1, 2, 3, 4, 5]
+
+fn clash(slots: [Slot], a: Int, b: Int) -> Bool {
+  a != b and share_an_hour(slots[a - 1], slots[b - 1])
+}
+
+fn model_with_clashes(reply: [Meant], slots: [Slot], number: Int) -> Str {
+  yeses = numbers.filter(it => model(reply, it) == "Y")
+  booked = yeses.filter(it => not yeses.any(other => clash(slots, it, other)))
+
+  match model(reply, number) {
+    "Y" if not booked.has(number) => "E"
+    "E" if booked.any(other => clash(slots, number, other)) => "X"
+    mark => mark
+  }
+}
+
+// Two open shifts share a list only if a chain of either-ors and clashes leads from one to the
+// other.
+fn model_choices(reply: [Meant], slots: [Slot]) -> List<List<Int>> {
+  open = numbers.filter(it => model_with_clashes(reply, slots, it) == "E")
+  either_ors = reply.filter(meant => meant.kind is :either_or)
+
+  var lists = List<List<Int>>()
+  for start in open {
+    var list: List<Int> = [start]
+    for _ in open {
+      list = open.filter(a => list.any(b => {
+        a == b or clash(slots, a, b) or either_ors.any(meant => meant.covers(a) and meant.covers(b))
+      }))
+    }
+
+    lists.push_unique(list)
+  }
+
+  lists
+}
+
+test "numbered shifts are read exactly as meant, in any offer" (
+  slots: [Slot; 5],
+  drawn: List<Meant>,
+) {
+  all = drawn.filter(meant => meant.names().all(name => Int(name) < 5))
+
+  // Most long replies cast doubt on every shift, and would leave little to choose from.
+  for reply in [all, all.filter(meant => meant.kind is :yes | :either_or)] {
+    text = reply.map(meant => meant.text()).join(". ")
+    marks = numbers.map(number => "{model_with_clashes(reply, slots, number)}").join("")
+    reasons = " unknown_words".repeat(reply.count(meant => meant.kind is :unknown))
+
+    expect (text, outcome(offer_of(slots), text)) == (text, marks + reasons)
+    expect (text, read_reply(offer_of(slots), text).choices.sorted())
+      == (text, model_choices(reply, slots))
+  }
+}
+
+// The shifts that a name stands for in a drawn offer.
+fn Name.numbers_in(self, slots: [Slot]) -> List<Int> {
+  numbers.filter(number => {
+    Slot { day, hours } = slots[number - 1]
+    match self {
+      :one | :two | :three | :four | :five => number == @first
+      :friday => day.weekday == "Friday"
+      :saturday => day.weekday == "Saturday"
+      :thursday_evening => day is :thursday and hours.first >= 17
+      :sixteenth => day.date == 16
+    }
+  })
+}
+
+// A sentence is unclear if it names a day that has no shifts, or that comes twice.
+fn Meant.kind_in(self, slots: [Slot]) -> Kind {
+  is_clear =
+    @names().all(name => Set.of(name.numbers_in(slots).map(it => slots[it - 1].day)).size == 1)
+  if is_clear { @kind } else { :unknown }
+}
+
+test "only what was meant is booked or left to pick, in any offer" (
+  slots: [Slot; 5],
+  joined: List<(Meant, Joint)>,
+) {
+  reply = joined.map(((meant, _)) => meant)
+  text = joined.map(((meant, joint)) => "{meant.text()}{joint.text}").join("")
+  marks = outcome(offer_of(slots), text)
+
+  // If Thursday has no evening shift, the volunteer may have mistaken the time.
+  is_thursday_in_doubt =
+    text.contains("Thursday") and Name.thursday_evening.numbers_in(slots).is_empty()
+
+  for number in numbers {
+    about = reply.filter(meant => meant.names().any(name => name.numbers_in(slots).has(number)))
+    meant = mark_for(Set.of(about.map(it => it.kind_in(slots))))
+    mark = marks[number - 1..number]
+
+    if mark == "Y" { expect (text, number, meant) == (text, number, "Y") }
+    if mark == "E" {
+      expect (text, number, meant is "Y" | "E") == (text, number, true)
+    }
+
+    is_mentioned = meant != "-" or (is_thursday_in_doubt and slots[number - 1].day is :thursday)
+    expect (text, number, mark != "-") == (text, number, is_mentioned)
+  }
 }
