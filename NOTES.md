@@ -26,7 +26,7 @@
 - An either-or books neither shift, and the scheduler picks one. A shift that's contradicted, conditional or unclear is left out of the choice, so "2 or 3, not 3" leaves only 2 to pick.
 - The spec's example accepts 1 and 3, declines Saturday, and leaves Friday morning conditional.
 - An "or" in a list makes the whole list a choice. An "or" before another yes makes one choice of everything that the reply offers.
-- A yes to shifts that overlap is a choice between them.
+- A yes to shifts that overlap is a choice between them. If the reply casts doubt on one of the two, the other is accepted.
 - A shift in an either-or can't be picked if it overlaps an accepted one. It counts as contradicted, so the coordinator sees it, along with the yes that ruled it out.
 - Choices that share a shift, or whose shifts overlap, are joined into one. So "1 or 2. 2 or 3" gets at most one of the three.
 - A condition covers its whole clause. If it stands apart, as in "1 and 2, if needed", it covers every yes in the reply.

@@ -114,3 +114,10 @@ test "shifts that overlap are in one list, so two picks can't clash" {
   chain = [shift_on(14, 9, 12), shift_on(14, 11, 14), shift_on(14, 13, 16)]
   expect read_reply(chain, "Thursday").choices == [[1, 2, 3]]
 }
+
+test "if one of two overlapping yeses is in doubt, the other stands" {
+  shifts = [shift_on(16, 22, 10), shift_on(17, 1, 4)]
+  expect outcome(shifts, "Yes to 1 and 2. 1 if needed") == "CY"
+  expect outcome(shifts, "the rest yes") == "EE"
+  expect outcome(shifts, "see you Saturday if needed. Thanks.\nthe rest yes") == "?Y which_shift"
+}

@@ -1,13 +1,18 @@
-// Checks the rules on jumbles of known words.
+// Checks the rules on jumbles of known words, against a sample week and a drawn offer.
 
 import /shifts { read_reply }
+import /src/offer { Shift }
 import ./jumbles { jumbles }
-import ./samples { clauses_set_aside, long_week, outcome, week }
+import ./samples { Slots, long_week, offer_of, outcome, week }
 
 type Number = Int where 1 <= it <= 5
 
-fn is_booked(reply: Str, number: Int) -> Bool { outcome(week(), reply)[number - 1] == 'Y' }
+fn booked(shifts: [Shift], reply: Str) -> List<Int> {
+  marks = outcome(shifts, reply)
+  List.filled_by(shifts.size, index => index + 1).filter(number => marks[number - 1] == 'Y')
+}
 
+// roster.tests does the same for drawn offers, and for the scheduler's picks.
 test "a no, a condition or an either-or is never overridden" (picks: List<u8>, number: Number) {
   for jumble in jumbles(picks) {
     for objection in [
@@ -17,45 +22,64 @@ test "a no, a condition or an either-or is never overridden" (picks: List<u8>, n
       "Just kidding",
     ] {
       for reply in ["{jumble}. {objection}", "{objection}. {jumble}"] {
-        expect (reply, is_booked(reply, number)) == (reply, false)
+        expect (reply, booked(week(), reply).has(number)) == (reply, false)
       }
     }
   }
 }
 
-test "an unknown word always reaches the coordinator" (before: List<u8>, after: List<u8>) {
+test "an unknown word always reaches the coordinator" (
+  slots: Slots,
+  before: List<u8>,
+  after: List<u8>,
+) {
   reply = "{jumbles(before).last() else ""} zzz {jumbles(after).get(4) else ""}"
-  expect read_reply(week(), reply).set_aside.any(unclear => unclear.phrase.contains("zzz"))
+  for shifts in [week(), offer_of(slots)] {
+    expect read_reply(shifts, reply).set_aside.any(unclear => unclear.phrase.contains("zzz"))
+  }
 }
 
-test "the confirmation books just the shifts that were accepted" (picks: List<u8>) {
-  for reply in jumbles(picks) {
-    var listed = List<Int>(), is_under_heading = false
-    for line in read_reply(week(), reply).confirmation.lines() {
-      if line.cut(')').0.to_int() is some(number) {
-        if is_under_heading { listed.push(number) }
-      } else {
-        is_under_heading = line == "You're booked for:"
+fn told_booked(confirmation: Str) -> List<Int> {
+  var listed = List<Int>(), is_under_heading = false
+  for line in confirmation.lines() {
+    if line.cut(')').0.to_int() is some(number) {
+      if is_under_heading { listed.push(number) }
+    } else {
+      is_under_heading = line == "You're booked for:"
+    }
+  }
+
+  listed
+}
+
+test "the confirmation books just the shifts that were accepted" (slots: Slots, picks: List<u8>) {
+  for shifts in [week(), offer_of(slots)] {
+    for reply in jumbles(picks) {
+      listed = told_booked(read_reply(shifts, reply).confirmation)
+      expect (reply, listed) == (reply, booked(shifts, reply))
+    }
+  }
+}
+
+test "a shift is in one of the choices exactly when its status is a choice" (
+  slots: Slots,
+  picks: List<u8>,
+) {
+  for shifts in [week(), offer_of(slots)] {
+    for reply in jumbles(picks) {
+      reading = read_reply(shifts, reply)
+      for index, decision in reading.decisions {
+        is_listed = reading.choices.any(choice => choice.has(index + 1))
+        expect (reply, is_listed) == (reply, decision.status is :choice)
       }
     }
-
-    expect (reply, listed) == (reply, [1, 2, 3, 4, 5].filter(number => is_booked(reply, number)))
   }
 }
 
-test "a shift is in one of the choices exactly when its status is a choice" (picks: List<u8>) {
-  for reply in jumbles(picks) {
-    reading = read_reply(week(), reply)
-    for index, decision in reading.decisions {
-      is_listed = reading.choices.any(choice => choice.has(index + 1))
-      expect (reply, is_listed) == (reply, decision.status is :choice)
-    }
+test "any text at all is read, and quoted as it was written" (slots: Slots, reply: Text) {
+  for shifts in [week(), offer_of(slots)] {
+    expect read_reply(shifts, reply).set_aside.all(unclear => reply.contains(unclear.phrase))
   }
-}
-
-test "any text at all is read, and quoted as it was written" (reply: Text) {
-  reading = read_reply(week(), reply)
-  expect reading.set_aside.all(unclear => reply.contains(unclear.phrase))
 }
 
 const goodbyes: List<Text> = [
@@ -80,30 +104,51 @@ const joints: List<Text> = [". ", ", ", " ", " and ", " but ", "\n"]
 
 fn pick_from(choices: [Text], pick: u8) -> Text { choices[Int(pick) % choices.size] }
 
-fn booked(reply: Str) -> Set<Int> {
-  marks = outcome(week(), reply)
-  Set.of([1, 2, 3, 4, 5].filter(number => marks[number - 1] == 'Y'))
+fn expect_within(shifts: [Shift], reply: Str, allowed: [Int]) {
+  expect (reply, booked(shifts, reply).filter(number => not allowed.has(number))) == (reply, [])
 }
 
-fn expect_within(reply: Str, allowed: Set<Int>) {
-  expect (reply, booked(reply).difference(allowed).keys()) == (reply, [])
+// Two yeses that overlap are a choice. If a longer reply holds up one of them, the other stands.
+fn freed(shifts: [Shift], reply: Str, longer: Str) -> List<Int> {
+  (before, after) = (outcome(shifts, reply), outcome(shifts, longer))
+  indexes = List.filled_by(shifts.size, index => index)
+  held_up = indexes.filter(at => before[at] == 'E' and after[at] == '?')
+  indexes
+    .filter(at => before[at] == 'E' and held_up.any(other => shifts[other].overlaps(shifts[at])))
+    .map(at => at + 1)
 }
 
-test "a goodbye never adds a booking" (picks: List<u8>, opening: u8, ending: u8, joint: u8) {
+test "a goodbye never adds a booking" (
+  slots: Slots,
+  picks: List<u8>,
+  opening: u8,
+  ending: u8,
+  joint: u8,
+) {
   goodbye = "{pick_from(goodbyes, opening)} {pick_from(goodbye_endings, ending)}"
-  for jumble in jumbles(picks.first_items(8)) + ["Hi"] {
-    start = "{jumble}{pick_from(joints, joint)}"
+  for shifts in [week(), offer_of(slots)] {
+    for jumble in jumbles(picks.first_items(8)) + ["Hi"] {
+      start = "{jumble}{pick_from(joints, joint)}"
 
-    // If it's set aside, a goodbye holds up as much as any other unclear clause about its shifts.
-    expect_within(start + goodbye, booked(start + "thanks").union(booked("{start}{goodbye} zzz")))
-    expect_within("{goodbye}. Thanks.\n{jumble}", booked(jumble))
+      // If it's set aside, a goodbye holds up as much as any other unclear clause about its shifts.
+      allowed = booked(shifts, start + "thanks") + booked(shifts, "{start}{goodbye} zzz")
+      expect_within(shifts, start + goodbye, allowed)
+
+      reply = "{goodbye}. Thanks.\n{jumble}"
+      expect_within(shifts, reply, booked(shifts, jumble) + freed(shifts, jumble, reply))
+    }
   }
 }
 
-// Whatever else the reply says, nothing is booked, and the coordinator gets these words.
-fn expect_held_up(reply: Str, words: Str) {
-  is_set_aside = clauses_set_aside(long_week(), reply).any(clause => clause.contains(words))
-  expect (reply, outcome(long_week(), reply).contains("Y"), is_set_aside) == (reply, false, true)
+// Whatever else the reply says, nothing is booked or left to pick, and the coordinator gets these
+// words.
+fn expect_held_up(slots: Slots, reply: Str, words: Str) {
+  for shifts in [long_week(), offer_of(slots)] {
+    reading = read_reply(shifts, reply) catch _ { panic("the offer is valid") }
+    is_set_aside = reading.set_aside.any(unclear => unclear.phrase.contains(words))
+    is_booked = reading.decisions.any(decision => decision.status is :accepted)
+    expect (reply, is_booked, reading.choices, is_set_aside) == (reply, false, [], true)
+  }
 }
 
 const hours_wordings: List<Text> = [
@@ -119,10 +164,18 @@ const hours_wordings: List<Text> = [
 
 type Hour = Int where 1 <= it <= 12
 
-test "hours book nothing" (picks: List<u8>, from: Hour, to: Hour, wording: u8, dash: u8) {
+test "hours book nothing" (
+  slots: Slots,
+  picks: List<u8>,
+  from: Hour,
+  to: Hour,
+  wording: u8,
+  dash: u8,
+) {
   hours = "{from}{pick_from(["-", " – ", " to "], dash)}{to}"
   for jumble in jumbles(picks.first_items(6)) + ["Hi"] {
     expect_held_up(
+      slots,
       "{jumble}. Thanks. {pick_from(hours_wordings, wording).replace("_", hours)}",
       hours,
     )
@@ -142,11 +195,11 @@ const guest_wordings: List<Text> = [
   "4 please. See you Saturday _",
 ]
 
-test "a guest books nothing" (picks: List<u8>, count: Number, wording: u8, sign: u8) {
+test "a guest books nothing" (slots: Slots, picks: List<u8>, count: Number, wording: u8, sign: u8) {
   guests = "{pick_from(["+", "+ ", " Plus "], sign)}{count}"
   for jumble in jumbles(picks.first_items(6)) + ["Hi"] {
     reply = "{jumble}. Thanks.\n{pick_from(guest_wordings, wording).replace("_", guests)}"
-    expect_held_up(reply, guests.trim())
+    expect_held_up(slots, reply, guests.trim())
   }
 }
 
@@ -165,13 +218,18 @@ const small_talk: List<Text> = [
   "I may be late",
 ]
 
-test "small talk mentions no shift" (picks: List<u8>, talk: u8, joint: u8) {
-  for jumble in jumbles(picks.first_items(6)) + ["Hi"] {
-    start = "{jumble} thanks{pick_from(joints, joint)}"
-    reply = "{start}{pick_from(small_talk, talk)} zzz"
-    marks = outcome(week(), reply)
-    plain = outcome(week(), "{start}zzz")
-    expect (reply, [0, 1, 2, 3, 4].filter(at => plain[at] == '-' and marks[at] != '-'))
-      == (reply, [])
+test "small talk mentions no shift" (slots: Slots, picks: List<u8>, talk: u8, joint: u8) {
+  for shifts in [week(), offer_of(slots)] {
+    for jumble in jumbles(picks.first_items(6)) + ["Hi"] {
+      start = "{jumble} thanks{pick_from(joints, joint)}"
+      reply = "{start}{pick_from(small_talk, talk)} zzz"
+      marks = outcome(shifts, reply)
+      plain = outcome(shifts, "{start}zzz")
+      for at in 0..shifts.size {
+        if plain[at] == '-' {
+          expect (reply, at + 1, marks[at..at + 1]) == (reply, at + 1, "-")
+        }
+      }
+    }
   }
 }
