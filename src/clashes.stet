@@ -9,10 +9,32 @@ pub spec fn are_simultaneous(a: Shift, b: Shift) -> Bool {
   -(b.end - b.start).floor_mod(1440) < gap < (a.end - a.start).floor_mod(1440)
 }
 
+// Whether a different shift at the same time is accepted.
+pub spec fn is_blocked(index: Int, statuses: [Status], shifts: [Shift]) -> Bool {
+  any other in 0..shifts.size {
+    other != index
+      and statuses[other] is :accepted
+      and are_simultaneous(shifts[other], shifts[index])
+  }
+}
+
 // Takes the statuses that the reply's words give. A yes to two shifts at once is taken as a choice,
 // and a yes that still stands rules out any choice of a shift at the same time.
 pub fn statuses_given_clashes(as_said: [Status], shifts: [Shift]) -> List<Status> {
   require as_said.size == shifts.size
+  proved require every shift in shifts { shift.start != shift.end }
+  claim result.size == shifts.size
+  claim every i in 0..shifts.size {
+    result[i] == match as_said[i] {
+      :accepted if is_blocked(i, as_said, shifts) => :choice
+      :choice if is_blocked(i, result, shifts) => :contradicted
+      status => status
+    }
+  }
+
+  claim every i in 0..shifts.size {
+    if result[i] is :accepted | :choice { not is_blocked(i, result, shifts) }
+  }
 
   firm = List.filled_by(shifts.size, index => match as_said[index] {
     :accepted if clashes_with_a_yes(index, as_said, shifts) => :choice
@@ -27,6 +49,8 @@ pub fn statuses_given_clashes(as_said: [Status], shifts: [Shift]) -> List<Status
 
 fn clashes_with_a_yes(index: Int, statuses: [Status], shifts: [Shift]) -> Bool {
   require statuses.size == shifts.size, 0 <= index < shifts.size
+  proved require every shift in shifts { shift.start != shift.end }
+  claim result == is_blocked(index, statuses, shifts)
 
   for other, shift in shifts {
     if other != index and statuses[other] is :accepted and shift.overlaps(shifts[index]) {
@@ -40,6 +64,11 @@ fn clashes_with_a_yes(index: Int, statuses: [Status], shifts: [Shift]) -> Bool {
 // The numbers of the shifts that have this status, and overlap this shift.
 pub fn overlapping(shift: Shift, status: Status, statuses: [Status], shifts: [Shift]) -> Set<Int> {
   require statuses.size == shifts.size
+  proved require shift.start != shift.end, every other in shifts { other.start != other.end }
+  claim every number in result { 1 <= number <= shifts.size }
+  claim every i in 0..shifts.size {
+    result.has(i + 1) == (statuses[i] == status and are_simultaneous(shifts[i], shift))
+  }
 
   var numbers = Set<Int>()
   for index, other in shifts {

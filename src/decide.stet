@@ -53,6 +53,18 @@ pub spec fn is_plain_yes(statements: [Statement], number: Int) -> Bool {
     }
 }
 
+// Someone offered the shift, outright or as a choice, and nothing casts doubt on that.
+pub spec fn is_firm_offer(statements: [Statement], number: Int) -> Bool {
+  (any said in statements { said.stance is :yes | :choice and said.shifts.has(number) })
+    and every said in statements {
+      match said.stance {
+        :yes | :choice => true
+        :no => not said.shifts.has(number)
+        :condition | :unclear(_) => not said.shifts.has(number) and not said.is_open_ended
+      }
+    }
+}
+
 pub spec fn is_set_aside(statements: [Statement], phrase: Span) -> Bool {
   any said in statements { said.stance is :unclear(_) and said.phrase == phrase }
 }
@@ -64,6 +76,7 @@ pub spec fn is_held_up(statements: [Statement]) -> Bool {
 
 pub fn status_of(statements: [Statement], number: Int) -> Status {
   claim (result is :accepted) == is_plain_yes(statements, number)
+  claim (result is :accepted | :choice) == is_firm_offer(statements, number)
   claim (result is :unanswered) == every said in statements { not said.shifts.has(number) }
   claim (result is :declined)
     == (result is not :unanswered
