@@ -2,8 +2,11 @@
 
 must only panic explicitly
 
+import ./src/clauses { clauses_of }
 import ./src/offer { Offer, OfferError, Shift }
 import ./src/reading { Reading }
+import ./src/rules
+import ./src/statements { statements_of }
 
 // Returns the text to send. The shifts are numbered from 1, in the order given.
 export fn write_offer(shifts: [Shift]) -> Text fails OfferError { Offer.new(shifts).message() }
@@ -11,5 +14,35 @@ export fn write_offer(shifts: [Shift]) -> Text fails OfferError { Offer.new(shif
 // Reads a reply to the offer that was written for these shifts, in this order. Only a bad offer
 // fails: whatever can't be understood in the reply is set aside.
 export fn read_reply(shifts: [Shift], reply: Str) -> Reading fails OfferError {
-  Reading.new(reply, Offer.new(shifts))
+  claim fails == (Offer.new(shifts) fails _)
+  claim if succeeds {
+    statements = statements_of(clauses_of(reply), Offer.new(shifts))
+    result.decisions.size == shifts.size
+      and rules.accepts_just_the_plain_yeses(result, statements, shifts)
+      and rules.lists_just_the_open_offers(result, statements, shifts)
+      and rules.books_only_firm_offers(result, statements)
+      and rules.books_one_of_each_either_or(result, statements)
+      and rules.leaves_just_the_unmentioned(result, statements)
+      and rules.books_one_shift_at_a_time(result, shifts)
+  }
+
+  claim if succeeds {
+    every clause in clauses_of(reply) {
+      if clause.has_unknown_words() or clause.has_doubtful_numbers() {
+        result.set_aside.any(it => it.phrase == clause.phrase.text_in(reply))
+      }
+    }
+  }
+
+  // Whatever else it says, a reply with what may be hours or guests books nothing.
+  claim if succeeds {
+    every clause in clauses_of(reply) {
+      if clause.has_doubtful_numbers() {
+        every number: Int { not rules.may_book(result, number) }
+      }
+    }
+  }
+
+  offer = Offer.new(shifts)
+  Reading.new(statements_of(clauses_of(reply), offer), reply, offer)
 }

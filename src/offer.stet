@@ -34,6 +34,11 @@ pub type Offer { pub readonly shifts: List<Shift> }
   claim every shift in @shifts { shift.start != shift.end }
 
 pub fn Offer.new(shifts: [Shift]) -> Offer fails OfferError {
+  claim fails
+    == (shifts.is_empty() or any shift in shifts {
+      shift.start == shift.end or shift.task.char_list().any(c => c.is_unsafe_to_print())
+    })
+
   claim if succeeds { result.shifts == shifts }
 
   if shifts.is_empty() { fail OfferError.no_shifts }

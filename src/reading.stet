@@ -1,13 +1,12 @@
 // What the scheduler is told about a reply.
 
 import ./choices { choices_of }
-import ./clashes { are_simultaneous, overlapping, statuses_given_clashes }
-import ./clauses { clauses_of }
+import ./clashes { overlapping, statuses_given_clashes }
 import ./confirmation { confirmation }
-import ./decide { Reason, Statement, Status, is_plain_yes, phrases_about, status_of }
+import ./decide { Reason, Statement, Status, phrases_about, status_of }
 import ./offer { Offer }
+import ./rules
 import ./span { Span }
-import ./statements { statements_of }
 
 // The phrases are the volunteer's own words that led to the status.
 pub data Decision { status: Status, phrases: List<Text> }
@@ -26,54 +25,14 @@ pub data Reading {
   confirmation: Text,
 }
 
-pub fn Reading.new(reply: Str, offer: Offer) -> Reading {
-  claim every clause in clauses_of(reply) {
-    if clause.has_unknown_words() {
-      result.set_aside.any(it => it.phrase == clause.phrase.text_in(reply))
-    }
-  }
-
-  // Whatever else it says, a reply with what may be hours or guests books nothing.
-  claim every clause in clauses_of(reply) {
-    if clause.has_doubtful_numbers() {
-      result.set_aside.any(it => it.phrase == clause.phrase.text_in(reply))
-        and every decision in result.decisions { decision.status is not :accepted }
-    }
-  }
-
-  claim every index, decision in result.decisions {
-    if decision.status is :accepted {
-      is_plain_yes(statements_of(clauses_of(reply), offer), index + 1)
-    }
-  }
-
-  Reading.of(statements_of(clauses_of(reply), offer), reply, offer)
-}
-
-fn Reading.of(statements: [Statement], reply: Str, offer: Offer) -> Reading {
-  spec shifts = offer.shifts
-  claim result.decisions.size == shifts.size
-
-  // A shift is booked by a plain yes, unless that would put the volunteer in two places at once.
-  claim every i in 0..shifts.size {
-    (result.decisions[i].status is :accepted)
-      == (is_plain_yes(statements, i + 1) and every j in 0..shifts.size {
-        j == i or not is_plain_yes(statements, j + 1) or not are_simultaneous(shifts[j], shifts[i])
-      })
-  }
-
-  claim every i in 0..shifts.size {
-    (result.decisions[i].status is :unanswered)
-      == every said in statements { not said.shifts.has(i + 1) }
-  }
-
-  // Nothing is booked outright if it's also left for the scheduler to pick.
-  claim every choice in result.choices {
-    every i in 0..shifts.size {
-      not (choice.has(i + 1) and result.decisions[i].status is :accepted)
-    }
-  }
-
+pub fn Reading.new(statements: [Statement], reply: Str, offer: Offer) -> Reading {
+  claim result.decisions.size == offer.shifts.size
+  claim rules.accepts_just_the_plain_yeses(result, statements, offer.shifts)
+  claim rules.lists_just_the_open_offers(result, statements, offer.shifts)
+  claim rules.books_only_firm_offers(result, statements)
+  claim rules.books_one_of_each_either_or(result, statements)
+  claim rules.leaves_just_the_unmentioned(result, statements)
+  claim rules.books_one_shift_at_a_time(result, offer.shifts)
   claim every said in statements {
     if said.stance is :unclear(_) {
       result.set_aside.any(it => it.phrase == said.phrase.text_in(reply))
@@ -94,6 +53,12 @@ fn Reading.of(statements: [Statement], reply: Str, offer: Offer) -> Reading {
   })
 
   choices = choices_of(statements, statuses, offer.shifts)
+  prove every said in statements {
+    if said.stance is :choice {
+      every number in said.shifts { statuses.get(number - 1) is not some(:accepted) }
+    }
+  }
+
   set_aside = unclear_clauses(statements, reply)
 
   text = confirmation(offer, statuses, choices, set_aside.map(it => it.phrase))
