@@ -21,7 +21,12 @@ pub fn Clause.has_unknown_words(self) -> Bool { @words.any(word => word.is_unkno
 
 pub fn Clause.has_doubtful_numbers(self) -> Bool { @words.any(word => word is :doubtful(..)) }
 
-// Only a clause like this can book a shift.
+// Only a clause like this can offer a choice.
+pub spec fn is_legible(clause: Clause) -> Bool {
+  not clause.is_question and every word in clause.words { not word.is_unknown() }
+}
+
+// Only a clause like this can book a shift outright.
 pub spec fn is_firm(clause: Clause) -> Bool {
   not clause.is_question
     and every word in clause.words { not word.is_unknown() and word is not :condition(_) }

@@ -1,7 +1,7 @@
 // Pairs each yes or no in one clause with the shifts that it covers.
 
 import ./calendar { Period }
-import ./clauses { Clause, is_firm }
+import ./clauses { Clause, is_firm, is_legible }
 import ./cursor { Cursor }
 import ./decide { Reason }
 import ./offer { Offer }
@@ -23,7 +23,7 @@ pub data Part {
 
 // Fails if the clause has to be set aside. One that's only a courtesy has no parts.
 pub fn parts_of(clause: Clause, offer: Offer) -> List<Part> fails Reason {
-  claim if clause.has_unknown_words() or clause.has_doubtful_numbers() { fails }
+  claim if not is_legible(clause) or clause.has_doubtful_numbers() { fails }
   claim if succeeds and not is_firm(clause) {
     every part in result { part.answer == :maybe and part.exception is none }
   }

@@ -1,7 +1,7 @@
 // Completes each clause from the ones around it, so that every answer has its shifts.
 
 import ./calendar { in_period }
-import ./clauses { Clause, is_firm }
+import ./clauses { Clause, is_firm, is_legible }
 import ./decide { Reason, Statement, is_held_up, is_set_aside }
 import ./offer { Offer }
 import ./parts { Part, parts_of }
@@ -55,6 +55,10 @@ pub fn remarks_of(clauses: [Clause], offer: Offer) -> Remarks {
     }
   }
 
+  claim every remark in result.understood {
+    any clause in clauses { is_legible(clause) and clause.phrase == remark.phrase }
+  }
+
   claim every clause in clauses {
     if clause.has_unknown_words() { is_set_aside(result.set_aside, clause.phrase) }
   }
@@ -104,7 +108,7 @@ spec fn has_only_maybes(parse: Parse) -> Bool {
 }
 
 fn parse(clause: Clause, offer: Offer) -> Parse {
-  claim if clause.has_unknown_words() or clause.has_doubtful_numbers() { result is :failed(_) }
+  claim if not is_legible(clause) or clause.has_doubtful_numbers() { result is :failed(_) }
   claim is_firm(clause) or has_only_maybes(result)
 
   :parts(parts_of(clause, offer) catch reason { return :failed(reason) })

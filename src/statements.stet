@@ -1,7 +1,7 @@
 // Turns a reply into the statements that its shifts are decided by. This is where one remark can
 // narrow another, wherever the two stand in the reply.
 
-import ./clauses { Clause, is_firm }
+import ./clauses { Clause, is_firm, is_legible }
 import ./decide { Statement, is_held_up, is_set_aside }
 import ./goodbyes { unexpected_goodbyes }
 import ./offer { Offer }
@@ -31,6 +31,12 @@ pub fn statements_of(clauses: [Clause], offer: Offer) -> List<Statement> {
   claim every said in result {
     if said.stance is :yes {
       any clause in clauses { is_firm(clause) and clause.phrase == said.phrase }
+    }
+  }
+
+  claim every said in result {
+    if said.stance is :choice {
+      any clause in clauses { is_legible(clause) and clause.phrase == said.phrase }
     }
   }
 
@@ -113,6 +119,28 @@ fn statements_for(remark: Remark, totals: Totals) -> List<Statement> {
       and if said.stance is :yes {
         remark.answer is :yes and not remark.is_alternative and not remark.target.is_choice
       }
+  }
+
+  // An either-or isn't split up. It only loses shifts that the reply refuses.
+  claim if remark.answer is not :no
+      and (remark.target.is_choice or remark.is_alternative)
+      and not remark.target.is_unnamed {
+    any said in result {
+      said.stance is :choice | :unclear(_) and every number: Int {
+        not remark.target.has(number) or said.shifts.has(number) or totals.refused.has(number)
+      }
+    }
+  }
+
+  // A condition covers each of the remark's own shifts, even if they're also a choice.
+  claim if remark.answer is :maybe {
+    any condition in result {
+      condition.stance is :condition and every said in result {
+        every number in said.shifts {
+          condition.shifts.has(number) or not remark.target.has(number)
+        }
+      }
+    }
   }
 
   Remark { phrase, is_open_ended, .. } = remark

@@ -29,6 +29,10 @@ pub data Target {
 
 pub fn Target.shifts(self) -> Set<Int> { @by_number.union(@by_group) }
 
+pub spec fn Target.has(self, number: Int) -> Bool {
+  @by_number.has(number) or @by_group.has(number)
+}
+
 // One entry in a list. It means the shifts that match all of its fields.
 data Item { numbers: Set<Int>?, days: Set<Int>?, period: Period? }
 
