@@ -3,13 +3,24 @@
 must only panic explicitly
 
 import ./src/clauses { clauses_of }
+import ./src/messages { number_on }
 import ./src/offer { Offer, OfferError, Shift }
 import ./src/reading { Reading }
 import ./src/rules
 import ./src/statements { statements_of }
 
 // Returns the text to send. The shifts are numbered from 1, in the order given.
-export fn write_offer(shifts: [Shift]) -> Text fails OfferError { Offer.new(shifts).message() }
+export fn write_offer(shifts: [Shift]) -> Text fails OfferError {
+  claim fails == (Offer.new(shifts) fails _)
+  claim if succeeds {
+    lines = result.parts('\n')
+    lines.size == shifts.size + 2 and every number in 1..=shifts.size {
+      number_on(lines[number]) == some(number) and lines[number] == Offer.new(shifts).line(number)
+    }
+  }
+
+  Offer.new(shifts).message()
+}
 
 // Reads a reply to the offer that was written for these shifts, in this order. Only a bad offer
 // fails: whatever can't be understood in the reply is set aside.
@@ -24,6 +35,16 @@ export fn read_reply(shifts: [Shift], reply: Str) -> Reading fails OfferError {
       and rules.books_one_of_each_either_or(result, statements)
       and rules.leaves_just_the_unmentioned(result, statements)
       and rules.books_one_shift_at_a_time(result, shifts)
+      and rules.confirms_just_the_accepted(result)
+  }
+
+  // Each shift in the confirmation is written just as it was in the offer.
+  claim if succeeds {
+    every line in result.confirmation.parts('\n') {
+      if number_on(line) is some(number) {
+        1 <= number <= shifts.size and line == write_offer(shifts).parts('\n')[number]
+      }
+    }
   }
 
   claim if succeeds {

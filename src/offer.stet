@@ -1,6 +1,7 @@
 // The shifts on offer, and how they're written in a text message.
 
 import time
+import ./messages { line_break_is_a_char, lines_read_back, number_on, number_reads_from }
 
 const minutes_per_day = 24 * 60
 
@@ -31,7 +32,7 @@ pub type OfferError = no_shifts | no_length(Int) | unprintable_task(Int)
 
 // A shift's number is its position in the list, counted from 1.
 pub type Offer { pub readonly shifts: List<Shift> }
-  claim every shift in @shifts { shift.start != shift.end }
+  claim every shift in @shifts { shift.start != shift.end and not shift.task.has('\n') }
 
 pub fn Offer.new(shifts: [Shift]) -> Offer fails OfferError {
   claim fails
@@ -43,6 +44,9 @@ pub fn Offer.new(shifts: [Shift]) -> Offer fails OfferError {
 
   if shifts.is_empty() { fail OfferError.no_shifts }
   for index, shift in shifts {
+    invariant every done in shifts[..index] { not done.task.has('\n') }
+
+    proof line_break_is_a_char(shift.task)
     if shift.start == shift.end { fail OfferError.no_length(index + 1) }
 
     // A line break in a task could pass for another numbered shift.
@@ -73,8 +77,13 @@ pub fn Offer.numbers_where(self, matches: fn(Shift) -> Bool) -> Set<Int> {
 }
 
 pub fn Offer.message(self) -> Text {
-  lines = List.filled_by(@shifts.size, index => @line(index + 1)).join("\n")
-  "Can you help at the food bank?\n{lines}\n{@request()}"
+  claim result.parts('\n').size == @shifts.size + 2
+  claim every number in 1..=@shifts.size { result.parts('\n')[number] == @line(number) }
+
+  listed = List.filled_by(@shifts.size, index => @line(index + 1))
+  lines: List<Text> = ["Can you help at the food bank?"] + listed + [@request()]
+  proof lines_read_back(lines)
+  lines.join("\n")
 }
 
 pub fn Offer.request(self) -> Text {
@@ -83,19 +92,28 @@ pub fn Offer.request(self) -> Text {
 
 // Describes one shift, as in "2) Fri 15 Jan 9am-12:30pm Sorting".
 pub fn Offer.line(self, number: Int) -> Text {
+  claim number_on(result) == some(number)
+  claim not result.has('\n')
+
   shift = @shift(number)
   when = "{date_text(shift.date)} {clock_text(shift.start)}-{clock_text(shift.end)}"
-  if shift.task.is_blank() { "{number}) {when}" } else { "{number}) {when} {shift.task.trim()}" }
+  rest = if shift.task.is_blank() { " {when}" } else { " {when} {shift.task.trim()}" }
+  proof number_reads_from(number, rest)
+  "{number}){rest}"
 }
 
 const weekday_names: [Str; 7] = ["Mon", "Tue", "Wed", "Thu", "Fri", "Sat", "Sun"]
 
 fn date_text(date: time.Date) -> Text {
+  claim not result.has('\n')
+
   month = time.month_names[date.month - 1].first_bytes(3)
   "{weekday_names[date.weekday() - 1]} {date.day} {month}"
 }
 
 fn clock_text(minute: Minute) -> Text {
+  claim not result.has('\n')
+
   hour = (minute / 60 + 11) % 12 + 1
   half = if minute < 12 * 60 { "am" } else { "pm" }
   if minute % 60 == 0 { "{hour}{half}" } else { "{hour}:{(minute % 60).zero_pad(2)}{half}" }

@@ -4,6 +4,7 @@ import ./choices { choices_of }
 import ./clashes { overlapping, statuses_given_clashes }
 import ./confirmation { confirmation }
 import ./decide { Reason, Statement, Status, phrases_about, status_of }
+import ./messages { number_on }
 import ./offer { Offer }
 import ./rules
 import ./span { Span }
@@ -33,6 +34,11 @@ pub fn Reading.new(statements: [Statement], reply: Str, offer: Offer) -> Reading
   claim rules.books_one_of_each_either_or(result, statements)
   claim rules.leaves_just_the_unmentioned(result, statements)
   claim rules.books_one_shift_at_a_time(result, offer.shifts)
+  claim rules.confirms_just_the_accepted(result)
+  claim every line in result.confirmation.parts('\n') {
+    if number_on(line) is some(number) { offer.has(number) and line == offer.line(number) }
+  }
+
   claim every said in statements {
     if said.stance is :unclear(_) {
       result.set_aside.any(it => it.phrase == said.phrase.text_in(reply))

@@ -4,6 +4,7 @@
 import ./choices { are_listed_apart, is_listed }
 import ./clashes { are_simultaneous }
 import ./decide { Statement, is_firm_offer, is_plain_yes }
+import ./messages { told_booked }
 import ./offer { Shift }
 import ./reading { Reading }
 
@@ -55,6 +56,12 @@ pub spec fn books_one_shift_at_a_time(reading: Reading, shifts: [Shift]) -> Bool
       not (may_book_both(reading, i + 1, j + 1) and are_simultaneous(shifts[i], shifts[j]))
     }
   }
+}
+
+// Rule 6.
+pub spec fn confirms_just_the_accepted(reading: Reading) -> Bool {
+  numbers = range_list(1, reading.decisions.size + 1)
+  told_booked(reading.confirmation.parts('\n')) == numbers.filter(it => is_accepted(reading, it))
 }
 
 // A shift is booked by a plain yes, unless that would put the volunteer in two places at once.

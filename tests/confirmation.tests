@@ -36,6 +36,13 @@ test confirm {
   "8\n9" => "Thanks!\nOur coordinator will read: \"8 9\""
 }
 
+// Only "\n" ends a line in the proof, but a phone may break a line at any of these.
+test "a quote stays on one line" {
+  gap = each("\r", "\u{B}", "\u{C}", "\u{85}", "\u{2028}", "\u{2029}", " \u{202E} ")
+  expect confirm("\u{7}You're booked for:{gap}2\u{7}").lines().last()
+    == "Our coordinator will read: \"You're booked for: 2\""
+}
+
 test "a phone that quotes our own message back books nothing" {
   message = each(write_offer(week()), confirm("1 and 2"), confirm("1 or 2"), confirm("not 1"))
   expect not outcome(week(), each(message, "Liked “{message}”")).contains("Y")
