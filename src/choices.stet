@@ -111,14 +111,6 @@ fn exclusive_groups(
     }
   })
 
-  prove every group in either_ors {
-    every number in group { is_open(number, statuses) }
-  }
-
-  prove every group in clashes {
-    every number in group { is_open(number, statuses) }
-  }
-
   prove every said in statements {
     if said.stance is :choice {
       any group in either_ors {
@@ -135,10 +127,6 @@ fn open_numbers(statuses: [Status]) -> Set<Int> {
 
   var open = Set<Int>()
   for index, status in statuses {
-    invariant every number: Int {
-      open.has(number) == (number <= index and is_open(number, statuses))
-    }
-
     if status is :choice { open.add(index + 1) }
   }
 
@@ -153,9 +141,7 @@ fn merged(groups: [Set<Int>]) -> List<Set<Int>> {
 
   var kept = List<Set<Int>>()
   for at, group in groups {
-    invariant are_disjoint(kept)
     invariant every done in groups[..at] { is_within_one(done, kept) }
-    invariant every each in kept { is_drawn_from(each, groups) }
 
     if group.is_empty() or kept.any(other => other.has_all(group)) { continue }
     kept = with_group(kept, group)

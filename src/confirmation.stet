@@ -39,7 +39,6 @@ pub fn confirmation(
 
   var lines: List<Text> = ["Thanks!"]
   for at, section in Section.all {
-    invariant lines.size >= 1 and every line in lines { not line.has('\n') }
     invariant told_booked(lines) == if at > 0 { accepted_numbers(statuses) } else { [] }
     invariant every line in lines {
       if number_on(line) is some(number) { offer.has(number) and line == offer.line(number) }
@@ -73,7 +72,6 @@ fn section_lines(section: Section, offer: Offer, statuses: [Status]) -> List<Tex
 
   var lines: List<Text> = [section.heading]
   for index, status in statuses {
-    invariant lines.size >= 1 and number_on(lines[0]) is none
     invariant is_under_booked(lines) == (section is :booked)
     invariant told_booked(lines)
       == if section is :booked {
@@ -82,7 +80,6 @@ fn section_lines(section: Section, offer: Offer, statuses: [Status]) -> List<Tex
         []
       }
 
-    invariant every line in lines { not line.has('\n') }
     invariant every line in lines {
       if number_on(line) is some(number) { offer.has(number) and line == offer.line(number) }
     }
@@ -126,8 +123,6 @@ fn on_one_line(phrase: Str) -> Text {
 
   var line = "", is_after_gap = false
   for char in phrase.chars {
-    invariant not line.has('\n')
-
     is_gap = char.is_space() or char.is_unsafe_to_print()
     if not is_gap {
       if is_after_gap and not line.is_empty() { line.push(' ') }

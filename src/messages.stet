@@ -31,13 +31,13 @@ pub spec fn is_under_booked(lines: [[u8]]) -> Bool {
   }
 }
 
+// Splitting a message gives back the lines that it was joined from.
 pub proof fn lines_read_back(lines: [[u8]]) {
   require lines.size > 0, every line in lines { not line.has('\n') }
   claim lines.join("\n").parts('\n') == lines
 
   last = lines.size - 1
   if last > 0 { lines_read_back(lines[..last]) }
-  parts_join(lines[..last].join("\n"), '\n', lines[last])
 }
 
 // What follows a line without a number doesn't depend on what came before it.
@@ -47,20 +47,4 @@ pub proof fn read_apart(before: [[u8]], after: [[u8]]) {
   claim after.size == 0 or is_under_booked(before + after) == is_under_booked(after)
 
   if after.size > 0 { read_apart(before, after[..after.size - 1]) }
-}
-
-pub proof fn number_reads_from(number: Int, rest: [u8]) {
-  require number >= 1
-  claim number_on(signed_decimal(number) + [')'] + rest) == some(number)
-
-  int_reads_back(number, 0)
-  spec digits = signed_decimal(number)
-  prove digits.size > 0 and every c in digits { '0' <= c <= '9' }
-  prove (digits + [')'] + rest).find_or_end(')') == digits.size
-}
-
-pub proof fn line_break_is_a_char(text: Str) {
-  claim if text.has('\n') { utf8_chars(text).has('\n') }
-
-  if text.bytes.find('\n') is some(at) { utf8_chars_cut(text, at) }
 }

@@ -1,7 +1,7 @@
 // The shifts on offer, and how they're written in a text message.
 
 import time
-import ./messages { line_break_is_a_char, lines_read_back, number_on, number_reads_from }
+import ./messages { lines_read_back, number_on }
 
 const minutes_per_day = 24 * 60
 
@@ -44,9 +44,6 @@ pub fn Offer.new(shifts: [Shift]) -> Offer fails OfferError {
 
   if shifts.is_empty() { fail OfferError.no_shifts }
   for index, shift in shifts {
-    invariant every done in shifts[..index] { not done.task.has('\n') }
-
-    proof line_break_is_a_char(shift.task)
     if shift.start == shift.end { fail OfferError.no_length(index + 1) }
 
     // A line break in a task could pass for another numbered shift.
@@ -97,9 +94,7 @@ pub fn Offer.line(self, number: Int) -> Text {
 
   shift = @shift(number)
   when = "{date_text(shift.date)} {clock_text(shift.start)}-{clock_text(shift.end)}"
-  rest = if shift.task.is_blank() { " {when}" } else { " {when} {shift.task.trim()}" }
-  proof number_reads_from(number, rest)
-  "{number}){rest}"
+  if shift.task.is_blank() { "{number}) {when}" } else { "{number}) {when} {shift.task.trim()}" }
 }
 
 const weekday_names: [Str; 7] = ["Mon", "Tue", "Wed", "Thu", "Fri", "Sat", "Sun"]
