@@ -43,6 +43,8 @@ fn unclear(reply: Str) -> Text { outcome(week(), reply) }
 
 test unclear {
   "maybe"                              => "----- which_shift"
+  "not Saturday except 4 if needed"    => "---?? ambiguous"
+  "all but 2 if needed"                => "-?--- ambiguous"
   "can't do 1 if needed"               => "?---- ambiguous"
   "yes 2, not 1, unless needed"        => "N?--- ambiguous"
   "2 if needed, and 3"                 => "-??-- ambiguous"

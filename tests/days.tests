@@ -31,6 +31,9 @@ test misleading {
   "I work Saturday"                     => "---?? unknown_words"
   "Saturday - work"                     => "---?? unknown_words"
   "Saturday work"                       => "---?? ambiguous"
+  "work Saturday"                       => "---?? ambiguous"
+  "Good Friday"                         => "-?--- ambiguous"
+  "mornings, Saturday"                  => "??-?? which_shift"
   "Thanks for Saturday"                 => "---?? unknown_words"
   "Sunday"                              => "----- not_offered"
   "Friday evening"                      => "-?--- not_offered"

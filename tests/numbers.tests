@@ -35,6 +35,7 @@ fn misleading(reply: Str) -> Text { outcome(week(), reply) }
 test misleading {
   "yes"                         => "----- which_shift"
   "yes to 1 and 6"              => "?---- not_offered"
+  "yes to 4-6"                  => "---?? not_offered"
   "I can do 2 shifts"           => "-?--- which_shift"
   "I can do two"                => "-?--- which_shift"
   "I can do 2-5"                => "-???? which_shift"
