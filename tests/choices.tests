@@ -78,6 +78,12 @@ test choices_in {
   "1 or 2. 2 or 3. Not 2"  => [[1], [3]]
 }
 
+test "the coordinator sees the either-or that a doubtful shift was left out of" {
+  reading = read_reply(week(), "I can do 1, or I can do 2. 1 if needed")
+  expect reading.choices == [[2]]
+  expect reading.decisions[0].phrases == ["I can do 1", "or I can do 2", "1 if needed"]
+}
+
 test "the confirmation promises no choice among shifts that are in doubt" {
   expect not read_reply(week(), "2 or 3. Just kidding").confirmation.contains("We'll book")
 }

@@ -1,6 +1,7 @@
 package main
 
 import (
+	"slices"
 	"strings"
 	"testing"
 )
@@ -20,5 +21,25 @@ coordinator: please read "Saturday is my birthday" (unknown words)
 `
 	if !strings.HasPrefix(out.String(), "Can you help") || !strings.HasSuffix(out.String(), want) {
 		t.Errorf("got:\n%s", out.String())
+	}
+}
+
+func TestTheRosterIsNotOfferedAShiftInDoubt(t *testing.T) {
+	for reply, want := range map[string][]string{
+		"2 or 3, not 3":        {"roster: pick at most one of [2]"},
+		"2 or 3 if needed":     nil,
+		"2 or 3. Just kidding": nil,
+	} {
+		var out strings.Builder
+		if err := run(&out, []string{reply}); err != nil {
+			t.Fatal(err)
+		}
+
+		got := slices.DeleteFunc(strings.Split(out.String(), "\n"), func(line string) bool {
+			return !strings.HasPrefix(line, "roster:")
+		})
+		if !slices.Equal(got, want) {
+			t.Errorf("%q: got %q, want %q", reply, got, want)
+		}
 	}
 }
