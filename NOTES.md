@@ -1,10 +1,14 @@
 # Notes
 
 ## Open questions
+- **Should "1 or 2. 2 or 3" allow both 1 and 3?** We join choices that share a shift, or whose shifts overlap, so that the scheduler can pick from each list without looking at the others. That's safe, but this volunteer gets one shift where two were possible.
+- **May the scheduler pick 1 from "yes to 1, or maybe 2" before the coordinator has read it?** We take it that it may. The coordinator then has to see from the phrases that 2 was an alternative, and not book it too.
 - **Does "2-4" or "+1" mention those shifts, when it may be hours or a guest?** We take it that it doesn't, so "Friday +1" leaves shift 1 unanswered, and the volunteer isn't asked about it. The coordinator reads the clause either way.
 - **Does "4 please, hopefully see you Saturday" book 4?** A goodbye should add nothing here, but rule 1 forbids booking a yes that may have a condition. So it goes to the coordinator, and holds up Saturday.
 
 ## Rules that must always hold
+In rules 1 to 5, "booked" covers the accepted shifts, and whichever one the scheduler picks from each list of choices.
+
 1. I'm booked only for a shift that I said yes to, with no condition, and with nothing else in my reply against it. A goodbye, my hours or a guest never adds one.
 2. If I offer one shift or another, I'm never booked for both.
 3. A shift that I didn't mention stays unanswered.
@@ -28,7 +32,7 @@
 - An "or" in a list makes the whole list a choice. An "or" before another yes makes one choice of everything that the reply offers.
 - A yes to shifts that overlap is a choice between them. If the reply casts doubt on one of the two, the other is accepted.
 - A shift in an either-or can't be picked if it overlaps an accepted one. It counts as contradicted, so the coordinator sees it, along with the yes that ruled it out.
-- Choices that share a shift, or whose shifts overlap, are joined into one. So "1 or 2. 2 or 3" gets at most one of the three.
+- Choices that share a shift, or whose shifts overlap, are joined into one.
 - A condition covers its whole clause. If it stands apart, as in "1 and 2, if needed", it covers every yes in the reply.
 - A condition books nothing even if the offer meets it. "Friday if it's mornings" also declines Friday's later shifts.
 - Morning ends at noon, and evening begins at 5pm. A shift may run an hour outside its part of the day. If it straddles two parts by more, naming either goes to the coordinator.

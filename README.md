@@ -51,23 +51,45 @@ fmt.Println(reading.Decisions[0].Status, reading.NeedsCoordinator()) // accepted
 | `Declined` | "not Saturday", "no to the rest" | Nothing |
 | `Choice` | "1 or 2", "any morning" | Books at most one from each list in `Choices` |
 | `Conditional` | "2 if needed", "maybe Friday" | Shows the decision's `Phrases` to the coordinator |
-| `Contradicted` | "yes to 4, not 4" | The same |
+| `Contradicted` | "yes to 4, not 4", or a choice that overlaps an accepted shift | The same |
 | `Unclear` | "2 is my birthday", "2?" | The same, along with the clauses in `SetAside` |
 | `Unanswered` | | Nothing |
+
+The lists in `Choices` are independent: any one shift from each is safe to book, along with the accepted ones. A list may have just one shift left, as with "2 or 3, not 3".
 
 The confirmation says that accepted shifts are booked, so only send it if they still have room. The phrases that the library knows are all in src/vocabulary.stet, and NOTES.md has the finer rules.
 
 ## What's proved
-The library turns a reply into clauses, turns those into statements (a yes, a no, a choice, a condition or something unclear, about certain shifts), and decides each shift from the statements. These hold for every offer and reply:
+The library turns a reply into clauses, turns those into statements (a yes, a no, a choice, a condition or something unclear, about certain shifts), and decides each shift from the statements. **The proofs start from the clauses and statements that were found,** and end at what the exports in shifts.stet return. They hold for every offer and reply.
+
+Say that the scheduler books every accepted shift, and any one from each list in `Choices`. Whichever it picks:
+- Each shift that it books is covered by a yes or a choice, and by no refusal, condition or unclear statement. It books nothing if a condition or an unclear clause was found to bear on the whole reply. (Rule 1 in NOTES.md.)
+- It never books two shifts of one choice, since none of them is accepted, and those that can still be picked are all in one list. (Rule 2.)
+- It never books two shifts that overlap, or one shift twice. (Rule 5.)
+- If a range was found to be possible hours, or a number to be possible guests, it books nothing, and that clause is returned in `SetAside`.
+
+Also:
 - A shift is accepted exactly when a yes covers it, no other kind of statement covers it, no condition or unclear clause was found to bear on the whole reply, and it doesn't overlap another such shift.
-- No shift that a choice covers is accepted, and nor is any that's listed in `Choices`.
-- A shift is unanswered exactly when no statement covers it.
-- A clause with a word that wasn't recognized is returned in `SetAside`. A yes never comes from such a clause, or from one that was found to be a question or to have a condition such as "if needed".
-- If a range was found to be possible hours, or a number to be possible guests, its clause is returned in `SetAside` and no shift at all is accepted.
+- Any other shift that's offered just as firmly, by a yes or a choice, is in `Choices` unless it overlaps an accepted one. Just those have the status `Choice`.
+- A shift is unanswered exactly when no statement covers it. (Rule 3.)
+- A clause with a word that wasn't recognized is returned in `SetAside`. No yes or choice comes from such a clause, or from one that was found to be a question. No yes comes from one that was found to have a condition such as "if needed". (Rule 4.)
+- In the confirmation's text, the lines under "You're booked for:" are those of the accepted shifts, once each and in order. Every numbered line is the offer's own line for that number, so no task or quoted phrase can add one. (Rule 6.)
+- The exports fail exactly when the offer has no shifts, a shift with no length, or a task that isn't one printable line.
 - No index or sum can go out of range. Three assumptions about the library's own positions are checked at run time, and would come back to Go as an error.
 
 ## What's only tested
-**Understanding English isn't proved:** splitting a reply into clauses, recognizing words, and working out what kind of statement each makes and which shifts it covers. That includes spotting hours, guests, goodbyes and a pick from a group. It's tested on about 300 written replies, on generated ones against a model, and on jumbles of known words. The wording of the offer and the confirmation, and the Go package, are only tested too.
+**Understanding English isn't proved:** splitting a reply into clauses, recognizing words, and working out what kind of statement each makes and which shifts it covers. That includes spotting either-ors, hours, guests, goodbyes and a pick from a group. It's tested on about 300 written replies, on generated ones against a model, and on jumbles of known words. The last two also run on drawn offers, with overlaps, shifts past midnight and a second week.
+
+These are only tested too:
+- That two lists in `Choices` are joined only when they have to be.
+- Whether a shift that's held back is called declined, contradicted, conditional or unclear, and its `Phrases`.
+- The rest of the wording of the offer and the confirmation, including dates and times. The proof only ends a line at a line feed, so other kinds of line break are left to tests.
+- The Go package.
+
+## Where the rules stop
+The library can't check what the coordinator books by hand. A shift that's in doubt may overlap an accepted one, or be the other half of an either-or that the scheduler has picked from, as 2 is in "yes to 1, or maybe 2".
+
+Overlaps are judged by the clock times that the offer shows, so give all of an offer's shifts in one time zone.
 
 An unclear clause that seems to be about other shifts doesn't hold up a yes, though a person might see that it should, as in "yes to 1, Saturday's scan will decide". The coordinator still gets that clause.
 
