@@ -127,3 +127,15 @@ test "if one of two overlapping yeses is in doubt, the other stands" {
   expect outcome(shifts, "the rest yes") == "EE"
   expect outcome(shifts, "see you Saturday if needed. Thanks.\nthe rest yes") == "?Y which_shift"
 }
+
+// The "either" is about shifts that the reply has just named, and not about the rest of the offer.
+test misleading {
+  "I can't do Friday and Saturday, but I can do one or the other" => "????? ambiguous"
+  "Can't do 1 and 2, not both"                                    => "????? ambiguous"
+  "Sunday or Monday, either is fine"                              => "????? not_offered ambiguous"
+  "I'm free Sunday, mornings are good"                            => "??-?- not_offered ambiguous"
+}
+
+test "a yes to another day isn't a yes to the only shift" {
+  expect outcome([shift_on(16, 9, 12)], "Yes, I can do Sunday") == "- which_shift not_offered"
+}
