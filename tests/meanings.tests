@@ -1,0 +1,47 @@
+// Each test words one meaning in many ways, and checks that nothing else could be booked. A reply
+// may always go to the coordinator.
+
+import /shifts { read_reply }
+import /src/offer { Shift }
+import /src/vocabulary { phrases }
+import ./samples { Slots, offer_of, week }
+
+// Every shift that's accepted, or that the scheduler may pick, has to be one of these.
+fn expect_only(meant: [Int], shifts: [Shift], reply: Str) {
+  reading = read_reply(shifts, reply) catch _ { panic("the offer is valid") }
+  numbers = List.filled_by(shifts.size, index => index + 1)
+  bookable = numbers.filter(it => reading.decisions[it - 1].status is :accepted | :choice)
+  expect (reply, bookable.filter(it => not meant.has(it))) == (reply, [])
+}
+
+// Every phrase that can stand for some shifts without naming them, such as "either" or "mornings".
+fn references() -> List<Text> {
+  phrases.filter_map((phrase, words) => {
+    if words is [:any_one | :all | :both | :period(..)] | [:any_one, :period(..)] {
+      copy phrase
+    } else {
+      none
+    }
+  })
+}
+
+test "whatever refers back to shifts that aren't offered books nothing" (slots: Slots, pick: u8) {
+  elsewhere = ["Monday", "I can do Monday or Tuesday", "I'm free on the 30th", "yes to 8 and 9"]
+  opening = elsewhere[Int(pick) % elsewhere.size]
+  for shifts in [offer_of(slots), offer_of(slots[..1])] {
+    for answer in references().map(it => "{it} would be fine") + ["yes", "not both"] {
+      expect_only([], shifts, "{opening}, {answer}")
+      expect_only([], shifts, "{answer}. {opening}")
+    }
+  }
+}
+
+test "whatever refers back to shifts that can't all be done books no others" {
+  (list, meant) = each(("1 and 2", [1, 2]), ("Saturday", [4, 5]), ("Friday and 5", [2, 5]))
+  for phrase, words in phrases {
+    if words is not [:any_one] | [:answer(:yes, _), :any_one] { continue }
+    for frame in ["LIST, but ANY", "LIST. ANY would be fine", "LIST but I can do ANY"] {
+      expect_only(meant, week(), "I can't do " + frame.replace("LIST", list).replace("ANY", phrase))
+    }
+  }
+}
