@@ -23,7 +23,7 @@ In rules 1 to 5, "booked" covers the accepted shifts, and whichever one the sche
 - An unclear clause that's plainly about certain shifts holds up only those. Any other holds up every yes, as in "Yes to 1. Bob".
 - "Yes to Saturday" means all of that day's shifts. If the offer has two different Saturdays, the coordinator is asked.
 - Numbers or days with no yes or no are a yes, unless they trail a refusal, a maybe or an unclear clause, or come with an apology.
-- A plain "no" declines every shift. A plain "yes" accepts an offer of one shift, and goes to the coordinator if there are more.
+- A plain "no" declines every shift. A plain "yes" accepts an offer of one shift, and goes to the coordinator if there are more, or if the reply names a shift that isn't on offer.
 - A later answer never overrides an earlier one. A correction, such as "actually" or "yes 1, sorry 2", goes to the coordinator.
 - A no to part of a group is an exception, as in "Saturday, but not 4". A no to a shift that was offered by number, or to the whole of the group, is a contradiction.
 - A group goes to the coordinator if the reply also picks just some of its shifts, by number or by name, as in "I'm free weekdays. Put me down for Thursday". A list of days is a group too.
@@ -37,7 +37,8 @@ In rules 1 to 5, "booked" covers the accepted shifts, and whichever one the sche
 - A condition books nothing even if the offer meets it. "Friday if it's mornings" also declines Friday's later shifts.
 - Morning ends at noon, and evening begins at 5pm. A shift may run an hour outside its part of the day. If it straddles two parts by more, naming either goes to the coordinator.
 - The "am" of "I am" or "am I" names no shift. Any other may mean the morning, as in "Saturday am".
-- "Mornings" with no day means all of the offer's mornings. If it's a yes and the reply offers other shifts too, it may be narrowing them, so it goes to the coordinator. So do "all" and "only".
+- "Mornings" with no day means all of the offer's mornings. If it's a yes and the reply offers other shifts too, or names any that aren't on offer, it may be narrowing them, so it goes to the coordinator. So do "all" and "only".
+- "Either" or "any" by itself chooses among the shifts that the reply offers, or else among all of them. But that goes to the coordinator if the reply names a shift that isn't on offer, or refuses several, as in "I can't do 1 and 2, but either is fine".
 - A "see you" with a day, a date, a part of the day or a number books nothing. It adds nothing if the rest of the reply offers one of its shifts, by a yes, a choice or a condition. Otherwise it goes to the coordinator, and holds up only the shifts that it names.
 - A "see you" with a question, an unknown word, or a no, a maybe or a condition of its own is an unclear clause like any other. So are days that trail one, as in "see you Thursday, Saturday too".
 - An "all" that may be addressing the readers goes to the coordinator, as in "Thanks, all!" and "Hi all but 2".

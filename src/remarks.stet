@@ -34,6 +34,8 @@ data Survey {
   first_offer: Int?,
   // Whether the first shifts that it names are refused.
   opens_with_a_refusal: Bool,
+  // Whether any clause names a shift that isn't on offer.
+  names_other_shifts: Bool,
 }
 
 // What's known about a clause's neighbors.
@@ -78,6 +80,7 @@ pub fn remarks_of(clauses: [Clause], offer: Offer) -> Remarks {
     first_offer: parses.find_where(parse => parse is :parts(parts) and parts.any(is_an_offer)),
     opens_with_a_refusal: all_parts.first_where(part => part.target is not none) is some(first)
       and first.answer == :no,
+    names_other_shifts: parses.any(parse => parse is :failed(:not_offered)),
   }
 
   var understood = List<Remark>(), unclear = List<Statement>(), mood = Mood.neutral
@@ -247,7 +250,8 @@ fn implied_target(answer: Answer, around: Surroundings, survey: Survey, offer: O
   match answer {
     :yes if survey.first_offer is not none => none
     :maybe if survey.first_offer is not none => Target {}
-    :yes | :maybe if offer.shifts.size == 1 => whole_offer
+    // If the only shift is on Saturday, "Yes, I can do Sunday" isn't a yes to it.
+    :yes | :maybe if offer.shifts.size == 1 and not survey.names_other_shifts => whole_offer
     :yes | :maybe => fail Reason.which_shift
     :no if not survey.names_shifts => whole_offer
     :no if survey.opens_with_a_refusal and not around.follows_an_offer => none

@@ -16,7 +16,7 @@ data Totals {
   offered_by_number: Set<Int> = Set(),
   // Each is listed once, however often it's named.
   offered_groups: List<OfferedGroup> = [],
-  // How many remarks offer some shifts.
+  // How many remarks offer some shifts, even if the food bank has no such shifts.
   offer_count: Size = 0,
 }
 
@@ -83,7 +83,9 @@ fn totals_of(remarks: Remarks) -> Totals {
   var totals = Totals { offer_count: remarks.understood.count(is_an_offer) }
   for unclear in remarks.set_aside {
     totals.offered.add_all(unclear.shifts)
-    if not unclear.shifts.is_empty() { totals.offer_count += 1 }
+    if not unclear.shifts.is_empty() or unclear.stance == :unclear(:not_offered) {
+      totals.offer_count += 1
+    }
   }
 
   for remark in remarks.understood {
@@ -168,6 +170,11 @@ fn offer_in(remark: Remark, totals: Totals) -> Statement {
     return Statement { stance: :choice, shifts, phrase }
   }
 
+  if may_choose_among_refused(remark.target, totals) {
+    shifts = remark.target.shifts()
+    return Statement { stance: :unclear(:ambiguous), shifts, phrase }
+  }
+
   shifts = without_exceptions(remark, totals)
 
   // Nothing says how far back an "or" reaches, so it's set against every other offer.
@@ -185,6 +192,11 @@ fn offer_in(remark: Remark, totals: Totals) -> Statement {
   }
 
   Statement { stance: if remark.target.is_choice { :choice } else { :yes }, shifts, phrase }
+}
+
+// In "I can't do 1 and 2, but either is fine", the "either" may mean those two, and not the others.
+fn may_choose_among_refused(target: Target, totals: Totals) -> Bool {
+  target.is_unnamed and target.shifts().intersection(totals.refused).size > 1
 }
 
 // In "Saturday, but not 4", the no is an exception. A no to the whole of a group, or to a shift
