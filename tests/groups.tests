@@ -72,3 +72,10 @@ test "a pick that reaches outside its group still narrows it" {
   reply = "I'm free weekdays in the morning. Put me down for Thursday"
   expect outcome(week(), reply) == "???-- which_shift which_shift"
 }
+
+// These are about Saturday's other shifts.
+test misleading {
+  "Can't do 4 but anything else on Saturday works" => "---?? which_shift"
+  "Yes to 4, the rest on Saturday don't work"      => "---?? which_shift"
+  "I can do the others on Saturday I think"        => "---?? which_shift"
+}
