@@ -45,3 +45,19 @@ test "whatever refers back to shifts that can't all be done books no others" {
     }
   }
 }
+
+test "the rest of a day books no other day" {
+  day = each("on Saturday", "Saturday", "the 16th", "on the weekend")
+  frame = each(
+    "Can't do 4 but REST would be fine",
+    "4 please, REST won't work",
+    "I can do REST I think",
+    "Not 4. Yes to REST",
+  )
+
+  for phrase, words in phrases {
+    if words is [.., :rest] {
+      expect_only([4, 5], week(), frame.replace("REST", "{phrase} {day}"))
+    }
+  }
+}
