@@ -27,6 +27,7 @@ In rules 1 to 5, "booked" covers the accepted shifts, and whichever one the sche
 - A later answer never overrides an earlier one. A correction, such as "actually" or "yes 1, sorry 2", goes to the coordinator.
 - A no to part of a group is an exception, as in "Saturday, but not 4". A no to a shift that was offered by number, or to the whole of the group, is a contradiction.
 - A group goes to the coordinator if the reply also picks just some of its shifts, by number or by name, as in "I'm free weekdays. Put me down for Thursday". A list of days is a group too.
+- "The rest" means the rest of the whole offer. With a day straight after it, as in "anything else on Saturday", it goes to the coordinator.
 - An either-or books neither shift, and the scheduler picks one. A shift that's contradicted, conditional or unclear is left out of the choice, so "2 or 3, not 3" leaves only 2 to pick.
 - The spec's example accepts 1 and 3, declines Saturday, and leaves Friday morning conditional.
 - An "or" in a list makes the whole list a choice. An "or" before another yes makes one choice of everything that the reply offers.

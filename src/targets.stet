@@ -54,6 +54,8 @@ pub fn read_target(edit cursor: Cursor, offer: Offer) -> Target fails Reason {
   everything = Target { by_group: offer.numbers(), is_plural: true }
 
   var target = if cursor.accept(:rest) {
+    // "The rest on Saturday" isn't the rest of the offer.
+    if cursor.sees_shifts() { fail Reason.which_shift }
     Target { ..everything, is_rest: true }
   } else if cursor.sees_shifts() {
     read_list(edit cursor, offer, is_quantified: leading is not none)
