@@ -91,3 +91,15 @@ test with_am {
   "Sat pm or am I think"          => ("---CC", [])
   "Saturday am I can do"          => ("---Y-", [])
 }
+
+// A run of days reaches beyond those that it names.
+fn with_a_run(reply: Str) -> Text { outcome(long_week(), reply) }
+
+test with_a_run {
+  "Weekdays are fine but I'm away Tuesday to Friday" => "???-- unknown_words"
+  "Weekdays are fine but I'm away from Thursday"     => "???-- unknown_words"
+  "Can't do the 14th - the 16th, the rest are fine"  => "????? unknown_words"
+  "Can't do Friday on, the rest are fine"            => "????? unknown_words"
+  "Yes to 1. I have to work Saturday"                => "Y--?? unknown_words"
+  "Friday on the 15th"                               => "--Y--"
+}
