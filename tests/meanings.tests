@@ -61,3 +61,28 @@ test "the rest of a day books no other day" {
     }
   }
 }
+
+test "no shift is booked in a run of days that's refused" {
+  // Each of these takes in Friday, without naming it.
+  run = each(
+    "FIRST to LAST",
+    "FIRST through LAST",
+    "FIRST - LAST",
+    "FIRST until LAST",
+    "FIRST til LAST",
+    "between FIRST and LAST",
+    "from FIRST",
+    "starting FIRST",
+    "beyond FIRST",
+    "FIRST onwards",
+    "FIRST on",
+  )
+
+  absence = "I'm away " + run
+    .replace("FIRST", each("Thursday", "the 14th", "Thu evening"))
+    .replace("LAST", each("Saturday", "the 16th", "Jan 16"))
+  for answer in ["yes to 2", "weekdays are fine", "the rest are fine", "any other day is fine"] {
+    expect_only([1], week(), "{absence}, {answer}")
+    expect_only([1], week(), "{answer} but {absence}")
+  }
+}
