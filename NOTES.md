@@ -21,6 +21,7 @@ In rules 1 to 5, "booked" covers the accepted shifts, and whichever one the sche
 - Each reply is read by itself, in English. Combining it with the volunteer's earlier replies is up to the scheduler.
 - A clause ends at punctuation, a line break or "but". A comma inside a list doesn't end one, and a condition that opens a sentence keeps that sentence together.
 - An unclear clause that's plainly about certain shifts holds up only those. Any other holds up every yes, as in "Yes to 1. Bob".
+- A run of days, such as "Tuesday to Friday" or "from Thursday", isn't understood, and holds up every yes.
 - "Yes to Saturday" means all of that day's shifts. If the offer has two different Saturdays, the coordinator is asked.
 - Numbers or days with no yes or no are a yes, unless they trail a refusal, a maybe or an unclear clause, or come with an apology.
 - A plain "no" declines every shift. A plain "yes" accepts an offer of one shift, and goes to the coordinator if there are more, or if the reply names a shift that isn't on offer.

@@ -36,7 +36,7 @@ pub fn tokenize(reply: Str) -> List<Token> {
     at += size
   }
 
-  joined = with_ranges(with_dates(tokens))
+  joined = with_runs_of_days(with_ranges(with_dates(tokens)), reply)
   with_greetings(with_hours(with_guests(joined, reply)), reply)
 }
 
@@ -113,22 +113,16 @@ fn mentions_a_time(word: Word) -> Bool {
   word.names_a_time() or (word is :condition(condition) and condition.period is not none)
 }
 
-// Joins the numbers on both sides of a dash or a "to". Other ranges, such as "Thu-Sat", aren't
-// understood, and mustn't be read as just their two ends.
+// Joins the numbers on both sides of a dash or a "to".
 fn with_ranges(tokens: [Token]) -> List<Token> {
   var joined = List<Token>(), at = 0
   while at < tokens.size {
     var token = tokens[at]
-    match tokens[at..].first_items(3).map(each => each.word) {
-      [:number(first), :dash | :through, :number(last)] => {
-        token.word = :range(first, last)
-        token.end = tokens[at + 2].end
-        at += 2
-      }
-      [:dash, next, ..] if next.names_shifts() and at > 0 and tokens[at - 1].word.names_shifts() =>
-        token.word = :vague
-      [:dash, ..] => token.word = :filler
-      else => {}
+    words = tokens[at..].first_items(3).map(each => each.word)
+    if words is [:number(first), :dash | :through, :number(last)] {
+      token.word = :range(first, last)
+      token.end = tokens[at + 2].end
+      at += 2
     }
 
     joined.push(token)
@@ -136,6 +130,29 @@ fn with_ranges(tokens: [Token]) -> List<Token> {
   }
 
   joined
+}
+
+// Other ranges, such as "Thu-Sat", "Thursday to the 16th" and "Friday on", aren't understood, and
+// mustn't be read as just the days that they name. Any other dash is a pause.
+fn with_runs_of_days(take tokens: List<Token>, reply: Str) -> List<Token> {
+  var is_after_shifts = false
+  for at in 0..tokens.size {
+    following = tokens[at + 1..]
+    is_a_run = is_after_shifts and match tokens[at].word {
+      :dash | :through => following.first_where(it => it.word is not :filler) is some(next)
+        and next.word.names_shifts()
+      :filler => tokens[at].spelling(reply) == "on"
+        and not (following.first() is some(next)
+          and (next.word.begins_target() or next.word is :filler))
+      else => false
+    }
+
+    if is_a_run { tokens[at].word = :vague }
+    if tokens[at].word is not :filler { is_after_shifts = tokens[at].word.names_shifts() }
+    if tokens[at].word is :dash { tokens[at].word = :filler }
+  }
+
+  tokens
 }
 
 // Joins each month to the number on either side of it.

@@ -217,6 +217,7 @@ const vague_words: List<Text> = [
   "it|it's|its|that|that's|thats|this|them|those|these|other|else|same",
   "today|tonight|tomorrow|week|next|month",
   "hour|hours|hrs|minutes|mins|oclock|till|until|before|after|late|early|leave",
+  "from|since|starting|between|til|untill|beyond|past|onward|onwards|back",
   "-|–|—|: work",
   "all good|ok|fine",
   "confirm|check|know|permitting|pending|subject",
