@@ -79,3 +79,19 @@ test misleading {
   "Yes to 4, the rest on Saturday don't work"      => "---?? which_shift"
   "I can do the others on Saturday I think"        => "---?? which_shift"
 }
+
+// The answer at one end of a list may cover all of it.
+test misleading {
+  "Yes to 1. 2 and the rest are no good"                 => "??--- ambiguous"
+  "Friday and both Saturday shifts maybe"                => "-?-?? ambiguous"
+  "Thursday, Friday, and both Saturday shifts if needed" => "????? ambiguous"
+  "Maybe Friday and either 4 or 5"                       => "-?-?? ambiguous"
+}
+
+test whole_groups {
+  "Thurs. and Friday don't work"             => "NNN--"
+  "I can do Fri. and Saturday if needed"     => "-C-CC"
+  "Friday and both Saturday shifts are fine" => "-Y-YY"
+  "2, the rest are no good"                  => "NYNNN"
+  "Yes to Fri.\nSaturday is no good"         => "-Y-NN"
+}
