@@ -86,3 +86,40 @@ test "no shift is booked in a run of days that's refused" {
     expect_only([1], week(), "{answer} but {absence}")
   }
 }
+
+const list_items: List<Text> = [
+  "1",
+  "shift 3",
+  "Friday",
+  "Fri.",
+  "Thurs.",
+  "the 15th",
+  "Sat. 16 Jan",
+  "Saturday am",
+  "both Saturday shifts",
+  "all Thursday shifts",
+  "either 4 or 5",
+  "any morning",
+  "the rest",
+]
+
+test "a no, a maybe or a condition at either end of a list covers all of it" {
+  frame = each(
+    "LIST won't work",
+    "LIST maybe",
+    "LIST if needed",
+    "LIST would be tricky",
+    "I can't do LIST",
+    "I might do LIST",
+  )
+
+  for first in list_items {
+    for last in list_items {
+      // A full stop before the answer may end the sentence, whatever it comes after.
+      ending = last.trim_suffix(".")
+      for list in ["{first} and {ending}", "{first} or {ending}", "2, {first} & {ending}"] {
+        expect_only([], week(), frame.replace("LIST", list))
+      }
+    }
+  }
+}
