@@ -107,6 +107,14 @@ fn continues_list(before: Clause, after: Clause) -> Bool {
   }
 
   next = after.words[after.words.find_where(word => not word.is_joiner()) else 0..]
+
+  // As in "1, 2, and both Saturday shifts if needed", but not "2, the rest are no good".
+  leads_to_a_group = is_only_a_list(before.words)
+    and after.words.any(word => word.is_joiner())
+    and next.first() is some(group)
+    and group.is_quantifier()
+  if leads_to_a_group { return true }
+
   is_between_shifts = before.words.last() is some(last)
     and last.names_shifts()
     and next.first() is some(first)

@@ -80,8 +80,9 @@ fn read_parts(take cursor: Cursor, offer: Offer) -> List<Part> fails Reason {
     cursor.advance(joiners.size)
     if cursor.is_done() and not is_alternative { break }
 
+    has_lead = cursor.peek() is some(:answer(..))
     part = Part { ..read_part(edit cursor, offer), is_alternative }
-    if not can_follow(parts.last(), part) { fail Reason.ambiguous }
+    if not can_follow(parts.last(), part, has_lead) { fail Reason.ambiguous }
     parts.push(part)
   }
 
@@ -89,13 +90,21 @@ fn read_parts(take cursor: Cursor, offer: Offer) -> List<Part> fails Reason {
 }
 
 // Only a clause's first part can be incomplete, apart from the choice in "1 and either 2 or 3".
-fn can_follow(previous: Part?, part: Part) -> Bool {
+fn can_follow(previous: Part?, part: Part, has_lead: Bool) -> Bool {
   // "Yes to 1, or not 2" offers no second choice, but it does cast doubt on the first.
   if part.is_alternative and part.answer == :no { return false }
 
   target = part.target else return previous is none and not part.is_alternative
   earlier = previous else return true
-  part.answer is not none or (target.is_choice and earlier.answer != :no)
+
+  // With no answer between them, two parts may be one list, as in "2 and the rest are no good" or
+  // "maybe 1 and either 2 or 3". A no or a maybe at either end could then be meant for both.
+  match (earlier.answer, part.answer) {
+    (none | some(:yes), none) => target.is_choice
+    (_, none) => false
+    (none, some(:no | :maybe)) => has_lead
+    else => true
+  }
 }
 
 fn read_part(edit cursor: Cursor, offer: Offer) -> Part fails Reason {

@@ -36,7 +36,8 @@ pub fn tokenize(reply: Str) -> List<Token> {
     at += size
   }
 
-  joined = with_runs_of_days(with_ranges(with_dates(tokens)), reply)
+  named = with_abbreviations(with_dates(tokens), reply)
+  joined = with_runs_of_days(with_ranges(named), reply)
   with_greetings(with_hours(with_guests(joined, reply)), reply)
 }
 
@@ -153,6 +154,30 @@ fn with_runs_of_days(take tokens: List<Token>, reply: Str) -> List<Token> {
   }
 
   tokens
+}
+
+// The dot in "Thurs. and Friday don't work" ends no sentence, so it's joined to its day.
+fn with_abbreviations(tokens: [Token], reply: Str) -> List<Token> {
+  var joined = List<Token>()
+  for at, token in tokens {
+    is_inside_a_list = token.word is :full_stop
+      and token.spelling(reply) == "."
+      and tokens.get(at + 1) is some(next)
+      and (next.word is :plus | :dash | :through | :date(..)
+        or next.spelling(reply) is "and" | "or" | "nor" | "&" | "/" | ",")
+
+    if is_inside_a_list and edit joined.last() is some(day) and day.is_a_short_day(reply) {
+      day.end = token.end
+    } else {
+      joined.push(token)
+    }
+  }
+
+  joined
+}
+
+fn Token.is_a_short_day(self, reply: Str) -> Bool {
+  @word is :days(_) and @spelling(reply).size < "monday".size
 }
 
 // Joins each month to the number on either side of it.
