@@ -103,3 +103,17 @@ test with_a_run {
   "Yes to 1. I have to work Saturday"                => "Y--?? unknown_words"
   "Friday on the 15th"                               => "--Y--"
 }
+
+// A second name for a shift adds no other shift.
+test misleading {
+  "I can do Friday, Jan 16 please" => "-?-?? which_shift"
+  "1 (Friday)"                     => "??--- which_shift"
+  "Saturday (2)"                   => "-?-?? which_shift"
+}
+
+test by_day {
+  "I can do Friday, Jan 15 please"     => "-Y---"
+  "1 and 2 (Thursday am and Friday)"   => "YY---"
+  "Friday (2) and Saturday don't work" => "-N-NN"
+  "Yes to 1 (2 is no good)"            => "YN---"
+}
