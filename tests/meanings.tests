@@ -94,6 +94,7 @@ const list_items: List<Text> = [
   "Fri.",
   "Thurs.",
   "the 15th",
+  "Friday (2)",
   "Sat. 16 Jan",
   "Saturday am",
   "both Saturday shifts",
@@ -119,6 +120,25 @@ test "a no, a maybe or a condition at either end of a list covers all of it" {
       ending = last.trim_suffix(".")
       for list in ["{first} and {ending}", "{first} or {ending}", "2, {first} & {ending}"] {
         expect_only([], week(), frame.replace("LIST", list))
+      }
+    }
+  }
+}
+
+// The first name of each is a day of the week, and the second is a date.
+const names_of_shifts: List<List<Text>> = [
+  ["Thursday", "14 Jan", "1", "Thu am"],
+  ["Fri.", "January 15", "shift 2", "Friday"],
+  ["Saturday", "the 16th", "4", "Sat morning"],
+]
+
+test "two names for one shift book nothing if they disagree" {
+  frame = each("NAMES", "I can do NAMES please", "NAMES is fine")
+  for names in names_of_shifts {
+    for others in names_of_shifts.filter(it => it != names) {
+      bracketed = names.flat_map(name => others.map(other => "{name} ({other})"))
+      for both in bracketed + ["{names[0]}, {others[1]}", "{names[0]} {others[1]}"] {
+        expect_only([], week(), frame.replace("NAMES", both))
       }
     }
   }
