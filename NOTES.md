@@ -22,6 +22,7 @@ In rules 1 to 5, "booked" covers the accepted shifts, and whichever one the sche
 - A clause ends at punctuation, a line break or "but". A comma or the dot of "Thurs." inside a list doesn't end one, and a condition that opens a sentence keeps that sentence together.
 - If a no or a maybe could cover all of a list or just one end of it, as in "2 and the rest are no good", the clause goes to the coordinator.
 - An unclear clause that's plainly about certain shifts holds up only those. Any other holds up every yes, as in "Yes to 1. Bob".
+- A second name for a shift, as in "2 (Friday)" or "Friday, Jan 15", has to agree with the first, or the clause goes to the coordinator.
 - A run of days, such as "Tuesday to Friday" or "from Thursday", isn't understood, and holds up every yes.
 - "Yes to Saturday" means all of that day's shifts. If the offer has two different Saturdays, the coordinator is asked.
 - Numbers or days with no yes or no are a yes, unless they trail a refusal, a maybe or an unclear clause, or come with an apology.

@@ -121,8 +121,9 @@ fn continues_list(before: Clause, after: Clause) -> Bool {
     and first.names_shifts()
 
   // An "and" inside a goodbye isn't part of this list.
-  is_end_of_list = next[..next.find(:goodbye) else next.size].any(word => word.is_joiner())
-    and not next.any(word => word is :answer(..))
+  is_end_of_list = next[..next.find(:goodbye) else next.size].any(
+    word => word is :also | :otherwise
+  ) and not next.any(word => word is :answer(..))
 
   is_between_shifts and (is_only_a_list(before.words) or is_only_a_list(next) or is_end_of_list)
 }

@@ -91,15 +91,22 @@ fn read_list(edit cursor: Cursor, offer: Offer, is_quantified: Bool) -> Target f
   is_spelled = cursor.peek() is some(:spelled(_))
   may_be_count = is_spelled or (is_quantified and cursor.peek() is some(:number(_)))
 
-  var items = List<Item>(), has_or = false
+  var items = List<Item>(), has_or = false, is_gloss = false
   loop {
     item = read_item(edit cursor, offer, items.last())
+
+    // If 1 is on Thursday, half of "1 (Friday)" is a mistake.
+    if is_gloss and not shifts_of(items, offer).has_any(item.shifts(offer)) {
+      fail Reason.which_shift
+    }
+
     items.push(item)
 
     joiners = cursor.joiners()
     if not cursor.sees_shifts(joiners.size) { break }
     cursor.advance(joiners.size)
     has_or = has_or or joiners.has(:otherwise)
+    is_gloss = joiners.has(:gloss)
 
     if cursor.peek() is some(:spelled(_)) and not is_spelled { fail Reason.which_shift }
 
@@ -200,6 +207,12 @@ fn target_of(items: [Item], offer: Offer) -> Target fails Reason {
   }
 
   target
+}
+
+fn shifts_of(items: [Item], offer: Offer) -> Set<Int> fails Reason {
+  var shifts = Set<Int>()
+  for item in items { shifts.add_all(item.shifts(offer)) }
+  shifts
 }
 
 fn Item.is_loose(self) -> Bool { @numbers is none and @days is none }

@@ -36,7 +36,7 @@ pub fn tokenize(reply: Str) -> List<Token> {
     at += size
   }
 
-  named = with_abbreviations(with_dates(tokens), reply)
+  named = with_glosses(with_abbreviations(with_dates(tokens), reply), reply)
   joined = with_runs_of_days(with_ranges(named), reply)
   with_greetings(with_hours(with_guests(joined, reply)), reply)
 }
@@ -162,9 +162,9 @@ fn with_abbreviations(tokens: [Token], reply: Str) -> List<Token> {
   for at, token in tokens {
     is_inside_a_list = token.word is :full_stop
       and token.spelling(reply) == "."
-      and tokens.get(at + 1) is some(next)
+      and tokens[at + 1..].first_where(it => it.word is not :filler) is some(next)
       and (next.word is :plus | :dash | :through | :date(..)
-        or next.spelling(reply) is "and" | "or" | "nor" | "&" | "/" | ",")
+        or next.spelling(reply) is "and" | "or" | "nor" | "&" | "/" | "," | "(" | ")")
 
     if is_inside_a_list and edit joined.last() is some(day) and day.is_a_short_day(reply) {
       day.end = token.end
@@ -178,6 +178,31 @@ fn with_abbreviations(tokens: [Token], reply: Str) -> List<Token> {
 
 fn Token.is_a_short_day(self, reply: Str) -> Bool {
   @word is :days(_) and @spelling(reply).size < "monday".size
+}
+
+// Marks each second name for a shift. The brackets around one end no clause.
+fn with_glosses(take tokens: List<Token>, reply: Str) -> List<Token> {
+  for at in 1..tokens.size {
+    previous = tokens[at - 1].word
+    if not previous.names_shifts() or tokens[at].word is not :comma { continue }
+
+    next = tokens[at + 1..].first_where(it => it.word is not :filler)?.word else continue
+    mark = tokens[at].spelling(reply)
+    if mark == "," and previous is :days(days) and days.first == days.last and next is :date(..) {
+      tokens[at].word = :gloss
+    } else if mark == "(" and next.names_shifts() {
+      size = tokens[at + 1..].find_where(it => not is_part_of_a_list(it.word)) else continue
+      if tokens[at + 1 + size].spelling(reply) != ")" { continue }
+      tokens[at].word = :gloss
+      tokens[at + 1 + size].word = :filler
+    }
+  }
+
+  tokens
+}
+
+fn is_part_of_a_list(word: Word) -> Bool {
+  word.names_shifts() or word.is_joiner() or word is :filler
 }
 
 // Joins each month to the number on either side of it.

@@ -32,6 +32,9 @@ pub type Word =
   | but
   | also
   | otherwise
+  // The bracket in "2 (Friday)" or the comma in "Friday, Jan 15", which leads to a second name for
+  // the same shift.
+  | gloss
   // "Either" or "any", which picks one shift out of several.
   | any_one
   | all
@@ -97,7 +100,7 @@ pub fn Word.is_quantifier(self) -> Bool { self is :any_one | :all | :both | :res
 pub fn Word.begins_target(self) -> Bool { @names_shifts() or @is_quantifier() or self is :only }
 
 // Whether the word can stand between the items of a list.
-pub fn Word.is_joiner(self) -> Bool { self is :comma | :also | :otherwise }
+pub fn Word.is_joiner(self) -> Bool { self is :comma | :also | :otherwise | :gloss }
 
 // A pattern is a row of slots with spaces between them. A slot lists its alternatives with `|`, and
 // may be left out if it ends in `?`. An `_` is a space inside an alternative. Patterns are in lower
