@@ -99,3 +99,19 @@ test "the coordinator gets the volunteer's own words" {
 }
 
 test "a reply can't be read against a bad offer" { expect read_reply([], "yes") fails :no_shifts }
+
+// The first number says how many shifts, and not which.
+test misleading {
+  "I can do two, Thursday and Saturday" => "????? which_shift"
+  "I can do 2: 1 and 3"                 => "???-- which_shift"
+  "I can do 2, 1 and 3"                 => "???-- which_shift"
+  "I can only do 1, Friday"             => "??--- which_shift"
+  "Friday and Saturday, 1 only"         => "??-?? which_shift"
+  "I can do one or two"                 => "??--- which_shift"
+}
+
+test by_number {
+  "I can do 2, 3 and 5" => "-YY-Y"
+  "I can do 4, 1 and 3" => "Y-YY-"
+  "1, Thursday morning" => "Y----"
+}
