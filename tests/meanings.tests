@@ -143,3 +143,22 @@ test "two names for one shift book nothing if they disagree" {
     }
   }
 }
+
+test "a count before a list is never booked as a shift" {
+  (counts, list, meant) = each(
+    (["1", "one"], "Friday", [2]),
+    (["1", "one"], "Sat pm", [5]),
+    (["2", "two"], "1 and 3", [1, 3]),
+    (["2", "two"], "Thursday and Saturday", [1, 3, 4, 5]),
+    (["2", "two"], "14 Jan am and 5", [1, 5]),
+    (["3", "three"], "1, 2 and 4", [1, 2, 4]),
+    (["3", "three"], "Friday, Sat am and Sat pm", [2, 4, 5]),
+  )
+
+  opening = each("", "I can do ", "I can only do ", "Put me down for ")
+  for count in counts {
+    for joint in [", LIST", ": LIST", " (LIST)", "\nLIST"] {
+      expect_only(meant, week(), opening + count + joint.replace("LIST", list))
+    }
+  }
+}
