@@ -76,6 +76,13 @@ pub fn read_target(edit cursor: Cursor, offer: Offer) -> Target fails Reason {
   }
 
   target.is_only = cursor.accept(:only) or starts_with_only
+
+  // The number in "Friday and Saturday, 1 only" may be a count.
+  has_days = not target.by_group.is_empty()
+  if target.is_only and has_days and not target.by_group.has_all(target.by_number) {
+    fail Reason.which_shift
+  }
+
   target
 }
 
@@ -87,9 +94,8 @@ fn read_quantifier(edit cursor: Cursor) -> Word? {
 }
 
 fn read_list(edit cursor: Cursor, offer: Offer, is_quantified: Bool) -> Target fails Reason {
-  // "I can do two" and "all 3" may be counts, but "two and three" can't be.
+  opening = (cursor.peek(), cursor.peek(1))
   is_spelled = cursor.peek() is some(:spelled(_))
-  may_be_count = is_spelled or (is_quantified and cursor.peek() is some(:number(_)))
 
   var items = List<Item>(), has_or = false, is_gloss = false
   loop {
@@ -108,17 +114,32 @@ fn read_list(edit cursor: Cursor, offer: Offer, is_quantified: Bool) -> Target f
     has_or = has_or or joiners.has(:otherwise)
     is_gloss = joiners.has(:gloss)
 
-    if cursor.peek() is some(:spelled(_)) and not is_spelled { fail Reason.which_shift }
+    if (cursor.peek() is some(:spelled(_))) != is_spelled { fail Reason.which_shift }
 
     // In "Saturday 2", the number could be a shift, a date or a time.
     is_day_next = cursor.peek() is some(:days(_))
     if joiners.is_empty() and item.numbers is none and not is_day_next { fail Reason.which_shift }
   }
 
-  if may_be_count and items.size == 1 { fail Reason.which_shift }
+  may_be_a_count = match opening {
+    // "I can do two" and "one or two" may be counts, but "two and three" can't be.
+    (some(:spelled(_)), _) => items.size == 1 or has_or
+    (some(:number(_)), _) if is_quantified and items.size == 1 => true
+    (some(:number(number)), some(:comma)) => may_count(number, items[1..], offer)
+    else => false
+  }
+
+  if may_be_a_count { fail Reason.which_shift }
 
   // An "or" anywhere makes the whole list a choice, since "1 and 2 or 3" can be grouped two ways.
   Target { ..target_of(items, offer), is_choice: has_or }
+}
+
+// Whether a number may say how many items follow it, as in "2, Thursday and Saturday". In
+// "2, 3 and 5", it's the first of some numbers in order.
+fn may_count(number: Int, items: [Item], offer: Offer) -> Bool fails Reason {
+  is_in_order = items.first()?.numbers is some(next) and next.all(it => it > number)
+  items.size == number and not is_in_order and not shifts_of(items, offer).has(number)
 }
 
 fn read_item(edit cursor: Cursor, offer: Offer, previous: Item?) -> Item fails Reason {

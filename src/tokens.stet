@@ -184,11 +184,13 @@ fn Token.is_a_short_day(self, reply: Str) -> Bool {
 fn with_glosses(take tokens: List<Token>, reply: Str) -> List<Token> {
   for at in 1..tokens.size {
     previous = tokens[at - 1].word
-    if not previous.names_shifts() or tokens[at].word is not :comma { continue }
+    if not previous.names_shifts() or tokens[at].word is not :comma | :filler { continue }
 
     next = tokens[at + 1..].first_where(it => it.word is not :filler)?.word else continue
     mark = tokens[at].spelling(reply)
     if mark == "," and previous is :days(days) and days.first == days.last and next is :date(..) {
+      tokens[at].word = :gloss
+    } else if mark == ":" and previous.is_numeric() and (next.is_numeric() or next is :noun) {
       tokens[at].word = :gloss
     } else if mark == "(" and next.names_shifts() {
       size = tokens[at + 1..].find_where(it => not is_part_of_a_list(it.word)) else continue

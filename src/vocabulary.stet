@@ -32,8 +32,8 @@ pub type Word =
   | but
   | also
   | otherwise
-  // The bracket in "2 (Friday)" or the comma in "Friday, Jan 15", which leads to a second name for
-  // the same shift.
+  // The bracket in "2 (Friday)", the comma in "Friday, Jan 15" or the colon in "2: 1 and 3", which
+  // leads to a second name for what came before it.
   | gloss
   // "Either" or "any", which picks one shift out of several.
   | any_one
