@@ -4,7 +4,7 @@
 import /shifts { read_reply }
 import /src/offer { Shift }
 import /src/vocabulary { phrases }
-import ./samples { Slots, offer_of, week }
+import ./samples { Slots, offer_of, shift_on, week }
 
 // Every shift that's accepted, or that the scheduler may pick, has to be one of these.
 fn expect_only(meant: [Int], shifts: [Shift], reply: Str) {
@@ -160,5 +160,26 @@ test "a count before a list is never booked as a shift" {
     for joint in [", LIST", ": LIST", " (LIST)", "\nLIST"] {
       expect_only(meant, week(), opening + count + joint.replace("LIST", list))
     }
+  }
+}
+
+type Date = Int where 1 <= it <= 31
+
+// The offer has a shift on each of the dates, so some of its numbers may be those dates too.
+test "a date is never taken for a shift's number" (first: Date, second: Date, others: List<Date>) {
+  dates = (others.first_items(20) + [first, second]).sorted()
+  shifts = dates.map(date => shift_on(date, 9, 12))
+  numbers = List.filled_by(dates.size, index => index + 1)
+
+  for wording in [
+    "A and B Jan", "Jan A and B", "Jan A, B", "A or B January", "1/A and 1/B", "A/1, B/1",
+  ] {
+    list = wording.replace("A", "{first}").replace("B", "{second}")
+    named = numbers.filter(it => dates[it - 1] == first or dates[it - 1] == second)
+    expect_only(named, shifts, "I can do {list}")
+
+    unnamed = numbers.filter(it => not named.has(it))
+    expect_only(unnamed, shifts, "I can't do {list}. The rest are fine")
+    expect_only(unnamed, shifts, "I'm on holiday {list}. The rest are fine")
   }
 }
