@@ -48,6 +48,7 @@ In rules 1 to 5, "booked" covers the accepted shifts, and whichever one the sche
 - An "all" that may be addressing the readers goes to the coordinator, as in "Thanks, all!" and "Hi all but 2".
 - A question goes to the coordinator, and so does a clause that names a number, a day or a part of the day that isn't on offer.
 - So does a number that may be a count, a time or a date, as in "2 shifts", "one or two", "2, Thursday and Saturday", "Saturday 2" and "the 2nd".
+- A number may be a date if it's listed with one, as in "Jan 2 and 4", if it's half of an offered date, as in "1/4", or if only a date on offer has that number. Its clause goes to the coordinator and holds up every yes, unless "shift" or the like comes straight before it.
 - If a reply names a day, a date or a part of the day anywhere, a range such as "2-4" may be hours, unless "shift", "shifts", "number", "numbers" or "#" comes straight before it. Any other "2-4" is a range of shifts, unless one starts at 2 o'clock.
 - A number straight after "+" or "plus" may count guests, unless a smaller shift number comes straight before the sign, as in "1+3".
 - A clause with such hours or guests goes to the coordinator, decides nothing and holds up every yes. Those numbers mention no shift, though "the rest" leaves them out.

@@ -3,6 +3,7 @@
 import ./calendar { Period }
 import ./clauses { Clause, is_firm, is_legible }
 import ./cursor { Cursor }
+import ./dates { may_hide_a_date }
 import ./decide { Reason }
 import ./offer { Offer }
 import ./targets { Target, read_target }
@@ -32,6 +33,7 @@ pub fn parts_of(clause: Clause, offer: Offer) -> List<Part> fails Reason {
   if clause.is_question { fail Reason.question }
   if clause.has_doubtful_numbers() { fail Reason.which_shift }
   if has_correction(clause.words) { fail Reason.ambiguous }
+  if may_hide_a_date(clause.words, offer) { fail Reason.which_shift }
   if clause.words.has(:goodbye) { fail Reason.which_shift }
 
   words = clause.words.filter(word => word is not :courtesy | :apology | :condition(_))

@@ -2,13 +2,15 @@
 
 import ./calendar { in_period, on_date, on_days }
 import ./clauses { Clause }
+import ./dates { may_hide_a_date }
 import ./decide { Reason, Statement }
 import ./offer { Offer }
 import ./vocabulary { Word }
 
 pub fn set_aside(clause: Clause, reason: Reason, offer: Offer) -> Statement {
   shifts = shifts_mentioned(clause.words, offer)
-  is_open_ended = clause.has_doubtful_numbers() or match reason {
+  has_doubtful_numbers = clause.has_doubtful_numbers() or may_hide_a_date(clause.words, offer)
+  is_open_ended = has_doubtful_numbers or match reason {
     :ambiguous => true
     :not_offered => not is_self_contained(clause.words)
     // A day with no shifts may be there for another purpose, as in "I'll tell you on Monday".

@@ -32,6 +32,8 @@ pub type Word =
   | but
   | also
   | otherwise
+  // It follows an `otherwise` that's written as "/", which may be part of a date.
+  | slash
   // The bracket in "2 (Friday)", the comma in "Friday, Jan 15" or the colon in "2: 1 and 3", which
   // leads to a second name for what came before it.
   | gloss
@@ -100,7 +102,7 @@ pub fn Word.is_quantifier(self) -> Bool { self is :any_one | :all | :both | :res
 pub fn Word.begins_target(self) -> Bool { @names_shifts() or @is_quantifier() or self is :only }
 
 // Whether the word can stand between the items of a list.
-pub fn Word.is_joiner(self) -> Bool { self is :comma | :also | :otherwise | :gloss }
+pub fn Word.is_joiner(self) -> Bool { self is :comma | :also | :otherwise | :slash | :gloss }
 
 // A pattern is a row of slots with spaces between them. A slot lists its alternatives with `|`, and
 // may be left out if it ends in `?`. An `_` is a space inside an alternative. Patterns are in lower
@@ -245,7 +247,8 @@ fn entries() -> List<Entry> {
     means([:but], ["but|however"]),
     means([:also], ["and|also|&", "and also"]),
     means([:plus], ["plus|+"]),
-    means([:otherwise], ["or|nor|/|otherwise|alternatively|or_else|and_/_or|failing_that|if_not"]),
+    means([:otherwise], ["or|nor|otherwise|alternatively|or_else|and_/_or|failing_that|if_not"]),
+    means([:otherwise, :slash], ["/"]),
     means([:any_one], any_of),
     means([:answer(:yes, :before), :any_one], ["not both"]),
     means([:answer(:no, :before), :any_one], none_of),
