@@ -117,3 +117,12 @@ test by_day {
   "Friday (2) and Saturday don't work" => "-N-NN"
   "Yes to 1 (2 is no good)"            => "YN---"
 }
+
+// The "mornings" may be all of them, and not just Thursday's.
+test misleading {
+  "Can't do Thursday evening or mornings, the rest are fine" => "????Y which_shift"
+}
+
+test by_day {
+  "Thursday mornings and evenings" => "Y-Y--"
+}
