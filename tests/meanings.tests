@@ -183,3 +183,12 @@ test "a date is never taken for a shift's number" (first: Date, second: Date, ot
     expect_only(unnamed, shifts, "I'm on holiday {list}. The rest are fine")
   }
 }
+
+test "a no to a part of every day isn't narrowed to the day before it" {
+  day = each("Thursday evening", "Thu am", "Saturday afternoon", "the 16th in the morning")
+  mornings = each("mornings", "morning shifts", "in the mornings")
+  joint = each(" or ", " and ", ", ")
+  for answer in ["The rest are fine", "Friday is fine", "Yes to 2"] {
+    expect_only([3, 5], week(), "I can't do {day}{joint}{mornings}. {answer}")
+  }
+}
