@@ -42,6 +42,7 @@ In rules 1 to 5, "booked" covers the accepted shifts, and whichever one the sche
 - Morning ends at noon, and evening begins at 5pm. A shift may run an hour outside its part of the day. If it straddles two parts by more, naming either goes to the coordinator.
 - The "am" of "I am" or "am I" names no shift. Any other may mean the morning, as in "Saturday am".
 - "Mornings" with no day means all of the offer's mornings. If it's a yes and the reply offers other shifts too, or names any that aren't on offer, it may be narrowing them, so it goes to the coordinator. So do "all" and "only".
+- "Friday morning and evening" is all about Friday, but "Friday morning and evenings" goes to the coordinator.
 - "Either" or "any" by itself chooses among the shifts that the reply offers, or else among all of them. But that goes to the coordinator if the reply names a shift that isn't on offer, or refuses several, as in "I can't do 1 and 2, but either is fine".
 - A "see you" with a day, a date, a part of the day or a number books nothing. It adds nothing if the rest of the reply offers one of its shifts, by a yes, a choice or a condition. Otherwise it goes to the coordinator, and holds up only the shifts that it names.
 - A "see you" with a question, an unknown word, or a no, a maybe or a condition of its own is an unclear clause like any other. So are days that trail one, as in "see you Thursday, Saturday too".

@@ -34,7 +34,13 @@ pub spec fn Target.has(self, number: Int) -> Bool {
 }
 
 // One entry in a list. It means the shifts that match all of its fields.
-data Item { numbers: Set<Int>?, days: Set<Int>?, period: Period? }
+data Item {
+  numbers: Set<Int>?,
+  days: Set<Int>?,
+  period: Period?,
+  // Its period is "mornings", say, and not "morning".
+  is_plural: Bool = false,
+}
 
 pub fn Target.without(self, shifts: Set<Int>) -> Target {
   Target {
@@ -148,14 +154,15 @@ fn read_item(edit cursor: Cursor, offer: Offer, previous: Item?) -> Item fails R
   some(:period(period, needs_day)) = cursor.peek() else return Item { numbers, days, period: none }
   cursor.advance()
 
-  // "Friday morning and afternoon" is all about Friday.
+  // "Friday morning and evening" is all about Friday, but "Friday morning and evenings" may not be.
   if days is none and previous is some(earlier) and earlier.period is not none {
+    if not needs_day and not earlier.is_plural { fail Reason.which_shift }
     days = earlier.days
   }
 
   // "2 in the afternoon" may be a time, and "Morning!" a greeting.
   if numbers is not none or (needs_day and days is none) { fail Reason.which_shift }
-  Item { numbers, days, period }
+  Item { numbers, days, period, is_plural: not needs_day }
 }
 
 // The noun has to come first, since "2 shifts" is a count. So is "2 Saturdays".
