@@ -126,3 +126,13 @@ test misleading {
 test by_day {
   "Thursday mornings and evenings" => "Y-Y--"
 }
+
+// These add to the refusal, in spite of the "but".
+test misleading {
+  "I'm away Thursday, but also Friday" => "N?N-- ambiguous"
+  "I can't do Friday but Saturday too" => "-N-?? ambiguous"
+}
+
+test by_day {
+  "I can't do Friday but Saturday is fine too" => "-N-YY"
+}
