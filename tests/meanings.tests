@@ -192,3 +192,13 @@ test "a no to a part of every day isn't narrowed to the day before it" {
     expect_only([3, 5], week(), "I can't do {day}{joint}{mornings}. {answer}")
   }
 }
+
+test "shifts that are added to a refusal are never booked" {
+  refusal = each("Not 1", "I'm away Thursday", "Sorry, 3 won't work")
+  joint = each(" ", ", ", ". ", " but ", ", however ", "\n")
+  for name in list_items {
+    for addition in ["also {name}", "and {name}", "{name} too", "{name} as well"] {
+      expect_only([], week(), refusal + joint + addition)
+    }
+  }
+}
