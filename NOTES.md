@@ -25,7 +25,7 @@ In rules 1 to 5, "booked" covers the accepted shifts, and whichever one the sche
 - A second name for a shift, as in "2 (Friday)" or "Friday, Jan 15", has to agree with the first, or the clause goes to the coordinator.
 - A run of days, such as "Tuesday to Friday" or "from Thursday", isn't understood, and holds up every yes.
 - "Yes to Saturday" means all of that day's shifts. If the offer has two different Saturdays, the coordinator is asked.
-- Numbers or days with no yes or no are a yes, unless they trail a refusal, a maybe or an unclear clause, or come with an apology.
+- Numbers or days with no yes or no are a yes, unless they trail a refusal, a maybe or an unclear clause, or come with an apology. "Not 1 but 2" is a yes to 2, but "not 1 but also 2" isn't.
 - A plain "no" declines every shift. A plain "yes" accepts an offer of one shift, and goes to the coordinator if there are more, or if the reply names a shift that isn't on offer.
 - A later answer never overrides an earlier one. A correction, such as "actually" or "yes 1, sorry 2", goes to the coordinator.
 - A no to part of a group is an exception, as in "Saturday, but not 4". A no to a shift that was offered by number, or to the whole of the group, is a contradiction.

@@ -102,7 +102,7 @@ fn continues_list(before: Clause, after: Clause) -> Bool {
 
   // "See you then, Saturday" is one goodbye.
   if before.words.last() == :goodbye {
-    list = after.words.filter(word => not word.is_joiner() and word is not :courtesy)
+    list = after.words.filter(word => not word.is_joiner() and not word.is_courtesy())
     return not list.is_empty() and list.all(word => word.names_a_time() or word.is_quantifier())
   }
 

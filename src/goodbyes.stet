@@ -30,7 +30,7 @@ pub fn with_goodbye_apart(take clause: Clause) -> Clause {
   }
 
   // The thumb in "see you Saturday 👍" is part of the goodbye.
-  is_flourish = after.all(word => word is :answer(:yes, :either) | :courtesy)
+  is_flourish = after.all(word => word is :answer(:yes, :either) or word.is_courtesy())
   rest = before + [Word.courtesy] + (if is_flourish { [] } else { after })
   Clause { ..clause, words: rest, goodbye_list: list }
 }
@@ -48,7 +48,7 @@ fn split_list(words: [Word]) -> ([Word], [Word]) {
   for at, word in words {
     if word.begins_target() {
       end = at + 1
-    } else if not word.is_joiner() and word is not :courtesy {
+    } else if not word.is_joiner() and not word.is_courtesy() {
       break
     }
   }

@@ -36,7 +36,8 @@ pub fn parts_of(clause: Clause, offer: Offer) -> List<Part> fails Reason {
   if may_hide_a_date(clause.words, offer) { fail Reason.which_shift }
   if clause.words.has(:goodbye) { fail Reason.which_shift }
 
-  words = clause.words.filter(word => word is not :courtesy | :apology | :condition(_))
+  words =
+    clause.words.filter(word => not word.is_courtesy() and word is not :apology | :condition(_))
   parts = read_parts(Cursor.new(words), offer)
   match clause.words.filter(word => word is :condition(_)) {
     [] => parts

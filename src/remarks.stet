@@ -122,7 +122,7 @@ fn is_an_offer(part: Part) -> Bool {
 }
 
 fn is_only_an_apology(clause: Clause) -> Bool {
-  clause.words.has(:apology) and clause.words.all(word => word is :apology | :courtesy)
+  clause.words.has(:apology) and clause.words.all(word => word is :apology or word.is_courtesy())
 }
 
 fn mood_after(clause: Clause, parse: Parse, before: Mood) -> Mood {
@@ -230,10 +230,15 @@ fn implies_yes(clause: Clause, parts: [Part], around: Surroundings) -> Bool {
   not is_regret and match around.mood {
     :neutral => true
     :willing => clause.opening is not :but or clause.words.first() == :any_one
-    :refusing => clause.opening is :but
+    :refusing => clause.opening is :but and not is_an_addition(clause)
     :apologetic => clause.words.first() == :only
     :doubtful => false
   }
+}
+
+// "I'm away Thursday, but also Friday" refuses both.
+fn is_an_addition(clause: Clause) -> Bool {
+  clause.words.first() == :also or clause.words.has(:too)
 }
 
 // The end of "see you Thursday, Saturday too" or "see you weekdays but Friday" isn't a yes.

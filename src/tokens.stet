@@ -50,14 +50,14 @@ fn Token.spelling(self, reply: Str) -> Text {
 fn with_greetings(take tokens: List<Token>, reply: Str) -> List<Token> {
   for at in 1..tokens.size {
     courtesy = tokens[if at > 1 and tokens[at - 1].word is :comma { at - 2 } else { at - 1 }]
-    if courtesy.word is not :courtesy { continue }
+    if not courtesy.word.is_courtesy() { continue }
 
     said = courtesy.spelling(reply)
     next = tokens.get(at + 1)?.word else Word.full_stop
     is_in_doubt = match tokens[at].spelling(reply) {
       "all" | "both" => not is_please(said)
         and (next is :full_stop | :comma
-          or (next is :courtesy and not is_please(tokens[at + 1].spelling(reply))))
+          or (next.is_courtesy() and not is_please(tokens[at + 1].spelling(reply))))
       "but" => said.ends_with(" all") and next.names_shifts()
       else => false
     }
@@ -163,7 +163,7 @@ fn with_abbreviations(tokens: [Token], reply: Str) -> List<Token> {
     is_inside_a_list = token.word is :full_stop
       and token.spelling(reply) == "."
       and tokens[at + 1..].first_where(it => it.word is not :filler) is some(next)
-      and (next.word is :plus | :dash | :through | :date(..)
+      and (next.word is :plus | :dash | :through | :too | :date(..)
         or next.spelling(reply) is "and" | "or" | "nor" | "&" | "/" | "," | "(" | ")")
 
     if is_inside_a_list and edit joined.last() is some(day) and day.is_a_short_day(reply) {

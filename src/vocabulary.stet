@@ -23,6 +23,8 @@ pub type Word =
   // Adds nothing, even in the middle of a list.
   | filler
   | courtesy
+  // A courtesy that shows that its clause says the same as the one before, as "too" does.
+  | too
   // "See you", which is a courtesy unless shifts follow it.
   | goodbye
   | apology
@@ -75,6 +77,8 @@ pub type Word =
 pub fn Word.is_unknown(self) -> Bool {
   self is :unknown | :vague | :verb | :unknown_condition | :month(_) | :through
 }
+
+pub fn Word.is_courtesy(self) -> Bool { self is :courtesy | :too }
 
 pub fn Word.is_condition(self) -> Bool { self is :condition(_) | :unknown_condition }
 
@@ -209,7 +213,7 @@ const none_of: List<Text> = [
 
 // These add nothing either, but unlike a filler they end a list.
 const courtesies: List<Text> = [
-  "too|as_well|though",
+  "though",
   "hi|hello|hey there|all|both|everyone|team?",
   "good morning|afternoon|evening",
   "thanks|thank_you|many_thanks|thx|ty|cheers all|both|everyone|so_much|for_asking|anyway?",
@@ -274,6 +278,7 @@ fn entries() -> List<Entry> {
     // Outside a longer phrase, this keeps its "am" from being read as the morning.
     means([:unknown], ["i am"]),
     means([:courtesy], courtesies),
+    means([:too], ["too|as_well"]),
     means([:goodbye], ["see you then|there|soon?"]),
     means([:apology], ["{i_am}? so? sorry", "im_afraid|unfortunately|sadly|apologies|:_(|:_-_("]),
   ]

@@ -18,7 +18,7 @@ test "no courtesy books a shift by addressing everyone, or one that it excepts" 
   two_days = [shift_on(14, 9, 12), shift_on(15, 9, 12)]
   for phrase, words in phrases {
     // "Please, all" asks for every shift.
-    if words is not [:courtesy | :goodbye] or phrase is "please" | "pls" | "plz" { continue }
+    if words is not [:courtesy | :too | :goodbye] or phrase is "please" | "pls" | "plz" { continue }
 
     for ending in [
       " all", ", all", ", all!", ", both.", ", all 😊", " all but 2", " all but Friday",
