@@ -95,3 +95,9 @@ test whole_groups {
   "2, the rest are no good"                  => "NYNNN"
   "Yes to Fri.\nSaturday is no good"         => "-Y-NN"
 }
+
+// A question stays one when the next clause is joined to it.
+test misleading {
+  "Saturday? But except 4" => "---?? question"
+  "If needed 2? But 3"     => "-??-- question"
+}
