@@ -4,6 +4,7 @@
 import /shifts { read_reply }
 import /src/offer { Shift }
 import /src/vocabulary { phrases }
+import ./jumbles { jumbles }
 import ./samples { Slots, offer_of, shift_on, week }
 
 // Every shift that's accepted, or that the scheduler may pick, has to be one of these.
@@ -199,6 +200,14 @@ test "shifts that are added to a refusal are never booked" {
   for name in list_items {
     for addition in ["also {name}", "and {name}", "{name} too", "{name} as well"] {
       expect_only([], week(), refusal + joint + addition)
+    }
+  }
+}
+
+test "whatever follows a question, the shifts that it asks about aren't booked" (picks: List<u8>) {
+  for jumble in jumbles(picks.first_items(6)) + ["except 4", "apart from mornings", "yes"] {
+    for joint in [" ", ", ", " but ", "\n"] {
+      expect_only([1, 2, 3], week(), "Saturday?{joint}{jumble}")
     }
   }
 }
