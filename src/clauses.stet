@@ -45,7 +45,7 @@ pub fn clauses_of(reply: Str) -> List<Clause> {
       clause.words.push(:comma)
       clause.words.extend(fragment.words)
       clause.phrase.end = fragment.phrase.end
-      clause.is_question = fragment.is_question
+      clause.is_question = clause.is_question or fragment.is_question
       clause.goodbye_start = clause.goodbye_start else fragment.goodbye_start
     } else {
       joined.push(fragment)
