@@ -101,3 +101,18 @@ test misleading {
   "Saturday? But except 4" => "---?? question"
   "If needed 2? But 3"     => "-??-- question"
 }
+
+// None of these refuses Friday.
+test misleading {
+  "Not sure about anything except Friday" => "-?--- ambiguous"
+  "Friday please Saturday doesn't work"   => "-?-?? ambiguous"
+}
+
+test misleading {
+  "Friday :( and Saturday is fine" => "-?-?? ambiguous"
+}
+
+test whole_groups {
+  "Friday please and Saturday is fine" => "-Y-YY"
+  "Can't do Friday sorry or Saturday"  => "-N-NN"
+}
