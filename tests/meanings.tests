@@ -5,7 +5,7 @@ import /shifts { read_reply }
 import /src/offer { Shift }
 import /src/vocabulary { phrases }
 import ./jumbles { jumbles }
-import ./samples { Slots, offer_of, shift_on, week }
+import ./samples { Slots, offer_of, outcome, shift_on, week }
 
 // Every shift that's accepted, or that the scheduler may pick, has to be one of these.
 fn expect_only(meant: [Int], shifts: [Shift], reply: Str) {
@@ -208,6 +208,29 @@ test "whatever follows a question, the shifts that it asks about aren't booked" 
   for jumble in jumbles(picks.first_items(6)) + ["except 4", "apart from mornings", "yes"] {
     for joint in [" ", ", ", " but ", "\n"] {
       expect_only([1, 2, 3], week(), "Saturday?{joint}{jumble}")
+    }
+  }
+}
+
+test "a shift is neither declined for a hedge on the others, nor after a please or a thanks" {
+  for phrase, words in phrases {
+    replies: List<Text> = match words {
+      [:answer(:maybe, :either)] => ["{phrase} anything except Friday", "{phrase} all but 2"]
+      [:courtesy] => ["Friday {phrase} Saturday won't work", "2 {phrase} and 4 no"]
+      else => continue
+    }
+
+    for reply in replies {
+      expect (reply, outcome(week(), reply)[1] == 'N') == (reply, false)
+    }
+  }
+}
+
+test "a shift that comes with an apology isn't booked by the yes to another" {
+  for phrase, words in phrases {
+    if words is not [:apology] { continue }
+    for joint in [" ", " and ", " or ", ", "] {
+      expect_only([4, 5], week(), "Friday {phrase}{joint}Saturday is fine")
     }
   }
 }
