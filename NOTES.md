@@ -28,6 +28,7 @@ In rules 1 to 5, "booked" covers the accepted shifts, and whichever one the sche
 - Numbers or days with no yes or no are a yes, unless they trail a refusal, a maybe or an unclear clause, or come with an apology. "Not 1 but 2" is a yes to 2, but "not 1 but also 2" isn't.
 - A plain "no" declines every shift. A plain "yes" accepts an offer of one shift, and goes to the coordinator if there are more, or if the reply names a shift that isn't on offer.
 - A later answer never overrides an earlier one. A correction, such as "actually" or "yes 1, sorry 2", goes to the coordinator.
+- A list goes to the coordinator if a courtesy inside it is at odds with the answer at its end, as in "Friday please Saturday doesn't work". So does an exception to a maybe or a condition.
 - A no to part of a group is an exception, as in "Saturday, but not 4". A no to a shift that was offered by number, or to the whole of the group, is a contradiction.
 - A group goes to the coordinator if the reply also picks just some of its shifts, by number or by name, as in "I'm free weekdays. Put me down for Thursday". A list of days is a group too.
 - "The rest" means the rest of the whole offer. With a day straight after it, as in "anything else on Saturday", it goes to the coordinator.

@@ -32,7 +32,7 @@ pub fn parts_of(clause: Clause, offer: Offer) -> List<Part> fails Reason {
   if clause.has_unknown_words() { fail Reason.unknown_words }
   if clause.is_question { fail Reason.question }
   if clause.has_doubtful_numbers() { fail Reason.which_shift }
-  if has_correction(clause.words) { fail Reason.ambiguous }
+  if has_correction(clause.words) or has_a_broken_list(clause.words) { fail Reason.ambiguous }
   if may_hide_a_date(clause.words, offer) { fail Reason.which_shift }
   if clause.words.has(:goodbye) { fail Reason.which_shift }
 
@@ -54,6 +54,25 @@ fn has_correction(words: [Word]) -> Bool {
     next = words[at + 1]
     if words[at] is not :apology { continue }
     if next.names_shifts() or (is_after_shifts and next is :answer(:yes, _)) { return true }
+  }
+
+  false
+}
+
+// In "Friday please Saturday doesn't work" and "Friday :( and Saturday is fine", Friday has an
+// answer of its own, so the one at the end may not be meant for it.
+fn has_a_broken_list(words: [Word]) -> Bool {
+  var is_after_shifts = false, has_thanks = false, has_regret = false
+  for at, word in words {
+    if word is :answer(answer, side) {
+      ends_a_list = side is not :before and words.get(at - 1)?.names_shifts() == true
+      if ends_a_list and (if answer is :no { has_thanks } else { has_regret }) { return true }
+      (is_after_shifts, has_thanks, has_regret) = (false, false, false)
+    }
+
+    has_thanks = has_thanks or (is_after_shifts and word is :courtesy)
+    has_regret = has_regret or (is_after_shifts and word is :apology)
+    is_after_shifts = is_after_shifts or word.names_shifts()
   }
 
   false
@@ -137,6 +156,9 @@ fn read_part(edit cursor: Cursor, offer: Offer) -> Part fails Reason {
 
   // "I can't do both" doesn't say which of them is ruled out.
   if answer == :no and (target.is_total or target.is_only) { fail Reason.ambiguous }
+
+  // "Not sure about any except 2" and "maybe all except 2" say opposite things about 2.
+  if answer == :maybe and exception is not none { fail Reason.ambiguous }
   Part { answer, target: target.without(exception?.shifts() else Set()), exception }
 }
 
