@@ -136,3 +136,11 @@ test early_in_the_month {
   "1) Sat 2 Jan\n2) Mon 4 Jan" => "YY--"
   "Jan 4 (2)"                  => "-Y--"
 }
+
+// A correction takes back a yes, even if its own shifts can't be found.
+test beside_an_unclear_clause {
+  "Yes to Friday, sorry, Sunday"         => "-?--- ambiguous"
+  "Yes to 5, sorry I can do 1 on Friday" => "??--? ambiguous"
+  "Thursday but Friday (4)"              => "????- ambiguous"
+  "Yes to 1, sorry, I can't do Sunday"   => "Y---- not_offered"
+}
