@@ -234,3 +234,14 @@ test "a shift that comes with an apology isn't booked by the yes to another" {
     }
   }
 }
+
+test "a correction holds up the yes before it, whatever shifts it names" (slots: Slots) {
+  muddles: List<Text> = [
+    "Monday", "9", "1 (Friday)", "Friday 16th", "Saturday 2", "2, 1 and 3", "2?",
+  ]
+  for name in list_items + muddles {
+    for correction in [", sorry, NAME", ", sorry NAME", ". Sorry, I can do NAME"] {
+      expect_only([], offer_of(slots), "Yes to 1" + correction.replace("NAME", name))
+    }
+  }
+}
