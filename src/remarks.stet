@@ -152,6 +152,7 @@ fn complete(
 
   parts = match parse {
     :parts(parts) => parts
+    :failed(_) if may_take_back_an_offer(clause, around) => fail Reason.ambiguous
     :failed(reason) => fail reason
   }
 
@@ -194,10 +195,20 @@ fn complete(
 
 // In "yes to 1, sorry, yes to 2", the second yes may replace the first.
 fn may_be_a_correction(clause: Clause, parts: [Part], around: Surroundings) -> Bool {
-  around.follows_an_offer
-    and (around.mood is :apologetic or clause.words.first() == :apology)
-    and parts.first() is some(first)
-    and is_an_offer(first)
+  is_an_afterthought(clause, around) and parts.first() is some(first) and is_an_offer(first)
+}
+
+// The same for a clause whose shifts weren't found, as in "Friday, sorry, Sunday". One with no
+// answer after a "but" may be an exception.
+fn may_take_back_an_offer(clause: Clause, around: Surroundings) -> Bool {
+  if clause.has_unknown_words() { return false }
+  answers = clause.words.filter(word => word is :answer(..))
+  (is_an_afterthought(clause, around) and answers.first() is not some(:answer(:no, _)))
+    or (around.follows_an_offer and clause.opening is :but and answers.is_empty())
+}
+
+fn is_an_afterthought(clause: Clause, around: Surroundings) -> Bool {
+  around.follows_an_offer and (around.mood is :apologetic or clause.words.first() == :apology)
 }
 
 // In "yes to 1, if needed I can do 2", the condition could go with either shift.
