@@ -141,6 +141,7 @@ test early_in_the_month {
 test beside_an_unclear_clause {
   "Yes to Friday, sorry, Sunday"         => "-?--- ambiguous"
   "Yes to 5, sorry I can do 1 on Friday" => "??--? ambiguous"
+  "Yes to 1, sorry, yes, 2"              => "??--- ambiguous ambiguous"
   "Thursday but Friday (4)"              => "????- ambiguous"
   "Yes to 1, sorry, I can't do Sunday"   => "Y---- not_offered"
 }
