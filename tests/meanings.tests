@@ -240,7 +240,12 @@ test "a correction holds up the yes before it, whatever shifts it names" (slots:
     "Monday", "9", "1 (Friday)", "Friday 16th", "Saturday 2", "2, 1 and 3", "2?",
   ]
   for name in list_items + muddles {
-    for correction in [", sorry, NAME", ", sorry NAME", ". Sorry, I can do NAME"] {
+    for correction in [
+      ", sorry, NAME",
+      ", sorry NAME",
+      ". Sorry, I can do NAME",
+      ", sorry, I can do:\nNAME",
+    ] {
       expect_only([], offer_of(slots), "Yes to 1" + correction.replace("NAME", name))
     }
   }
