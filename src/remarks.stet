@@ -195,7 +195,9 @@ fn complete(
 
 // In "yes to 1, sorry, yes to 2", the second yes may replace the first.
 fn may_be_a_correction(clause: Clause, parts: [Part], around: Surroundings) -> Bool {
-  is_an_afterthought(clause, around) and parts.first() is some(first) and is_an_offer(first)
+  is_an_afterthought(clause, around)
+    and parts.first() is some(first)
+    and (is_an_offer(first) or first.answer == :yes)
 }
 
 // The same for a clause whose shifts weren't found, as in "Friday, sorry, Sunday". One with no
