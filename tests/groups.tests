@@ -89,6 +89,7 @@ test misleading {
 }
 
 test whole_groups {
+  "Hi, 1) and Friday don't work"             => "NN---"
   "Thurs. and Friday don't work"             => "NNN--"
   "I can do Fri. and Saturday if needed"     => "-C-CC"
   "Friday and both Saturday shifts are fine" => "-Y-YY"
