@@ -91,6 +91,7 @@ test "no shift is booked in a run of days that's refused" {
 const list_items: List<Text> = [
   "1",
   "shift 3",
+  "(1)",
   "Friday",
   "Fri.",
   "Thurs.",
