@@ -19,7 +19,7 @@ In rules 1 to 5, "booked" covers the accepted shifts, and whichever one the sche
 ## Other rules
 - An offer needs at least one shift. Each has to last less than a day, and its task has to be one line. A shift that runs past midnight belongs to the day that it starts on.
 - Each reply is read by itself, in English. Combining it with the volunteer's earlier replies is up to the scheduler.
-- A clause ends at punctuation, a line break or "but". A comma or the dot of "Thurs." inside a list doesn't end one, and a condition that opens a sentence keeps that sentence together.
+- A clause ends at punctuation, a line break or "but". A comma, the dot of "Thurs." or the bracket of "1)" inside a list doesn't end one, and a condition that opens a sentence keeps that sentence together.
 - If a no or a maybe could cover all of a list or just one end of it, as in "2 and the rest are no good", the clause goes to the coordinator.
 - An unclear clause that's plainly about certain shifts holds up only those. Any other holds up every yes, as in "Yes to 1. Bob".
 - A second name for a shift, as in "2 (Friday)" or "Friday, Jan 15", has to agree with the first, or the clause goes to the coordinator.

@@ -37,7 +37,7 @@ pub fn tokenize(reply: Str) -> List<Token> {
   }
 
   named = with_glosses(with_abbreviations(with_dates(tokens), reply), reply)
-  joined = with_runs_of_days(with_ranges(named), reply)
+  joined = with_runs_of_days(with_ranges(with_bracketed_numbers(named, reply)), reply)
   with_greetings(with_hours(with_guests(joined, reply)), reply)
 }
 
@@ -205,6 +205,20 @@ fn with_glosses(take tokens: List<Token>, reply: Str) -> List<Token> {
 
 fn is_part_of_a_list(word: Word) -> Bool {
   word.names_shifts() or word.is_joiner() or word is :filler
+}
+
+// The bracket in "(1) and Friday don't work" ends no sentence, unlike that in "4 (not 1) and
+// Friday".
+fn with_bracketed_numbers(take tokens: List<Token>, reply: Str) -> List<Token> {
+  for at in 2..tokens.size - 1 {
+    is_inside_a_list = tokens[at - 2].word is :comma | :full_stop
+      and tokens[at - 1].word is :number(_)
+      and tokens[at].spelling(reply) == ")"
+      and tokens[at + 1].word is :also | :otherwise | :too
+    if is_inside_a_list { tokens[at].word = :filler }
+  }
+
+  tokens
 }
 
 // Joins each month to the number on either side of it.
