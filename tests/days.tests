@@ -100,6 +100,7 @@ test with_a_run {
   "Weekdays are fine but I'm away from Thursday"     => "???-- unknown_words"
   "Can't do the 14th - the 16th, the rest are fine"  => "????? unknown_words"
   "Can't do Friday on, the rest are fine"            => "????? unknown_words"
+  "Can't do Thu--Sat, the rest are fine"             => "????? unknown_words"
   "Yes to 1. I have to work Saturday"                => "Y--?? unknown_words"
   "Friday on the 15th"                               => "--Y--"
 }
