@@ -69,6 +69,12 @@ test "no shift is booked in a run of days that's refused" {
     "FIRST to LAST",
     "FIRST through LAST",
     "FIRST - LAST",
+    "FIRST--LAST",
+    "FIRST -> LAST",
+    "FIRST~LAST",
+    "FIRST > LAST",
+    "FIRST through to LAST",
+    "FIRST up to LAST",
     "FIRST until LAST",
     "FIRST til LAST",
     "between FIRST and LAST",
