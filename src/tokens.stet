@@ -149,8 +149,8 @@ fn with_runs_of_days(take tokens: List<Token>, reply: Str) -> List<Token> {
     }
 
     if is_a_run { tokens[at].word = :vague }
-    if tokens[at].word is not :filler { is_after_shifts = tokens[at].word.names_shifts() }
     if tokens[at].word is :dash { tokens[at].word = :filler }
+    if tokens[at].word is not :filler { is_after_shifts = tokens[at].word.names_shifts() }
   }
 
   tokens

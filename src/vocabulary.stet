@@ -227,6 +227,7 @@ const vague_words: List<Text> = [
   "today|tonight|tomorrow|week|next|month",
   "hour|hours|hrs|minutes|mins|oclock|till|until|before|after|late|early|leave",
   "from|since|starting|between|til|untill|beyond|past|onward|onwards|back",
+  "up_to|through_to|~|>|→",
   "-|–|—|: work",
   "all good|ok|fine",
   "confirm|check|know|permitting|pending|subject",

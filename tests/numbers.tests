@@ -40,6 +40,7 @@ test misleading {
   "I can do two"                => "-?--- which_shift"
   "I can do 2-5"                => "-???? which_shift"
   "yes 1, 9-11"                 => "?---- which_shift"
+  "1 > 3"                       => "?-?-- unknown_words"
   "3-1"                         => "----- which_shift"
   "Thu-Sat"                     => "?-??? unknown_words"
   "Can I do 2"                  => "-?--- unknown_words"
