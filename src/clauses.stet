@@ -107,25 +107,21 @@ fn continues_list(before: Clause, after: Clause) -> Bool {
   }
 
   next = after.words[after.words.find_where(word => not word.is_joiner()) else 0..]
+  last = before.words.last() else return false
+  first = next.first() else return false
+  if not last.names_shifts() { return false }
 
   // As in "1, 2, and both Saturday shifts if needed", but not "2, the rest are no good".
-  leads_to_a_group = is_only_a_list(before.words)
-    and after.words.any(word => word.is_joiner())
-    and next.first() is some(group)
-    and group.is_quantifier()
-  if leads_to_a_group { return true }
-
-  is_between_shifts = before.words.last() is some(last)
-    and last.names_shifts()
-    and next.first() is some(first)
-    and first.names_shifts()
+  if first.is_quantifier() {
+    return is_only_a_list(before.words) and after.words.any(word => word.is_joiner())
+  }
 
   // An "and" inside a goodbye isn't part of this list.
-  is_end_of_list = next[..next.find(:goodbye) else next.size].any(
-    word => word is :also | :otherwise
-  ) and not next.any(word => word is :answer(..))
+  listed = next[..next.find(:goodbye) else next.size]
+  is_end_of_list =
+    listed.any(word => word is :also | :otherwise) and not next.any(word => word is :answer(..))
 
-  is_between_shifts and (is_only_a_list(before.words) or is_only_a_list(next) or is_end_of_list)
+  first.names_shifts() and (is_only_a_list(before.words) or is_only_a_list(next) or is_end_of_list)
 }
 
 fn is_only_a_list(words: [Word]) -> Bool {

@@ -36,9 +36,16 @@ pub fn tokenize(reply: Str) -> List<Token> {
     at += size
   }
 
-  named = with_glosses(with_abbreviations(with_dates(tokens), reply), reply)
-  joined = with_runs_of_days(with_ranges(with_bracketed_numbers(named, reply)), reply)
-  with_greetings(with_hours(with_guests(joined, reply)), reply)
+  // Each step reads some words by their neighbors, as the steps before it left them.
+  tokens = with_dates(tokens)
+  tokens = with_abbreviations(tokens, reply)
+  tokens = with_glosses(tokens, reply)
+  tokens = with_bracketed_numbers(tokens, reply)
+  tokens = with_ranges(tokens)
+  tokens = with_runs_of_days(tokens, reply)
+  tokens = with_guests(tokens, reply)
+  tokens = with_hours(tokens)
+  with_greetings(tokens, reply)
 }
 
 fn Token.spelling(self, reply: Str) -> Text {

@@ -211,7 +211,7 @@ const none_of: List<Text> = [
   "no to all|both|everything",
 ]
 
-// These add nothing either, but unlike a filler they end a list.
+// These add nothing either, but unlike a filler they may show where a list ends.
 const courtesies: List<Text> = [
   "though",
   "hi|hello|hey there|all|both|everyone|team?",
