@@ -1,6 +1,11 @@
 # Notes
 
 ## Open questions
+- **Should a clause with an unknown word hold up every yes?** Today one that seems to be about other shifts doesn't. So "yes to 1, Saturday's scan will decide" and "yes to 1, sorry, Friday is best" book 1, and "Can't do Friday Satruday, the rest are fine" books Saturday, before the coordinator has read the clause. Holding up every yes would stop that, and those replies go to the coordinator already. But "Yes to 1. I am working Friday" would no longer accept 1, as it was asked to.
+- **Is "On Saturday, I can't do 4 but the others are fine" just about Saturday?** We take "the others" for the whole offer, and book them all without asking. The alternative is to send "the rest" to the coordinator whenever the reply also offers a day.
+- **Should a number that could be a count go to the coordinator even where it reads well as a shift?** We book shift 2 for "I can do 2. Thursday and Saturday", and take "I can do 1 or 2" for a choice, since the offer asks for numbers.
+- **Should "No 2 please", "Not Friday Saturday please" and "I can do Fri n Sat" go to the coordinator?** We decline 2 in the first and Saturday in the others, though the volunteer may have meant yes. Only the confirmation tells them so.
+- **Should an offer that mixes time zones be refused?** We accept it, and judge overlaps by the clock times that it shows. So 9am in New York and 2pm UTC can both be booked, though they're the same moment.
 - **Should "1 or 2. 2 or 3" allow both 1 and 3?** We join choices that share a shift, or whose shifts overlap, so that the scheduler can pick from each list without looking at the others. That's safe, but this volunteer gets one shift where two were possible.
 - **May the scheduler pick 1 from "yes to 1, or maybe 2" before the coordinator has read it?** We take it that it may. The coordinator then has to see from the phrases that 2 was an alternative, and not book it too.
 - **Does "2-4" or "+1" mention those shifts, when it may be hours or a guest?** We take it that it doesn't, so "Friday +1" leaves shift 1 unanswered, and the volunteer isn't asked about it. The coordinator reads the clause either way.
@@ -27,7 +32,7 @@ In rules 1 to 5, "booked" covers the accepted shifts, and whichever one the sche
 - "Yes to Saturday" means all of that day's shifts. If the offer has two different Saturdays, the coordinator is asked.
 - Numbers or days with no yes or no are a yes, unless they trail a refusal, a maybe or an unclear clause, or come with an apology. "Not 1 but 2" is a yes to 2, but "not 1 but also 2" isn't.
 - A plain "no" declines every shift. A plain "yes" accepts an offer of one shift, and goes to the coordinator if there are more, or if the reply names a shift that isn't on offer.
-- A later answer never overrides an earlier one. A correction, such as "actually" or "yes 1, sorry 2", goes to the coordinator.
+- A later answer never overrides an earlier one. A correction, such as "actually" or "yes 1, sorry 2", goes to the coordinator and holds up every yes, even if it names a shift that isn't on offer.
 - A list goes to the coordinator if a courtesy inside it is at odds with the answer at its end, as in "Friday please Saturday doesn't work". So does an exception to a maybe or a condition.
 - A no to part of a group is an exception, as in "Saturday, but not 4". A no to a shift that was offered by number, or to the whole of the group, is a contradiction.
 - A group goes to the coordinator if the reply also picks just some of its shifts, by number or by name, as in "I'm free weekdays. Put me down for Thursday". A list of days is a group too.

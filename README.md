@@ -78,7 +78,7 @@ Also:
 - No index or sum can go out of range. Three assumptions about the library's own positions are checked at run time, and would come back to Go as an error.
 
 ## What's only tested
-**Understanding English isn't proved:** splitting a reply into clauses, recognizing words, and working out what kind of statement each makes and which shifts it covers. That includes spotting either-ors, hours, guests, goodbyes and a pick from a group. It's tested on about 300 written replies, on generated ones against a model, and on jumbles of known words. The last two also run on drawn offers, with overlaps, shifts past midnight and a second week.
+**Understanding English isn't proved:** splitting a reply into clauses, recognizing words, and working out what kind of statement each makes and which shifts it covers. That includes spotting either-ors, corrections, hours, guests, counts, dates, goodbyes and a pick from a group, and what "either" or "the rest" refers to. So none of the six rules is proved of what the volunteer meant. It's tested on about 400 written replies, on many wordings of one meaning, on generated replies against a model, and on jumbles of known words. The last two also run on drawn offers, with overlaps, shifts past midnight and a second week.
 
 These are only tested too:
 - That two lists in `Choices` are joined only when they have to be.
@@ -92,5 +92,7 @@ The library can't check what the coordinator books by hand. A shift that's in do
 Overlaps are judged by the clock times that the offer shows, so give all of an offer's shifts in one time zone.
 
 An unclear clause that seems to be about other shifts doesn't hold up a yes, though a person might see that it should, as in "yes to 1, Saturday's scan will decide". The coordinator still gets that clause.
+
+Some replies that can be read two ways are still read one way without asking, such as "I can do 1 or 2", which may be a count. NOTES.md lists those that we know of, under its open questions.
 
 A range is only suspected of being hours if the reply names a day, a date or a part of the day, or a shift starts at its first hour. So "I'm free 2-4", with no day, is still taken for shifts 2 to 4.
