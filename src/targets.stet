@@ -104,12 +104,15 @@ fn read_list(edit cursor: Cursor, offer: Offer, is_quantified: Bool) -> Target f
   is_spelled = cursor.peek() is some(:spelled(_))
 
   var items = List<Item>(), has_or = false, is_gloss = false
+  var named = Set<Int>(), named_count = 0
   loop {
     item = read_item(edit cursor, offer, items.last())
 
     // If 1 is on Thursday, half of "1 (Friday)" is a mistake.
-    if is_gloss and not shifts_of(items, offer).has_any(item.shifts(offer)) {
-      fail Reason.which_shift
+    if is_gloss {
+      named.add_all(shifts_of(items[named_count..], offer))
+      named_count = items.size
+      if not named.has_any(item.shifts(offer)) { fail Reason.which_shift }
     }
 
     items.push(item)
