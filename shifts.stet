@@ -55,10 +55,11 @@ export fn read_reply(shifts: [Shift], reply: Str) -> Reading fails OfferError {
     }
   }
 
-  // Whatever else it says, a reply with what may be hours or guests books nothing.
+  // Whatever else it says, a reply with an unknown word, or what may be hours or guests, books
+  // nothing.
   claim if succeeds {
     every clause in clauses_of(reply) {
-      if clause.has_doubtful_numbers() {
+      if clause.has_unknown_words() or clause.has_doubtful_numbers() {
         every number: Int { not rules.may_book(result, number) }
       }
     }

@@ -151,6 +151,19 @@ fn expect_held_up(slots: Slots, reply: Str, words: Str) {
   }
 }
 
+// The claims start from the clauses that were found, so this starts from the text.
+test "an unknown word books nothing, wherever it stands" (slots: Slots, picks: List<u8>, pick: u8) {
+  word = pick_from(["Satruday", "zzz", "is tricky", "Zoë", "🎂", "9am", "to Bob"], pick)
+  for jumble in jumbles(picks.first_items(6)) + ["not Friday and 2"] {
+    for at, byte in "{jumble} ".bytes {
+      if byte != ' ' { continue }
+      for answer in ["Yes to 1", "1 or 2", "The rest are fine"] {
+        expect_held_up(slots, "{answer}. {jumble[..at]} {word}{jumble[at..]}", word)
+      }
+    }
+  }
+}
+
 const hours_wordings: List<Text> = [
   "I can do _ on Saturday",
   "Friday is fine. Not _",
