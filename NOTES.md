@@ -1,7 +1,6 @@
 # Notes
 
 ## Open questions
-- **Should a clause with an unknown word hold up every yes?** Today one that seems to be about other shifts doesn't. So "yes to 1, Saturday's scan will decide" and "yes to 1, sorry, Friday is best" book 1, and "Can't do Friday Satruday, the rest are fine" books Saturday, before the coordinator has read the clause. Holding up every yes would stop that, and those replies go to the coordinator already. But "Yes to 1. I am working Friday" would no longer accept 1, as it was asked to.
 - **Is "On Saturday, I can't do 4 but the others are fine" just about Saturday?** We take "the others" for the whole offer, and book them all without asking. The alternative is to send "the rest" to the coordinator whenever the reply also offers a day.
 - **Should a number that could be a count go to the coordinator even where it reads well as a shift?** We book shift 2 for "I can do 2. Thursday and Saturday", and take "I can do 1 or 2" for a choice, since the offer asks for numbers.
 - **Should "No 2 please", "Not Friday Saturday please" and "I can do Fri n Sat" go to the coordinator?** We decline 2 in the first and Saturday in the others, though the volunteer may have meant yes. Only the confirmation tells them so.
@@ -17,7 +16,7 @@ In rules 1 to 5, "booked" covers the accepted shifts, and whichever one the sche
 1. I'm booked only for a shift that I said yes to, with no condition, and with nothing else in my reply against it. A goodbye, my hours or a guest never adds one.
 2. If I offer one shift or another, I'm never booked for both.
 3. A shift that I didn't mention stays unanswered.
-4. Any clause of mine with a word that the library doesn't know goes to the coordinator, as I wrote it, and books nothing.
+4. If any word of my reply is unknown, I'm booked for nothing, not even by a choice, and the coordinator gets that clause as I wrote it.
 5. I'm never booked for two shifts at the same time.
 6. The confirmation tells me that I'm booked for just the shifts that were accepted, by the numbers that the offer gave them.
 
@@ -26,7 +25,8 @@ In rules 1 to 5, "booked" covers the accepted shifts, and whichever one the sche
 - Each reply is read by itself, in English. Combining it with the volunteer's earlier replies is up to the scheduler.
 - A clause ends at punctuation, a line break or "but". A comma, the dot of "Thurs." or the bracket of "1)" inside a list doesn't end one, and a condition that opens a sentence keeps that sentence together.
 - If a no or a maybe could cover all of a list or just one end of it, as in "2 and the rest are no good", the clause goes to the coordinator.
-- An unclear clause that's plainly about certain shifts holds up only those. Any other holds up every yes, as in "Yes to 1. Bob".
+- A clause that's "held" goes to the coordinator, decides nothing, and holds up every yes and every choice. Refusals of other shifts still stand. Every clause with an unknown word is held, as in "Yes to 1. Bob".
+- An unclear clause of known words that's plainly about certain shifts holds up only those, as in "Yes to 1. Friday?". Any other is held.
 - A second name for a shift, as in "2 (Friday)" or "Friday, Jan 15", has to agree with the first, or the clause goes to the coordinator.
 - A run of days, such as "Tuesday to Friday" or "from Thursday", isn't understood, and holds up every yes.
 - "Yes to Saturday" means all of that day's shifts. If the offer has two different Saturdays, the coordinator is asked.

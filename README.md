@@ -66,13 +66,13 @@ Say that the scheduler books every accepted shift, and any one from each list in
 - Each shift that it books is covered by a yes or a choice, and by no refusal, condition or unclear statement. It books nothing if a condition or an unclear clause was found to bear on the whole reply. (Rule 1 in NOTES.md.)
 - It never books two shifts of one choice, since none of them is accepted, and those that can still be picked are all in one list. (Rule 2.)
 - It never books two shifts that overlap, or one shift twice. (Rule 5.)
-- If a range was found to be possible hours, or a number to be possible guests, it books nothing, and that clause is returned in `SetAside`.
+- If a word wasn't recognized, or a range was found to be possible hours, or a number to be possible guests, it books nothing, and that clause is returned in `SetAside`. (Rule 4.)
 
 Also:
 - A shift is accepted exactly when a yes covers it, no other kind of statement covers it, no condition or unclear clause was found to bear on the whole reply, and it doesn't overlap another such shift.
 - Any other shift that's offered just as firmly, by a yes or a choice, is in `Choices` unless it overlaps an accepted one. Just those have the status `Choice`.
 - A shift is unanswered exactly when no statement covers it. (Rule 3.)
-- A clause with a word that wasn't recognized is returned in `SetAside`. No yes or choice comes from such a clause, or from one that was found to be a question. No yes comes from one that was found to have a condition such as "if needed". (Rule 4.)
+- No yes or choice comes from a clause that was found to be a question. No yes comes from one that was found to have a condition such as "if needed".
 - In the confirmation's text, the lines under "You're booked for:" are those of the accepted shifts, once each and in order. Every numbered line is the offer's own line for that number, so no task or quoted phrase can add one. (Rule 6.)
 - The exports fail exactly when the offer has no shifts, a shift with no length, or a task that isn't one printable line.
 - No index or sum can go out of range. Three assumptions about the library's own positions are checked at run time, and would come back to Go as an error.
@@ -91,7 +91,7 @@ The library can't check what the coordinator books by hand. A shift that's in do
 
 Overlaps are judged by the clock times that the offer shows, so give all of an offer's shifts in one time zone.
 
-An unclear clause that seems to be about other shifts doesn't hold up a yes, though a person might see that it should, as in "yes to 1, Saturday's scan will decide". The coordinator still gets that clause.
+An unclear clause of known words that seems to be about other shifts doesn't hold up a yes, as in "Yes to 1. Friday?". The coordinator still gets that clause.
 
 Some replies that can be read two ways are still read one way without asking, such as "I can do 1 or 2", which may be a count. NOTES.md lists those that we know of, under its open questions.
 

@@ -62,11 +62,7 @@ pub fn remarks_of(clauses: [Clause], offer: Offer) -> Remarks {
   }
 
   claim every clause in clauses {
-    if clause.has_unknown_words() { is_set_aside(result.set_aside, clause.phrase) }
-  }
-
-  claim every clause in clauses {
-    if clause.has_doubtful_numbers() {
+    if clause.has_unknown_words() or clause.has_doubtful_numbers() {
       is_set_aside(result.set_aside, clause.phrase) and is_held_up(result.set_aside)
     }
   }

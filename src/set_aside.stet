@@ -10,12 +10,11 @@ import ./vocabulary { Word }
 pub fn set_aside(clause: Clause, reason: Reason, offer: Offer) -> Statement {
   shifts = shifts_mentioned(clause.words, offer)
   has_doubtful_numbers = clause.has_doubtful_numbers() or may_hide_a_date(clause.words, offer)
-  is_open_ended = has_doubtful_numbers or match reason {
-    :ambiguous => true
+  is_open_ended = clause.has_unknown_words() or has_doubtful_numbers or match reason {
+    :unknown_words | :ambiguous => true
     :not_offered => not is_self_contained(clause.words)
-    // A day with no shifts may be there for another purpose, as in "I'll tell you on Monday".
-    :unknown_words | :question | :which_shift =>
-      shifts.is_empty() or not is_self_contained(clause.words)
+    // A day with no shifts may be there for another purpose, as in "Monday?".
+    :question | :which_shift => shifts.is_empty() or not is_self_contained(clause.words)
   }
 
   Statement { stance: :unclear(reason), shifts, phrase: clause.phrase, is_open_ended }
@@ -52,30 +51,13 @@ fn narrowed(day: Set<Int>, next: Word?, offer: Offer) -> Set<Int> {
   if inside.is_empty() { day } else { inside }
 }
 
-// Whether a clause is plainly about the shifts that it names, as "2 is my birthday" is. Any other
-// might take back a yes elsewhere, as "just kidding" or "leaving at 2" does.
+// Whether a clause of known words is plainly about the shifts that it names, as "2?" is. Any other
+// might take back a yes elsewhere, as "just 2?" does.
 fn is_self_contained(clause: [Word]) -> Bool {
-  // Whatever its condition says, "2 if I can leave at 3" is about shift 2.
+  // Whatever follows its condition, "2 if needed or any other?" is about shift 2.
   words = clause[..clause.find_where(word => word.is_condition()) else clause.size]
 
-  if not words.any(word => word is :number(_) | :days(_) | :date(..)) { return false }
-  if words.any(word => word is :vague | :only | :except or word.is_quantifier())
-      or words.first() == :otherwise {
-    return false
-  }
-
-  first_answer = words.find_where(word => word is :answer(..) | :noun) else words.size
-  for at in 1..words.size {
-    match (words[at - 1], words[at]) {
-      // The number may be a time or a count.
-      (:unknown | :verb, :number(_)) => return false
-      (:number(_), :unknown) if at <= first_answer => return false
-      // The unknown word may be a misspelled item in a list.
-      (:unknown, next) if next.is_joiner() => return false
-      (previous, :unknown) if previous.is_joiner() => return false
-      else => {}
-    }
-  }
-
-  true
+  words.any(word => word is :number(_) | :days(_) | :date(..))
+    and not words.any(word => word is :only | :except or word.is_quantifier())
+    and words.first() != :otherwise
 }

@@ -41,11 +41,9 @@ pub fn statements_of(clauses: [Clause], offer: Offer) -> List<Statement> {
   }
 
   claim every clause in clauses {
-    if clause.has_unknown_words() { is_set_aside(result, clause.phrase) }
-  }
-
-  claim every clause in clauses {
-    if clause.has_doubtful_numbers() { is_set_aside(result, clause.phrase) and is_held_up(result) }
+    if clause.has_unknown_words() or clause.has_doubtful_numbers() {
+      is_set_aside(result, clause.phrase) and is_held_up(result)
+    }
   }
 
   remarks = with_rest_resolved(remarks_of(clauses, offer), doubtful_shifts(clauses, offer))

@@ -49,7 +49,8 @@ test misleading {
   "yes to 1, or not"                => "?---- ambiguous"
   "yes to 1 or not 2"               => "??--- ambiguous"
   "yes to 1, or Friday perchance"   => "??--- unknown_words"
-  "Friday perchance, or I can do 1" => "E?--- unknown_words"
+  "Friday perchance, or I can do 1" => "??--- unknown_words"
+  "Friday? Or I can do 1"           => "E?--- question"
 }
 
 fn choices_in(reply: Str) -> List<List<Int>> { read_reply(week(), reply).choices }
@@ -66,8 +67,10 @@ test choices_in {
   "2 or 3 if needed"                => []
   "2 or 3. Just kidding"            => []
   "1, 2 or 3. 2 if needed"          => [[1, 3]]
-  "1, 2 or 3. 1 is my birthday"     => [[2, 3]]
-  "Friday perchance, or I can do 1" => [[1]]
+  "1, 2 or 3. 1 is my birthday"     => []
+  "1, 2 or 3. 1?"                   => [[2, 3]]
+  "Friday perchance, or I can do 1" => []
+  "Friday? Or I can do 1"           => [[1]]
   "2 or 3. 4 or 5 on Saturday +1"   => []
 }
 

@@ -48,7 +48,7 @@ test unclear {
   "can't do 1 if needed"               => "?---- ambiguous"
   "yes 2, not 1, unless needed"        => "N?--- ambiguous"
   "2 if needed, and 3"                 => "-??-- ambiguous"
-  "yes to 1, 2 if I can leave early"   => "Y?--- unknown_words"
+  "yes to 1, 2 if I can leave early"   => "??--- unknown_words"
   "yes to 1, if my car is fixed"       => "?---- unknown_words"
   "yes to 1, provided Saturday is dry" => "?--?? unknown_words"
   "If my car is fixed, I can do 2"     => "-?--- unknown_words"

@@ -18,7 +18,7 @@ test "the spec's example is confirmed" {
 }
 
 test "choices and unclear clauses are confirmed as not booked" {
-  expect confirm("1, 2 or 3. 4 is my\t birthday") == """
+  expect confirm("1, 2 or 3. 4 is\t ok?") == """
     Thanks!
     Not booked yet, we'll choose from:
     1) Thu 14 Jan 9am-12pm Sorting
@@ -27,7 +27,7 @@ test "choices and unclear clauses are confirmed as not booked" {
     Not booked yet, we'll check with you:
     4) Sat 16 Jan 9am-12pm Deliveries
     We'll book at most one of 1, 2 and 3.
-    Our coordinator will read: "4 is my birthday"
+    Our coordinator will read: "4 is ok?"
     """
 }
 

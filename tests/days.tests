@@ -49,8 +49,9 @@ test misleading {
   "Saturday is fine. Mornings are good" => "??-?? ambiguous"
   "Saturday is fine, 4 please"          => "---?? which_shift"
   "Saturday, 4"                         => "---?? which_shift"
-  "yes to 2, Saturday is my birthday"   => "-Y-?? unknown_words"
-  "yes to 1, Thursday evening is choir" => "Y-?-- unknown_words"
+  "yes to 2, Saturday is my birthday"   => "-?-?? unknown_words"
+  "yes to 1, Thursday evening is choir" => "?-?-- unknown_words"
+  "yes to 1. Thursday evening?"         => "Y-?-- question"
   "yes to 2, not Saturday this week"    => "-?-?? unknown_words"
 }
 
@@ -83,7 +84,7 @@ fn with_am(reply: Str) -> (Text, List<Text>) {
 
 test with_am {
   "Sorry, I am on holiday"        => ("----- unknown_words", ["I am on holiday"])
-  "Yes to 1. I am working Friday" => ("Y-?-- unknown_words", ["I am working Friday"])
+  "Yes to 1. I am working Friday" => ("?-?-- unknown_words", ["I am working Friday"])
   "Am I needed on Friday?"        => ("--?-- unknown_words", ["Am I needed on Friday?"])
   "Saturday am"                   => ("---Y-", [])
   "I am free Saturday am"         => ("---Y-", [])
@@ -101,7 +102,7 @@ test with_a_run {
   "Can't do the 14th - the 16th, the rest are fine"  => "????? unknown_words"
   "Can't do Friday on, the rest are fine"            => "????? unknown_words"
   "Can't do Thu--Sat, the rest are fine"             => "????? unknown_words"
-  "Yes to 1. I have to work Saturday"                => "Y--?? unknown_words"
+  "Yes to 1. I have to work Saturday"                => "?--?? unknown_words"
   "Friday on the 15th"                               => "--Y--"
 }
 

@@ -130,8 +130,8 @@ test "a goodbye never adds a booking" (
     for jumble in jumbles(picks.first_items(8)) + ["Hi"] {
       start = "{jumble}{pick_from(joints, joint)}"
 
-      // If it's set aside, a goodbye holds up as much as any other unclear clause about its shifts.
-      allowed = booked(shifts, start + "thanks") + booked(shifts, "{start}{goodbye} zzz")
+      // If it's set aside, a goodbye holds up as much as a question about its shifts.
+      allowed = booked(shifts, start + "thanks") + booked(shifts, "{start}{goodbye}?")
       expect_within(shifts, start + goodbye, allowed)
 
       reply = "{goodbye}. Thanks.\n{jumble}"

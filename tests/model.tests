@@ -4,7 +4,7 @@
 import /shifts { read_reply }
 import ./samples { Slot, clauses_set_aside, offer_of, outcome, share_an_hour, week }
 
-type Kind = yes | no | conditional | either_or | unknown
+type Kind = yes | no | conditional | either_or | question | unknown
 type Style = Int where 0 <= it <= 3
 
 // Ways to name the shifts of the sample week. The first five are its numbers.
@@ -35,6 +35,7 @@ table wordings(kind: Kind) -> [Str; 4] {
   :no          => ["not _", "I can't make _", "_ won't work", "no to _"]
   :conditional => ["_ if needed", "maybe _", "yes to _ if I get a ride", "not _ unless needed"]
   :either_or   => ["yes to _", "I can do either _", "_ would be great", "count me in for _"]
+  :question    => ["_?", "yes to _?", "not _?", "_ if needed?"]
   :unknown     => ["_ clashes with choir", "_ if my car is fixed", "yes to _ zzz", "not _ zzz"]
 }
 
@@ -47,12 +48,32 @@ fn Meant.text(self) -> Text {
 }
 
 fn model(reply: [Meant], number: Int) -> Str {
-  mark_for(Set.of(reply.filter(meant => meant.covers(number)).map(meant => meant.kind)))
+  mark = mark_for(Set.of(reply.filter(meant => meant.covers(number)).map(meant => meant.kind)))
+  if is_held(reply) and mark is not "-" | "N" { "?" } else { mark }
+}
+
+// Whether some sentence holds up every yes.
+fn is_held(reply: [Meant]) -> Bool { reply.any(meant => meant.kind is :unknown) }
+
+// The reason for each sentence that's set aside.
+fn reasons(reply: [Meant]) -> Text {
+  reply
+    .map(meant => match meant.kind {
+      :question => " question"
+      :unknown => " unknown_words"
+      else => ""
+    })
+    .join("")
+}
+
+// Most long replies have an unknown word, which would leave nothing to book.
+fn with_and_without_unknown_words(reply: [Meant]) -> List<List<Meant>> {
+  [copy reply, reply.filter(meant => meant.kind is not :unknown)]
 }
 
 fn mark_for(kinds: Set<Kind>) -> Str {
   if kinds.is_empty() { return "-" }
-  if kinds.has(:unknown) { return "?" }
+  if kinds.has(:question) or kinds.has(:unknown) { return "?" }
   if kinds.has(:no) {
     return if kinds.size == 1 { "N" } else { "X" }
   }
@@ -62,11 +83,12 @@ fn mark_for(kinds: Set<Kind>) -> Str {
 }
 
 test "separate sentences about numbered shifts are read exactly as meant" (drawn: List<Meant>) {
-  reply = drawn.filter(meant => meant.names().all(name => Int(name) < 5))
-  marks = [1, 2, 3, 4, 5].map(number => "{model(reply, number)}").join("")
-  reasons = " unknown_words".repeat(reply.count(meant => meant.kind is :unknown))
-
-  expect outcome(week(), reply.map(meant => meant.text()).join(". ")) == marks + reasons
+  all = drawn.filter(meant => meant.names().all(name => Int(name) < 5))
+  for reply in with_and_without_unknown_words(all) {
+    text = reply.map(meant => meant.text()).join(". ")
+    marks = [1, 2, 3, 4, 5].map(number => "{model(reply, number)}").join("")
+    expect (text, outcome(week(), text)) == (text, marks + reasons(reply))
+  }
 }
 
 table Joint   | text: Str {
@@ -159,12 +181,12 @@ test "numbered shifts are read exactly as meant, in any offer" (
   all = drawn.filter(meant => meant.names().all(name => Int(name) < 5))
 
   // Most long replies cast doubt on every shift, and would leave little to choose from.
-  for reply in [all, all.filter(meant => meant.kind is :yes | :either_or)] {
+  firm = all.filter(meant => meant.kind is :yes | :either_or)
+  for reply in with_and_without_unknown_words(all) + [firm] {
     text = reply.map(meant => meant.text()).join(". ")
     marks = numbers.map(number => "{model_with_clashes(reply, slots, number)}").join("")
-    reasons = " unknown_words".repeat(reply.count(meant => meant.kind is :unknown))
 
-    expect (text, outcome(offer_of(slots), text)) == (text, marks + reasons)
+    expect (text, outcome(offer_of(slots), text)) == (text, marks + reasons(reply))
     expect (text, read_reply(offer_of(slots), text).choices.sorted())
       == (text, model_choices(reply, slots))
   }
@@ -184,11 +206,11 @@ fn Name.numbers_in(self, slots: [Slot]) -> List<Int> {
   })
 }
 
-// A sentence is unclear if it names a day that has no shifts, or that comes twice.
+// A sentence is as unclear as a question if it names a day that has no shifts, or that comes twice.
 fn Meant.kind_in(self, slots: [Slot]) -> Kind {
   is_clear =
     @names().all(name => Set.of(name.numbers_in(slots).map(it => slots[it - 1].day)).size == 1)
-  if is_clear { @kind } else { :unknown }
+  if is_clear { @kind } else { :question }
 }
 
 test "only what was meant is booked or left to pick, in any offer" (

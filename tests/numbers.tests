@@ -67,8 +67,12 @@ test misleading {
 fn beside_an_unclear_clause(reply: Str) -> Text { outcome(week(), reply) }
 
 test beside_an_unclear_clause {
-  "yes to 1, 2 is my birthday"            => "Y?--- unknown_words"
-  "yes to 1. 2 is indoors?"               => "Y?--- unknown_words"
+  "yes to 1, 2 is my birthday"            => "??--- unknown_words"
+  "yes to 1. 2 is indoors?"               => "??--- unknown_words"
+  "yes to 1. 2 is ok?"                    => "Y?--- question"
+  "yes to 1. Just 2?"                     => "??--- question"
+  "yes to 1. Or 2?"                       => "??--- question"
+  "yes to 1. Monday?"                     => "?---- question"
   "yes to 1. Is 2 indoors?"               => "??--- unknown_words"
   "yes to 1, not 9"                       => "Y---- not_offered"
   "yes to 1, not 2, just kidding"         => "?N--- unknown_words"
@@ -76,7 +80,7 @@ test beside_an_unclear_clause {
   "yes to 1, I'll tell you on Monday"     => "?---- unknown_words"
   "yes to 1, will confirm Friday"         => "??--- unknown_words"
   "yes to 1, 2 kids to find a sitter for" => "??--- unknown_words"
-  "yes to 1, not 2 because of choir"      => "Y?--- unknown_words"
+  "yes to 1, not 2 because of choir"      => "??--- unknown_words"
   "yes to 1, 2 hours max"                 => "??--- unknown_words"
   "yes to 1, actually I can do 2"         => "??--- unknown_words"
   "yes to 1, not 2 and tomorow"           => "??--- unknown_words"
@@ -96,7 +100,7 @@ test to_one_shift {
 test "the coordinator gets the volunteer's own words" {
   reading = read_reply(week(), "Yes to 1,  2 is Zoë’s recital. Not 1")
   expect reading.set_aside == [Unclear { phrase: "2 is Zoë’s recital", reason: :unknown_words }]
-  expect reading.decisions[0].phrases == ["Yes to 1", "Not 1"]
+  expect reading.decisions[0].phrases == ["Yes to 1", "2 is Zoë’s recital", "Not 1"]
 }
 
 test "a reply can't be read against a bad offer" { expect read_reply([], "yes") fails :no_shifts }

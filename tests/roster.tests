@@ -41,6 +41,7 @@ test "no roster has a shift that the reply objects to" (slots: Slots, picks: Lis
       "Not {number}",
       "{number} if needed",
       "{number} is my birthday",
+      "{number} is ok?",
       "Just kidding",
     ] {
       for reply in ["{jumble}. {objection}", "{objection}. {jumble}"] {
