@@ -5,6 +5,7 @@ fn with_all(reply: Str) -> Text { outcome(long_week(), reply) }
 
 test with_all {
   "Thanks, all!"                   => "----- unknown_words"
+  "Thanks, all see you Saturday"   => "---?? unknown_words"
   "Hi all but 2"                   => "-?--- unknown_words"
   "Good morning all"               => "----- unknown_words"
   "Yes please, all"                => "YYYYY"
