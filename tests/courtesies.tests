@@ -29,3 +29,15 @@ test "no courtesy books a shift by addressing everyone, or one that it excepts" 
     }
   }
 }
+
+test "an all between two courtesies books nothing" {
+  for phrase, words in phrases {
+    if words is not [:courtesy | :too | :goodbye] or phrase is "please" | "pls" | "plz" { continue }
+
+    for start in ["Thanks, all", "Hi\nall", "Good morning all"] {
+      for reply in ["{start} {phrase}", "{start} {phrase} Saturday"] {
+        expect (reply, outcome(long_week(), reply).contains("Y")) == (reply, false)
+      }
+    }
+  }
+}
