@@ -63,7 +63,7 @@ fn with_greetings(take tokens: List<Token>, reply: Str) -> List<Token> {
     next = tokens.get(at + 1)?.word else Word.full_stop
     is_in_doubt = match tokens[at].spelling(reply) {
       "all" | "both" => not is_please(said)
-        and (next is :full_stop | :comma
+        and (next is :full_stop | :comma | :goodbye
           or (next.is_courtesy() and not is_please(tokens[at + 1].spelling(reply))))
       "but" => said.ends_with(" all") and next.names_shifts()
       else => false
