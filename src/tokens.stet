@@ -69,7 +69,7 @@ fn with_greetings(take tokens: List<Token>, reply: Str) -> List<Token> {
       else => false
     }
 
-    if is_in_doubt { tokens[at].word = :vague }
+    if is_in_doubt { tokens[at].word = :unknown }
   }
 
   tokens
@@ -155,7 +155,7 @@ fn with_runs_of_days(take tokens: List<Token>, reply: Str) -> List<Token> {
       else => false
     }
 
-    if is_a_run { tokens[at].word = :vague }
+    if is_a_run { tokens[at].word = :unknown }
     if tokens[at].word is :dash { tokens[at].word = :filler }
     if tokens[at].word is not :filler { is_after_shifts = tokens[at].word.names_shifts() }
   }

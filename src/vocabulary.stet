@@ -16,10 +16,6 @@ pub type Side = before | after | after_plural | either
 
 pub type Word =
   | unknown
-  // An unknown word that suggests that its clause reaches beyond the shifts that it names.
-  | vague
-  // An unknown word that shows that a number before it is a name, and not a count.
-  | verb
   // Adds nothing, even in the middle of a list.
   | filler
   | courtesy
@@ -75,7 +71,7 @@ pub type Word =
   | period(Period, Bool)
 
 pub fn Word.is_unknown(self) -> Bool {
-  self is :unknown | :vague | :verb | :unknown_condition | :month(_) | :through
+  self is :unknown | :unknown_condition | :month(_) | :through
 }
 
 pub fn Word.is_courtesy(self) -> Bool { self is :courtesy | :too }
@@ -221,18 +217,6 @@ const courtesies: List<Text> = [
   ":_)|:_-_)|🙂|😊|😀|🙏|❤",
 ]
 
-const vague_words: List<Text> = [
-  "actually|instead|rather|meant|mean|wait|oops|correction|switch|swap|change|better|cancel",
-  "it|it's|its|that|that's|thats|this|them|those|these|other|else|same",
-  "today|tonight|tomorrow|week|next|month",
-  "hour|hours|hrs|minutes|mins|oclock|till|until|before|after|late|early|leave",
-  "from|since|starting|between|til|untill|beyond|past|onward|onwards|back",
-  "up_to|through_to|~|>|→",
-  "-|–|—|: work",
-  "all good|ok|fine",
-  "confirm|check|know|permitting|pending|subject",
-]
-
 fn entries() -> List<Entry> {
   [
     means([:answer(:yes, :either)], yes_on_either_side),
@@ -274,10 +258,8 @@ fn entries() -> List<Entry> {
     means([:filler], ["on|the|all_day|at_all|:"]),
     means([:dash], ["-|–|—"]),
     means([:through], ["to|through|thru"]),
-    means([:verb], ["is|are|isnt|arent|would|will|might|clashes|conflicts"]),
-    means([:vague], vague_words),
-    // Outside a longer phrase, this keeps its "am" from being read as the morning.
-    means([:unknown], ["i am"]),
+    // Read a word at a time, "I am" would name the morning, and the others would be a yes.
+    means([:unknown], ["i am", "-|–|—|: work", "all good|ok|fine"]),
     means([:courtesy], courtesies),
     means([:too], ["too|as_well"]),
     means([:goodbye], ["see you then|there|soon?"]),
