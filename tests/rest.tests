@@ -1,0 +1,30 @@
+// Beside a yes to a day, "the rest" may be just the rest of that day.
+
+import ./samples { clauses_set_aside, long_week, outcome }
+
+fn with_the_rest(reply: Str) -> Text { outcome(long_week(), reply) }
+
+test with_the_rest {
+  "On Saturday, I can't do 4 but the others are fine" => "---N? ambiguous"
+  "Saturday, not 4, any other is fine"                => "---N? ambiguous"
+  "The rest are fine. Yes to the 16th, but not 4"     => "---N? ambiguous"
+  "On Sunday, I can't do 4 but the others are fine"   => "---N- not_offered ambiguous"
+  "Friday or Saturday. The rest are fine"             => "--??? ambiguous"
+  "Saturday. Yes to the rest except 2"                => "-?-?? ambiguous"
+}
+
+// None of these says yes both to a day and to the rest.
+test with_the_rest {
+  "Can't do Saturday morning, the rest are fine" => "YYYNY"
+  "Yes to Tuesday, no to the rest"               => "YNNNN"
+  "Yes to Tuesday, the rest if needed"           => "YCCCC"
+  "Yes to 4, the rest are fine"                  => "YYYYY"
+  "Maybe Saturday, the rest are fine"            => "YYYCC"
+  "Can't do Sunday, the rest are fine"           => "YYYYY not_offered"
+  "Not 4. Sunday. The rest are fine"             => "YYYNY not_offered"
+  "Saturday? The rest are fine"                  => "YYY?? question"
+  "The rest are fine. See you Saturday"          => "YYYYY"
+}
+
+expect clauses_set_aside(long_week(), "On Saturday, I can't do 4 but the others are fine")
+  == ["the others are fine"]
