@@ -63,6 +63,37 @@ test "the rest of a day books no other day" {
   }
 }
 
+// A drawn offer may have no Saturday, or two.
+test "the rest books nothing beside a yes to a day, wherever the two stand" (
+  slots: Slots,
+  pick: u8,
+) {
+  days: List<Text> = [
+    "On Saturday",
+    "Saturday",
+    "I can do the 16th",
+    "Sat am is fine",
+    "Yes to the weekend",
+    "Yes to 4 on Saturday",
+    "Any Saturday shift",
+    "Nothing but Saturday",
+    "Yes to Saturday not 4",
+  ]
+
+  day = days[Int(pick) % days.size]
+  for phrase, words in phrases {
+    if words is not [:rest] | [:any_one, :rest] { continue }
+    for frame in [
+      "DAY, I can't do 4 but REST would be fine",
+      "DAY. Yes to REST",
+      "I can do REST. DAY",
+      "DAY, or I can do REST",
+    ] {
+      expect_only([], offer_of(slots), frame.replace("DAY", day).replace("REST", phrase))
+    }
+  }
+}
+
 test "no shift is booked in a run of days that's refused" {
   // Each of these takes in Friday, without naming it.
   run = each(
