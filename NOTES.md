@@ -1,7 +1,7 @@
 # Notes
 
 ## Open questions
-- **Is "On Saturday, I can't do 4 but the others are fine" just about Saturday?** We take "the others" for the whole offer, and book them all without asking. The alternative is to send "the rest" to the coordinator whenever the reply also offers a day.
+- **Is a choice among days, or "4 on Saturday", a yes to a day?** We take it that it is, so "Friday or Saturday. The rest are fine" is held. So is "the rest" beside a yes to a day that isn't on offer, or that comes twice. A maybe or a question about a day doesn't count.
 - **Should a number that could be a count go to the coordinator even where it reads well as a shift?** We book shift 2 for "I can do 2. Thursday and Saturday", and take "I can do 1 or 2" for a choice, since the offer asks for numbers.
 - **Should "No 2 please", "Not Friday Saturday please" and "I can do Fri n Sat" go to the coordinator?** We decline 2 in the first and Saturday in the others, though the volunteer may have meant yes. Only the confirmation tells them so.
 - **Should an offer that mixes time zones be refused?** We accept it, and judge overlaps by the clock times that it shows. So 9am in New York and 2pm UTC can both be booked, though they're the same moment.
@@ -37,6 +37,7 @@ In rules 1 to 5, "booked" covers the accepted shifts, and whichever one the sche
 - A no to part of a group is an exception, as in "Saturday, but not 4". A no to a shift that was offered by number, or to the whole of the group, is a contradiction.
 - A group goes to the coordinator if the reply also picks just some of its shifts, by number or by name, as in "I'm free weekdays. Put me down for Thursday". A list of days is a group too.
 - "The rest" means the rest of the whole offer. With a day straight after it, as in "anything else on Saturday", it goes to the coordinator.
+- A clause with a yes to, or a choice among, "the rest" or the like is held if the reply also says yes to a day or a date, as in "On Saturday, I can't do 4 but the others are fine".
 - An either-or books neither shift, and the scheduler picks one. A shift that's contradicted, conditional or unclear is left out of the choice, so "2 or 3, not 3" leaves only 2 to pick.
 - The spec's example accepts 1 and 3, declines Saturday, and leaves Friday morning conditional.
 - An "or" in a list makes the whole list a choice. An "or" before another yes makes one choice of everything that the reply offers.

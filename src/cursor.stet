@@ -2,7 +2,7 @@
 
 import ./vocabulary { Word }
 
-pub type Cursor { words: List<Word>, at: Size = 0 }
+pub type Cursor { words: List<Word>, at: Size = 0, mark: Size = 0 } where mark <= at <= words.size
 
 pub fn Cursor.new(take words: List<Word>) -> Cursor { Cursor { words } }
 
@@ -17,6 +17,10 @@ pub fn Cursor.advance(edit self, count: Size = 1) {
   if @at + count > @words.size { panic("only words that have been seen are stepped over") }
   @at += count
 }
+
+pub fn Cursor.set_mark(edit self) { @mark = @at }
+
+pub fn Cursor.since_mark(self) -> [Word] { @words[@mark..@at] }
 
 // Whether the next word, or one further on, can begin the name of a shift.
 pub fn Cursor.sees_shifts(self, ahead: Size = 0) -> Bool {

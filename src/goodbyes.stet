@@ -101,7 +101,7 @@ fn shifts_named(list: [Word], offer: Offer) -> Set<Int> {
     if not item.any(is_a_name) { continue }
 
     // "Friday morning and afternoon" is all about Friday.
-    if item.any(word => word is :days(_) | :date(..)) {
+    if item.any(word => word.names_a_day()) {
       day = allowed_by(item.filter(word => word is :days(_)), offer)
       day.retain_all(allowed_by(item.filter(word => word is :date(..)), offer))
     }

@@ -5,7 +5,7 @@ import ./clauses { Clause, is_firm, is_legible }
 import ./decide { Reason, Statement, is_held_up, is_set_aside }
 import ./offer { Offer }
 import ./parts { Part, parts_of }
-import ./set_aside { set_aside }
+import ./set_aside { seemingly_offered, set_aside }
 import ./span { Span }
 import ./targets { Target }
 import ./vocabulary { Answer }
@@ -80,6 +80,7 @@ pub fn remarks_of(clauses: [Clause], offer: Offer) -> Remarks {
   }
 
   var understood = List<Remark>(), unclear = List<Statement>(), mood = Mood.neutral
+  var says_yes_to_a_day = false
   for at, clause in clauses {
     around = Surroundings {
       mood,
@@ -90,15 +91,45 @@ pub fn remarks_of(clauses: [Clause], offer: Offer) -> Remarks {
 
     remarks = complete(clause, parses[at], around, survey, offer) catch reason {
       unclear.push(set_aside(clause, reason, offer))
+      if reason is :not_offered | :which_shift and may_say_yes_to_a_day(clause, around) {
+        says_yes_to_a_day = true
+      }
+
       mood = :doubtful
       continue
     }
 
+    if remarks.any(is_a_yes_to_a_day) { says_yes_to_a_day = true }
     understood.extend(remarks)
     mood = mood_after(clause, parses[at], mood)
   }
 
-  Remarks { understood, set_aside: unclear }
+  remarks = Remarks { understood, set_aside: unclear }
+  if says_yes_to_a_day { with_the_rest_held(remarks, clauses, offer) } else { remarks }
+}
+
+// In "On Saturday, not 4, the others are fine", the others may be just Saturday's.
+fn with_the_rest_held(take remarks: Remarks, clauses: [Clause], offer: Offer) -> Remarks {
+  yeses = remarks.understood.filter(remark => remark.answer is :yes and remark.target.is_rest)
+  held = Set.of(yeses.map(remark => remark.phrase))
+
+  remarks.understood.retain(remark => not held.has(remark.phrase))
+  for clause in clauses {
+    if held.has(clause.phrase) { remarks.set_aside.push(set_aside(clause, :ambiguous, offer)) }
+  }
+
+  remarks
+}
+
+fn is_a_yes_to_a_day(remark: Remark) -> Bool {
+  remark.answer is :yes and remark.target.words.any(word => word.names_a_day())
+}
+
+// The same for a clause whose shifts weren't found, as when the offer has two Saturdays.
+fn may_say_yes_to_a_day(clause: Clause, around: Surroundings) -> Bool {
+  seemingly_offered(clause.words).any(word => word.names_a_day())
+    and not clause.words.any(word => word is :answer(:maybe, _) | :condition(_))
+    and (clause.words.any(word => word is :answer(..)) or implies_yes(clause, 1, around))
 }
 
 spec fn has_only_maybes(parse: Parse) -> Bool {
@@ -159,7 +190,7 @@ fn complete(
 
   var remarks = List<Remark>()
   for part in parts {
-    if part.answer is none and not implies_yes(clause, parts, around) { fail Reason.ambiguous }
+    if part.answer is none and not implies_yes(clause, parts.size, around) { fail Reason.ambiguous }
     answer = part.answer else Answer.yes
     target = part.target else (implied_target(answer, around, survey, offer) else continue)
     ruled_out = ruled_out_by_condition(part, offer)
@@ -232,9 +263,9 @@ fn ruled_out_by_condition(part: Part, offer: Offer) -> Set<Int> {
 
 // The offer asks for numbers, so shifts with no answer are a yes. But they may also be the end of
 // an earlier refusal, an exception ("all of them but 2") or a regret ("2, sorry").
-fn implies_yes(clause: Clause, parts: [Part], around: Surroundings) -> Bool {
+fn implies_yes(clause: Clause, part_count: Size, around: Surroundings) -> Bool {
   if around.follows_a_goodbye and may_continue_a_goodbye(clause) { return false }
-  is_regret = parts.size == 1 and (clause.words.has(:apology) or around.is_before_an_apology)
+  is_regret = part_count == 1 and (clause.words.has(:apology) or around.is_before_an_apology)
 
   not is_regret and match around.mood {
     :neutral => true

@@ -1,4 +1,4 @@
-// Works out how much of a reply is held up by a clause that wasn't understood.
+// Works out what a clause that wasn't understood is about, and how much of the reply it holds up.
 
 import ./calendar { in_period, on_date, on_days }
 import ./clauses { Clause }
@@ -41,6 +41,25 @@ pub fn shifts_mentioned(words: [Word], offer: Offer) -> Set<Int> {
   }
 
   shifts
+}
+
+// The words of a clause that wasn't understood, less any that it seems to refuse or say goodbye
+// with.
+pub fn seemingly_offered(words: [Word]) -> List<Word> {
+  var offered = List<Word>(), list_start = 0, is_refusing = false
+  for at, word in words {
+    if word is :goodbye { break }
+    if word is :except { is_refusing = not is_refusing }
+    if word is :answer(answer, side) {
+      leads_a_list = side is :before | :either and words.get(at + 1)?.begins_target() == true
+      if answer is :no and not leads_a_list { offered.truncate(list_start) }
+      (list_start, is_refusing) = (offered.size, answer is :no and leads_a_list)
+    }
+
+    if not is_refusing { offered.push(word) }
+  }
+
+  offered
 }
 
 // A day's shifts, less those that are outside the period that follows it. If that would leave

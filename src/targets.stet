@@ -7,6 +7,8 @@ import ./offer { Offer }
 import ./vocabulary { Word }
 
 pub data Target {
+  // The words that it was read from.
+  words: List<Word> = [],
   by_number: Set<Int> = Set(),
   // Those that are named as part of a day or another group.
   by_group: Set<Int> = Set(),
@@ -42,7 +44,7 @@ data Item {
   is_plural: Bool = false,
 }
 
-pub fn Target.without(self, shifts: Set<Int>) -> Target {
+pub fn Target.without(take self, shifts: Set<Int>) -> Target {
   Target {
     ..self,
     by_number: @by_number.difference(shifts),
@@ -55,6 +57,7 @@ pub fn Target.within(self, shifts: Set<Int>) -> Target { @without(@shifts().diff
 
 // Reads a list, along with any word before or after it that says how many of its shifts are meant.
 pub fn read_target(edit cursor: Cursor, offer: Offer) -> Target fails Reason {
+  cursor.set_mark()
   starts_with_only = cursor.accept(:only)
   leading = read_quantifier(edit cursor)
   everything = Target { by_group: offer.numbers(), is_plural: true }
@@ -82,6 +85,7 @@ pub fn read_target(edit cursor: Cursor, offer: Offer) -> Target fails Reason {
   }
 
   target.is_only = cursor.accept(:only) or starts_with_only
+  target.words = cursor.since_mark()
 
   // The number in "Friday and Saturday, 1 only" may be a count.
   has_days = not target.by_group.is_empty()

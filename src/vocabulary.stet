@@ -92,6 +92,8 @@ pub fn Word.bounds(self) -> (Int, Int)? {
   }
 }
 
+pub fn Word.names_a_day(self) -> Bool { self is :days(_) | :date(..) }
+
 // Whether the word is a day, a date or a part of the day.
 pub fn Word.names_a_time(self) -> Bool { self is :days(_) | :date(..) | :period(..) }
 

@@ -78,6 +78,7 @@ test "the rest books nothing beside a yes to a day, wherever the two stand" (
     "Any Saturday shift",
     "Nothing but Saturday",
     "Yes to Saturday not 4",
+    "Not 4 yes to Saturday",
   ]
 
   day = days[Int(pick) % days.size]

@@ -21,6 +21,8 @@ test with_the_rest {
   "Yes to 4, the rest are fine"                  => "YYYYY"
   "Maybe Saturday, the rest are fine"            => "YYYCC"
   "Can't do Sunday, the rest are fine"           => "YYYYY not_offered"
+  "Sunday won't work. The rest are fine"         => "YYYYY not_offered"
+  "Yes to 4 not Sunday. The rest are fine"       => "YYY?Y not_offered"
   "Not 4. Sunday. The rest are fine"             => "YYYNY not_offered"
   "Saturday? The rest are fine"                  => "YYY?? question"
   "The rest are fine. See you Saturday"          => "YYYYY"
