@@ -1,0 +1,47 @@
+// A number may say how many shifts the next clause lists.
+
+import ./samples { clauses_set_aside, long_week, outcome }
+
+fn with_a_count(reply: Str) -> Text { outcome(long_week(), reply) }
+
+test with_a_count {
+  "I can do 2. Tuesday and Friday"                 => "???-- ambiguous ambiguous"
+  "I can do 2! Tuesday and Friday work"            => "???-- ambiguous"
+  "I can do 2; 1 and 3"                            => "???-- ambiguous ambiguous"
+  "I can do 2, Tuesday and Friday work"            => "???-- ambiguous"
+  "I can do 2? Tuesday and Friday work"            => "???-- ambiguous"
+  "I can do 2. Yes to 3 and 5"                     => "-??-? ambiguous"
+  "I can do 2. Yes to Tuesday or Friday"           => "???-- ambiguous"
+  "I can do 2. Tuesday and Friday if needed"       => "???-- ambiguous"
+  "I can do 2. Yes to Tuesday and Sunday"          => "??--- ambiguous not_offered"
+  "I can do 2. Yes to Tuesday and Friday not 4"    => "???N- ambiguous"
+  "I can do 2. Yes to Saturday am and pm"          => "-?-?? ambiguous"
+  "I can do 2. Yes to Tuesday (1) and Fri, Jan 15" => "???-- ambiguous"
+  "I can do 2. Yes to 4-5"                         => "-?-?? ambiguous"
+  "Can't do 5 I can do 2. Yes to 1 and 3"          => "???-? ambiguous"
+  "2. 1 and 3"                                     => "???-- ambiguous"
+  "2. Yes to Tuesday and Friday"                   => "???-- ambiguous"
+}
+
+// None of these has a lone number and then a list of just that many.
+test with_a_count {
+  "I can do shift 2. Tuesday and Friday"   => "YYY--"
+  "I can do #2. Tuesday and Friday"        => "YYY--"
+  "I can do 4. Tuesday and Friday"         => "Y-YY-"
+  "I can do 1. Friday"                     => "Y-Y--"
+  "I can do 2. Saturday"                   => "-Y-YY"
+  "I can do 2. Sat 16 Jan"                 => "-Y-YY"
+  "I can do 2. Friday (3)"                 => "-YY--"
+  "I can do 2 and 4. Tuesday and Friday"   => "YYYY-"
+  "I can do 2 on Thursday. 1 and 3"        => "YYY--"
+  "I can do 2. Not Tuesday or Friday"      => "NYN--"
+  "I can do 2. Yes to Tuesday not Friday"  => "YYN--"
+  "I can do 2. See you Tuesday and Friday" => "?Y?-- which_shift"
+  "Not 2. Yes to Tuesday and Friday"       => "YNY--"
+  "I can do 1 or 2"                        => "EE---"
+  "2.\n4.\n5."                             => "-Y-YY"
+  "2. Thursday\n3. Friday"                 => "-YY--"
+  "2) Thursday and Saturday"               => "-Y-YY"
+}
+
+expect clauses_set_aside(long_week(), "I can do 2! Tuesday and Friday work") == ["I can do 2"]
