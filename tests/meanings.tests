@@ -203,6 +203,27 @@ test "a count before a list is never booked as a shift" {
   }
 }
 
+// A drawn offer may lack some of the shifts that are listed.
+test "a count in a clause of its own books nothing" (slots: Slots, picks: [u8; 4], wording: u8) {
+  names: List<Text> = [
+    "1", "shift 3", "#5", "Thursday", "Fri", "the 16th", "Sat 23 Jan", "Sunday morning",
+    "2 on Friday", "Monday",
+  ]
+
+  frames: List<Text> = ["LIST", "LIST would be fine", "Yes to LIST please", "Maybe LIST"]
+  count = 2 + Int(wording) % 3
+  listed = picks[..count].map(pick => names[Int(pick) % names.size])
+  list = "{listed[1..].join(", ")} and {listed[0]}"
+  for opening in ["", "I can do ", "Hi, put me down for ", "Yes to 1 and 4. Maybe "] {
+    for mark in [". ", "! ", "; ", "… ", "... ", "? ", ".\n", ") "] {
+      // That's how the offer numbers its lines.
+      if opening.is_empty() and mark == ") " { continue }
+      reply = "{opening}{count}{mark}{frames[Int(wording) % frames.size].replace("LIST", list)}"
+      expect_only([], offer_of(slots), reply)
+    }
+  }
+}
+
 type Date = Int where 1 <= it <= 31
 
 // The offer has a shift on each of the dates, so some of its numbers may be those dates too.
