@@ -2,7 +2,7 @@
 
 ## Open questions
 - **Is a choice among days, or "4 on Saturday", a yes to a day?** We take it that it is, so "Friday or Saturday. The rest are fine" is held. So is "the rest" beside a yes to a day that isn't on offer, or that comes twice. A maybe or a question about a day doesn't count.
-- **Should a number that could be a count go to the coordinator even where it reads well as a shift?** We book shift 2 for "I can do 2. Thursday and Saturday", and take "I can do 1 or 2" for a choice, since the offer asks for numbers.
+- **Should a count be held if a courtesy comes between it and its list?** We only look at the very next clause, as asked, so "I can do 2, thanks. Tuesday and Friday" still books shift 2. So does "I can do 2. Tuesday. Friday".
 - **Should "No 2 please", "Not Friday Saturday please" and "I can do Fri n Sat" go to the coordinator?** We decline 2 in the first and Saturday in the others, though the volunteer may have meant yes. Only the confirmation tells them so.
 - **Should an offer that mixes time zones be refused?** We accept it, and judge overlaps by the clock times that it shows. So 9am in New York and 2pm UTC can both be booked, though they're the same moment.
 - **Should "1 or 2. 2 or 3" allow both 1 and 3?** We join choices that share a shift, or whose shifts overlap, so that the scheduler can pick from each list without looking at the others. That's safe, but this volunteer gets one shift where two were possible.
@@ -56,6 +56,8 @@ In rules 1 to 5, "booked" covers the accepted shifts, and whichever one the sche
 - An "all" that may be addressing the readers goes to the coordinator, as in "Thanks, all!" and "Hi all but 2".
 - A question goes to the coordinator, and so does a clause that names a number, a day or a part of the day that isn't on offer.
 - So does a number that may be a count, a time or a date, as in "2 shifts", "one or two", "2, Thursday and Saturday", "Saturday 2" and "the 2nd".
+- A clause that offers just one number, 2 or more, is held if the next clause offers a list of just that many days, dates or numbers, as in "I can do 2. Tuesday and Friday". That's so whatever punctuation ends it, unless "shift" or the like comes straight before the number, or it begins a line as "2)".
+- In such a list, a range counts as its numbers, and a second name doesn't count. A choice, a maybe or a question offers its shifts too, even if they aren't on offer.
 - A number may be a date if it's listed with one, as in "Jan 2 and 4", if it's half of an offered date, as in "1/4", or if only a date on offer has that number. Its clause goes to the coordinator and holds up every yes, unless "shift" or the like comes straight before it.
 - If a reply names a day, a date or a part of the day anywhere, a range such as "2-4" may be hours, unless "shift", "shifts", "number", "numbers" or "#" comes straight before it. Any other "2-4" is a range of shifts, unless one starts at 2 o'clock.
 - A number straight after "+" or "plus" may count guests, unless a smaller shift number comes straight before the sign, as in "1+3".

@@ -93,6 +93,6 @@ Overlaps are judged by the clock times that the offer shows, so give all of an o
 
 An unclear clause of known words that seems to be about other shifts doesn't hold up a yes, as in "Yes to 1. Friday?". The coordinator still gets that clause.
 
-Some replies that can be read two ways are still read one way without asking, such as "I can do 1 or 2", which may be a count. NOTES.md lists those that we know of, under its open questions.
+Some replies that can be read two ways are still read one way without asking, such as "I can do 1 or 2", which may be a count, and is taken for a choice. NOTES.md lists the others that we know of, under its open questions.
 
 A range is only suspected of being hours if the reply names a day, a date or a part of the day, or a shift starts at its first hour. So "I'm free 2-4", with no day, is still taken for shifts 2 to 4.

@@ -11,6 +11,8 @@ pub data Clause {
   phrase: Span,
   opening: Opening,
   is_question: Bool,
+  // It begins with a number and a dot, as "2. 1 and 3" does, and no later line of it does the same.
+  is_dotted: Bool,
   // Where its first "see you" was written, in bytes.
   goodbye_start: Size?,
   // The "Saturday" in "see you Saturday". It's left out of the words, since it answers nothing.
@@ -46,6 +48,7 @@ pub fn clauses_of(reply: Str) -> List<Clause> {
       clause.words.extend(fragment.words)
       clause.phrase.end = fragment.phrase.end
       clause.is_question = clause.is_question or fragment.is_question
+      clause.is_dotted = clause.is_dotted and not fragment.is_dotted
       clause.goodbye_start = clause.goodbye_start else fragment.goodbye_start
     } else {
       joined.push(fragment)
@@ -70,7 +73,16 @@ fn split_at_breaks(tokens: [Token]) -> List<Clause> {
     if not words.is_empty() {
       phrase = Span { start: inside[0].start, end: inside[inside.size - 1].end }
       goodbye_start = inside.first_where(token => token.word is :goodbye)?.start
-      fragments.push(Clause { words, phrase, opening, is_question: false, goodbye_start })
+      is_dotted = inside[0].is_dotted
+      fragments.push(Clause {
+        words,
+        phrase,
+        opening,
+        is_question: false,
+        is_dotted,
+        goodbye_start,
+      })
+
       opening = :comma
     }
 

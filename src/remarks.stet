@@ -2,13 +2,14 @@
 
 import ./calendar { in_period }
 import ./clauses { Clause, is_firm, is_legible }
+import ./counts { may_count_the_list }
 import ./decide { Reason, Statement, is_held_up, is_set_aside }
 import ./offer { Offer }
 import ./parts { Part, parts_of }
 import ./set_aside { seemingly_offered, set_aside }
 import ./span { Span }
 import ./targets { Target }
-import ./vocabulary { Answer }
+import ./vocabulary { Answer, Word }
 
 // An answer and the shifts that it covers.
 pub data Remark {
@@ -45,6 +46,8 @@ data Surroundings {
   follows_an_offer: Bool,
   follows_a_goodbye: Bool,
   is_before_an_apology: Bool,
+  // Its number may count the shifts that come next, as in "I can do 2. Tuesday and Friday".
+  may_be_a_count: Bool,
 }
 
 type Mood = neutral | willing | refusing | apologetic | doubtful
@@ -79,6 +82,8 @@ pub fn remarks_of(clauses: [Clause], offer: Offer) -> Remarks {
     names_other_shifts: parses.any(parse => parse is :failed(:not_offered)),
   }
 
+  offered = List.filled_by(clauses.size, at => offered_words(clauses[at], parses[at]))
+
   var understood = List<Remark>(), unclear = List<Statement>(), mood = Mood.neutral
   var says_yes_to_a_day = false
   for at, clause in clauses {
@@ -87,10 +92,12 @@ pub fn remarks_of(clauses: [Clause], offer: Offer) -> Remarks {
       follows_an_offer: survey.first_offer is some(first) and first < at,
       follows_a_goodbye: clauses.get(at - 1) is some(last) and not last.goodbye_list.is_empty(),
       is_before_an_apology: clauses.get(at + 1) is some(next) and is_only_an_apology(next),
+      may_be_a_count: may_be_a_count(clause, offered[at], offered.get(at + 1) else [], offer),
     }
 
     remarks = complete(clause, parses[at], around, survey, offer) catch reason {
-      unclear.push(set_aside(clause, reason, offer))
+      said = set_aside(clause, reason, offer)
+      unclear.push(Statement { ..said, is_open_ended: said.is_open_ended or around.may_be_a_count })
       if reason is :not_offered | :which_shift and may_say_yes_to_a_day(clause, around) {
         says_yes_to_a_day = true
       }
@@ -146,6 +153,25 @@ fn parse(clause: Clause, offer: Offer) -> Parse {
 
 fn is_an_offer(part: Part) -> Bool {
   part.target is not none and (part.answer != :no or part.exception is not none)
+}
+
+// The words for whatever a clause offers, by a yes, a choice or a condition.
+fn offered_words(clause: Clause, parse: Parse) -> List<Word> {
+  match parse {
+    :parts(parts) => parts.flat_map(part => {
+      target = if part.answer == :no { part.exception } else { part.target }
+      if target is some(list) { list.words + [Word.also] } else { [] }
+    })
+    :failed(_) if clause.has_unknown_words() or clause.has_doubtful_numbers() => []
+    :failed(_) => seemingly_offered(clause.words)
+  }
+}
+
+// The dot in "2. 1 and 3" may end a sentence, though it ends no clause.
+fn may_be_a_count(clause: Clause, offered: [Word], next: [Word], offer: Offer) -> Bool {
+  is_dotted = clause.is_dotted and not offered.is_empty() and clause.words.first() == offered[0]
+  may_count_the_list(offered, next, offer)
+    or (is_dotted and may_count_the_list(offered[..1], offered[1..], offer))
 }
 
 fn is_only_an_apology(clause: Clause) -> Bool {
@@ -217,6 +243,7 @@ fn complete(
     }
   }
 
+  if around.may_be_a_count { fail Reason.which_shift }
   remarks
 }
 

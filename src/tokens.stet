@@ -11,10 +11,12 @@ pub data Token {
   end: Size,
   // Its phrase ends in "shift", "number" or the like, as "the Friday shifts" does.
   ends_with_noun: Bool,
+  // It's a number that begins a line, and the dot after it has no token, as in "2. no".
+  is_dotted: Bool,
 }
 
 // A run of letters and digits, or a single symbol, spelled as the vocabulary spells it.
-data Piece { spelling: Text, start: Size, end: Size }
+data Piece { spelling: Text, start: Size, end: Size, is_dotted: Bool = false }
 
 pub fn tokenize(reply: Str) -> List<Token> {
   pieces = without_list_markers(split_pieces(reply))
@@ -29,8 +31,9 @@ pub fn tokenize(reply: Str) -> List<Token> {
 
     last = pieces[at + size - 1]
     ends_with_noun = words is [:noun] or (size > 1 and phrases.get(last.spelling) is some([:noun]))
+    Piece { start, is_dotted, .. } = pieces[at]
     for word in words {
-      tokens.push(Token { word, start: pieces[at].start, end: last.end, ends_with_noun })
+      tokens.push(Token { word, start, end: last.end, ends_with_noun, is_dotted })
     }
 
     at += size
@@ -328,7 +331,11 @@ fn without_list_markers(pieces: [Piece]) -> List<Piece> {
       and at >= 1
       and numeral(pieces[at - 1].spelling) is :number(_)
       and (at == 1 or pieces[at - 2].spelling == "\n")
-    if not is_marker { kept.push(piece) }
+    if not is_marker {
+      kept.push(piece)
+    } else if edit kept.last() is some(number) {
+      number.is_dotted = piece.spelling == "."
+    }
   }
 
   kept

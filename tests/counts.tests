@@ -5,22 +5,24 @@ import ./samples { clauses_set_aside, long_week, outcome }
 fn with_a_count(reply: Str) -> Text { outcome(long_week(), reply) }
 
 test with_a_count {
-  "I can do 2. Tuesday and Friday"                 => "???-- ambiguous ambiguous"
-  "I can do 2! Tuesday and Friday work"            => "???-- ambiguous"
-  "I can do 2; 1 and 3"                            => "???-- ambiguous ambiguous"
-  "I can do 2, Tuesday and Friday work"            => "???-- ambiguous"
-  "I can do 2? Tuesday and Friday work"            => "???-- ambiguous"
-  "I can do 2. Yes to 3 and 5"                     => "-??-? ambiguous"
-  "I can do 2. Yes to Tuesday or Friday"           => "???-- ambiguous"
-  "I can do 2. Tuesday and Friday if needed"       => "???-- ambiguous"
-  "I can do 2. Yes to Tuesday and Sunday"          => "??--- ambiguous not_offered"
-  "I can do 2. Yes to Tuesday and Friday not 4"    => "???N- ambiguous"
-  "I can do 2. Yes to Saturday am and pm"          => "-?-?? ambiguous"
-  "I can do 2. Yes to Tuesday (1) and Fri, Jan 15" => "???-- ambiguous"
-  "I can do 2. Yes to 4-5"                         => "-?-?? ambiguous"
-  "Can't do 5 I can do 2. Yes to 1 and 3"          => "???-? ambiguous"
-  "2. 1 and 3"                                     => "???-- ambiguous"
-  "2. Yes to Tuesday and Friday"                   => "???-- ambiguous"
+  "I can do 2. Tuesday and Friday"                 => "???-- which_shift ambiguous"
+  "I can do 2! Tuesday and Friday work"            => "???-- which_shift"
+  "I can do 2; 1 and 3"                            => "???-- which_shift ambiguous"
+  "I can do 2, Tuesday and Friday work"            => "???-- which_shift"
+  "I can do 2? Tuesday and Friday work"            => "???-- question"
+  "I can do 2. Yes to 3 and 5"                     => "-??-? which_shift"
+  "I can do 2. Yes to Tuesday or Friday"           => "???-- which_shift"
+  "I can do 2. Tuesday and Friday if needed"       => "???-- which_shift"
+  "I can do 2. Yes to Tuesday and Sunday"          => "??--- which_shift not_offered"
+  "I can do 2. Yes to Tuesday and Friday not 4"    => "???N- which_shift"
+  "I can do 2. Yes to Saturday am and pm"          => "-?-?? which_shift"
+  "I can do 2. Yes to Tuesday (1) and Fri, Jan 15" => "???-- which_shift which_shift"
+  "I can do 2. 1 and 3 (Tue and Fri) work"         => "???-- which_shift"
+  "I can do 2. 1 (Tue) and Friday work"            => "???-- which_shift which_shift"
+  "I can do 2. Yes to 4-5"                         => "-?-?? which_shift"
+  "Can't do 5 I can do 2. Yes to 1 and 3"          => "???-? which_shift"
+  "2. 1 and 3"                                     => "???-- which_shift"
+  "2. Yes to Tuesday and Friday"                   => "???-- which_shift"
 }
 
 // None of these has a lone number and then a list of just that many.

@@ -213,7 +213,9 @@ test "a count in a clause of its own books nothing" (slots: Slots, picks: [u8; 4
   frames: List<Text> = ["LIST", "LIST would be fine", "Yes to LIST please", "Maybe LIST"]
   count = 2 + Int(wording) % 3
   listed = picks[..count].map(pick => names[Int(pick) % names.size])
-  list = "{listed[1..].join(", ")} and {listed[0]}"
+
+  // "Fri, the 16th" would be two names for one day.
+  list = "{listed[1..].join(", ")} and {listed[0]}".replace(", the", " and the")
   for opening in ["", "I can do ", "Hi, put me down for ", "Yes to 1 and 4. Maybe "] {
     for mark in [". ", "! ", "; ", "… ", "... ", "? ", ".\n", ") "] {
       // That's how the offer numbers its lines.

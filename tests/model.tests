@@ -47,20 +47,42 @@ fn Meant.text(self) -> Text {
   wordings(@kind)[@style].replace("_", list)
 }
 
-fn model(reply: [Meant], number: Int) -> Str {
+fn model(reply: [Meant], number: Int) -> Str { mark_in(reply, number, is_held(reply)) }
+
+fn mark_in(reply: [Meant], number: Int, is_held_up: Bool) -> Str {
   mark = mark_for(Set.of(reply.filter(meant => meant.covers(number)).map(meant => meant.kind)))
-  if is_held(reply) and mark is not "-" | "N" { "?" } else { mark }
+  if is_held_up and mark is not "-" | "N" { "?" } else { mark }
 }
 
 // Whether some sentence holds up every yes.
-fn is_held(reply: [Meant]) -> Bool { reply.any(meant => meant.kind is :unknown) }
+fn is_held(reply: [Meant]) -> Bool {
+  reply.any(meant => meant.kind is :unknown) or positions(reply).any(at => is_a_count(reply, at))
+}
+
+fn positions(reply: [Meant]) -> List<Int> { List.filled_by(reply.size, at => at) }
+
+// No list here has more than two names, so only a lone 2 can count one.
+fn is_a_count(reply: [Meant], at: Int) -> Bool {
+  [first, next, ..] = reply[at..] else return false
+  first.offered_count() == 1 and first.name is :two and next.offered_count() == 2
+}
+
+fn Meant.offered_count(self) -> Int {
+  match @kind {
+    :no | :unknown => 0
+    :question if @text().starts_with("not") => 0
+    :either_or => 2
+    else => @names().size
+  }
+}
 
 // The reason for each sentence that's set aside.
 fn reasons(reply: [Meant]) -> Text {
-  reply
-    .map(meant => match meant.kind {
+  positions(reply)
+    .map(at => match reply[at].kind {
       :question => " question"
       :unknown => " unknown_words"
+      _ if is_a_count(reply, at) => " which_shift"
       else => ""
     })
     .join("")
@@ -105,9 +127,14 @@ test "however they're joined, only what was meant is booked" (joined: List<(Mean
   text = joined.map(((meant, joint)) => "{meant.text()}{joint.text}").join("")
   marks = outcome(week(), text)
 
+  // The rule on counts is left out, since these sentences needn't be clauses.
+  is_held_up = reply.any(meant => meant.kind is :unknown)
   for number in 1..=5 {
     mark = marks[number - 1..number]
-    if mark == "Y" { expect (text, model(reply, number)) == (text, "Y") }
+    if mark == "Y" {
+      expect (text, mark_in(reply, number, is_held_up)) == (text, "Y")
+    }
+
     expect (text, mark == "-") == (text, model(reply, number) == "-")
   }
 }
@@ -119,17 +146,24 @@ test "a goodbye adds nothing, or holds up just the shifts that it names" (
 ) {
   if Int(day) < 5 { return }
   reply = drawn.first_items(3).filter(meant => meant.names().all(name => Int(name) < 5))
-  is_expected = reply.any(meant => {
-    meant.kind is :yes | :conditional | :either_or
-      and meant.names().any(name => day.first <= name.first <= day.last)
-  })
+  at = Int(position) % (reply.size + 1)
+
+  // The goodbye may come between a number and the list that it would count.
+  halves = [copy reply[..at], copy reply[at..]]
+  is_held_up = halves.any(half => is_held(half))
+  is_expected = halves.any(half => positions(half).any(it => {
+    half[it].kind is :yes | :conditional | :either_or
+      and not is_a_count(half, it)
+      and half[it].names().any(name => day.first <= name.first <= day.last)
+  }))
 
   var sentences = reply.map(meant => meant.text())
-  sentences.insert(Int(position) % (sentences.size + 1), "See you {day.text}")
+  sentences.insert(at, "See you {day.text}")
   text = sentences.join(". ")
 
   marks = [1, 2, 3, 4, 5].map(number => {
-    if not is_expected and day.first <= number <= day.last { "?" } else { "{model(reply, number)}" }
+    is_in_doubt = not is_expected and day.first <= number <= day.last
+    if is_in_doubt { "?" } else { "{mark_in(reply, number, is_held_up)}" }
   })
 
   is_set_aside = clauses_set_aside(week(), text).has("See you {day.text}")
