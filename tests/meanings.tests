@@ -288,6 +288,34 @@ test "a shift is neither declined for a hedge on the others, nor after a please 
   }
 }
 
+// The coordinator has to read the reply, and until then no shift is booked or turned down.
+fn expect_undecided(shifts: [Shift], reply: Str) {
+  reading = read_reply(shifts, reply) catch _ { panic("the offer is valid") }
+  decided = reading.decisions.filter(it => it.status is not :unanswered | :unclear)
+  expect (reply, decided, reading.set_aside.is_empty()) == (reply, [], false)
+}
+
+test "a refusal that may be asking for a shift decides nothing" (slots: Slots, pick: u8) {
+  pairs: List<Text> = ["Friday Saturday", "Thu  Sun", "weekdays Saturday", "1 2", "4 9", "one two"]
+  pair = pairs[Int(pick) % pairs.size]
+  number = Int(pick) % 7 + 1
+  for refusal in ["No {number}", "NO {number} and 5", "Not {pair}", "I can't do {pair}"] {
+    for frame in ["_ please", "_ pls!", "_, plz", "Please _", "Yes to 3. _ please"] {
+      expect_undecided(offer_of(slots), frame.replace("_", refusal))
+    }
+  }
+}
+
+test "an n that may be an and decides nothing" {
+  frame = each("LIST", "I can do LIST", "LIST please", "Yes to 5. LIST would be fine")
+  names = names_of_shifts.flat_map(it => it) + ["#3", "Friday (2)", "the Friday one"]
+  for first in names {
+    for last in names {
+      expect_undecided(week(), frame.replace("LIST", "{first} n {last}"))
+    }
+  }
+}
+
 test "a shift that comes with an apology isn't booked by the yes to another" {
   for phrase, words in phrases {
     if words is not [:apology] { continue }
