@@ -3,7 +3,7 @@
 ## Open questions
 - **Is a choice among days, or "4 on Saturday", a yes to a day?** We take it that it is, so "Friday or Saturday. The rest are fine" is held. So is "the rest" beside a yes to a day that isn't on offer, or that comes twice. A maybe or a question about a day doesn't count.
 - **Should a count be held if a courtesy comes between it and its list?** We only look at the very next clause, as asked, so "I can do 2, thanks. Tuesday and Friday" still books shift 2. So does "I can do 2. Tuesday. Friday".
-- **Should "No 2 please", "Not Friday Saturday please" and "I can do Fri n Sat" go to the coordinator?** We decline 2 in the first and Saturday in the others, though the volunteer may have meant yes. Only the confirmation tells them so.
+- **Should more refusals with "please" be held?** We hold "No 2, please", though its "please" is a clause of its own. But "No - 2 please", "Not Friday morning Saturday please" and "Not Fri 15th Sat 16th please" still decline all that they name, since they aren't among the wordings that were asked for.
 - **Should an offer that mixes time zones be refused?** We accept it, and judge overlaps by the clock times that it shows. So 9am in New York and 2pm UTC can both be booked, though they're the same moment.
 - **Should "1 or 2. 2 or 3" allow both 1 and 3?** We join choices that share a shift, or whose shifts overlap, so that the scheduler can pick from each list without looking at the others. That's safe, but this volunteer gets one shift where two were possible.
 - **May the scheduler pick 1 from "yes to 1, or maybe 2" before the coordinator has read it?** We take it that it may. The coordinator then has to see from the phrases that 2 was an alternative, and not book it too.
@@ -34,6 +34,8 @@ In rules 1 to 5, "booked" covers the accepted shifts, and whichever one the sche
 - A plain "no" declines every shift. A plain "yes" accepts an offer of one shift, and goes to the coordinator if there are more, or if the reply names a shift that isn't on offer.
 - A later answer never overrides an earlier one. A correction, such as "actually" or "yes 1, sorry 2", goes to the coordinator and holds up every yes, even if it names a shift that isn't on offer.
 - A list goes to the coordinator if a courtesy inside it is at odds with the answer at its end, as in "Friday please Saturday doesn't work". So does an exception to a maybe or a condition.
+- A refusal with "please", "pls" or "plz" is held if it has "no" straight before a number, or two days or two numbers with only spaces between them, as in "No 2 please" and "Not Friday Saturday please".
+- An "n" straight between the names of two shifts is an unknown word, as in "Fri n Sat", unless the reply also has the word "y".
 - A no to part of a group is an exception, as in "Saturday, but not 4". A no to a shift that was offered by number, or to the whole of the group, is a contradiction.
 - A group goes to the coordinator if the reply also picks just some of its shifts, by number or by name, as in "I'm free weekdays. Put me down for Thursday". A list of days is a group too.
 - "The rest" means the rest of the whole offer. With a day straight after it, as in "anything else on Saturday", it goes to the coordinator.

@@ -2,7 +2,7 @@
 
 import ./goodbyes { with_goodbye_apart }
 import ./span { Span }
-import ./tokens { Token, tokenize }
+import ./tokens { Token, may_lack_a_mark, says_please, tokenize }
 import ./vocabulary { Word }
 
 pub data Clause {
@@ -13,6 +13,9 @@ pub data Clause {
   is_question: Bool,
   // It begins with a number and a dot, as "2. 1 and 3" does, and no later line of it does the same.
   is_dotted: Bool,
+  // The "please" may also be just across a comma, as in "No 2, please".
+  has_please: Bool,
+  may_lack_a_mark: Bool,
   // Where its first "see you" was written, in bytes.
   goodbye_start: Size?,
   // The "Saturday" in "see you Saturday". It's left out of the words, since it answers nothing.
@@ -22,6 +25,11 @@ pub data Clause {
 pub fn Clause.has_unknown_words(self) -> Bool { @words.any(word => word.is_unknown()) }
 
 pub fn Clause.has_doubtful_numbers(self) -> Bool { @words.any(word => word is :doubtful(..)) }
+
+// "No 2 please" and "Not Friday Saturday please" may be asking for a shift.
+pub fn Clause.is_a_doubtful_refusal(self) -> Bool {
+  @has_please and @may_lack_a_mark and @words.any(word => word is :answer(:no, _))
+}
 
 // Only a clause like this can offer a choice.
 pub spec fn is_legible(clause: Clause) -> Bool {
@@ -38,7 +46,7 @@ pub spec fn is_firm(clause: Clause) -> Bool {
 pub type Opening = sentence | comma | but
 
 pub fn clauses_of(reply: Str) -> List<Clause> {
-  fragments = split_at_breaks(tokenize(reply))
+  fragments = split_at_breaks(tokenize(reply), reply)
 
   var joined = List<Clause>()
   for at, fragment in fragments {
@@ -49,10 +57,18 @@ pub fn clauses_of(reply: Str) -> List<Clause> {
       clause.phrase.end = fragment.phrase.end
       clause.is_question = clause.is_question or fragment.is_question
       clause.is_dotted = clause.is_dotted and not fragment.is_dotted
+      clause.has_please = clause.has_please or fragment.has_please
+      clause.may_lack_a_mark = clause.may_lack_a_mark or fragment.may_lack_a_mark
       clause.goodbye_start = clause.goodbye_start else fragment.goodbye_start
     } else {
       joined.push(fragment)
     }
+  }
+
+  for at in 1..joined.size {
+    if joined[at].opening is not :comma { continue }
+    if is_only_a_please(joined[at]) { joined[at - 1].has_please = true }
+    if is_only_a_please(joined[at - 1]) { joined[at].has_please = true }
   }
 
   for edit clause in joined {
@@ -62,7 +78,7 @@ pub fn clauses_of(reply: Str) -> List<Clause> {
   joined
 }
 
-fn split_at_breaks(tokens: [Token]) -> List<Clause> {
+fn split_at_breaks(tokens: [Token], reply: Str) -> List<Clause> {
   var fragments = List<Clause>(), opening = Opening.sentence, start = 0
   for at in 0..=tokens.size {
     ending = tokens.get(at)?.word else Word.full_stop
@@ -73,13 +89,14 @@ fn split_at_breaks(tokens: [Token]) -> List<Clause> {
     if not words.is_empty() {
       phrase = Span { start: inside[0].start, end: inside[inside.size - 1].end }
       goodbye_start = inside.first_where(token => token.word is :goodbye)?.start
-      is_dotted = inside[0].is_dotted
       fragments.push(Clause {
         words,
         phrase,
         opening,
         is_question: false,
-        is_dotted,
+        is_dotted: inside[0].is_dotted,
+        has_please: says_please(inside, reply),
+        may_lack_a_mark: may_lack_a_mark(inside, reply),
         goodbye_start,
       })
 
@@ -134,6 +151,10 @@ fn continues_list(before: Clause, after: Clause) -> Bool {
     listed.any(word => word is :also | :otherwise) and not next.any(word => word is :answer(..))
 
   first.names_shifts() and (is_only_a_list(before.words) or is_only_a_list(next) or is_end_of_list)
+}
+
+fn is_only_a_please(clause: Clause) -> Bool {
+  clause.has_please and clause.words.all(word => word.is_courtesy())
 }
 
 fn is_only_a_list(words: [Word]) -> Bool {

@@ -9,8 +9,11 @@ import ./vocabulary { Word }
 
 pub fn set_aside(clause: Clause, reason: Reason, offer: Offer) -> Statement {
   shifts = shifts_mentioned(clause.words, offer)
-  has_doubtful_numbers = clause.has_doubtful_numbers() or may_hide_a_date(clause.words, offer)
-  is_open_ended = clause.has_unknown_words() or has_doubtful_numbers or match reason {
+  is_always_held = clause.has_unknown_words()
+    or clause.has_doubtful_numbers()
+    or clause.is_a_doubtful_refusal()
+    or may_hide_a_date(clause.words, offer)
+  is_open_ended = is_always_held or match reason {
     :unknown_words | :ambiguous => true
     :not_offered => not is_self_contained(clause.words)
     // A day with no shifts may be there for another purpose, as in "Monday?".

@@ -45,6 +45,7 @@ pub fn tokenize(reply: Str) -> List<Token> {
   tokens = with_glosses(tokens, reply)
   tokens = with_bracketed_numbers(tokens, reply)
   tokens = with_ranges(tokens)
+  if not pieces.any(piece => piece.spelling == "y") { tokens = with_n_in_doubt(tokens, reply) }
   tokens = with_runs_of_days(tokens, reply)
   tokens = with_guests(tokens, reply)
   tokens = with_hours(tokens)
@@ -80,6 +81,60 @@ fn with_greetings(take tokens: List<Token>, reply: Str) -> List<Token> {
 
 fn is_please(spelling: Str) -> Bool { spelling is "please" | "pls" | "plz" }
 
+pub fn says_please(tokens: [Token], reply: Str) -> Bool {
+  tokens.any(token => {
+    token.word is :courtesy | :answer(:yes, :before)
+      and token.spelling(reply).words().any(is_please)
+  })
+}
+
+// "No 2" may be short of the dot in "No. 2", and "Friday Saturday" of a comma.
+pub fn may_lack_a_mark(tokens: [Token], reply: Str) -> Bool {
+  for at in 1..tokens.size {
+    (first, second) = (tokens[at - 1], tokens[at])
+    is_numeric = second.word.is_numeric()
+    if is_numeric and first.word is :answer(:no, _) and first.spelling(reply) == "no" {
+      return true
+    }
+
+    is_a_pair = (is_numeric and first.word.is_numeric())
+      or (first.word is :days(_) and second.word is :days(_))
+    if is_a_pair and have_only_spaces_between(first, second, reply) { return true }
+  }
+
+  false
+}
+
+// The mark in "1) 2" has no token.
+fn have_only_spaces_between(first: Token, second: Token, reply: Str) -> Bool {
+  unicode.trim(Span { start: first.end, end: second.start }.text_in(reply)).is_empty()
+}
+
+// The "n" in "Fri n Sat" may be an "and" or a no, so it's made unknown.
+fn with_n_in_doubt(take tokens: List<Token>, reply: Str) -> List<Token> {
+  for at in 1..tokens.size {
+    if not tokens[at].is_n(reply) { continue }
+
+    is_after_a_dot = at > 1 and tokens[at - 1].spelling(reply) == "."
+    is_after_a_name = (is_after_a_dot and tokens[at - 2].is_a_short_day(reply))
+      or tokens[..at].last_where(it => not it.is_padding(reply))?.word.names_shifts() == true
+    next = tokens[at + 1..].first_where(it => not it.is_padding(reply)) else continue
+    if is_after_a_name and next.word.names_shifts() { tokens[at].word = :unknown }
+  }
+
+  tokens
+}
+
+// It may have an apostrophe.
+fn Token.is_n(self, reply: Str) -> Bool {
+  @word is :answer(:no, :either)
+    and split_pieces(@spelling(reply)) is [only]
+    and only.spelling == "n"
+}
+
+// A filler that may be part of a name, as "the" is. The colon in "1: n" isn't.
+fn Token.is_padding(self, reply: Str) -> Bool { @word is :filler and @spelling(reply) != ":" }
+
 // The "am" in "am I needed" is a verb, unlike those in "Sat am I work" and "pm or am I think".
 fn starts_with_am_i(pieces: [Piece], previous: Word?) -> Bool {
   [first, second, ..] = pieces else return false
@@ -99,8 +154,7 @@ fn with_guests(take tokens: List<Token>, reply: Str) -> List<Token> {
     continues_list = tokens.get(at - 1) is some(before)
       and before.word.bounds() is some((_, previous))
       and previous < first
-      // The mark in "1) +2" has no token.
-      and unicode.trim(Span { start: before.end, end: tokens[at].start }.text_in(reply)).is_empty()
+      and have_only_spaces_between(before, tokens[at], reply)
     if not continues_list { tokens[at + 1].word = :doubtful(first, last) }
   }
 
