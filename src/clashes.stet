@@ -3,10 +3,26 @@
 import ./decide { Status }
 import ./offer { Shift }
 
-// Each shift starts before the other ends. This doesn't use the code's own arithmetic on shifts.
+// On the clock, each shift starts before the other ends. This doesn't use the code's own arithmetic
+// on shifts.
 pub spec fn are_simultaneous(a: Shift, b: Shift) -> Bool {
   gap = (b.date.day_number() - a.date.day_number()) * 1440 + b.start - a.start
   -(b.end - b.start).floor_mod(1440) < gap < (a.end - a.start).floor_mod(1440)
+}
+
+// Both shifts are really under way at some moment, whatever their clocks show.
+pub spec fn share_a_moment(a: Shift, b: Shift) -> Bool {
+  max(real_start(a), real_start(b)) < min(real_end(a), real_end(b))
+}
+
+// These two count seconds from 1970 in UTC.
+spec fn real_start(shift: Shift) -> Int {
+  shift.date.day_number() * 86_400 + shift.start * 60 - shift.start_offset
+}
+
+spec fn real_end(shift: Shift) -> Int {
+  minutes = shift.start + (shift.end - shift.start).floor_mod(1440)
+  shift.date.day_number() * 86_400 + minutes * 60 - shift.end_offset
 }
 
 // Whether a different shift at the same time is accepted.

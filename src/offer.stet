@@ -5,11 +5,19 @@ import ./messages { lines_read_back, number_on }
 
 const minutes_per_day = 24 * 60
 
-// Minutes after midnight, on the food bank's own clock.
+// Minutes after midnight, on the clock that the offer shows.
 pub type Minute = Int where 0 <= it < minutes_per_day
 
 // A shift whose end is before its start runs past midnight. The task may be empty.
-pub data Shift { date: time.Date, start: Minute, end: Minute, task: Text }
+pub data Shift {
+  date: time.Date,
+  start: Minute,
+  end: Minute,
+  task: Text,
+  // How many seconds its clock is ahead of UTC. The two differ if the clocks change during it.
+  start_offset: Int = 0,
+  end_offset: Int = 0,
+}
 
 // The end, in minutes after the midnight before the start.
 pub fn Shift.finish(self) -> Int {

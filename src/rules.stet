@@ -2,7 +2,7 @@
 // of read_reply's claims, and "rule 1" and the like are in NOTES.md.
 
 import ./choices { are_listed_apart, is_listed }
-import ./clashes { are_simultaneous }
+import ./clashes { are_simultaneous, share_a_moment }
 import ./decide { Statement, is_firm_offer, is_plain_yes }
 import ./messages { told_booked }
 import ./offer { Shift }
@@ -53,7 +53,9 @@ pub spec fn leaves_just_the_unmentioned(reading: Reading, statements: [Statement
 pub spec fn books_one_shift_at_a_time(reading: Reading, shifts: [Shift]) -> Bool {
   every i in 0..shifts.size {
     every j in 0..shifts.size {
-      not (may_book_both(reading, i + 1, j + 1) and are_simultaneous(shifts[i], shifts[j]))
+      if may_book_both(reading, i + 1, j + 1) {
+        not are_simultaneous(shifts[i], shifts[j]) and not share_a_moment(shifts[i], shifts[j])
+      }
     }
   }
 }

@@ -82,7 +82,8 @@ func (c *call) lendOffer(offer []Shift) (C.shifts_ShiftSlice, error) {
 	shifts := make([]C.shifts_Shift, len(offer))
 	for i, shift := range offer {
 		// The library sees only the two clock times, so it couldn't tell 3 hours from 27.
-		start, end := wallClock(shift.Start), wallClock(shift.End.In(shift.Start.Location()))
+		localEnd := shift.End.In(shift.Start.Location())
+		start, end := wallClock(shift.Start), wallClock(localEnd)
 		if !end.After(start) || end.Sub(start) >= 24*time.Hour {
 			return C.shifts_ShiftSlice{}, shiftError(i+1, ErrLength)
 		}
@@ -92,11 +93,16 @@ func (c *call) lendOffer(offer []Shift) (C.shifts_ShiftSlice, error) {
 
 		year, month, day := start.Date()
 		task, size := c.lend(shift.Task)
+		_, startOffset := shift.Start.Zone()
+		_, endOffset := localEnd.Zone()
 		shifts[i] = C.shifts_Shift{
 			date:  C.shifts_Date{year: C.int64_t(year), month: C.int64_t(month), day: C.int64_t(day)},
 			start: C.int64_t(start.Hour()*60 + start.Minute()),
 			end:   C.int64_t(end.Hour()*60 + end.Minute()),
 			task:  C.shifts_Text{data: task, size: size},
+
+			start_offset: C.int64_t(startOffset),
+			end_offset:   C.int64_t(endOffset),
 		}
 	}
 	return C.shifts_ShiftSlice{data: unsafe.SliceData(shifts), size: C.size_t(len(shifts))}, nil
