@@ -4,7 +4,6 @@
 - **Is a choice among days, or "4 on Saturday", a yes to a day?** We take it that it is, so "Friday or Saturday. The rest are fine" is held. So is "the rest" beside a yes to a day that isn't on offer, or that comes twice. A maybe or a question about a day doesn't count.
 - **Should a count be held if a courtesy comes between it and its list?** We only look at the very next clause, as asked, so "I can do 2, thanks. Tuesday and Friday" still books shift 2. So does "I can do 2. Tuesday. Friday".
 - **Should more refusals with "please" be held?** We hold "No 2, please", though its "please" is a clause of its own. But "No - 2 please", "Not Friday morning Saturday please" and "Not Fri 15th Sat 16th please" still decline all that they name, since they aren't among the wordings that were asked for.
-- **Should an offer that mixes time zones be refused?** We accept it, and judge overlaps by the clock times that it shows. So 9am in New York and 2pm UTC can both be booked, though they're the same moment.
 - **Should "1 or 2. 2 or 3" allow both 1 and 3?** We join choices that share a shift, or whose shifts overlap, so that the scheduler can pick from each list without looking at the others. That's safe, but this volunteer gets one shift where two were possible.
 - **May the scheduler pick 1 from "yes to 1, or maybe 2" before the coordinator has read it?** We take it that it may. The coordinator then has to see from the phrases that 2 was an alternative, and not book it too.
 - **Does "2-4" or "+1" mention those shifts, when it may be hours or a guest?** We take it that it doesn't, so "Friday +1" leaves shift 1 unanswered, and the volunteer isn't asked about it. The coordinator reads the clause either way.
@@ -17,11 +16,12 @@ In rules 1 to 5, "booked" covers the accepted shifts, and whichever one the sche
 2. If I offer one shift or another, I'm never booked for both.
 3. A shift that I didn't mention stays unanswered.
 4. If any word of my reply is unknown, I'm booked for nothing, not even by a choice, and the coordinator gets that clause as I wrote it.
-5. I'm never booked for two shifts at the same time.
+5. I'm never booked for two shifts at the same moment, whatever time zones they were given in.
 6. The confirmation tells me that I'm booked for just the shifts that were accepted, by the numbers that the offer gave them.
 
 ## Other rules
 - An offer needs at least one shift. Each has to last less than a day, and its task has to be one line. A shift that runs past midnight belongs to the day that it starts on.
+- An offer is refused if two of its shifts really overlap, ignoring seconds, but their clock times as shown don't. Shifts whose clock times overlap count as overlapping, even if they really don't.
 - Each reply is read by itself, in English. Combining it with the volunteer's earlier replies is up to the scheduler.
 - A clause ends at punctuation, a line break or "but". A comma, the dot of "Thurs." or the bracket of "1)" inside a list doesn't end one, and a condition that opens a sentence keeps that sentence together.
 - If a no or a maybe could cover all of a list or just one end of it, as in "2 and the rest are no good", the clause goes to the coordinator.

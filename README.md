@@ -45,6 +45,8 @@ if err != nil {
 fmt.Println(reading.Decisions[0].Status, reading.NeedsCoordinator()) // accepted false
 ```
 
+Each shift is shown on the clock of its start's time zone. If two really overlap but their clock times don't, as with 9am in New York and 2pm UTC, both calls fail with `ErrHiddenOverlap`, and the error's text gives the two numbers. Test for it with `errors.Is`.
+
 | Status | As in | What the scheduler does |
 |-|-|-|
 | `Accepted` | "1 and 3", "Friday works", "all but 2" | Books it |
@@ -65,7 +67,7 @@ The library turns a reply into clauses, turns those into statements (a yes, a no
 Say that the scheduler books every accepted shift, and any one from each list in `Choices`. Whichever it picks:
 - Each shift that it books is covered by a yes or a choice, and by no refusal, condition or unclear statement. It books nothing if a condition or an unclear clause was found to bear on the whole reply. (Rule 1 in NOTES.md.)
 - It never books two shifts of one choice, since none of them is accepted, and those that can still be picked are all in one list. (Rule 2.)
-- It never books two shifts that overlap, or one shift twice. (Rule 5.)
+- It never books two shifts that overlap, on the clock or in real time, or one shift twice. (Rule 5.)
 - If a word wasn't recognized, or a range was found to be possible hours, or a number to be possible guests, it books nothing, and that clause is returned in `SetAside`. (Rule 4.)
 
 Also:
@@ -74,7 +76,7 @@ Also:
 - A shift is unanswered exactly when no statement covers it. (Rule 3.)
 - No yes or choice comes from a clause that was found to be a question. No yes comes from one that was found to have a condition such as "if needed".
 - In the confirmation's text, the lines under "You're booked for:" are those of the accepted shifts, once each and in order. Every numbered line is the offer's own line for that number, so no task or quoted phrase can add one. (Rule 6.)
-- The exports fail exactly when the offer has no shifts, a shift with no length, or a task that isn't one printable line.
+- The exports fail exactly when the offer has no shifts, a shift with no length, a task that isn't one printable line, or two shifts that really overlap though their clock times don't.
 - No index or sum can go out of range. Three assumptions about the library's own positions are checked at run time, and would come back to Go as an error.
 
 ## What's only tested
@@ -84,12 +86,10 @@ These are only tested too:
 - That two lists in `Choices` are joined only when they have to be.
 - Whether a shift that's held back is called declined, contradicted, conditional or unclear, and its `Phrases`.
 - The rest of the wording of the offer and the confirmation, including dates and times. The proof only ends a line at a line feed, so other kinds of line break are left to tests.
-- The Go package.
+- The Go package, which works out each shift's clock times and its offsets from UTC.
 
 ## Where the rules stop
 The library can't check what the coordinator books by hand. A shift that's in doubt may overlap an accepted one, or be the other half of an either-or that the scheduler has picked from, as 2 is in "yes to 1, or maybe 2".
-
-Overlaps are judged by the clock times that the offer shows, so give all of an offer's shifts in one time zone.
 
 An unclear clause of known words that seems to be about other shifts doesn't hold up a yes, as in "Yes to 1. Friday?". The coordinator still gets that clause.
 

@@ -15,6 +15,16 @@ pub spec fn share_a_moment(a: Shift, b: Shift) -> Bool {
   max(real_start(a), real_start(b)) < min(real_end(a), real_end(b))
 }
 
+pub spec fn is_a_hidden_overlap(a: Shift, b: Shift) -> Bool {
+  share_a_moment(a, b) and not are_simultaneous(a, b)
+}
+
+pub spec fn has_a_hidden_overlap(shifts: [Shift]) -> Bool {
+  any j in 0..shifts.size {
+    any i in 0..j { is_a_hidden_overlap(shifts[i], shifts[j]) }
+  }
+}
+
 // These two count seconds from 1970 in UTC.
 spec fn real_start(shift: Shift) -> Int {
   shift.date.day_number() * 86_400 + shift.start * 60 - shift.start_offset

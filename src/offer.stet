@@ -1,6 +1,7 @@
 // The shifts on offer, and how they're written in a text message.
 
 import time
+import ./clashes { has_a_hidden_overlap, is_a_hidden_overlap }
 import ./messages { lines_read_back, number_on }
 
 const minutes_per_day = 24 * 60
@@ -35,16 +36,29 @@ pub fn Shift.overlaps(self, other: Shift) -> Bool {
   @is_under_way(other.begins()) or other.is_under_way(@begins())
 }
 
-// Why an offer was refused. A case's number is that of the shift at fault.
-pub type OfferError = no_shifts | no_length(Int) | unprintable_task(Int)
+// Seconds from 1970 in UTC. They're wide enough for any offset.
+data RealTime { start: i128, end: i128 }
+
+fn Shift.real_time(self) -> RealTime {
+  RealTime { start: i128(@begins()) * 60 - @start_offset, end: i128(@ends()) * 60 - @end_offset }
+}
+
+// Why an offer was refused. A case's numbers are those of the shifts at fault.
+pub type OfferError =
+  | no_shifts
+  | no_length(Int)
+  | unprintable_task(Int)
+  // The two really overlap, though their clock times don't.
+  | hidden_overlap(Int, Int)
 
 // A shift's number is its position in the list, counted from 1.
 pub type Offer { pub readonly shifts: List<Shift> }
   claim every shift in @shifts { shift.start != shift.end and not shift.task.has('\n') }
+  claim not has_a_hidden_overlap(@shifts)
 
 pub fn Offer.new(shifts: [Shift]) -> Offer fails OfferError {
   claim fails
-    == (shifts.is_empty() or any shift in shifts {
+    == (shifts.is_empty() or has_a_hidden_overlap(shifts) or any shift in shifts {
       shift.start == shift.end or shift.task.char_list().any(c => c.is_unsafe_to_print())
     })
 
@@ -60,7 +74,37 @@ pub fn Offer.new(shifts: [Shift]) -> Offer fails OfferError {
     }
   }
 
+  // Replies are judged by clock times, so a yes to both of these would book both.
+  if hidden_overlap(shifts) is some((first, second)) {
+    fail OfferError.hidden_overlap(first + 1, second + 1)
+  }
+
   Offer { shifts: copy shifts }
+}
+
+// Returns the positions of two shifts that really overlap, though their clock times don't.
+fn hidden_overlap(shifts: [Shift]) -> (Size, Size)? {
+  proved require every shift in shifts { shift.start != shift.end }
+  claim (result is none) == not has_a_hidden_overlap(shifts)
+  claim if result is some((i, j)) {
+    i < j < shifts.size and is_a_hidden_overlap(shifts[i], shifts[j])
+  }
+
+  // Most offers are all on one clock, and needn't be searched pair by pair.
+  offset = try shifts.first()?.start_offset
+  if shifts.all(shift => shift.start_offset == offset and shift.end_offset == offset) {
+    return none
+  }
+
+  times = shifts.map(shift => shift.real_time())
+  for j, later in times {
+    for i, earlier in times[..j] {
+      is_real = max(earlier.start, later.start) < min(earlier.end, later.end)
+      if is_real and not shifts[i].overlaps(shifts[j]) { return (i, j) }
+    }
+  }
+
+  none
 }
 
 pub fn Offer.has(self, number: Int) -> Bool { 1 <= number <= @shifts.size }

@@ -30,3 +30,17 @@ test "an offer that would mislead is refused" {
   line_break = each("\n", "\r", "\u{2028}")
   expect write_offer([shift_on(14, 9, 12, "Van{line_break}2) Fri")]) fails :unprintable_task(1)
 }
+
+test "an overlap that the clock times hide is refused" {
+  new_york = Shift { ..shift_on(14, 9, 12), start_offset: -5 * 3600, end_offset: -5 * 3600 }
+  expect write_offer([
+    shift_on(13, 9, 12),
+    new_york,
+    shift_on(15, 9, 12),
+    shift_on(14, 16, 20),
+  ]) fails :hidden_overlap(2, 4)
+
+  // The first of these follows it, and the others overlap it on the clock.
+  other = each(shift_on(14, 17, 20), shift_on(14, 9, 12), shift_on(14, 11, 15))
+  expect write_offer([new_york, other]).lines().size == 4
+}

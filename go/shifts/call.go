@@ -117,6 +117,9 @@ func offerError(failure *C.shifts_OfferError) error {
 		return shiftError(int(*number), ErrLength)
 	case C.shifts_OfferError_unprintable_task:
 		return shiftError(int(*number), ErrTask)
+	case C.shifts_OfferError_hidden_overlap:
+		numbers := unsafe.Slice(number, 2)
+		return fmt.Errorf("shifts %d and %d: %w", numbers[0], numbers[1], ErrHiddenOverlap)
 	}
 	panic("shifts: the library has an OfferError that this package doesn't know")
 }

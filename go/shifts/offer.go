@@ -19,6 +19,9 @@ var (
 	ErrNoShifts = errors.New("an offer needs at least one shift")
 	ErrLength   = errors.New("a shift must end after it starts, and less than a day later")
 	ErrTask     = errors.New("a task must be one line of printable text")
+
+	// This takes a mix of time zones, or a change of the clocks during a shift.
+	ErrHiddenOverlap = errors.New("two shifts must not overlap unless their clock times show it")
 )
 
 // WriteOffer returns the text to send. The shifts are numbered from 1, in the order given.

@@ -1,7 +1,9 @@
 package shifts
 
 import (
+	"errors"
 	"math/rand"
+	"strings"
 	"testing"
 	"time"
 	_ "time/tzdata"
@@ -30,7 +32,7 @@ func TestAnOverlapThatTheClocksHideIsRefused(t *testing.T) {
 	_, writeErr := WriteOffer(offer)
 	_, readErr := ReadReply(offer, "1 and 2")
 	for _, err := range []error{writeErr, readErr} {
-		if err == nil {
+		if !errors.Is(err, ErrHiddenOverlap) || !strings.HasPrefix(err.Error(), "shifts 1 and 2: ") {
 			t.Errorf("got %v", err)
 		}
 	}
@@ -88,10 +90,13 @@ func TestNobodyIsBookedTwiceInAnyZones(t *testing.T) {
 	for run := range 20_000 {
 		a, b := drawShift(random, nights[run%2], zones), drawShift(random, nights[run%2], zones)
 		reading, err := ReadReply([]Shift{a, b}, "1 and 2")
+		if err != nil && !errors.Is(err, ErrHiddenOverlap) {
+			t.Fatalf("%v and %v: %v", a, b, err)
+		}
 		hasBoth := err == nil && reading.Decisions[0].Status == Accepted && reading.Decisions[1].Status == Accepted
 
 		isReal, isShown := overlap(a, b, really), overlap(a, b, asShown)
-		if hasBoth != (!isReal && !isShown) || (err != nil) != (isReal && !isShown) {
+		if hasBoth != (!isReal && !isShown) || errors.Is(err, ErrHiddenOverlap) != (isReal && !isShown) {
 			t.Fatalf("%v and %v: got %v, %v", a, b, reading.Decisions, err)
 		}
 	}
