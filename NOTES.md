@@ -4,10 +4,6 @@
 - **Is a choice among days, or "4 on Saturday", a yes to a day?** We take it that it is, so "Friday or Saturday. The rest are fine" is held. So is "the rest" beside a yes to a day that isn't on offer, or that comes twice. A maybe or a question about a day doesn't count.
 - **Should a count be held if a courtesy comes between it and its list?** We only look at the very next clause, as asked, so "I can do 2, thanks. Tuesday and Friday" still books shift 2. So does "I can do 2. Tuesday. Friday".
 - **Should more refusals with "please" be held?** We hold "No 2, please", though its "please" is a clause of its own. But "No - 2 please", "Not Friday morning Saturday please" and "Not Fri 15th Sat 16th please" still decline all that they name, since they aren't among the wordings that were asked for.
-- **Should "1 or 2. 2 or 3" allow both 1 and 3?** We join choices that share a shift, or whose shifts overlap, so that the scheduler can pick from each list without looking at the others. That's safe, but this volunteer gets one shift where two were possible.
-- **May the scheduler pick 1 from "yes to 1, or maybe 2" before the coordinator has read it?** We take it that it may. The coordinator then has to see from the phrases that 2 was an alternative, and not book it too.
-- **Does "2-4" or "+1" mention those shifts, when it may be hours or a guest?** We take it that it doesn't, so "Friday +1" leaves shift 1 unanswered, and the volunteer isn't asked about it. The coordinator reads the clause either way.
-- **Does "4 please, hopefully see you Saturday" book 4?** A goodbye should add nothing here, but rule 1 forbids booking a yes that may have a condition. So it goes to the coordinator, and holds up Saturday.
 
 ## Rules that must always hold
 In rules 1 to 5, "booked" covers the accepted shifts, and whichever one the scheduler picks from each list of choices.
@@ -40,7 +36,7 @@ In rules 1 to 5, "booked" covers the accepted shifts, and whichever one the sche
 - A group goes to the coordinator if the reply also picks just some of its shifts, by number or by name, as in "I'm free weekdays. Put me down for Thursday". A list of days is a group too.
 - "The rest" means the rest of the whole offer. With a day straight after it, as in "anything else on Saturday", it goes to the coordinator.
 - A clause with a yes to, or a choice among, "the rest" or the like is held if the reply also says yes to a day or a date, as in "On Saturday, I can't do 4 but the others are fine".
-- An either-or books neither shift, and the scheduler picks one. A shift that's contradicted, conditional or unclear is left out of the choice, so "2 or 3, not 3" leaves only 2 to pick.
+- An either-or books neither shift, and the scheduler picks one. A shift that's contradicted, conditional or unclear is left out of the choice, so "2 or 3, not 3" leaves only 2 to pick, and the scheduler may pick 1 from "yes to 1, or maybe 2".
 - The spec's example accepts 1 and 3, declines Saturday, and leaves Friday morning conditional.
 - An "or" in a list makes the whole list a choice. An "or" before another yes makes one choice of everything that the reply offers.
 - A yes to shifts that overlap is a choice between them. If the reply casts doubt on one of the two, the other is accepted.

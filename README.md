@@ -80,7 +80,7 @@ Also:
 - No index or sum can go out of range. Three assumptions about the library's own positions are checked at run time, and would come back to Go as an error.
 
 ## What's only tested
-**Understanding English isn't proved:** splitting a reply into clauses, recognizing words, and working out what kind of statement each makes and which shifts it covers. That includes spotting either-ors, corrections, hours, guests, counts, dates, goodbyes and a pick from a group, and what "either" or "the rest" refers to. So none of the six rules is proved of what the volunteer meant. It's tested on about 400 written replies, on many wordings of one meaning, on generated replies against a model, and on jumbles of known words. The last two also run on drawn offers, with overlaps, shifts past midnight and a second week.
+**Understanding English isn't proved:** splitting a reply into clauses, recognizing words, and working out what kind of statement each makes and which shifts it covers. That includes spotting either-ors, corrections, hours, guests, counts, dates, goodbyes, refusals that may be requests and a pick from a group, and what "either" or "the rest" refers to. So none of the six rules is proved of what the volunteer meant. It's tested on about 500 written replies, on many wordings of one meaning, on generated replies against a model, and on jumbles of known words. The last two also run on drawn offers, with overlaps, shifts past midnight and a second week.
 
 These are only tested too:
 - That two lists in `Choices` are joined only when they have to be.
