@@ -1,12 +1,13 @@
 # Notes
 
 ## Open questions
-- **Is a choice among days, or "4 on Saturday", a yes to a day?** We take it that it is, so "Friday or Saturday. The rest are fine" is held. So is "the rest" beside a yes to a day that isn't on offer, or that comes twice. A maybe or a question about a day doesn't count.
-- **Should a count be held if a courtesy comes between it and its list?** We only look at the very next clause, as asked, so "I can do 2, thanks. Tuesday and Friday" still books shift 2. So does "I can do 2. Tuesday. Friday".
-- **Should more refusals with "please" be held?** We hold "No 2, please", though its "please" is a clause of its own. But "No - 2 please", "Not Friday morning Saturday please" and "Not Fri 15th Sat 16th please" still decline all that they name, since they aren't among the wordings that were asked for.
+- **Is a second name part of the first?** We take it that it is, if it has a task or a time, so "2 (sorting)" books 2 though two shifts have that task. It has to fit all that a plain day or number names, so "Saturday (sorting)" is held, as "Saturday, 1pm" is.
+- **Is a name with a day, or "the rest", "another kind of name"?** We take it that both are, so "Front desk, and packing on Friday", "Saturday 9am and 1pm" and "Packing please, the rest are fine" are held.
+- **Should a number beside a clock time be read as a shift?** It may be an hour, so we hold "Saturday at 9 or 1", "Can't do 1 or 5pm" and "Not 5pm. 2-4 please", though the ticket doesn't list them.
+- **Is "please" a tick on a pasted line?** We don't count it as an answer. But if it comes before the last pasted line, the lines without one are held.
 
 ## Rules that must always hold
-In rules 1 to 5, "booked" covers the accepted shifts, and whichever one the scheduler picks from each list of choices.
+In all but rule 6, "booked" covers the accepted shifts, and whichever one the scheduler picks from each list of choices.
 
 1. I'm booked only for a shift that I said yes to, with no condition, and with nothing else in my reply against it. A goodbye, my hours or a guest never adds one.
 2. If I offer one shift or another, I'm never booked for both.
@@ -14,9 +15,12 @@ In rules 1 to 5, "booked" covers the accepted shifts, and whichever one the sche
 4. If any word of my reply is unknown, I'm booked for nothing, not even by a choice, and the coordinator gets that clause as I wrote it.
 5. I'm never booked for two shifts at the same moment, whatever time zones they were given in.
 6. The confirmation tells me that I'm booked for just the shifts that were accepted, by the numbers that the offer gave them.
+7. A task or a time books me only for a shift that fits it, and that fits the day that I gave with it.
+8. I'm never booked for a shift that's under way at a clock time that I refused.
+9. A reply that needed no coordinator before tasks, clock times and pasted lines were read is read just as it was then, whatever the tasks are called.
 
 ## Other rules
-- An offer needs at least one shift. Each has to last less than a day, and its task has to be one line. A shift that runs past midnight belongs to the day that it starts on.
+- An offer needs at least one shift. Each has to last less than a day, and its task and each of the task's other names have to be one printable line. A blank name is ignored. A shift that runs past midnight belongs to the day that it starts on.
 - An offer is refused if two of its shifts really overlap, ignoring seconds, but their clock times as shown don't. Shifts whose clock times overlap count as overlapping, even if they really don't.
 - Each reply is read by itself, in English. Combining it with the volunteer's earlier replies is up to the scheduler.
 - A clause ends at punctuation, a line break or "but". A comma, the dot of "Thurs." or the bracket of "1)" inside a list doesn't end one, and a condition that opens a sentence keeps that sentence together.
@@ -35,7 +39,7 @@ In rules 1 to 5, "booked" covers the accepted shifts, and whichever one the sche
 - A no to part of a group is an exception, as in "Saturday, but not 4". A no to a shift that was offered by number, or to the whole of the group, is a contradiction.
 - A group goes to the coordinator if the reply also picks just some of its shifts, by number or by name, as in "I'm free weekdays. Put me down for Thursday". A list of days is a group too.
 - "The rest" means the rest of the whole offer. With a day straight after it, as in "anything else on Saturday", it goes to the coordinator.
-- A clause with a yes to, or a choice among, "the rest" or the like is held if the reply also says yes to a day or a date, as in "On Saturday, I can't do 4 but the others are fine".
+- A clause with a yes to, or a choice among, "the rest" or the like is held if the reply also says yes to a day or a date, as in "On Saturday, I can't do 4 but the others are fine". A choice among days counts, and so do "4 on Saturday" and a day that isn't on offer, but a maybe or a question doesn't.
 - An either-or books neither shift, and the scheduler picks one. A shift that's contradicted, conditional or unclear is left out of the choice, so "2 or 3, not 3" leaves only 2 to pick, and the scheduler may pick 1 from "yes to 1, or maybe 2".
 - The spec's example accepts 1 and 3, declines Saturday, and leaves Friday morning conditional.
 - An "or" in a list makes the whole list a choice. An "or" before another yes makes one choice of everything that the reply offers.
@@ -49,15 +53,38 @@ In rules 1 to 5, "booked" covers the accepted shifts, and whichever one the sche
 - "Mornings" with no day means all of the offer's mornings. If it's a yes and the reply offers other shifts too, or names any that aren't on offer, it may be narrowing them, so it goes to the coordinator. So do "all" and "only".
 - "Friday morning and evening" is all about Friday, but "Friday morning and evenings" goes to the coordinator.
 - "Either" or "any" by itself chooses among the shifts that the reply offers, or else among all of them. But that goes to the coordinator if the reply names a shift that isn't on offer, or refuses several, as in "I can't do 1 and 2, but either is fine".
-- A "see you" with a day, a date, a part of the day or a number books nothing. It adds nothing if the rest of the reply offers one of its shifts, by a yes, a choice or a condition. Otherwise it goes to the coordinator, and holds up only the shifts that it names.
+- A "see you" with a day, a date, a part of the day, a time, a task or a number books nothing. It adds nothing if the rest of the reply offers one of its shifts, by a yes, a choice or a condition. Otherwise it goes to the coordinator, and holds up only the shifts that it names.
 - A "see you" with a question, an unknown word, or a no, a maybe or a condition of its own is an unclear clause like any other. So are days that trail one, as in "see you Thursday, Saturday too".
 - An "all" that may be addressing the readers goes to the coordinator, as in "Thanks, all!" and "Hi all but 2".
 - A question goes to the coordinator, and so does a clause that names a number, a day or a part of the day that isn't on offer.
 - So does a number that may be a count, a time or a date, as in "2 shifts", "one or two", "2, Thursday and Saturday", "Saturday 2" and "the 2nd".
-- A clause that offers just one number, 2 or more, is held if the next clause offers a list of just that many days, dates or numbers, as in "I can do 2. Tuesday and Friday". That's so whatever punctuation ends it, unless "shift" or the like comes straight before the number, or it begins a line as "2)".
+- A clause that offers just one number, 2 or more, is held if the next clause offers a list of just that many days, dates, times, tasks or numbers, as in "I can do 2. Tuesday and Friday". That's so whatever punctuation ends it, unless "shift" or the like comes straight before the number, or it begins a line as "2)".
 - In such a list, a range counts as its numbers, and a second name doesn't count. A choice, a maybe or a question offers its shifts too, even if they aren't on offer.
 - A number may be a date if it's listed with one, as in "Jan 2 and 4", if it's half of an offered date, as in "1/4", or if only a date on offer has that number. Its clause goes to the coordinator and holds up every yes, unless "shift" or the like comes straight before it.
-- If a reply names a day, a date or a part of the day anywhere, a range such as "2-4" may be hours, unless "shift", "shifts", "number", "numbers" or "#" comes straight before it. Any other "2-4" is a range of shifts, unless one starts at 2 o'clock.
+- If a reply names a day, a date, a part of the day or a clock time anywhere, a range such as "2-4" that isn't read as a time may still be hours, unless "shift", "shifts", "number", "numbers" or "#" comes straight before it. Any other "2-4" is a range of shifts, unless one starts at 2 o'clock.
 - A number straight after "+" or "plus" may count guests, unless a smaller shift number comes straight before the sign, as in "1+3".
 - A clause with such hours or guests goes to the coordinator, decides nothing and holds up every yes. Those numbers mention no shift, though "the rest" leaves them out.
-- Tasks, clock times, "today" and "tomorrow" are unknown words.
+- "Today", "tomorrow", "from", "until", "before" and "after" are unknown words.
+
+### Tasks and times
+- A task or a clock time names shifts wherever a day can, including in an exception, a goodbye or a second name. "Shift" or "shifts" may follow it.
+- A task, or one of its other names, has to be written whole, in capitals or not. The longest wording wins. But a name that's all known wording, such as "Mornings" or "Noon", isn't read as a task, and nor is one inside a known phrase, such as the "help" of "I can help".
+- A time is written as "9am", "9 am", "9 a.m.", "9:30am", "9.30am", "13:00" or "noon", with or without "at". It names the shifts that start just then. Two that are joined by a dash or "to" name those that start and end just then.
+- The "am" or "pm" may be left out after "at", after minutes, at the start of a range, or in a range straight beside a day or a date. Either half of the day then fits, except that "09:00" is in the morning.
+- A day or a date, a part of the day, a time and a task, side by side in any order, make one name for the shifts that fit them all. A number before it, or a second name, is part of it too.
+- A clause with such a name is held in each of these cases, where "offered" means by a yes, a choice or a condition:
+  - The name fits no shift, even in a question or a goodbye.
+  - It's offered and fits several shifts, with no "both", "all", "any" or "either" before its list. A no declines them all.
+  - It's offered with no day, date or number of its own, and the reply also offers anything that it doesn't fit, by another kind of name. Tasks are one kind, and times another.
+  - It's in a list of days, and its task or time would change what another day names. A day's own task, or own time, keeps another from applying to it.
+  - It refuses or asks about a time, and a shift that it doesn't name is under way at some moment of that time. With no day or number, that's on any day, and with no "am" or "pm", in either half of it.
+  - It's refused, and may belong to a day or a number in its list, as in "Can't do Saturday, 9am" and "Not Saturday 1pm or 9am".
+  - It's offered or refused, and its day is on two different Saturdays, say, that both fit.
+  - A number beside it may be a count or an hour, as in "2 sorting shifts", "1 or 5pm" and "Saturday at 9 or 1". After a time with "am" or "pm", that's only so if a shift starts at that hour.
+  - The clause is unclear in any other way, unless it's just a question, as in "Yes to 1. Packing?".
+- An exception only covers the list that it follows, so "Saturday except 9am" says nothing about Friday at 9am.
+
+### Pasted lines
+- A whole line of the offer, with its number, is read as "shift 4" would be, whatever its task says. Capitals, spaces, the kind of dash and the bracket after the number don't matter.
+- A yes, a no, a maybe or a condition on that line covers only that shift, even after a comma.
+- A pasted line with no answer is held if another has one, or if every line of the offer is pasted, even if there's only one.
