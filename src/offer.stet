@@ -15,6 +15,8 @@ pub data Shift {
   start: Minute,
   end: Minute,
   task: Text,
+  // What else a volunteer may call the task. These are never shown.
+  other_names: List<Text> = [],
   // How many seconds its clock is ahead of UTC. The two differ if the clocks change during it.
   start_offset: Int = 0,
   end_offset: Int = 0,
@@ -59,7 +61,9 @@ pub type Offer { pub readonly shifts: List<Shift> }
 pub fn Offer.new(shifts: [Shift]) -> Offer fails OfferError {
   claim fails
     == (shifts.is_empty() or has_a_hidden_overlap(shifts) or any shift in shifts {
-      shift.start == shift.end or shift.task.char_list().any(c => c.is_unsafe_to_print())
+      shift.start == shift.end
+        or shift.task.char_list().any(c => c.is_unsafe_to_print())
+        or any name in shift.other_names { name.char_list().any(c => c.is_unsafe_to_print()) }
     })
 
   claim if succeeds { result.shifts == shifts }
@@ -69,7 +73,7 @@ pub fn Offer.new(shifts: [Shift]) -> Offer fails OfferError {
     if shift.start == shift.end { fail OfferError.no_length(index + 1) }
 
     // A line break in a task could pass for another numbered shift.
-    if shift.task.char_list().any(c => c.is_unsafe_to_print()) {
+    if is_unprintable(shift.task) or shift.other_names.any(name => is_unprintable(name)) {
       fail OfferError.unprintable_task(index + 1)
     }
   }
@@ -81,6 +85,8 @@ pub fn Offer.new(shifts: [Shift]) -> Offer fails OfferError {
 
   Offer { shifts: copy shifts }
 }
+
+fn is_unprintable(text: Str) -> Bool { text.char_list().any(c => c.is_unsafe_to_print()) }
 
 // Returns the positions of two shifts that really overlap, though their clock times don't.
 fn hidden_overlap(shifts: [Shift]) -> (Size, Size)? {

@@ -1,4 +1,4 @@
-import /shifts { write_offer }
+import /shifts { read_reply, write_offer }
 import /src/offer { Shift }
 import ./samples { shift_on, week }
 
@@ -29,6 +29,19 @@ test "an offer that would mislead is refused" {
 
   line_break = each("\n", "\r", "\u{2028}")
   expect write_offer([shift_on(14, 9, 12, "Van{line_break}2) Fri")]) fails :unprintable_task(1)
+}
+
+test "a task's other names are never shown" {
+  named = week().map(shift => Shift { ..shift, other_names: ["driving", "", "  "] })
+  expect write_offer(named) == write_offer(week())
+  expect read_reply(named, "1, not 4") == read_reply(week(), "1, not 4")
+}
+
+test "another name that isn't one printable line is refused, as a task is" {
+  name = each("van\n2) Fri", "\n", "van\u{2028}", "\u{202E}van")
+  shifts = [shift_on(13, 9, 12), Shift { ..shift_on(14, 9, 12), other_names: ["driving", name] }]
+  expect write_offer(shifts) fails :unprintable_task(2)
+  expect read_reply(shifts, "1") fails :unprintable_task(2)
 }
 
 test "an overlap that the clock times hide is refused" {

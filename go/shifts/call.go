@@ -12,6 +12,7 @@ import (
 	_ "embed"
 	"fmt"
 	"runtime"
+	"slices"
 	"time"
 	"unicode/utf8"
 	"unsafe"
@@ -56,6 +57,22 @@ func (c *call) lend(text string) (*C.char, C.size_t) {
 	return (*C.char)(unsafe.Pointer(data)), C.size_t(len(text))
 }
 
+func (c *call) lendAll(texts []string) C.shifts_TextList {
+	if len(texts) == 0 {
+		return C.shifts_TextList{}
+	}
+	list := make([]C.shifts_Text, len(texts))
+	for i, text := range texts {
+		list[i].data, list[i].size = c.lend(text)
+	}
+	c.pinner.Pin(&list[0])
+	return C.shifts_TextList{data: &list[0], size: C.size_t(len(list))}
+}
+
+func isNotUTF8(text string) bool {
+	return !utf8.ValidString(text)
+}
+
 func goText(text C.shifts_Text) string {
 	return string(unsafe.Slice((*byte)(unsafe.Pointer(text.data)), text.size))
 }
@@ -87,7 +104,7 @@ func (c *call) lendOffer(offer []Shift) (C.shifts_ShiftSlice, error) {
 		if !end.After(start) || end.Sub(start) >= 24*time.Hour {
 			return C.shifts_ShiftSlice{}, shiftError(i+1, ErrLength)
 		}
-		if !utf8.ValidString(shift.Task) {
+		if isNotUTF8(shift.Task) || slices.ContainsFunc(shift.OtherNames, isNotUTF8) {
 			return C.shifts_ShiftSlice{}, shiftError(i+1, ErrTask)
 		}
 
@@ -101,6 +118,7 @@ func (c *call) lendOffer(offer []Shift) (C.shifts_ShiftSlice, error) {
 			end:   C.int64_t(end.Hour()*60 + end.Minute()),
 			task:  C.shifts_Text{data: task, size: size},
 
+			other_names:  c.lendAll(shift.OtherNames),
 			start_offset: C.int64_t(startOffset),
 			end_offset:   C.int64_t(endOffset),
 		}

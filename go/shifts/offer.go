@@ -12,6 +12,10 @@ import (
 type Shift struct {
 	Start, End time.Time
 	Task       string
+
+	// OtherNames are what else a reply may call the task, such as "driving" for "Deliveries".
+	// They're never shown. A blank one is ignored, and one that can't be printed is an ErrTask.
+	OtherNames []string
 }
 
 // These are the reasons that an offer is refused. Test for them with errors.Is.

@@ -54,6 +54,21 @@ func TestBadOffersAreRefused(t *testing.T) {
 	}
 }
 
+func TestABadOtherNameIsRefusedByBothCalls(t *testing.T) {
+	for _, name := range []string{"van\n3) Sat", "caf\xe9"} {
+		offer := []Shift{shiftOn(13, 9, 12, "Sorting"), shiftOn(14, 9, 12, "Deliveries")}
+		offer[1].OtherNames = []string{"", "driving", name}
+
+		_, writeErr := WriteOffer(offer)
+		_, readErr := ReadReply(offer, "1")
+		for _, err := range []error{writeErr, readErr} {
+			if !errors.Is(err, ErrTask) || !strings.HasPrefix(err.Error(), "shift 2: ") {
+				t.Errorf("%q: got %v", name, err)
+			}
+		}
+	}
+}
+
 func TestAnImpossibleYearIsAnErrorAndNotACrash(t *testing.T) {
 	start := time.Date(10_000, time.January, 1, 9, 0, 0, 0, local)
 	if text, err := WriteOffer([]Shift{{Start: start, End: start.Add(time.Hour)}}); err == nil {
