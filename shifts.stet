@@ -27,7 +27,7 @@ export fn write_offer(shifts: [Shift]) -> Text fails OfferError {
 export fn read_reply(shifts: [Shift], reply: Str) -> Reading fails OfferError {
   claim fails == (Offer.new(shifts) fails _)
   claim if succeeds {
-    statements = statements_of(clauses_of(reply), Offer.new(shifts))
+    statements = statements_of(clauses_of(reply, Offer.new(shifts)), Offer.new(shifts))
     result.decisions.size == shifts.size
       and rules.accepts_just_the_plain_yeses(result, statements, shifts)
       and rules.lists_just_the_open_offers(result, statements, shifts)
@@ -48,7 +48,7 @@ export fn read_reply(shifts: [Shift], reply: Str) -> Reading fails OfferError {
   }
 
   claim if succeeds {
-    every clause in clauses_of(reply) {
+    every clause in clauses_of(reply, Offer.new(shifts)) {
       if clause.has_unknown_words() or clause.has_doubtful_numbers() {
         result.set_aside.any(it => it.phrase == clause.phrase.text_in(reply))
       }
@@ -58,7 +58,7 @@ export fn read_reply(shifts: [Shift], reply: Str) -> Reading fails OfferError {
   // Whatever else it says, a reply with an unknown word, or what may be hours or guests, books
   // nothing.
   claim if succeeds {
-    every clause in clauses_of(reply) {
+    every clause in clauses_of(reply, Offer.new(shifts)) {
       if clause.has_unknown_words() or clause.has_doubtful_numbers() {
         every number: Int { not rules.may_book(result, number) }
       }
@@ -66,5 +66,5 @@ export fn read_reply(shifts: [Shift], reply: Str) -> Reading fails OfferError {
   }
 
   offer = Offer.new(shifts)
-  Reading.new(statements_of(clauses_of(reply), offer), reply, offer)
+  Reading.new(statements_of(clauses_of(reply, offer), offer), reply, offer)
 }

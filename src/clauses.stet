@@ -1,6 +1,7 @@
 // Splits a reply into clauses. A clause is understood as a whole, or set aside as a whole.
 
 import ./goodbyes { with_goodbye_apart }
+import ./offer { Offer }
 import ./span { Span }
 import ./tokens { Token, may_lack_a_mark, says_please, tokenize }
 import ./vocabulary { Word }
@@ -45,8 +46,8 @@ pub spec fn is_firm(clause: Clause) -> Bool {
 // What comes before a clause. A line break counts as a comma, since people list shifts with both.
 pub type Opening = sentence | comma | but
 
-pub fn clauses_of(reply: Str) -> List<Clause> {
-  fragments = split_at_breaks(tokenize(reply), reply)
+pub fn clauses_of(reply: Str, offer: Offer) -> List<Clause> {
+  fragments = split_at_breaks(tokenize(reply, offer), reply)
 
   var joined = List<Clause>()
   for at, fragment in fragments {

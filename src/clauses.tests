@@ -1,5 +1,11 @@
+import /tests/samples { week }
+
+fn clauses_in(reply: Str) -> List<Clause> {
+  clauses_of(reply, Offer.new(week()) catch _ { panic("the offer is valid") })
+}
+
 fn split(reply: Str) -> Text {
-  clauses_of(reply).map(clause => clause.phrase.text_in(reply)).join(" | ")
+  clauses_in(reply).map(clause => clause.phrase.text_in(reply)).join(" | ")
 }
 
 test split {
@@ -16,7 +22,7 @@ test split {
 }
 
 test "a clause knows what came before it, and whether it asks something" {
-  clauses = clauses_of("yes 1, not 2, but, 3 works. 4, 5!?")
+  clauses = clauses_in("yes 1, not 2, but, 3 works. 4, 5!?")
   expect clauses.map(clause => clause.opening) == [:sentence, :comma, :but, :sentence]
   expect clauses.map(clause => clause.is_question) == [false, false, false, true]
 }

@@ -11,6 +11,8 @@ pub fn Cursor.peek(self, ahead: Size = 0) -> Word? { @words.get(@at + ahead) }
 
 pub fn Cursor.last(self) -> Word? { @words.last() }
 
+pub fn Cursor.remaining(self) -> [Word] { @words[@at..] }
+
 pub fn Cursor.is_done(self) -> Bool { @at >= @words.size }
 
 pub fn Cursor.advance(edit self, count: Size = 1) {

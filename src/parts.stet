@@ -39,12 +39,26 @@ pub fn parts_of(clause: Clause, offer: Offer) -> List<Part> fails Reason {
 
   words =
     clause.words.filter(word => not word.is_courtesy() and word is not :apology | :condition(_))
-  parts = read_parts(Cursor.new(words), offer)
-  match clause.words.filter(word => word is :condition(_)) {
-    [] => parts
-    [:condition(condition)] => under_condition(parts, condition)
+  as_said = read_parts(Cursor.new(words), offer)
+  parts = match clause.words.filter(word => word is :condition(_)) {
+    [] => as_said
+    [:condition(condition)] => under_condition(as_said, condition)
     else => fail Reason.ambiguous
   }
+
+  if parts.any(offers_one_name_for_several) { fail Reason.which_shift }
+  parts
+}
+
+// "I can do sorting" doesn't say which of the sorting shifts, unlike "both sorting shifts".
+fn offers_one_name_for_several(part: Part) -> Bool {
+  is_exception = part.answer == :no
+  list = (if is_exception { part.exception } else { part.target }) else return false
+  not list.is_quantified and list.names.any(name => {
+    // In "not Saturday except sorting", only Saturday's sorting is meant.
+    shifts = if is_exception { name.shifts.intersection(list.shifts()) } else { name.shifts }
+    name.has_task_or_time() and shifts.size > 1
+  })
 }
 
 // In "yes 1 sorry 2" and "no sorry 2", the apology takes back what came before it.

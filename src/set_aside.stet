@@ -4,6 +4,7 @@ import ./calendar { in_period, on_date, on_days }
 import ./clauses { Clause }
 import ./dates { may_hide_a_date }
 import ./decide { Reason, Statement }
+import ./names { name_at, shifts_fitting }
 import ./offer { Offer }
 import ./vocabulary { Word }
 
@@ -13,6 +14,7 @@ pub fn set_aside(clause: Clause, reason: Reason, offer: Offer) -> Statement {
     or clause.has_doubtful_numbers()
     or clause.is_a_doubtful_refusal()
     or may_hide_a_date(clause.words, offer)
+    or clause.words.any(word => word.is_task_or_time())
   is_open_ended = is_always_held or match reason {
     :unknown_words | :ambiguous => true
     :not_offered => not is_self_contained(clause.words)
@@ -24,8 +26,17 @@ pub fn set_aside(clause: Clause, reason: Reason, offer: Offer) -> Statement {
 }
 
 pub fn shifts_mentioned(words: [Word], offer: Offer) -> Set<Int> {
-  var shifts = Set<Int>()
+  var shifts = Set<Int>(), name_end = 0
   for at, word in words {
+    if at < name_end { continue }
+
+    // If a name fits no shift, any of its words may be the mistake.
+    if name_at(words[at..], offer) is some(name) and not name.shifts.is_empty() {
+      shifts.add_all(name.shifts)
+      name_end = at + name.words.size
+      continue
+    }
+
     match word {
       :number(number) | :spelled(number) if offer.has(number) => shifts.add(number)
       :range(first, last) => shifts.add_all(offer.numbers().filter(it => first <= it <= last))
@@ -34,6 +45,7 @@ pub fn shifts_mentioned(words: [Word], offer: Offer) -> Set<Int> {
         shifts.add_all(narrowed(on_date(offer, day, month), words.get(at + 1), offer))
         if month is none and offer.has(day) { shifts.add(day) }
       }
+      _ if word.is_task_or_time() => shifts.add_all(shifts_fitting([word], offer))
       // After a day, a period only narrows it.
       :period(period, _) if words.get(at - 1) is not some(:days(_) | :date(..)) => {
         shifts.add_all(in_period(offer, period, :inside))

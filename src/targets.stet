@@ -3,6 +3,7 @@
 import ./calendar { Period, are_in_one_week, in_period, on_date, on_days, starts_at_hour }
 import ./cursor { Cursor }
 import ./decide { Reason }
+import ./names { Name, name_at }
 import ./offer { Offer }
 import ./vocabulary { Word }
 
@@ -14,7 +15,9 @@ pub data Target {
   by_group: Set<Int> = Set(),
   // The shifts of each day, date or part of a day that it lists.
   groups: List<Set<Int>> = [],
-  // It names no number and no day, as with "mornings".
+  // Every entry of its list, if any has a task or a time. Exceptions aren't taken out of these.
+  names: List<Name> = [],
+  // It names only parts of the day, as "mornings" does.
   is_loose: Bool = false,
   is_plural: Bool = false,
   // At most one of its shifts is meant.
@@ -23,6 +26,8 @@ pub data Target {
   is_unnamed: Bool = false,
   // It leaves out whatever the reply names elsewhere, as "the rest" does.
   is_rest: Bool = false,
+  // It begins with "all", "both", "any" or the like.
+  is_quantified: Bool = false,
   // It has an "all" or a "both".
   is_total: Bool = false,
   // It has an "only" or a "just".
@@ -42,6 +47,8 @@ data Item {
   period: Period?,
   // Its period is "mornings", say, and not "morning".
   is_plural: Bool = false,
+  // It's given if the entry has a task or a time, and settles which shifts are meant.
+  name: Name? = none,
 }
 
 pub fn Target.without(take self, shifts: Set<Int>) -> Target {
@@ -145,7 +152,7 @@ fn read_list(edit cursor: Cursor, offer: Offer, is_quantified: Bool) -> Target f
   if may_be_a_count { fail Reason.which_shift }
 
   // An "or" anywhere makes the whole list a choice, since "1 and 2 or 3" can be grouped two ways.
-  Target { ..target_of(items, offer), is_choice: has_or }
+  Target { ..target_of(items, offer), is_choice: has_or, is_quantified }
 }
 
 // Whether a number may say how many items follow it, as in "2, Thursday and Saturday". In
@@ -156,7 +163,13 @@ fn may_count(number: Int, items: [Item], offer: Offer) -> Bool fails Reason {
 }
 
 fn read_item(edit cursor: Cursor, offer: Offer, previous: Item?) -> Item fails Reason {
+  has_noun = cursor.peek() is some(:noun)
   numbers = read_numbers(edit cursor, offer)
+  if name_at(cursor.remaining(), offer) is some(name) {
+    cursor.advance(name.words.size)
+    return item_of(with_numbers(name, numbers, has_noun), offer)
+  }
+
   var days = read_days(edit cursor, offer)
   some(:period(period, needs_day)) = cursor.peek() else return Item { numbers, days, period: none }
   cursor.advance()
@@ -170,6 +183,28 @@ fn read_item(edit cursor: Cursor, offer: Offer, previous: Item?) -> Item fails R
   // "2 in the afternoon" may be a time, and "Morning!" a greeting.
   if numbers is not none or (needs_day and days is none) { fail Reason.which_shift }
   Item { numbers, days, period, is_plural: not needs_day }
+}
+
+// The number in "2 sorting shifts" may be a count, and those in "2-4 sorting" may be hours.
+fn with_numbers(take name: Name, numbers: Set<Int>?, has_noun: Bool) -> Name fails Reason {
+  shifts = numbers else return name
+  if name.period() is not none or (name.words.has(:noun) and not has_noun) {
+    fail Reason.which_shift
+  }
+
+  if not name.shifts.has_all(shifts) { fail Reason.not_offered }
+  Name { ..name, shifts, has_number: true }
+}
+
+fn item_of(take name: Name, offer: Offer) -> Item fails Reason {
+  if name.shifts.is_empty() { fail Reason.not_offered }
+
+  period = name.period()
+  is_partly_in = period is some(part) and name.shifts.has_any(in_period(offer, part, :partly))
+  is_in_two_weeks = name.is_about_one_week() and not are_in_one_week(offer, name.shifts)
+  if is_partly_in or is_in_two_weeks { fail Reason.which_shift }
+
+  Item { numbers: if name.has_number { name.shifts } else { none }, days: name.days, period, name }
 }
 
 // The noun has to come first, since "2 shifts" is a count. So is "2 Saturdays".
@@ -221,6 +256,8 @@ fn target_of(items: [Item], offer: Offer) -> Target fails Reason {
   if not is_loose and items.any(item => item.is_loose()) { fail Reason.which_shift }
 
   var target = Target { is_loose, is_plural: is_loose or items.size > 1 }
+  if items.any(item => item.name is not none) { target.names = items.map(it => it.as_name(offer)) }
+
   var later_period: Period? = none
   for item in reverse items {
     shifts = item.shifts(offer)
@@ -250,9 +287,16 @@ fn shifts_of(items: [Item], offer: Offer) -> Set<Int> fails Reason {
   shifts
 }
 
-fn Item.is_loose(self) -> Bool { @numbers is none and @days is none }
+fn Item.is_loose(self) -> Bool { @numbers is none and @days is none and @name is none }
+
+fn Item.as_name(self, offer: Offer) -> Name fails Reason {
+  @name
+    else Name { words: [], shifts: @shifts(offer), days: @days, has_number: @numbers is not none }
+}
 
 fn Item.shifts(self, offer: Offer) -> Set<Int> fails Reason {
+  if @name is some(name) { return name.shifts }
+
   var shifts = @days else offer.numbers()
   if @numbers is some(numbers) { shifts.retain_all(numbers) }
   if @period is some(period) {

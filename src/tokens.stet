@@ -1,7 +1,9 @@
 // Turns a reply into the words of the vocabulary, remembering where each was written.
 
 import unicode
+import ./offer { Offer }
 import ./span { Span }
+import ./tasks { with_tasks }
 import ./vocabulary { Word, longest_phrase, phrases }
 
 pub data Token {
@@ -16,11 +18,45 @@ pub data Token {
 }
 
 // A run of letters and digits, or a single symbol, spelled as the vocabulary spells it.
-data Piece { spelling: Text, start: Size, end: Size, is_dotted: Bool = false }
+pub data Piece {
+  spelling: Text,
+  start: Size,
+  end: Size,
+  is_dotted: Bool = false,
+  // What it means, if it stands for some of the offer's own words. It then has no spelling.
+  word: Word? = none,
+}
 
-pub fn tokenize(reply: Str) -> List<Token> {
+// What a piece is compared to the offer's words by. Phones change dashes and apostrophes.
+pub fn Piece.key(self) -> Text {
+  match @spelling {
+    "–" | "—" => "-"
+    "’" => "'"
+    _ if @spelling.is_ascii() => @spelling
+    else => unicode.fold_full(@spelling)
+  }
+}
+
+pub fn starts_with_keys(pieces: [Piece], keys: [Text]) -> Bool {
+  if pieces.size < keys.size { return false }
+  for at, key in keys {
+    if pieces[at].key() != key { return false }
+  }
+
+  true
+}
+
+pub fn tokenize(reply: Str, offer: Offer) -> List<Token> {
   pieces = without_list_markers(split_pieces(reply))
+  plain = tokens_of(pieces, reply)
+  if with_tasks(pieces, plain, offer) is some(joined) { tokens_of(joined, reply) } else { plain }
+}
 
+pub fn is_known_wording(text: Str) -> Bool {
+  not tokens_of(split_pieces(text), text).any(token => token.word.is_unknown())
+}
+
+fn tokens_of(pieces: [Piece], reply: Str) -> List<Token> {
   var tokens = List<Token>(), at = 0
   while at < pieces.size {
     (words, size) = if starts_with_am_i(pieces[at..], tokens.last()?.word) {
@@ -313,7 +349,7 @@ fn longest_match(pieces: [Piece]) -> (List<Word>, Int) {
   require not pieces.is_empty()
   claim 1 <= result.1 <= pieces.size
 
-  var words: List<Word> = [numeral(pieces[0].spelling)], size = 1, phrase = ""
+  var words: List<Word> = [pieces[0].word else numeral(pieces[0].spelling)], size = 1, phrase = ""
   for index, piece in pieces.first_items(longest_phrase) {
     if index > 0 { phrase.push(' ') }
     phrase.add(piece.spelling)
@@ -338,7 +374,7 @@ fn numeral(spelling: Str) -> Word {
   :unknown
 }
 
-fn split_pieces(reply: Str) -> List<Piece> {
+pub fn split_pieces(reply: Str) -> List<Piece> {
   var pieces = List<Piece>(), is_in_word = false
   for (start, char) in unicode.char_indices(reply) {
     end = start + char.utf8_size()

@@ -1,4 +1,10 @@
-fn words_of(reply: Str) -> List<Word> { tokenize(reply).map(token => token.word) }
+import /tests/samples { week }
+
+fn tokens_in(reply: Str) -> List<Token> {
+  tokenize(reply, Offer.new(week()) catch _ { panic("the offer is valid") })
+}
+
+fn words_of(reply: Str) -> List<Word> { tokens_in(reply).map(token => token.word) }
 
 test words_of {
   ""                                        => []
@@ -15,7 +21,7 @@ test words_of {
 
 test "a token knows where its phrase was written" {
   reply = "Olá,  I can’t do 2"
-  expect tokenize(reply).map(it => "{reply[it.start..it.end]}") == ["Olá", ",", "I can’t do", "2"]
+  expect tokens_in(reply).map(it => "{reply[it.start..it.end]}") == ["Olá", ",", "I can’t do", "2"]
 }
 
 test "every phrase in the vocabulary can be typed" {

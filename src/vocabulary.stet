@@ -69,6 +69,8 @@ pub type Word =
   | month(Int)
   // The flag is set if it only makes sense after a day, as "am" does.
   | period(Period, Bool)
+  // A task or one of its other names, and the shifts that have it.
+  | task(Frozen<Set<Int>>)
 
 pub fn Word.is_unknown(self) -> Bool {
   self is :unknown | :unknown_condition | :month(_) | :through
@@ -79,7 +81,7 @@ pub fn Word.is_courtesy(self) -> Bool { self is :courtesy | :too }
 pub fn Word.is_condition(self) -> Bool { self is :condition(_) | :unknown_condition }
 
 // Whether the word can be part of the name of a shift.
-pub fn Word.names_shifts(self) -> Bool { @is_numeric() or @names_a_time() or self is :noun }
+pub fn Word.names_shifts(self) -> Bool { @is_numeric() or @names_a_group() or self is :noun }
 
 pub fn Word.is_numeric(self) -> Bool { @bounds() is not none }
 
@@ -96,6 +98,11 @@ pub fn Word.names_a_day(self) -> Bool { self is :days(_) | :date(..) }
 
 // Whether the word is a day, a date or a part of the day.
 pub fn Word.names_a_time(self) -> Bool { self is :days(_) | :date(..) | :period(..) }
+
+pub fn Word.is_task_or_time(self) -> Bool { self is :task(_) }
+
+// Whether the word names shifts by anything but their numbers.
+pub fn Word.names_a_group(self) -> Bool { @names_a_time() or self is :task(_) }
 
 // Whether the word can stand for some shifts by itself, as in "all" or "the rest".
 pub fn Word.is_quantifier(self) -> Bool { self is :any_one | :all | :both | :rest }

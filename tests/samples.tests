@@ -27,7 +27,7 @@ pub fn long_week() -> List<Shift> {
     shift_on(12, 17, 20, "Front desk"),
     shift_on(14, 9, 12, "Sorting"),
     shift_on(15, 9, 12, "Packing"),
-    shift_on(16, 9, 12, "Deliveries"),
+    Shift { ..shift_on(16, 9, 12, "Deliveries"), other_names: ["driving"] },
     shift_on(16, 13, 16, "Sorting"),
   ]
 }
