@@ -133,7 +133,7 @@ fn continues_list(before: Clause, after: Clause) -> Bool {
   // "See you then, Saturday" is one goodbye.
   if before.words.last() == :goodbye {
     list = after.words.filter(word => not word.is_joiner() and not word.is_courtesy())
-    return not list.is_empty() and list.all(word => word.names_a_time() or word.is_quantifier())
+    return not list.is_empty() and list.all(word => word.names_a_group() or word.is_quantifier())
   }
 
   next = after.words[after.words.find_where(word => not word.is_joiner()) else 0..]

@@ -1,5 +1,6 @@
 // Spots a number that may say how many shifts are listed after it, and not which.
 
+import ./names { name_size }
 import ./offer { Offer }
 import ./set_aside { shifts_mentioned }
 import ./vocabulary { Word }
@@ -16,7 +17,7 @@ pub fn may_count_the_list(offered: [Word], list: [Word], offer: Offer) -> Bool {
 // The words of one name come in this order, as in "4 Sat 16 Jan am".
 fn place_in_a_name(word: Word) -> Int? {
   match word {
-    :days(_) => 2
+    :days(_) | :task(_) => 2
     :date(..) => 3
     :period(..) => 4
     _ if word.is_numeric() => 1
@@ -24,9 +25,26 @@ fn place_in_a_name(word: Word) -> Int? {
   }
 }
 
+// The words of a name with a task or a time come in any order, so that one stands for them all.
+fn with_names_shortened(words: [Word]) -> List<Word> {
+  var kept = List<Word>(), at = 0
+  while at < words.size {
+    name = words[at..].first_items(name_size(words[at..]))
+    if name.first_where(word => word.is_task_or_time()) is some(word) {
+      kept.push(word)
+      at += name.size
+    } else {
+      kept.push(words[at])
+      at += 1
+    }
+  }
+
+  kept
+}
+
 // Counts each name once, whether or not it's on offer. A range counts as its numbers.
 fn list_size(list: [Word], offer: Offer) -> Int {
-  words = list.filter(word => word is not :noun)
+  words = with_names_shortened(list).filter(word => word is not :noun)
 
   var size = 0, in_ranges = Set<Int>(), named = Set<Int>(), gloss_place: Int? = none
   for at, word in words {

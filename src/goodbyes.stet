@@ -2,6 +2,7 @@
 
 import ./clauses { Clause }
 import ./decide { Stance, Statement }
+import ./names { shifts_fitting }
 import ./offer { Offer }
 import ./set_aside { shifts_mentioned }
 import ./span { Span }
@@ -24,7 +25,7 @@ pub fn with_goodbye_apart(take clause: Clause) -> Clause {
   (list, after) = split_list(words[at + 1..])
 
   // The number in "see you Saturday 2" could be a time, or another answer.
-  is_mixed = list.any(word => word.names_a_time()) and list.any(word => word.is_numeric())
+  is_mixed = list.any(word => word.names_a_group()) and list.any(word => word.is_numeric())
   if is_mixed or is_hedge(before) or is_hedge(after) or starts_with_a_verb(after) {
     return Clause { ..clause, words }
   }
@@ -39,7 +40,7 @@ pub fn with_goodbye_apart(take clause: Clause) -> Clause {
 // the 4 belongs to the answer.
 fn is_only_a_courtesy(words: [Word]) -> Bool {
   (list, after) = split_list(words)
-  list.is_empty() or (starts_with_a_verb(after) and not list.any(word => word.names_a_time()))
+  list.is_empty() or (starts_with_a_verb(after) and not list.any(word => word.names_a_group()))
 }
 
 // Returns the list of shifts that the words begin with, and whatever follows it.
@@ -92,7 +93,7 @@ pub fn unexpected_goodbyes(
   unexpected
 }
 
-fn is_a_name(word: Word) -> Bool { word.names_a_time() or word.is_numeric() }
+fn is_a_name(word: Word) -> Bool { word.names_a_group() or word.is_numeric() }
 
 // Unlike an answer, a goodbye needn't say which Saturday or whose morning it means.
 fn shifts_named(list: [Word], offer: Offer) -> Set<Int> {
@@ -107,7 +108,8 @@ fn shifts_named(list: [Word], offer: Offer) -> Set<Int> {
     }
 
     others = item.filter(word => word is :period(..) or word.is_numeric())
-    named.add_all(day.intersection(allowed_by(others, offer)))
+    fitting = shifts_fitting(item.filter(word => word.is_task_or_time()), offer)
+    named.add_all(day.intersection(allowed_by(others, offer)).intersection(fitting))
   }
 
   named

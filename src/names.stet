@@ -16,14 +16,39 @@ pub data Name {
 // Returns the name that the words begin with, if it has a task.
 pub fn name_at(words: [Word], offer: Offer) -> Name? {
   own = words.first_items(name_size(words))
-  if not own.any(word => word.is_task_or_time()) { return none }
+  if own.any(word => word.is_task_or_time()) { Name.new(own, offer) } else { none }
+}
 
-  days = own.filter(word => word.names_a_day())
+fn Name.new(words: [Word], offer: Offer) -> Name {
+  days = words.filter(word => word.names_a_day())
   Name {
-    words: own,
-    shifts: shifts_fitting(own, offer),
+    words,
+    shifts: shifts_fitting(words, offer),
     days: if days.is_empty() { none } else { shifts_fitting(days, offer) },
   }
+}
+
+// Every name among the words that has a task, and each day or date besides.
+fn names_in(words: [Word], offer: Offer) -> List<Name> {
+  var names = List<Name>(), at = 0
+  while at < words.size {
+    own = words[at..].first_items(name_size(words[at..]))
+    if own.any(word => word.is_task_or_time() or word.names_a_day()) {
+      names.push(Name.new(own, offer))
+    }
+
+    at += max(own.size, 1)
+  }
+
+  names
+}
+
+// Whether a question or a goodbye has to be held for its names, though it answers nothing.
+pub fn has_a_name_in_doubt(words: [Word], offer: Offer) -> Bool {
+  if not words.any(word => word.is_task_or_time()) { return false }
+  names = names_in(words, offer)
+  names.any(name => name.has_task_or_time() and name.shifts.is_empty())
+    or may_reach_another_day(names, offer)
 }
 
 type Slot = weekday | date | period | task
@@ -39,7 +64,7 @@ fn slot_of(word: Word) -> Slot? {
 }
 
 // A name has at most one word of each kind, in any order.
-fn name_size(words: [Word]) -> Size {
+pub fn name_size(words: [Word]) -> Size {
   for at, word in words {
     is_inside = match word {
       :noun => words.get(at - 1)?.is_task_or_time() == true
@@ -69,6 +94,22 @@ pub fn shifts_fitting(words: [Word], offer: Offer) -> Set<Int> {
   shifts
 }
 
+// Makes one name of a first and a second, as in "2 (sorting)", or returns none if they disagree.
+// One with no task may mean all of its shifts, so "Saturday (sorting)" mustn't narrow it.
+pub fn Name.joined(self, second: Name) -> Name? {
+  shifts = @shifts.intersection(second.shifts)
+  is_narrowed = (not @has_task_or_time() and shifts != @shifts)
+    or (not second.has_task_or_time() and shifts != second.shifts)
+  if shifts.is_empty() or is_narrowed { return none }
+
+  Name {
+    words: @words + second.words,
+    shifts,
+    days: @days else second.days,
+    has_number: @has_number or second.has_number,
+  }
+}
+
 pub fn Name.period(self) -> Period? {
   some(:period(period, _)) = @words.first_where(word => word is :period(..)) else return none
   period
@@ -80,3 +121,34 @@ pub fn Name.is_about_one_week(self) -> Bool {
 }
 
 pub fn Name.has_task_or_time(self) -> Bool { @words.any(word => word.is_task_or_time()) }
+
+// Whether it has no day, date or number of its own.
+pub fn Name.is_loose(self) -> Bool { @days is none and not @has_number }
+
+// What a loose name is made of. All other names are of one more kind, which has neither.
+pub data Kind { has_task: Bool = false, has_period: Bool = false }
+
+pub fn Name.kind(self) -> Kind {
+  if not @is_loose() { return Kind {} }
+  Kind { has_task: @words.any(word => word is :task(_)), has_period: @period() is not none }
+}
+
+// In "sorting on Thursday and Saturday", the task may go with Saturday too. That doesn't matter if
+// all of Saturday's shifts have it, or if Saturday has a task of its own.
+pub fn may_reach_another_day(list: [Name], offer: Offer) -> Bool {
+  days = list.filter(name => name.days is not none)
+  for slot in [Slot.task] {
+    var others = Set<Int>()
+    for name in days {
+      if name.words_in(slot).is_empty() and not name.has_number { others.add_all(name.shifts) }
+    }
+
+    if days.any(name => not shifts_fitting(name.words_in(slot), offer).has_all(others)) {
+      return true
+    }
+  }
+
+  false
+}
+
+fn Name.words_in(self, slot: Slot) -> List<Word> { @words.filter(word => slot_of(word) == slot) }

@@ -5,6 +5,7 @@ import ./clauses { Clause, is_firm, is_legible }
 import ./cursor { Cursor }
 import ./dates { may_hide_a_date }
 import ./decide { Reason }
+import ./names { has_a_name_in_doubt }
 import ./offer { Offer }
 import ./targets { Target, read_target }
 import ./vocabulary { Answer, Condition, Word }
@@ -36,10 +37,13 @@ pub fn parts_of(clause: Clause, offer: Offer) -> List<Part> fails Reason {
   if has_correction(clause.words) or has_a_broken_list(clause.words) { fail Reason.ambiguous }
   if may_hide_a_date(clause.words, offer) { fail Reason.which_shift }
   if clause.words.has(:goodbye) { fail Reason.which_shift }
+  if has_a_name_in_doubt(clause.goodbye_list, offer) { fail Reason.not_offered }
 
   words =
     clause.words.filter(word => not word.is_courtesy() and word is not :apology | :condition(_))
   as_said = read_parts(Cursor.new(words), offer)
+  if as_said.any(may_refuse_too_much) { fail Reason.which_shift }
+
   parts = match clause.words.filter(word => word is :condition(_)) {
     [] => as_said
     [:condition(condition)] => under_condition(as_said, condition)
@@ -48,6 +52,20 @@ pub fn parts_of(clause: Clause, offer: Offer) -> List<Part> fails Reason {
 
   if parts.any(offers_one_name_for_several) { fail Reason.which_shift }
   parts
+}
+
+// A name with no day may belong to the day or the number that it's listed with, as in "can't do
+// Saturday, sorting" and "no packing or sorting on Saturday". Other days mustn't be refused for it.
+fn may_refuse_too_much(part: Part) -> Bool {
+  list = (if part.answer == :no { part.target } else { part.exception }) else return false
+  has_only_commas = not list.words.any(word => word is :also | :otherwise)
+
+  var beside = Set<Int>()
+  for name in list.names.filter(name => not name.is_loose()) {
+    if has_only_commas or name.has_task_or_time() { beside.add_all(name.days else name.shifts) }
+  }
+
+  list.names.any(name => name.is_loose() and name.shifts.has_any(beside) and name.shifts != beside)
 }
 
 // "I can do sorting" doesn't say which of the sorting shifts, unlike "both sorting shifts".

@@ -4,6 +4,7 @@ import ./calendar { in_period }
 import ./clauses { Clause, is_firm, is_legible }
 import ./counts { may_count_the_list }
 import ./decide { Reason, Statement, is_held_up, is_set_aside }
+import ./narrowing { narrowing_phrases }
 import ./offer { Offer }
 import ./parts { Part, parts_of }
 import ./set_aside { seemingly_offered, set_aside }
@@ -85,7 +86,7 @@ pub fn remarks_of(clauses: [Clause], offer: Offer) -> Remarks {
   offered = List.filled_by(clauses.size, at => offered_words(clauses[at], parses[at]))
 
   var understood = List<Remark>(), unclear = List<Statement>(), mood = Mood.neutral
-  var says_yes_to_a_day = false
+  var says_yes_to_a_day = false, has_an_unclear_offer = false
   for at, clause in clauses {
     around = Surroundings {
       mood,
@@ -102,6 +103,10 @@ pub fn remarks_of(clauses: [Clause], offer: Offer) -> Remarks {
         says_yes_to_a_day = true
       }
 
+      if not clause.is_question and offered[at].any(word => word.names_shifts()) {
+        has_an_unclear_offer = true
+      }
+
       mood = :doubtful
       continue
     }
@@ -111,15 +116,19 @@ pub fn remarks_of(clauses: [Clause], offer: Offer) -> Remarks {
     mood = mood_after(clause, parses[at], mood)
   }
 
-  remarks = Remarks { understood, set_aside: unclear }
-  if says_yes_to_a_day { with_the_rest_held(remarks, clauses, offer) } else { remarks }
+  var held = narrowing_phrases(understood, has_an_unclear_offer)
+
+  // In "On Saturday, not 4, the others are fine", the others may be just Saturday's.
+  for remark in understood {
+    if says_yes_to_a_day and remark.answer is :yes and remark.target.is_rest {
+      held.add(remark.phrase)
+    }
+  }
+
+  with_held(Remarks { understood, set_aside: unclear }, held, clauses, offer)
 }
 
-// In "On Saturday, not 4, the others are fine", the others may be just Saturday's.
-fn with_the_rest_held(take remarks: Remarks, clauses: [Clause], offer: Offer) -> Remarks {
-  yeses = remarks.understood.filter(remark => remark.answer is :yes and remark.target.is_rest)
-  held = Set.of(yeses.map(remark => remark.phrase))
-
+fn with_held(take remarks: Remarks, held: Set<Span>, clauses: [Clause], offer: Offer) -> Remarks {
   remarks.understood.retain(remark => not held.has(remark.phrase))
   for clause in clauses {
     if held.has(clause.phrase) { remarks.set_aside.push(set_aside(clause, :ambiguous, offer)) }
@@ -311,7 +320,7 @@ fn is_an_addition(clause: Clause) -> Bool {
 // The end of "see you Thursday, Saturday too" or "see you weekdays but Friday" isn't a yes.
 fn may_continue_a_goodbye(clause: Clause) -> Bool {
   is_attached = clause.opening is :comma or clause.words.first() == :also
-  has_group = clause.words.any(word => word.names_a_time() or word.is_quantifier())
+  has_group = clause.words.any(word => word.names_a_group() or word.is_quantifier())
   clause.opening is :but or (is_attached and has_group)
 }
 

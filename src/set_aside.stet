@@ -4,7 +4,7 @@ import ./calendar { in_period, on_date, on_days }
 import ./clauses { Clause }
 import ./dates { may_hide_a_date }
 import ./decide { Reason, Statement }
-import ./names { name_at, shifts_fitting }
+import ./names { has_a_name_in_doubt, name_at, shifts_fitting }
 import ./offer { Offer }
 import ./vocabulary { Word }
 
@@ -14,7 +14,9 @@ pub fn set_aside(clause: Clause, reason: Reason, offer: Offer) -> Statement {
     or clause.has_doubtful_numbers()
     or clause.is_a_doubtful_refusal()
     or may_hide_a_date(clause.words, offer)
-    or clause.words.any(word => word.is_task_or_time())
+    or (reason is not :question and clause.words.any(word => word.is_task_or_time()))
+    or has_a_name_in_doubt(clause.words, offer)
+    or has_a_name_in_doubt(clause.goodbye_list, offer)
   is_open_ended = is_always_held or match reason {
     :unknown_words | :ambiguous => true
     :not_offered => not is_self_contained(clause.words)
@@ -91,7 +93,7 @@ fn is_self_contained(clause: [Word]) -> Bool {
   // Whatever follows its condition, "2 if needed or any other?" is about shift 2.
   words = clause[..clause.find_where(word => word.is_condition()) else clause.size]
 
-  words.any(word => word is :number(_) | :days(_) | :date(..))
+  words.any(word => word is :number(_) or word.names_a_day() or word.is_task_or_time())
     and not words.any(word => word is :only | :except or word.is_quantifier())
     and words.first() != :otherwise
 }

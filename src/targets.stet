@@ -3,7 +3,7 @@
 import ./calendar { Period, are_in_one_week, in_period, on_date, on_days, starts_at_hour }
 import ./cursor { Cursor }
 import ./decide { Reason }
-import ./names { Name, name_at }
+import ./names { Name, may_reach_another_day, name_at }
 import ./offer { Offer }
 import ./vocabulary { Word }
 
@@ -116,17 +116,28 @@ fn read_list(edit cursor: Cursor, offer: Offer, is_quantified: Bool) -> Target f
 
   var items = List<Item>(), has_or = false, is_gloss = false
   var named = Set<Int>(), named_count = 0
+
+  // How many of the last items still await a second name, as in "1 and 3 (front desk and packing)".
+  var awaiting = 0
   loop {
     item = read_item(edit cursor, offer, items.last())
-
-    // If 1 is on Thursday, half of "1 (Friday)" is a mistake.
-    if is_gloss {
+    if is_gloss and (item.name is not none or items.last()?.name is not none) {
+      first = items.find_last_where(it => it.joined(item, offer) is not none)
+      awaiting = items.size - (first else fail Reason.which_shift)
+    } else if is_gloss {
+      // If 1 is on Thursday, half of "1 (Friday)" is a mistake.
       named.add_all(shifts_of(items[named_count..], offer))
       named_count = items.size
       if not named.has_any(item.shifts(offer)) { fail Reason.which_shift }
     }
 
-    items.push(item)
+    if awaiting > 0 {
+      at = items.size - awaiting
+      items[at] = items[at].joined(item, offer) else fail Reason.which_shift
+      awaiting -= 1
+    } else {
+      items.push(item)
+    }
 
     joiners = cursor.joiners()
     if not cursor.sees_shifts(joiners.size) { break }
@@ -149,7 +160,7 @@ fn read_list(edit cursor: Cursor, offer: Offer, is_quantified: Bool) -> Target f
     else => false
   }
 
-  if may_be_a_count { fail Reason.which_shift }
+  if may_be_a_count or awaiting > 0 { fail Reason.which_shift }
 
   // An "or" anywhere makes the whole list a choice, since "1 and 2 or 3" can be grouped two ways.
   Target { ..target_of(items, offer), is_choice: has_or, is_quantified }
@@ -257,6 +268,7 @@ fn target_of(items: [Item], offer: Offer) -> Target fails Reason {
 
   var target = Target { is_loose, is_plural: is_loose or items.size > 1 }
   if items.any(item => item.name is not none) { target.names = items.map(it => it.as_name(offer)) }
+  if may_reach_another_day(target.names, offer) { fail Reason.which_shift }
 
   var later_period: Period? = none
   for item in reverse items {
@@ -292,6 +304,10 @@ fn Item.is_loose(self) -> Bool { @numbers is none and @days is none and @name is
 fn Item.as_name(self, offer: Offer) -> Name fails Reason {
   @name
     else Name { words: [], shifts: @shifts(offer), days: @days, has_number: @numbers is not none }
+}
+
+fn Item.joined(self, second: Item, offer: Offer) -> Item? fails Reason {
+  item_of(try @as_name(offer).joined(second.as_name(offer)), offer)
 }
 
 fn Item.shifts(self, offer: Offer) -> Set<Int> fails Reason {

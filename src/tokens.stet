@@ -264,6 +264,7 @@ fn with_abbreviations(tokens: [Token], reply: Str) -> List<Token> {
       and token.spelling(reply) == "."
       and tokens[at + 1..].first_where(it => it.word is not :filler) is some(next)
       and (next.word is :plus | :dash | :through | :too | :date(..)
+        or next.word.is_task_or_time()
         or next.spelling(reply) is "and" | "or" | "nor" | "&" | "/" | "," | "(" | ")")
 
     if is_inside_a_list and edit joined.last() is some(day) and day.is_a_short_day(reply) {

@@ -117,3 +117,90 @@ test "a yes to the tasks of shifts that overlap is a choice" {
   shifts = [shift_on(16, 9, 12, "Sorting"), shift_on(16, 11, 14, "Packing")]
   expect read_reply(shifts, "Sorting and packing").choices == [[1, 2]]
 }
+
+fn beside_another_offer(reply: Str) -> Text { outcome(long_week(), reply) }
+
+// The task may narrow the other offer.
+test beside_another_offer {
+  "Thursday. Packing please"               => "-??-- ambiguous"
+  "Packing please. Thursday"               => "-??-- ambiguous"
+  "Monday. Packing please"                 => "--?-- not_offered ambiguous"
+  "Packing please. I can do Monday"        => "--?-- ambiguous not_offered"
+  "Saturday, deliveries"                   => "---?? ambiguous"
+  "Yes to 1 and packing"                   => "?-?-- ambiguous"
+  "Packing please. Saturday if needed"     => "--??? ambiguous"
+  "Tuesday, front desk and packing"        => "?-?-- ambiguous"
+  "Packing and sorting on Saturday"        => "--?-? ambiguous"
+  "Morning packing and front desk"         => "?-?-- ambiguous"
+  "Packing please, the rest are fine"      => "????? ambiguous"
+  "Not 1. Yes to Thursday. Yes to packing" => "N??-- ambiguous"
+}
+
+test beside_another_offer {
+  "Front desk please. Packing if needed"      => "Y-C--"
+  "Packing please. Can't do Thursday"         => "-NY--"
+  "Packing please. Can't do Monday"           => "--Y-- not_offered"
+  "Packing please. Thursday?"                 => "-?Y-- question"
+  "Packing or deliveries, either is fine"     => "--EE-"
+  "Saturday morning. Deliveries please"       => "---Y-"
+  "Saturday but not 5. Yes to the deliveries" => "---YN"
+  "Thursday. Packing on Friday please"        => "-YY--"
+  "Thursday. 3 packing"                       => "-YY--"
+}
+
+fn in_a_list(reply: Str) -> Text { outcome(long_week(), reply) }
+
+test in_a_list {
+  "Sorting on Thursday and Saturday"           => "-?-?? which_shift"
+  "Saturday and Thursday sorting"              => "-?-?? which_shift"
+  "No sorting on Thursday or Saturday"         => "-?-?? which_shift"
+  "Packing on Friday and Tuesday"              => "?-?-- which_shift"
+  "Sorting on Saturday and Thursday"           => "-Y--Y"
+  "Sorting on Thursday and Saturday afternoon" => "-?--? which_shift"
+  "Saturday afternoon and Thursday sorting"    => "-Y--Y"
+  "Sorting on Thursday and packing on Friday"  => "-YY--"
+  "1 and Saturday sorting"                     => "Y---Y"
+  "Can't do Saturday or packing"               => "--NNN"
+  "Can't do Saturday or sorting"               => "-N-NN"
+  "Can't do Saturday, sorting"                 => "-?-?? which_shift"
+  "No sorting or deliveries on Saturday"       => "-?-?? which_shift"
+  "No front desk or Saturday sorting"          => "N---N"
+}
+
+fn as_a_second_name(reply: Str) -> Text { outcome(long_week(), reply) }
+
+test as_a_second_name {
+  "3 (packing)"                      => "--Y--"
+  "Packing (3)"                      => "--Y--"
+  "2 (sorting)"                      => "-Y---"
+  "Not 2 (sorting)"                  => "-N---"
+  "Sorting (Thursday)"               => "-Y---"
+  "3 (packing) and Saturday"         => "--YYY"
+  "1 and 3 (front desk and packing)" => "Y-Y--"
+  "Both sorting shifts (2 and 5)"    => "-Y--Y"
+  "Deliveries (driving)"             => "---Y-"
+  "2 (packing)"                      => "-??-- which_shift"
+  "3 and 1 (packing)"                => "?-?-- which_shift"
+  "Packing (Thursday)"               => "-??-- which_shift"
+  "Saturday (sorting)"               => "-?-?? which_shift"
+  "Deliveries (Saturday)"            => "---?? which_shift"
+  "Tuesday and Friday (packing)"     => "?-?-- which_shift"
+}
+
+fn like_a_day(reply: Str) -> Text { outcome(long_week(), reply) }
+
+test like_a_day {
+  "5 please. See you on the sorting shift"            => "----Y"
+  "4 please. See you on Saturday sorting"             => "---Y? which_shift"
+  "4 please. See you on Saturday packing"             => "---?- not_offered"
+  "See you on front desk"                             => "?---- which_shift"
+  "3 please. See you Friday, front desk too"          => "?-?-- ambiguous"
+  "Yes to 1. Packing?"                                => "Y-?-- question"
+  "Yes to 1. Sorting?"                                => "Y?--? question"
+  "Yes to 4. Saturday sorting?"                       => "---Y? question"
+  "Yes to 1. Packing on Saturday?"                    => "?-??? question"
+  "I can do 2. Yes to packing on Friday, Sat sorting" => "-??-? which_shift"
+  "I can do 2. Yes to packing on Friday"              => "-YY--"
+  "Sat. sorting doesn't work"                         => "----N"
+  "Front desk n packing"                              => "?-?-- unknown_words"
+}
