@@ -17,7 +17,7 @@ pub fn may_count_the_list(offered: [Word], list: [Word], offer: Offer) -> Bool {
 // The words of one name come in this order, as in "4 Sat 16 Jan am".
 fn place_in_a_name(word: Word) -> Int? {
   match word {
-    :days(_) | :task(_) => 2
+    :days(_) | :time(_) | :task(_) => 2
     :date(..) => 3
     :period(..) => 4
     _ if word.is_numeric() => 1

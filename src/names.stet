@@ -1,4 +1,5 @@
-// Works out which shifts fit a name that has a task, such as "packing on Friday".
+// Works out which shifts fit a name that has a task or a clock time, such as "packing on Friday" or
+// "Sat 9am".
 
 import ./calendar { Period, in_period, on_date, on_days }
 import ./offer { Offer }
@@ -13,7 +14,7 @@ pub data Name {
   has_number: Bool = false,
 }
 
-// Returns the name that the words begin with, if it has a task.
+// Returns the name that the words begin with, if it has a task or a time.
 pub fn name_at(words: [Word], offer: Offer) -> Name? {
   own = words.first_items(name_size(words))
   if own.any(word => word.is_task_or_time()) { Name.new(own, offer) } else { none }
@@ -28,7 +29,7 @@ fn Name.new(words: [Word], offer: Offer) -> Name {
   }
 }
 
-// Every name among the words that has a task, and each day or date besides.
+// Every name among the words that has a task or a time, and each day or date besides.
 fn names_in(words: [Word], offer: Offer) -> List<Name> {
   var names = List<Name>(), at = 0
   while at < words.size {
@@ -51,13 +52,14 @@ pub fn has_a_name_in_doubt(words: [Word], offer: Offer) -> Bool {
     or may_reach_another_day(names, offer)
 }
 
-type Slot = weekday | date | period | task
+type Slot = weekday | date | period | time | task
 
 fn slot_of(word: Word) -> Slot? {
   match word {
     :days(_) => :weekday
     :date(..) => :date
     :period(..) => :period
+    :time(_) => :time
     :task(_) => :task
     else => none
   }
@@ -86,6 +88,7 @@ pub fn shifts_fitting(words: [Word], offer: Offer) -> Set<Int> {
       :days(days) => shifts.retain_all(on_days(offer, days))
       :date(day, month) => shifts.retain_all(on_date(offer, day, month))
       :period(period, _) => shifts.remove_all(in_period(offer, period, :outside))
+      :time(hours) => shifts.retain_all(offer.numbers_where(shift => hours.fits(shift)))
       :task(with_task) => shifts.retain_all(with_task.value)
       else => {}
     }
@@ -95,7 +98,7 @@ pub fn shifts_fitting(words: [Word], offer: Offer) -> Set<Int> {
 }
 
 // Makes one name of a first and a second, as in "2 (sorting)", or returns none if they disagree.
-// One with no task may mean all of its shifts, so "Saturday (sorting)" mustn't narrow it.
+// One with no task or time may mean all of its shifts, so "Saturday (sorting)" mustn't narrow it.
 pub fn Name.joined(self, second: Name) -> Name? {
   shifts = @shifts.intersection(second.shifts)
   is_narrowed = (not @has_task_or_time() and shifts != @shifts)
@@ -125,19 +128,23 @@ pub fn Name.has_task_or_time(self) -> Bool { @words.any(word => word.is_task_or_
 // Whether it has no day, date or number of its own.
 pub fn Name.is_loose(self) -> Bool { @days is none and not @has_number }
 
-// What a loose name is made of. All other names are of one more kind, which has neither.
-pub data Kind { has_task: Bool = false, has_period: Bool = false }
+// What a loose name is made of. All other names are of one more kind, which has none of these.
+pub data Kind { has_task: Bool = false, has_time: Bool = false, has_period: Bool = false }
 
 pub fn Name.kind(self) -> Kind {
   if not @is_loose() { return Kind {} }
-  Kind { has_task: @words.any(word => word is :task(_)), has_period: @period() is not none }
+  Kind {
+    has_task: @words.any(word => word is :task(_)),
+    has_time: @words.any(word => word is :time(_)),
+    has_period: @period() is not none,
+  }
 }
 
 // In "sorting on Thursday and Saturday", the task may go with Saturday too. That doesn't matter if
-// all of Saturday's shifts have it, or if Saturday has a task of its own.
+// all of Saturday's shifts have it, or if Saturday has a task of its own. The same goes for a time.
 pub fn may_reach_another_day(list: [Name], offer: Offer) -> Bool {
   days = list.filter(name => name.days is not none)
-  for slot in [Slot.task] {
+  for slot in [Slot.task, Slot.time] {
     var others = Set<Int>()
     for name in days {
       if name.words_in(slot).is_empty() and not name.has_number { others.add_all(name.shifts) }

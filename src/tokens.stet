@@ -4,6 +4,7 @@ import unicode
 import ./offer { Offer }
 import ./span { Span }
 import ./tasks { with_tasks }
+import ./times { with_times }
 import ./vocabulary { Word, longest_phrase, phrases }
 
 pub data Token {
@@ -77,6 +78,7 @@ fn tokens_of(pieces: [Piece], reply: Str) -> List<Token> {
 
   // Each step reads some words by their neighbors, as the steps before it left them.
   tokens = with_dates(tokens)
+  tokens = with_times(tokens, reply)
   tokens = with_abbreviations(tokens, reply)
   tokens = with_glosses(tokens, reply)
   tokens = with_bracketed_numbers(tokens, reply)
@@ -88,7 +90,7 @@ fn tokens_of(pieces: [Piece], reply: Str) -> List<Token> {
   with_greetings(tokens, reply)
 }
 
-fn Token.spelling(self, reply: Str) -> Text {
+pub fn Token.spelling(self, reply: Str) -> Text {
   Span { start: @start, end: @end }.text_in(reply).lower_ascii()
 }
 
@@ -142,7 +144,7 @@ pub fn may_lack_a_mark(tokens: [Token], reply: Str) -> Bool {
 }
 
 // The mark in "1) 2" has no token.
-fn have_only_spaces_between(first: Token, second: Token, reply: Str) -> Bool {
+pub fn have_only_spaces_between(first: Token, second: Token, reply: Str) -> Bool {
   unicode.trim(Span { start: first.end, end: second.start }.text_in(reply)).is_empty()
 }
 
@@ -197,7 +199,7 @@ fn with_guests(take tokens: List<Token>, reply: Str) -> List<Token> {
   tokens
 }
 
-// Once a reply names a day or a part of one, "2-4" may be hours, though "shifts 2-4" can't be.
+// Once a reply names a day or a time, "2-4" may be hours, though "shifts 2-4" can't be.
 fn with_hours(take tokens: List<Token>) -> List<Token> {
   if not tokens.any(token => mentions_a_time(token.word)) { return tokens }
 

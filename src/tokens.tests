@@ -15,7 +15,7 @@ test words_of {
   "👍🏽\u{A0}❤️"                              => [:answer(:yes, :either), :courtesy]
   "I babysit 2"                             => [:unknown, :unknown, :number(2)]
   "16 Jan, 3rd of May, 2nd"                 => [:date(16, 1), :comma, :date(3, 5), :comma, :date(2, none)]
-  "1.30 2:30 02 2nite 99999999999999999999" => [:unknown, :unknown, :unknown, :unknown, :unknown]
+  "1.300 2:3 02 2nite 99999999999999999999" => [:unknown, :unknown, :unknown, :unknown, :unknown]
   "1. y\r\n2) n."                           => [:number(1), :answer(:yes, :either), :comma, :number(2), :answer(:no, :either), :full_stop]
 }
 

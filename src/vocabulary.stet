@@ -4,6 +4,7 @@
 // how "Saturday works" can be a yes while "I work Saturday" goes to the coordinator.
 
 import ./calendar { Days, Period }
+import ./times { Hours }
 
 pub type Answer = yes | no | maybe
 
@@ -69,6 +70,7 @@ pub type Word =
   | month(Int)
   // The flag is set if it only makes sense after a day, as "am" does.
   | period(Period, Bool)
+  | time(Hours)
   // A task or one of its other names, and the shifts that have it.
   | task(Frozen<Set<Int>>)
 
@@ -96,10 +98,10 @@ pub fn Word.bounds(self) -> (Int, Int)? {
 
 pub fn Word.names_a_day(self) -> Bool { self is :days(_) | :date(..) }
 
-// Whether the word is a day, a date or a part of the day.
-pub fn Word.names_a_time(self) -> Bool { self is :days(_) | :date(..) | :period(..) }
+// Whether the word is a day, a date, a part of the day or a clock time.
+pub fn Word.names_a_time(self) -> Bool { self is :days(_) | :date(..) | :period(..) | :time(_) }
 
-pub fn Word.is_task_or_time(self) -> Bool { self is :task(_) }
+pub fn Word.is_task_or_time(self) -> Bool { self is :task(_) | :time(_) }
 
 // Whether the word names shifts by anything but their numbers.
 pub fn Word.names_a_group(self) -> Bool { @names_a_time() or self is :task(_) }

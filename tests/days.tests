@@ -42,7 +42,8 @@ test misleading {
   "Saturday 2"                          => "-?-?? which_shift"
   "4 Saturdays"                         => "---?? which_shift"
   "the 2nd"                             => "-?--- which_shift"
-  "2 pm"                                => "-?--? which_shift"
+  "2 pm"                                => "----Y"
+  "2 in the afternoon"                  => "-?--? which_shift"
   "Morning!"                            => "??-?- which_shift"
   "Thursday and Saturday morning"       => "?-??- which_shift"
   "Saturday, mornings"                  => "??-?? which_shift"

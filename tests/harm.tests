@@ -143,17 +143,19 @@ test "a goodbye never adds a booking" (
 // Whatever else the reply says, nothing is booked or left to pick, and the coordinator gets these
 // words.
 fn expect_held_up(slots: Slots, reply: Str, words: Str) {
-  for shifts in [long_week(), offer_of(slots)] {
-    reading = read_reply(shifts, reply) catch _ { panic("the offer is valid") }
-    is_set_aside = reading.set_aside.any(unclear => unclear.phrase.contains(words))
-    is_booked = reading.decisions.any(decision => decision.status is :accepted)
-    expect (reply, is_booked, reading.choices, is_set_aside) == (reply, false, [], true)
-  }
+  for shifts in [long_week(), offer_of(slots)] { expect_held_up_in(shifts, reply, words) }
+}
+
+fn expect_held_up_in(shifts: [Shift], reply: Str, words: Str) {
+  reading = read_reply(shifts, reply) catch _ { panic("the offer is valid") }
+  is_set_aside = reading.set_aside.any(unclear => unclear.phrase.contains(words))
+  is_booked = reading.decisions.any(decision => decision.status is :accepted)
+  expect (reply, is_booked, reading.choices, is_set_aside) == (reply, false, [], true)
 }
 
 // The claims start from the clauses that were found, so this starts from the text.
 test "an unknown word books nothing, wherever it stands" (slots: Slots, picks: List<u8>, pick: u8) {
-  word = pick_from(["Satruday", "zzz", "is tricky", "Zoë", "🎂", "9am", "to Bob"], pick)
+  word = pick_from(["Satruday", "zzz", "is tricky", "Zoë", "🎂", "9ish", "to Bob"], pick)
   for jumble in jumbles(picks.first_items(6)) + ["not Friday and 2"] {
     for at, byte in "{jumble} ".bytes {
       if byte != ' ' { continue }
@@ -177,7 +179,7 @@ const hours_wordings: List<Text> = [
 
 type Hour = Int where 1 <= it <= 12
 
-test "hours book nothing" (
+test "hours book nothing, unless they're beside a day that has a shift at just those hours" (
   slots: Slots,
   picks: List<u8>,
   from: Hour,
@@ -186,12 +188,18 @@ test "hours book nothing" (
   dash: u8,
 ) {
   hours = "{from}{pick_from(["-", " – ", " to "], dash)}{to}"
-  for jumble in jumbles(picks.first_items(6)) + ["Hi"] {
-    expect_held_up(
-      slots,
-      "{jumble}. Thanks. {pick_from(hours_wordings, wording).replace("_", hours)}",
-      hours,
-    )
+  frame = pick_from(hours_wordings, wording)
+  for shifts in [long_week(), offer_of(slots)] {
+    is_a_shift = shifts.any(shift => {
+      is_beside_its_day = (shift.date.weekday() == 6 and frame.contains("_ on Saturday"))
+        or (shift.date.weekday() == 2 and frame.contains("Tuesday _"))
+      is_beside_its_day and shift.start / 60 % 12 == from % 12 and shift.end / 60 % 12 == to % 12
+    })
+
+    if is_a_shift { continue }
+    for jumble in jumbles(picks.first_items(6)) + ["Hi"] {
+      expect_held_up_in(shifts, "{jumble}. Thanks. {frame.replace("_", hours)}", hours)
+    }
   }
 }
 

@@ -3,7 +3,7 @@ import ./samples { clauses_set_aside, long_week, outcome }
 fn with_a_range(reply: Str) -> Text { outcome(long_week(), reply) }
 
 test with_a_range {
-  "I can do 2-4 on Saturday"                 => "---?? which_shift"
+  "I can do 2-4 on Saturday"                 => "---?? not_offered"
   "Saturday is fine but I can't do 2-3"      => "---?? which_shift"
   "Friday is fine. I can do 2-4"             => "--?-- which_shift"
   "2-4 please"                               => "-YYY-"
@@ -15,8 +15,8 @@ test with_a_range {
   "I'm free 2-4"                             => "-YYY-"
   "2 to 4 please, not Tuesday"               => "N---- which_shift"
   "shifts 1-2 and 3-4. Not Sat pm"           => "??--N which_shift"
-  "1 please. Saturday 9-12"                  => "?--?? which_shift"
-  "4 please. See you Saturday 9-12"          => "---?? which_shift"
+  "1 please. Saturday 9-12"                  => "Y--Y-"
+  "4 please. See you Saturday 9-12"          => "---Y-"
   "2-3 please. Not Saturday, no to the rest" => "N--NN which_shift"
 }
 

@@ -61,7 +61,7 @@ test misleading {
   "1 is out, 2 too, 3 is fine"  => "N??-- ambiguous"
   "yes to 1 and 2, one"         => "??--- which_shift"
   "yes 2 all"                   => "-?--- which_shift"
-  "I can do 1.30"               => "----- unknown_words"
+  "I can do 1.30"               => "----- not_offered"
 }
 
 fn beside_an_unclear_clause(reply: Str) -> Text { outcome(week(), reply) }
@@ -76,7 +76,7 @@ test beside_an_unclear_clause {
   "yes to 1. Is 2 indoors?"               => "??--- unknown_words"
   "yes to 1, not 9"                       => "Y---- not_offered"
   "yes to 1, not 2, just kidding"         => "?N--- unknown_words"
-  "yes to 1, leaving at 3"                => "?-?-- unknown_words"
+  "yes to 1, leaving at 3"                => "?---- unknown_words"
   "yes to 1, I'll tell you on Monday"     => "?---- unknown_words"
   "yes to 1, will confirm Friday"         => "??--- unknown_words"
   "yes to 1, 2 kids to find a sitter for" => "??--- unknown_words"
