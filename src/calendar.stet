@@ -1,5 +1,6 @@
 // Finds the shifts that fall on a day, or in a part of the day.
 
+import time
 import ./offer { Offer, Shift }
 
 // Days of the week, from 1 for Monday. "Saturdays" is plural, and "Saturday" and "weekend" aren't.
@@ -14,13 +15,17 @@ pub table Period | from_hour: u8 | to_hour: u8 {
 pub type Fit = inside | partly | outside
 
 pub fn on_days(offer: Offer, days: Days) -> Set<Int> {
-  offer.numbers_where(shift => days.first <= shift.date.weekday() <= days.last)
+  offer.numbers_where(shift => days.has(shift.date))
 }
 
+pub fn Days.has(self, date: time.Date) -> Bool { @first <= date.weekday() <= @last }
+
 pub fn on_date(offer: Offer, day: Int, month: Int?) -> Set<Int> {
-  offer.numbers_where(
-    shift => shift.date.day == day and (month is none or month == shift.date.month)
-  )
+  offer.numbers_where(shift => is_date(shift.date, day, month))
+}
+
+pub fn is_date(date: time.Date, day: Int, month: Int?) -> Bool {
+  date.day == day and (month is none or month == date.month)
 }
 
 pub fn in_period(offer: Offer, period: Period, wanted: Fit) -> Set<Int> {

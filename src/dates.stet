@@ -37,4 +37,4 @@ fn is_listed_with_a_date(before: [Word], after: [Word]) -> Bool {
 }
 
 // The 2 in "Jan 4 (2)" isn't another item in a list.
-fn is_past_the_joiners(word: Word) -> Bool { word is :gloss or not word.is_joiner() }
+pub fn is_past_the_joiners(word: Word) -> Bool { word is :gloss or not word.is_joiner() }

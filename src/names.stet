@@ -1,7 +1,8 @@
 // Works out which shifts fit a name that has a task or a clock time, such as "packing on Friday" or
 // "Sat 9am".
 
-import ./calendar { Period, in_period, on_date, on_days }
+import time
+import ./calendar { Period, in_period, is_date, on_date, on_days }
 import ./offer { Offer }
 import ./vocabulary { Word }
 
@@ -30,7 +31,7 @@ fn Name.new(words: [Word], offer: Offer) -> Name {
 }
 
 // Every name among the words that has a task or a time, and each day or date besides.
-fn names_in(words: [Word], offer: Offer) -> List<Name> {
+pub fn names_in(words: [Word], offer: Offer) -> List<Name> {
   var names = List<Name>(), at = 0
   while at < words.size {
     own = words[at..].first_items(name_size(words[at..]))
@@ -159,3 +160,35 @@ pub fn may_reach_another_day(list: [Name], offer: Offer) -> Bool {
 }
 
 fn Name.words_in(self, slot: Slot) -> List<Word> { @words.filter(word => slot_of(word) == slot) }
+
+// Whether a shift that it doesn't name is under way at some moment of its time. Someone who can't
+// do 11am may not manage 9am to noon either.
+pub fn Name.cuts_into_another_shift(self, offer: Offer) -> Bool {
+  if not @words.any(word => word is :time(_)) { return false }
+
+  named = @shifts.map(number => copy offer.shift(number))
+  dates = Set.of(named.map(shift => shift.date.day_number()))
+  stretches =
+    @words.flat_map(word => if word is :time(hours) { hours.stretches(named) } else { [] })
+
+  for index, shift in offer.shifts {
+    if @shifts.has(index + 1) { continue }
+    for day in stretches.flat_map(stretch => stretch.days_meeting(shift)) {
+      date = shift.date.plus_days(day) else continue
+      if dates.has(date.day_number()) or @covers(date) { return true }
+    }
+  }
+
+  false
+}
+
+// Whether its time is about this date, even if none of its shifts is on it.
+fn Name.covers(self, date: time.Date) -> Bool {
+  days = @words.filter(word => word.names_a_day())
+  if @has_number or days.is_empty() { return @is_loose() }
+  days.all(word => match word {
+    :days(weekdays) => weekdays.has(date)
+    :date(day, month) => is_date(date, day, month)
+    else => true
+  })
+}

@@ -4,7 +4,7 @@ import time
 import ./clashes { has_a_hidden_overlap, is_a_hidden_overlap }
 import ./messages { lines_read_back, number_on }
 
-const minutes_per_day = 24 * 60
+pub const minutes_per_day = 24 * 60
 
 // Minutes after midnight, on the clock that the offer shows.
 pub type Minute = Int where 0 <= it < minutes_per_day

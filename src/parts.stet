@@ -8,6 +8,7 @@ import ./decide { Reason }
 import ./names { has_a_name_in_doubt }
 import ./offer { Offer }
 import ./targets { Target, read_target }
+import ./times { may_hide_an_hour }
 import ./vocabulary { Answer, Condition, Word }
 
 // "Yes 1 no 2" has two parts. A part may lack its answer, as "1 and 3" does, or its target, as a
@@ -36,13 +37,16 @@ pub fn parts_of(clause: Clause, offer: Offer) -> List<Part> fails Reason {
   if clause.is_a_doubtful_refusal() { fail Reason.ambiguous }
   if has_correction(clause.words) or has_a_broken_list(clause.words) { fail Reason.ambiguous }
   if may_hide_a_date(clause.words, offer) { fail Reason.which_shift }
+  if may_hide_an_hour(clause.words, offer) { fail Reason.which_shift }
   if clause.words.has(:goodbye) { fail Reason.which_shift }
   if has_a_name_in_doubt(clause.goodbye_list, offer) { fail Reason.not_offered }
 
   words =
     clause.words.filter(word => not word.is_courtesy() and word is not :apology | :condition(_))
   as_said = read_parts(Cursor.new(words), offer)
-  if as_said.any(may_refuse_too_much) { fail Reason.which_shift }
+  if as_said.any(part => part.refused() is some(list) and is_a_doubtful_no(list, offer)) {
+    fail Reason.which_shift
+  }
 
   parts = match clause.words.filter(word => word is :condition(_)) {
     [] => as_said
@@ -54,10 +58,17 @@ pub fn parts_of(clause: Clause, offer: Offer) -> List<Part> fails Reason {
   parts
 }
 
+fn Part.refused(self) -> read Target? {
+  if @answer == :no { @target } else { @exception }
+}
+
+fn is_a_doubtful_no(list: Target, offer: Offer) -> Bool {
+  may_refuse_too_much(list) or list.names.any(name => name.cuts_into_another_shift(offer))
+}
+
 // A name with no day may belong to the day or the number that it's listed with, as in "can't do
 // Saturday, sorting" and "no packing or sorting on Saturday". Other days mustn't be refused for it.
-fn may_refuse_too_much(part: Part) -> Bool {
-  list = (if part.answer == :no { part.target } else { part.exception }) else return false
+fn may_refuse_too_much(list: Target) -> Bool {
   has_only_commas = not list.words.any(word => word is :also | :otherwise)
 
   var beside = Set<Int>()

@@ -4,7 +4,7 @@ import ./calendar { in_period, on_date, on_days }
 import ./clauses { Clause }
 import ./dates { may_hide_a_date }
 import ./decide { Reason, Statement }
-import ./names { has_a_name_in_doubt, name_at, shifts_fitting }
+import ./names { has_a_name_in_doubt, names_in, name_at, shifts_fitting }
 import ./offer { Offer }
 import ./vocabulary { Word }
 
@@ -17,6 +17,7 @@ pub fn set_aside(clause: Clause, reason: Reason, offer: Offer) -> Statement {
     or (reason is not :question and clause.words.any(word => word.is_task_or_time()))
     or has_a_name_in_doubt(clause.words, offer)
     or has_a_name_in_doubt(clause.goodbye_list, offer)
+    or may_refuse_part_of_a_shift(clause.words, offer)
   is_open_ended = is_always_held or match reason {
     :unknown_words | :ambiguous => true
     :not_offered => not is_self_contained(clause.words)
@@ -25,6 +26,12 @@ pub fn set_aside(clause: Clause, reason: Reason, offer: Offer) -> Statement {
   }
 
   Statement { stance: :unclear(reason), shifts, phrase: clause.phrase, is_open_ended }
+}
+
+// A question may be a refusal, as in "can't do 11am?" and "11am? No".
+fn may_refuse_part_of_a_shift(words: [Word], offer: Offer) -> Bool {
+  words.any(word => word is :time(_))
+    and names_in(words, offer).any(name => name.cuts_into_another_shift(offer))
 }
 
 pub fn shifts_mentioned(words: [Word], offer: Offer) -> Set<Int> {

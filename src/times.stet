@@ -1,6 +1,8 @@
 // Reads clock times, such as "9am", "at 9" and "1-4pm".
 
-import ./offer { Minute, Shift }
+import ./calendar { starts_at_hour }
+import ./dates { is_past_the_joiners }
+import ./offer { Minute, Offer, Shift, minutes_per_day }
 import ./tokens { Token, have_only_spaces_between }
 import ./vocabulary { Word }
 
@@ -8,6 +10,7 @@ const half_a_day = 12 * 60
 
 // If it has no "am" or "pm", it may also be twelve hours later.
 pub data ClockTime { minute: Minute, is_either_half: Bool }
+  where not is_either_half or minute < half_a_day
 
 // One time, or a range.
 pub data Hours { start: ClockTime, end: ClockTime? }
@@ -18,6 +21,66 @@ fn ClockTime.may_be(self, minute: Minute) -> Bool {
 
 pub fn Hours.fits(self, shift: Shift) -> Bool {
   @start.may_be(shift.start) and not (@end is some(end) and not end.may_be(shift.end))
+}
+
+// Some minutes in a row, the first of which is on the day in question.
+pub data Stretch { start: Int, length: Int }
+  where 0 <= start < minutes_per_day, 0 <= length < minutes_per_day
+
+fn ClockTime.minutes(self) -> List<Int> {
+  if @is_either_half { [@minute, @minute + half_a_day] } else { [@minute] }
+}
+
+// Each stretch that the hours may mean, given the shifts that they name. "9-12" may be in the
+// morning or in the evening, but it's only 9am to midnight if such a shift is named.
+pub fn Hours.stretches(self, named: [Shift]) -> List<Stretch> {
+  starts = @start.minutes()
+  end = @end else return starts.map(start => Stretch { start, length: 1 })
+
+  all = starts.flat_map(start => {
+    end.minutes().map(it => Stretch { start, length: (it - start).floor_mod(minutes_per_day) })
+  })
+
+  all.filter(
+    it => it.length <= half_a_day or named.any(shift => {
+      shift.start == it.start and shift.finish() == it.start + it.length
+    })
+  )
+}
+
+// The days on which the stretch shares a moment with the shift, counted from the shift's own.
+pub fn Stretch.days_meeting(self, shift: Shift) -> List<Int> {
+  [-1, 0, 1].filter(day => {
+    start = day * minutes_per_day + @start
+    max(start, shift.start) < min(start + @length, shift.finish())
+  })
+}
+
+// Whether a number may be an hour, since it's listed with a time, as in "1 or 5pm" and "at 9 or 1".
+pub fn may_hide_an_hour(words: [Word], offer: Offer) -> Bool {
+  for at, word in words {
+    :number(number) = word else continue
+    if number > 12 or words.get(at - 1) is some(:noun) { continue }
+
+    (before, after) = (words[..at], words[at + 1..])
+    if after.first() is some(:also | :otherwise)
+        and lone_time(after.first_where(is_past_the_joiners)) is not none {
+      return true
+    }
+
+    // The 1 in "9am and 1 on Tuesday" is a shift's.
+    if lone_time(before.last_where(is_past_the_joiners)) is some(time)
+        and after.first()?.names_a_group() != true
+        and (time.is_either_half or starts_at_hour(offer, number)) {
+      return true
+    }
+  }
+
+  false
+}
+
+fn lone_time(word: Word?) -> ClockTime? {
+  if word is some(:time(hours)) and hours.end is none { hours.start } else { none }
 }
 
 // A time that was found, and how many tokens it takes up. A bare one, such as "9", is only a time

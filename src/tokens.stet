@@ -186,7 +186,11 @@ fn starts_with_am_i(pieces: [Piece], previous: Word?) -> Bool {
 fn with_guests(take tokens: List<Token>, reply: Str) -> List<Token> {
   for at in 0..tokens.size {
     if tokens[at].word is not :plus { continue }
-    tokens[at].word = :also
+
+    // "1pm+" means from 1pm.
+    is_open_ended = tokens.get(at - 1)?.word is some(:time(_))
+      and tokens[at + 1..].first_where(it => it.word is not :filler)?.word.begins_target() != true
+    tokens[at].word = if is_open_ended { :unknown } else { :also }
 
     (first, last) = tokens.get(at + 1)?.word.bounds() else continue
     continues_list = tokens.get(at - 1) is some(before)

@@ -102,3 +102,59 @@ test "the words of a name may come in any order" {
   if Set.of(order).size < 4 { return }
   expect outcome(long_week(), order.map(at => "{words[at]}").join(" ")) == "----Y"
 }
+
+// A number beside a time may be an hour.
+test held {
+  "Saturday at 9 or 1"                   => "?--?- which_shift"
+  "Saturday 9am and 1"                   => "?--?- which_shift"
+  "Can't do 1 or 5pm, the rest are fine" => "????? which_shift"
+  "Can't do 9am+, the rest are fine"     => "????? unknown_words"
+}
+
+test by_time {
+  "1 and Saturday 9am"        => "Y--Y-"
+  "Saturday 9am and 2"        => "-Y-Y-"
+  "Saturday at 9 and shift 1" => "Y--Y-"
+  "Saturday 9-12 and 1"       => "Y--Y-"
+  "5pm + 1pm"                 => "Y---Y"
+}
+
+fn with_an_overlap(reply: Str) -> Text {
+  shifts = [
+    shift_on(16, 9, 12, "Sorting"),
+    shift_on(16, 11, 14, "Packing"),
+    shift_on(16, 15, 17, "Cleaning"),
+  ]
+
+  outcome(shifts, reply)
+}
+
+test with_an_overlap {
+  "Can't do 9am, the rest are fine"       => "NYY"
+  "Can't do 11am, the rest are fine"      => "??? which_shift"
+  "Can't do 9am-12pm, the rest are fine"  => "??? which_shift"
+  "Can't do 11am? The rest are fine"      => "??? question"
+  "Not 11am unless needed. Yes to 1"      => "??- which_shift"
+  "All but 11am"                          => "-?- which_shift"
+  "Can't do 2 at 11am, the rest are fine" => "??? which_shift"
+  "Can't do packing, the rest are fine"   => "YNY"
+  "11am please"                           => "-Y-"
+  "Sorting and packing"                   => "EE-"
+}
+
+// Friday 10pm to 10am, Saturday and Sunday 9am to noon, and Sunday 8pm to 11pm.
+fn across_days(reply: Str) -> Text {
+  shifts = [shift_on(15, 22, 10), shift_on(16, 9, 12), shift_on(17, 9, 12), shift_on(17, 20, 23)]
+  outcome(shifts, "{reply}. Yes to the rest")
+}
+
+test across_days {
+  "Not Saturday 9am"     => "???? which_shift"
+  "Not Friday 10pm"      => "NYYY"
+  "Not Friday 10pm-10am" => "???? which_shift"
+  "Not Sunday 9am"       => "EENY"
+  "Not Sunday 9-12pm"    => "EENY"
+  "Not Sunday at 9"      => "???? which_shift"
+  "Not 10pm"             => "???? which_shift"
+  "Not 8pm"              => "EEYN"
+}
