@@ -2,6 +2,7 @@
 
 import ./goodbyes { with_goodbye_apart }
 import ./offer { Offer }
+import ./pastes { with_pasted_lines_apart }
 import ./span { Span }
 import ./tokens { Token, may_lack_a_mark, says_please, tokenize }
 import ./vocabulary { Word }
@@ -21,6 +22,24 @@ pub data Clause {
   goodbye_start: Size?,
   // The "Saturday" in "see you Saturday". It's left out of the words, since it answers nothing.
   goodbye_list: List<Word> = [],
+  starts_a_line: Bool,
+  // The numbers of the offer's lines that were pasted into it.
+  pasted: List<Int>,
+  // One of those has no answer, and may not be wanted.
+  has_an_unticked_line: Bool = false,
+}
+
+// Adds the fragment that comes next.
+pub fn Clause.extend(edit self, fragment: Clause) {
+  @words.extend(fragment.words)
+  @phrase.end = fragment.phrase.end
+  @is_question = @is_question or fragment.is_question
+  @is_dotted = @is_dotted and not fragment.is_dotted
+  @has_please = @has_please or fragment.has_please
+  @may_lack_a_mark = @may_lack_a_mark or fragment.may_lack_a_mark
+  @goodbye_start = @goodbye_start else fragment.goodbye_start
+  @pasted.extend(fragment.pasted)
+  @has_an_unticked_line = @has_an_unticked_line or fragment.has_an_unticked_line
 }
 
 pub fn Clause.has_unknown_words(self) -> Bool { @words.any(word => word.is_unknown()) }
@@ -47,20 +66,14 @@ pub spec fn is_firm(clause: Clause) -> Bool {
 pub type Opening = sentence | comma | but
 
 pub fn clauses_of(reply: Str, offer: Offer) -> List<Clause> {
-  fragments = split_at_breaks(tokenize(reply, offer), reply)
+  fragments = with_pasted_lines_apart(split_at_breaks(tokenize(reply, offer), reply), offer)
 
   var joined = List<Clause>()
   for at, fragment in fragments {
     if edit joined.last() is some(clause)
         and (continues_condition(clause, fragment) or continues_list(fragments[at - 1], fragment)) {
       clause.words.push(:comma)
-      clause.words.extend(fragment.words)
-      clause.phrase.end = fragment.phrase.end
-      clause.is_question = clause.is_question or fragment.is_question
-      clause.is_dotted = clause.is_dotted and not fragment.is_dotted
-      clause.has_please = clause.has_please or fragment.has_please
-      clause.may_lack_a_mark = clause.may_lack_a_mark or fragment.may_lack_a_mark
-      clause.goodbye_start = clause.goodbye_start else fragment.goodbye_start
+      clause.extend(fragment)
     } else {
       joined.push(fragment)
     }
@@ -80,7 +93,7 @@ pub fn clauses_of(reply: Str, offer: Offer) -> List<Clause> {
 }
 
 fn split_at_breaks(tokens: [Token], reply: Str) -> List<Clause> {
-  var fragments = List<Clause>(), opening = Opening.sentence, start = 0
+  var fragments = List<Clause>(), opening = Opening.sentence, start = 0, starts_a_line = true
   for at in 0..=tokens.size {
     ending = tokens.get(at)?.word else Word.full_stop
     if ending is not :full_stop | :question_mark | :comma | :but { continue }
@@ -99,9 +112,15 @@ fn split_at_breaks(tokens: [Token], reply: Str) -> List<Clause> {
         has_please: says_please(inside, reply),
         may_lack_a_mark: may_lack_a_mark(inside, reply),
         goodbye_start,
+        starts_a_line,
+        pasted: inside.filter_map(token => if token.is_pasted {
+          token.word.bounds()?.0
+        } else {
+          none
+        }),
       })
 
-      opening = :comma
+      (opening, starts_a_line) = (:comma, false)
     }
 
     if ending is :question_mark and edit fragments.last() is some(asked) {
@@ -110,6 +129,7 @@ fn split_at_breaks(tokens: [Token], reply: Str) -> List<Clause> {
     }
 
     if ending is :but { opening = :but } else if ending is not :comma { opening = :sentence }
+    if tokens.get(at) is some(token) and reply.get(token.start) == '\n' { starts_a_line = true }
     start = at + 1
   }
 

@@ -2,6 +2,7 @@
 
 import unicode
 import ./offer { Offer }
+import ./pastes { with_pasted_lines }
 import ./span { Span }
 import ./tasks { with_tasks }
 import ./times { with_times }
@@ -16,6 +17,8 @@ pub data Token {
   ends_with_noun: Bool,
   // It's a number that begins a line, and the dot after it has no token, as in "2. no".
   is_dotted: Bool,
+  // It's the number that stands for a whole line of the offer.
+  is_pasted: Bool,
 }
 
 // A run of letters and digits, or a single symbol, spelled as the vocabulary spells it.
@@ -48,7 +51,7 @@ pub fn starts_with_keys(pieces: [Piece], keys: [Text]) -> Bool {
 }
 
 pub fn tokenize(reply: Str, offer: Offer) -> List<Token> {
-  pieces = without_list_markers(split_pieces(reply))
+  pieces = with_pasted_lines(without_list_markers(split_pieces(reply)), offer)
   plain = tokens_of(pieces, reply)
   if with_tasks(pieces, plain, offer) is some(joined) { tokens_of(joined, reply) } else { plain }
 }
@@ -69,8 +72,9 @@ fn tokens_of(pieces: [Piece], reply: Str) -> List<Token> {
     last = pieces[at + size - 1]
     ends_with_noun = words is [:noun] or (size > 1 and phrases.get(last.spelling) is some([:noun]))
     Piece { start, is_dotted, .. } = pieces[at]
+    is_pasted = last.word is some(:number(_))
     for word in words {
-      tokens.push(Token { word, start, end: last.end, ends_with_noun, is_dotted })
+      tokens.push(Token { word, start, end: last.end, ends_with_noun, is_dotted, is_pasted })
     }
 
     at += size
