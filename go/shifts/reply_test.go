@@ -75,6 +75,14 @@ func TestEachStatusAndReasonArrives(t *testing.T) {
 	}
 }
 
+func TestOtherNamesArriveAndAreNeverShown(t *testing.T) {
+	offer := []Shift{shiftOn(14, 9, 12, "Sorting"), shiftOn(16, 9, 12, "Deliveries")}
+	offer[1].OtherNames = []string{"", "the van", strings.ToLower("DRIVING")}
+
+	reading := read(t, offer, "I can do DRIVING")
+	expectEqual(t, reading.Confirmation, "Thanks!\nYou're booked for:\n2) Sat 16 Jan 9am-12pm Deliveries")
+}
+
 func TestChoicesArrive(t *testing.T) {
 	expectEqual(t, read(t, week, "1 or 2. Any Saturday shift").Choices, [][]int{{1, 2}, {4, 5}})
 }
@@ -119,6 +127,16 @@ func TestHugeRepliesAreRead(t *testing.T) {
 		"and ":           Unanswered,
 		"1 blah, ":       Unclear,
 		"x":              Unanswered,
+
+		"Thursday sorting, ": Accepted,
+		"1 (sorting), ":      Accepted,
+		"not 9am. ":          Declined,
+		"sorting ":           Unclear,
+		"at ":                Unanswered,
+
+		"1) Thu 14 Jan 9am-12pm Sorting\n":     Accepted,
+		"1) Thu 14 Jan 9am-12pm Sorting, no\n": Declined,
+		"1) Thu 14 Jan 9am-12pm Sorting yes\n": Accepted,
 	} {
 		reading := read(t, week, strings.Repeat(clause, 500_000/len(clause)))
 		expectEqual(t, reading.Decisions[0].Status, want)
@@ -132,5 +150,9 @@ func TestAYearOfShiftsIsRead(t *testing.T) {
 	}
 	reading := read(t, year, "Saturdays, but not 2 Jan")
 	expectEqual(t, reading.Decisions[1].Status, Declined)
+	expectEqual(t, reading.Decisions[358].Status, Accepted)
+
+	reading = read(t, year, "Not Sundays at 9am. Yes to 25 Dec 9-12")
+	expectEqual(t, reading.Decisions[2].Status, Declined)
 	expectEqual(t, reading.Decisions[358].Status, Accepted)
 }
