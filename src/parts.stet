@@ -63,6 +63,7 @@ fn Part.refused(self) -> read Target? {
 }
 
 fn is_a_doubtful_no(list: Target, offer: Offer) -> Bool {
+  if list.names.is_empty() { return false }
   may_refuse_too_much(list) or list.names.any(name => name.cuts_into_another_shift(offer))
 }
 

@@ -13,6 +13,9 @@ pub fn with_pasted_lines(take pieces: List<Piece>, offer: Offer) -> List<Piece> 
 
     // The mark after the number is already gone if it begins a line.
     from = if pieces.get(at + 1)?.spelling is some(")" | ".") { at + 2 } else { at + 1 }
+
+    // Few numbers lead to a dash as in "Sat 16 Jan 9am-", and the others needn't be compared.
+    if pieces.get(from + 4)?.spelling is not some("-" | "–" | "—") { continue }
     keys = keys_by_number.get_or_insert_by(number, () => keys_after_number(offer.line(number)))
     if not starts_with_keys(pieces[from..], keys) { continue }
 

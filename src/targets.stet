@@ -267,8 +267,10 @@ fn target_of(items: [Item], offer: Offer) -> Target fails Reason {
   if not is_loose and items.any(item => item.is_loose()) { fail Reason.which_shift }
 
   var target = Target { is_loose, is_plural: is_loose or items.size > 1 }
-  if items.any(item => item.name is not none) { target.names = items.map(it => it.as_name(offer)) }
-  if may_reach_another_day(target.names, offer) { fail Reason.which_shift }
+  if items.any(item => item.name is not none) {
+    target.names = items.map(item => item.as_name(offer))
+    if may_reach_another_day(target.names, offer) { fail Reason.which_shift }
+  }
 
   var later_period: Period? = none
   for item in reverse items {

@@ -13,7 +13,11 @@ pub fn with_tasks(pieces: [Piece], plain: [Token], offer: Offer) -> List<Piece>?
   unknown =
     Set.of(plain.filter_map(token => if token.word.is_unknown() { token.start } else { none }))
   if unknown.is_empty() { return none }
-  wordings = wordings_by_first_key(offer)
+
+  unknown_keys =
+    Set.of(pieces.filter_map(it => if unknown.has(it.start) { it.key() } else { none }))
+  wordings = wordings_by_first_key(offer, unknown_keys)
+  if wordings.is_empty() { return none }
 
   var joined = List<Piece>(), at = 0, has_a_task = false
   while at < pieces.size {
@@ -33,8 +37,8 @@ pub fn with_tasks(pieces: [Piece], plain: [Token], offer: Offer) -> List<Piece>?
   if has_a_task { joined } else { none }
 }
 
-// Each list has its longest wording first.
-fn wordings_by_first_key(offer: Offer) -> Map<Text, List<Wording>> {
+// Leaves out the wordings that have none of the unknown keys. Each list has its longest first.
+fn wordings_by_first_key(offer: Offer, unknown_keys: Set<Text>) -> Map<Text, List<Wording>> {
   var as_written = Map<Text, Set<Int>>()
   for index, shift in offer.shifts {
     as_written.get_or_insert(shift.task, Set()).add(index + 1)
@@ -43,14 +47,14 @@ fn wordings_by_first_key(offer: Offer) -> Map<Text, List<Wording>> {
 
   var shifts_by_keys = Map<List<Text>, Set<Int>>()
   for name, shifts in as_written {
-    if is_known_wording(name) { continue }
-    shifts_by_keys.get_or_insert(split_pieces(name).map(piece => piece.key()), Set())
-      .add_all(shifts)
+    keys = split_pieces(name).map(piece => piece.key())
+    if not keys.any(key => unknown_keys.has(key)) or is_known_wording(name) { continue }
+    shifts_by_keys.get_or_insert(keys, Set()).add_all(shifts)
   }
 
   var wordings = Map<Text, List<Wording>>()
   for keys, shifts in shifts_by_keys {
-    first = keys.first() else panic("a blank name has no unknown word")
+    first = keys.first() else panic("each wording has an unknown key")
     wordings.get_or_insert(first, []).push(Wording { keys, shifts: Frozen.of(shifts) })
   }
 

@@ -88,7 +88,12 @@ fn lone_time(word: Word?) -> ClockTime? {
 data Found { time: ClockTime, size: Int, is_bare: Bool } where 1 <= size <= 2
 
 // Joins the tokens of each time, and of each range of times.
-pub fn with_times(tokens: [Token], reply: Str) -> List<Token> {
+pub fn with_times(take tokens: List<Token>, reply: Str) -> List<Token> {
+  // Most replies have no word that could make a time of a number.
+  if not tokens.any(it => it.word is :unknown | :dash | :through | :period(_, true)) {
+    return tokens
+  }
+
   var joined = List<Token>(), at = 0
   while at < tokens.size {
     var token = tokens[at], size = 1
