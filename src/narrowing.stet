@@ -11,12 +11,20 @@ pub fn narrowing_phrases(remarks: [Remark], has_an_unclear_offer: Bool) -> Set<S
   var phrases = Set<Span>()
   if remarks.all(remark => remark.target.names.is_empty()) { return phrases }
 
+  // As in "Tuesday if it's mornings", if Tuesday has no morning shift.
+  offers_no_shift = remarks.any(remark => {
+    remark.answer is :maybe
+      and not remark.target.words.is_empty()
+      and remark.target.shifts().is_empty()
+  })
+
   offered = offered_by_kind(remarks)
   for remark in remarks {
     if remark.answer is :no { continue }
     for name in remark.target.names {
       kind = name.kind()
       leaves_some_out = has_an_unclear_offer
+        or offers_no_shift
         or offered.any((other, shifts) => other != kind and not name.shifts.has_all(shifts))
       if name.is_loose() and leaves_some_out { phrases.add(remark.phrase) }
     }

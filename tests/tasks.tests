@@ -122,18 +122,19 @@ fn beside_another_offer(reply: Str) -> Text { outcome(long_week(), reply) }
 
 // The task may narrow the other offer.
 test beside_another_offer {
-  "Thursday. Packing please"               => "-??-- ambiguous"
-  "Packing please. Thursday"               => "-??-- ambiguous"
-  "Monday. Packing please"                 => "--?-- not_offered ambiguous"
-  "Packing please. I can do Monday"        => "--?-- ambiguous not_offered"
-  "Saturday, deliveries"                   => "---?? ambiguous"
-  "Yes to 1 and packing"                   => "?-?-- ambiguous"
-  "Packing please. Saturday if needed"     => "--??? ambiguous"
-  "Tuesday, front desk and packing"        => "?-?-- ambiguous"
-  "Packing and sorting on Saturday"        => "--?-? ambiguous"
-  "Morning packing and front desk"         => "?-?-- ambiguous"
-  "Packing please, the rest are fine"      => "????? ambiguous"
-  "Not 1. Yes to Thursday. Yes to packing" => "N??-- ambiguous"
+  "Thursday. Packing please"                 => "-??-- ambiguous"
+  "Packing please. Thursday"                 => "-??-- ambiguous"
+  "Monday. Packing please"                   => "--?-- not_offered ambiguous"
+  "Packing please. I can do Monday"          => "--?-- ambiguous not_offered"
+  "Packing please. Tuesday if it's mornings" => "N-?-- ambiguous"
+  "Saturday, deliveries"                     => "---?? ambiguous"
+  "Yes to 1 and packing"                     => "?-?-- ambiguous"
+  "Packing please. Saturday if needed"       => "--??? ambiguous"
+  "Tuesday, front desk and packing"          => "?-?-- ambiguous"
+  "Packing and sorting on Saturday"          => "--?-? ambiguous"
+  "Morning packing and front desk"           => "?-?-- ambiguous"
+  "Packing please, the rest are fine"        => "????? ambiguous"
+  "Not 1. Yes to Thursday. Yes to packing"   => "N??-- ambiguous"
 }
 
 test beside_another_offer {
