@@ -2,7 +2,7 @@
 
 must only panic explicitly
 
-import ./src/clauses { clauses_of }
+import ./src/clauses { clauses_of, is_always_held }
 import ./src/messages { number_on }
 import ./src/offer { Offer, OfferError, Shift }
 import ./src/reading { Reading }
@@ -49,17 +49,17 @@ export fn read_reply(shifts: [Shift], reply: Str) -> Reading fails OfferError {
 
   claim if succeeds {
     every clause in clauses_of(reply, Offer.new(shifts)) {
-      if clause.has_unknown_words() or clause.has_doubtful_numbers() {
+      if is_always_held(clause) {
         result.set_aside.any(it => it.phrase == clause.phrase.text_in(reply))
       }
     }
   }
 
-  // Whatever else it says, a reply with an unknown word, or what may be hours or guests, books
-  // nothing.
+  // Whatever else it says, a reply with an unknown word, what may be hours or guests, or a pasted
+  // line that wasn't ticked books nothing.
   claim if succeeds {
     every clause in clauses_of(reply, Offer.new(shifts)) {
-      if clause.has_unknown_words() or clause.has_doubtful_numbers() {
+      if is_always_held(clause) {
         every number: Int { not rules.may_book(result, number) }
       }
     }

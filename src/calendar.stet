@@ -43,7 +43,7 @@ pub fn are_in_one_week(offer: Offer, numbers: Set<Int>) -> Bool {
 }
 
 // People call 10am-1pm a morning shift, but they'd disagree about 10am-2pm.
-fn fit(shift: Shift, period: Period) -> Fit {
+pub fn fit(shift: Shift, period: Period) -> Fit {
   if is_mostly_in(shift, period) { return :inside }
   if Period.all.any(other => is_mostly_in(shift, other)) { return :outside }
   if minutes_in(shift, period) > 0 { :partly } else { :outside }

@@ -51,6 +51,11 @@ pub fn Clause.is_a_doubtful_refusal(self) -> Bool {
   @has_please and @may_lack_a_mark and @words.any(word => word is :answer(:no, _))
 }
 
+// A clause like this holds up every yes, whatever else it says.
+pub spec fn is_always_held(clause: Clause) -> Bool {
+  clause.has_unknown_words() or clause.has_doubtful_numbers() or clause.has_an_unticked_line
+}
+
 // Only a clause like this can offer a choice.
 pub spec fn is_legible(clause: Clause) -> Bool {
   not clause.is_question and every word in clause.words { not word.is_unknown() }

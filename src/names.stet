@@ -2,8 +2,9 @@
 // "Sat 9am".
 
 import time
-import ./calendar { Period, in_period, is_date, on_date, on_days }
-import ./offer { Offer }
+import ./calendar { Period, fit, is_date }
+import ./offer { Offer, Shift }
+import ./rules { fits, is_rightly_named, names_just_what_fits }
 import ./vocabulary { Word }
 
 pub data Name {
@@ -17,6 +18,8 @@ pub data Name {
 
 // Returns the name that the words begin with, if it has a task or a time.
 pub fn name_at(words: [Word], offer: Offer) -> Name? {
+  claim if result is some(name) { names_just_what_fits(name.shifts, name.words, offer) }
+
   own = words.first_items(name_size(words))
   if own.any(word => word.is_task_or_time()) { Name.new(own, offer) } else { none }
 }
@@ -83,19 +86,32 @@ pub fn name_size(words: [Word]) -> Size {
 }
 
 pub fn shifts_fitting(words: [Word], offer: Offer) -> Set<Int> {
-  var shifts = offer.numbers()
-  for word in words {
-    match word {
-      :days(days) => shifts.retain_all(on_days(offer, days))
-      :date(day, month) => shifts.retain_all(on_date(offer, day, month))
-      :period(period, _) => shifts.remove_all(in_period(offer, period, :outside))
-      :time(hours) => shifts.retain_all(offer.numbers_where(shift => hours.fits(shift)))
-      :task(with_task) => shifts.retain_all(with_task.value)
-      else => {}
+  claim names_just_what_fits(result, words, offer)
+
+  var shifts = Set<Int>()
+  for index, shift in offer.shifts {
+    invariant every number in shifts { 1 <= number <= index }
+    invariant every i in 0..index {
+      is_rightly_named(shifts.has(i + 1), words, offer.shifts[i], i + 1)
     }
+
+    if words.all(word => allows(word, shift, index + 1)) { shifts.add(index + 1) }
   }
 
   shifts
+}
+
+fn allows(word: Word, shift: Shift, number: Int) -> Bool {
+  claim if word is not :period(..) { result == fits(word, shift, number) }
+
+  match word {
+    :days(days) => days.has(shift.date)
+    :date(day, month) => is_date(shift.date, day, month)
+    :period(period, _) => fit(shift, period) is not :outside
+    :time(hours) => hours.fits(shift)
+    :task(shifts) => shifts.value.has(number)
+    else => true
+  }
 }
 
 // Makes one name of a first and a second, as in "2 (sorting)", or returns none if they disagree.

@@ -1,7 +1,7 @@
 // Pairs each yes or no in one clause with the shifts that it covers.
 
 import ./calendar { Period }
-import ./clauses { Clause, is_firm, is_legible }
+import ./clauses { Clause, is_always_held, is_firm, is_legible }
 import ./cursor { Cursor }
 import ./dates { may_hide_a_date }
 import ./decide { Reason }
@@ -26,7 +26,7 @@ pub data Part {
 
 // Fails if the clause has to be set aside. One that's only a courtesy has no parts.
 pub fn parts_of(clause: Clause, offer: Offer) -> List<Part> fails Reason {
-  claim if not is_legible(clause) or clause.has_doubtful_numbers() { fails }
+  claim if not is_legible(clause) or is_always_held(clause) { fails }
   claim if succeeds and not is_firm(clause) {
     every part in result { part.answer == :maybe and part.exception is none }
   }

@@ -1,7 +1,7 @@
 // Completes each clause from the ones around it, so that every answer has its shifts.
 
 import ./calendar { in_period }
-import ./clauses { Clause, is_firm, is_legible }
+import ./clauses { Clause, is_always_held, is_firm, is_legible }
 import ./counts { may_count_the_list }
 import ./decide { Reason, Statement, is_held_up, is_set_aside }
 import ./narrowing { narrowing_phrases }
@@ -66,7 +66,7 @@ pub fn remarks_of(clauses: [Clause], offer: Offer) -> Remarks {
   }
 
   claim every clause in clauses {
-    if clause.has_unknown_words() or clause.has_doubtful_numbers() {
+    if is_always_held(clause) {
       is_set_aside(result.set_aside, clause.phrase) and is_held_up(result.set_aside)
     }
   }
@@ -154,7 +154,7 @@ spec fn has_only_maybes(parse: Parse) -> Bool {
 }
 
 fn parse(clause: Clause, offer: Offer) -> Parse {
-  claim if not is_legible(clause) or clause.has_doubtful_numbers() { result is :failed(_) }
+  claim if not is_legible(clause) or is_always_held(clause) { result is :failed(_) }
   claim is_firm(clause) or has_only_maybes(result)
 
   :parts(parts_of(clause, offer) catch reason { return :failed(reason) })

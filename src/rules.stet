@@ -1,12 +1,14 @@
 // What a reading has to be, given the statements that were found in its reply. These are the terms
-// of read_reply's claims, and "rule 1" and the like are in NOTES.md.
+// of read_reply's claims and name_at's, and "rule 1" and the like are in NOTES.md.
 
 import ./choices { are_listed_apart, is_listed }
 import ./clashes { are_simultaneous, share_a_moment }
 import ./decide { Statement, is_firm_offer, is_plain_yes }
 import ./messages { told_booked }
-import ./offer { Shift }
+import ./offer { Offer, Shift }
 import ./reading { Reading }
+import ./times { ClockTime }
+import ./vocabulary { Word }
 
 pub spec fn is_accepted(reading: Reading, number: Int) -> Bool {
   1 <= number <= reading.decisions.size and reading.decisions[number - 1].status is :accepted
@@ -96,4 +98,34 @@ pub spec fn lists_just_the_open_offers(
           not (is_accepted(reading, j + 1) and are_simultaneous(shifts[j], shifts[i]))
         })
     }
+}
+
+// Rule 7, for the words of one name.
+pub spec fn names_just_what_fits(named: Set<Int>, words: [Word], offer: Offer) -> Bool {
+  (every number in named { 1 <= number <= offer.shifts.size })
+    and every i, shift in offer.shifts { is_rightly_named(named.has(i + 1), words, shift, i + 1) }
+}
+
+// A part of the day may leave out a shift that fits the other words.
+pub spec fn is_rightly_named(is_named: Bool, words: [Word], shift: Shift, number: Int) -> Bool {
+  if is_named {
+    every word in words { fits(word, shift, number) }
+  } else {
+    any word in words { word is :period(..) or not fits(word, shift, number) }
+  }
+}
+
+pub spec fn fits(word: Word, shift: Shift, number: Int) -> Bool {
+  match word {
+    :days(days) => days.first <= shift.date.weekday() <= days.last
+    :date(day, month) => shift.date.day == day and (month else shift.date.month) == shift.date.month
+    :time(hours) => shows(hours.start, shift.start)
+      and if hours.end is some(end) { shows(end, shift.end) }
+    :task(shifts) => shifts.value.has(number)
+    else => true
+  }
+}
+
+spec fn shows(time: ClockTime, minute: Int) -> Bool {
+  time.minute == minute.floor_mod(if time.is_either_half { 720 } else { 1440 })
 }

@@ -10,7 +10,7 @@ import ./vocabulary { Word }
 
 pub fn set_aside(clause: Clause, reason: Reason, offer: Offer) -> Statement {
   shifts = shifts_mentioned(clause.words, offer)
-  is_always_held = clause.has_unknown_words()
+  is_held = clause.has_unknown_words()
     or clause.has_doubtful_numbers()
     or clause.is_a_doubtful_refusal()
     or clause.has_an_unticked_line
@@ -19,7 +19,7 @@ pub fn set_aside(clause: Clause, reason: Reason, offer: Offer) -> Statement {
     or has_a_name_in_doubt(clause.words, offer)
     or has_a_name_in_doubt(clause.goodbye_list, offer)
     or may_refuse_part_of_a_shift(clause.words, offer)
-  is_open_ended = is_always_held or match reason {
+  is_open_ended = is_held or match reason {
     :unknown_words | :ambiguous => true
     :not_offered => not is_self_contained(clause.words)
     // A day with no shifts may be there for another purpose, as in "Monday?".

@@ -1,7 +1,7 @@
 // Turns a reply into the statements that its shifts are decided by. This is where one remark can
 // narrow another, wherever the two stand in the reply.
 
-import ./clauses { Clause, is_firm, is_legible }
+import ./clauses { Clause, is_always_held, is_firm, is_legible }
 import ./decide { Statement, is_held_up, is_set_aside }
 import ./goodbyes { unexpected_goodbyes }
 import ./offer { Offer }
@@ -41,9 +41,7 @@ pub fn statements_of(clauses: [Clause], offer: Offer) -> List<Statement> {
   }
 
   claim every clause in clauses {
-    if clause.has_unknown_words() or clause.has_doubtful_numbers() {
-      is_set_aside(result, clause.phrase) and is_held_up(result)
-    }
+    if is_always_held(clause) { is_set_aside(result, clause.phrase) and is_held_up(result) }
   }
 
   remarks = with_rest_resolved(remarks_of(clauses, offer), doubtful_shifts(clauses, offer))

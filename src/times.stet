@@ -50,6 +50,13 @@ pub fn Hours.stretches(self, named: [Shift]) -> List<Stretch> {
 
 // The days on which the stretch shares a moment with the shift, counted from the shift's own.
 pub fn Stretch.days_meeting(self, shift: Shift) -> List<Int> {
+  // No day is missed, even if the shift or the stretch runs past midnight.
+  claim every day: Int {
+    every minute in 0..(shift.end - shift.start).floor_mod(1440) {
+      if 0 <= shift.start + minute - (day * 1440 + @start) < @length { result.has(day) }
+    }
+  }
+
   [-1, 0, 1].filter(day => {
     start = day * minutes_per_day + @start
     max(start, shift.start) < min(start + @length, shift.finish())
