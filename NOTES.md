@@ -64,14 +64,14 @@ In all but rule 6, "booked" covers the accepted shifts, and whichever one the sc
 - If a reply names a day, a date, a part of the day or a clock time anywhere, a range such as "2-4" that isn't read as a time may still be hours, unless "shift", "shifts", "number", "numbers" or "#" comes straight before it. Any other "2-4" is a range of shifts, unless one starts at 2 o'clock.
 - A number straight after "+" or "plus" may count guests, unless a smaller shift number comes straight before the sign, as in "1+3".
 - A clause with such hours or guests goes to the coordinator, decides nothing and holds up every yes. Those numbers mention no shift, though "the rest" leaves them out.
-- "Today", "tomorrow", "from", "until", "before" and "after" are unknown words.
+- "Today", "tomorrow", "from", "until", "before" and "after" are unknown words, and so is the plus of "1pm+".
 
 ### Tasks and times
 - A task or a clock time names shifts wherever a day can, including in an exception, a goodbye or a second name. "Shift" or "shifts" may follow it.
 - A task, or one of its other names, has to be written whole, in capitals or not. The longest wording wins. But a name that's all known wording, such as "Mornings" or "Noon", isn't read as a task, and nor is one inside a known phrase, such as the "help" of "I can help".
 - A time is written as "9am", "9 am", "9 a.m.", "9:30am", "9.30am", "13:00" or "noon", with or without "at". It names the shifts that start just then. Two that are joined by a dash or "to" name those that start and end just then.
 - The "am" or "pm" may be left out after "at", after minutes, at the start of a range, or in a range straight beside a day or a date. Either half of the day then fits, except that "09:00" is in the morning.
-- A day or a date, a part of the day, a time and a task, side by side in any order, make one name for the shifts that fit them all. A number before it, or a second name, is part of it too.
+- A day or a date, a part of the day, a time and a task, side by side in any order, make one name for the shifts that fit them all. A number before it, or a second name, is part of it too. The dot of "Sat. 9am" ends no clause.
 - A clause with such a name is held in each of these cases, where "offered" means by a yes, a choice or a condition:
   - The name fits no shift, even in a question or a goodbye.
   - It's offered and fits several shifts, with no "both", "all", "any" or "either" before its list. A no declines them all.
@@ -79,10 +79,10 @@ In all but rule 6, "booked" covers the accepted shifts, and whichever one the sc
   - It's in a list of days, and its task or time would change what another day names. A day's own task, or own time, keeps another from applying to it.
   - It refuses or asks about a time, and a shift that it doesn't name is under way at some moment of that time. With no day or number, that's on any day, and with no "am" or "pm", in either half of it.
   - It's refused, and may belong to a day or a number in its list, as in "Can't do Saturday, 9am" and "Not Saturday 1pm or 9am".
-  - It's offered or refused, and its day is on two different Saturdays, say, that both fit.
+  - It's offered or refused, and says "Saturday" but fits shifts on two different Saturdays.
   - A number beside it may be a count or an hour, as in "2 sorting shifts", "1 or 5pm" and "Saturday at 9 or 1". After a time with "am" or "pm", that's only so if a shift starts at that hour.
   - The clause is unclear in any other way, unless it's just a question, as in "Yes to 1. Packing?".
-- An exception only covers the list that it follows, so "Saturday except 9am" says nothing about Friday at 9am.
+- An exception only covers the list that it follows, so "Saturday except 9am" says nothing about Friday at 9am, and "Not Saturday except 9am" offers just Saturday's.
 
 ### Pasted lines
 - A whole line of the offer, with its number, is read as "shift 4" would be, whatever its task says. Capitals, spaces, the kind of dash and the bracket after the number don't matter.

@@ -25,6 +25,33 @@ After the offer, the demo prints the confirmation and what a scheduler would do:
 
 To ship it, write `release` in place of `build`. test/hosts.sh builds the library and runs the Go tests.
 
+## Ways to answer
+Say that the offer is this, and that shift 4 has the other name "driving":
+
+    1) Tue 12 Jan 5pm-8pm Front desk
+    2) Thu 14 Jan 9am-12pm Sorting
+    3) Fri 15 Jan 9am-12pm Packing
+    4) Sat 16 Jan 9am-12pm Deliveries
+    5) Sat 16 Jan 1pm-4pm Sorting
+
+| By | As in | Accepts |
+|-|-|-|
+| Number | "1 and 3" | 1 and 3 |
+| Day or date | "Saturday morning", "16 Jan am" | 4 |
+| Task | "Front desk please" | 1 |
+| Another name for a task | "I can do driving" | 4 |
+| Clock time | "13:00", "1-4pm" | 5 |
+| Several of those | "Sat 9am", "Saturday 9-12", "4 (deliveries)" | 4 |
+| All that fit | "Both sorting shifts" | 2 and 5 |
+| Exception | "Not 9am, the rest are fine" | 1 and 5 |
+| Pasted line | "3) Fri 15 Jan 9am-12pm Packing" | 3 |
+
+The library never takes the nearest shift. These book nothing, and go to the coordinator:
+- "Saturday 10am", which fits no shift, and "I can do sorting", which fits two.
+- "Thursday. Packing please" and "Sorting on Thursday and Saturday", where the task may go with the other day.
+- "Can't do 11am, the rest are fine", if another shift is under way at 11am.
+- A pasted line with no answer, if another has one, or if every line is pasted.
+
 ## Call it from Go
 The package is `foodbank/shifts`, in go/shifts. Any number of goroutines may call it at once.
 
@@ -45,6 +72,8 @@ if err != nil {
 fmt.Println(reading.Decisions[0].Status, reading.NeedsCoordinator()) // accepted false
 ```
 
+To let volunteers call a task something else, set the shift's `OtherNames`, as in `[]string{"driving"}`. They're never shown. A blank one is ignored, and one that isn't a printable line fails both calls with `ErrTask`.
+
 Each shift is shown on the clock of its start's time zone. If two really overlap but their clock times don't, as with 9am in New York and 2pm UTC, both calls fail with `ErrHiddenOverlap`, and the error's text gives the two numbers. Test for it with `errors.Is`.
 
 | Status | As in | What the scheduler does |
@@ -59,7 +88,7 @@ Each shift is shown on the clock of its start's time zone. If two really overlap
 
 The lists in `Choices` are independent: any one shift from each is safe to book, along with the accepted ones. A list may have just one shift left, as with "2 or 3, not 3".
 
-The confirmation says that accepted shifts are booked, so only send it if they still have room. The phrases that the library knows are all in src/vocabulary.stet, and NOTES.md has the finer rules.
+The confirmation says that accepted shifts are booked, so only send it if they still have room. Apart from tasks and clock times, the phrases that the library knows are all in src/vocabulary.stet, and NOTES.md has the finer rules.
 
 ## What's proved
 The library turns a reply into clauses, turns those into statements (a yes, a no, a choice, a condition or something unclear, about certain shifts), and decides each shift from the statements. **The proofs start from the clauses and statements that were found,** and end at what the exports in shifts.stet return. They hold for every offer and reply.
@@ -68,7 +97,7 @@ Say that the scheduler books every accepted shift, and any one from each list in
 - Each shift that it books is covered by a yes or a choice, and by no refusal, condition or unclear statement. It books nothing if a condition or an unclear clause was found to bear on the whole reply. (Rule 1 in NOTES.md.)
 - It never books two shifts of one choice, since none of them is accepted, and those that can still be picked are all in one list. (Rule 2.)
 - It never books two shifts that overlap, on the clock or in real time, or one shift twice. (Rule 5.)
-- If a word wasn't recognized, or a range was found to be possible hours, or a number to be possible guests, it books nothing, and that clause is returned in `SetAside`. (Rule 4.)
+- If a word wasn't recognized, or a range was found to be possible hours, or a number to be possible guests, or a pasted line to be unticked, it books nothing, and that clause is returned in `SetAside`. (Rule 4.)
 
 Also:
 - A shift is accepted exactly when a yes covers it, no other kind of statement covers it, no condition or unclear clause was found to bear on the whole reply, and it doesn't overlap another such shift.
@@ -76,13 +105,18 @@ Also:
 - A shift is unanswered exactly when no statement covers it. (Rule 3.)
 - No yes or choice comes from a clause that was found to be a question. No yes comes from one that was found to have a condition such as "if needed".
 - In the confirmation's text, the lines under "You're booked for:" are those of the accepted shifts, once each and in order. Every numbered line is the offer's own line for that number, so no task or quoted phrase can add one. (Rule 6.)
-- The exports fail exactly when the offer has no shifts, a shift with no length, a task that isn't one printable line, or two shifts that really overlap though their clock times don't.
-- No index or sum can go out of range. Three assumptions about the library's own positions are checked at run time, and would come back to Go as an error.
+- The exports fail exactly when the offer has no shifts, a shift with no length, a task or another name for one that isn't one printable line, or two shifts that really overlap though their clock times don't.
+- No index or sum can go out of range. Five assumptions about the library's own data are checked at run time, and would come back to Go as an error.
+
+Two steps on the way to the statements are proved by themselves:
+- Given the words that were found for one name, such as "Saturday sorting at 1pm", every shift that it names fits its day, date, task and time. Unless it has a part of the day, it names every such shift. (Part of rule 7.)
+- In comparing a refused time with a shift, no day on which they share a minute is missed, even past midnight. (Part of rule 8.)
 
 ## What's only tested
-**Understanding English isn't proved:** splitting a reply into clauses, recognizing words, and working out what kind of statement each makes and which shifts it covers. That includes spotting either-ors, corrections, hours, guests, counts, dates, goodbyes, refusals that may be requests and a pick from a group, and what "either" or "the rest" refers to. So none of the six rules is proved of what the volunteer meant. It's tested on about 500 written replies, on many wordings of one meaning, on generated replies against a model, and on jumbles of known words. The last two also run on drawn offers, with overlaps, shifts past midnight and a second week.
+**Understanding English isn't proved:** splitting a reply into clauses, recognizing words, and working out what kind of statement each makes and which shifts it covers. That includes spotting either-ors, corrections, hours, guests, counts, dates, goodbyes, refusals that may be requests and a pick from a group, and what "either" or "the rest" refers to. So none of the rules is proved of what the volunteer meant. It's tested on about 700 written replies, on many wordings of one meaning, on generated replies against a model, and on jumbles of known words. The last two also run on drawn offers, with overlaps, shifts past midnight and a second week.
 
 These are only tested too:
+- Rules 7 to 9 for a whole reply: finding tasks, times and pasted lines, which words make one name, and when such a name is held. They're tested against a model, on drawn offers and names.
 - That two lists in `Choices` are joined only when they have to be.
 - Whether a shift that's held back is called declined, contradicted, conditional or unclear, and its `Phrases`.
 - The rest of the wording of the offer and the confirmation, including dates and times. The proof only ends a line at a line feed, so other kinds of line break are left to tests.
@@ -93,6 +127,13 @@ The library can't check what the coordinator books by hand. A shift that's in do
 
 An unclear clause of known words that seems to be about other shifts doesn't hold up a yes, as in "Yes to 1. Friday?". The coordinator still gets that clause.
 
-Some replies that can be read two ways are still read one way without asking, such as "I can do 1 or 2", which may be a count, and is taken for a choice. NOTES.md lists the others that we know of, under its open questions.
+Some replies that can be read two ways are still read one way without asking, such as "I can do 1 or 2", which may be a count, and is taken for a choice. These are the others that we know of:
+- A count is only spotted if its list is the very next clause. "I can do 2, thanks. Tuesday and Friday" and "I can do 2. Tuesday. Friday" still book shift 2.
+- "No 2, please" is held, but "No - 2 please", "Not Friday morning Saturday please" and "Not Fri 15th Sat 16th please" decline all that they name.
+- "The rest" is held beside a yes to a day, which includes "Friday or Saturday", "4 on Saturday" and a day that isn't on offer. Beside a maybe or a question about a day, it's the rest of the whole offer.
+- A question or a goodbye offers nothing, so "Packing please. Thursday?" books packing on Friday, and the coordinator gets the question.
+- A maybe isn't a refusal, so "Probably not 11am, the rest are fine" may book a shift that's under way at 11am.
 
-A range is only suspected of being hours if the reply names a day, a date or a part of the day, or a shift starts at its first hour. So "I'm free 2-4", with no day, is still taken for shifts 2 to 4.
+A task only counts if it's written whole, so "desk" isn't "Front desk". One that's all known wording, such as "Mornings" or "If needed", keeps that meaning, and its shift has to be named another way. "From 9am", "until noon", "before 1" and "after 5" aren't understood.
+
+A range is only suspected of being hours if the reply names a day, a date, a part of the day or a clock time, or a shift starts at its first hour. So "I'm free 2-4", with no day, is still taken for shifts 2 to 4.
