@@ -1,10 +1,9 @@
 # Notes
 
 ## Open questions
-- **Is a second name part of the first?** We take it that it is, if it has a task or a time, so "2 (sorting)" books 2 though two shifts have that task. It has to fit all that a plain day or number names, so "Saturday (sorting)" is held, as "Saturday, 1pm" is.
-- **Is a name with a day, or "the rest", "another kind of name"?** We take it that both are, so "Front desk, and packing on Friday", "Saturday 9am and 1pm" and "Packing please, the rest are fine" are held.
-- **Should a number beside a clock time be read as a shift?** It may be an hour, so we hold "Saturday at 9 or 1", "Can't do 1 or 5pm" and "Not 5pm. 2-4 please", though the ticket doesn't list them.
-- **Is "please" a tick on a pasted line?** We don't count it as an answer. But if it comes before the last pasted line, the lines without one are held.
+- **What if a listed name also names a shift, as "Thu" does?** As before, "Hi Thu, 3 please" would book Thursday, against rule 1. As a greeting, "Hi, Thu, Fri and Sat are no good. The rest are fine" would too. So we hold both, which is the one exception to rule 9.
+- **Is a last "x" always a kiss?** It may be a cross, which rule 1 mustn't book, so we hold "1 yes, 2 x". With no sign of a ticked list, as in "2 x", we take it for a kiss.
+- **Is the name in "Thanks, Sarah can do Friday" being thanked?** It may be Sarah who can, so by rule 1 we hold it.
 
 ## Rules that must always hold
 In all but rule 6, "booked" covers the accepted shifts, and whichever one the scheduler picks from each list of choices.
@@ -17,7 +16,9 @@ In all but rule 6, "booked" covers the accepted shifts, and whichever one the sc
 6. The confirmation tells me that I'm booked for just the shifts that were accepted, by the numbers that the offer gave them.
 7. A task or a time books me only for a shift that fits it, and that fits the day that I gave with it.
 8. I'm never booked for a shift that's under way at a clock time that I refused.
-9. A reply that needed no coordinator before tasks, clock times and pasted lines were read is read just as it was then, whatever the tasks are called.
+9. A reply that needed no coordinator before tasks, clock times and pasted lines were read is read just as it was then, whatever the tasks are called. A listed name can only hold such a reply, and only if that name also names a shift on offer.
+10. A reply that has none of the listed names and no kisses is read just as it was before those were read.
+11. The order of the names in the list makes no difference.
 
 ## Other rules
 - An offer needs at least one shift. Each has to last less than a day, and its task and each of the task's other names have to be one printable line. A blank name is ignored. A shift that runs past midnight belongs to the day that it starts on.
@@ -72,10 +73,11 @@ In all but rule 6, "booked" covers the accepted shifts, and whichever one the sc
 - A time is written as "9am", "9 am", "9 a.m.", "9:30am", "9.30am", "13:00" or "noon", with or without "at". It names the shifts that start just then. Two that are joined by a dash or "to" name those that start and end just then.
 - The "am" or "pm" may be left out after "at", after minutes, at the start of a range, or in a range straight beside a day or a date. Either half of the day then fits, except that "09:00" is in the morning.
 - A day or a date, a part of the day, a time and a task, side by side in any order, make one name for the shifts that fit them all. A number before it, or a second name, is part of it too. The dot of "Sat. 9am" ends no clause.
+- A second name with a task or a time has to fit all that a plain day or number names. So "2 (sorting)" books 2 though two shifts have that task, but "Saturday (sorting)" is held.
 - A clause with such a name is held in each of these cases, where "offered" means by a yes, a choice or a condition:
   - The name fits no shift, even in a question or a goodbye.
   - It's offered and fits several shifts, with no "both", "all", "any" or "either" before its list. A no declines them all.
-  - It's offered with no day, date or number of its own, and the reply also offers anything that it doesn't fit, by another kind of name. Tasks are one kind, and times another.
+  - It's offered with no day, date or number of its own, and the reply also offers anything that it doesn't fit, by another kind of name. Tasks are one kind, and times another. A name with a day and "the rest" are of neither.
   - It's in a list of days, and its task or time would change what another day names. A day's own task, or own time, keeps another from applying to it.
   - It refuses or asks about a time, and a shift that it doesn't name is under way at some moment of that time. With no day or number, that's on any day, and with no "am" or "pm", in either half of it.
   - It's refused, and may belong to a day or a number in its list, as in "Can't do Saturday, 9am" and "Not Saturday 1pm or 9am".
@@ -88,3 +90,14 @@ In all but rule 6, "booked" covers the accepted shifts, and whichever one the sc
 - A whole line of the offer, with its number, is read as "shift 4" would be, whatever its task says. Capitals, spaces, the kind of dash and the bracket after the number don't matter.
 - A yes, a no, a maybe or a condition on that line covers only that shift, even after a comma.
 - A pasted line with no answer is held if another has one, or if every line of the offer is pasted, even if there's only one.
+- A "please" isn't an answer. But if it's on a pasted line before the last, the lines without one are held.
+
+### Greetings and signatures
+- A listed name is a courtesy if it comes straight after a greeting or a thank-you, or after one and a comma. After that comma, a name with "can" straight after it is an unknown word.
+- It's also a courtesy if it ends the reply, and comes after punctuation, a line break, a courtesy, a "see you" or an apology. "&", "+" and "/" aren't punctuation, so "Friday + Dave" is held, as "Friday Dave x" is.
+- Kisses that end the reply are a courtesy, with or without a list: "x", "XX" or "x x x". The "X" of a task such as "Route X" isn't one.
+- Only kisses, punctuation and the smileys that we know may follow a signature or kisses. A "👍" is a yes, and not a smiley. A question mark makes a question, as in "Thanks?".
+- A single "x" is an unknown word if it may be a cross: it's beside shifts that have no answer, on their line, and earlier shifts have an answer after them, or several lines are pasted.
+- A name has to be written whole, in capitals or not, with its accents and hyphens. Spaces and the kind of dash or apostrophe don't matter. The longest that matches wins, and a blank one is ignored.
+- A name that's known wording where it stands keeps that meaning, as "No" does, or the "Jan" of "Hi Jan 14 please".
+- But a name that's a day, a task or a word such as "Eve" may be a person's if it doesn't carry on a list or a goodbye, and its clause ends there or goes on to another answer. It's then an unknown word if it names a shift on offer, as in "Hi Thu, 3 please", and otherwise a courtesy.
