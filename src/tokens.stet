@@ -3,6 +3,7 @@
 import unicode
 import ./offer { Offer }
 import ./pastes { with_pasted_lines }
+import ./people { with_people }
 import ./span { Span }
 import ./tasks { with_tasks }
 import ./times { with_times }
@@ -27,7 +28,8 @@ pub data Piece {
   start: Size,
   end: Size,
   is_dotted: Bool = false,
-  // What it means, if it stands for some of the offer's own words. It then has no spelling.
+  // What it means, if it stands for some of the offer's own words, or a kiss. It then has no
+  // spelling.
   word: Word? = none,
 }
 
@@ -52,6 +54,12 @@ pub fn starts_with_keys(pieces: [Piece], keys: [Text]) -> Bool {
 
 pub fn tokenize(reply: Str, offer: Offer) -> List<Token> {
   pieces = with_pasted_lines(without_list_markers(split_pieces(reply)), offer)
+  tokens = tokens_with_tasks(pieces, reply, offer)
+  joined = with_people(pieces, tokens) else return tokens
+  tokens_with_tasks(joined, reply, offer)
+}
+
+fn tokens_with_tasks(pieces: [Piece], reply: Str, offer: Offer) -> List<Token> {
   plain = tokens_of(pieces, reply)
   if with_tasks(pieces, plain, offer) is some(joined) { tokens_of(joined, reply) } else { plain }
 }

@@ -1,0 +1,45 @@
+// Kisses at the end of a reply are a courtesy.
+
+import ./samples { clauses_set_aside, long_week, outcome, shift_on }
+
+fn with_kisses(reply: Str) -> Text { outcome(long_week(), reply) }
+
+test with_kisses {
+  "Put me down for Friday please x" => "--Y--"
+  "3 pls XX"                        => "--Y--"
+  "3 x"                             => "--Y--"
+  "Packing\nxXxx"                   => "--Y--"
+  "Friday x x x"                    => "--Y--"
+  "Friday 😊 xx! ❤️ :-)\n"          => "--Y--"
+  "Can't do Saturday xx :("         => "---NN"
+  "2 or 3 x"                        => "-EE--"
+  "Friday if needed x"              => "--C--"
+  "4 please. See you Saturday x"    => "---Y-"
+  "xx"                              => "-----"
+}
+
+// A kiss settles nothing that was in doubt.
+test with_kisses {
+  "Friday? x"     => "--?-- question"
+  "Friday x?"     => "--?-- question"
+  "Thanks, all x" => "----- unknown_words"
+  "Friday. Bob x" => "--?-- unknown_words"
+}
+
+// Any other x is an unknown word.
+test with_kisses {
+  "x Friday"        => "--?-- unknown_words"
+  "2 x Friday"      => "-??-- unknown_words"
+  "Friday x thanks" => "--?-- unknown_words"
+  "Friday x 👍"     => "--?-- unknown_words"
+  "Friday xoxo"     => "--?-- unknown_words"
+  "Friday 2x"       => "--?-- unknown_words"
+}
+
+expect clauses_set_aside(long_week(), "Friday. Bob x") == ["Bob x"]
+
+test "the X of a task is no kiss" {
+  shifts = [shift_on(14, 9, 12, "Route"), shift_on(15, 9, 12, "Route X")]
+  expect outcome(shifts, each("I can do route x", "I can do Route X xx")) == "-Y"
+  expect outcome(shifts, "I can do route xx") == "Y-"
+}
