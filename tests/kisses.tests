@@ -36,6 +36,23 @@ test with_kisses {
   "Friday 2x"       => "--?-- unknown_words"
 }
 
+// In a ticked list, a single x may be a cross.
+test with_kisses {
+  "1 ✅\n2 x"                         => "??--- unknown_words"
+  "1) y\n2) X."                       => "??--- unknown_words"
+  "1 (yes) 2 (x)"                     => "??--- unknown_words"
+  "1 yes 2 x"                         => "??--- ambiguous"
+  "Thursday - yes please, Friday - x" => "-??-- unknown_words"
+  "1 works. 2 and 3 x"                => "???-- unknown_words"
+  "1 yes, the rest x"                 => "?---- unknown_words"
+  "1 yes, 2 xx"                       => "YY---"
+  "1 yes, 2 yes x"                    => "YY---"
+  "1 yes, 2\nx"                       => "YY---"
+  "1 works, also 2 x"                 => "YY---"
+  "Yes to 1, 2 x"                     => "YY---"
+  "Not 1 I can do 2 x"                => "NY---"
+}
+
 expect clauses_set_aside(long_week(), "Friday. Bob x") == ["Bob x"]
 
 test "the X of a task is no kiss" {

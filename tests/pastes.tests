@@ -58,6 +58,13 @@ test pasted {
   "<1>\n<2>\n<3>\n<4>\n<5>" => "????? ambiguous"
 }
 
+// An x beside one of several lines may be a tick or a cross, and not a kiss.
+test pasted {
+  "<4> x"       => "---Y-"
+  "<2>\n<4>\nx" => "-Y-Y-"
+  "<2>\n<4> x"  => "-?-?- unknown_words"
+}
+
 expect pasted("1. Tue 12 Jan 5pm-8pm Front desk\n✅ 3. Fri 15 Jan 9am-12pm Packing")
   == "?-?-- ambiguous"
 
