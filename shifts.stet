@@ -23,11 +23,12 @@ export fn write_offer(shifts: [Shift]) -> Text fails OfferError {
 }
 
 // Reads a reply to the offer that was written for these shifts, in this order. Only a bad offer
-// fails: whatever can't be understood in the reply is set aside.
-export fn read_reply(shifts: [Shift], reply: Str) -> Reading fails OfferError {
+// fails: whatever can't be understood in the reply is set aside. The reply may greet or be signed
+// by any of the people, which is a list of their names.
+export fn read_reply(shifts: [Shift], reply: Str, people: [Text] = []) -> Reading fails OfferError {
   claim fails == (Offer.new(shifts) fails _)
   claim if succeeds {
-    statements = statements_of(clauses_of(reply, Offer.new(shifts)), Offer.new(shifts))
+    statements = statements_of(clauses_of(reply, Offer.new(shifts), people), Offer.new(shifts))
     result.decisions.size == shifts.size
       and rules.accepts_just_the_plain_yeses(result, statements, shifts)
       and rules.lists_just_the_open_offers(result, statements, shifts)
@@ -48,7 +49,7 @@ export fn read_reply(shifts: [Shift], reply: Str) -> Reading fails OfferError {
   }
 
   claim if succeeds {
-    every clause in clauses_of(reply, Offer.new(shifts)) {
+    every clause in clauses_of(reply, Offer.new(shifts), people) {
       if is_always_held(clause) {
         result.set_aside.any(it => it.phrase == clause.phrase.text_in(reply))
       }
@@ -58,7 +59,7 @@ export fn read_reply(shifts: [Shift], reply: Str) -> Reading fails OfferError {
   // Whatever else it says, a reply with an unknown word, what may be hours or guests, or a pasted
   // line that wasn't ticked books nothing.
   claim if succeeds {
-    every clause in clauses_of(reply, Offer.new(shifts)) {
+    every clause in clauses_of(reply, Offer.new(shifts), people) {
       if is_always_held(clause) {
         every number: Int { not rules.may_book(result, number) }
       }
@@ -66,5 +67,5 @@ export fn read_reply(shifts: [Shift], reply: Str) -> Reading fails OfferError {
   }
 
   offer = Offer.new(shifts)
-  Reading.new(statements_of(clauses_of(reply, offer), offer), reply, offer)
+  Reading.new(statements_of(clauses_of(reply, offer, people), offer), reply, offer)
 }

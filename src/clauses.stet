@@ -70,8 +70,8 @@ pub spec fn is_firm(clause: Clause) -> Bool {
 // What comes before a clause. A line break counts as a comma, since people list shifts with both.
 pub type Opening = sentence | comma | but
 
-pub fn clauses_of(reply: Str, offer: Offer) -> List<Clause> {
-  fragments = with_pasted_lines_apart(split_at_breaks(tokenize(reply, offer), reply), offer)
+pub fn clauses_of(reply: Str, offer: Offer, people: [Text]) -> List<Clause> {
+  fragments = with_pasted_lines_apart(split_at_breaks(tokenize(reply, offer, people), reply), offer)
 
   var joined = List<Clause>()
   for at, fragment in fragments {

@@ -1,7 +1,7 @@
 import /tests/samples { week }
 
 fn clauses_in(reply: Str) -> List<Clause> {
-  clauses_of(reply, Offer.new(week()) catch _ { panic("the offer is valid") })
+  clauses_of(reply, Offer.new(week()) catch _ { panic("the offer is valid") }, [])
 }
 
 fn split(reply: Str) -> Text {

@@ -1,22 +1,104 @@
-// Finds the kisses that sign off a reply, which are courtesies.
+// Finds the names that greet someone or sign a reply, and the kisses that sign it off. They're all
+// courtesies.
 
-import ./tokens { Piece, Token }
-import ./vocabulary { phrases }
+import unicode
+import ./span { Span }
+import ./tokens { Piece, Token, split_pieces, starts_with_keys }
+import ./vocabulary { greetings, phrases }
 
-// Makes a courtesy of each kiss, or returns none if there aren't any. It takes the tokens that the
-// pieces make otherwise.
-pub fn with_people(pieces: [Piece], tokens: [Token], reply: Str) -> List<Piece>? {
+// Joins the pieces of each such name into one, and marks it and each kiss. It takes the tokens that
+// the pieces make otherwise, and returns none if there's nothing to mark.
+pub fn with_people(pieces: [Piece], tokens: [Token], people: [Text], reply: Str) -> List<Piece>? {
   ending = ending_of(pieces, tokens, reply)
-  if not pieces[ending..].any(is_all_x) { return none }
+  if people.is_empty() and not pieces[ending..].any(is_all_x) { return none }
+  names = names_by_first_key(people)
 
-  var joined = copy pieces[..ending]
-  for piece in pieces[ending..] {
-    joined.push(
-      if is_all_x(piece) { Piece { ..piece, spelling: "", word: :courtesy } } else { piece }
-    )
+  var joined = List<Piece>(), at = 0, has_a_mark = false
+  while at < pieces.size {
+    var piece = pieces[at], size = 1
+    if names.get(piece.key()) is some(candidates)
+        and longest_name(pieces[at..], candidates) is some(length) {
+      name = Span { start: piece.start, end: pieces[at + length - 1].end }
+      (before, rest) = split_at(piece, tokens)
+      is_in_place = is_greeted(before, pieces.get(at + length), reply)
+        or (at + length >= ending and may_be_signed(joined, before, name, reply))
+      if is_in_place and has_an_unknown_word(name, rest) {
+        piece = Piece { spelling: "", start: name.start, end: name.end, word: :courtesy }
+        (size, has_a_mark) = (length, true)
+      }
+    }
+
+    if at >= ending and is_all_x(piece) {
+      piece = Piece { ..piece, spelling: "", word: :courtesy }
+      has_a_mark = true
+    }
+
+    joined.push(piece)
+    at += size
   }
 
-  joined
+  if has_a_mark { joined } else { none }
+}
+
+// An accent may be typed as part of its letter or after it, so each name is listed both ways.
+fn names_by_first_key(people: [Text]) -> Map<Text, List<List<Text>>> {
+  var names = Map<Text, List<List<Text>>>()
+  for person in people {
+    for form in [unicode.nfc(person), unicode.nfd(person)] {
+      keys = split_pieces(form).map(piece => piece.key()).filter(key => key != "\n")
+      first = keys.first() else continue
+      names.get_or_insert(first, []).push(keys)
+    }
+  }
+
+  names
+}
+
+// How many pieces the longest name at their start takes up.
+fn longest_name(pieces: [Piece], names: [List<Text>]) -> Int? {
+  claim if result is some(size) { 1 <= size <= pieces.size }
+
+  var longest = 0
+  for keys in names {
+    if keys.size > longest and starts_with_keys(pieces, keys) { longest = keys.size }
+  }
+
+  if longest > 0 { longest } else { none }
+}
+
+// Takes the tokens before a name, and the piece after it.
+fn is_greeted(before: [Token], next: Piece?, reply: Str) -> Bool {
+  [.., last] = before else return false
+  if last.spelling(reply) != "," { return is_a_greeting(last, reply) }
+
+  // In "Thanks, Sarah can do Friday", it may be Sarah who can.
+  before is [.., greeting, _] and is_a_greeting(greeting, reply) and next?.spelling != "can"
+}
+
+fn is_a_greeting(token: Token, reply: Str) -> Bool {
+  token.word is :courtesy
+    and greetings.has(split_pieces(token.spelling(reply)).map(piece => piece.spelling).join(" "))
+}
+
+// Whether a signature may follow these pieces, whose tokens are also given.
+fn may_be_signed(pieces: [Piece], tokens: [Token], name: Span, reply: Str) -> Bool {
+  last = pieces.last() else return false
+
+  // The mark in "2. Dave" has no piece.
+  gap = Span { start: last.end, end: name.start }.text_in(reply)
+  is_punctuation(last)
+    or gap.has('.')
+    or gap.has(')')
+    or last.word is some(:courtesy)
+    or tokens.last()?.word is some(:courtesy | :too | :goodbye | :apology)
+}
+
+// A name that's known wording keeps its meaning, as the "Jan" of "Hi Jan 14 please" does. This
+// takes the tokens from the name on.
+fn has_an_unknown_word(name: Span, tokens: [Token]) -> Bool {
+  own = tokens[..tokens.partition_point(token => token.end <= name.end)]
+  own.first()?.start == name.start
+    and own.any(token => token.word.is_unknown() and not token.word.is_condition())
 }
 
 // Where the kisses, punctuation and smileys at the end of the reply begin.

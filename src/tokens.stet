@@ -28,8 +28,8 @@ pub data Piece {
   start: Size,
   end: Size,
   is_dotted: Bool = false,
-  // What it means, if it stands for some of the offer's own words, or a kiss. It then has no
-  // spelling.
+  // What it means, if it stands for some of the offer's own words, a person or a kiss. It then has
+  // no spelling.
   word: Word? = none,
 }
 
@@ -52,10 +52,10 @@ pub fn starts_with_keys(pieces: [Piece], keys: [Text]) -> Bool {
   true
 }
 
-pub fn tokenize(reply: Str, offer: Offer) -> List<Token> {
+pub fn tokenize(reply: Str, offer: Offer, people: [Text]) -> List<Token> {
   pieces = with_pasted_lines(without_list_markers(split_pieces(reply)), offer)
   tokens = tokens_with_tasks(pieces, reply, offer)
-  joined = with_people(pieces, tokens, reply) else return tokens
+  joined = with_people(pieces, tokens, people, reply) else return tokens
   tokens_with_tasks(joined, reply, offer)
 }
 

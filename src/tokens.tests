@@ -1,7 +1,7 @@
 import /tests/samples { week }
 
 fn tokens_in(reply: Str) -> List<Token> {
-  tokenize(reply, Offer.new(week()) catch _ { panic("the offer is valid") })
+  tokenize(reply, Offer.new(week()) catch _ { panic("the offer is valid") }, [])
 }
 
 fn words_of(reply: Str) -> List<Word> { tokens_in(reply).map(token => token.word) }

@@ -218,12 +218,16 @@ const none_of: List<Text> = [
   "no to all|both|everything",
 ]
 
-// These add nothing either, but unlike a filler they may show where a list ends.
-const courtesies: List<Text> = [
-  "though",
+// Someone's name may follow these courtesies.
+const greetings_and_thanks: List<Text> = [
   "hi|hello|hey there|all|both|everyone|team?",
   "good morning|afternoon|evening",
   "thanks|thank_you|many_thanks|thx|ty|cheers all|both|everyone|so_much|for_asking|anyway?",
+]
+
+// These add nothing either, but unlike a filler they may show where a list ends.
+const courtesies: List<Text> = [
+  "though",
   "please|pls|plz|this_time|cant_wait|all_the_best",
   ":_)|:_-_)|🙂|😊|😀|🙏|❤",
 ]
@@ -271,7 +275,7 @@ fn entries() -> List<Entry> {
     means([:through], ["to|through|thru"]),
     // Read a word at a time, "I am" would name the morning, and the others would be a yes.
     means([:unknown], ["i am", "-|–|—|: work", "all good|ok|fine"]),
-    means([:courtesy], courtesies),
+    means([:courtesy], greetings_and_thanks + courtesies),
     means([:too], ["too|as_well"]),
     means([:goodbye], ["see you then|there|soon?"]),
     means([:apology], ["{i_am}? so? sorry", "im_afraid|unfortunately|sadly|apologies|:_(|:_-_("]),
@@ -375,6 +379,8 @@ fn index_phrases() -> Map<Text, List<Word>> {
 }
 
 pub const phrases: Map<Text, List<Word>> = index_phrases()
+
+pub const greetings: Set<Text> = Set.of(greetings_and_thanks.flat_map(it => expand(it)))
 
 // The most words and symbols that any phrase has.
 pub const longest_phrase = phrases.keys().map(phrase => phrase.count(" ") + 1).max() else 0

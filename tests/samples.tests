@@ -70,16 +70,16 @@ fn hours_of(slot: Slot) -> Set<Int> {
 }
 
 // The clauses that go to the coordinator, as they were written.
-pub fn clauses_set_aside(shifts: [Shift], reply: Str) -> List<Text> {
-  reading = read_reply(shifts, reply) catch _ { panic("the offer is valid") }
+pub fn clauses_set_aside(shifts: [Shift], reply: Str, people: [Text] = []) -> List<Text> {
+  reading = read_reply(shifts, reply, people) catch _ { panic("the offer is valid") }
   reading.set_aside.map(unclear => unclear.phrase)
 }
 
 // Has a mark for each shift, followed by the reason for each clause that was set aside. The marks
 // are Y for accepted, N for declined, E for a choice ("either"), C for conditional, X for
 // contradicted, ? for unclear and - for unanswered.
-pub fn outcome(shifts: [Shift], reply: Str) -> Text {
-  reading = read_reply(shifts, reply) catch _ { panic("the offer is valid") }
+pub fn outcome(shifts: [Shift], reply: Str, people: [Text] = []) -> Text {
+  reading = read_reply(shifts, reply, people) catch _ { panic("the offer is valid") }
 
   var text = ""
   for decision in reading.decisions {

@@ -142,7 +142,7 @@ func offerError(failure *C.shifts_OfferError) error {
 	panic("shifts: the library has an OfferError that this package doesn't know")
 }
 
-func callReadReply(offer []Shift, reply string) (Reading, error) {
+func callReadReply(offer []Shift, reply string, names []string) (Reading, error) {
 	c := begin()
 	defer c.end()
 
@@ -151,9 +151,11 @@ func callReadReply(offer []Shift, reply string) (Reading, error) {
 		return Reading{}, err
 	}
 	data, size := c.lend(reply)
+	list := c.lendAll(names)
+	people := C.shifts_TextSlice{data: list.data, size: list.size}
 
 	var result C.shifts_ReadingOrOfferError
-	if C.shifts_try_read_reply(c.heap, shifts, C.shifts_Str{data: data, size: size}, &result) != C.shifts_RETURNED {
+	if C.shifts_try_read_reply(c.heap, shifts, C.shifts_Str{data: data, size: size}, people, &result) != C.shifts_RETURNED {
 		return Reading{}, c.stopped()
 	}
 	if result.kind != C.shifts_ReadingOrOfferError_ok {

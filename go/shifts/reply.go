@@ -60,5 +60,19 @@ func (r Reading) NeedsCoordinator() bool {
 // ReadReply reads a reply to the offer that WriteOffer wrote for the same shifts, in the same order.
 // No reply is an error: whatever can't be understood is set aside, including bytes that aren't UTF-8.
 func ReadReply(offer []Shift, reply string) (Reading, error) {
-	return callReadReply(offer, strings.ToValidUTF8(reply, "\uFFFD"))
+	return ReadReplyWithNames(offer, reply, nil)
+}
+
+// ReadReplyWithNames is ReadReply for a reply that may greet some people or be signed by them, such
+// as the coordinator and the volunteer. No name is an error, and a blank one is ignored.
+func ReadReplyWithNames(offer []Shift, reply string, names []string) (Reading, error) {
+	valid := make([]string, len(names))
+	for i, name := range names {
+		valid[i] = toUTF8(name)
+	}
+	return callReadReply(offer, toUTF8(reply), valid)
+}
+
+func toUTF8(text string) string {
+	return strings.ToValidUTF8(text, "\uFFFD")
 }

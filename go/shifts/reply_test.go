@@ -83,6 +83,16 @@ func TestOtherNamesArriveAndAreNeverShown(t *testing.T) {
 	expectEqual(t, reading.Confirmation, "Thanks!\nYou're booked for:\n2) Sat 16 Jan 9am-12pm Deliveries")
 }
 
+func TestNamesArriveAndNoneIsAnError(t *testing.T) {
+	names := []string{"", "Sarah", "\xff", "\x00\n", "Zo\xeb", strings.ToLower("DAVE")}
+	reading, err := ReadReplyWithNames(week, "Hi Sarah, Friday please. Thanks, Dave x", names)
+	expectEqual(t, err, nil)
+	expectEqual(t, reading, read(t, week, "Friday please"))
+	expectEqual(t, names[2], "\xff")
+
+	expectEqual(t, read(t, week, "Hi Sarah, I can do Friday x").SetAside, []Clause{{"Hi Sarah", UnknownWords}})
+}
+
 func TestChoicesArrive(t *testing.T) {
 	expectEqual(t, read(t, week, "1 or 2. Any Saturday shift").Choices, [][]int{{1, 2}, {4, 5}})
 }
