@@ -2,13 +2,21 @@
 // courtesies.
 
 import unicode
+import ./names { shifts_fitting }
+import ./offer { Offer }
 import ./span { Span }
 import ./tokens { Piece, Token, split_pieces, starts_with_keys }
-import ./vocabulary { greetings, phrases }
+import ./vocabulary { Word, greetings, phrases }
 
 // Joins the pieces of each such name into one, and marks it and each kiss. It takes the tokens that
 // the pieces make otherwise, and returns none if there's nothing to mark.
-pub fn with_people(pieces: [Piece], tokens: [Token], people: [Text], reply: Str) -> List<Piece>? {
+pub fn with_people(
+  pieces: [Piece],
+  tokens: [Token],
+  people: [Text],
+  reply: Str,
+  offer: Offer,
+) -> List<Piece>? {
   ending = ending_of(pieces, tokens, reply)
   if people.is_empty() and not pieces[ending..].any(is_all_x) { return none }
   names = names_by_first_key(people)
@@ -20,10 +28,11 @@ pub fn with_people(pieces: [Piece], tokens: [Token], people: [Text], reply: Str)
         and longest_name(pieces[at..], candidates) is some(length) {
       name = Span { start: piece.start, end: pieces[at + length - 1].end }
       (before, rest) = split_at(piece, tokens)
+      is_last = at + length >= ending
       is_in_place = is_greeted(before, pieces.get(at + length), reply)
-        or (at + length >= ending and may_be_signed(joined, before, name, reply))
-      if is_in_place and has_an_unknown_word(name, rest) {
-        piece = Piece { spelling: "", start: name.start, end: name.end, word: :courtesy }
+        or (is_last and may_be_signed(joined, before, name, reply))
+      if is_in_place and meaning_of(name, before, rest, is_last, offer) is some(word) {
+        piece = Piece { spelling: "", start: name.start, end: name.end, word }
         (size, has_a_mark) = (length, true)
       }
     }
@@ -93,12 +102,46 @@ fn may_be_signed(pieces: [Piece], tokens: [Token], name: Span, reply: Str) -> Bo
     or tokens.last()?.word is some(:courtesy | :too | :goodbye | :apology)
 }
 
-// A name that's known wording keeps its meaning, as the "Jan" of "Hi Jan 14 please" does. This
-// takes the tokens from the name on.
-fn has_an_unknown_word(name: Span, tokens: [Token]) -> Bool {
-  own = tokens[..tokens.partition_point(token => token.end <= name.end)]
-  own.first()?.start == name.start
-    and own.any(token => token.word.is_unknown() and not token.word.is_condition())
+// What a name means in the place of a greeting or a signature. It's none if the name is known
+// wording that keeps its meaning, as the "Jan" of "Hi Jan 14 please" does.
+fn meaning_of(name: Span, before: [Token], rest: [Token], is_last: Bool, offer: Offer) -> Word? {
+  size = rest.partition_point(token => token.end <= name.end)
+  own = rest[..size]
+  if own.first()?.start != name.start { return none }
+  if own.any(token => token.word.is_unknown() and not token.word.is_condition()) {
+    return :courtesy
+  }
+
+  // "Thu", "Sun" and "Eve" are people's names too.
+  [only] = own else return none
+  word = only.word
+  if only.end != name.end or word is not :days(_) | :task(_) | :period(_, true) { return none }
+  if carries_on(before, word, offer) or not (is_last or leaves_it_alone(rest[size..])) {
+    return none
+  }
+
+  // "Eve" names no shift by itself. A name that does may be either, so it's left to the
+  // coordinator.
+  if word is :period(..) or shifts_fitting([word], offer).is_empty() { :courtesy } else { :unknown }
+}
+
+// As the last word does in "not Fri, Sat", "see you Sat" and "Tuesday please eve".
+fn carries_on(before: [Token], word: Word, offer: Offer) -> Bool {
+  last = before.last_where(it => it.word is not :filler | :comma | :gloss)?.word else return false
+  if last.names_shifts() or last is :goodbye { return true }
+  if word is not :period(..) { return false }
+
+  day = before.last_where(it => it.word is not :filler | :courtesy | :too | :apology)?.word
+    else return false
+  day.names_a_group() and not shifts_fitting([day, word], offer).is_empty()
+}
+
+// Whether the tokens after a name say nothing about it, as in "Hi Thu, 3" and "Hi Thu yes to 3".
+fn leaves_it_alone(after: [Token]) -> Bool {
+  if after.first()?.word is some(:comma | :full_stop) { return true }
+  at = after.find_where(it => not it.word.is_courtesy()) else return false
+  after[at].word is :answer(_, :before | :either)
+    and after[at + 1..].first_where(it => it.word is not :filler)?.word.begins_target() == true
 }
 
 // Where the kisses, punctuation and smileys at the end of the reply begin.

@@ -55,7 +55,7 @@ pub fn starts_with_keys(pieces: [Piece], keys: [Text]) -> Bool {
 pub fn tokenize(reply: Str, offer: Offer, people: [Text]) -> List<Token> {
   pieces = with_pasted_lines(without_list_markers(split_pieces(reply)), offer)
   tokens = tokens_with_tasks(pieces, reply, offer)
-  joined = with_people(pieces, tokens, people, reply) else return tokens
+  joined = with_people(pieces, tokens, people, reply, offer) else return tokens
   tokens_with_tasks(joined, reply, offer)
 }
 

@@ -131,3 +131,37 @@ test with_known_words {
   "Friday please?"             => "--?-- question"
   "Thanks, if Friday works"    => "--?-- unknown_words"
 }
+
+fn with_days(reply: Str) -> Text {
+  outcome(long_week(), reply, ["Thu", "Sun", "Eve", "Driving"])
+}
+
+// It may be the person or the shift.
+test with_days {
+  "Hi Thu, 3 please"                                    => "--?-- unknown_words ambiguous"
+  "Hi Thu yes to 3"                                     => "--?-- unknown_words"
+  "3 please. Thanks, Thu x"                             => "--?-- unknown_words"
+  "3 please. Driving"                                   => "--?-- unknown_words"
+  "Hi, Thu, Fri and Sat are no good. The rest are fine" => "??NNN unknown_words"
+}
+
+// It can only be the person.
+test with_days {
+  "Hi Sun, 3 please. Eve"       => "--Y--"
+  "hi eve I can do Friday"      => "--Y--"
+  "Friday please Eve 🙂"        => "--Y--"
+  "Friday works for me, Sun xx" => "--Y--"
+}
+
+// It's part of an answer, a list or a goodbye.
+test with_days {
+  "Hi, Thu please"                  => "-Y---"
+  "Hi Thu works"                    => "-Y---"
+  "I can do Tue, Thu x"             => "YY---"
+  "The rest are fine. Not Tue, Thu" => "NNYYY"
+  "2 please. See you Thu"           => "-Y---"
+  "Hi, Sun mornings please"         => "----- not_offered"
+  "Saturday, eve"                   => "?--?? which_shift"
+}
+
+expect outcome([shift_on(12, 9, 12), shift_on(12, 17, 20)], "Tuesday please eve", ["Eve"]) == "-Y"
