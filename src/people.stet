@@ -105,6 +105,11 @@ fn may_be_signed(pieces: [Piece], tokens: [Token], name: Span, reply: Str) -> Bo
 // What a name means in the place of a greeting or a signature. It's none if the name is known
 // wording that keeps its meaning, as the "Jan" of "Hi Jan 14 please" does.
 fn meaning_of(name: Span, before: [Token], rest: [Token], is_last: Bool, offer: Offer) -> Word? {
+  // "2. May" is only a date if it's on offer.
+  if before.last() is some(date) and date.word is :date(..) and date.end == name.end {
+    return if shifts_fitting([date.word], offer).is_empty() { :courtesy } else { none }
+  }
+
   size = rest.partition_point(token => token.end <= name.end)
   own = rest[..size]
   if own.first()?.start != name.start { return none }
@@ -116,7 +121,7 @@ fn meaning_of(name: Span, before: [Token], rest: [Token], is_last: Bool, offer: 
   [only] = own else return none
   word = only.word
   if only.end != name.end or word is not :days(_) | :task(_) | :period(_, true) { return none }
-  if carries_on(before, word, offer) or not (is_last or leaves_it_alone(rest[size..])) {
+  if not (is_last or leaves_it_alone(rest[size..])) or carries_on(before, word, offer) {
     return none
   }
 
@@ -129,11 +134,24 @@ fn meaning_of(name: Span, before: [Token], rest: [Token], is_last: Bool, offer: 
 fn carries_on(before: [Token], word: Word, offer: Offer) -> Bool {
   last = before.last_where(it => it.word is not :filler | :comma | :gloss)?.word else return false
   if last.names_shifts() or last is :goodbye { return true }
-  if word is not :period(..) { return false }
 
-  day = before.last_where(it => it.word is not :filler | :courtesy | :too | :apology)?.word
-    else return false
-  day.names_a_group() and not shifts_fitting([day, word], offer).is_empty()
+  said = before.last_where(it => not is_an_aside(it.word))?.word else return false
+  if said is :also | :otherwise | :slash { return true }
+  word is :period(..)
+    and (ends_in_a_goodbye(before)
+      or (said.names_a_group() and not shifts_fitting([said, word], offer).is_empty()))
+}
+
+// It may stand inside a list without ending it.
+fn is_an_aside(word: Word) -> Bool {
+  word is :filler | :noun | :courtesy | :too | :apology | :condition(_)
+}
+
+// As "see you then, please" and "see you Friday morning" do.
+fn ends_in_a_goodbye(tokens: [Token]) -> Bool {
+  tokens.last_where(it => it.word is not :comma and not is_an_aside(it.word))?.word == :goodbye
+    or tokens.last_where(it => it.word is :goodbye | :comma | :full_stop | :answer(..))?.word
+      == :goodbye
 }
 
 // Whether the tokens after a name say nothing about it, as in "Hi Thu, 3" and "Hi Thu yes to 3".

@@ -124,6 +124,10 @@ fn with_known_words(reply: Str) -> Text {
 test with_known_words {
   "Hi Jan, 2 please. May"      => "-Y---"
   "Hi Anna May 2 please. Will" => "-Y---"
+  "2. May"                     => "-Y---"
+  "14. Jan"                    => "-Y---"
+  "I can do 2 May"             => "----- not_offered"
+  "Hi May 2 please"            => "----- not_offered"
   "Hi Jan 14 please"           => "-Y---"
   "Thanks, 2"                  => "-Y---"
   "Friday. Maybe"              => "--C--"
@@ -164,4 +168,10 @@ test with_days {
   "Saturday, eve"                   => "?--?? which_shift"
 }
 
-expect outcome([shift_on(12, 9, 12), shift_on(12, 17, 20)], "Tuesday please eve", ["Eve"]) == "-Y"
+test "an eve that belongs to the day before it is no signature" {
+  shifts = [shift_on(12, 9, 12), shift_on(12, 17, 20)]
+  expect outcome(shifts, "Tuesday please eve", ["Eve"]) == "-Y"
+  expect outcome(shifts, "Tuesday if needed please eve", ["Eve"]) == "-C"
+  expect outcome(shifts, "2 please. See you morning please eve", ["Eve"]) == "-Y"
+  expect outcome(shifts, "Tuesday morning or please eve", ["Eve"]) == "EE"
+}

@@ -1,0 +1,142 @@
+// Checks greetings, signatures and kisses on jumbles of known words, against drawn offers.
+
+import /shifts { read_reply }
+import /src/offer { Shift }
+import /src/reading { Reading }
+import /src/vocabulary { phrases }
+import ./jumbles { jumbles }
+import ./samples { Slots, long_week, offer_of, outcome }
+
+const people: List<Text> = ["Mary", "Mary Jo", "Jo", "Zoë O'Neil", "Anne-Marie", "April", "Eve"]
+
+// These are written out, and not taken from the vocabulary.
+const greetings: List<Text> = [
+  "Hi", "hello there", "Hey team", "Good evening", "Thanks", "thank you", "Many thanks", "thx",
+  "Cheers", "Thanks for asking",
+]
+
+const endings: List<Text> = ["", ".", " x", "\nXX!", " 🙂", ", xxx :-)"]
+
+fn pick_from(choices: [Text], pick: u8) -> Text { choices[Int(pick) % choices.size] }
+
+test "a greeting and a signature are read as a hi and a thanks would be" (
+  slots: Slots,
+  picks: List<u8>,
+  wording: [u8; 7],
+) {
+  greeting = pick_from(greetings, wording[0]) + pick_from([" ", ", "], wording[1])
+  (reader, writer) = (pick_from(people, wording[2]), pick_from(people, wording[3]))
+  joint = pick_from([". ", "! ", "\n", ", ", " - ", " please "], wording[4])
+  ending = pick_from(endings, wording[5])
+  pause = pick_from([", ", "! ", "\n", " "], wording[6])
+
+  // An "eve" beside a shift may be its evening.
+  if (reader == "Eve" and pause == " ") or (writer == "Eve" and joint is not ". " | "! ") { return }
+
+  for shifts in [long_week(), offer_of(slots)] {
+    for jumble in jumbles(picks.first_items(6)) + ["I can do Friday"] {
+      // "April 2" is a date.
+      if reader == "April" and pause == " " and jumble.get(0)?.is_digit() == true { continue }
+
+      reply = "{greeting}{reader}{pause}{jumble}{joint}{writer}{ending}"
+      plain = "{greeting}though{pause}{jumble}{joint}though"
+      expect (reply, outcome(shifts, reply, people)) == (reply, outcome(shifts, plain))
+    }
+  }
+}
+
+test "names that aren't in the reply make no difference" (
+  slots: Slots,
+  picks: List<u8>,
+  phrase: u16,
+  text: Text,
+) {
+  known = phrases.key_at(Int(phrase) % phrases.size)
+  names: List<Text> = ["Hi Sarah", "Friday Smith", "Bobby", "Bob Smith"]
+  absent = names.filter(name => not text.lower_ascii().contains(name.lower_ascii())) + ["", " "]
+  for jumble in jumbles(picks.first_items(6)) + [known, text] {
+    for reply in [jumble, "Hi Bob, {jumble}", "{jumble}. Thanks, Friday"] {
+      expect read_reply(offer_of(slots), reply, absent) == read_reply(offer_of(slots), reply)
+    }
+  }
+}
+
+// Each name is cut from the reply itself, so that it matches and may straddle two known phrases.
+fn names_cut_from(reply: Str, cuts: [(u8, u8)]) -> List<Text> {
+  words = reply.replace(",", " ,").words().map(word => "{word}")
+  words + cuts.map(((from, size)) => {
+    words[Int(from) % (words.size + 1)..].first_items(Int(size) % 3 + 1).join(" ")
+  })
+}
+
+test "the order of the names makes no difference" (picks: List<u8>, cuts: [(u8, u8); 8], turn: u8) {
+  for jumble in jumbles(picks.first_items(6)) + ["I can do Friday"] {
+    reply = "Hi Mary Jo Ann, {jumble}. Thanks, Jo Ann x"
+    names = names_cut_from(reply, cuts) + ["Mary Jo Ann", "MARY JO", "Jo Ann"]
+    at = Int(turn) % names.size
+    for reordered in [names.reversed(), names[at..] + names[..at]] {
+      expect read_reply(long_week(), reply, reordered) == read_reply(long_week(), reply, names)
+    }
+  }
+}
+
+fn needs_the_coordinator(reading: Reading) -> Bool {
+  not reading.set_aside.is_empty()
+    or reading.decisions.any(it => it.status is :conditional | :contradicted)
+}
+
+test "a name can only hold a reply that needed no coordinator, and only by naming a shift" (
+  slots: Slots,
+  picks: List<u8>,
+  phrase: u16,
+  cuts: [(u8, u8); 5],
+) {
+  known = phrases.key_at(Int(phrase) % phrases.size)
+  for jumble in jumbles(picks.first_items(6)) + ["1 {known}", "Friday. {known}", "{known}, 1"] {
+    for reply in [jumble, "Hi {jumble}", "Thanks, {jumble} please eve"] {
+      expect_same_or_held(offer_of(slots), reply, names_cut_from(reply, cuts))
+    }
+  }
+}
+
+fn expect_same_or_held(shifts: [Shift], reply: Str, names: [Text]) {
+  before = read_reply(shifts, reply) catch _ { panic("the offer is valid") }
+  if needs_the_coordinator(before) { return }
+
+  after = read_reply(shifts, reply, names) catch _ { panic("the offer is valid") }
+  is_held = after.set_aside.any(it => it.reason is :unknown_words)
+    and not after.decisions.any(it => it.status is :accepted | :choice)
+    and names.any(name => outcome(shifts, "Not {name}").has('N'))
+  if not is_held { expect (reply, after) == (reply, before) }
+}
+
+test "whatever people are called, a refusal or a condition at either end books nothing" (
+  picks: List<u8>,
+  cuts: [(u8, u8); 5],
+  pick: u8,
+) {
+  objections: List<Text> = [
+    "Not Thu, Friday",
+    "Friday, Sat are no good",
+    "Not 1\nFriday",
+    "Friday, if needed",
+    "Friday? No",
+    "Friday. Maybe",
+    "Friday no",
+    "3 no",
+  ]
+
+  objection = pick_from(objections, pick)
+  for jumble in jumbles(picks.first_items(5)) + ["The rest are fine", "Yes to 3"] {
+    for reply in ["Hi, {objection}. {jumble}", "{jumble}. Thanks, {objection} x"] {
+      marks = outcome(long_week(), reply, names_cut_from(objection, cuts))
+      expect (reply, marks[2] == 'Y' or marks[2] == 'E') == (reply, false)
+    }
+  }
+}
+
+test "any names at all can be given" (slots: Slots, names: List<Text>, reply: Text) {
+  for name in names.first_items(3) + [reply] {
+    expect read_reply(offer_of(slots), "Hi {name}, {reply}. {name} x", names + [name]) succeeds
+  }
+}
