@@ -67,6 +67,13 @@ fn names_by_first_key(people: [Text]) -> Map<Text, List<List<Text>>> {
 fn longest_name(pieces: [Piece], names: [List<Text>]) -> Int? {
   claim if result is some(size) { 1 <= size <= pieces.size }
 
+  // The longest that matches wins, wherever it stands in the list.
+  claim if result is some(size) {
+    any keys in names { keys.size == size and starts_with_keys(pieces, keys) }
+  }
+
+  claim every keys in names { if starts_with_keys(pieces, keys) { keys.size <= (result else 0) } }
+
   var longest = 0
   for keys in names {
     if keys.size > longest and starts_with_keys(pieces, keys) { longest = keys.size }
