@@ -153,6 +153,25 @@ func TestHugeRepliesAreRead(t *testing.T) {
 	}
 }
 
+func TestHugeRepliesAreReadWithManyNames(t *testing.T) {
+	names := []string{"Sarah", "Eve", "Thu", strings.Repeat("Dave ", 10_000)}
+	for number := range 1000 {
+		names = append(names, fmt.Sprint("Mary N", number))
+	}
+	for clause, want := range map[string]Status{
+		"Hi Sarah, 1. ":        Accepted,
+		"hi Mary N5 1, ":       Accepted,
+		"thanks Eve yes to 1 ": Accepted,
+		"Hi Thu, ":             Unanswered,
+		"1 yes, 2 x\n":         Unclear,
+		"x ":                   Unanswered,
+	} {
+		reading, err := ReadReplyWithNames(week, strings.Repeat(clause, 500_000/len(clause)), names)
+		expectEqual(t, err, nil)
+		expectEqual(t, reading.Decisions[0].Status, want)
+	}
+}
+
 func TestAYearOfShiftsIsRead(t *testing.T) {
 	var year []Shift
 	for day := range 365 {
