@@ -72,7 +72,9 @@ fn longest_name(pieces: [Piece], names: [List<Text>]) -> Int? {
     any keys in names { keys.size == size and starts_with_keys(pieces, keys) }
   }
 
-  claim every keys in names { if starts_with_keys(pieces, keys) { keys.size <= (result else 0) } }
+  claim every keys in names {
+    if starts_with_keys(pieces, keys) { keys.size <= (result else 0) }
+  }
 
   var longest = 0
   for keys in names {
@@ -140,6 +142,7 @@ fn meaning_of(name: Span, before: [Token], rest: [Token], is_last: Bool, offer: 
 // As the last word does in "not Fri, Sat", "see you Sat" and "Tuesday please eve".
 fn carries_on(before: [Token], word: Word, offer: Offer) -> Bool {
   last = before.last_where(it => it.word is not :filler | :comma | :gloss)?.word else return false
+  if last.is_numeric() and word is :period(..) { return ends_in_a_goodbye(before) }
   if last.names_shifts() or last is :goodbye { return true }
 
   said = before.last_where(it => not is_an_aside(it.word))?.word else return false

@@ -151,10 +151,12 @@ test with_days {
 
 // It can only be the person.
 test with_days {
-  "Hi Sun, 3 please. Eve"       => "--Y--"
-  "hi eve I can do Friday"      => "--Y--"
-  "Friday please Eve 🙂"        => "--Y--"
-  "Friday works for me, Sun xx" => "--Y--"
+  "Hi Sun, 3 please. Eve"               => "--Y--"
+  "hi eve I can do Friday"              => "--Y--"
+  "3. Eve"                              => "--Y--"
+  "3) Fri 15 Jan 9am-12pm Packing\nEve" => "--Y--"
+  "Friday please Eve 🙂"                => "--Y--"
+  "Friday works for me, Sun xx"         => "--Y--"
 }
 
 // It's part of an answer, a list or a goodbye.
