@@ -17,11 +17,11 @@ pub fn with_people(
   reply: Str,
   offer: Offer,
 ) -> List<Piece>? {
-  ending = ending_of(pieces, tokens, reply)
+  ending = ending_of(pieces, tokens)
   if people.is_empty() and not pieces[ending..].any(is_all_x) { return none }
   names = names_by_first_key(people)
 
-  var joined = List<Piece>(), at = 0, has_a_mark = false
+  var joined = List<Piece>(), at = 0, has_a_mark = false, is_signed = false
   while at < pieces.size {
     var piece = pieces[at], size = 1
     if names.get(piece.key()) is some(candidates)
@@ -33,11 +33,16 @@ pub fn with_people(
         or (is_last and may_be_signed(joined, before, name, reply))
       if is_in_place and meaning_of(name, before, rest, is_last, offer) is some(word) {
         piece = Piece { spelling: "", start: name.start, end: name.end, word }
-        (size, has_a_mark) = (length, true)
+        (size, has_a_mark, is_signed) = (length, true, is_last)
       }
     }
 
-    if at >= ending and is_all_x(piece) {
+    is_a_kiss = at >= ending
+      and is_all_x(piece)
+      and (piece.spelling != "x"
+        or is_signed
+        or not may_be_crossed_out(split_at(piece, tokens).0, reply))
+    if is_a_kiss {
       piece = Piece { ..piece, spelling: "", word: :courtesy }
       has_a_mark = true
     }
@@ -173,11 +178,11 @@ fn leaves_it_alone(after: [Token]) -> Bool {
 }
 
 // Where the kisses, punctuation and smileys at the end of the reply begin.
-fn ending_of(pieces: [Piece], tokens: [Token], reply: Str) -> Size {
+fn ending_of(pieces: [Piece], tokens: [Token]) -> Size {
   claim result <= pieces.size
 
   last = pieces.find_last_where(piece => {
-    not is_punctuation(piece) and not is_smiley(piece) and not is_kiss(piece, tokens, reply)
+    not is_punctuation(piece) and not is_smiley(piece) and not may_be_a_kiss(piece, tokens)
   })
 
   (last else -1) + 1
@@ -198,13 +203,10 @@ fn is_all_x(piece: Piece) -> Bool {
 }
 
 // The X of a task such as "Route X" is no kiss.
-fn is_kiss(piece: Piece, tokens: [Token], reply: Str) -> Bool {
+fn may_be_a_kiss(piece: Piece, tokens: [Token]) -> Bool {
   if not is_all_x(piece) { return false }
-  (before, rest) = split_at(piece, tokens)
-  token = rest.first() else return false
-  token.start == piece.start
-    and token.word is :unknown
-    and not (piece.spelling == "x" and may_be_crossed_out(before, reply))
+  token = split_at(piece, tokens).1.first() else return false
+  token.start == piece.start and token.word is :unknown
 }
 
 // Whether the tokens end with an item of a ticked list, as those before the x in "1 yes, 2 x" do.

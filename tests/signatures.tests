@@ -15,20 +15,21 @@ const greetings: List<Text> = [
   "Cheers", "Thanks for asking",
 ]
 
-const endings: List<Text> = ["", ".", " x", "\nXX!", " 🙂", ", xxx :-)"]
+const endings: List<Text> = ["", ".", " KISS", "\nKISS!", " 🙂", ", KISS :-)"]
 
 fn pick_from(choices: [Text], pick: u8) -> Text { choices[Int(pick) % choices.size] }
 
-test "a greeting and a signature are read as a hi and a thanks would be" (
+test "a greeting and a signature are read as any other courtesy would be" (
   slots: Slots,
   picks: List<u8>,
-  wording: [u8; 7],
+  wording: [u8; 8],
 ) {
   greeting = pick_from(greetings, wording[0]) + pick_from([" ", ", "], wording[1])
   (reader, writer) = (pick_from(people, wording[2]), pick_from(people, wording[3]))
   joint = pick_from([". ", "! ", "\n", ", ", " - ", " please "], wording[4])
   ending = pick_from(endings, wording[5])
   pause = pick_from([", ", "! ", "\n", " "], wording[6])
+  kiss = pick_from(["x", "XX", "xxx"], wording[7])
 
   // An "eve" beside a shift may be its evening.
   if (reader == "Eve" and pause == " ") or (writer == "Eve" and joint is not ". " | "! ") { return }
@@ -38,8 +39,8 @@ test "a greeting and a signature are read as a hi and a thanks would be" (
       // "April 2" is a date.
       if reader == "April" and pause == " " and jumble.get(0)?.is_digit() == true { continue }
 
-      reply = "{greeting}{reader}{pause}{jumble}{joint}{writer}{ending}"
-      plain = "{greeting}though{pause}{jumble}{joint}though"
+      reply = "{greeting}{reader}{pause}{jumble}{joint}{writer}{ending.replace("KISS", kiss)}"
+      plain = "{greeting}though{pause}{jumble}{joint}though{ending.replace("KISS", "though")}"
       expect (reply, outcome(shifts, reply, people)) == (reply, outcome(shifts, plain))
     }
   }
