@@ -97,7 +97,7 @@ In all but rule 6, "booked" covers the accepted shifts, and whichever one the sc
 - It's also a courtesy if it ends the reply, and comes after punctuation, a line break, a courtesy, a "see you" or an apology. "&", "+" and "/" aren't punctuation, so "Friday + Dave" is held, as "Friday Dave x" is.
 - Kisses that end the reply are a courtesy, with or without a list: "x", "XX" or "x x x". The "X" of a task such as "Route X" isn't one.
 - Only kisses, punctuation and the smileys that we know may follow a signature or kisses. A "👍" is a yes, and not a smiley. A question mark makes a question, as in "Thanks?".
-- A single "x" is an unknown word if it may be a cross: it's beside shifts that have no answer, on their line, and earlier shifts have an answer after them, or several lines are pasted.
+- A single "x" is an unknown word if it may be a cross: it's on the line of some shifts, straight after them, and either they're the last of several pasted lines, or they have no answer and the last one before them followed its own shifts.
 - A name has to be written whole, in capitals or not, with its accents and hyphens. Spaces and the kind of dash or apostrophe don't matter. The longest that matches wins, and a blank one is ignored.
-- A name that's known wording where it stands keeps that meaning, as "No" does, or the "Jan" of "Hi Jan 14 please".
-- But a name that's a day, a task or a word such as "Eve" may be a person's if it doesn't carry on a list or a goodbye, and its clause ends there or goes on to another answer. It's then an unknown word if it names a shift on offer, as in "Hi Thu, 3 please", and otherwise a courtesy.
+- A name that's known wording where it stands keeps that meaning, as "No" does, or the "Jan" of "Hi Jan 14 please". But "2. May" is only a date if it's on offer.
+- But a name that's a day, a task or a word such as "Eve" may be a person's if it doesn't carry on a list or a goodbye, and its clause ends there or goes on to an answer about other shifts. It's then an unknown word if it names a shift on offer, as in "Hi Thu, 3 please", and otherwise a courtesy.

@@ -72,6 +72,15 @@ if err != nil {
 fmt.Println(reading.Decisions[0].Status, reading.NeedsCoordinator()) // accepted false
 ```
 
+To let a volunteer greet you and sign their text, give some people's names along with the reply, in any order:
+
+```go
+names := []string{"Sarah", "Dave"} // The coordinator and the volunteer.
+reading, err = shifts.ReadReplyWithNames(offer, "Hi Sarah, I can do Thursday. Thanks, Dave x", names)
+```
+
+A name has to be written whole, in capitals or not, so list both "Dave" and "Dave Smith" if he may sign either way. It counts after a greeting or a thank-you, and as a signature at the end, after punctuation, a line break or another courtesy. Anywhere else it goes to the coordinator, as a name that isn't listed does. A blank name is ignored, no name fails the call, and the confirmation greets nobody. Kisses at the end, such as "x" or "XX", need no list, so `ReadReply` reads them too.
+
 To let volunteers call a task something else, set the shift's `OtherNames`, as in `[]string{"driving"}`. They're never shown. A blank one is ignored, and one that isn't a printable line fails both calls with `ErrTask`.
 
 Each shift is shown on the clock of its start's time zone. If two really overlap but their clock times don't, as with 9am in New York and 2pm UTC, both calls fail with `ErrHiddenOverlap`, and the error's text gives the two numbers. Test for it with `errors.Is`.
@@ -88,7 +97,7 @@ Each shift is shown on the clock of its start's time zone. If two really overlap
 
 The lists in `Choices` are independent: any one shift from each is safe to book, along with the accepted ones. A list may have just one shift left, as with "2 or 3, not 3".
 
-The confirmation says that accepted shifts are booked, so only send it if they still have room. Apart from tasks and clock times, the phrases that the library knows are all in src/vocabulary.stet, and NOTES.md has the finer rules.
+The confirmation says that accepted shifts are booked, so only send it if they still have room. Apart from tasks, clock times, people's names and kisses, the phrases that the library knows are all in src/vocabulary.stet, and NOTES.md has the finer rules.
 
 ## What's proved
 The library turns a reply into clauses, turns those into statements (a yes, a no, a choice, a condition or something unclear, about certain shifts), and decides each shift from the statements. **The proofs start from the clauses and statements that were found,** and end at what the exports in shifts.stet return. They hold for every offer and reply.
@@ -108,15 +117,17 @@ Also:
 - The exports fail exactly when the offer has no shifts, a shift with no length, a task or another name for one that isn't one printable line, or two shifts that really overlap though their clock times don't.
 - No index or sum can go out of range. Five assumptions about the library's own data are checked at run time, and would come back to Go as an error.
 
-Two steps on the way to the statements are proved by themselves:
+Three steps on the way to the statements are proved by themselves:
 - Given the words that were found for one name, such as "Saturday sorting at 1pm", every shift that it names fits its day, date, task and time. Unless it has a part of the day, it names every such shift. (Part of rule 7.)
 - In comparing a refused time with a shift, no day on which they share a minute is missed, even past midnight. (Part of rule 8.)
+- Of the people's names that are compared at one place in a reply, the longest that matches is taken, wherever it stands among them. (Part of rule 11.)
 
 ## What's only tested
-**Understanding English isn't proved:** splitting a reply into clauses, recognizing words, and working out what kind of statement each makes and which shifts it covers. That includes spotting either-ors, corrections, hours, guests, counts, dates, goodbyes, refusals that may be requests and a pick from a group, and what "either" or "the rest" refers to. So none of the rules is proved of what the volunteer meant. It's tested on about 700 written replies, on many wordings of one meaning, on generated replies against a model, and on jumbles of known words. The last two also run on drawn offers, with overlaps, shifts past midnight and a second week.
+**Understanding English isn't proved:** splitting a reply into clauses, recognizing words, and working out what kind of statement each makes and which shifts it covers. That includes spotting either-ors, corrections, hours, guests, counts, dates, goodbyes, refusals that may be requests and a pick from a group, and what "either" or "the rest" refers to. So none of the rules is proved of what the volunteer meant. It's tested on about 800 written replies, on many wordings of one meaning, on generated replies against a model, and on jumbles of known words. The last two also run on drawn offers, with overlaps, shifts past midnight and a second week.
 
 These are only tested too:
 - Rules 7 to 9 for a whole reply: finding tasks, times and pasted lines, which words make one name, and when such a name is held. They're tested against a model, on drawn offers and names.
+- Finding greetings, signatures and kisses, and rules 10 and 11 for a whole reply. They're tested on written replies and on jumbles.
 - That two lists in `Choices` are joined only when they have to be.
 - Whether a shift that's held back is called declined, contradicted, conditional or unclear, and its `Phrases`.
 - The rest of the wording of the offer and the confirmation, including dates and times. The proof only ends a line at a line feed, so other kinds of line break are left to tests.
@@ -133,7 +144,12 @@ Some replies that can be read two ways are still read one way without asking, su
 - "The rest" is held beside a yes to a day, which includes "Friday or Saturday", "4 on Saturday" and a day that isn't on offer. Beside a maybe or a question about a day, it's the rest of the whole offer.
 - A question or a goodbye offers nothing, so "Packing please. Thursday?" books packing on Friday, and the coordinator gets the question.
 - A maybe isn't a refusal, so "Probably not 11am, the rest are fine" may book a shift that's under way at 11am.
+- A last "x" is held if it may be a cross in a ticked list, as in "1 yes, 2 x". But "2 x" by itself books shift 2.
+- "Thanks, Sarah can do Friday" is held, but "Hi Sarah can do Friday" books the volunteer.
+- If someone is called Thu, "Hi Thu, 3 please" is held, but "I can do Friday, Thu" books both days.
 
 A task only counts if it's written whole, so "desk" isn't "Front desk". One that's all known wording, such as "Mornings" or "If needed", keeps that meaning, and its shift has to be named another way. "From 9am", "until noon", "before 1" and "after 5" aren't understood.
+
+A person's name that's known wording keeps that meaning beside the name of a shift. So "Hi May 2 please" and "Thursday, Eve" go to the coordinator, though "Hi May, 2 please" and "Thursday. Eve" are booked.
 
 A range is only suspected of being hours if the reply names a day, a date, a part of the day or a clock time, or a shift starts at its first hour. So "I'm free 2-4", with no day, is still taken for shifts 2 to 4.
