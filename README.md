@@ -100,13 +100,13 @@ The lists in `Choices` are independent: any one shift from each is safe to book,
 The confirmation says that accepted shifts are booked, so only send it if they still have room. Apart from tasks, clock times, people's names and kisses, the phrases that the library knows are all in src/vocabulary.stet, and NOTES.md has the finer rules.
 
 ## What's proved
-The library turns a reply into clauses, turns those into statements (a yes, a no, a choice, a condition or something unclear, about certain shifts), and decides each shift from the statements. **The proofs start from the clauses and statements that were found,** and end at what the exports in shifts.stet return. They hold for every offer and reply.
+The library turns a reply into clauses, turns those into statements (a yes, a no, a choice, a condition or something unclear, about certain shifts), and decides each shift from the statements. **The proofs start from the clauses and statements that were found,** and end at what the exports in shifts.stet return. They hold for every offer, reply and list of names. So a reply that's misread can still book the wrong shift, and REVIEWS.md has some that do.
 
 Say that the scheduler books every accepted shift, and any one from each list in `Choices`. Whichever it picks:
 - Each shift that it books is covered by a yes or a choice, and by no refusal, condition or unclear statement. It books nothing if a condition or an unclear clause was found to bear on the whole reply. (Rule 1 in NOTES.md.)
 - It never books two shifts of one choice, since none of them is accepted, and those that can still be picked are all in one list. (Rule 2.)
 - It never books two shifts that overlap, on the clock or in real time, or one shift twice. (Rule 5.)
-- If a word wasn't recognized, or a range was found to be possible hours, or a number to be possible guests, or a pasted line to be unticked, it books nothing, and that clause is returned in `SetAside`. (Rule 4.)
+- It books nothing if a clause was found to have an unknown word, a range that may be hours, a number that may count guests, or a pasted line that wasn't ticked. That clause is returned in `SetAside`. (Rule 4.)
 
 Also:
 - A shift is accepted exactly when a yes covers it, no other kind of statement covers it, no condition or unclear clause was found to bear on the whole reply, and it doesn't overlap another such shift.
@@ -114,13 +114,13 @@ Also:
 - A shift is unanswered exactly when no statement covers it. (Rule 3.)
 - No yes or choice comes from a clause that was found to be a question. No yes comes from one that was found to have a condition such as "if needed".
 - In the confirmation's text, the lines under "You're booked for:" are those of the accepted shifts, once each and in order. Every numbered line is the offer's own line for that number, so no task or quoted phrase can add one. (Rule 6.)
-- The exports fail exactly when the offer has no shifts, a shift with no length, a task or another name for one that isn't one printable line, or two shifts that really overlap though their clock times don't.
+- The exports in shifts.stet fail exactly when the offer has no shifts, a shift with no length, a task or another name for one that isn't one printable line, or two shifts that really overlap though their clock times don't.
 - No index or sum can go out of range. Five assumptions about the library's own data are checked at run time, and would come back to Go as an error.
 
 Three steps on the way to the statements are proved by themselves:
-- Given the words that were found for one name, such as "Saturday sorting at 1pm", every shift that it names fits its day, date, task and time. Unless it has a part of the day, it names every such shift. (Part of rule 7.)
-- In comparing a refused time with a shift, no day on which they share a minute is missed, even past midnight. (Part of rule 8.)
-- Of the people's names that are compared at one place in a reply, the longest that matches is taken, wherever it stands among them. (Part of rule 11.)
+- Words that were found to go together with a task or a clock time, as in "Saturday sorting at 1pm", name only shifts that fit their day, date, task and time. They name every such shift, unless they include a part of the day. Matching a day with no task or time, as in "Saturday morning", is only tested. (Part of rule 7.)
+- When a refused time is compared with a shift, no overlap is missed, even past midnight. (Part of rule 8.)
+- If several people's names match at one place in a reply, the longest is taken, wherever it's listed. Whether a name matches is only tested. (Part of rule 11.)
 
 ## What's only tested
 **Understanding English isn't proved:** splitting a reply into clauses, recognizing words, and working out what kind of statement each makes and which shifts it covers. That includes spotting either-ors, corrections, hours, guests, counts, dates, goodbyes, refusals that may be requests and a pick from a group, and what "either" or "the rest" refers to. So none of the rules is proved of what the volunteer meant. It's tested on about 800 written replies, on many wordings of one meaning, on generated replies against a model, and on jumbles of known words. The last two also run on drawn offers, with overlaps, shifts past midnight and a second week.
@@ -131,7 +131,7 @@ These are only tested too:
 - That two lists in `Choices` are joined only when they have to be.
 - Whether a shift that's held back is called declined, contradicted, conditional or unclear, and its `Phrases`.
 - The rest of the wording of the offer and the confirmation, including dates and times. The proof only ends a line at a line feed, so other kinds of line break are left to tests.
-- The Go package, which works out each shift's clock times and its offsets from UTC.
+- The Go package, which works out each shift's clock times and its offsets from UTC, and refuses a shift that ends before it starts or lasts a day or more.
 
 ## Where the rules stop
 The library can't check what the coordinator books by hand. A shift that's in doubt may overlap an accepted one, or be the other half of an either-or that the scheduler has picked from, as 2 is in "yes to 1, or maybe 2".
