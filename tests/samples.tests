@@ -97,3 +97,17 @@ pub fn outcome(shifts: [Shift], reply: Str, people: [Text] = []) -> Text {
   for unclear in reading.set_aside { text.add(" {unclear.reason}") }
   text
 }
+
+// What Sarah, the coordinator, makes of Dave's reply to the long week. It's "held" if nothing is
+// accepted or left to pick, and a clause was set aside. Otherwise it has the marks of `outcome`,
+// and then the lists of choices.
+pub fn verdict(reply: Str) -> Text {
+  people: List<Text> = ["Sarah", "Dave"]
+  reading = read_reply(long_week(), reply, people) catch _ { panic("the offer is valid") }
+  marks = outcome(long_week(), reply, people)
+  if not reading.set_aside.is_empty() and not marks.has('Y') and not marks.has('E') {
+    return "held"
+  }
+
+  marks + reading.choices.map(choice => " {choice}").join("")
+}

@@ -1,0 +1,58 @@
+// A list that ends with "and", "or" or "nor" is one list, whatever stands around it.
+
+import ./samples { verdict }
+
+test verdict {
+  "Hi Sarah - Tuesday, Thursday and Friday are no good" => "NNN--"
+  "Hi Sarah 1, 2 and 3 don't work for me"               => "NNN--"
+  "Either Tuesday, Thursday or Friday works for me"     => "EEE-- [1, 2, 3]"
+  "One of Tuesday, Thursday or Friday is fine"          => "EEE-- [1, 2, 3]"
+  "I can do 1, 2 or 3 👍"                               => "EEE-- [1, 2, 3]"
+  "Any day except Tuesday, Thursday or Friday is fine"  => "NNNEE [4, 5]"
+  "Hopefully Tuesday, Thursday and Friday will work"    => "CCC--"
+  "I'm away Thursday, Friday and Saturday 👍"           => "held"
+  "I can't do Tuesday, Thursday or Friday 👍"           => "held"
+  "Neither Tuesday, Thursday nor Friday works for me"   => "held"
+  "Only 1, 2 and 3 don't work"                          => "held"
+  "1, 2 and 3 don't work"                               => "NNN--"
+}
+
+// A count or a second name is still held.
+test verdict {
+  "I can do 2, Tuesday and Friday"       => "held"
+  "I can do 2, Thursday and Friday work" => "held"
+  "I can do 2, 3 or 5 👍"                => "held"
+  "Friday, Jan 16 and Tuesday"           => "held"
+}
+
+// A plain yes at one end and a plain no at the other make two lists.
+test verdict {
+  "Can't do Tuesday, Thursday and Friday are fine"         => "NYY--"
+  "Sorry I can’t do any Saturday shift, 1 and 2 both work" => "YY-NN"
+  "Yes to 1, 2 and 3 don't work"                           => "YNN--"
+  "Yes please Tuesday, Thursday and Friday no"             => "YNN--"
+  "I can do 1 and 2, 3 doesn't work"                       => "YYN--"
+}
+
+// So do a line break, a bracket, an "either" and a comma before the only "and".
+test verdict {
+  "Can't do Tuesday\nThursday and Friday ✅"             => "NYY--"
+  "Hi Sarah - Tuesday (Thursday and Friday are no good)" => "YNN--"
+  "Put me down for 1, either Thursday or Friday"         => "YEE-- [2, 3]"
+  "Can't do Friday, either Tuesday or Thursday 👍"       => "EEN-- [1, 2]"
+  "Maybe Tuesday, and Friday is fine"                    => "C-Y--"
+  "I can do 1 or 2, and 3 works"                         => "EEY-- [1, 2]"
+}
+
+// But a no may cover both sides of those last two.
+test verdict {
+  "Hi Sarah - Tuesday, and Friday are no good"              => "N-N--"
+  "Hi Sarah - Tuesday, either 4 or 5 and Friday won't work" => "held"
+  "Neither Tuesday, nor Friday works"                       => "held"
+}
+
+// The no may be for the days that are excepted, or for all the others.
+test verdict {
+  "Any day except Tuesday, Thursday and Friday are no good" => "held"
+  "Nothing but Tuesday, Thursday and Friday are no good"    => "held"
+}
