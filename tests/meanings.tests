@@ -5,7 +5,7 @@ import /shifts { read_reply }
 import /src/offer { Shift }
 import /src/vocabulary { phrases }
 import ./jumbles { jumbles }
-import ./samples { Slots, offer_of, outcome, shift_on, week }
+import ./samples { Slots, long_week, offer_of, outcome, shift_on, week }
 
 // Every shift that's accepted, or that the scheduler may pick, has to be one of these.
 fn expect_only(meant: [Int], shifts: [Shift], reply: Str) {
@@ -160,6 +160,91 @@ test "a no, a maybe or a condition at either end of a list covers all of it" {
       ending = last.trim_suffix(".")
       for list in ["{first} and {ending}", "{first} or {ending}", "2, {first} & {ending}"] {
         expect_only([], week(), frame.replace("LIST", list))
+      }
+    }
+  }
+}
+
+type ListPicks = List<u8> where 3 <= it.size <= 5
+
+// Pairs of words for the two ends of a list. None has a plain yes or no facing its opposite.
+const list_frames: List<Text> = [
+  "LIST won't work",
+  "Hi - LIST won't work",
+  "Thanks LIST ❌",
+  "Sorry LIST are no good",
+  "Only LIST won't work",
+  "Neither LIST works",
+  "None of LIST work",
+  "I'm away LIST 👍",
+  "👍 LIST won't work",
+  "Not LIST I can do 5",
+  "Not LIST yes to 5",
+  "Not LIST no",
+  "Any day except LIST is fine",
+  "Either LIST works",
+  "One of LIST is fine",
+  "I can do LIST 👍",
+  "I can do LIST not 5",
+  "I can do LIST maybe",
+  "Yes to 5, either LIST works",
+  "Hopefully LIST will work",
+  "Maybe LIST won't work",
+  "See you LIST 👍",
+]
+
+test "a list is read as it is with its last word in place of each comma" (
+  slots: Slots,
+  picks: ListPicks,
+  wording: u8,
+) {
+  // None of these can be a count, or a second name for the one before it.
+  names: List<Text> = [
+    "1", "(1)", "shift 2", "#3", "Tuesday", "Thurs.", "Friday", "Friday (3)", "Sat am", "packing",
+    "Saturday 1pm", "5pm",
+  ]
+
+  groups: List<Text> = ["both Saturday shifts", "all Thursday shifts", "any Saturday shift"]
+  items = List.filled_by(picks.size, at => {
+    pool = if at == 0 { names } else { names.filter(name => name != "(1)") + groups }
+    pool[Int(picks[at]) % pool.size]
+  })
+
+  word = ["and", "or", "nor", "&"][Int(wording) % 4]
+  ending = "{if wording % 8 < 4 { "" } else { "," }} {word} {items[items.size - 1]}"
+  with_commas = items[..items.size - 1].join(", ") + ending.trim_suffix(".")
+  with_words = items.join(" {word} ").trim_suffix(".")
+  for shifts in [long_week(), offer_of(slots)] {
+    for frame in list_frames {
+      reply = frame.replace("LIST", with_commas)
+      expect (reply, decided(shifts, reply))
+        == (reply, decided(shifts, frame.replace("LIST", with_words)))
+    }
+  }
+}
+
+// The shifts that are accepted, the lists to pick from, and whether a clause is set aside.
+fn decided(shifts: [Shift], reply: Str) -> (List<Bool>, List<List<Int>>, Bool) {
+  reading = read_reply(shifts, reply) catch _ { panic("the offer is valid") }
+  accepted = reading.decisions.map(it => it.status is :accepted)
+  (accepted, reading.choices, not reading.set_aside.is_empty())
+}
+
+test "a refused list books nothing, whatever stands at its other end" {
+  frame = each(
+    "Hi - LIST won't work",
+    "Only LIST won't work",
+    "Neither LIST works",
+    "I can't do LIST 👍",
+    "Nothing but LIST won't work",
+  )
+
+  for first in list_items {
+    for last in list_items {
+      for word in [" and", " or", ", and"] {
+        // The "or" of an "either" is its own, so that item needn't be part of the refusal.
+        if first.starts_with("either") and not frame.ends_with("won't work") { continue }
+        expect_only([], week(), frame.replace("LIST", "2, {first}{word} {last.trim_suffix(".")}"))
       }
     }
   }
