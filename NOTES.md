@@ -25,6 +25,9 @@ In all but rule 6, "booked" covers the accepted shifts, and whichever one the sc
 - An offer is refused if two of its shifts really overlap, ignoring seconds, but their clock times as shown don't. Shifts whose clock times overlap count as overlapping, even if they really don't.
 - Each reply is read by itself, in English. Combining it with the volunteer's earlier replies is up to the scheduler.
 - A clause ends at punctuation, a line break or "but". A comma, the dot of "Thurs." or the bracket of "1)" inside a list doesn't end one, and a condition that opens a sentence keeps that sentence together.
+- A list that ends with "and", "or" or "nor" is read as it is with that word in place of each comma, unless a count or a second name is held. A line break or a bracket isn't such a comma.
+- But a list that opens with a plain yes or no and closes with the opposite, both in words, is two lists, as in "Can't do Tuesday, Thursday and Friday are fine". A greeting, a maybe, "only", "except" or "neither" isn't such an opening.
+- "Either" or "one of" after a comma begins a new list, as in "1, either Thursday or Friday", and so does the "and" or "or" after a list's only comma, as in "Maybe 1, and 2 is fine". That's not so if a no may cover both, as in "Hi 1, and 2 are no good".
 - If a no or a maybe could cover all of a list or just one end of it, as in "2 and the rest are no good", the clause goes to the coordinator.
 - A clause that's "held" goes to the coordinator, decides nothing, and holds up every yes and every choice. Refusals of other shifts still stand. Every clause with an unknown word is held, as in "Yes to 1. Bob".
 - An unclear clause of known words that's plainly about certain shifts holds up only those, as in "Yes to 1. Friday?". Any other is held.

@@ -1,8 +1,10 @@
 // Splits a reply into clauses. A clause is understood as a whole, or set aside as a whole.
 
 import ./goodbyes { with_goodbye_apart }
+import ./lists { Link, links_of }
 import ./offer { Offer }
 import ./pastes { with_pasted_lines_apart }
+import ./remarks { may_count_the_next }
 import ./span { Span }
 import ./tokens { Token, may_lack_a_mark, says_please, tokenize }
 import ./vocabulary { Word }
@@ -12,6 +14,10 @@ pub data Clause {
   words: List<Word>,
   phrase: Span,
   opening: Opening,
+  // It's given if the comma before it is inside a list, or may be.
+  link: Link?,
+  // It has a comma that may or may not end a list.
+  has_a_comma_in_doubt: Bool,
   is_question: Bool,
   // It begins with a number and a dot, as "2. 1 and 3" does, and no later line of it does the same.
   is_dotted: Bool,
@@ -33,6 +39,7 @@ pub data Clause {
 pub fn Clause.extend(edit self, fragment: Clause) {
   @words.extend(fragment.words)
   @phrase.end = fragment.phrase.end
+  @has_a_comma_in_doubt = @has_a_comma_in_doubt or fragment.has_a_comma_in_doubt
   @is_question = @is_question or fragment.is_question
   @is_dotted = @is_dotted and not fragment.is_dotted
   @has_please = @has_please or fragment.has_please
@@ -40,6 +47,11 @@ pub fn Clause.extend(edit self, fragment: Clause) {
   @goodbye_start = @goodbye_start else fragment.goodbye_start
   @pasted.extend(fragment.pasted)
   @has_an_unticked_line = @has_an_unticked_line or fragment.has_an_unticked_line
+}
+
+fn Clause.extend_list(edit self, fragment: Clause) {
+  if fragment.link is some(:stands_for(word)) { @words.push(word) }
+  @extend(fragment)
 }
 
 pub fn Clause.has_unknown_words(self) -> Bool { @words.any(word => word.is_unknown()) }
@@ -77,8 +89,18 @@ pub fn clauses_of(reply: Str, offer: Offer, people: [Text]) -> List<Clause> {
   for at, fragment in fragments {
     if edit joined.last() is some(clause)
         and (continues_condition(clause, fragment) or continues_list(fragments[at - 1], fragment)) {
+      // The comma is kept, since it may follow a count, as in "2, Tuesday and Friday".
       clause.words.push(:comma)
-      clause.extend(fragment)
+      clause.extend_list(fragment)
+    } else if edit joined.last() is some(clause)
+        and fragment.link is not none
+        and fragment.opening is :comma {
+      // So may this one, as in "I can do 2, Thursday and Friday work".
+      if may_count_the_next(fragments[at - 1], fragment, offer) {
+        clause.has_a_comma_in_doubt = true
+      }
+
+      clause.extend_list(fragment)
     } else {
       joined.push(fragment)
     }
@@ -98,7 +120,10 @@ pub fn clauses_of(reply: Str, offer: Offer, people: [Text]) -> List<Clause> {
 }
 
 fn split_at_breaks(tokens: [Token], reply: Str) -> List<Clause> {
+  links = links_of(tokens, reply)
+
   var fragments = List<Clause>(), opening = Opening.sentence, start = 0, starts_a_line = true
+  var link: Link? = none
   for at in 0..=tokens.size {
     ending = tokens.get(at)?.word else Word.full_stop
     if ending is not :full_stop | :question_mark | :comma | :but { continue }
@@ -112,6 +137,8 @@ fn split_at_breaks(tokens: [Token], reply: Str) -> List<Clause> {
         words,
         phrase,
         opening,
+        link,
+        has_a_comma_in_doubt: link == :in_doubt,
         is_question: false,
         is_dotted: inside[0].is_dotted,
         has_please: says_please(inside, reply),
@@ -125,7 +152,7 @@ fn split_at_breaks(tokens: [Token], reply: Str) -> List<Clause> {
         }),
       })
 
-      (opening, starts_a_line) = (:comma, false)
+      (opening, link, starts_a_line) = (:comma, none, false)
     }
 
     if ending is :question_mark and edit fragments.last() is some(asked) {
@@ -134,7 +161,11 @@ fn split_at_breaks(tokens: [Token], reply: Str) -> List<Clause> {
     }
 
     if ending is :but { opening = :but } else if ending is not :comma { opening = :sentence }
-    if tokens.get(at) is some(token) and reply.get(token.start) == '\n' { starts_a_line = true }
+    if tokens.get(at) is some(token) {
+      if reply.get(token.start) == '\n' { starts_a_line = true }
+      if links.get(token.start) is some(found) { (opening, link) = (:comma, found) }
+    }
+
     start = at + 1
   }
 
@@ -149,8 +180,8 @@ fn continues_condition(clause: Clause, after: Clause) -> Bool {
     and first.is_condition()
 }
 
-// Whether a comma is inside a list, as in "not 1, 2 or 3", and not between two clauses, as in
-// "not 1, 2 is fine". Splitting a list would let part of it escape the list's "not".
+// Whether the words on each side show that a comma is inside a list, as in "not 1, 2 or 3", and not
+// between two clauses, as in "not 1, 2 is fine". One that has a link needs no such sign.
 fn continues_list(before: Clause, after: Clause) -> Bool {
   if after.opening is not :sentence and after.words.first() == :except { return true }
   if after.opening is not :comma { return false }

@@ -33,7 +33,7 @@ pub fn parts_of(clause: Clause, offer: Offer) -> List<Part> fails Reason {
 
   if clause.has_unknown_words() { fail Reason.unknown_words }
   if clause.is_question { fail Reason.question }
-  if clause.has_doubtful_numbers() { fail Reason.which_shift }
+  if clause.has_doubtful_numbers() or clause.has_a_comma_in_doubt { fail Reason.which_shift }
   if clause.is_a_doubtful_refusal() or clause.has_an_unticked_line { fail Reason.ambiguous }
   if has_correction(clause.words) or has_a_broken_list(clause.words) { fail Reason.ambiguous }
   if may_hide_a_date(clause.words, offer) { fail Reason.which_shift }

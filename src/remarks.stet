@@ -176,6 +176,11 @@ fn offered_words(clause: Clause, parse: Parse) -> List<Word> {
   }
 }
 
+pub fn may_count_the_next(clause: Clause, next: Clause, offer: Offer) -> Bool {
+  offered = offered_words(clause, parse(clause, offer))
+  may_count_the_list(offered, offered_words(next, parse(next, offer)), offer)
+}
+
 // The dot in "2. 1 and 3" may end a sentence, though it ends no clause.
 fn may_be_a_count(clause: Clause, offered: [Word], next: [Word], offer: Offer) -> Bool {
   is_dotted = clause.is_dotted and not offered.is_empty() and clause.words.first() == offered[0]

@@ -14,6 +14,7 @@ pub fn set_aside(clause: Clause, reason: Reason, offer: Offer) -> Statement {
     or clause.has_doubtful_numbers()
     or clause.is_a_doubtful_refusal()
     or clause.has_an_unticked_line
+    or clause.has_a_comma_in_doubt
     or may_hide_a_date(clause.words, offer)
     or (reason is not :question and clause.words.any(word => word.is_task_or_time()))
     or has_a_name_in_doubt(clause.words, offer)

@@ -70,7 +70,7 @@ pub fn may_hide_an_hour(words: [Word], offer: Offer) -> Bool {
     if number > 12 or words.get(at - 1) is some(:noun) { continue }
 
     (before, after) = (words[..at], words[at + 1..])
-    if after.first() is some(:also | :otherwise)
+    if after is [:also | :otherwise, ..] | [:comma, :also | :otherwise, ..]
         and lone_time(after.first_where(is_past_the_joiners)) is not none {
       return true
     }

@@ -106,6 +106,17 @@ pub fn Token.spelling(self, reply: Str) -> Text {
   Span { start: @start, end: @end }.text_in(reply).lower_ascii()
 }
 
+// Unlike a line break or a bracket, which have the same word.
+pub fn Token.is_a_comma(self, reply: Str) -> Bool { @word is :comma and reply.get(@start) == ',' }
+
+// As "yes" is, and "👍" isn't.
+pub fn Token.is_in_words(self, reply: Str) -> Bool { reply.get(@start)?.is_letter() == true }
+
+// As "either" and "one of" do.
+pub fn Token.opens_a_choice(self, reply: Str) -> Bool {
+  @word is :any_one and (@spelling(reply) == "either" or @spelling(reply).ends_with(" of"))
+}
+
 // The "all" in "Thanks, all!" or "Hi all but 2" may mean the readers or the shifts, so the word
 // that would book something is made unknown.
 fn with_greetings(take tokens: List<Token>, reply: Str) -> List<Token> {
@@ -129,7 +140,7 @@ fn with_greetings(take tokens: List<Token>, reply: Str) -> List<Token> {
   tokens
 }
 
-fn is_please(spelling: Str) -> Bool { spelling is "please" | "pls" | "plz" }
+pub fn is_please(spelling: Str) -> Bool { spelling is "please" | "pls" | "plz" }
 
 pub fn says_please(tokens: [Token], reply: Str) -> Bool {
   tokens.any(token => {

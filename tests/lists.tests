@@ -15,6 +15,7 @@ test verdict {
   "Neither Tuesday, Thursday nor Friday works for me"   => "held"
   "Only 1, 2 and 3 don't work"                          => "held"
   "1, 2 and 3 don't work"                               => "NNN--"
+  "Hi Sarah - 2, Tuesday and Friday are no good"        => "NNN--"
 }
 
 // A count or a second name is still held.

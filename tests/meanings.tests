@@ -167,16 +167,13 @@ test "a no, a maybe or a condition at either end of a list covers all of it" {
 
 type ListPicks = List<u8> where 3 <= it.size <= 5
 
-// Pairs of words for the two ends of a list. None has a plain yes or no facing its opposite.
+// Pairs of words for the two ends of a list. A no that faces a yes is left to the next test.
 const list_frames: List<Text> = [
   "LIST won't work",
   "Hi - LIST won't work",
   "Thanks LIST ❌",
   "Sorry LIST are no good",
   "Only LIST won't work",
-  "Neither LIST works",
-  "None of LIST work",
-  "I'm away LIST 👍",
   "👍 LIST won't work",
   "Not LIST I can do 5",
   "Not LIST yes to 5",
@@ -200,13 +197,13 @@ test "a list is read as it is with its last word in place of each comma" (
 ) {
   // None of these can be a count, or a second name for the one before it.
   names: List<Text> = [
-    "1", "(1)", "shift 2", "#3", "Tuesday", "Thurs.", "Friday", "Friday (3)", "Sat am", "packing",
+    "5", "(5)", "shift 2", "#3", "Tuesday", "Thurs.", "Friday", "3 (packing)", "Sat am", "packing",
     "Saturday 1pm", "5pm",
   ]
 
   groups: List<Text> = ["both Saturday shifts", "all Thursday shifts", "any Saturday shift"]
   items = List.filled_by(picks.size, at => {
-    pool = if at == 0 { names } else { names.filter(name => name != "(1)") + groups }
+    pool = if at == 0 { names } else { names.filter(name => name != "(5)") + groups }
     pool[Int(picks[at]) % pool.size]
   })
 
@@ -235,15 +232,17 @@ test "a refused list books nothing, whatever stands at its other end" {
     "Hi - LIST won't work",
     "Only LIST won't work",
     "Neither LIST works",
+    "None of LIST work",
     "I can't do LIST 👍",
     "Nothing but LIST won't work",
   )
 
-  for first in list_items {
-    for last in list_items {
+  // After a list that has an answer of its own, an "either" begins a new one.
+  has_a_lead = not frame.starts_with("Hi") and not frame.starts_with("Only")
+  items = list_items.filter(item => not (has_a_lead and item.starts_with("either")))
+  for first in items {
+    for last in items {
       for word in [" and", " or", ", and"] {
-        // The "or" of an "either" is its own, so that item needn't be part of the refusal.
-        if first.starts_with("either") and not frame.ends_with("won't work") { continue }
         expect_only([], week(), frame.replace("LIST", "2, {first}{word} {last.trim_suffix(".")}"))
       }
     }

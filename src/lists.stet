@@ -1,0 +1,147 @@
+// Finds the commas inside a list that ends with "and", "or" or "nor". Splitting the reply at one of
+// them would let part of the list escape a "not" or an "either" at its other end.
+
+import ./tokens { Token, is_please }
+import ./vocabulary { Answer, Word }
+
+// A comma stands for its list's "and" or "or", or else it may or may not end the list.
+pub type Link = stands_for(Word) | in_doubt
+
+// What comes just before a list. A plain answer is a yes or a no, in words and with nothing added.
+type Lead = nothing | exception | plain(Answer) | other(Answer)
+
+// The answer that comes just after a list.
+data Closing { answer: Answer, is_in_words: Bool }
+
+// Returns the link for each such comma, by where it was written.
+pub fn links_of(all: [Token], reply: Str) -> Map<Int, Link> {
+  tokens = all.filter(token => token.word is not :filler)
+
+  var links = Map<Int, Link>(), at = 0
+  while at < tokens.size {
+    size = list_size(tokens[..at], tokens[at..], reply)
+    list = tokens[at..at + size]
+    if list.any(token => token.is_a_comma(reply)) {
+      lead = lead_of(tokens[..at], reply)
+      closing = closing_of(tokens[at + size..], lead, reply)
+
+      // The "or" in "1, either 2 or 3" belongs to the "either", but a last no may cover it all.
+      is_refused = lead is :nothing and closing?.answer == :no
+      parts = list.split_where(token => not is_refused and token.opens_a_choice(reply))
+      for index, part in parts {
+        own_lead = if index == 0 { lead } else { Lead.nothing }
+        own_closing = if index == parts.size - 1 { closing } else { none }
+        link = link_in(part, own_lead, own_closing, reply) else continue
+        for comma in commas_in(part[..part.find_last_where(is_and_or) else 0], reply) {
+          links[comma.start] = link
+        }
+      }
+    }
+
+    at += max(size, 1)
+  }
+
+  links
+}
+
+// Returns none if the commas before the list's last "and" or "or" don't make one list of it.
+fn link_in(list: [Token], lead: Lead, closing: Closing?, reply: Str) -> Link? {
+  last = try list.find_last_where(is_and_or)
+  link: Link = :stands_for(list[last].word)
+
+  // The closing answer of "1, 2 and 3, 4 is fine" needn't be about this list.
+  if not commas_in(list[last..], reply).is_empty() { return link }
+
+  // "Maybe 1, and 2 is fine" is two clauses, but "neither 1, nor 2 works" isn't.
+  is_a_pair = commas_in(list[..last], reply).size == 1 and list.get(last - 1)?.word == :comma
+  end = closing else return if is_a_pair { none } else { link }
+
+  match (lead, end.answer) {
+    (:plain(:yes), :no) | (:plain(:no), :yes) if end.is_in_words => none
+    (:plain(:no) | :other(:no), :yes) => :in_doubt
+    (:exception, :yes) | (:nothing, :no) => link
+    _ if is_a_pair => none
+    // As one list, "nothing but 1, 2 and 3 are no good" would book all three.
+    (:exception, :no) => :in_doubt
+    else => link
+  }
+}
+
+// How many of the tokens make the list that they begin with. It also takes those before them.
+fn list_size(before: [Token], tokens: [Token], reply: Str) -> Size {
+  claim result <= tokens.size
+
+  if tokens.first()?.word.names_shifts() != true { return 0 }
+
+  var size = 1
+  for at in 1..tokens.size {
+    (previous, token) = (tokens[at - 1], tokens[at])
+    is_inside = match token.word {
+      // A line break or a bracket isn't a comma, but may follow one.
+      :comma => token.is_a_comma(reply) or previous.word.is_joiner()
+      // As in "(1), 2 and 3".
+      :full_stop => token.spelling(reply) == ")"
+        and previous.word is :number(_)
+        and (tokens.get(at - 2) else before.last())?.word is some(:comma | :full_stop)
+        and tokens.get(at + 1)?.is_a_comma(reply) == true
+      word if word.is_quantifier() => previous.word.is_joiner() or previous.word.is_quantifier()
+      word => word.names_shifts() or word.is_joiner()
+    }
+
+    if not is_inside { break }
+
+    // "The rest" ends the list in "1, 2 and the rest", but not in "1 and 2, the rest".
+    if token.word.names_shifts() or (token.word.is_quantifier() and is_and_or(previous)) {
+      size = at + 1
+    }
+  }
+
+  size
+}
+
+// Takes the tokens before a list.
+fn lead_of(before: [Token], reply: Str) -> Lead {
+  at = before.find_last_where(it => {
+    not it.word.is_quantifier() and not it.word.is_courtesy() and it.word is not :only
+  }) else return :nothing
+
+  token = before[at]
+  if token.word is :except { return :exception }
+  :answer(answer, :before | :either) = token.word else return :nothing
+
+  // The "no" and the "any" of "neither" begin at the same place.
+  has_nothing_added = before[at + 1..].all(it => {
+    (it.word.is_quantifier() and it.start != token.start) or is_please(it.spelling(reply))
+  })
+
+  is_hedged = answer is :maybe or before.get(at - 1)?.word is some(:answer(:maybe, _))
+  is_plain = has_nothing_added and not is_hedged and token.is_in_words(reply)
+  if is_plain { :plain(answer) } else { :other(answer) }
+}
+
+// Takes the tokens after a list.
+fn closing_of(after: [Token], lead: Lead, reply: Str) -> Closing? {
+  at = try after.find_where(it => {
+    it.word is not :all | :both | :only | :except | :courtesy | :too | :apology
+      and not it.word.names_shifts()
+  })
+
+  :answer(answer, side) = after[at].word else return none
+
+  // In "not 1, 2 or 3 I can do 4", the yes is for the 4.
+  leads_the_next = side is :before
+    or (side is :either
+      and lead is not :nothing
+      and after.get(at + 1)?.word.begins_target() == true)
+  if leads_the_next {
+    none
+  } else {
+    Closing { answer, is_in_words: after[at].is_in_words(reply) }
+  }
+}
+
+fn commas_in(list: [Token], reply: Str) -> List<Token> {
+  list.filter(token => token.is_a_comma(reply))
+}
+
+fn is_and_or(token: Token) -> Bool { token.word is :also | :otherwise }
