@@ -1,9 +1,7 @@
 # Notes
 
 ## Open questions
-- **What if a listed name also names a shift, as "Thu" does?** As before, "Hi Thu, 3 please" would book Thursday, against rule 1. As a greeting, "Hi, Thu, Fri and Sat are no good. The rest are fine" would too. So we hold both, which is the one exception to rule 9.
-- **Is a last "x" always a kiss?** It may be a cross, which rule 1 mustn't book, so we hold "1 yes, 2 x". With no sign of a ticked list, as in "2 x", we take it for a kiss.
-- **Is the name in "Thanks, Sarah can do Friday" being thanked?** It may be Sarah who can, so by rule 1 we hold it.
+- **Does "Nothing but 1, 2 and 3 are no good" offer those three?** With "and" for the comma it does, but the no may be for 2 and 3. By rule 1 we hold a list with a comma that follows an exception and closes with a no.
 
 ## Rules that must always hold
 In all but rule 6, "booked" covers the accepted shifts, and whichever one the scheduler picks from each list of choices.
@@ -16,9 +14,10 @@ In all but rule 6, "booked" covers the accepted shifts, and whichever one the sc
 6. The confirmation tells me that I'm booked for just the shifts that were accepted, by the numbers that the offer gave them.
 7. A task or a time books me only for a shift that fits it, and that fits the day that I gave with it.
 8. I'm never booked for a shift that's under way at a clock time that I refused.
-9. A reply that needed no coordinator before tasks, clock times and pasted lines were read is read just as it was then, whatever the tasks are called. A listed name can only hold such a reply, and only if that name also names a shift on offer.
-10. A reply that has none of the listed names and no kisses is read just as it was before those were read.
+9. A reply that needs no coordinator without tasks, clock times and pasted lines is read the same with them, whatever the tasks are called. A listed name can only hold such a reply, and only if that name also names a shift on offer.
+10. A reply that has none of the listed names and no kisses is read just as it is with no list of names.
 11. The order of the names in the list makes no difference.
+12. The commas in my list never get me booked for a shift that I refused, or for two of one either-or.
 
 ## Other rules
 - An offer needs at least one shift. Each has to last less than a day, and its task and each of the task's other names have to be one printable line. A blank name is ignored. A shift that runs past midnight belongs to the day that it starts on.
@@ -96,11 +95,11 @@ In all but rule 6, "booked" covers the accepted shifts, and whichever one the sc
 - A "please" isn't an answer. But if it's on a pasted line before the last, the lines without one are held.
 
 ### Greetings and signatures
-- A listed name is a courtesy if it comes straight after a greeting or a thank-you, or after one and a comma. After that comma, a name with "can" straight after it is an unknown word.
+- A listed name is a courtesy if it comes straight after a greeting or a thank-you, or after one and a comma. After that comma, a name with "can" straight after it is an unknown word, as in "Thanks, Sarah can do Friday".
 - It's also a courtesy if it ends the reply, and comes after punctuation, a line break, a courtesy, a "see you" or an apology. "&", "+" and "/" aren't punctuation, so "Friday + Dave" is held, as "Friday Dave x" is.
 - Kisses that end the reply are a courtesy, with or without a list: "x", "XX" or "x x x". The "X" of a task such as "Route X" isn't one.
 - Only kisses, punctuation and the smileys that we know may follow a signature or kisses. A "👍" is a yes, and not a smiley. A question mark makes a question, as in "Thanks?".
-- A single "x" is an unknown word if it may be a cross: it's on the line of some shifts, straight after them, and either they're the last of several pasted lines, or they have no answer and the last one before them followed its own shifts.
+- A single "x" is an unknown word if it may be a cross: it's on the line of some shifts, straight after them, and either they're the last of several pasted lines, or they have no answer and the last one before them followed its own shifts. Any other, as in "2 x", is a kiss.
 - A name has to be written whole, in capitals or not, with its accents and hyphens. Spaces and the kind of dash or apostrophe don't matter. The longest that matches wins, and a blank one is ignored.
 - A name that's known wording where it stands keeps that meaning, as "No" does, or the "Jan" of "Hi Jan 14 please". But "2. May" is only a date if it's on offer.
 - But a name that's a day, a task or a word such as "Eve" may be a person's if it doesn't carry on a list or a goodbye, and its clause ends there or goes on to an answer about other shifts. It's then an unknown word if it names a shift on offer, as in "Hi Thu, 3 please", and otherwise a courtesy.
