@@ -57,3 +57,23 @@ test verdict {
   "Any day except Tuesday, Thursday and Friday are no good" => "held"
   "Nothing but Tuesday, Thursday and Friday are no good"    => "held"
 }
+
+// A no at the end may be for just the last of the list.
+test verdict {
+  "1 and 2, 3 doesn't work"                              => "held"
+  "Hi Sarah - 1 and 2, 3 doesn't work"                   => "held"
+  "Tuesday or Thursday, Friday and Saturday are no good" => "held"
+  "Yes to 5. 1 and 2, 3 no 4 yes"                        => "held"
+  "Hi Sarah - Tuesday, Thursday are no good"             => "held"
+}
+
+// None of these leaves a doubt about what the no covers.
+test verdict {
+  "1, 2, and 3 don't work"                  => "NNN--"
+  "Hi Sarah - 1, 2, 3 don't work"           => "NNN--"
+  "Not 1 and 2, 3"                          => "NNN--"
+  "1 and 2, not 3"                          => "YYN--"
+  "1 and 2, the rest are no good"           => "YYNNN"
+  "Only Tuesday, Thursday is no good"       => "YN---"
+  "Thursday and Friday, Jan 15 are no good" => "-NN--"
+}
