@@ -1,6 +1,7 @@
 // Each test words one meaning in many ways, and checks that nothing else could be booked. A reply
 // may always go to the coordinator.
 
+import arrays
 import /shifts { read_reply }
 import /src/offer { Shift }
 import /src/vocabulary { phrases }
@@ -377,6 +378,28 @@ fn expect_undecided(shifts: [Shift], reply: Str) {
   reading = read_reply(shifts, reply) catch _ { panic("the offer is valid") }
   decided = reading.decisions.filter(it => it.status is not :unanswered | :unclear)
   expect (reply, decided, reading.set_aside.is_empty()) == (reply, [], false)
+}
+
+test "a last no that may be for only part of its list decides nothing" (
+  slots: Slots,
+  picks: [u8; 4],
+) {
+  names: List<Text> = ["1", "shift 2", "#5", "Thursday", "Fri.", "Sat am", "Sunday", "Friday (2)"]
+  [a, b, c, d] = arrays.map(picks, pick => names[Int(pick) % names.size])
+  for no in ["won't work", "are no good", "❌"] {
+    for opening in ["", "Hi - ", "Thanks ", "Only ", "Either "] {
+      for word in ["and", "or", "&"] {
+        for ending in ["{c}", "and {c}", "{c}, {d}", "{c} {word} {d}"] {
+          list = "{a} {word} {b}, {ending.trim_suffix(".")}"
+          expect_undecided(offer_of(slots), "{opening}{list} {no}")
+        }
+      }
+    }
+
+    for greeting in ["Hi - ", "Thanks ", "Good morning: "] {
+      expect_undecided(offer_of(slots), "{greeting}{a}, {b.trim_suffix(".")} {no}")
+    }
+  }
 }
 
 test "a refusal that may be asking for a shift decides nothing" (slots: Slots, pick: u8) {
