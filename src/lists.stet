@@ -1,5 +1,5 @@
-// Finds the commas inside a list that ends with "and", "or" or "nor". Splitting the reply at one of
-// them would let part of the list escape a "not" or an "either" at its other end.
+// Finds the commas that are inside a list, such as one that ends with "and" or "or". Splitting the
+// reply at one of them would let part of the list escape a "not" or an "either" at its other end.
 
 import ./tokens { Token, is_please }
 import ./vocabulary { Answer, Word }
@@ -20,28 +20,52 @@ pub fn links_of(all: [Token], reply: Str) -> Map<Int, Link> {
   var links = Map<Int, Link>(), at = 0
   while at < tokens.size {
     size = list_size(tokens[..at], tokens[at..], reply)
-    list = tokens[at..at + size]
-    if list.any(token => token.is_a_comma(reply)) {
-      lead = lead_of(tokens[..at], reply)
-      closing = closing_of(tokens[at + size..], lead, reply)
-
-      // The "or" in "1, either 2 or 3" belongs to the "either", but a last no may cover it all.
-      is_refused = lead is :nothing and closing?.answer == :no
-      parts = list.split_where(token => not is_refused and token.opens_a_choice(reply))
-      for index, part in parts {
-        own_lead = if index == 0 { lead } else { Lead.nothing }
-        own_closing = if index == parts.size - 1 { closing } else { none }
-        link = link_in(part, own_lead, own_closing, reply) else continue
-        for comma in commas_in(part[..part.find_last_where(is_and_or) else 0], reply) {
-          links[comma.start] = link
-        }
-      }
-    }
-
+    add_links(edit links, tokens[..at], tokens[at..at + size], tokens[at + size..], reply)
     at += max(size, 1)
   }
 
   links
+}
+
+fn add_links(
+  edit links: Map<Int, Link>,
+  before: [Token],
+  list: [Token],
+  after: [Token],
+  reply: Str,
+) {
+  if not list.any(token => token.is_a_comma(reply)) { return }
+  lead = lead_of(before, reply)
+  closing = closing_of(after, lead, reply)
+
+  has_only_a_no = lead is :nothing and closing?.answer == :no
+  if has_only_a_no and may_be_two_lists(before, list, reply) {
+    for comma in commas_in(list, reply) { links[comma.start] = :in_doubt }
+    return
+  }
+
+  // The "or" in "1, either 2 or 3" belongs to the "either", but a last no may cover it all.
+  parts = list.split_where(token => not has_only_a_no and token.opens_a_choice(reply))
+  for at, part in parts {
+    own_lead = if at == 0 { lead } else { Lead.nothing }
+    own_closing = if at == parts.size - 1 { closing } else { none }
+    link = link_in(part, own_lead, own_closing, reply) else continue
+    for comma in commas_in(part[..part.find_last_where(is_and_or) else 0], reply) {
+      links[comma.start] = link
+    }
+  }
+}
+
+// The no may be for just the 3 in "1 and 2, 3 doesn't work", and in "Hi 2, 3 won't work".
+fn may_be_two_lists(before: [Token], list: [Token], reply: Str) -> Bool {
+  if list.find_where(is_and_or) is some(at) { return not commas_in(list[at..], reply).is_empty() }
+
+  is_greeted = before.last() is some(token)
+    and token.word is :courtesy
+    and not is_please(token.spelling(reply))
+  is_greeted
+    and commas_in(list, reply).size == 1
+    and not list.any(token => token.word.is_quantifier())
 }
 
 // Returns none if the commas before the list's last "and" or "or" don't make one list of it.
@@ -107,6 +131,7 @@ fn lead_of(before: [Token], reply: Str) -> Lead {
 
   token = before[at]
   if token.word is :except { return :exception }
+  if token.word is :goodbye { return :other(:yes) }
   :answer(answer, :before | :either) = token.word else return :nothing
 
   // The "no" and the "any" of "neither" begin at the same place.

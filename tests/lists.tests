@@ -74,6 +74,7 @@ test verdict {
   "Not 1 and 2, 3"                          => "NNN--"
   "1 and 2, not 3"                          => "YYN--"
   "1 and 2, the rest are no good"           => "YYNNN"
+  "1 and 2. See you Tuesday and Thursday, Friday is no good" => "YYN--"
   "Only Tuesday, Thursday is no good"       => "YN---"
   "Thursday and Friday, Jan 15 are no good" => "-NN--"
 }
