@@ -1,0 +1,30 @@
+// An "any" or an "either" makes a choice of the shifts after it, whatever comes before it.
+
+import ./samples { verdict }
+
+test verdict {
+  "Can't do Friday - any other day is fine"          => "EENEE [1, 2, 4, 5]"
+  "Can't do Friday any other day is fine"            => "EENEE [1, 2, 4, 5]"
+  "Can't do Friday: any other day is fine"           => "EENEE [1, 2, 4, 5]"
+  "Can't do Friday sorry any other day is fine"      => "EENEE [1, 2, 4, 5]"
+  "Can't do Friday - any day is fine"                => "EENEE [1, 2, 4, 5]"
+  "Not Friday - one of the others is fine"           => "EENEE [1, 2, 4, 5]"
+  "Not Friday one of the others is fine"             => "EENEE [1, 2, 4, 5]"
+  "Not Friday - either Saturday shift is fine"       => "--NEE [4, 5]"
+  "Can't do 1, 2 or 3 - any other day is fine"       => "NNNEE [4, 5]"
+  "Yes to 1 and 2 - either Saturday shift works too" => "YY-EE [4, 5]"
+  "Thursday and Friday any time Saturday works too"  => "-EEEE [2, 3] [4, 5]"
+}
+
+// Here it goes with the shifts before it, or there's none.
+test verdict {
+  "Can't do Friday - the rest are fine"         => "YYNYY"
+  "Can't do Friday either - the rest are fine"  => "YYNYY"
+  "Can't do Friday either I can do Saturday"    => "--NYY"
+  "Can't do Friday, Saturday any time is fine"  => "--NEE [4, 5]"
+  "Friday no Saturday any time works"           => "--NEE [4, 5]"
+  "Can't do Saturday any time except 9am"       => "---YN"
+  "I can do Saturday any time Friday works too" => "--YEE [4, 5]"
+  "Thursday any time Saturday any time"         => "-Y-EE [4, 5]"
+  "Can't do 2 either 👍"                        => "held"
+}
