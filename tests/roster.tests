@@ -2,8 +2,9 @@
 
 import /shifts { read_reply }
 import /src/reading { Reading }
+import /src/vocabulary { phrases }
 import ./jumbles { jumbles }
-import ./samples { Slots, offer_of, share_an_hour }
+import ./samples { Slots, long_week, offer_of, outcome, share_an_hour }
 
 // Each has the accepted shifts, and one shift from each of the choices.
 fn rosters(reading: Reading) -> List<List<Int>> {
@@ -69,6 +70,62 @@ test "no roster has both halves of an either-or" (slots: Slots, picks: List<u8>,
         has_both = rosters(read_reply(offer_of(slots), reply))
           .any(roster => roster.has(first) and roster.has(second))
         expect (reply, has_both) == (reply, false)
+      }
+    }
+  }
+}
+
+const pauses: List<Text> = [" ", " - ", ": ", " — ", " thanks ", " :( "]
+
+test "no roster has two of the shifts after an any, whatever comes before it" (
+  picks: List<u8>,
+  wording: [u8; 2],
+) {
+  anys = phrases.filter_map((phrase, words) => if words is [:any_one] { copy phrase } else { none })
+  any_one = anys[Int(wording[0]) % anys.size]
+  pause = pauses[Int(wording[1]) % pauses.size]
+
+  openings: List<Text> = ["Not 3", "I can do 1", "1 and 2", "All but Friday", "No to the rest"]
+  for opening in openings + jumbles(picks.first_items(5)) {
+    for list in ["Saturday", "4 and 5", "the 16th"] {
+      reply = "{opening}{pause}{any_one} {list} would be fine"
+      has_both = rosters(read_reply(long_week(), reply)).any(it => it.has(4) and it.has(5))
+      expect (reply, has_both) == (reply, false)
+    }
+  }
+}
+
+test "after a refusal, an any gives the choice that it gives after a comma" (
+  slots: Slots,
+  wording: [u8; 2],
+) {
+  refusals: List<Text> = [
+    "Not 1",
+    "Can't do Friday",
+    "No Saturday morning",
+    "I'm away Thursday and Friday",
+    "Sorry I can't do 1, 2 or 3",
+    "Neither 1 nor 2",
+  ]
+
+  refusal = refusals[Int(wording[0]) % refusals.size]
+  pause = pauses[Int(wording[1]) % 4]
+  for choice in [
+    "any other day",
+    "anything else",
+    "one of the others",
+    "any morning",
+    "either Saturday shift",
+    "any of 3, 4 and 5",
+    "either Sunday or Thursday",
+    "any time Saturday",
+    "just one of the rest",
+  ] {
+    for ending in [" is fine", " 👍", " if needed", " except 4 works", " is no good", ""] {
+      for shifts in [long_week(), offer_of(slots)] {
+        reply = "{refusal}{pause}{choice}{ending}"
+        expect (reply, outcome(shifts, reply))
+          == (reply, outcome(shifts, "{refusal}, {choice}{ending}"))
       }
     }
   }
