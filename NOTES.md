@@ -19,6 +19,7 @@ In all but rule 6, "booked" covers the accepted shifts, and whichever one the sc
 10. A reply that has none of the listed names and no kisses is read just as it is with no list of names.
 11. The order of the names in the list makes no difference.
 12. The commas in my list never get me booked for a shift that I refused, or for two of one either-or.
+13. If I offer any one of some shifts, I'm booked for one at most, whatever comes before it.
 
 ## Other rules
 - An offer needs at least one shift. Each has to last less than a day, and its task and each of the task's other names have to be one printable line. A blank name is ignored. A shift that runs past midnight belongs to the day that it starts on.
@@ -47,6 +48,7 @@ In all but rule 6, "booked" covers the accepted shifts, and whichever one the sc
 - A clause with a yes to, or a choice among, "the rest" or the like is held if the reply also says yes to a day or a date, as in "On Saturday, I can't do 4 but the others are fine". A choice among days counts, and so do "4 on Saturday" and a day that isn't on offer, but a maybe or a question doesn't.
 - An either-or books neither shift, and the scheduler picks one. A shift that's contradicted, conditional or unclear is left out of the choice, so "2 or 3, not 3" leaves only 2 to pick, and the scheduler may pick 1 from "yes to 1, or maybe 2".
 - The spec's example accepts 1 and 3, declines Saturday, and leaves Friday morning conditional.
+- An "any", an "either" or a "one of" between two lists makes a choice of the second, and after a refusal it's read as it is after a comma. One that could end the first, as in "Saturday any time Friday works", makes a choice of that too. With a dash after it and none before, as in "Can't do Friday either - the rest are fine", it only goes with the first.
 - An "or" in a list makes the whole list a choice. An "or" before another yes makes one choice of everything that the reply offers.
 - A yes to shifts that overlap is a choice between them. If the reply casts doubt on one of the two, the other is accepted.
 - A shift in an either-or can't be picked if it overlaps an accepted one. It counts as contradicted, so the coordinator sees it, along with the yes that ruled it out.

@@ -1,5 +1,6 @@
 // Splits a reply into clauses. A clause is understood as a whole, or set aside as a whole.
 
+import ./anys { with_anys_apart }
 import ./goodbyes { with_goodbye_apart }
 import ./lists { Link, links_of }
 import ./offer { Offer }
@@ -83,7 +84,8 @@ pub spec fn is_firm(clause: Clause) -> Bool {
 pub type Opening = sentence | comma | but
 
 pub fn clauses_of(reply: Str, offer: Offer, people: [Text]) -> List<Clause> {
-  fragments = with_pasted_lines_apart(split_at_breaks(tokenize(reply, offer, people), reply), offer)
+  tokens = with_anys_apart(tokenize(reply, offer, people), reply)
+  fragments = with_pasted_lines_apart(split_at_breaks(tokens, reply), offer)
 
   var joined = List<Clause>()
   for at, fragment in fragments {

@@ -92,7 +92,7 @@ fn link_in(list: [Token], lead: Lead, closing: Closing?, reply: Str) -> Link? {
 }
 
 // How many of the tokens make the list that they begin with. It also takes those before them.
-fn list_size(before: [Token], tokens: [Token], reply: Str) -> Size {
+pub fn list_size(before: [Token], tokens: [Token], reply: Str) -> Size {
   claim result <= tokens.size
 
   if tokens.first()?.word.names_shifts() != true { return 0 }
@@ -124,6 +124,10 @@ fn list_size(before: [Token], tokens: [Token], reply: Str) -> Size {
 }
 
 // Takes the tokens before a list.
+pub fn opens_with_a_no(before: [Token], reply: Str) -> Bool {
+  lead_of(before, reply) is :plain(:no) | :other(:no)
+}
+
 fn lead_of(before: [Token], reply: Str) -> Lead {
   at = before.find_last_where(it => {
     not it.word.is_quantifier() and not it.word.is_courtesy() and it.word is not :only

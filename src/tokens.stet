@@ -112,6 +112,11 @@ pub fn Token.is_a_comma(self, reply: Str) -> Bool { @word is :comma and reply.ge
 // As "yes" is, and "👍" isn't.
 pub fn Token.is_in_words(self, reply: Str) -> Bool { reply.get(@start)?.is_letter() == true }
 
+// A dash or a colon.
+pub fn Token.is_a_pause(self, reply: Str) -> Bool {
+  @word is :filler and not @is_in_words(reply) and @spelling(reply) != ")"
+}
+
 // As "either" and "one of" do.
 pub fn Token.opens_a_choice(self, reply: Str) -> Bool {
   @word is :any_one and (@spelling(reply) == "either" or @spelling(reply).ends_with(" of"))
@@ -381,6 +386,10 @@ fn longest_match(pieces: [Piece]) -> (List<Word>, Int) {
 
   var words: List<Word> = [pieces[0].word else numeral(pieces[0].spelling)], size = 1, phrase = ""
   for index, piece in pieces.first_items(longest_phrase) {
+    // The "one" in "not Friday one of the others" isn't that of "the Friday one".
+    is_one_of = piece.spelling == "one" and pieces.get(index + 1)?.spelling == "of"
+    if is_one_of and words is [:days(_) | :period(..)] { break }
+
     if index > 0 { phrase.push(' ') }
     phrase.add(piece.spelling)
     if phrases.get(phrase) is some(meaning) {

@@ -26,5 +26,12 @@ test verdict {
   "Can't do Saturday any time except 9am"       => "---YN"
   "I can do Saturday any time Friday works too" => "--YEE [4, 5]"
   "Thursday any time Saturday any time"         => "-Y-EE [4, 5]"
+  "I can do Saturday either Friday works too"   => "--YEE [4, 5]"
   "Can't do 2 either 👍"                        => "held"
+}
+
+// An apology may be a refusal.
+test verdict {
+  "Sorry 3 any other day"      => "held"
+  "3 :( any other day is fine" => "held"
 }
