@@ -1,5 +1,5 @@
 import /src/vocabulary { phrases }
-import ./samples { long_week, outcome, shift_on }
+import ./samples { long_week, outcome, shift_on, verdict }
 
 fn with_all(reply: Str) -> Text { outcome(long_week(), reply) }
 
@@ -40,4 +40,35 @@ test "an all between two courtesies books nothing" {
       }
     }
   }
+}
+
+// An "all" may be the readers, and not the shifts.
+test verdict {
+  "Thanks so much all 👍"                            => "held"
+  "Thanks, all 👍"                                   => "held"
+  "Good morning all - not Friday"                    => "held"
+  "Sorry all - not Friday"                           => "held"
+  "All,\nI can't do Friday"                          => "held"
+  "Hi Sarah and all, I can't do Friday"              => "held"
+  "Thanks Sarah & all x"                             => "held"
+  "Thanks Sarah and all but not Friday"              => "held"
+  "2 please. Thanks Sarah and the others"            => "held"
+  "Hi Sarah and the others please put me down for 2" => "held"
+}
+
+// Here it's a courtesy, or its next words show that it's the shifts.
+test verdict {
+  "Hi all, 2 please"                          => "-Y---"
+  "Thanks all - not Friday"                   => "--N--"
+  "All"                                       => "YYYYY"
+  "All\n"                                     => "YYYYY"
+  "Hi Sarah, all please"                      => "YYYYY"
+  "Thanks, all of them work"                  => "YYYYY"
+  "Hi Sarah, all are fine"                    => "YYYYY"
+  "Hi Sarah, all except Friday"               => "YYNYY"
+  "Hi Sarah, all but not Friday"              => "YYNYY"
+  "Hi Sarah, all the Saturday shifts"         => "---YY"
+  "Hi Sarah, all if needed"                   => "CCCCC"
+  "Not Friday thanks and the others are fine" => "YYNYY"
+  "Not Friday. Thanks Sarah, the others are fine" => "YYNYY"
 }
