@@ -1,4 +1,4 @@
-import /src/vocabulary { phrases }
+import /src/vocabulary { greetings, phrases }
 import ./samples { long_week, outcome, shift_on, verdict }
 
 fn with_all(reply: Str) -> Text { outcome(long_week(), reply) }
@@ -71,4 +71,34 @@ test verdict {
   "Hi Sarah, all if needed"                   => "CCCCC"
   "Not Friday thanks and the others are fine" => "YYNYY"
   "Not Friday. Thanks Sarah, the others are fine" => "YYNYY"
+}
+
+test "a greeting, a thank-you or an apology books nobody, whoever it's addressed to" {
+  two_days = [shift_on(14, 9, 12), shift_on(15, 9, 12)]
+  readers = each(
+    " all",
+    ", all",
+    " - all",
+    " 😊 all",
+    " both",
+    " Sarah, all",
+    " Sarah and all",
+    " Sarah + all",
+    " Sarah and the others",
+    " Sarah & the rest",
+    " team and all the others",
+  )
+
+  for phrase, words in phrases {
+    if not greetings.has(phrase) and words is not [:apology] { continue }
+    for ending in [
+      "", " 👍", " ✅ x", " - great", " great", " sounds good", " - not 1", " not 1", ": not 1",
+      "\nI can't do 1", " but not 1", " yes to 1", " - 1 please",
+    ] {
+      for reply in ["{phrase}{readers}{ending}", "Not 1. {phrase}{readers}{ending}"] {
+        mark = outcome(two_days, reply, ["Sarah"])[1]
+        expect (reply, mark == 'Y' or mark == 'E') == (reply, false)
+      }
+    }
+  }
 }
