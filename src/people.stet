@@ -98,7 +98,7 @@ fn is_greeted(before: [Token], next: Piece?, reply: Str) -> Bool {
   before is [.., greeting, _] and is_a_greeting(greeting, reply) and next?.spelling != "can"
 }
 
-fn is_a_greeting(token: Token, reply: Str) -> Bool {
+pub fn is_a_greeting(token: Token, reply: Str) -> Bool {
   token.word is :courtesy
     and greetings.has(split_pieces(token.spelling(reply)).map(piece => piece.spelling).join(" "))
 }

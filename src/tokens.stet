@@ -4,6 +4,7 @@ import unicode
 import ./offer { Offer }
 import ./pastes { with_pasted_lines }
 import ./people { with_people }
+import ./readers { with_readers_in_doubt }
 import ./span { Span }
 import ./tasks { with_tasks }
 import ./times { with_times }
@@ -20,6 +21,8 @@ pub data Token {
   is_dotted: Bool,
   // It's the number that stands for a whole line of the offer.
   is_pasted: Bool,
+  // It's a listed name that greets someone or signs the reply, or a kiss.
+  is_a_person: Bool,
 }
 
 // A run of letters and digits, or a single symbol, spelled as the vocabulary spells it.
@@ -81,8 +84,17 @@ fn tokens_of(pieces: [Piece], reply: Str) -> List<Token> {
     ends_with_noun = words is [:noun] or (size > 1 and phrases.get(last.spelling) is some([:noun]))
     Piece { start, is_dotted, .. } = pieces[at]
     is_pasted = last.word is some(:number(_))
+    is_a_person = last.word is some(:courtesy)
     for word in words {
-      tokens.push(Token { word, start, end: last.end, ends_with_noun, is_dotted, is_pasted })
+      tokens.push(Token {
+        word,
+        start,
+        end: last.end,
+        ends_with_noun,
+        is_dotted,
+        is_pasted,
+        is_a_person,
+      })
     }
 
     at += size
@@ -99,7 +111,7 @@ fn tokens_of(pieces: [Piece], reply: Str) -> List<Token> {
   tokens = with_runs_of_days(tokens, reply)
   tokens = with_guests(tokens, reply)
   tokens = with_hours(tokens)
-  with_greetings(tokens, reply)
+  with_readers_in_doubt(tokens, reply)
 }
 
 pub fn Token.spelling(self, reply: Str) -> Text {
@@ -120,29 +132,6 @@ pub fn Token.is_a_pause(self, reply: Str) -> Bool {
 // As "either" and "one of" do.
 pub fn Token.opens_a_choice(self, reply: Str) -> Bool {
   @word is :any_one and (@spelling(reply) == "either" or @spelling(reply).ends_with(" of"))
-}
-
-// The "all" in "Thanks, all!" or "Hi all but 2" may mean the readers or the shifts, so the word
-// that would book something is made unknown.
-fn with_greetings(take tokens: List<Token>, reply: Str) -> List<Token> {
-  for at in 1..tokens.size {
-    courtesy = tokens[if at > 1 and tokens[at - 1].word is :comma { at - 2 } else { at - 1 }]
-    if not courtesy.word.is_courtesy() { continue }
-
-    said = courtesy.spelling(reply)
-    next = tokens.get(at + 1)?.word else Word.full_stop
-    is_in_doubt = match tokens[at].spelling(reply) {
-      "all" | "both" => not is_please(said)
-        and (next is :full_stop | :comma | :goodbye
-          or (next.is_courtesy() and not is_please(tokens[at + 1].spelling(reply))))
-      "but" => said.ends_with(" all") and next.names_shifts()
-      else => false
-    }
-
-    if is_in_doubt { tokens[at].word = :unknown }
-  }
-
-  tokens
 }
 
 pub fn is_please(spelling: Str) -> Bool { spelling is "please" | "pls" | "plz" }

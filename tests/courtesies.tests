@@ -70,6 +70,7 @@ test verdict {
   "Hi Sarah, all the Saturday shifts"         => "---YY"
   "Hi Sarah, all if needed"                   => "CCCCC"
   "Not Friday thanks and the others are fine" => "YYNYY"
+  "Not Friday, sorry, and the rest 👍"        => "YYNYY"
   "Not Friday. Thanks Sarah, the others are fine" => "YYNYY"
 }
 
@@ -86,6 +87,7 @@ test "a greeting, a thank-you or an apology books nobody, whoever it's addressed
     " Sarah + all",
     " Sarah and the others",
     " Sarah & the rest",
+    " Sarah, and the others",
     " team and all the others",
   )
 
@@ -95,6 +97,9 @@ test "a greeting, a thank-you or an apology books nobody, whoever it's addressed
       "", " 👍", " ✅ x", " - great", " great", " sounds good", " - not 1", " not 1", ": not 1",
       "\nI can't do 1", " but not 1", " yes to 1", " - 1 please",
     ] {
+      // After a comma or a dash, "all but not 1" is about shifts.
+      if ending == " but not 1" and (readers.has(',') or readers.has('-')) { continue }
+
       for reply in ["{phrase}{readers}{ending}", "Not 1. {phrase}{readers}{ending}"] {
         mark = outcome(two_days, reply, ["Sarah"])[1]
         expect (reply, mark == 'Y' or mark == 'E') == (reply, false)
@@ -102,3 +107,5 @@ test "a greeting, a thank-you or an apology books nobody, whoever it's addressed
     }
   }
 }
+
+expect outcome([shift_on(14, 9, 12), shift_on(15, 9, 12)], "Thanks, both fine") == "YY"

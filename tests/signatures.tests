@@ -39,6 +39,9 @@ test "a greeting and a signature are read as any other courtesy would be" (
       // "April 2" is a date.
       if reader == "April" and pause == " " and jumble.get(0)?.is_digit() == true { continue }
 
+      // "Mary and the rest" may be people, so courtesies.tests has it.
+      if jumble.trim_chars(ascii_set(", \n")).starts_with("and the rest") { continue }
+
       reply = "{greeting}{reader}{pause}{jumble}{joint}{writer}{ending.replace("KISS", kiss)}"
       plain = "{greeting}though{pause}{jumble}{joint}though{ending.replace("KISS", "though")}"
       expect (reply, outcome(shifts, reply, people)) == (reply, outcome(shifts, plain))
