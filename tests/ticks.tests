@@ -27,3 +27,39 @@ test verdict {
   "1\n2\nThe rest are no good"          => "YYNNN"
   "Thursday\nI can do Friday if needed" => "-YC--"
 }
+
+type Tick = blank | yes | no | maybe
+
+table ticked(tick: Tick) -> [Str; 6] {
+  :blank => ["_", "_.", "- _", "_ -", "_ thanks", "_,"]
+  :yes   => ["_ ✅", "✅ _", "_ - yes", "_: y", "_ (👍)", "_ works"]
+  :no    => ["_ ❌", "❌ _", "_ - no", "_, sorry, can't", "👎 _", "_ is no good"]
+  :maybe => ["_ maybe", "_ if needed", "_ - not sure", "_ (maybe)", "_ I think", "_ might work"]
+}
+
+// Ways to type each shift of the long week.
+const typed_lines: List<List<Text>> = [
+  ["1)", "Tue", "1) Tue 12 Jan", "Tue 12 Jan 5pm-8pm Front desk"],
+  ["2)", "Thu", "2) Thu 14 Jan", "Thu 14 Jan 9am-12pm Sorting"],
+  ["3)", "Fri", "3) Fri 15 Jan", "Fri 15 Jan 9am-12pm Packing"],
+  ["4)", "Sat am", "4) Sat 16 Jan", "Sat 16 Jan 9am-12pm Deliveries"],
+  ["5)", "Sat pm", "5) Sat 16 Jan", "Sat 16 Jan 1pm-4pm Sorting"],
+]
+
+test "a typed list with a blank line and a ticked one is held" (
+  ticks: [Tick?; 5],
+  styles: [u8; 5],
+  form: u8,
+) {
+  var lines = List<Text>()
+  for at, drawn in ticks {
+    tick = drawn else continue
+    lines.push(ticked(tick)[Int(styles[at]) % 6].replace("_", typed_lines[at][Int(form) % 4]))
+  }
+
+  if not ticks.has(:blank) or not ticks.any(tick => tick is some(:yes | :no | :maybe)) { return }
+  for frame in ["_", "Hi Sarah\n_\nThanks, Dave x", "I can do:\n_"] {
+    reply = frame.replace("_", lines.join("\n"))
+    expect (reply, verdict(reply)) == (reply, "held")
+  }
+}
