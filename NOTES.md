@@ -20,7 +20,7 @@ In all but rule 6, "booked" covers the accepted shifts, and whichever one the sc
 11. The order of the names in the list makes no difference.
 12. The commas in my list never get me booked for a shift that I refused, or for two of one either-or.
 13. If I offer any one of some shifts, I'm booked for one at most, whatever comes before it.
-14. A greeting or a thank-you never books me.
+14. A greeting, a thank-you or a line that I didn't tick never books me.
 
 ## Other rules
 - An offer needs at least one shift. Each has to last less than a day, and its task and each of the task's other names have to be one printable line. A blank name is ignored. A shift that runs past midnight belongs to the day that it starts on.
@@ -94,11 +94,12 @@ In all but rule 6, "booked" covers the accepted shifts, and whichever one the sc
   - The clause is unclear in any other way, unless it's just a question, as in "Yes to 1. Packing?".
 - An exception only covers the list that it follows, so "Saturday except 9am" says nothing about Friday at 9am, and "Not Saturday except 9am" offers just Saturday's.
 
-### Pasted lines
+### Pasted and typed lines
 - A whole line of the offer, with its number, is read as "shift 4" would be, whatever its task says. Capitals, spaces, the kind of dash and the bracket after the number don't matter.
 - A yes, a no, a maybe or a condition on that line covers only that shift, even after a comma.
 - A pasted line with no answer is held if another has one, or if every line of the offer is pasted, even if there's only one.
 - A "please" isn't an answer. But if it's on a pasted line before the last, the lines without one are held.
+- Any line that only names shifts is held if another line that names shifts has an answer after them, or a tick, a cross or a thumb before them. A courtesy on it makes no difference, but "Friday too" isn't held. A condition counts as an answer if its line has no other.
 
 ### Greetings and signatures
 - A listed name is a courtesy if it comes straight after a greeting or a thank-you, or after one and a comma. After that comma, a name with "can" straight after it is an unknown word, as in "Thanks, Sarah can do Friday".

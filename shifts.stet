@@ -56,8 +56,8 @@ export fn read_reply(shifts: [Shift], reply: Str, people: [Text] = []) -> Readin
     }
   }
 
-  // Whatever else it says, a reply with an unknown word, what may be hours or guests, or a pasted
-  // line that wasn't ticked books nothing.
+  // Whatever else it says, a reply with an unknown word, what may be hours or guests, or a line of
+  // a list that wasn't ticked books nothing.
   claim if succeeds {
     every clause in clauses_of(reply, Offer.new(shifts), people) {
       if is_always_held(clause) {

@@ -2,6 +2,7 @@
 
 import ./anys { with_anys_apart }
 import ./goodbyes { with_goodbye_apart }
+import ./lines { with_blank_lines_marked }
 import ./lists { Link, links_of }
 import ./offer { Offer }
 import ./pastes { with_pasted_lines_apart }
@@ -32,7 +33,9 @@ pub data Clause {
   starts_a_line: Bool,
   // The numbers of the offer's lines that were pasted into it.
   pasted: List<Int>,
-  // One of those has no answer, and may not be wanted.
+  // It has an answer that isn't in words, such as "✅".
+  has_a_tick_or_cross: Bool,
+  // It has a line with no answer, pasted or typed, which may not be wanted.
   has_an_unticked_line: Bool = false,
 }
 
@@ -47,6 +50,7 @@ pub fn Clause.extend(edit self, fragment: Clause) {
   @may_lack_a_mark = @may_lack_a_mark or fragment.may_lack_a_mark
   @goodbye_start = @goodbye_start else fragment.goodbye_start
   @pasted.extend(fragment.pasted)
+  @has_a_tick_or_cross = @has_a_tick_or_cross or fragment.has_a_tick_or_cross
   @has_an_unticked_line = @has_an_unticked_line or fragment.has_an_unticked_line
 }
 
@@ -85,7 +89,8 @@ pub type Opening = sentence | comma | but
 
 pub fn clauses_of(reply: Str, offer: Offer, people: [Text]) -> List<Clause> {
   tokens = with_anys_apart(tokenize(reply, offer, people), reply)
-  fragments = with_pasted_lines_apart(split_at_breaks(tokens, reply), offer)
+  fragments =
+    with_blank_lines_marked(with_pasted_lines_apart(split_at_breaks(tokens, reply), offer))
 
   var joined = List<Clause>()
   for at, fragment in fragments {
@@ -147,6 +152,7 @@ fn split_at_breaks(tokens: [Token], reply: Str) -> List<Clause> {
         may_lack_a_mark: may_lack_a_mark(inside, reply),
         goodbye_start,
         starts_a_line,
+        has_a_tick_or_cross: inside.any(it => it.word is :answer(..) and not it.is_in_words(reply)),
         pasted: inside.filter_map(token => if token.is_pasted {
           token.word.bounds()?.0
         } else {

@@ -1,6 +1,7 @@
 // Reads whole lines of the offer that were pasted into a reply.
 
 import ./clauses { Clause }
+import ./lines { lines_of }
 import ./offer { Offer }
 import ./tokens { Piece, split_pieces, starts_with_keys }
 
@@ -38,15 +39,7 @@ pub fn with_pasted_lines_apart(take fragments: List<Clause>, offer: Offer) -> Li
   pasted = Set.of(fragments.flat_map(fragment => fragment.pasted))
   if pasted.is_empty() { return fragments }
 
-  var lines = List<List<Clause>>()
-  for fragment in take fragments {
-    if not fragment.starts_a_line and edit lines.last() is some(line) {
-      line.push(fragment)
-    } else {
-      lines.push([fragment])
-    }
-  }
-
+  var lines = lines_of(fragments)
   for edit line in lines { line = with_answers_joined(line) }
   mark_unticked(edit lines, is_whole_offer: pasted.size == offer.shifts.size)
   end_sentences(edit lines)

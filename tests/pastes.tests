@@ -38,7 +38,8 @@ test pasted {
   "<1> no <3> yes"                          => "N-Y--"
   "<1> yes\n<3> (if needed)"                => "Y-C--"
   "<1> yes\nIf needed, <3>\n<5> yes"        => "Y-C-Y"
-  "2\n<3> no"                               => "-YN--"
+  "2\n<3> no"                               => "-?N-- ambiguous"
+  "Yes to 2\n<3> no"                        => "-YN--"
   "Not <1>\n3"                              => "N-?-- ambiguous"
   "If needed I can do 2\n<3> yes"           => "-CC--"
   "<1> no\n<2> y\n<3> n\n<4> maybe\n<5> 👍" => "NYNCY"

@@ -154,7 +154,7 @@ test with_days {
   "Hi Sun, 3 please. Eve"               => "--Y--"
   "hi eve I can do Friday"              => "--Y--"
   "3 yes. Eve x"                        => "--Y--"
-  "1 yes\n3. Eve x"                     => "Y-Y--"
+  "1 yes\n3. Eve x"                     => "?-?-- ambiguous"
   "3. Eve"                              => "--Y--"
   "3) Fri 15 Jan 9am-12pm Packing\nEve" => "--Y--"
   "Friday please Eve 🙂"                => "--Y--"

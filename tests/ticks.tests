@@ -10,6 +10,7 @@ test verdict {
   "Tue\nThu\nFri ❌"                               => "held"
   "Hi Sarah, Tue\nThu works"                       => "held"
   "Tue ✅\nThu please\nFri ✅"                     => "held"
+  "Tue ✅\nFri. See you"                           => "held"
   "Tue.\nThu if needed"                            => "held"
   "1) Tue 12 Jan 5pm-8pm Front desk\nThu ✅"       => "held"
 }
@@ -22,6 +23,8 @@ test verdict {
   "Thursday\nFriday\n👍"                => "-YY--"
   "Thu ✅\nFri ✅"                      => "-YY--"
   "Thursday works\nFriday too"          => "-YY--"
+  "Thursday\nSee you Thursday 👍"       => "-Y---"
+  "Thu ✅\nSee you Thursday"            => "-Y---"
   "1\n2\nNot 3"                         => "YYN--"
   "1\nYes to 2, not 3"                  => "YYN--"
   "1\n2\nThe rest are no good"          => "YYNNN"
