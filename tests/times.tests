@@ -1,7 +1,7 @@
 // A clock time names the shifts that start just then.
 
 import /src/offer { Shift }
-import ./samples { long_week, outcome, shift_on }
+import ./samples { long_week, outcome, shift_on, verdict }
 
 fn by_time(reply: Str) -> Text { outcome(long_week(), reply) }
 
@@ -157,4 +157,23 @@ test across_days {
   "Not Sunday at 9"      => "???? which_shift"
   "Not 10pm"             => "???? which_shift"
   "Not 8pm"              => "EEYN"
+}
+
+// After a no to part of a day, a time by itself may be another time on that day.
+test verdict {
+  "Can't do Thursday morning but I can do 1pm"          => "held"
+  "Busy Friday morning, free 1-4pm"                     => "held"
+  "Can't do Friday 9am but 5pm works"                   => "held"
+  "Can't do Monday morning but I can do 1pm"            => "held"
+  "Can't do Thursday (9am). 1pm or 5pm is fine"         => "held"
+  "Not Thursday morning I can do 1pm sorting if needed" => "held"
+}
+
+test verdict {
+  "Can't do Saturday morning but I can do 1pm"          => "---NY"
+  "Can't do Thursday but I can do 1pm"                  => "-N--Y"
+  "Can't do mornings but I can do 1pm"                  => "-NNNY"
+  "Can't do Thursday morning but I can do Saturday 1pm" => "-N--Y"
+  "Can't do Thursday morning but I can do 5 (1pm)"      => "-N--Y"
+  "I can do 1pm not Thursday morning"                   => "-N--Y"
 }
