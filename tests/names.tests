@@ -164,6 +164,29 @@ test "a name books no other day than the one that's given with it" (
   }
 }
 
+// The drawn offer may have no shift on the day, or none in that part of it.
+test "a time that's offered after a no to part of a day books no other day" (
+  jobs: Jobs,
+  drawn: Named,
+  day: Day,
+  wording: u8,
+) {
+  parts = [
+    "DAY morning", "DAY pm", "the evening on DAY", "DAY at 9", "5pm on DAY", "DAY (10am-2pm)",
+  ]
+  part = parts[Int(wording) % parts.size].replace("DAY", "Jan {day.date}")
+  for name in variants(Named { ..drawn, day: none, hours: drawn.hours else :morning }, jobs) {
+    for refusal in ["Can't do _", "_ won't work", "Sorry, I'm busy _", "Not _?"] {
+      for offer in [
+        " but I can do _", ". _ is fine", " yes to any _", " but _", ". Nothing but _",
+      ] {
+        reply = refusal.replace("_", part) + offer.replace("_", name.text())
+        expect (reply, bookable(jobs, reply).filter(job => job.slot.day != day)) == (reply, [])
+      }
+    }
+  }
+}
+
 const refusals: List<Text> = [
   "Not _",
   "I can't do _",
