@@ -86,6 +86,7 @@ In all but rule 6, "booked" covers the accepted shifts, and whichever one the sc
   - The name fits no shift, even in a question or a goodbye.
   - It's offered and fits several shifts, with no "both", "all", "any" or "either" before its list. A no declines them all.
   - It's offered with no day, date or number of its own, and the reply also offers anything that it doesn't fit, by another kind of name. Tasks are one kind, and times another. A name with a day and "the rest" are of neither.
+  - It's an offered time with no day, date or number of its own, it comes after a refusal of part of a day or a time on a day, and it fits a shift on another day. That's so for each such refusal, whether or not it's on offer.
   - It's in a list of days, and its task or time would change what another day names. A day's own task, or own time, keeps another from applying to it.
   - It refuses or asks about a time, and a shift that it doesn't name is under way at some moment of that time. With no day or number, that's on any day, and with no "am" or "pm", in either half of it.
   - It's refused, and may belong to a day or a number in its list, as in "Can't do Saturday, 9am" and "Not Saturday 1pm or 9am".

@@ -142,6 +142,8 @@ pub fn Name.is_about_one_week(self) -> Bool {
 
 pub fn Name.has_task_or_time(self) -> Bool { @words.any(word => word.is_task_or_time()) }
 
+pub fn Name.has_time(self) -> Bool { @words.any(word => word is :time(_)) }
+
 // Whether it has no day, date or number of its own.
 pub fn Name.is_loose(self) -> Bool { @days is none and not @has_number }
 
@@ -152,7 +154,7 @@ pub fn Name.kind(self) -> Kind {
   if not @is_loose() { return Kind {} }
   Kind {
     has_task: @words.any(word => word is :task(_)),
-    has_time: @words.any(word => word is :time(_)),
+    has_time: @has_time(),
     has_period: @period() is not none,
   }
 }
@@ -180,7 +182,7 @@ fn Name.words_in(self, slot: Slot) -> List<Word> { @words.filter(word => slot_of
 // Whether a shift that it doesn't name is under way at some moment of its time. Someone who can't
 // do 11am may not manage 9am to noon either.
 pub fn Name.cuts_into_another_shift(self, offer: Offer) -> Bool {
-  if not @words.any(word => word is :time(_)) { return false }
+  if not @has_time() { return false }
 
   named = @shifts.map(number => copy offer.shift(number))
   dates = Set.of(named.map(shift => shift.date.day_number()))

@@ -1,9 +1,14 @@
 // Spots a task or a time that may narrow what the rest of the reply offers, and not add to it.
-// "Thursday. Packing please" may mean packing on Thursday.
+// "Thursday. Packing please" may mean packing on Thursday. A time may also go with a day that was
+// refused only in part.
 
-import ./names { Kind }
-import ./remarks { Remark }
+import ./clauses { Clause }
+import ./names { Kind, names_in }
+import ./offer { Offer }
+import ./remarks { Parse, Remark }
 import ./span { Span }
+import ./targets { Target }
+import ./vocabulary { Word }
 
 // Returns the phrases that offer such a name. Nothing is known to fit an offer that wasn't
 // understood, such as "Monday" if Monday has no shifts.
@@ -56,4 +61,48 @@ fn offered_by_kind(remarks: [Remark]) -> Map<Kind, Set<Int>> {
   }
 
   offered
+}
+
+// "Can't do Thursday morning but I can do 1pm" may offer Thursday at 1pm. Returns the phrases that
+// offer such a time, if it fits a shift on another day.
+pub fn other_day_phrases(clauses: [Clause], parses: [Parse], offer: Offer) -> Set<Span> {
+  require parses.size == clauses.size
+
+  var phrases = Set<Span>(), same_day = offer.numbers()
+  for at, clause in clauses {
+    :parts(parts) = parses[at] else {
+      // The part of the day needn't be on offer.
+      if clause.words.any(word => word is :answer(:no, _)) {
+        keep_to_its_days(edit same_day, clause.words, offer)
+      }
+
+      continue
+    }
+
+    for part in parts {
+      if part.refused() is some(list) { keep_to_its_days(edit same_day, list.words, offer) }
+      if part.offered() is some(list) and has_a_time_outside(list, same_day) {
+        phrases.add(clause.phrase)
+      }
+    }
+  }
+
+  phrases
+}
+
+// Keeps just the shifts that are on each day that the refusal names a part of, or a time on.
+fn keep_to_its_days(edit shifts: Set<Int>, refusal: [Word], offer: Offer) {
+  if not refusal.any(word => word is :period(..) | :time(_)) { return }
+
+  // As in "Thursday (9am)" and "Thursday, mornings".
+  for name in names_in(refusal.filter(word => word is not :gloss | :comma), offer) {
+    if name.days is some(day) and (name.has_time() or name.period() is not none) {
+      shifts.retain_all(day)
+    }
+  }
+}
+
+fn has_a_time_outside(list: Target, shifts: Set<Int>) -> Bool {
+  outside = list.shifts().difference(shifts)
+  list.names.any(name => name.is_loose() and name.has_time() and name.shifts.has_any(outside))
 }

@@ -58,8 +58,12 @@ pub fn parts_of(clause: Clause, offer: Offer) -> List<Part> fails Reason {
   parts
 }
 
-fn Part.refused(self) -> read Target? {
+pub fn Part.refused(self) -> read Target? {
   if @answer == :no { @target } else { @exception }
+}
+
+pub fn Part.offered(self) -> read Target? {
+  if @answer == :no { @exception } else { @target }
 }
 
 fn is_a_doubtful_no(list: Target, offer: Offer) -> Bool {

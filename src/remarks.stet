@@ -4,7 +4,7 @@ import ./calendar { in_period }
 import ./clauses { Clause, is_always_held, is_firm, is_legible }
 import ./counts { may_count_the_list }
 import ./decide { Reason, Statement, is_held_up, is_set_aside }
-import ./narrowing { narrowing_phrases }
+import ./narrowing { narrowing_phrases, other_day_phrases }
 import ./offer { Offer }
 import ./parts { Part, parts_of }
 import ./set_aside { seemingly_offered, set_aside }
@@ -26,7 +26,7 @@ pub data Remark {
 // Each clause of a reply ends up in one of these lists, unless it adds nothing.
 pub data Remarks { understood: List<Remark>, set_aside: List<Statement> }
 
-type Parse = parts(List<Part>) | failed(Reason)
+pub type Parse = parts(List<Part>) | failed(Reason)
 
 // What the reply has, as a whole.
 data Survey {
@@ -117,6 +117,7 @@ pub fn remarks_of(clauses: [Clause], offer: Offer) -> Remarks {
   }
 
   var held = narrowing_phrases(understood, has_an_unclear_offer)
+  held.add_all(other_day_phrases(clauses, parses, offer))
 
   // In "On Saturday, not 4, the others are fine", the others may be just Saturday's.
   for remark in understood {
@@ -168,8 +169,7 @@ fn is_an_offer(part: Part) -> Bool {
 fn offered_words(clause: Clause, parse: Parse) -> List<Word> {
   match parse {
     :parts(parts) => parts.flat_map(part => {
-      target = if part.answer == :no { part.exception } else { part.target }
-      if target is some(list) { list.words + [Word.also] } else { [] }
+      if part.offered() is some(list) { list.words + [Word.also] } else { [] }
     })
     :failed(_) if clause.has_unknown_words() or clause.has_doubtful_numbers() => []
     :failed(_) => seemingly_offered(clause.words)
