@@ -138,6 +138,11 @@ func TestHugeRepliesAreRead(t *testing.T) {
 		"1 blah, ":       Unclear,
 		"x":              Unanswered,
 
+		"not 1, 2 or 3 any other day works ": Declined,
+		"hi 1 and 2, 3 no ":                  Unclear,
+		"1\n2 yes\n":                         Unclear,
+		"not Fri am but 5pm. ":               Unanswered,
+
 		"Thursday sorting, ": Accepted,
 		"1 (sorting), ":      Accepted,
 		"not 9am. ":          Declined,
@@ -151,6 +156,11 @@ func TestHugeRepliesAreRead(t *testing.T) {
 		reading := read(t, week, strings.Repeat(clause, 500_000/len(clause)))
 		expectEqual(t, reading.Decisions[0].Status, want)
 	}
+}
+
+func TestAHugeReplyOfCommasAndAllsIsRead(t *testing.T) {
+	reading := read(t, week, strings.Repeat(",", 250_000)+strings.Repeat("hi, all ", 30_000))
+	expectEqual(t, reading.NeedsCoordinator(), true)
 }
 
 func TestHugeRepliesAreReadWithManyNames(t *testing.T) {
