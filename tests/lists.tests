@@ -78,3 +78,12 @@ test verdict {
   "Only Tuesday, Thursday is no good"       => "YN---"
   "Thursday and Friday, Jan 15 are no good" => "-NN--"
 }
+
+// With no "or", the comma may be inside the choice or after it.
+test "a list of two after a one of is held" {
+  choice = each("One of", "Any of", "Either", "Hi Sarah - just one of", "Not 5 - one of")
+  list = each("Tuesday, Thursday", "shift 1, shift 2", "Friday, Sat am")
+  expect verdict("{choice} {list} {each("is fine", "👍")}") == "held"
+}
+
+expect verdict("One of the Saturday shifts, Friday works too") == "--YEE [4, 5]"
