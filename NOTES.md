@@ -31,6 +31,7 @@ In all but rule 6, "booked" covers the accepted shifts, and whichever one the sc
 - But a list that opens with a plain yes or no and closes with the opposite, both in words, is two lists, as in "Can't do Tuesday, Thursday and Friday are fine". A greeting, a maybe, "only", "except" or "neither" isn't such an opening.
 - "Either" or "one of" after a comma begins a new list, as in "1, either Thursday or Friday", and so does the "and" or "or" after a list's only comma, as in "Maybe 1, and 2 is fine". That's not so if a no may cover both, as in "Hi 1, and 2 are no good".
 - A list whose only answer is a no at its end is held if a comma follows its "and" or "or", as in "1 and 2, 3 doesn't work". So is a list of two with no "and" or "or", straight after a greeting or a thank-you.
+- Such a list of two is also held between an "either" or a "one of" and a yes, as in "One of Tuesday, Thursday is fine", unless its first name ends in "shifts" or the like.
 - If a no or a maybe could cover all of a list or just one end of it, as in "2 and the rest are no good", the clause goes to the coordinator.
 - A clause that's "held" goes to the coordinator, decides nothing, and holds up every yes and every choice. Refusals of other shifts still stand. Every clause with an unknown word is held, as in "Yes to 1. Bob".
 - An unclear clause of known words that's plainly about certain shifts holds up only those, as in "Yes to 1. Friday?". Any other is held.

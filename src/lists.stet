@@ -39,7 +39,8 @@ fn add_links(
   closing = closing_of(after, lead, reply)
 
   has_only_a_no = lead is :nothing and closing?.answer == :no
-  if has_only_a_no and may_be_two_lists(before, list, reply) {
+  if (has_only_a_no and may_be_two_lists(before, list, reply))
+      or (closing?.answer == :yes and may_be_one_choice(before, list, reply)) {
     for comma in commas_in(list, reply) { links[comma.start] = :in_doubt }
     return
   }
@@ -60,12 +61,25 @@ fn add_links(
 fn may_be_two_lists(before: [Token], list: [Token], reply: Str) -> Bool {
   if list.find_where(is_and_or) is some(at) { return not commas_in(list[at..], reply).is_empty() }
 
-  is_greeted = before.last() is some(token)
+  is_a_bare_pair(list, reply)
+    and before.last() is some(token)
     and token.word is :courtesy
     and not is_please(token.spelling(reply))
-  is_greeted
-    and commas_in(list, reply).size == 1
-    and not list.any(token => token.word.is_quantifier())
+}
+
+// As in "one of Tuesday, Thursday is fine", but not "one of the Saturday shifts, Friday works too".
+fn may_be_one_choice(before: [Token], list: [Token], reply: Str) -> Bool {
+  comma = list.find_where(token => token.is_a_comma(reply)) else return false
+  is_a_bare_pair(list, reply)
+    and before.last()?.opens_a_choice(reply) == true
+    and not opens_with_a_no(before, reply)
+    and list.get(comma - 1)?.ends_with_noun == false
+}
+
+// Two names with just a comma between them.
+fn is_a_bare_pair(list: [Token], reply: Str) -> Bool {
+  commas_in(list, reply).size == 1
+    and not list.any(token => is_and_or(token) or token.word.is_quantifier())
 }
 
 // Returns none if the commas before the list's last "and" or "or" don't make one list of it.

@@ -87,3 +87,4 @@ test "a list of two after a one of is held" {
 }
 
 expect verdict("One of the Saturday shifts, Friday works too") == "--YEE [4, 5]"
+expect verdict("Can't do either Tuesday, Thursday is fine") == "NY---"
