@@ -3,6 +3,8 @@
 ## Open questions
 - **Does "Nothing but 1, 2 and 3 are no good" offer those three?** With "and" for the comma it does, but the no may be for 2 and 3. By rule 1 we hold a list with a comma that follows an exception and closes with a no.
 - **Does "Hi Sarah - Tuesday, Thursday are no good" offer Tuesday?** It has no "and", so the rule for lists doesn't cover it. But with no greeting it declines both, so by rule 12 we hold it.
+- **Does the line "Thursday please" only name shifts?** We take it that it does, since "please" isn't an answer. So it's held if the next line is "Friday is no good", as a pasted line would be.
+- **Is a line break a comma in a list?** We take it that it isn't, since two lines may each have their own answer, as "Can't do Tuesday" and "Thursday and Friday ✅" do.
 
 ## Rules that must always hold
 In all but rule 6, "booked" covers the accepted shifts, and whichever one the scheduler picks from each list of choices.

@@ -37,6 +37,7 @@ Say that the offer is this, and that shift 4 has the other name "driving":
 | By | As in | Accepts |
 |-|-|-|
 | Number | "1 and 3" | 1 and 3 |
+| List | "Hi - Tuesday, Thursday and Friday are fine" | 1, 2 and 3 |
 | Day or date | "Saturday morning", "16 Jan am" | 4 |
 | Task | "Front desk please" | 1 |
 | Another name for a task | "I can do driving" | 4 |
@@ -51,6 +52,11 @@ The library never takes the nearest shift. These book nothing, and go to the coo
 - "Thursday. Packing please" and "Sorting on Thursday and Saturday", where the task may go with the other day.
 - "Can't do 11am, the rest are fine", if another shift is under way at 11am.
 - A pasted line with no answer, if another has one, or if every line is pasted.
+- A typed line that only names shifts, if another is ticked, as in "Tue", "Thu ✅" and "Fri" on three lines. "Please" isn't a tick.
+- "Can't do Thursday morning but I can do 1pm", where the time fits a shift on another day.
+- "I'm away Thursday, Friday and Saturday 👍" and "Neither 1, 2 nor 3 works", which have a no at one end of a list and a yes at the other. Only a plain one in words at each end makes two lists, as in "Can't do Tuesday, Thursday and Friday are fine".
+- "1 and 2, 3 doesn't work", "Hi - 1, 2 don't work" and "Nothing but 1, 2 and 3 are no good", where the no may be for only part of the list, and "One of Tuesday, Thursday is fine".
+- "Thanks so much all 👍", "Hi Sarah and all", "Thanks Sarah and the others" and a reply that opens with "All,", which may be addressing the readers. "Hi all" and "Thanks all" are just courtesies.
 
 ## Call it from Go
 The package is `foodbank/shifts`, in go/shifts. Any number of goroutines may call it at once.
@@ -89,7 +95,7 @@ Each shift is shown on the clock of its start's time zone. If two really overlap
 |-|-|-|
 | `Accepted` | "1 and 3", "Friday works", "all but 2" | Books it |
 | `Declined` | "not Saturday", "no to the rest" | Nothing |
-| `Choice` | "1 or 2", "any morning" | Books at most one from each list in `Choices` |
+| `Choice` | "1 or 2", "any morning", "not Friday - any other day is fine" | Books at most one from each list in `Choices` |
 | `Conditional` | "2 if needed", "maybe Friday" | Shows the decision's `Phrases` to the coordinator |
 | `Contradicted` | "yes to 4, not 4", or a choice that overlaps an accepted shift | The same |
 | `Unclear` | "2 is my birthday", "2?" | The same, along with the clauses in `SetAside` |
@@ -100,13 +106,13 @@ The lists in `Choices` are independent: any one shift from each is safe to book,
 The confirmation says that accepted shifts are booked, so only send it if they still have room. Apart from tasks, clock times, people's names and kisses, the phrases that the library knows are all in src/vocabulary.stet, and NOTES.md has the finer rules.
 
 ## What's proved
-The library turns a reply into clauses, turns those into statements (a yes, a no, a choice, a condition or something unclear, about certain shifts), and decides each shift from the statements. **The proofs start from the clauses and statements that were found,** and end at what the exports in shifts.stet return. They hold for every offer, reply and list of names. So a reply that's misread can still book the wrong shift, and REVIEWS.md has some that do.
+The library turns a reply into clauses, turns those into statements (a yes, a no, a choice, a condition or something unclear, about certain shifts), and decides each shift from the statements. **The proofs start from the clauses and statements that were found,** and end at what the exports in shifts.stet return. They hold for every offer, reply and list of names. So a reply that's misread can still book the wrong shift, and the last section has the ones that we know of.
 
 Say that the scheduler books every accepted shift, and any one from each list in `Choices`. Whichever it picks:
 - Each shift that it books is covered by a yes or a choice, and by no refusal, condition or unclear statement. It books nothing if a condition or an unclear clause was found to bear on the whole reply. (Rule 1 in NOTES.md.)
 - It never books two shifts of one choice, since none of them is accepted, and those that can still be picked are all in one list. (Rule 2.)
 - It never books two shifts that overlap, on the clock or in real time, or one shift twice. (Rule 5.)
-- It books nothing if a clause was found to have an unknown word, a range that may be hours, a number that may count guests, or a pasted line that wasn't ticked. That clause is returned in `SetAside`. (Rule 4.)
+- It books nothing if a clause was found to have an unknown word, a range that may be hours, a number that may count guests, or a pasted or typed line that wasn't ticked. That clause is returned in `SetAside`. (Rule 4.)
 
 Also:
 - A shift is accepted exactly when a yes covers it, no other kind of statement covers it, no condition or unclear clause was found to bear on the whole reply, and it doesn't overlap another such shift.
@@ -123,11 +129,12 @@ Three steps on the way to the statements are proved by themselves:
 - If several people's names match at one place in a reply, the longest is taken, wherever it's listed. Whether a name matches is only tested. (Part of rule 11.)
 
 ## What's only tested
-**Understanding English isn't proved:** splitting a reply into clauses, recognizing words, and working out what kind of statement each makes and which shifts it covers. That includes spotting either-ors, corrections, hours, guests, counts, dates, goodbyes, refusals that may be requests and a pick from a group, and what "either" or "the rest" refers to. So none of the rules is proved of what the volunteer meant. It's tested on about 800 written replies, on many wordings of one meaning, on generated replies against a model, and on jumbles of known words. The last two also run on drawn offers, with overlaps, shifts past midnight and a second week.
+**Understanding English isn't proved:** splitting a reply into clauses, recognizing words, and working out what kind of statement each makes and which shifts it covers. That includes spotting either-ors, corrections, hours, guests, counts, dates, goodbyes, refusals that may be requests and a pick from a group, and what "either" or "the rest" refers to. So none of the rules is proved of what the volunteer meant. It's tested on about 900 written replies, on many wordings of one meaning, on generated replies against a model, and on jumbles of known words. The last two also run on drawn offers, with overlaps, shifts past midnight and a second week.
 
 These are only tested too:
 - Rules 7 to 9 for a whole reply: finding tasks, times and pasted lines, which words make one name, and when such a name is held. They're tested against a model, on drawn offers and names.
 - Finding greetings, signatures and kisses, and rules 10 and 11 for a whole reply. They're tested on written replies and on jumbles.
+- Rules 12 to 14: which commas are inside a list, which list an "any" goes with, when an "all" may be the readers, and which typed lines weren't ticked. They're tested on written replies, and on drawn lists and wordings. So is holding a time after a no to part of a day.
 - That two lists in `Choices` are joined only when they have to be.
 - Whether a shift that's held back is called declined, contradicted, conditional or unclear, and its `Phrases`.
 - The rest of the wording of the offer and the confirmation, including dates and times. The proof only ends a line at a line feed, so other kinds of line break are left to tests.
@@ -144,9 +151,19 @@ Some replies that can be read two ways are still read one way without asking, su
 - "The rest" is held beside a yes to a day, which includes "Friday or Saturday", "4 on Saturday" and a day that isn't on offer. Beside a maybe or a question about a day, it's the rest of the whole offer.
 - A question or a goodbye offers nothing, so "Packing please. Thursday?" books packing on Friday, and the coordinator gets the question.
 - A maybe isn't a refusal, so "Probably not 11am, the rest are fine" may book a shift that's under way at 11am.
-- A last "x" is held if it may be a cross in a ticked list, as in "1 yes, 2 x". But "2 x" by itself books shift 2.
+- A last "x" is held if it may be a cross in a ticked list, as in "1 yes, 2 x". But "2 x" by itself books shift 2, and so does "Tuesday, yes. Thursday, X".
 - "Thanks, Sarah can do Friday" is held, but "Hi Sarah can do Friday" books the volunteer.
-- If someone is called Thu, "Hi Thu, 3 please" is held, but "I can do Friday, Thu" books both days.
+- If someone is called Thu, "Hi Thu, 3 please" is held, but "I can do Friday, Thu" books both days. If someone is called Max, "Friday thanks, max 1" books shift 1 too.
+
+These can book a wrong shift too. REVIEWS.md has more examples of most of them.
+- **Lists.** A plain opening always counts, so "Ok - 1, 2 and 3 are no good" books 1. A line break isn't a comma, so "I'm away Thursday" with "Friday and Saturday 👍" below it books those two. "I can't do 2 and both Saturday shifts 👍" books Saturday.
+- **Choices.** "I can do Thursday and Friday one only" books both. "Put me down for 1, either Thursday or Friday" and "1... 2 or 3" book 1 as well as the choice.
+- **Lines.** A yes before its shifts ticks no line, so pasting lines 4 and 5 with "I can do 4" below them books both.
+- **Numbers that may be hours.** "Tuesday, 5" books shift 5 too, and "Saturday works but I can't do 1" books Saturday at 1pm.
+- **Parts of a day.** "Can't do Thursday morning but I can do afternoons" books Saturday afternoon. "Saturday good morning only" and "Saturday is fine, see you at 1pm" book all of Saturday. A no to "Friday pm" leaves out its evening.
+- **Days.** A no to Sunday leaves out a Saturday shift that runs past midnight. "Thursday 21st and Friday" may book the Friday before. "Maybe Saturday, not 4, the others are fine" books the weekdays.
+- **Tasks.** "Can't do van 1 or 2" refuses shift 2 and not "Van 2", and "No driving" leaves out "Driving (van)", so "the rest" books them.
+- **Words.** "Thursday, Friday work" is a yes, though the volunteer may be at work. "All - not Friday" books the other four. "Ok, sorry" and "Yes! See you Sunday" accept an offer of one shift on Saturday.
 
 A task only counts if it's written whole, so "desk" isn't "Front desk". One that's all known wording, such as "Mornings" or "If needed", keeps that meaning, and its shift has to be named another way. "From 9am", "until noon", "before 1" and "after 5" aren't understood.
 

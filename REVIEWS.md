@@ -1,4 +1,5 @@
 # Reviews
+Bugs 1, 2 and 6 to 9 have been fixed, and so have the first and last examples of bug 4, which have a blank line. The rest of bug 4, bugs 3, 5 and 10, and the gaps stay as they are, as the owner decided.
 
 ## 9 January 2027, at 3f478a3
 I called the built library from Go, with about 750 written replies on six offers: greetings, signatures, kisses, odd names, pasted lines, either-ors, counts, times, overlaps and a second week. I also tried 400,000 jumbles, 80,000 shuffled lists of names from eight goroutines, 100 KB replies, an offer of 1,000 shifts, time zones and changes of the clocks. No reply panicked, none took over 0.3 s, and the order of the names never mattered.
