@@ -67,7 +67,7 @@ In all but rule 6, "booked" covers the accepted shifts, and whichever one the sc
 - A "see you" with a day, a date, a part of the day, a time, a task or a number books nothing. It adds nothing if the rest of the reply offers one of its shifts, by a yes, a choice or a condition. Otherwise it goes to the coordinator, and holds up only the shifts that it names.
 - A "see you" with a question, an unknown word, or a no, a maybe or a condition of its own is an unclear clause like any other. So are days that trail one, as in "see you Thursday, Saturday too".
 - An "all" or a "both" after a greeting, a thank-you, an apology or a listed name is held, even after a comma, a dash or an "and", unless its next words show that it means shifts. Those are "please", an exception, a condition, a name for shifts, or a verb as in "all are fine". A "👍" or a dash isn't.
-- So are "Sarah and the others", "Hi all but 2", "Thanks so much all but not 2" and a reply that opens with "All,". But "Hi all" and "Thanks all" are courtesies, and "Thanks, both fine" is a yes.
+- So are "Sarah and the others", "Hi all but 2", "Thanks so much all but not 2" and a reply that opens with "All,", even after a sentence that greets or thanks. But "Hi all" and "Thanks all" are courtesies, and "Thanks, both fine" is a yes.
 - A question goes to the coordinator, and so does a clause that names a number, a day or a part of the day that isn't on offer.
 - So does a number that may be a count, a time or a date, as in "2 shifts", "one or two", "2, Thursday and Saturday", "Saturday 2" and "the 2nd".
 - A clause that offers just one number, 2 or more, is held if the next clause offers a list of just that many days, dates, times, tasks or numbers, as in "I can do 2. Tuesday and Friday". That's so whatever punctuation ends it, unless "shift" or the like comes straight before the number, or it begins a line as "2)".

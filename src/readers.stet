@@ -30,9 +30,10 @@ fn may_be_everyone(before: [Token], token: Token, after: [Token], reply: Str) ->
   if spelling == "all but not" { return is_addressed(before, reply) and not is_set_off }
   if spelling is not "all" | "both" { return false }
 
-  opens_the_reply = before.find_last_where(it => it.word is not :comma) is none
-  if opens_the_reply {
-    return spelling == "all" and after.first()?.is_a_comma(reply) == true
+  // "All," may open the reply, or follow its greeting.
+  if spelling == "all" and after.first()?.is_a_comma(reply) == true {
+    end = before.find_last_where(it => it.word is not :comma | :full_stop) else return true
+    if is_addressed(before[..end + 1], reply) { return true }
   }
 
   next = after.first()?.word else Word.full_stop

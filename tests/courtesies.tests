@@ -49,6 +49,7 @@ test verdict {
   "Good morning all - not Friday"                    => "held"
   "Sorry all - not Friday"                           => "held"
   "All,\nI can't do Friday"                          => "held"
+  "See you. Thanks.\nAll, not Friday"                => "held"
   "Hi Sarah and all, I can't do Friday"              => "held"
   "Thanks Sarah & all x"                             => "held"
   "Thanks Sarah and all but not Friday"              => "held"
