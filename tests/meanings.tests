@@ -1,7 +1,6 @@
 // Each test words one meaning in many ways, and checks that nothing else could be booked. A reply
 // may always go to the coordinator.
 
-import arrays
 import /shifts { read_reply }
 import /src/offer { Shift }
 import /src/vocabulary { phrases }
@@ -385,7 +384,7 @@ test "a last no that may be for only part of its list decides nothing" (
   picks: [u8; 4],
 ) {
   names: List<Text> = ["1", "shift 2", "#5", "Thursday", "Fri.", "Sat am", "Sunday", "Friday (2)"]
-  [a, b, c, d] = arrays.map(picks, pick => names[Int(pick) % names.size])
+  [a, b, c, d] = picks.map(pick => names[Int(pick) % names.size]) else panic("there are four picks")
   for no in ["won't work", "are no good", "❌"] {
     for opening in ["", "Hi - ", "Thanks ", "Only ", "Either "] {
       for word in ["and", "or", "&"] {
