@@ -126,15 +126,15 @@ Also:
 Three steps on the way to the statements are proved by themselves:
 - Words that were found to go together with a task or a clock time, as in "Saturday sorting at 1pm", name only shifts that fit their day, date, task and time. They name every such shift, unless they include a part of the day. Matching a day with no task or time, as in "Saturday morning", is only tested. (Part of rule 7.)
 - When a refused time is compared with a shift, no overlap is missed, even past midnight. (Part of rule 8.)
-- If several people's names match at one place in a reply, the longest is taken, wherever it's listed. Whether a name matches is only tested. (Part of rule 11.)
+- If several people's names match at one place in a reply, the longest is taken, wherever it's listed. Whether a name matches is only tested. (Part of rule 10.)
 
 ## What's only tested
 **Understanding English isn't proved:** splitting a reply into clauses, recognizing words, and working out what kind of statement each makes and which shifts it covers. That includes spotting either-ors, corrections, hours, guests, counts, dates, goodbyes, refusals that may be requests and a pick from a group, and what "either" or "the rest" refers to. So none of the rules is proved of what the volunteer meant. It's tested on about 900 written replies, on many wordings of one meaning, on generated replies against a model, and on jumbles of known words. The last two also run on drawn offers, with overlaps, shifts past midnight and a second week.
 
 These are only tested too:
 - Rules 7 to 9 for a whole reply: finding tasks, times and pasted lines, which words make one name, and when such a name is held. They're tested against a model, on drawn offers and names.
-- Finding greetings, signatures and kisses, and rules 10 and 11 for a whole reply. They're tested on written replies and on jumbles.
-- Rules 12 to 14: which commas are inside a list, which list an "any" goes with, when an "all" may be the readers, and which typed lines weren't ticked. They're tested on written replies, and on drawn lists and wordings. So is holding a time after a no to part of a day.
+- Finding greetings, signatures and kisses, and rule 10 for a whole reply. They're tested on written replies and on jumbles.
+- These parts of rules 1 and 2: which commas are inside a list, which list an "any" goes with, when an "all" may be the readers, and which typed lines weren't ticked. They're tested on written replies, and on drawn lists and wordings. So is holding a time after a no to part of a day.
 - That two lists in `Choices` are joined only when they have to be.
 - Whether a shift that's held back is called declined, contradicted, conditional or unclear, and its `Phrases`.
 - The rest of the wording of the offer and the confirmation, including dates and times. The proof only ends a line at a line feed, so other kinds of line break are left to tests.
