@@ -1,6 +1,7 @@
 // An "any" or an "either" makes a choice of the shifts after it, whatever comes before it.
 
-import ./samples { verdict }
+import /shifts { read_reply }
+import ./samples { long_week, verdict }
 
 test verdict {
   "Can't do Friday - any other day is fine"          => "EENEE [1, 2, 4, 5]"
@@ -14,6 +15,16 @@ test verdict {
   "Can't do 1, 2 or 3 - any other day is fine"       => "NNNEE [4, 5]"
   "Yes to 1 and 2 - either Saturday shift works too" => "YY-EE [4, 5]"
   "Thursday and Friday any time Saturday works too"  => "-EEEE [2, 3] [4, 5]"
+}
+
+test "the refusal and the choice each keep their own words" {
+  reading = read_reply(long_week(), "Can't do Friday - any other day is fine", ["Sarah", "Dave"])
+  for index, decision in reading.decisions {
+    expect decision.phrases
+      == [if index == 2 { "Can't do Friday" } else { "any other day is fine" }]
+  }
+
+  expect reading.confirmation.lines().last() == "We'll book at most one of 1, 2, 4 and 5."
 }
 
 // Here it goes with the shifts before it, or there's none.

@@ -18,6 +18,11 @@ test verdict {
   "Hi Sarah - 2, Tuesday and Friday are no good"        => "NNN--"
 }
 
+test "a list keeps to its own clause in a reply that has a greeting and a signature" {
+  list = "Hi Sarah - Tuesday, Thursday and Friday are no good"
+  expect verdict("{list}, but Saturday morning is fine. Thanks, Dave x") == "NNNY-"
+}
+
 // A count or a second name is still held.
 test verdict {
   "I can do 2, Tuesday and Friday"       => "held"

@@ -3,7 +3,7 @@
 import /shifts { read_reply, write_offer }
 import /src/offer { Shift }
 import ./jumbles { jumbles }
-import ./samples { long_week, outcome, shift_on }
+import ./samples { clauses_set_aside, long_week, outcome, shift_on }
 
 // Puts the offer's fourth line in place of "<4>", and so on.
 fn with_lines(shifts: [Shift], reply: Str) -> Text {
@@ -72,6 +72,13 @@ expect pasted("1. Tue 12 Jan 5pm-8pm Front desk\n✅ 3. Fri 15 Jan 9am-12pm Pack
 test "the coordinator gets an unticked line as it was written" {
   reading = read_reply(long_week(), with_lines(long_week(), "<1>\n<3> yes"))
   expect reading.set_aside.map(it => it.phrase) == ["1) Tue 12 Jan 5pm-8pm Front desk"]
+}
+
+test "a yes before a pasted line or a please after it ticks it, though it wouldn't a typed one" {
+  reply = with_lines(long_week(), each("Yes to <1>\n<3>", "<1> please\n<3>"))
+  expect outcome(long_week(), reply, ["Sarah", "Dave"]) == "?-?-- ambiguous"
+  expect clauses_set_aside(long_week(), reply, ["Sarah", "Dave"])
+    == ["3) Fri 15 Jan 9am-12pm Packing"]
 }
 
 const awkward_tasks: List<Text> = [

@@ -1,6 +1,6 @@
 // A blank line in a typed list isn't a yes if another line was ticked.
 
-import ./samples { verdict }
+import ./samples { clauses_set_aside, long_week, outcome, verdict }
 
 test verdict {
   "Tue\nThu ✅\nFri\nSat"                          => "held"
@@ -18,6 +18,9 @@ test verdict {
 // No line is blank, or none has an answer after its shifts.
 test verdict {
   "Thursday\nFriday"                    => "-YY--"
+  "Tue\nThu\nFri\nSat"                  => "YYYYY"
+  "Yes to Tue\nFri"                     => "Y-Y--"
+  "Tue please\nFri"                     => "Y-Y--"
   "Thursday\nFriday please"             => "-YY--"
   "I can do:\nThursday\nFriday"         => "-YY--"
   "Thursday\nFriday\n👍"                => "-YY--"
@@ -29,6 +32,12 @@ test verdict {
   "1\nYes to 2, not 3"                  => "YYN--"
   "1\n2\nThe rest are no good"          => "YYNNN"
   "Thursday\nI can do Friday if needed" => "-YC--"
+}
+
+test "the coordinator gets a blank line, and a cross on another still stands" {
+  reply = "Tue ✅\nThu ❌\nFri"
+  expect outcome(long_week(), reply, ["Sarah", "Dave"]) == "?N?-- ambiguous"
+  expect clauses_set_aside(long_week(), reply, ["Sarah", "Dave"]) == ["Fri"]
 }
 
 type Tick = blank | yes | no | maybe
