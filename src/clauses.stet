@@ -63,11 +63,6 @@ pub fn Clause.has_unknown_words(self) -> Bool { @words.any(word => word.is_unkno
 
 pub fn Clause.has_doubtful_numbers(self) -> Bool { @words.any(word => word is :doubtful(..)) }
 
-// "No 2 please" and "Not Friday Saturday please" may be asking for a shift.
-pub fn Clause.is_a_doubtful_refusal(self) -> Bool {
-  @has_please and @may_lack_a_mark and @words.any(word => word is :answer(:no, _))
-}
-
 // A clause like this holds up every yes, whatever else it says.
 pub spec fn is_always_held(clause: Clause) -> Bool {
   clause.has_unknown_words() or clause.has_doubtful_numbers() or clause.has_an_unticked_line

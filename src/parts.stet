@@ -3,13 +3,11 @@
 import ./calendar { Period }
 import ./clauses { Clause, is_always_held, is_firm, is_legible }
 import ./cursor { Cursor }
-import ./dates { may_hide_a_date }
 import ./decide { Reason }
-import ./names { has_a_name_in_doubt }
+import ./doubts { reason_for_doubt }
 import ./offer { Offer }
 import ./targets { Target, read_target }
-import ./times { may_hide_an_hour }
-import ./vocabulary { Answer, Condition, Word }
+import ./vocabulary { Answer, Condition }
 
 // "Yes 1 no 2" has two parts. A part may lack its answer, as "1 and 3" does, or its target, as a
 // plain "yes" does. The rest of the reply then has to supply it.
@@ -31,15 +29,7 @@ pub fn parts_of(clause: Clause, offer: Offer) -> List<Part> fails Reason {
     every part in result { part.answer == :maybe and part.exception is none }
   }
 
-  if clause.has_unknown_words() { fail Reason.unknown_words }
-  if clause.is_question { fail Reason.question }
-  if clause.has_doubtful_numbers() or clause.has_a_comma_in_doubt { fail Reason.which_shift }
-  if clause.is_a_doubtful_refusal() or clause.has_an_unticked_line { fail Reason.ambiguous }
-  if has_correction(clause.words) or has_a_broken_list(clause.words) { fail Reason.ambiguous }
-  if may_hide_a_date(clause.words, offer) { fail Reason.which_shift }
-  if may_hide_an_hour(clause.words, offer) { fail Reason.which_shift }
-  if clause.words.has(:goodbye) { fail Reason.which_shift }
-  if has_a_name_in_doubt(clause.goodbye_list, offer) { fail Reason.not_offered }
+  if reason_for_doubt(clause, offer) is some(reason) { fail reason }
 
   words =
     clause.words.filter(word => not word.is_courtesy() and word is not :apology | :condition(_))
@@ -93,38 +83,6 @@ fn offers_one_name_for_several(part: Part) -> Bool {
     shifts = if is_exception { name.shifts.intersection(list.shifts()) } else { name.shifts }
     name.has_task_or_time() and shifts.size > 1
   })
-}
-
-// In "yes 1 sorry 2" and "no sorry 2", the apology takes back what came before it.
-fn has_correction(words: [Word]) -> Bool {
-  var is_after_shifts = false
-  for at in 1..words.size - 1 {
-    is_after_shifts = is_after_shifts or words[at - 1].names_shifts()
-    next = words[at + 1]
-    if words[at] is not :apology { continue }
-    if next.names_shifts() or (is_after_shifts and next is :answer(:yes, _)) { return true }
-  }
-
-  false
-}
-
-// In "Friday please Saturday doesn't work" and "Friday :( and Saturday is fine", Friday has an
-// answer of its own, so the one at the end may not be meant for it.
-fn has_a_broken_list(words: [Word]) -> Bool {
-  var is_after_shifts = false, has_thanks = false, has_regret = false
-  for at, word in words {
-    if word is :answer(answer, side) {
-      ends_a_list = side is not :before and words.get(at - 1)?.names_shifts() == true
-      if ends_a_list and (if answer is :no { has_thanks } else { has_regret }) { return true }
-      (is_after_shifts, has_thanks, has_regret) = (false, false, false)
-    }
-
-    has_thanks = has_thanks or (is_after_shifts and word is :courtesy)
-    has_regret = has_regret or (is_after_shifts and word is :apology)
-    is_after_shifts = is_after_shifts or word.names_shifts()
-  }
-
-  false
 }
 
 // Nothing says how much of its clause a condition covers, so it's taken to cover all of it.

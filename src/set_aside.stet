@@ -2,24 +2,16 @@
 
 import ./calendar { in_period, on_date, on_days }
 import ./clauses { Clause }
-import ./dates { may_hide_a_date }
 import ./decide { Reason, Statement }
+import ./doubts { has_a_doubt_that_holds }
 import ./names { has_a_name_in_doubt, names_in, name_at, shifts_fitting }
 import ./offer { Offer }
 import ./vocabulary { Word }
 
 pub fn set_aside(clause: Clause, reason: Reason, offer: Offer) -> Statement {
   shifts = shifts_mentioned(clause.words, offer)
-  is_held = clause.has_unknown_words()
-    or clause.has_doubtful_numbers()
-    or clause.is_a_doubtful_refusal()
-    or clause.has_an_unticked_line
-    or clause.has_a_comma_in_doubt
-    or may_hide_a_date(clause.words, offer)
-    or (reason is not :question and clause.words.any(word => word.is_task_or_time()))
-    or has_a_name_in_doubt(clause.words, offer)
-    or has_a_name_in_doubt(clause.goodbye_list, offer)
-    or may_refuse_part_of_a_shift(clause.words, offer)
+  is_held =
+    has_a_doubt_that_holds(clause, offer) or is_held_for_its_names(clause.words, reason, offer)
   is_open_ended = is_held or match reason {
     :unknown_words | :ambiguous => true
     :not_offered => not is_self_contained(clause.words)
@@ -28,6 +20,12 @@ pub fn set_aside(clause: Clause, reason: Reason, offer: Offer) -> Statement {
   }
 
   Statement { stance: :unclear(reason), shifts, phrase: clause.phrase, is_open_ended }
+}
+
+// An unclear task or time is held, unless it's just a question about shifts that it plainly names.
+fn is_held_for_its_names(words: [Word], reason: Reason, offer: Offer) -> Bool {
+  if reason is not :question { return words.any(word => word.is_task_or_time()) }
+  has_a_name_in_doubt(words, offer) or may_refuse_part_of_a_shift(words, offer)
 }
 
 // A question may be a refusal, as in "can't do 11am?" and "11am? No".
