@@ -4,7 +4,7 @@ import ./calendar { in_period }
 import ./clauses { Clause, is_always_held, is_firm, is_legible }
 import ./counts { may_count_the_list }
 import ./decide { Reason, Statement, is_held_up, is_set_aside }
-import ./narrowing { narrowing_phrases, other_day_phrases }
+import ./narrowing { Unread, phrases_to_hold }
 import ./offer { Offer }
 import ./parts { Part, parts_of }
 import ./set_aside { seemingly_offered, set_aside }
@@ -85,8 +85,8 @@ pub fn remarks_of(clauses: [Clause], offer: Offer) -> Remarks {
 
   offered = List.filled_by(clauses.size, at => offered_words(clauses[at], parses[at]))
 
-  var understood = List<Remark>(), unclear = List<Statement>(), mood = Mood.neutral
-  var says_yes_to_a_day = false, has_an_unclear_offer = false
+  var remarks = Remarks { understood: [], set_aside: [] }, unread = List<Unread>()
+  var mood = Mood.neutral
   for at, clause in clauses {
     around = Surroundings {
       mood,
@@ -96,37 +96,23 @@ pub fn remarks_of(clauses: [Clause], offer: Offer) -> Remarks {
       may_be_a_count: may_be_a_count(clause, offered[at], offered.get(at + 1) else [], offer),
     }
 
-    remarks = complete(clause, parses[at], around, survey, offer) catch reason {
+    completed = complete(clause, parses[at], around, survey, offer) catch reason {
       said = set_aside(clause, reason, offer)
-      unclear.push(Statement { ..said, is_open_ended: said.is_open_ended or around.may_be_a_count })
-      if reason is :not_offered | :which_shift and may_say_yes_to_a_day(clause, around) {
-        says_yes_to_a_day = true
-      }
+      is_open_ended = said.is_open_ended or around.may_be_a_count
+      remarks.set_aside.push(Statement { ..said, is_open_ended })
 
-      if not clause.is_question and offered[at].any(word => word.names_shifts()) {
-        has_an_unclear_offer = true
-      }
-
+      is_yes_implied = implies_yes(clause, 1, around)
+      unread.push(Unread { clause, reason, offered: offered[at], is_yes_implied })
       mood = :doubtful
       continue
     }
 
-    if remarks.any(is_a_yes_to_a_day) { says_yes_to_a_day = true }
-    understood.extend(remarks)
+    remarks.understood.extend(completed)
     mood = mood_after(clause, parses[at], mood)
   }
 
-  var held = narrowing_phrases(understood, has_an_unclear_offer)
-  held.add_all(other_day_phrases(clauses, parses, offer))
-
-  // In "On Saturday, not 4, the others are fine", the others may be just Saturday's.
-  for remark in understood {
-    if says_yes_to_a_day and remark.answer is :yes and remark.target.is_rest {
-      held.add(remark.phrase)
-    }
-  }
-
-  with_held(Remarks { understood, set_aside: unclear }, held, clauses, offer)
+  held = phrases_to_hold(clauses, parses, remarks.understood, unread, offer)
+  with_held(remarks, held, clauses, offer)
 }
 
 fn with_held(take remarks: Remarks, held: Set<Span>, clauses: [Clause], offer: Offer) -> Remarks {
@@ -136,17 +122,6 @@ fn with_held(take remarks: Remarks, held: Set<Span>, clauses: [Clause], offer: O
   }
 
   remarks
-}
-
-fn is_a_yes_to_a_day(remark: Remark) -> Bool {
-  remark.answer is :yes and remark.target.words.any(word => word.names_a_day())
-}
-
-// The same for a clause whose shifts weren't found, as when the offer has two Saturdays.
-fn may_say_yes_to_a_day(clause: Clause, around: Surroundings) -> Bool {
-  seemingly_offered(clause.words).any(word => word.names_a_day())
-    and not clause.words.any(word => word is :answer(:maybe, _) | :condition(_))
-    and (clause.words.any(word => word is :answer(..)) or implies_yes(clause, 1, around))
 }
 
 spec fn has_only_maybes(parse: Parse) -> Bool {
