@@ -2,10 +2,9 @@
 
 import ./anys { with_anys_apart }
 import ./goodbyes { with_goodbye_apart }
-import ./lines { with_blank_lines_marked }
+import ./lines { with_lines_read }
 import ./lists { Link, links_of }
 import ./offer { Offer }
-import ./pastes { with_pasted_lines_apart }
 import ./remarks { may_count_the_next }
 import ./span { Span }
 import ./tokens { Token, may_lack_a_mark, says_please, tokenize }
@@ -84,8 +83,7 @@ pub type Opening = sentence | comma | but
 
 pub fn clauses_of(reply: Str, offer: Offer, people: [Text]) -> List<Clause> {
   tokens = with_anys_apart(tokenize(reply, offer, people), reply)
-  fragments =
-    with_blank_lines_marked(with_pasted_lines_apart(split_at_breaks(tokens, reply), offer))
+  fragments = with_lines_read(split_at_breaks(tokens, reply), offer)
 
   var joined = List<Clause>()
   for at, fragment in fragments {
