@@ -67,11 +67,8 @@ fn is_ticked(line: [Clause]) -> Bool {
   var has_shifts = false, has_a_lead = false
   for clause in line {
     for at, word in clause.words {
-      if word is :answer(_, side) {
-        // The "not" in "2, not 3" is for the 3.
-        leads_a_list =
-          side is :before | :either and clause.words.get(at + 1)?.begins_target() == true
-        if has_shifts and not leads_a_list { return true }
+      if word is :answer(..) {
+        if has_shifts and not word.leads_a_list(clause.words.get(at + 1)) { return true }
         has_a_lead = true
       }
 

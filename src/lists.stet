@@ -172,15 +172,9 @@ fn closing_of(after: [Token], lead: Lead, reply: Str) -> Closing? {
   :answer(answer, side) = after[at].word else return none
 
   // In "not 1, 2 or 3 I can do 4", the yes is for the 4.
-  leads_the_next = side is :before
-    or (side is :either
-      and lead is not :nothing
-      and after.get(at + 1)?.word.begins_target() == true)
-  if leads_the_next {
-    none
-  } else {
-    Closing { answer, is_in_words: after[at].is_in_words(reply) }
-  }
+  leads_the_next = lead is not :nothing and after[at].word.leads_a_list(after.get(at + 1)?.word)
+  if side is :before or leads_the_next { return none }
+  Closing { answer, is_in_words: after[at].is_in_words(reply) }
 }
 
 fn commas_in(list: [Token], reply: Str) -> List<Token> {

@@ -173,8 +173,7 @@ fn ends_in_a_goodbye(tokens: [Token]) -> Bool {
 fn leaves_it_alone(after: [Token]) -> Bool {
   if after.first()?.word is some(:comma | :full_stop) { return true }
   at = after.find_where(it => not it.word.is_courtesy()) else return false
-  after[at].word is :answer(_, :before | :either)
-    and after[at + 1..].first_where(it => it.word is not :filler)?.word.begins_target() == true
+  after[at].word.leads_a_list(after[at + 1..].first_where(it => it.word is not :filler)?.word)
 }
 
 // Where the kisses, punctuation and smileys at the end of the reply begin.

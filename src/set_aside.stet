@@ -74,8 +74,8 @@ pub fn seemingly_offered(words: [Word]) -> List<Word> {
   for at, word in words {
     if word is :goodbye { break }
     if word is :except { is_refusing = not is_refusing }
-    if word is :answer(answer, side) {
-      leads_a_list = side is :before | :either and words.get(at + 1)?.begins_target() == true
+    if word is :answer(answer, _) {
+      leads_a_list = word.leads_a_list(words.get(at + 1))
       if answer is :no and not leads_a_list { offered.truncate(list_start) }
       (list_start, is_refusing) = (offered.size, answer is :no and leads_a_list)
     }

@@ -112,6 +112,11 @@ pub fn Word.is_quantifier(self) -> Bool { self is :any_one | :all | :both | :res
 // Whether the word can begin a list of shifts.
 pub fn Word.begins_target(self) -> Bool { @names_shifts() or @is_quantifier() or self is :only }
 
+// Whether the word is an answer that can go with the list after it, as in "2, not 3".
+pub fn Word.leads_a_list(self, next: Word?) -> Bool {
+  self is :answer(_, :before | :either) and next?.begins_target() == true
+}
+
 // Whether the word can stand between the items of a list.
 pub fn Word.is_joiner(self) -> Bool { self is :comma | :also | :otherwise | :slash | :gloss }
 
