@@ -1,11 +1,11 @@
 // Splits a reply into clauses. A clause is understood as a whole, or set aside as a whole.
 
 import ./anys { with_anys_apart }
+import ./counts { may_count_the_next }
 import ./goodbyes { with_goodbye_apart }
 import ./lines { with_lines_read }
 import ./lists { Link, links_of }
 import ./offer { Offer }
-import ./remarks { may_count_the_next }
 import ./span { Span }
 import ./tokens { Token, may_lack_a_mark, says_please, tokenize }
 import ./vocabulary { Word }

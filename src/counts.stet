@@ -1,15 +1,43 @@
 // Spots a number that may say how many shifts are listed after it, and not which.
 
+import ./clauses { Clause }
 import ./names { name_size }
 import ./offer { Offer }
-import ./set_aside { shifts_mentioned }
+import ./parts { Parse, parse }
+import ./set_aside { seemingly_offered, shifts_mentioned }
 import ./vocabulary { Word }
 
+// Takes the offered_words of the clause and of the next.
+pub fn may_be_a_count(clause: Clause, offered: [Word], next: [Word], offer: Offer) -> Bool {
+  // The dot in "2. 1 and 3" may end a sentence, though it ends no clause.
+  is_dotted = clause.is_dotted and not offered.is_empty() and clause.words.first() == offered[0]
+  may_count_the_list(offered, next, offer)
+    or (is_dotted and may_count_the_list(offered[..1], offered[1..], offer))
+}
+
+// The same for two fragments that are about to be joined, as in "I can do 2, Thursday and Friday
+// work". Each is read by itself, since nothing will show where they met.
+pub fn may_count_the_next(fragment: Clause, next: Clause, offer: Offer) -> Bool {
+  offered = offered_words(fragment, parse(fragment, offer))
+  may_count_the_list(offered, offered_words(next, parse(next, offer)), offer)
+}
+
+// The words for whatever a clause offers, by a yes, a choice or a condition.
+pub fn offered_words(clause: Clause, parse: Parse) -> List<Word> {
+  match parse {
+    :parts(parts) => parts.flat_map(part => {
+      if part.offered() is some(list) { list.words + [Word.also] } else { [] }
+    })
+    :failed(_) if clause.has_unknown_words() or clause.has_doubtful_numbers() => []
+    :failed(_) => seemingly_offered(clause.words)
+  }
+}
+
 // Takes the words for what one clause offers, and for what the next does.
-pub fn may_count_the_list(offered: [Word], list: [Word], offer: Offer) -> Bool {
+fn may_count_the_list(offered: [Word], list: [Word], offer: Offer) -> Bool {
   match offered.filter(word => word.names_shifts() or word.is_quantifier()) {
     [:number(count) | :spelled(count)] | [:number(count) | :spelled(count), :noun] =>
-      count >= 2 and count == list_size(list, offer)
+      count >= 2 and count == count_names(list, offer)
     else => false
   }
 }
@@ -43,7 +71,7 @@ fn with_names_shortened(words: [Word]) -> List<Word> {
 }
 
 // Counts each name once, whether or not it's on offer. A range counts as its numbers.
-fn list_size(list: [Word], offer: Offer) -> Int {
+fn count_names(list: [Word], offer: Offer) -> Int {
   words = with_names_shortened(list).filter(word => word is not :noun)
 
   var size = 0, in_ranges = Set<Int>(), named = Set<Int>(), gloss_place: Int? = none

@@ -4,7 +4,8 @@ import ./clauses { Clause }
 import ./decide { Reason }
 import ./names { Kind, names_in }
 import ./offer { Offer }
-import ./remarks { Parse, Remark }
+import ./parts { Parse }
+import ./remarks { Remark }
 import ./set_aside { seemingly_offered }
 import ./span { Span }
 import ./targets { Target }

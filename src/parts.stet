@@ -22,8 +22,22 @@ pub data Part {
   period: Period? = none,
 }
 
+pub type Parse = parts(List<Part>) | failed(Reason)
+
+pub spec fn has_only_maybes(parse: Parse) -> Bool {
+  :parts(parts) = parse else return true
+  every part in parts { part.answer == :maybe and part.exception is none }
+}
+
+pub fn parse(clause: Clause, offer: Offer) -> Parse {
+  claim if not is_legible(clause) or is_always_held(clause) { result is :failed(_) }
+  claim is_firm(clause) or has_only_maybes(result)
+
+  :parts(parts_of(clause, offer) catch reason { return :failed(reason) })
+}
+
 // Fails if the clause has to be set aside. One that's only a courtesy has no parts.
-pub fn parts_of(clause: Clause, offer: Offer) -> List<Part> fails Reason {
+fn parts_of(clause: Clause, offer: Offer) -> List<Part> fails Reason {
   claim if not is_legible(clause) or is_always_held(clause) { fails }
   claim if succeeds and not is_firm(clause) {
     every part in result { part.answer == :maybe and part.exception is none }

@@ -2,15 +2,15 @@
 
 import ./calendar { in_period }
 import ./clauses { Clause, is_always_held, is_firm, is_legible }
-import ./counts { may_count_the_list }
+import ./counts { may_be_a_count, offered_words }
 import ./decide { Reason, Statement, is_held_up, is_set_aside }
 import ./narrowing { Unread, phrases_to_hold }
 import ./offer { Offer }
-import ./parts { Part, parts_of }
-import ./set_aside { seemingly_offered, set_aside }
+import ./parts { Parse, Part, has_only_maybes, parse }
+import ./set_aside { set_aside }
 import ./span { Span }
 import ./targets { Target }
-import ./vocabulary { Answer, Word }
+import ./vocabulary { Answer }
 
 // An answer and the shifts that it covers.
 pub data Remark {
@@ -25,8 +25,6 @@ pub data Remark {
 
 // Each clause of a reply ends up in one of these lists, unless it adds nothing.
 pub data Remarks { understood: List<Remark>, set_aside: List<Statement> }
-
-pub type Parse = parts(List<Part>) | failed(Reason)
 
 // What the reply has, as a whole.
 data Survey {
@@ -124,43 +122,8 @@ fn with_held(take remarks: Remarks, held: Set<Span>, clauses: [Clause], offer: O
   remarks
 }
 
-spec fn has_only_maybes(parse: Parse) -> Bool {
-  :parts(parts) = parse else return true
-  every part in parts { part.answer == :maybe and part.exception is none }
-}
-
-fn parse(clause: Clause, offer: Offer) -> Parse {
-  claim if not is_legible(clause) or is_always_held(clause) { result is :failed(_) }
-  claim is_firm(clause) or has_only_maybes(result)
-
-  :parts(parts_of(clause, offer) catch reason { return :failed(reason) })
-}
-
 fn is_an_offer(part: Part) -> Bool {
   part.target is not none and (part.answer != :no or part.exception is not none)
-}
-
-// The words for whatever a clause offers, by a yes, a choice or a condition.
-fn offered_words(clause: Clause, parse: Parse) -> List<Word> {
-  match parse {
-    :parts(parts) => parts.flat_map(part => {
-      if part.offered() is some(list) { list.words + [Word.also] } else { [] }
-    })
-    :failed(_) if clause.has_unknown_words() or clause.has_doubtful_numbers() => []
-    :failed(_) => seemingly_offered(clause.words)
-  }
-}
-
-pub fn may_count_the_next(clause: Clause, next: Clause, offer: Offer) -> Bool {
-  offered = offered_words(clause, parse(clause, offer))
-  may_count_the_list(offered, offered_words(next, parse(next, offer)), offer)
-}
-
-// The dot in "2. 1 and 3" may end a sentence, though it ends no clause.
-fn may_be_a_count(clause: Clause, offered: [Word], next: [Word], offer: Offer) -> Bool {
-  is_dotted = clause.is_dotted and not offered.is_empty() and clause.words.first() == offered[0]
-  may_count_the_list(offered, next, offer)
-    or (is_dotted and may_count_the_list(offered[..1], offered[1..], offer))
 }
 
 fn is_only_an_apology(clause: Clause) -> Bool {
