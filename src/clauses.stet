@@ -1,10 +1,9 @@
 // Splits a reply into clauses. A clause is understood as a whole, or set aside as a whole.
 
 import ./anys { with_anys_apart }
-import ./counts { may_count_the_next }
 import ./goodbyes { with_goodbye_apart }
 import ./lines { with_lines_read }
-import ./lists { Link, links_of }
+import ./lists { Link, joint_between, links_of }
 import ./offer { Offer }
 import ./span { Span }
 import ./tokens { Token, may_lack_a_mark, says_please, tokenize }
@@ -53,11 +52,6 @@ pub fn Clause.extend(edit self, fragment: Clause) {
   @has_an_unticked_line = @has_an_unticked_line or fragment.has_an_unticked_line
 }
 
-fn Clause.extend_list(edit self, fragment: Clause) {
-  if fragment.link is some(:stands_for(word)) { @words.push(word) }
-  @extend(fragment)
-}
-
 pub fn Clause.has_unknown_words(self) -> Bool { @words.any(word => word.is_unknown()) }
 
 pub fn Clause.has_doubtful_numbers(self) -> Bool { @words.any(word => word is :doubtful(..)) }
@@ -85,40 +79,46 @@ pub fn clauses_of(reply: Str, offer: Offer, people: [Text]) -> List<Clause> {
   tokens = with_anys_apart(tokenize(reply, offer, people), reply)
   fragments = with_lines_read(split_at_breaks(tokens, reply), offer)
 
-  var joined = List<Clause>()
-  for at, fragment in fragments {
-    if edit joined.last() is some(clause)
-        and (continues_condition(clause, fragment) or continues_list(fragments[at - 1], fragment)) {
-      // The comma is kept, since it may follow a count, as in "2, Tuesday and Friday".
-      clause.words.push(:comma)
-      clause.extend_list(fragment)
-    } else if edit joined.last() is some(clause)
-        and fragment.link is not none
-        and fragment.opening is :comma {
-      // So may this one, as in "I can do 2, Thursday and Friday work".
-      if may_count_the_next(fragments[at - 1], fragment, offer) {
-        clause.has_a_comma_in_doubt = true
-      }
-
-      clause.extend_list(fragment)
-    } else {
-      joined.push(fragment)
-    }
-  }
-
-  for at in 1..joined.size {
-    if joined[at].opening is not :comma { continue }
-    if is_only_a_please(joined[at]) { joined[at - 1].has_please = true }
-    if is_only_a_please(joined[at - 1]) { joined[at].has_please = true }
-  }
-
-  for edit clause in joined {
+  var clauses = joined(fragments, offer)
+  share_pleases(edit clauses)
+  for edit clause in clauses {
     if clause.goodbye_start is not none { clause = with_goodbye_apart(clause) }
   }
 
-  joined
+  clauses
 }
 
+fn joined(fragments: [Clause], offer: Offer) -> List<Clause> {
+  var clauses = List<Clause>()
+  for at, fragment in fragments {
+    if edit clauses.last() is some(clause)
+        and joint_between(clause, fragments[at - 1], fragment, offer) is some(joint) {
+      if joint.keeps_a_comma { clause.words.push(:comma) }
+      if joint.conjunction is some(word) { clause.words.push(word) }
+      if joint.is_in_doubt { clause.has_a_comma_in_doubt = true }
+      clause.extend(fragment)
+    } else {
+      clauses.push(fragment)
+    }
+  }
+
+  clauses
+}
+
+// A "please" by itself also belongs to the clauses that are just a comma away.
+fn share_pleases(edit clauses: List<Clause>) {
+  for at in 1..clauses.size {
+    if clauses[at].opening is not :comma { continue }
+    if is_only_a_please(clauses[at]) { clauses[at - 1].has_please = true }
+    if is_only_a_please(clauses[at - 1]) { clauses[at].has_please = true }
+  }
+}
+
+fn is_only_a_please(clause: Clause) -> Bool {
+  clause.has_please and clause.words.all(word => word.is_courtesy())
+}
+
+// A fragment is all that stands between one break and the next. Several may make one clause.
 fn split_at_breaks(tokens: [Token], reply: Str) -> List<Clause> {
   links = links_of(tokens, reply)
 
@@ -171,50 +171,4 @@ fn split_at_breaks(tokens: [Token], reply: Str) -> List<Clause> {
   }
 
   fragments
-}
-
-// A condition that opens a sentence covers all of it, as in "If needed, I can do 1, and 2 works".
-fn continues_condition(clause: Clause, after: Clause) -> Bool {
-  clause.opening is :sentence
-    and after.opening is not :sentence
-    and clause.words.first() is some(first)
-    and first.is_condition()
-}
-
-// Whether the words on each side show that a comma is inside a list, as in "not 1, 2 or 3", and not
-// between two clauses, as in "not 1, 2 is fine". One that has a link needs no such sign.
-fn continues_list(before: Clause, after: Clause) -> Bool {
-  if after.opening is not :sentence and after.words.first() == :except { return true }
-  if after.opening is not :comma { return false }
-
-  // "See you then, Saturday" is one goodbye.
-  if before.words.last() == :goodbye {
-    list = after.words.filter(word => not word.is_joiner() and not word.is_courtesy())
-    return not list.is_empty() and list.all(word => word.names_a_group() or word.is_quantifier())
-  }
-
-  next = after.words[after.words.find_where(word => not word.is_joiner()) else 0..]
-  last = before.words.last() else return false
-  first = next.first() else return false
-  if not last.names_shifts() { return false }
-
-  // As in "1, 2, and both Saturday shifts if needed", but not "2, the rest are no good".
-  if first.is_quantifier() {
-    return is_only_a_list(before.words) and after.words.any(word => word.is_joiner())
-  }
-
-  // An "and" inside a goodbye isn't part of this list.
-  listed = next[..next.find(:goodbye) else next.size]
-  is_end_of_list =
-    listed.any(word => word is :also | :otherwise) and not next.any(word => word is :answer(..))
-
-  first.names_shifts() and (is_only_a_list(before.words) or is_only_a_list(next) or is_end_of_list)
-}
-
-fn is_only_a_please(clause: Clause) -> Bool {
-  clause.has_please and clause.words.all(word => word.is_courtesy())
-}
-
-fn is_only_a_list(words: [Word]) -> Bool {
-  words.all(word => word.names_shifts() or word.is_joiner())
 }

@@ -1,8 +1,79 @@
-// Finds the commas that are inside a list, such as one that ends with "and" or "or". Splitting the
-// reply at one of them would let part of the list escape a "not" or an "either" at its other end.
+// Decides which commas are inside a list. Ending a clause at one of them would let part of the list
+// escape a "not" or an "either" at its other end.
+//
+// joint_between decides, once the reply is in fragments. It goes by the words on each side of the
+// comma, and by the comma's link. links_of finds those beforehand, since it needs the whole list.
 
+import ./clauses { Clause }
+import ./counts { may_count_the_next }
+import ./offer { Offer }
 import ./tokens { Token, is_please }
 import ./vocabulary { Answer, Word }
+
+// What goes between two fragments of one clause.
+pub data Joint {
+  // A comma that's kept may follow a count, as in "2, Tuesday and Friday", which targets.stet
+  // spots.
+  keeps_a_comma: Bool,
+  // The "and" or "or" that the comma stands for.
+  conjunction: Word?,
+  is_in_doubt: Bool = false,
+}
+
+// Takes the clause so far, its last fragment and the next. Returns none if the clause ends there.
+pub fn joint_between(clause: Clause, before: Clause, after: Clause, offer: Offer) -> Joint? {
+  conjunction = if after.link is some(:stands_for(word)) { word } else { none }
+  if continues_condition(clause, after) or shows_one_list(before, after) {
+    return Joint { keeps_a_comma: true, conjunction }
+  }
+
+  if after.link is none or after.opening is not :comma { return none }
+
+  // Only the link makes one list of them. The comma goes, so a count has to be spotted now.
+  Joint { keeps_a_comma: false, conjunction, is_in_doubt: may_count_the_next(before, after, offer) }
+}
+
+// A condition that opens a sentence covers all of it, as in "If needed, I can do 1, and 2 works".
+fn continues_condition(clause: Clause, after: Clause) -> Bool {
+  clause.opening is :sentence
+    and after.opening is not :sentence
+    and clause.words.first() is some(first)
+    and first.is_condition()
+}
+
+// Whether the words on each side show that a comma is inside a list, as in "not 1, 2 or 3", and not
+// between two clauses, as in "not 1, 2 is fine".
+fn shows_one_list(before: Clause, after: Clause) -> Bool {
+  if after.opening is not :sentence and after.words.first() == :except { return true }
+  if after.opening is not :comma { return false }
+
+  // "See you then, Saturday" is one goodbye.
+  if before.words.last() == :goodbye {
+    list = after.words.filter(word => not word.is_joiner() and not word.is_courtesy())
+    return not list.is_empty() and list.all(word => word.names_a_group() or word.is_quantifier())
+  }
+
+  next = after.words[after.words.find_where(word => not word.is_joiner()) else 0..]
+  last = before.words.last() else return false
+  first = next.first() else return false
+  if not last.names_shifts() { return false }
+
+  // As in "1, 2, and both Saturday shifts if needed", but not "2, the rest are no good".
+  if first.is_quantifier() {
+    return is_only_a_list(before.words) and after.words.any(word => word.is_joiner())
+  }
+
+  // An "and" inside a goodbye isn't part of this list.
+  listed = next[..next.find(:goodbye) else next.size]
+  is_end_of_list =
+    listed.any(word => word is :also | :otherwise) and not next.any(word => word is :answer(..))
+
+  first.names_shifts() and (is_only_a_list(before.words) or is_only_a_list(next) or is_end_of_list)
+}
+
+fn is_only_a_list(words: [Word]) -> Bool {
+  words.all(word => word.names_shifts() or word.is_joiner())
+}
 
 // A comma stands for its list's "and" or "or", or else it may or may not end the list.
 pub type Link = stands_for(Word) | in_doubt
@@ -13,7 +84,8 @@ type Lead = nothing | exception | plain(Answer) | other(Answer)
 // The answer that comes just after a list.
 data Closing { answer: Answer, is_in_words: Bool }
 
-// Returns the link for each such comma, by where it was written.
+// Returns the link for each comma of a list that ends with "and" or "or", and for each that's in
+// doubt, by where it was written.
 pub fn links_of(all: [Token], reply: Str) -> Map<Int, Link> {
   tokens = all.filter(token => token.word is not :filler)
 
