@@ -1,7 +1,7 @@
 // Finds whole lines of the offer that were pasted into a reply. lines.stet reads their answers.
 
 import ./offer { Offer }
-import ./tokens { Piece, split_pieces, starts_with_keys }
+import ./pieces { Piece, split_pieces, starts_with_keys }
 
 // Replaces each pasted line with two pieces that mean "shift 4", say.
 pub fn with_pasted_lines(take pieces: List<Piece>, offer: Offer) -> List<Piece> {

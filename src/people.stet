@@ -4,8 +4,9 @@
 import unicode
 import ./names { shifts_fitting }
 import ./offer { Offer }
+import ./pieces { Piece, split_pieces, starts_with_keys }
 import ./span { Span }
-import ./tokens { Piece, Token, split_pieces, starts_with_keys }
+import ./tokens { Token }
 import ./vocabulary { Word, greetings, phrases }
 
 // Joins the pieces of each such name into one, and marks it and each kiss. It takes the tokens that

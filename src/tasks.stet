@@ -1,7 +1,8 @@
 // Finds the offer's tasks, and their other names, among the pieces of a reply.
 
 import ./offer { Offer }
-import ./tokens { Piece, Token, is_known_wording, split_pieces, starts_with_keys }
+import ./pieces { Piece, split_pieces, starts_with_keys }
+import ./tokens { Token, is_known_wording }
 
 // One way to write a task, and the shifts that it names.
 data Wording { keys: List<Text>, shifts: Frozen<Set<Int>> }

@@ -1,14 +1,16 @@
 // Turns a reply into the words of the vocabulary, remembering where each was written.
 
 import unicode
+import ./matching { match_phrases }
 import ./offer { Offer }
 import ./pastes { with_pasted_lines }
 import ./people { with_people }
+import ./pieces { Piece, split_pieces, without_list_markers }
 import ./readers { with_readers_in_doubt }
 import ./span { Span }
 import ./tasks { with_tasks }
 import ./times { with_times }
-import ./vocabulary { Word, longest_phrase, phrases }
+import ./vocabulary { Word }
 
 pub data Token {
   word: Word,
@@ -23,36 +25,6 @@ pub data Token {
   is_pasted: Bool,
   // It's a listed name that greets someone or signs the reply, or a kiss.
   is_a_person: Bool,
-}
-
-// A run of letters and digits, or a single symbol, spelled as the vocabulary spells it.
-pub data Piece {
-  spelling: Text,
-  start: Size,
-  end: Size,
-  is_dotted: Bool = false,
-  // What it means, if it stands for some of the offer's own words, a person or a kiss. It then has
-  // no spelling.
-  word: Word? = none,
-}
-
-// What a piece is compared to the offer's words by. Phones change dashes and apostrophes.
-pub fn Piece.key(self) -> Text {
-  match @spelling {
-    "–" | "—" => "-"
-    "’" => "'"
-    _ if @spelling.is_ascii() => @spelling
-    else => unicode.fold_full(@spelling)
-  }
-}
-
-pub fn starts_with_keys(pieces: [Piece], keys: [Text]) -> Bool {
-  if pieces.size < keys.size { return false }
-  for at, key in keys {
-    if pieces[at].key() != key { return false }
-  }
-
-  true
 }
 
 pub fn tokenize(reply: Str, offer: Offer, people: [Text]) -> List<Token> {
@@ -72,33 +44,7 @@ pub fn is_known_wording(text: Str) -> Bool {
 }
 
 fn tokens_of(pieces: [Piece], reply: Str) -> List<Token> {
-  var tokens = List<Token>(), at = 0
-  while at < pieces.size {
-    (words, size) = if starts_with_am_i(pieces[at..], tokens.last()?.word) {
-      ([Word.unknown], 1)
-    } else {
-      longest_match(pieces[at..])
-    }
-
-    last = pieces[at + size - 1]
-    ends_with_noun = words is [:noun] or (size > 1 and phrases.get(last.spelling) is some([:noun]))
-    Piece { start, is_dotted, .. } = pieces[at]
-    is_pasted = last.word is some(:number(_))
-    is_a_person = last.word is some(:courtesy)
-    for word in words {
-      tokens.push(Token {
-        word,
-        start,
-        end: last.end,
-        ends_with_noun,
-        is_dotted,
-        is_pasted,
-        is_a_person,
-      })
-    }
-
-    at += size
-  }
+  var tokens = match_phrases(pieces)
 
   // Each step reads some words by their neighbors, as the steps before it left them.
   tokens = with_dates(tokens)
@@ -189,15 +135,6 @@ fn Token.is_n(self, reply: Str) -> Bool {
 
 // A filler that may be part of a name, as "the" is. The colon in "1: n" isn't.
 fn Token.is_padding(self, reply: Str) -> Bool { @word is :filler and @spelling(reply) != ":" }
-
-// The "am" in "am I needed" is a verb, unlike those in "Sat am I work" and "pm or am I think".
-fn starts_with_am_i(pieces: [Piece], previous: Word?) -> Bool {
-  [first, second, ..] = pieces else return false
-  first.spelling == "am"
-    and second.spelling == "i"
-    and longest_match(pieces[1..]).1 == 1
-    and not (previous is some(word) and word.names_shifts())
-}
 
 // The number in "Friday +1" or "3+1" may count guests, though the 3 in "1+3" is taken for a shift.
 fn with_guests(take tokens: List<Token>, reply: Str) -> List<Token> {
@@ -366,95 +303,4 @@ fn date_of(first: Word, second: Word) -> Word? {
     (:month(month), :number(day) | :date(day, none)) => :date(day, month)
     else => none
   }
-}
-
-// Returns the meaning of the longest phrase at the start of the pieces, and how many it takes up.
-fn longest_match(pieces: [Piece]) -> (List<Word>, Int) {
-  require not pieces.is_empty()
-  claim 1 <= result.1 <= pieces.size
-
-  var words: List<Word> = [pieces[0].word else numeral(pieces[0].spelling)], size = 1, phrase = ""
-  for index, piece in pieces.first_items(longest_phrase) {
-    // The "one" in "not Friday one of the others" isn't that of "the Friday one".
-    is_one_of = piece.spelling == "one" and pieces.get(index + 1)?.spelling == "of"
-    if is_one_of and words is [:days(_) | :period(..)] { break }
-
-    if index > 0 { phrase.push(' ') }
-    phrase.add(piece.spelling)
-    if phrases.get(phrase) is some(meaning) {
-      words = meaning
-      size = index + 1
-    }
-  }
-
-  (words, size)
-}
-
-// A leading zero suggests a time or a date, so "02" isn't shift 2.
-fn numeral(spelling: Str) -> Word {
-  if spelling.starts_with("0") { return :unknown }
-  if spelling.to_int() is some(number) { return :number(number) }
-
-  for suffix in ["st", "nd", "rd", "th"] {
-    if spelling.strip_suffix(suffix)?.to_int() is some(day) { return :date(day, none) }
-  }
-
-  :unknown
-}
-
-pub fn split_pieces(reply: Str) -> List<Piece> {
-  var pieces = List<Piece>(), is_in_word = false
-  for (start, char) in unicode.char_indices(reply) {
-    end = start + char.utf8_size()
-    next = reply.get(end)
-    if is_decoration(char) { continue }
-
-    if is_in_word and edit pieces.last() is some(word) and continues_word(char, next) {
-      // People often leave out apostrophes, but "Saturday's" isn't "Saturdays".
-      if char is not '\'' | '’' {
-        word.spelling.push_char(char.lower_ascii())
-      } else if next is some('s' | 'S') {
-        word.spelling.push('\'')
-      }
-
-      word.end = end
-    } else {
-      is_in_word = unicode.is_letter(char) or char.is_digit()
-      if char == '\n' or not char.is_space() {
-        pieces.push(Piece { spelling: "{char.lower_ascii()}", start, end })
-      }
-    }
-  }
-
-  pieces
-}
-
-// A time such as 1.30 or 2:30 stays in one piece, so that it can't be taken for shift 1 or 2.
-fn continues_word(char: Char, next: u8?) -> Bool {
-  match char {
-    '\'' | '’' => true
-    '.' | ':' => next is some(byte) and byte.is_digit()
-    else => unicode.is_letter(char) or char.is_digit()
-  }
-}
-
-// An emoji's style or skin tone.
-fn is_decoration(char: Char) -> Bool { char is '\u{FE0F}' | '\u{1F3FB}'..='\u{1F3FF}' }
-
-// Drops the mark after a number that begins a line, as in "2. no", since it ends no sentence.
-fn without_list_markers(pieces: [Piece]) -> List<Piece> {
-  var kept = List<Piece>()
-  for at, piece in pieces {
-    is_marker = (piece.spelling == "." or piece.spelling == ")")
-      and at >= 1
-      and numeral(pieces[at - 1].spelling) is :number(_)
-      and (at == 1 or pieces[at - 2].spelling == "\n")
-    if not is_marker {
-      kept.push(piece)
-    } else if edit kept.last() is some(number) {
-      number.is_dotted = piece.spelling == "."
-    }
-  }
-
-  kept
 }

@@ -23,10 +23,3 @@ test "a token knows where its phrase was written" {
   reply = "Olá,  I can’t do 2"
   expect tokens_in(reply).map(it => "{reply[it.start..it.end]}") == ["Olá", ",", "I can’t do", "2"]
 }
-
-test "every phrase in the vocabulary can be typed" {
-  for phrase, words in phrases {
-    pieces = split_pieces(phrase)
-    expect (phrase, longest_match(pieces)) == (phrase, (words, pieces.size))
-  }
-}
