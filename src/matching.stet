@@ -16,9 +16,7 @@ pub fn match_phrases(pieces: [Piece]) -> List<Token> {
 
     last = pieces[at + size - 1]
     ends_with_noun = words is [:noun] or (size > 1 and phrases.get(last.spelling) is some([:noun]))
-    Piece { start, is_dotted, .. } = pieces[at]
-    is_pasted = last.word is some(:number(_))
-    is_a_person = last.word is some(:courtesy)
+    Piece { start, is_dotted, is_pasted, is_a_person, .. } = pieces[at]
     for word in words {
       tokens.push(Token {
         word,

@@ -20,7 +20,8 @@ pub fn with_pasted_lines(take pieces: List<Piece>, offer: Offer) -> List<Piece> 
 
     line = Piece { spelling: "", start: piece.start, end: pieces[from + keys.size - 1].end }
     joined.extend(pieces[copied..at])
-    joined.extend([Piece { ..line, word: :noun }, Piece { ..line, word: :number(number) }])
+    joined.push(Piece { ..line, word: :noun })
+    joined.push(Piece { ..line, word: :number(number), is_pasted: true })
     copied = from + keys.size
   }
 

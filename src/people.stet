@@ -33,7 +33,9 @@ pub fn with_people(
       is_in_place = is_greeted(before, pieces.get(at + length), reply)
         or (is_last and may_be_signed(joined, before, name, reply))
       if is_in_place and meaning_of(name, before, rest, is_last, offer) is some(word) {
-        piece = Piece { spelling: "", start: name.start, end: name.end, word }
+        // A name that's made unknown may be a shift's.
+        is_a_person = word is :courtesy
+        piece = Piece { spelling: "", start: name.start, end: name.end, word, is_a_person }
         (size, has_a_mark, is_signed) = (length, true, is_last)
       }
     }
@@ -151,21 +153,21 @@ fn carries_on(before: [Token], word: Word, offer: Offer) -> Bool {
   if last.is_numeric() and word is :period(..) { return ends_in_a_goodbye(before) }
   if last.names_shifts() or last is :goodbye { return true }
 
-  said = before.last_where(it => not is_an_aside(it.word))?.word else return false
+  said = before.last_where(it => not may_stand_inside_a_list(it.word))?.word else return false
   if said is :also | :otherwise | :slash { return true }
   word is :period(..)
     and (ends_in_a_goodbye(before)
       or (said.names_a_group() and not shifts_fitting([said, word], offer).is_empty()))
 }
 
-// It may stand inside a list without ending it.
-fn is_an_aside(word: Word) -> Bool {
+fn may_stand_inside_a_list(word: Word) -> Bool {
   word is :filler | :noun | :courtesy | :too | :apology | :condition(_)
 }
 
 // As "see you then, please" and "see you Friday morning" do.
 fn ends_in_a_goodbye(tokens: [Token]) -> Bool {
-  tokens.last_where(it => it.word is not :comma and not is_an_aside(it.word))?.word == :goodbye
+  tokens.last_where(it => it.word is not :comma and not may_stand_inside_a_list(it.word))?.word
+      == :goodbye
     or tokens.last_where(it => it.word is :goodbye | :comma | :full_stop | :answer(..))?.word
       == :goodbye
 }

@@ -9,7 +9,10 @@ pub data Piece {
   spelling: Text,
   start: Size,
   end: Size,
+  // These three are passed on to its token.
   is_dotted: Bool = false,
+  is_pasted: Bool = false,
+  is_a_person: Bool = false,
   // What it means, if it stands for some of the offer's own words, a person or a kiss. It then has
   // no spelling.
   word: Word? = none,

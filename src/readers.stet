@@ -76,8 +76,8 @@ fn last_courtesy(tokens: [Token]) -> Token? {
 fn is_addressed(tokens: [Token], reply: Str) -> Bool {
   for token in reverse tokens {
     if token.is_a_person or token.word is :apology or is_a_greeting(token, reply) { return true }
-    is_an_aside = token.word is :courtesy and not is_please(token.spelling(reply))
-    if not is_an_aside and not token.word.is_joiner() and token.word is not :filler { break }
+    is_a_pleasantry = token.word is :courtesy and not is_please(token.spelling(reply))
+    if not is_a_pleasantry and not token.word.is_joiner() and token.word is not :filler { break }
   }
 
   false

@@ -23,7 +23,7 @@ pub data Token {
   is_dotted: Bool,
   // It's the number that stands for a whole line of the offer.
   is_pasted: Bool,
-  // It's a listed name that greets someone or signs the reply, or a kiss.
+  // It's a listed name that greets someone or signs the reply.
   is_a_person: Bool,
 }
 
