@@ -6,7 +6,8 @@ import ./lines { with_lines_read }
 import ./lists { Link, joint_between, links_of }
 import ./offer { Offer }
 import ./span { Span }
-import ./tokens { Token, may_lack_a_mark, says_please, tokenize }
+import ./tokenizer { tokenize }
+import ./tokens { Token, may_lack_a_mark, says_please }
 import ./vocabulary { Word }
 
 pub data Clause {

@@ -2,7 +2,8 @@
 
 import ./offer { Offer }
 import ./pieces { Piece, split_pieces, starts_with_keys }
-import ./tokens { Token, is_known_wording }
+import ./tokenizer { is_known_wording }
+import ./tokens { Token }
 
 // One way to write a task, and the shifts that it names.
 data Wording { keys: List<Text>, shifts: Frozen<Set<Int>> }

@@ -1,4 +1,5 @@
 import /tests/samples { week }
+import ./vocabulary { Word }
 
 fn tokens_in(reply: Str) -> List<Token> {
   tokenize(reply, Offer.new(week()) catch _ { panic("the offer is valid") }, [])
