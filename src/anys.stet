@@ -1,7 +1,7 @@
 // Gives an "any" or an "either" to the list after it. Straight after another list, it would
 // otherwise be read as the end of that one, as it is in "Friday any time".
 
-import ./lists { list_size, opens_with_a_no }
+import ./lists { tokens_in_list, opens_with_a_no }
 import ./span { Span }
 import ./tokens { Token }
 import ./vocabulary { Word }
@@ -42,7 +42,12 @@ fn is_skipped(word: Word) -> Bool { word.is_courtesy() or word is :filler | :con
 fn joints_in(tokens: [Token], reply: Str) -> Map<Int, Joint> {
   var joints = Map<Int, Joint>(), at = 0
   while at < tokens.size {
-    size = if tokens[at].word is :rest { 1 } else { list_size(tokens[..at], tokens[at..], reply) }
+    size = if tokens[at].word is :rest {
+      1
+    } else {
+      tokens_in_list(tokens[..at], tokens[at..], reply)
+    }
+
     (before, list, after) = (tokens[..at], tokens[at..at + size], tokens[at + size..])
     at += max(size, 1)
     if list.is_empty() { continue }
@@ -85,7 +90,7 @@ fn joint_between(list: [Token], tokens: [Token], is_refused: Bool, reply: Str) -
   }
 
   // In "Thursday any time Saturday any time", Saturday has its own.
-  beyond = tokens[1 + list_size(tokens[..1], tokens[1..], reply)..]
+  beyond = tokens[1 + tokens_in_list(tokens[..1], tokens[1..], reply)..]
   has_its_own = beyond.first()?.word == :any_one and not begins_with_a_list(beyond[1..])
   if has_its_own { none } else { :any_and_also }
 }

@@ -1,13 +1,13 @@
 // Splits a reply into clauses. A clause is understood as a whole, or set aside as a whole.
 
 import ./anys { with_anys_apart }
+import ./fragments { split_at_breaks }
 import ./goodbyes { with_goodbye_apart }
 import ./lines { with_lines_read }
-import ./lists { Link, joint_between, links_of }
+import ./lists { Link, joint_between }
 import ./offer { Offer }
 import ./span { Span }
 import ./tokenizer { tokenize }
-import ./tokens { Token, may_lack_a_mark, says_please }
 import ./vocabulary { Word }
 
 pub data Clause {
@@ -117,59 +117,4 @@ fn share_pleases(edit clauses: List<Clause>) {
 
 fn is_only_a_please(clause: Clause) -> Bool {
   clause.has_please and clause.words.all(word => word.is_courtesy())
-}
-
-// A fragment is all that stands between one break and the next. Several may make one clause.
-fn split_at_breaks(tokens: [Token], reply: Str) -> List<Clause> {
-  links = links_of(tokens, reply)
-
-  var fragments = List<Clause>(), opening = Opening.sentence, start = 0, starts_a_line = true
-  var link: Link? = none
-  for at in 0..=tokens.size {
-    ending = tokens.get(at)?.word else Word.full_stop
-    if ending is not :full_stop | :question_mark | :comma | :but { continue }
-
-    inside = tokens[start..at]
-    words = inside.map(token => token.word).filter(word => word is not :filler)
-    if not words.is_empty() {
-      phrase = Span { start: inside[0].start, end: inside[inside.size - 1].end }
-      goodbye_start = inside.first_where(token => token.word is :goodbye)?.start
-      fragments.push(Clause {
-        words,
-        phrase,
-        opening,
-        link,
-        has_a_comma_in_doubt: link == :in_doubt,
-        is_question: false,
-        is_dotted: inside[0].is_dotted,
-        has_please: says_please(inside, reply),
-        may_lack_a_mark: may_lack_a_mark(inside, reply),
-        goodbye_start,
-        starts_a_line,
-        has_a_tick_or_cross: inside.any(it => it.word is :answer(..) and not it.is_in_words(reply)),
-        pasted: inside.filter_map(token => if token.is_pasted {
-          token.word.bounds()?.0
-        } else {
-          none
-        }),
-      })
-
-      (opening, link, starts_a_line) = (:comma, none, false)
-    }
-
-    if ending is :question_mark and edit fragments.last() is some(asked) {
-      asked.is_question = true
-      asked.phrase.end = tokens[at].end
-    }
-
-    if ending is :but { opening = :but } else if ending is not :comma { opening = :sentence }
-    if tokens.get(at) is some(token) {
-      if reply.get(token.start) == '\n' { starts_a_line = true }
-      if links.get(token.start) is some(found) { (opening, link) = (:comma, found) }
-    }
-
-    start = at + 1
-  }
-
-  fragments
 }

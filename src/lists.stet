@@ -7,8 +7,8 @@
 import ./clauses { Clause }
 import ./counts { may_count_the_next }
 import ./offer { Offer }
-import ./tokens { Token, is_please }
-import ./vocabulary { Answer, Word }
+import ./tokens { Token }
+import ./vocabulary { Answer, Word, is_please }
 
 // What goes between two fragments of one clause.
 pub data Joint {
@@ -91,7 +91,7 @@ pub fn links_of(all: [Token], reply: Str) -> Map<Int, Link> {
 
   var links = Map<Int, Link>(), at = 0
   while at < tokens.size {
-    size = list_size(tokens[..at], tokens[at..], reply)
+    size = tokens_in_list(tokens[..at], tokens[at..], reply)
     add_links(edit links, tokens[..at], tokens[at..at + size], tokens[at + size..], reply)
     at += max(size, 1)
   }
@@ -118,7 +118,7 @@ fn add_links(
   }
 
   // The "or" in "1, either 2 or 3" belongs to the "either", but a last no may cover it all.
-  parts = list.split_where(token => not has_only_a_no and token.opens_a_choice(reply))
+  parts = list.split_where(token => not has_only_a_no and opens_a_choice(token, reply))
   for at, part in parts {
     own_lead = if at == 0 { lead } else { Lead.nothing }
     own_closing = if at == parts.size - 1 { closing } else { none }
@@ -143,7 +143,8 @@ fn may_be_two_lists(before: [Token], list: [Token], reply: Str) -> Bool {
 fn may_be_one_choice(before: [Token], list: [Token], reply: Str) -> Bool {
   comma = list.find_where(token => token.is_a_comma(reply)) else return false
   is_a_bare_pair(list, reply)
-    and before.last()?.opens_a_choice(reply) == true
+    and before.last() is some(opener)
+    and opens_a_choice(opener, reply)
     and not opens_with_a_no(before, reply)
     and list.get(comma - 1)?.ends_with_noun == false
 }
@@ -178,7 +179,7 @@ fn link_in(list: [Token], lead: Lead, closing: Closing?, reply: Str) -> Link? {
 }
 
 // How many of the tokens make the list that they begin with. It also takes those before them.
-pub fn list_size(before: [Token], tokens: [Token], reply: Str) -> Size {
+pub fn tokens_in_list(before: [Token], tokens: [Token], reply: Str) -> Size {
   claim result <= tokens.size
 
   if tokens.first()?.word.names_shifts() != true { return 0 }
@@ -254,3 +255,9 @@ fn commas_in(list: [Token], reply: Str) -> List<Token> {
 }
 
 fn is_and_or(token: Token) -> Bool { token.word is :also | :otherwise }
+
+// As "either" and "one of" do.
+fn opens_a_choice(token: Token, reply: Str) -> Bool {
+  token.word is :any_one
+    and (token.spelling(reply) == "either" or token.spelling(reply).ends_with(" of"))
+}

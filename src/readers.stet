@@ -2,8 +2,8 @@
 // that would book something is made unknown.
 
 import ./people { is_a_greeting }
-import ./tokens { Token, is_please }
-import ./vocabulary { Word }
+import ./tokens { Token }
+import ./vocabulary { Word, is_please }
 
 pub fn with_readers_in_doubt(take tokens: List<Token>, reply: Str) -> List<Token> {
   for at in 0..tokens.size {

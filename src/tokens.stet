@@ -34,37 +34,6 @@ pub fn Token.is_a_pause(self, reply: Str) -> Bool {
   @word is :filler and not @is_in_words(reply) and @spelling(reply) != ")"
 }
 
-// As "either" and "one of" do.
-pub fn Token.opens_a_choice(self, reply: Str) -> Bool {
-  @word is :any_one and (@spelling(reply) == "either" or @spelling(reply).ends_with(" of"))
-}
-
-pub fn is_please(spelling: Str) -> Bool { spelling is "please" | "pls" | "plz" }
-
-pub fn says_please(tokens: [Token], reply: Str) -> Bool {
-  tokens.any(token => {
-    token.word is :courtesy | :answer(:yes, :before)
-      and token.spelling(reply).words().any(is_please)
-  })
-}
-
-// "No 2" may be short of the dot in "No. 2", and "Friday Saturday" of a comma.
-pub fn may_lack_a_mark(tokens: [Token], reply: Str) -> Bool {
-  for at in 1..tokens.size {
-    (first, second) = (tokens[at - 1], tokens[at])
-    is_numeric = second.word.is_numeric()
-    if is_numeric and first.word is :answer(:no, _) and first.spelling(reply) == "no" {
-      return true
-    }
-
-    is_a_pair = (is_numeric and first.word.is_numeric())
-      or (first.word is :days(_) and second.word is :days(_))
-    if is_a_pair and have_only_spaces_between(first, second, reply) { return true }
-  }
-
-  false
-}
-
 // The mark in "1) 2" has no token.
 pub fn have_only_spaces_between(first: Token, second: Token, reply: Str) -> Bool {
   unicode.trim(Span { start: first.end, end: second.start }.text_in(reply)).is_empty()

@@ -120,6 +120,8 @@ pub fn Word.leads_a_list(self, next: Word?) -> Bool {
 // Whether the word can stand between the items of a list.
 pub fn Word.is_joiner(self) -> Bool { self is :comma | :also | :otherwise | :slash | :gloss }
 
+pub fn is_please(spelling: Str) -> Bool { spelling is "please" | "pls" | "plz" }
+
 // A pattern is a row of slots with spaces between them. A slot lists its alternatives with `|`, and
 // may be left out if it ends in `?`. An `_` is a space inside an alternative. Patterns are in lower
 // case, and keep an apostrophe only before an s.
