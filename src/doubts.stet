@@ -37,7 +37,8 @@ pub fn has_a_doubt_that_holds(clause: Clause, offer: Offer) -> Bool {
   Doubt.all.any(doubt => doubt.always_holds and has(clause, doubt, offer))
 }
 
-fn has(clause: Clause, doubt: Doubt, offer: Offer) -> Bool {
+// It's inline, so that going through the table costs no more than testing each doubt in turn.
+inline fn has(clause: Clause, doubt: Doubt, offer: Offer) -> Bool {
   match doubt {
     :unknown_word => clause.has_unknown_words()
     :question => clause.is_question

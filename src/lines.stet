@@ -11,8 +11,8 @@ import ./offer { Offer }
 // Takes a reply's fragments, before any are joined into lists. It keeps each answer to its own
 // pasted line, and marks the lines that may not be wanted.
 pub fn with_lines_read(take fragments: List<Clause>, offer: Offer) -> List<Clause> {
+  if not has_a_paste(fragments) and fragments.count(it => it.starts_a_line) < 2 { return fragments }
   pasted = Set.of(fragments.flat_map(fragment => fragment.pasted))
-  if pasted.is_empty() and fragments.count(it => it.starts_a_line) < 2 { return fragments }
 
   var lines = lines_of(fragments)
   if not pasted.is_empty() {
@@ -104,7 +104,7 @@ fn has_an_answered_paste(line: [Clause]) -> Bool {
   any at in 0..line.size { is_an_answered_paste(line, at) }
 }
 
-fn has_a_paste(line: [Clause]) -> Bool { line.any(clause => not clause.pasted.is_empty()) }
+fn has_a_paste(fragments: [Clause]) -> Bool { fragments.any(it => not it.pasted.is_empty()) }
 
 fn has_please(line: [Clause]) -> Bool { line.any(clause => clause.has_please) }
 
