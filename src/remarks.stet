@@ -83,9 +83,20 @@ pub fn remarks_of(clauses: [Clause], offer: Offer) -> Remarks {
 
   offered = List.filled_by(clauses.size, at => offered_words(clauses[at], parses[at]))
 
-  var remarks = Remarks { understood: [], set_aside: [] }, unread = List<Unread>()
+  var understood = List<Remark>(), unclear = List<Statement>(), unread = List<Unread>()
   var mood = Mood.neutral
   for at, clause in clauses {
+    invariant every said in unclear { said.stance is :unclear(_) }
+    invariant every remark in understood {
+      any it in clauses[..at] {
+        is_legible(it) and it.phrase == remark.phrase and (is_firm(it) or remark.answer is not :yes)
+      }
+    }
+
+    invariant every it in clauses[..at] {
+      if is_always_held(it) { is_set_aside(unclear, it.phrase) and is_held_up(unclear) }
+    }
+
     around = Surroundings {
       mood,
       follows_an_offer: survey.first_offer is some(first) and first < at,
@@ -94,10 +105,9 @@ pub fn remarks_of(clauses: [Clause], offer: Offer) -> Remarks {
       may_be_a_count: may_be_a_count(clause, offered[at], offered.get(at + 1) else [], offer),
     }
 
-    completed = complete(clause, parses[at], around, survey, offer) catch reason {
+    remarks = complete(clause, parses[at], around, survey, offer) catch reason {
       said = set_aside(clause, reason, offer)
-      is_open_ended = said.is_open_ended or around.may_be_a_count
-      remarks.set_aside.push(Statement { ..said, is_open_ended })
+      unclear.push(Statement { ..said, is_open_ended: said.is_open_ended or around.may_be_a_count })
 
       is_yes_implied = implies_yes(clause, 1, around)
       unread.push(Unread { clause, reason, offered: offered[at], is_yes_implied })
@@ -105,12 +115,12 @@ pub fn remarks_of(clauses: [Clause], offer: Offer) -> Remarks {
       continue
     }
 
-    remarks.understood.extend(completed)
+    understood.extend(remarks)
     mood = mood_after(clause, parses[at], mood)
   }
 
-  held = phrases_to_hold(clauses, parses, remarks.understood, unread, offer)
-  with_held(remarks, held, clauses, offer)
+  held = phrases_to_hold(clauses, parses, understood, unread, offer)
+  with_held(Remarks { understood, set_aside: unclear }, held, clauses, offer)
 }
 
 fn with_held(take remarks: Remarks, held: Set<Span>, clauses: [Clause], offer: Offer) -> Remarks {
