@@ -1,4 +1,4 @@
-import /tests/samples { week }
+import /tests/helpers/samples { week }
 
 fn clauses_in(reply: Str) -> List<Clause> {
   clauses_of(reply, Offer.new(week()) catch _ { panic("the offer is valid") }, [])

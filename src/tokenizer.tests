@@ -1,4 +1,4 @@
-import /tests/samples { week }
+import /tests/helpers/samples { week }
 import ./vocabulary { Word }
 
 fn tokens_in(reply: Str) -> List<Token> {

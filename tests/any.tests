@@ -1,7 +1,8 @@
 // An "any" or an "either" makes a choice of the shifts after it, whatever comes before it.
 
 import /shifts { read_reply }
-import ./samples { long_week, verdict }
+import ./helpers/outcomes { verdict }
+import ./helpers/samples { long_week }
 
 test verdict {
   "Can't do Friday - any other day is fine"          => "EENEE [1, 2, 4, 5]"

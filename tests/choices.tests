@@ -1,5 +1,6 @@
 import /shifts { read_reply }
-import ./samples { outcome, shift_on, week }
+import ./helpers/outcomes { outcome }
+import ./helpers/samples { shift_on, week }
 
 fn either_or(reply: Str) -> Text { outcome(week(), reply) }
 

@@ -1,5 +1,6 @@
 import /shifts { read_reply }
-import ./samples { outcome, shift_on, week }
+import ./helpers/outcomes { outcome }
+import ./helpers/samples { shift_on, week }
 
 const example = "yes to 1 and 3, not Saturday, or Friday if it's mornings"
 

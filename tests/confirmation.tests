@@ -1,5 +1,6 @@
 import /shifts { read_reply, write_offer }
-import ./samples { outcome, week }
+import ./helpers/outcomes { outcome }
+import ./helpers/samples { week }
 
 fn confirm(reply: Str) -> Text { read_reply(week(), reply).confirmation }
 

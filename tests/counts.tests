@@ -1,6 +1,7 @@
 // A number may say how many shifts the next clause lists.
 
-import ./samples { clauses_set_aside, long_week, outcome }
+import ./helpers/outcomes { clauses_set_aside, outcome }
+import ./helpers/samples { long_week }
 
 fn with_a_count(reply: Str) -> Text { outcome(long_week(), reply) }
 

@@ -1,5 +1,6 @@
 import /src/vocabulary { greetings, phrases }
-import ./samples { long_week, outcome, shift_on, verdict }
+import ./helpers/outcomes { outcome, verdict }
+import ./helpers/samples { long_week, shift_on }
 
 fn with_all(reply: Str) -> Text { outcome(long_week(), reply) }
 

@@ -1,4 +1,5 @@
-import ./samples { clauses_set_aside, long_week, outcome, shift_on, week }
+import ./helpers/outcomes { clauses_set_aside, outcome }
+import ./helpers/samples { long_week, shift_on, week }
 
 fn by_day(reply: Str) -> Text { outcome(week(), reply) }
 

@@ -1,5 +1,6 @@
 import /shifts { read_reply }
-import ./samples { clauses_set_aside, long_week, outcome, shift_on }
+import ./helpers/outcomes { clauses_set_aside, outcome }
+import ./helpers/samples { long_week, shift_on }
 
 fn with_a_goodbye(reply: Str) -> Text { outcome(long_week(), reply) }
 

@@ -1,4 +1,5 @@
-import ./samples { long_week, outcome, shift_on, week }
+import ./helpers/outcomes { outcome }
+import ./helpers/samples { long_week, shift_on, week }
 
 fn whole_groups(reply: Str) -> Text { outcome(week(), reply) }
 

@@ -1,4 +1,5 @@
-import ./samples { long_week, outcome }
+import ./helpers/outcomes { outcome }
+import ./helpers/samples { long_week }
 
 fn with_a_plus(reply: Str) -> Text { outcome(long_week(), reply) }
 

@@ -2,14 +2,15 @@
 
 import /shifts { read_reply }
 import /src/offer { Shift }
-import ./jumbles { jumbles }
-import ./samples { Slots, long_week, offer_of, outcome, week }
+import ./helpers/outcomes { outcome, reading_of }
+import ./helpers/phrasing { jumbles, pick_from }
+import ./helpers/samples { Slots, long_week, numbers_up_to, offer_of, week }
 
 type Number = Int where 1 <= it <= 5
 
 fn booked(shifts: [Shift], reply: Str) -> List<Int> {
   marks = outcome(shifts, reply)
-  List.filled_by(shifts.size, index => index + 1).filter(number => marks[number - 1] == 'Y')
+  numbers_up_to(shifts.size).filter(number => marks[number - 1] == 'Y')
 }
 
 // roster.tests does the same for drawn offers, and for the scheduler's picks.
@@ -102,8 +103,6 @@ const goodbye_endings: List<Text> = [
 
 const joints: List<Text> = [". ", ", ", " ", " and ", " but ", "\n"]
 
-fn pick_from(choices: [Text], pick: u8) -> Text { choices[Int(pick) % choices.size] }
-
 fn expect_within(shifts: [Shift], reply: Str, allowed: [Int]) {
   expect (reply, booked(shifts, reply).filter(number => not allowed.has(number))) == (reply, [])
 }
@@ -147,7 +146,7 @@ fn expect_held_up(slots: Slots, reply: Str, words: Str) {
 }
 
 fn expect_held_up_in(shifts: [Shift], reply: Str, words: Str) {
-  reading = read_reply(shifts, reply) catch _ { panic("the offer is valid") }
+  reading = reading_of(shifts, reply)
   is_set_aside = reading.set_aside.any(unclear => unclear.phrase.contains(words))
   is_booked = reading.decisions.any(decision => decision.status is :accepted)
   expect (reply, is_booked, reading.choices, is_set_aside) == (reply, false, [], true)

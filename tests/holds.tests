@@ -1,6 +1,7 @@
 // A clause that's held is set aside once, for the first of its reasons, and holds up every yes.
 
-import ./samples { clauses_set_aside, long_week, outcome }
+import ./helpers/outcomes { clauses_set_aside, outcome }
+import ./helpers/samples { long_week }
 
 const people: List<Text> = ["Sarah", "Dave"]
 

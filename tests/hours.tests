@@ -1,4 +1,5 @@
-import ./samples { clauses_set_aside, long_week, outcome }
+import ./helpers/outcomes { clauses_set_aside, outcome }
+import ./helpers/samples { long_week }
 
 fn with_a_range(reply: Str) -> Text { outcome(long_week(), reply) }
 

@@ -1,6 +1,7 @@
 // Kisses at the end of a reply are a courtesy.
 
-import ./samples { clauses_set_aside, long_week, outcome, shift_on }
+import ./helpers/outcomes { clauses_set_aside, outcome }
+import ./helpers/samples { long_week, shift_on }
 
 fn with_kisses(reply: Str) -> Text { outcome(long_week(), reply) }
 

@@ -1,6 +1,6 @@
 // A list that ends with "and", "or" or "nor" is one list, whatever stands around it.
 
-import ./samples { verdict }
+import ./helpers/outcomes { verdict }
 
 test verdict {
   "Hi Sarah - Tuesday, Thursday and Friday are no good" => "NNN--"

@@ -1,16 +1,16 @@
 // Each test words one meaning in many ways, and checks that nothing else could be booked. A reply
 // may always go to the coordinator.
 
-import /shifts { read_reply }
 import /src/offer { Shift }
 import /src/vocabulary { phrases }
-import ./jumbles { jumbles }
-import ./samples { Slots, long_week, offer_of, outcome, shift_on, week }
+import ./helpers/outcomes { outcome, reading_of }
+import ./helpers/phrasing { jumbles, pick_from, pick_number }
+import ./helpers/samples { Slots, long_week, numbers_up_to, offer_of, shift_on, week }
 
 // Every shift that's accepted, or that the scheduler may pick, has to be one of these.
 fn expect_only(meant: [Int], shifts: [Shift], reply: Str) {
-  reading = read_reply(shifts, reply) catch _ { panic("the offer is valid") }
-  numbers = List.filled_by(shifts.size, index => index + 1)
+  reading = reading_of(shifts, reply)
+  numbers = numbers_up_to(shifts.size)
   bookable = numbers.filter(it => reading.decisions[it - 1].status is :accepted | :choice)
   expect (reply, bookable.filter(it => not meant.has(it))) == (reply, [])
 }
@@ -28,7 +28,7 @@ fn references() -> List<Text> {
 
 test "whatever refers back to shifts that aren't offered books nothing" (slots: Slots, pick: u8) {
   elsewhere = ["Monday", "I can do Monday or Tuesday", "I'm free on the 30th", "yes to 8 and 9"]
-  opening = elsewhere[Int(pick) % elsewhere.size]
+  opening = pick_from(elsewhere, pick)
   for shifts in [offer_of(slots), offer_of(slots[..1])] {
     for answer in references().map(it => "{it} would be fine") + ["yes", "not both"] {
       expect_only([], shifts, "{opening}, {answer}")
@@ -81,7 +81,7 @@ test "the rest books nothing beside a yes to a day, wherever the two stand" (
     "Not 4 yes to Saturday",
   ]
 
-  day = days[Int(pick) % days.size]
+  day = pick_from(days, pick)
   for phrase, words in phrases {
     if words is not [:rest] | [:any_one, :rest] { continue }
     for frame in [
@@ -204,11 +204,11 @@ test "a list is read as it is with its last word in place of each comma" (
   groups: List<Text> = ["both Saturday shifts", "all Thursday shifts", "any Saturday shift"]
   items = List.filled_by(picks.size, at => {
     pool = if at == 0 { names } else { names.filter(name => name != "(5)") + groups }
-    pool[Int(picks[at]) % pool.size]
+    pick_from(pool, picks[at])
   })
 
-  word = ["and", "or", "nor", "&"][Int(wording) % 4]
-  ending = "{if wording % 8 < 4 { "" } else { "," }} {word} {items[items.size - 1]}"
+  word = pick_from(["and", "or", "nor", "&"], wording)
+  ending = "{pick_from(["", ","], wording / 4)} {word} {items[items.size - 1]}"
   with_commas = items[..items.size - 1].join(", ") + ending.trim_suffix(".")
   with_words = items.join(" {word} ").trim_suffix(".")
   for shifts in [long_week(), offer_of(slots)] {
@@ -222,7 +222,7 @@ test "a list is read as it is with its last word in place of each comma" (
 
 // The shifts that are accepted, the lists to pick from, and whether a clause is set aside.
 fn decided(shifts: [Shift], reply: Str) -> (List<Bool>, List<List<Int>>, Bool) {
-  reading = read_reply(shifts, reply) catch _ { panic("the offer is valid") }
+  reading = reading_of(shifts, reply)
   accepted = reading.decisions.map(it => it.status is :accepted)
   (accepted, reading.choices, not reading.set_aside.is_empty())
 }
@@ -295,8 +295,8 @@ test "a count in a clause of its own books nothing" (slots: Slots, picks: [u8; 4
   ]
 
   frames: List<Text> = ["LIST", "LIST would be fine", "Yes to LIST please", "Maybe LIST"]
-  count = 2 + Int(wording) % 3
-  listed = picks[..count].map(pick => names[Int(pick) % names.size])
+  count = 1 + pick_number(3, wording)
+  listed = picks[..count].map(pick => pick_from(names, pick))
 
   // "Fri, the 16th" would be two names for one day.
   list = "{listed[1..].join(", ")} and {listed[0]}".replace(", the", " and the")
@@ -304,7 +304,7 @@ test "a count in a clause of its own books nothing" (slots: Slots, picks: [u8; 4
     for mark in [". ", "! ", "; ", "… ", "... ", "? ", ".\n", ") "] {
       // That's how the offer numbers its lines.
       if opening.is_empty() and mark == ") " { continue }
-      reply = "{opening}{count}{mark}{frames[Int(wording) % frames.size].replace("LIST", list)}"
+      reply = "{opening}{count}{mark}{pick_from(frames, wording).replace("LIST", list)}"
       expect_only([], offer_of(slots), reply)
     }
   }
@@ -316,7 +316,7 @@ type Date = Int where 1 <= it <= 31
 test "a date is never taken for a shift's number" (first: Date, second: Date, others: List<Date>) {
   dates = (others.first_items(20) + [first, second]).sorted()
   shifts = dates.map(date => shift_on(date, 9, 12))
-  numbers = List.filled_by(dates.size, index => index + 1)
+  numbers = numbers_up_to(dates.size)
 
   for wording in [
     "A and B Jan", "Jan A and B", "Jan A, B", "A or B January", "1/A and 1/B", "A/1, B/1",
@@ -374,7 +374,7 @@ test "a shift is neither declined for a hedge on the others, nor after a please 
 
 // The coordinator has to read the reply, and until then no shift is booked or turned down.
 fn expect_undecided(shifts: [Shift], reply: Str) {
-  reading = read_reply(shifts, reply) catch _ { panic("the offer is valid") }
+  reading = reading_of(shifts, reply)
   decided = reading.decisions.filter(it => it.status is not :unanswered | :unclear)
   expect (reply, decided, reading.set_aside.is_empty()) == (reply, [], false)
 }
@@ -384,7 +384,7 @@ test "a last no that may be for only part of its list decides nothing" (
   picks: [u8; 4],
 ) {
   names: List<Text> = ["1", "shift 2", "#5", "Thursday", "Fri.", "Sat am", "Sunday", "Friday (2)"]
-  [a, b, c, d] = picks.map(pick => names[Int(pick) % names.size]) else panic("there are four picks")
+  [a, b, c, d] = picks.map(pick => pick_from(names, pick)) else panic("there are four picks")
   for no in ["won't work", "are no good", "❌"] {
     for opening in ["", "Hi - ", "Thanks ", "Only ", "Either "] {
       for word in ["and", "or", "&"] {
@@ -403,8 +403,8 @@ test "a last no that may be for only part of its list decides nothing" (
 
 test "a refusal that may be asking for a shift decides nothing" (slots: Slots, pick: u8) {
   pairs: List<Text> = ["Friday Saturday", "Thu  Sun", "weekdays Saturday", "1 2", "4 9", "one two"]
-  pair = pairs[Int(pick) % pairs.size]
-  number = Int(pick) % 7 + 1
+  pair = pick_from(pairs, pick)
+  number = pick_number(7, pick)
   for refusal in ["No {number}", "NO {number} and 5", "Not {pair}", "I can't do {pair}"] {
     for frame in ["_ please", "_ pls!", "_, plz", "Please _", "Yes to 3. _ please"] {
       expect_undecided(offer_of(slots), frame.replace("_", refusal))

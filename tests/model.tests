@@ -2,7 +2,9 @@
 // comes from the spec's words, and uses none of the library's code.
 
 import /shifts { read_reply }
-import ./samples { Slot, clauses_set_aside, offer_of, outcome, share_an_hour, week }
+import ./helpers/outcomes { clauses_set_aside, outcome }
+import ./helpers/phrasing { pick_index }
+import ./helpers/samples { Slot, offer_of, share_an_hour, week }
 
 type Kind = yes | no | conditional | either_or | question | unknown
 type Style = Int where 0 <= it <= 3
@@ -146,7 +148,7 @@ test "a goodbye adds nothing, or holds up just the shifts that it names" (
 ) {
   if Int(day) < 5 { return }
   reply = drawn.first_items(3).filter(meant => meant.names().all(name => Int(name) < 5))
-  at = Int(position) % (reply.size + 1)
+  at = pick_index(reply.size + 1, position)
 
   // The goodbye may come between a number and the list that it would count.
   halves = [copy reply[..at], copy reply[at..]]

@@ -3,10 +3,9 @@
 
 import /shifts { read_reply }
 import /src/offer { Shift }
-import /src/reading { Reading }
-import /src/vocabulary { phrases }
-import ./jumbles { jumbles }
-import ./samples { Day, Hours, Slot, offer_of, outcome }
+import ./helpers/outcomes { needs_the_coordinator, outcome }
+import ./helpers/phrasing { jumbles, pick_from, pick_index, pick_phrase, pick_words }
+import ./helpers/samples { Day, Hours, Slot, offer_of }
 
 table Task | text: Str | other_name: Str {
   sorting  | "Sorting" | "tins"
@@ -36,9 +35,7 @@ fn clock(hour: Int) -> Text {
 fn Named.text(self) -> Text {
   var words = List<Text>()
   if @day is some(day) { words.push("on {day.date} Jan") }
-  if @task is some(task) {
-    words.push(if @order % 2 == 0 { task.text } else { task.other_name })
-  }
+  if @task is some(task) { words.push(pick_from([task.text, task.other_name], @order)) }
 
   if @hours is some(hours) {
     words.push(match @form {
@@ -49,7 +46,7 @@ fn Named.text(self) -> Text {
     })
   }
 
-  turn = Int(@order) / 2 % words.size
+  turn = pick_index(words.size, @order / 2)
   (words[turn..] + words[..turn]).join(" ")
 }
 
@@ -174,7 +171,7 @@ test "a time that's offered after a no to part of a day books no other day" (
   parts = [
     "DAY morning", "DAY pm", "the evening on DAY", "DAY at 9", "5pm on DAY", "DAY (10am-2pm)",
   ]
-  part = parts[Int(wording) % parts.size].replace("DAY", "Jan {day.date}")
+  part = pick_from(parts, wording).replace("DAY", "Jan {day.date}")
   for name in variants(Named { ..drawn, day: none, hours: drawn.hours else :morning }, jobs) {
     for refusal in ["Can't do _", "_ won't work", "Sorry, I'm busy _", "Not _?"] {
       for offer in [
@@ -211,7 +208,7 @@ test "nobody is booked at a time that they refused" (
   picks: List<u8>,
 ) {
   for name in variants(drawn, jobs) {
-    refusal = refusals[Int(wording) % refusals.size].replace("_", name.text())
+    refusal = pick_from(refusals, wording).replace("_", name.text())
     others: List<Text> = [
       "The rest are fine", "Yes to all", "Any", "Yes to 1", "Yes to sorting", "Fridays",
     ]
@@ -223,11 +220,6 @@ test "nobody is booked at a time that they refused" (
   }
 }
 
-fn needs_the_coordinator(reading: Reading) -> Bool {
-  not reading.set_aside.is_empty()
-    or reading.decisions.any(it => it.status is :conditional | :contradicted)
-}
-
 // Each task is cut from the reply itself, so that it matches and may straddle two known phrases.
 test "a reply that needs no coordinator is read the same whatever the tasks are called" (
   jobs: Jobs,
@@ -235,7 +227,7 @@ test "a reply that needs no coordinator is read the same whatever the tasks are 
   phrase: u16,
   cuts: [(u8, u8); 5],
 ) {
-  known = phrases.key_at(Int(phrase) % phrases.size)
+  known = pick_phrase(phrase)
   blank = offer_of(jobs.map(job => job.slot))
   replies =
     jumbles(picks.first_items(6)) + ["1 {known}", "{known} Friday", "Jan 15 {known}", "1 to 2"]
@@ -247,7 +239,7 @@ test "a reply that needs no coordinator is read the same whatever the tasks are 
     var named = copy blank
     for at, edit shift in named {
       (from, size) = cuts[at]
-      shift.task = words[Int(from) % (words.size + 1)..].first_items(Int(size) % 3 + 1).join(" ")
+      shift.task = pick_words(words, from, size)
       shift.other_names = words
     }
 

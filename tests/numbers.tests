@@ -1,6 +1,7 @@
 import /shifts { read_reply }
 import /src/reading { Unclear }
-import ./samples { outcome, shift_on, week }
+import ./helpers/outcomes { outcome }
+import ./helpers/samples { shift_on, week }
 
 fn by_number(reply: Str) -> Text { outcome(week(), reply) }
 

@@ -1,6 +1,6 @@
 import /shifts { read_reply, write_offer }
 import /src/offer { Shift }
-import ./samples { shift_on, week }
+import ./helpers/samples { shift_on, week }
 
 test "an offer numbers its shifts in the order given" {
   expect write_offer(week()) == """

@@ -2,8 +2,9 @@
 
 import /shifts { read_reply, write_offer }
 import /src/offer { Shift }
-import ./jumbles { jumbles }
-import ./samples { clauses_set_aside, long_week, outcome, shift_on }
+import ./helpers/outcomes { clauses_set_aside, outcome }
+import ./helpers/phrasing { jumbles, pick_from }
+import ./helpers/samples { long_week, shift_on }
 
 // Puts the offer's fourth line in place of "<4>", and so on.
 fn with_lines(shifts: [Shift], reply: Str) -> Text {
@@ -109,7 +110,7 @@ test "a ticked list books just the lines that were ticked yes" (
   picks: List<u8>,
 ) {
   frames = ["LINE TICK", "LINE - TICK", "LINE, TICK", "LINE (TICK)", "TICK LINE", "TICK: LINE"]
-  frame = frames[Int(style) % frames.size]
+  frame = pick_from(frames, style)
 
   var lines = List<Text>(), marks = ""
   for index, tick in ticks {

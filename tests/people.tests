@@ -1,7 +1,8 @@
 // A listed name that greets someone or signs the reply is a courtesy.
 
 import /shifts { read_reply }
-import ./samples { clauses_set_aside, long_week, outcome, shift_on }
+import ./helpers/outcomes { clauses_set_aside, outcome }
+import ./helpers/samples { long_week, shift_on }
 
 const people: List<Text> = ["Sarah", "Dave"]
 

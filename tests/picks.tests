@@ -1,6 +1,7 @@
 // Someone who offers a group and then picks from it means the same, however they name the pick.
 
-import ./samples { long_week, outcome }
+import ./helpers/outcomes { outcome }
+import ./helpers/samples { long_week }
 
 // Ways to name shifts of the long week, and the numbers that they stand for.
 table Group          | text: Str                       | numbers: Str {

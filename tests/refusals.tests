@@ -1,6 +1,7 @@
 // Some wordings look like a refusal, but may be asking for the shift.
 
-import ./samples { clauses_set_aside, long_week, outcome }
+import ./helpers/outcomes { clauses_set_aside, outcome }
+import ./helpers/samples { long_week }
 
 fn with_please(reply: Str) -> Text { outcome(long_week(), reply) }
 

@@ -1,6 +1,7 @@
 // Beside a yes to a day, "the rest" may be just the rest of that day.
 
-import ./samples { clauses_set_aside, long_week, outcome }
+import ./helpers/outcomes { clauses_set_aside, outcome }
+import ./helpers/samples { long_week }
 
 fn with_the_rest(reply: Str) -> Text { outcome(long_week(), reply) }
 

@@ -3,12 +3,13 @@
 import /shifts { read_reply }
 import /src/reading { Reading }
 import /src/vocabulary { phrases }
-import ./jumbles { jumbles }
-import ./samples { Slots, long_week, offer_of, outcome, share_an_hour }
+import ./helpers/outcomes { outcome }
+import ./helpers/phrasing { jumbles, pick_from, pick_number }
+import ./helpers/samples { Slots, long_week, numbers_up_to, offer_of, share_an_hour }
 
 // Each has the accepted shifts, and one shift from each of the choices.
 fn rosters(reading: Reading) -> List<List<Int>> {
-  numbers = List.filled_by(reading.decisions.size, index => index + 1)
+  numbers = numbers_up_to(reading.decisions.size)
 
   var found: List<List<Int>> = [numbers.filter(it => reading.decisions[it - 1].status is :accepted)]
   for choice in reading.choices {
@@ -36,7 +37,7 @@ test "no roster has two shifts at once, or one shift twice" (slots: Slots, picks
 }
 
 test "no roster has a shift that the reply objects to" (slots: Slots, picks: List<u8>, pick: u8) {
-  number = Int(pick) % slots.size + 1
+  number = pick_number(slots.size, pick)
   for jumble in jumbles(picks.first_items(6)) + ["Any", "Yes to all", "1 or {number}"] {
     for objection in [
       "Not {number}",
@@ -60,7 +61,7 @@ const either_ors: List<Text> = [
 ]
 
 test "no roster has both halves of an either-or" (slots: Slots, picks: List<u8>, a: u8, b: u8) {
-  (first, second) = (Int(a) % slots.size + 1, Int(b) % slots.size + 1)
+  (first, second) = (pick_number(slots.size, a), pick_number(slots.size, b))
   if first == second { return }
 
   for jumble in jumbles(picks.first_items(6)) + ["Yes to all", "Yes to {second} or 1"] {
@@ -82,8 +83,8 @@ test "no roster has two of the shifts after an any, whatever comes before it" (
   wording: [u8; 2],
 ) {
   anys = phrases.filter_map((phrase, words) => if words is [:any_one] { copy phrase } else { none })
-  any_one = anys[Int(wording[0]) % anys.size]
-  pause = pauses[Int(wording[1]) % pauses.size]
+  any_one = pick_from(anys, wording[0])
+  pause = pick_from(pauses, wording[1])
 
   openings: List<Text> = ["Not 3", "I can do 1", "1 and 2", "All but Friday", "No to the rest"]
   for opening in openings + jumbles(picks.first_items(5)) {
@@ -108,8 +109,8 @@ test "after a refusal, an any gives the choice that it gives after a comma" (
     "Neither 1 nor 2",
   ]
 
-  refusal = refusals[Int(wording[0]) % refusals.size]
-  pause = pauses[Int(wording[1]) % 4]
+  refusal = pick_from(refusals, wording[0])
+  pause = pick_from(pauses[..4], wording[1])
   for choice in [
     "any other day",
     "anything else",

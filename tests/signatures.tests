@@ -2,10 +2,9 @@
 
 import /shifts { read_reply }
 import /src/offer { Shift }
-import /src/reading { Reading }
-import /src/vocabulary { phrases }
-import ./jumbles { jumbles }
-import ./samples { Slots, long_week, offer_of, outcome }
+import ./helpers/outcomes { needs_the_coordinator, outcome, reading_of }
+import ./helpers/phrasing { jumbles, pick_from, pick_index, pick_phrase, pick_words }
+import ./helpers/samples { Slots, long_week, offer_of }
 
 const people: List<Text> = ["Mary", "Mary Jo", "Jo", "Zoë O'Neil", "Anne-Marie", "April", "Eve"]
 
@@ -16,8 +15,6 @@ const greetings: List<Text> = [
 ]
 
 const endings: List<Text> = ["", ".", " KISS", "\nKISS!", " 🙂", ", KISS :-)"]
-
-fn pick_from(choices: [Text], pick: u8) -> Text { choices[Int(pick) % choices.size] }
 
 test "a greeting and a signature are read as any other courtesy would be" (
   slots: Slots,
@@ -55,7 +52,7 @@ test "names that aren't in the reply make no difference" (
   phrase: u16,
   text: Text,
 ) {
-  known = phrases.key_at(Int(phrase) % phrases.size)
+  known = pick_phrase(phrase)
   names: List<Text> = ["Hi Sarah", "Friday Smith", "Bobby", "Bob Smith"]
   absent = names.filter(name => not text.lower_ascii().contains(name.lower_ascii())) + ["", " "]
   for jumble in jumbles(picks.first_items(6)) + [known, text] {
@@ -68,25 +65,18 @@ test "names that aren't in the reply make no difference" (
 // Each name is cut from the reply itself, so that it matches and may straddle two known phrases.
 fn names_cut_from(reply: Str, cuts: [(u8, u8)]) -> List<Text> {
   words = reply.replace(",", " ,").words().map(word => "{word}")
-  words + cuts.map(((from, size)) => {
-    words[Int(from) % (words.size + 1)..].first_items(Int(size) % 3 + 1).join(" ")
-  })
+  words + cuts.map(((from, size)) => pick_words(words, from, size))
 }
 
 test "the order of the names makes no difference" (picks: List<u8>, cuts: [(u8, u8); 8], turn: u8) {
   for jumble in jumbles(picks.first_items(6)) + ["I can do Friday"] {
     reply = "Hi Mary Jo Ann, {jumble}. Thanks, Jo Ann x"
     names = names_cut_from(reply, cuts) + ["Mary Jo Ann", "MARY JO", "Jo Ann"]
-    at = Int(turn) % names.size
+    at = pick_index(names.size, turn)
     for reordered in [names.reversed(), names[at..] + names[..at]] {
       expect read_reply(long_week(), reply, reordered) == read_reply(long_week(), reply, names)
     }
   }
-}
-
-fn needs_the_coordinator(reading: Reading) -> Bool {
-  not reading.set_aside.is_empty()
-    or reading.decisions.any(it => it.status is :conditional | :contradicted)
 }
 
 test "a name can only hold a reply that needed no coordinator, and only by naming a shift" (
@@ -95,7 +85,7 @@ test "a name can only hold a reply that needed no coordinator, and only by namin
   phrase: u16,
   cuts: [(u8, u8); 5],
 ) {
-  known = phrases.key_at(Int(phrase) % phrases.size)
+  known = pick_phrase(phrase)
   for jumble in jumbles(picks.first_items(6)) + ["1 {known}", "Friday. {known}", "{known}, 1"] {
     for reply in [jumble, "Hi {jumble}", "Thanks, {jumble} please eve"] {
       expect_same_or_held(offer_of(slots), reply, names_cut_from(reply, cuts))
@@ -104,10 +94,10 @@ test "a name can only hold a reply that needed no coordinator, and only by namin
 }
 
 fn expect_same_or_held(shifts: [Shift], reply: Str, names: [Text]) {
-  before = read_reply(shifts, reply) catch _ { panic("the offer is valid") }
+  before = reading_of(shifts, reply)
   if needs_the_coordinator(before) { return }
 
-  after = read_reply(shifts, reply, names) catch _ { panic("the offer is valid") }
+  after = reading_of(shifts, reply, names)
   is_held = after.set_aside.any(it => it.reason is :unknown_words)
     and not after.decisions.any(it => it.status is :accepted | :choice)
     and names.any(name => outcome(shifts, "Not {name}").has('N'))

@@ -2,7 +2,8 @@
 
 import /shifts { read_reply }
 import /src/offer { Shift }
-import ./samples { long_week, outcome, shift_on }
+import ./helpers/outcomes { outcome }
+import ./helpers/samples { long_week, shift_on }
 
 fn by_task(reply: Str) -> Text { outcome(long_week(), reply) }
 

@@ -1,6 +1,8 @@
 // A blank line in a typed list isn't a yes if another line was ticked.
 
-import ./samples { clauses_set_aside, long_week, outcome, verdict }
+import ./helpers/outcomes { clauses_set_aside, outcome, verdict }
+import ./helpers/phrasing { pick_from }
+import ./helpers/samples { long_week }
 
 test verdict {
   "Tue\nThu ✅\nFri\nSat"                          => "held"
@@ -66,7 +68,7 @@ test "a typed list with a blank line and a ticked one is held" (
   var lines = List<Text>()
   for at, drawn in ticks {
     tick = drawn else continue
-    lines.push(ticked(tick)[Int(styles[at]) % 6].replace("_", typed_lines[at][Int(form) % 4]))
+    lines.push(pick_from(ticked(tick), styles[at]).replace("_", pick_from(typed_lines[at], form)))
   }
 
   if not ticks.has(:blank) or not ticks.any(tick => tick is some(:yes | :no | :maybe)) { return }

@@ -1,7 +1,8 @@
 // A clock time names the shifts that start just then.
 
 import /src/offer { Shift }
-import ./samples { long_week, outcome, shift_on, verdict }
+import ./helpers/outcomes { outcome, verdict }
+import ./helpers/samples { long_week, shift_on }
 
 fn by_time(reply: Str) -> Text { outcome(long_week(), reply) }
 

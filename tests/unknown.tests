@@ -1,6 +1,7 @@
 // A clause with an unknown word holds up every yes, whichever shifts it seems to be about.
 
-import ./samples { clauses_set_aside, long_week, outcome }
+import ./helpers/outcomes { clauses_set_aside, outcome }
+import ./helpers/samples { long_week }
 
 fn with_an_unknown_word(reply: Str) -> (Text, List<Text>) {
   (outcome(long_week(), reply), clauses_set_aside(long_week(), reply))

@@ -1,7 +1,6 @@
-// Offers and helpers that several tests share.
+// Two sample offers, and the parts that tests draw others from.
 
 import time
-import /shifts { read_reply }
 import /src/offer { Shift }
 
 // A shift in January 2027, whose 14th is a Thursday.
@@ -69,45 +68,5 @@ fn hours_of(slot: Slot) -> Set<Int> {
   hours
 }
 
-// The clauses that go to the coordinator, as they were written.
-pub fn clauses_set_aside(shifts: [Shift], reply: Str, people: [Text] = []) -> List<Text> {
-  reading = read_reply(shifts, reply, people) catch _ { panic("the offer is valid") }
-  reading.set_aside.map(unclear => unclear.phrase)
-}
-
-// Has a mark for each shift, followed by the reason for each clause that was set aside. The marks
-// are Y for accepted, N for declined, E for a choice ("either"), C for conditional, X for
-// contradicted, ? for unclear and - for unanswered.
-pub fn outcome(shifts: [Shift], reply: Str, people: [Text] = []) -> Text {
-  reading = read_reply(shifts, reply, people) catch _ { panic("the offer is valid") }
-
-  var text = ""
-  for decision in reading.decisions {
-    text.add(match decision.status {
-      :accepted => "Y"
-      :declined => "N"
-      :choice => "E"
-      :conditional => "C"
-      :contradicted => "X"
-      :unclear => "?"
-      :unanswered => "-"
-    })
-  }
-
-  for unclear in reading.set_aside { text.add(" {unclear.reason}") }
-  text
-}
-
-// What Sarah, the coordinator, makes of Dave's reply to the long week. It's "held" if nothing is
-// accepted or left to pick, and a clause was set aside. Otherwise it has the marks of `outcome`,
-// and then the lists of choices.
-pub fn verdict(reply: Str) -> Text {
-  people: List<Text> = ["Sarah", "Dave"]
-  reading = read_reply(long_week(), reply, people) catch _ { panic("the offer is valid") }
-  marks = outcome(long_week(), reply, people)
-  if not reading.set_aside.is_empty() and not marks.has('Y') and not marks.has('E') {
-    return "held"
-  }
-
-  marks + reading.choices.map(choice => " {choice}").join("")
-}
+// The numbers of an offer's shifts.
+pub fn numbers_up_to(size: Size) -> List<Int> { List.filled_by(size, index => index + 1) }

@@ -1,0 +1,57 @@
+// Ways to sum up a reading, and to check one.
+
+import /shifts { read_reply }
+import /src/offer { Shift }
+import /src/reading { Reading }
+import ./samples { long_week }
+
+pub fn reading_of(shifts: [Shift], reply: Str, people: [Text] = []) -> Reading {
+  read_reply(shifts, reply, people) catch _ { panic("the offer is valid") }
+}
+
+// Has a mark for each shift, followed by the reason for each clause that was set aside. The marks
+// are Y for accepted, N for declined, E for a choice ("either"), C for conditional, X for
+// contradicted, ? for unclear and - for unanswered.
+pub fn outcome(shifts: [Shift], reply: Str, people: [Text] = []) -> Text {
+  reading = reading_of(shifts, reply, people)
+
+  var text = ""
+  for decision in reading.decisions {
+    text.add(match decision.status {
+      :accepted => "Y"
+      :declined => "N"
+      :choice => "E"
+      :conditional => "C"
+      :contradicted => "X"
+      :unclear => "?"
+      :unanswered => "-"
+    })
+  }
+
+  for unclear in reading.set_aside { text.add(" {unclear.reason}") }
+  text
+}
+
+// The clauses that go to the coordinator, as they were written.
+pub fn clauses_set_aside(shifts: [Shift], reply: Str, people: [Text] = []) -> List<Text> {
+  reading_of(shifts, reply, people).set_aside.map(unclear => unclear.phrase)
+}
+
+// What Sarah, the coordinator, makes of Dave's reply to the long week. It's "held" if nothing is
+// accepted or left to pick, and a clause was set aside. Otherwise it has the marks of `outcome`,
+// and then the lists of choices.
+pub fn verdict(reply: Str) -> Text {
+  people: List<Text> = ["Sarah", "Dave"]
+  reading = reading_of(long_week(), reply, people)
+  marks = outcome(long_week(), reply, people)
+  if not reading.set_aside.is_empty() and not marks.has('Y') and not marks.has('E') {
+    return "held"
+  }
+
+  marks + reading.choices.map(choice => " {choice}").join("")
+}
+
+pub fn needs_the_coordinator(reading: Reading) -> Bool {
+  not reading.set_aside.is_empty()
+    or reading.decisions.any(it => it.status is :conditional | :contradicted)
+}
