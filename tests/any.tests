@@ -2,7 +2,7 @@
 
 import /shifts { read_reply }
 import ./helpers/outcomes { verdict }
-import ./helpers/samples { long_week }
+import ./helpers/samples { long_week, sarah_and_dave }
 
 test verdict {
   "Can't do Friday - any other day is fine"          => "EENEE [1, 2, 4, 5]"
@@ -19,7 +19,7 @@ test verdict {
 }
 
 test "the refusal and the choice each keep their own words" {
-  reading = read_reply(long_week(), "Can't do Friday - any other day is fine", ["Sarah", "Dave"])
+  reading = read_reply(long_week(), "Can't do Friday - any other day is fine", sarah_and_dave)
   for index, decision in reading.decisions {
     expect decision.phrases
       == [if index == 2 { "Can't do Friday" } else { "any other day is fine" }]

@@ -1,10 +1,9 @@
 import /shifts { read_reply }
-import ./helpers/outcomes { outcome }
+import ./helpers/outcomes { outcome, thu_fri_thu_sat_sat }
 import ./helpers/samples { shift_on, week }
 
-fn either_or(reply: Str) -> Text { outcome(week(), reply) }
-
-test either_or {
+// An "or", an "either" or an "any" makes a choice.
+test thu_fri_thu_sat_sat {
   "1 or 2"                                => "EE---"
   "yes to 1/2"                            => "EE---"
   "I can do 1, 2, or Saturday"            => "EE-EE"
@@ -30,9 +29,8 @@ test either_or {
   "not 1, any is fine"                    => "NEEEE"
 }
 
-fn refusals(reply: Str) -> Text { outcome(week(), reply) }
-
-test refusals {
+// After a no, it refuses them all.
+test thu_fri_thu_sat_sat {
   "not 1 or 2"                      => "NN---"
   "yes 1, not Saturday, or Friday"  => "YN-NN"
   "neither 1 nor 2"                 => "NN---"
@@ -42,9 +40,8 @@ test refusals {
   "no, I can't do any"              => "NNNNN"
 }
 
-fn misleading(reply: Str) -> Text { outcome(week(), reply) }
-
-test misleading {
+// It isn't clear what the choice is between.
+test thu_fri_thu_sat_sat {
   "any 2"                           => "-?--- which_shift"
   "yes to 1 or"                     => "?---- ambiguous"
   "yes to 1, or not"                => "?---- ambiguous"
@@ -56,6 +53,7 @@ test misleading {
 
 fn choices_in(reply: Str) -> List<List<Int>> { read_reply(week(), reply).choices }
 
+// Each either-or has a list of its own.
 test choices_in {
   "1 and 2"                               => []
   "2 or 1. 4 or 5"                        => [[1, 2], [4, 5]]
@@ -133,7 +131,7 @@ test "if one of two overlapping yeses is in doubt, the other stands" {
 }
 
 // The "either" is about shifts that the reply has just named, and not about the rest of the offer.
-test misleading {
+test thu_fri_thu_sat_sat {
   "I can't do Friday and Saturday, but I can do one or the other" => "????? ambiguous"
   "Can't do 1 and 2, not both"                                    => "????? ambiguous"
   "Sunday or Monday, either is fine"                              => "????? not_offered ambiguous"

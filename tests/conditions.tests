@@ -1,5 +1,5 @@
 import /shifts { read_reply }
-import ./helpers/outcomes { outcome }
+import ./helpers/outcomes { outcome, thu_fri_thu_sat_sat, to_one_shift }
 import ./helpers/samples { shift_on, week }
 
 const example = "yes to 1 and 3, not Saturday, or Friday if it's mornings"
@@ -14,9 +14,8 @@ test "in the spec's example, a yes by number gives way to what's said about its 
   expect outcome(shifts, example) == "CNX"
 }
 
-fn conditional(reply: Str) -> Text { outcome(week(), reply) }
-
-test conditional {
+// A condition or a maybe books nothing that it covers.
+test thu_fri_thu_sat_sat {
   "2 if needed"                                  => "-C---"
   "yes to 1, 2 if I can get a ride"              => "YC---"
   "yes to 1 and 2 if you're short"               => "CC---"
@@ -40,9 +39,8 @@ test conditional {
   "3 and Friday if it's mornings"                => "-CC--"
 }
 
-fn unclear(reply: Str) -> Text { outcome(week(), reply) }
-
-test unclear {
+// It isn't clear what the condition is, or what it covers.
+test thu_fri_thu_sat_sat {
   "maybe"                              => "----- which_shift"
   "not Saturday except 4 if needed"    => "---?? ambiguous"
   "all but 2 if needed"                => "-?--- ambiguous"
@@ -55,8 +53,7 @@ test unclear {
   "If my car is fixed, I can do 2"     => "-?--- unknown_words"
 }
 
-fn to_one_shift(reply: Str) -> Text { outcome([shift_on(14, 9, 12)], reply) }
-
+// With no shifts named, it's about the only one.
 test to_one_shift {
   "probably"       => "C"
   "Yes, if needed" => "C"

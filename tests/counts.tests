@@ -1,11 +1,10 @@
 // A number may say how many shifts the next clause lists.
 
-import ./helpers/outcomes { clauses_set_aside, outcome }
+import ./helpers/outcomes { clauses_set_aside, tue_thu_fri_sat_sat }
 import ./helpers/samples { long_week }
 
-fn with_a_count(reply: Str) -> Text { outcome(long_week(), reply) }
-
-test with_a_count {
+// A lone number comes before a list of just that many.
+test tue_thu_fri_sat_sat {
   "I can do 2. Tuesday and Friday"                 => "???-- which_shift ambiguous"
   "I can do 2! Tuesday and Friday work"            => "???-- which_shift"
   "I can do 2; 1 and 3"                            => "???-- which_shift ambiguous"
@@ -27,7 +26,7 @@ test with_a_count {
 }
 
 // None of these has a lone number and then a list of just that many.
-test with_a_count {
+test tue_thu_fri_sat_sat {
   "I can do shift 2. Tuesday and Friday"   => "YYY--"
   "I can do #2. Tuesday and Friday"        => "YYY--"
   "I can do 4. Tuesday and Friday"         => "Y-YY-"

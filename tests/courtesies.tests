@@ -1,10 +1,9 @@
 import /src/vocabulary { greetings, phrases }
-import ./helpers/outcomes { outcome, verdict }
+import ./helpers/outcomes { outcome, tue_thu_fri_sat_sat, verdict }
 import ./helpers/samples { long_week, shift_on }
 
-fn with_all(reply: Str) -> Text { outcome(long_week(), reply) }
-
-test with_all {
+// An "all" beside a courtesy is only the shifts if something shows it.
+test tue_thu_fri_sat_sat {
   "Thanks, all!"                   => "----- unknown_words"
   "Thanks, all see you Saturday"   => "---?? unknown_words"
   "Hi all but 2"                   => "-?--- unknown_words"

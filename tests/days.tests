@@ -1,9 +1,8 @@
-import ./helpers/outcomes { clauses_set_aside, outcome }
-import ./helpers/samples { long_week, shift_on, week }
+import ./helpers/outcomes { outcome, thu_fri_thu_sat_sat, tue_thu_fri_sat_sat, with_clauses }
+import ./helpers/samples { shift_on }
 
-fn by_day(reply: Str) -> Text { outcome(week(), reply) }
-
-test by_day {
+// A day, a date or a part of the day names its shifts.
+test thu_fri_thu_sat_sat {
   "Friday"                                  => "-Y---"
   "yes to 1 and 3, not Saturday"            => "Y-YNN"
   "Thurs and Fri work for me"               => "YYY--"
@@ -26,9 +25,8 @@ test by_day {
   "yes Saturday. Can't do Saturday"         => "---XX"
 }
 
-fn misleading(reply: Str) -> Text { outcome(week(), reply) }
-
-test misleading {
+// Each of these would book a shift by mistake, if it were read a word at a time.
+test thu_fri_thu_sat_sat {
   "I work Saturday"                     => "---?? unknown_words"
   "Saturday - work"                     => "---?? unknown_words"
   "Saturday work"                       => "---?? ambiguous"
@@ -80,11 +78,8 @@ test from_ten_until {
   14, "yes 1, no afternoons" => "? which_shift"
 }
 
-fn with_am(reply: Str) -> (Text, List<Text>) {
-  (outcome(long_week(), reply), clauses_set_aside(long_week(), reply))
-}
-
-test with_am {
+// The "am" of "I am" isn't the morning.
+test with_clauses {
   "Sorry, I am on holiday"        => ("----- unknown_words", ["I am on holiday"])
   "Yes to 1. I am working Friday" => ("?-?-- unknown_words", ["I am working Friday"])
   "Am I needed on Friday?"        => ("--?-- unknown_words", ["Am I needed on Friday?"])
@@ -96,9 +91,7 @@ test with_am {
 }
 
 // A run of days reaches beyond those that it names.
-fn with_a_run(reply: Str) -> Text { outcome(long_week(), reply) }
-
-test with_a_run {
+test tue_thu_fri_sat_sat {
   "Weekdays are fine but I'm away Tuesday to Friday" => "???-- unknown_words"
   "Weekdays are fine but I'm away from Thursday"     => "???-- unknown_words"
   "Can't do the 14th - the 16th, the rest are fine"  => "????? unknown_words"
@@ -109,13 +102,14 @@ test with_a_run {
 }
 
 // A second name for a shift adds no other shift.
-test misleading {
+test thu_fri_thu_sat_sat {
   "I can do Friday, Jan 16 please" => "-?-?? which_shift"
   "1 (Friday)"                     => "??--- which_shift"
   "Saturday (2)"                   => "-?-?? which_shift"
 }
 
-test by_day {
+// Here the two names agree.
+test thu_fri_thu_sat_sat {
   "I can do Friday, Jan 15 please"     => "-Y---"
   "1 and 2 (Thursday am and Friday)"   => "YY---"
   "Friday (2) and Saturday don't work" => "-N-NN"
@@ -123,20 +117,22 @@ test by_day {
 }
 
 // The "mornings" may be all of them, and not just Thursday's.
-test misleading {
+test thu_fri_thu_sat_sat {
   "Can't do Thursday evening or mornings, the rest are fine" => "????Y which_shift"
 }
 
-test by_day {
+// Here they're both Thursday's.
+test thu_fri_thu_sat_sat {
   "Thursday mornings and evenings" => "Y-Y--"
 }
 
 // These add to the refusal, in spite of the "but".
-test misleading {
+test thu_fri_thu_sat_sat {
   "I'm away Thursday, but also Friday" => "N?N-- ambiguous"
   "I can't do Friday but Saturday too" => "-N-?? ambiguous"
 }
 
-test by_day {
+// This one has an answer of its own.
+test thu_fri_thu_sat_sat {
   "I can't do Friday but Saturday is fine too" => "-N-YY"
 }

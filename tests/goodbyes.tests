@@ -1,10 +1,9 @@
 import /shifts { read_reply }
-import ./helpers/outcomes { clauses_set_aside, outcome }
+import ./helpers/outcomes { clauses_set_aside, outcome, tue_thu_fri_sat_sat }
 import ./helpers/samples { long_week, shift_on }
 
-fn with_a_goodbye(reply: Str) -> Text { outcome(long_week(), reply) }
-
-test with_a_goodbye {
+// A goodbye adds nothing if one of its shifts is offered, and otherwise holds up just those.
+test tue_thu_fri_sat_sat {
   "I can do Saturday morning. See you Saturday!"     => "---Y-"
   "4 please, see you Saturday!"                      => "---Y-"
   "2 please. See you Saturday!"                      => "-Y-?? which_shift"
@@ -32,9 +31,8 @@ test with_a_goodbye {
   "Yes, see you Saturday"                            => "---?? which_shift which_shift"
 }
 
-fn with_no_day(reply: Str) -> Text { outcome(long_week(), reply) }
-
-test with_no_day {
+// With no shifts after it, it's just a courtesy.
+test tue_thu_fri_sat_sat {
   "Saturday, see you then"       => "---YY"
   "Saturday see you there"       => "---YY"
   "See you soon, 4 please"       => "---Y-"
@@ -46,9 +44,8 @@ test with_no_day {
   "4 please. See you 2"          => "-?-Y- which_shift"
 }
 
-fn misleading(reply: Str) -> Text { outcome(long_week(), reply) }
-
-test misleading {
+// A goodbye that can't be told apart from an answer is an unclear clause.
+test tue_thu_fri_sat_sat {
   "4 please. See you Saturday?"                   => "---?? question"
   "4 please. See you Saturday Bob"                => "---?? unknown_words"
   "4 please. See you Saturday if needed"          => "---?? which_shift"
@@ -70,6 +67,7 @@ expect read_reply(long_week(), "4 please. See you Saturday").decisions[3].phrase
 
 fn to_one_saturday(reply: Str) -> Text { outcome([shift_on(16, 9, 12)], reply) }
 
+// A goodbye isn't a yes, even to an offer of one shift.
 test to_one_saturday {
   "Yes, see you Saturday" => "Y"
   "ok see you Saturday"   => "Y"

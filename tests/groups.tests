@@ -1,9 +1,8 @@
-import ./helpers/outcomes { outcome }
-import ./helpers/samples { long_week, shift_on, week }
+import ./helpers/outcomes { outcome, thu_fri_thu_sat_sat, tue_thu_fri_sat_sat }
+import ./helpers/samples { shift_on, week }
 
-fn whole_groups(reply: Str) -> Text { outcome(week(), reply) }
-
-test whole_groups {
+// A word such as "all" or "the rest" stands for a group of shifts.
+test thu_fri_thu_sat_sat {
   "Hi all, I can do all of them"    => "YYYYY"
   "both Saturday shifts"            => "---YY"
   "1 and 2 both work"               => "YY---"
@@ -19,9 +18,8 @@ test whole_groups {
   "mornings only, not Thursday"     => "NYNY-"
 }
 
-fn exceptions(reply: Str) -> Text { outcome(week(), reply) }
-
-test exceptions {
+// An exception gets the opposite answer.
+test thu_fri_thu_sat_sat {
   "all but 2"                                => "YNYYY"
   "all but not 2"                            => "YNYYY"
   "yes to everything, except 2 and Saturday" => "YNYNN"
@@ -33,9 +31,8 @@ test exceptions {
   "not Saturday, except 4"                   => "---YN"
 }
 
-fn misleading(reply: Str) -> Text { outcome(week(), reply) }
-
-test misleading {
+// It isn't clear which shifts the group or the exception has.
+test thu_fri_thu_sat_sat {
   "both"                                   => "----- which_shift"
   "all 3"                                  => "--?-- which_shift"
   "can't do all of them"                   => "----- ambiguous"
@@ -54,9 +51,8 @@ test misleading {
 
 expect outcome([shift_on(14, 9, 12), shift_on(15, 9, 12)], "Both please") == "YY"
 
-fn with_a_pick(reply: Str) -> Text { outcome(long_week(), reply) }
-
-test with_a_pick {
+// A group is in doubt if the reply also picks just some of it.
+test tue_thu_fri_sat_sat {
   "I'm free Saturday. Put me down for Saturday morning" => "---?? which_shift"
   "I'm free weekdays. Put me down for Thursday"         => "???-- which_shift"
   "I'm free Saturday, Saturday morning"                 => "---?? which_shift"
@@ -75,21 +71,22 @@ test "a pick that reaches outside its group still narrows it" {
 }
 
 // These are about Saturday's other shifts.
-test misleading {
+test thu_fri_thu_sat_sat {
   "Can't do 4 but anything else on Saturday works" => "---?? which_shift"
   "Yes to 4, the rest on Saturday don't work"      => "---?? which_shift"
   "I can do the others on Saturday I think"        => "---?? which_shift"
 }
 
 // The answer at one end of a list may cover all of it.
-test misleading {
+test thu_fri_thu_sat_sat {
   "Yes to 1. 2 and the rest are no good"                 => "??--- ambiguous"
   "Friday and both Saturday shifts maybe"                => "-?-?? ambiguous"
   "Thursday, Friday, and both Saturday shifts if needed" => "????? ambiguous"
   "Maybe Friday and either 4 or 5"                       => "-?-?? ambiguous"
 }
 
-test whole_groups {
+// Here it does, whatever dots and brackets the list has.
+test thu_fri_thu_sat_sat {
   "Hi, 1) and Friday don't work"             => "NN---"
   "Thurs. and Friday don't work"             => "NNN--"
   "I can do Fri. and Saturday if needed"     => "-C-CC"
@@ -99,22 +96,24 @@ test whole_groups {
 }
 
 // A question stays one when the next clause is joined to it.
-test misleading {
+test thu_fri_thu_sat_sat {
   "Saturday? But except 4" => "---?? question"
   "If needed 2? But 3"     => "-??-- question"
 }
 
 // None of these refuses Friday.
-test misleading {
+test thu_fri_thu_sat_sat {
   "Not sure about anything except Friday" => "-?--- ambiguous"
   "Friday please Saturday doesn't work"   => "-?-?? ambiguous"
 }
 
-test misleading {
+// Nor does this book it.
+test thu_fri_thu_sat_sat {
   "Friday :( and Saturday is fine" => "-?-?? ambiguous"
 }
 
-test whole_groups {
+// Here the courtesy agrees with the answer.
+test thu_fri_thu_sat_sat {
   "Friday please and Saturday is fine" => "-Y-YY"
   "Can't do Friday sorry or Saturday"  => "-N-NN"
 }

@@ -1,9 +1,7 @@
-import ./helpers/outcomes { outcome }
-import ./helpers/samples { long_week }
+import ./helpers/outcomes { tue_thu_fri_sat_sat }
 
-fn with_a_plus(reply: Str) -> Text { outcome(long_week(), reply) }
-
-test with_a_plus {
+// A number after a plus may count guests, unless it carries on a list of numbers.
+test tue_thu_fri_sat_sat {
   "Friday +1"                 => "--?-- which_shift"
   "2 (+1)"                    => "-?--- which_shift"
   "1+3"                       => "Y-Y--"

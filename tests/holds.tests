@@ -1,13 +1,6 @@
 // A clause that's held is set aside once, for the first of its reasons, and holds up every yes.
 
-import ./helpers/outcomes { clauses_set_aside, outcome }
-import ./helpers/samples { long_week }
-
-const people: List<Text> = ["Sarah", "Dave"]
-
-fn with_clauses(reply: Str) -> (Text, List<Text>) {
-  (outcome(long_week(), reply, people), clauses_set_aside(long_week(), reply, people))
-}
+import ./helpers/outcomes { with_clauses }
 
 // Each has several reasons to be set aside.
 test with_clauses {

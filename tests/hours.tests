@@ -1,9 +1,8 @@
-import ./helpers/outcomes { clauses_set_aside, outcome }
+import ./helpers/outcomes { clauses_set_aside, tue_thu_fri_sat_sat }
 import ./helpers/samples { long_week }
 
-fn with_a_range(reply: Str) -> Text { outcome(long_week(), reply) }
-
-test with_a_range {
+// A range may be hours once the reply names a day or a time.
+test tue_thu_fri_sat_sat {
   "I can do 2-4 on Saturday"                 => "---?? not_offered"
   "Saturday is fine but I can't do 2-3"      => "---?? which_shift"
   "Friday is fine. I can do 2-4"             => "--?-- which_shift"

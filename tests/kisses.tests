@@ -1,11 +1,10 @@
 // Kisses at the end of a reply are a courtesy.
 
-import ./helpers/outcomes { clauses_set_aside, outcome }
+import ./helpers/outcomes { clauses_set_aside, outcome, tue_thu_fri_sat_sat }
 import ./helpers/samples { long_week, shift_on }
 
-fn with_kisses(reply: Str) -> Text { outcome(long_week(), reply) }
-
-test with_kisses {
+// They add nothing.
+test tue_thu_fri_sat_sat {
   "Put me down for Friday please x" => "--Y--"
   "3 pls XX"                        => "--Y--"
   "3 x"                             => "--Y--"
@@ -20,7 +19,7 @@ test with_kisses {
 }
 
 // A kiss settles nothing that was in doubt.
-test with_kisses {
+test tue_thu_fri_sat_sat {
   "Friday? x"     => "--?-- question"
   "Friday x?"     => "--?-- question"
   "Thanks, all x" => "----- unknown_words"
@@ -28,7 +27,7 @@ test with_kisses {
 }
 
 // Any other x is an unknown word.
-test with_kisses {
+test tue_thu_fri_sat_sat {
   "x Friday"        => "--?-- unknown_words"
   "2 x Friday"      => "-??-- unknown_words"
   "Friday x thanks" => "--?-- unknown_words"
@@ -38,7 +37,7 @@ test with_kisses {
 }
 
 // In a ticked list, a single x may be a cross.
-test with_kisses {
+test tue_thu_fri_sat_sat {
   "1 ✅\n2 x"                         => "??--- unknown_words"
   "1) y\n2) X."                       => "??--- unknown_words"
   "1 (yes) 2 (x)"                     => "??--- unknown_words"

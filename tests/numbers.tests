@@ -1,11 +1,10 @@
 import /shifts { read_reply }
 import /src/reading { Unclear }
-import ./helpers/outcomes { outcome }
+import ./helpers/outcomes { outcome, thu_fri_thu_sat_sat, to_one_shift }
 import ./helpers/samples { shift_on, week }
 
-fn by_number(reply: Str) -> Text { outcome(week(), reply) }
-
-test by_number {
+// A number names its shift, and is a yes unless something says otherwise.
+test thu_fri_thu_sat_sat {
   ""                          => "-----"
   "Hi, thanks!"               => "-----"
   "yes to 1 and 3"            => "Y-Y--"
@@ -31,9 +30,7 @@ test by_number {
 }
 
 // Each of these would book a shift by mistake, if it were read a word at a time.
-fn misleading(reply: Str) -> Text { outcome(week(), reply) }
-
-test misleading {
+test thu_fri_thu_sat_sat {
   "yes"                         => "----- which_shift"
   "yes to 1 and 6"              => "?---- not_offered"
   "yes to 4-6"                  => "---?? not_offered"
@@ -65,9 +62,8 @@ test misleading {
   "I can do 1.30"               => "----- not_offered"
 }
 
-fn beside_an_unclear_clause(reply: Str) -> Text { outcome(week(), reply) }
-
-test beside_an_unclear_clause {
+// An unclear clause holds up every yes, unless it's plainly about other shifts.
+test thu_fri_thu_sat_sat {
   "yes to 1, 2 is my birthday"            => "??--- unknown_words"
   "yes to 1. 2 is indoors?"               => "??--- unknown_words"
   "yes to 1. 2 is ok?"                    => "Y?--- question"
@@ -87,8 +83,7 @@ test beside_an_unclear_clause {
   "yes to 1, not 2 and tomorow"           => "??--- unknown_words"
 }
 
-fn to_one_shift(reply: Str) -> Text { outcome([shift_on(14, 9, 12)], reply) }
-
+// A plain answer is about the only shift.
 test to_one_shift {
   "Yes!"                      => "Y"
   "👍"                        => "Y"
@@ -107,7 +102,7 @@ test "the coordinator gets the volunteer's own words" {
 test "a reply can't be read against a bad offer" { expect read_reply([], "yes") fails :no_shifts }
 
 // The first number says how many shifts, and not which.
-test misleading {
+test thu_fri_thu_sat_sat {
   "I can do two, Thursday and Saturday" => "????? which_shift"
   "I can do 2: 1 and 3"                 => "???-- which_shift"
   "I can do 2, 1 and 3"                 => "???-- which_shift"
@@ -116,14 +111,15 @@ test misleading {
   "I can do one or two"                 => "??--- which_shift"
 }
 
-test by_number {
+// Here it can't be a count.
+test thu_fri_thu_sat_sat {
   "I can do 2, 3 and 5" => "-YY-Y"
   "I can do 4, 1 and 3" => "Y-YY-"
   "1, Thursday morning" => "Y----"
 }
 
 // Thursday the 14th is shift 1, and Saturday the 16th is 4 and 5.
-test misleading {
+test thu_fri_thu_sat_sat {
   "Can't do 14 and 15 Jan, the rest are fine" => "????? which_shift"
   "Can't do 1/16, the rest are fine"          => "????? which_shift"
   "Yes to 4. Away 16"                         => "---?- which_shift"
@@ -144,7 +140,7 @@ test early_in_the_month {
 }
 
 // A correction takes back a yes, even if its own shifts can't be found.
-test beside_an_unclear_clause {
+test thu_fri_thu_sat_sat {
   "Yes to Friday, sorry, Sunday"         => "-?--- ambiguous"
   "Yes to 5, sorry I can do 1 on Friday" => "??--? ambiguous"
   "Yes to 1, sorry, yes, 2"              => "??--- ambiguous ambiguous"

@@ -4,7 +4,7 @@ import /shifts { read_reply, write_offer }
 import /src/offer { Shift }
 import ./helpers/outcomes { clauses_set_aside, outcome }
 import ./helpers/phrasing { jumbles, pick_from }
-import ./helpers/samples { long_week, shift_on }
+import ./helpers/samples { long_week, sarah_and_dave, shift_on }
 
 // Puts the offer's fourth line in place of "<4>", and so on.
 fn with_lines(shifts: [Shift], reply: Str) -> Text {
@@ -77,9 +77,8 @@ test "the coordinator gets an unticked line as it was written" {
 
 test "a yes before a pasted line or a please after it ticks it, though it wouldn't a typed one" {
   reply = with_lines(long_week(), each("Yes to <1>\n<3>", "<1> please\n<3>"))
-  expect outcome(long_week(), reply, ["Sarah", "Dave"]) == "?-?-- ambiguous"
-  expect clauses_set_aside(long_week(), reply, ["Sarah", "Dave"])
-    == ["3) Fri 15 Jan 9am-12pm Packing"]
+  expect outcome(long_week(), reply, sarah_and_dave) == "?-?-- ambiguous"
+  expect clauses_set_aside(long_week(), reply, sarah_and_dave) == ["3) Fri 15 Jan 9am-12pm Packing"]
 }
 
 const awkward_tasks: List<Text> = [

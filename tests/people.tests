@@ -2,13 +2,13 @@
 
 import /shifts { read_reply }
 import ./helpers/outcomes { clauses_set_aside, outcome }
-import ./helpers/samples { long_week, shift_on }
+import ./helpers/samples { long_week, sarah_and_dave, shift_on }
 
-const people: List<Text> = ["Sarah", "Dave"]
+fn with_names(reply: Str) -> Text { outcome(long_week(), reply, sarah_and_dave) }
 
-fn with_names(reply: Str) -> Text { outcome(long_week(), reply, people) }
-
-fn confirmation_of(reply: Str) -> Text { read_reply(long_week(), reply, people).confirmation }
+fn confirmation_of(reply: Str) -> Text {
+  read_reply(long_week(), reply, sarah_and_dave).confirmation
+}
 
 test "a greeting or a signature leaves the confirmation as it was" {
   reply = each(
@@ -76,12 +76,12 @@ test "a name that neither greets nor signs is read as it is with no list" {
     "Friday, not Dave",
   )
 
-  expect read_reply(long_week(), reply, people) == read_reply(long_week(), reply)
+  expect read_reply(long_week(), reply, sarah_and_dave) == read_reply(long_week(), reply)
   expect with_names(reply).contains("unknown_words")
 }
 
 expect with_names("Hi Sarah, I can do Thursday. Bob") == "-?--- unknown_words"
-expect clauses_set_aside(long_week(), "Hi Sarah, I can do Thursday. Bob", people) == ["Bob"]
+expect clauses_set_aside(long_week(), "Hi Sarah, I can do Thursday. Bob", sarah_and_dave) == ["Bob"]
 expect outcome(long_week(), "Hi Sarah, I can do Thursday") == "-?--- unknown_words"
 expect clauses_set_aside(long_week(), "Hi Sarah, I can do Thursday") == ["Hi Sarah"]
 

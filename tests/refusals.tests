@@ -1,11 +1,10 @@
 // Some wordings look like a refusal, but may be asking for the shift.
 
-import ./helpers/outcomes { clauses_set_aside, outcome }
+import ./helpers/outcomes { clauses_set_aside, tue_thu_fri_sat_sat }
 import ./helpers/samples { long_week }
 
-fn with_please(reply: Str) -> Text { outcome(long_week(), reply) }
-
-test with_please {
+// With a "please", a dot or a comma may be missing.
+test tue_thu_fri_sat_sat {
   "No 2 please"                  => "-?--- ambiguous"
   "No 2, pls"                    => "-?--- ambiguous"
   "Please, no 2"                 => "-?--- ambiguous"
@@ -17,7 +16,8 @@ test with_please {
   "Yes to 1. No 9 please"        => "?---- ambiguous"
 }
 
-test with_please {
+// There's no "please", or nothing is missing.
+test tue_thu_fri_sat_sat {
   "No 2"                          => "-N---"
   "No 2 thanks"                   => "-N---"
   "Not 2 please"                  => "-N---"
@@ -30,9 +30,8 @@ test with_please {
   "Friday Saturday please"        => "--YYY"
 }
 
-fn with_n(reply: Str) -> Text { outcome(long_week(), reply) }
-
-test with_n {
+// An "n" between two names may be an "and".
+test tue_thu_fri_sat_sat {
   "I can do Fri n Sat"           => "--??? unknown_words"
   "I can do Fri. n Sat"          => "--??? unknown_words"
   "Yes to 1. Friday N' the 16th" => "?-??? unknown_words"
@@ -40,7 +39,8 @@ test with_n {
   "1 n 2 n"                      => "??--- unknown_words"
 }
 
-test with_n {
+// A "y" or some punctuation shows that it's a no.
+test tue_thu_fri_sat_sat {
   "1 n 2 y"       => "NY---"
   "Y 1 n 2"       => "YN---"
   "1 n, 2 n"      => "NN---"

@@ -1,11 +1,10 @@
 // Beside a yes to a day, "the rest" may be just the rest of that day.
 
-import ./helpers/outcomes { clauses_set_aside, outcome }
+import ./helpers/outcomes { clauses_set_aside, tue_thu_fri_sat_sat }
 import ./helpers/samples { long_week }
 
-fn with_the_rest(reply: Str) -> Text { outcome(long_week(), reply) }
-
-test with_the_rest {
+// Beside a yes to a day, "the rest" may be just the rest of that day.
+test tue_thu_fri_sat_sat {
   "On Saturday, I can't do 4 but the others are fine" => "---N? ambiguous"
   "Saturday, not 4, any other is fine"                => "---N? ambiguous"
   "The rest are fine. Yes to the 16th, but not 4"     => "---N? ambiguous"
@@ -15,7 +14,7 @@ test with_the_rest {
 }
 
 // None of these says yes both to a day and to the rest.
-test with_the_rest {
+test tue_thu_fri_sat_sat {
   "Can't do Saturday morning, the rest are fine" => "YYYNY"
   "Yes to Tuesday, no to the rest"               => "YNNNN"
   "Yes to Tuesday, the rest if needed"           => "YCCCC"

@@ -2,12 +2,11 @@
 
 import /shifts { read_reply }
 import /src/offer { Shift }
-import ./helpers/outcomes { outcome }
+import ./helpers/outcomes { outcome, tue_thu_fri_sat_sat }
 import ./helpers/samples { long_week, shift_on }
 
-fn by_task(reply: Str) -> Text { outcome(long_week(), reply) }
-
-test by_task {
+// A task names shifts wherever a day can.
+test tue_thu_fri_sat_sat {
   "Front desk please"                 => "Y----"
   "Tuesday. Front desk please"        => "Y----"
   "Happy to do packing on Friday"     => "--Y--"
@@ -33,7 +32,7 @@ test by_task {
 }
 
 // The name fits no shift, or several.
-test by_task {
+test tue_thu_fri_sat_sat {
   "Packing on Saturday"               => "--??? not_offered"
   "Yes to 1. Not packing on Saturday" => "?-??? not_offered"
   "2 packing"                         => "-??-- not_offered"
@@ -45,9 +44,8 @@ test by_task {
   "Sorting both"                      => "-?--? which_shift"
 }
 
-fn misleading(reply: Str) -> Text { outcome(long_week(), reply) }
-
-test misleading {
+// Each of these would book a shift by mistake, if it were read a word at a time.
+test tue_thu_fri_sat_sat {
   "Desk please"                          => "----- unknown_words"
   "Front\ndesk"                          => "----- unknown_words unknown_words"
   "I can do 2 sorting shifts"            => "-?--? which_shift"
@@ -119,10 +117,8 @@ test "a yes to the tasks of shifts that overlap is a choice" {
   expect read_reply(shifts, "Sorting and packing").choices == [[1, 2]]
 }
 
-fn beside_another_offer(reply: Str) -> Text { outcome(long_week(), reply) }
-
 // The task may narrow the other offer.
-test beside_another_offer {
+test tue_thu_fri_sat_sat {
   "Thursday. Packing please"                 => "-??-- ambiguous"
   "Packing please. Thursday"                 => "-??-- ambiguous"
   "Monday. Packing please"                   => "--?-- not_offered ambiguous"
@@ -138,7 +134,8 @@ test beside_another_offer {
   "Not 1. Yes to Thursday. Yes to packing"   => "N??-- ambiguous"
 }
 
-test beside_another_offer {
+// Here it narrows nothing.
+test tue_thu_fri_sat_sat {
   "Front desk please. Packing if needed"      => "Y-C--"
   "Packing please. Can't do Thursday"         => "-NY--"
   "Packing please. Can't do Monday"           => "--Y-- not_offered"
@@ -150,9 +147,8 @@ test beside_another_offer {
   "Thursday. 3 packing"                       => "-YY--"
 }
 
-fn in_a_list(reply: Str) -> Text { outcome(long_week(), reply) }
-
-test in_a_list {
+// In a list, a task may go with the other days too.
+test tue_thu_fri_sat_sat {
   "Sorting on Thursday and Saturday"           => "-?-?? which_shift"
   "Saturday and Thursday sorting"              => "-?-?? which_shift"
   "No sorting on Thursday or Saturday"         => "-?-?? which_shift"
@@ -169,9 +165,8 @@ test in_a_list {
   "No front desk or Saturday sorting"          => "N---N"
 }
 
-fn as_a_second_name(reply: Str) -> Text { outcome(long_week(), reply) }
-
-test as_a_second_name {
+// A task as a second name has to fit all that the first one names.
+test tue_thu_fri_sat_sat {
   "3 (packing)"                      => "--Y--"
   "Packing (3)"                      => "--Y--"
   "2 (sorting)"                      => "-Y---"
@@ -189,9 +184,8 @@ test as_a_second_name {
   "Tuesday and Friday (packing)"     => "?-?-- which_shift"
 }
 
-fn like_a_day(reply: Str) -> Text { outcome(long_week(), reply) }
-
-test like_a_day {
+// A task is read as a day is in a goodbye, a question or a count.
+test tue_thu_fri_sat_sat {
   "5 please. See you on the sorting shift"            => "----Y"
   "4 please. See you on Saturday sorting"             => "---Y? which_shift"
   "4 please. See you on Saturday packing"             => "---?- not_offered"

@@ -2,7 +2,7 @@
 
 import ./helpers/outcomes { clauses_set_aside, outcome, verdict }
 import ./helpers/phrasing { pick_from }
-import ./helpers/samples { long_week }
+import ./helpers/samples { long_week, sarah_and_dave }
 
 test verdict {
   "Tue\nThu ✅\nFri\nSat"                          => "held"
@@ -38,8 +38,8 @@ test verdict {
 
 test "the coordinator gets a blank line, and a cross on another still stands" {
   reply = "Tue ✅\nThu ❌\nFri"
-  expect outcome(long_week(), reply, ["Sarah", "Dave"]) == "?N?-- ambiguous"
-  expect clauses_set_aside(long_week(), reply, ["Sarah", "Dave"]) == ["Fri"]
+  expect outcome(long_week(), reply, sarah_and_dave) == "?N?-- ambiguous"
+  expect clauses_set_aside(long_week(), reply, sarah_and_dave) == ["Fri"]
 }
 
 type Tick = blank | yes | no | maybe

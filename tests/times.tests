@@ -1,12 +1,11 @@
 // A clock time names the shifts that start just then.
 
 import /src/offer { Shift }
-import ./helpers/outcomes { outcome, verdict }
+import ./helpers/outcomes { outcome, tue_thu_fri_sat_sat, verdict }
 import ./helpers/samples { long_week, shift_on }
 
-fn by_time(reply: Str) -> Text { outcome(long_week(), reply) }
-
-test by_time {
+// A time names shifts wherever a day can.
+test tue_thu_fri_sat_sat {
   "Sat 9am"                              => "---Y-"
   "Sat. 9 a.m. please"                   => "---Y-"
   "Saturday 9-12"                        => "---Y-"
@@ -36,9 +35,8 @@ test by_time {
   "Yes to 1. 1pm?"                       => "Y---? question"
 }
 
-fn held(reply: Str) -> Text { outcome(long_week(), reply) }
-
-test held {
+// The time fits no shift or several, may go with another day, or isn't understood.
+test tue_thu_fri_sat_sat {
   "Yes to 1. Saturday 10am"      => "?--?? not_offered"
   "Yes to 1. Not 10am"           => "?---- not_offered"
   "4 please. See you at 10am"    => "---?- not_offered"
@@ -57,7 +55,7 @@ test held {
 }
 
 // These aren't read as times.
-test by_time {
+test tue_thu_fri_sat_sat {
   "1-4"                    => "????- which_shift"
   "2-4"                    => "-YYY-"
   "2-4, not front desk"    => "NYYY-"
@@ -105,14 +103,15 @@ test "the words of a name may come in any order" {
 }
 
 // A number beside a time may be an hour.
-test held {
+test tue_thu_fri_sat_sat {
   "Saturday at 9 or 1"                   => "?--?- which_shift"
   "Saturday 9am and 1"                   => "?--?- which_shift"
   "Can't do 1 or 5pm, the rest are fine" => "????? which_shift"
   "Can't do 9am+, the rest are fine"     => "????? unknown_words"
 }
 
-test by_time {
+// Here it can't be one.
+test tue_thu_fri_sat_sat {
   "1 and Saturday 9am"        => "Y--Y-"
   "Saturday 9am and 2"        => "-Y-Y-"
   "Saturday at 9 and shift 1" => "Y--Y-"

@@ -3,7 +3,7 @@
 import /shifts { read_reply }
 import /src/offer { Shift }
 import /src/reading { Reading }
-import ./samples { long_week }
+import ./samples { long_week, sarah_and_dave, shift_on, week }
 
 pub fn reading_of(shifts: [Shift], reply: Str, people: [Text] = []) -> Reading {
   read_reply(shifts, reply, people) catch _ { panic("the offer is valid") }
@@ -32,18 +32,31 @@ pub fn outcome(shifts: [Shift], reply: Str, people: [Text] = []) -> Text {
   text
 }
 
+// The outcomes on week() and long_week(), for tables of replies. Each is named for the days of its
+// five shifts, so the name of a table says what its marks stand for.
+pub fn thu_fri_thu_sat_sat(reply: Str) -> Text { outcome(week(), reply) }
+pub fn tue_thu_fri_sat_sat(reply: Str) -> Text { outcome(long_week(), reply) }
+
+pub fn to_one_shift(reply: Str) -> Text { outcome([shift_on(14, 9, 12)], reply) }
+
 // The clauses that go to the coordinator, as they were written.
 pub fn clauses_set_aside(shifts: [Shift], reply: Str, people: [Text] = []) -> List<Text> {
   reading_of(shifts, reply, people).set_aside.map(unclear => unclear.phrase)
 }
 
-// What Sarah, the coordinator, makes of Dave's reply to the long week. It's "held" if nothing is
+// The outcome on the long week, and the clauses that were set aside. The reply has to be read the
+// same with Sarah and Dave listed.
+pub fn with_clauses(reply: Str) -> (Text, List<Text>) {
+  expect reading_of(long_week(), reply, sarah_and_dave) == reading_of(long_week(), reply)
+  (outcome(long_week(), reply), clauses_set_aside(long_week(), reply))
+}
+
+// What Sarah makes of Dave's reply to the long week. It's "held" if nothing is
 // accepted or left to pick, and a clause was set aside. Otherwise it has the marks of `outcome`,
 // and then the lists of choices.
 pub fn verdict(reply: Str) -> Text {
-  people: List<Text> = ["Sarah", "Dave"]
-  reading = reading_of(long_week(), reply, people)
-  marks = outcome(long_week(), reply, people)
+  reading = reading_of(long_week(), reply, sarah_and_dave)
+  marks = outcome(long_week(), reply, sarah_and_dave)
   if not reading.set_aside.is_empty() and not marks.has('Y') and not marks.has('E') {
     return "held"
   }

@@ -31,6 +31,9 @@ pub fn long_week() -> List<Shift> {
   ]
 }
 
+// The coordinator and the volunteer.
+pub const sarah_and_dave: List<Text> = ["Sarah", "Dave"]
+
 // Drawn offers have few days and hours, so that their shifts often overlap.
 pub table Day   | date: Int | weekday: Str {
   thursday      | 14        | "Thursday"
