@@ -3,9 +3,9 @@
 
 import /shifts { read_reply }
 import /src/offer { Shift }
-import ./helpers/outcomes { needs_the_coordinator, outcome }
-import ./helpers/phrasing { jumbles, pick_from, pick_index, pick_phrase, pick_words }
-import ./helpers/samples { Day, Hours, Slot, offer_of }
+import /tests/helpers/outcomes { needs_the_coordinator, outcome }
+import /tests/helpers/phrasing { jumbles, pick_from, pick_index, pick_phrase, pick_words }
+import /tests/helpers/samples { Day, Hours, Slot, offer_of }
 
 table Task | text: Str | other_name: Str {
   sorting  | "Sorting" | "tins"

@@ -1,9 +1,9 @@
 // Rule 3 on jumbles: a shift stays unanswered unless some word could be about it. What a word could
 // be about is worked out here from the text, with none of the library's code.
 
-import ./helpers/outcomes { outcome }
-import ./helpers/phrasing { jumbles }
-import ./helpers/samples { Slot, Slots, offer_of }
+import /tests/helpers/outcomes { outcome }
+import /tests/helpers/phrasing { jumbles }
+import /tests/helpers/samples { Slot, Slots, offer_of }
 
 const any_shift: List<Text> = ["either", "all", "both", "rest", "none"]
 const refusals: List<Text> = ["no", "not", "won't"]

@@ -3,9 +3,9 @@
 import /shifts { read_reply }
 import /src/reading { Reading }
 import /src/vocabulary { phrases }
-import ./helpers/outcomes { outcome }
-import ./helpers/phrasing { jumbles, pick_from, pick_number }
-import ./helpers/samples { Slots, long_week, numbers_up_to, offer_of, share_an_hour }
+import /tests/helpers/outcomes { outcome }
+import /tests/helpers/phrasing { jumbles, pick_from, pick_number }
+import /tests/helpers/samples { Slots, long_week, numbers_up_to, offer_of, share_an_hour }
 
 // Each has the accepted shifts, and one shift from each of the choices.
 fn rosters(reading: Reading) -> List<List<Int>> {

@@ -2,9 +2,9 @@
 // comes from the spec's words, and uses none of the library's code.
 
 import /shifts { read_reply }
-import ./helpers/outcomes { clauses_set_aside, outcome }
-import ./helpers/phrasing { pick_index }
-import ./helpers/samples { Slot, offer_of, share_an_hour, week }
+import /tests/helpers/outcomes { clauses_set_aside, outcome }
+import /tests/helpers/phrasing { pick_index }
+import /tests/helpers/samples { Slot, offer_of, share_an_hour, week }
 
 type Kind = yes | no | conditional | either_or | question | unknown
 type Style = Int where 0 <= it <= 3

@@ -1,3 +1,5 @@
+// An "all" may address the readers of a reply, and not mean its shifts.
+
 import /src/vocabulary { greetings, phrases }
 import ./helpers/outcomes { outcome, tue_thu_fri_sat_sat, verdict }
 import ./helpers/samples { long_week, shift_on }
@@ -42,7 +44,7 @@ test "an all between two courtesies books nothing" {
   }
 }
 
-// An "all" may be the readers, and not the shifts.
+// Here it may be the readers.
 test verdict {
   "Thanks so much all 👍"                            => "held"
   "Thanks, all 👍"                                   => "held"
