@@ -1,6 +1,6 @@
 // Kisses at the end of a reply are a courtesy.
 
-import ./helpers/outcomes { clauses_set_aside, outcome, tue_thu_fri_sat_sat }
+import ./helpers/outcomes { clauses_set_aside, outcome, pasted, tue_thu_fri_sat_sat }
 import ./helpers/samples { long_week, shift_on }
 
 // They add nothing.
@@ -51,6 +51,13 @@ test tue_thu_fri_sat_sat {
   "1 works, also 2 x"                 => "YY---"
   "Yes to 1, 2 x"                     => "YY---"
   "Not 1 I can do 2 x"                => "NY---"
+}
+
+// An x beside one of several lines may be a tick or a cross, and not a kiss.
+test pasted {
+  "<4> x"       => "---Y-"
+  "<2>\n<4>\nx" => "-Y-Y-"
+  "<2>\n<4> x"  => "-?-?- unknown_words"
 }
 
 expect clauses_set_aside(long_week(), "Friday. Bob x") == ["Bob x"]

@@ -3,7 +3,7 @@
 import /shifts { read_reply }
 import /src/offer { Shift }
 import /src/reading { Reading }
-import ./samples { long_week, sarah_and_dave, shift_on, week }
+import ./samples { long_week, sarah_and_dave, shift_on, week, with_lines }
 
 pub fn reading_of(shifts: [Shift], reply: Str, people: [Text] = []) -> Reading {
   read_reply(shifts, reply, people) catch _ { panic("the offer is valid") }
@@ -50,6 +50,9 @@ pub fn with_clauses(reply: Str) -> (Text, List<Text>) {
   expect reading_of(long_week(), reply, sarah_and_dave) == reading_of(long_week(), reply)
   (outcome(long_week(), reply), clauses_set_aside(long_week(), reply))
 }
+
+// The outcome on the long week, for a reply that has "<4>" for the offer's fourth line, and so on.
+pub fn pasted(reply: Str) -> Text { outcome(long_week(), with_lines(long_week(), reply)) }
 
 // What Sarah makes of Dave's reply to the long week. It's "held" if nothing is
 // accepted or left to pick, and a clause was set aside. Otherwise it has the marks of `outcome`,

@@ -1,6 +1,7 @@
 // Two sample offers, and the parts that tests draw others from.
 
 import time
+import /shifts { write_offer }
 import /src/offer { Shift }
 
 // A shift in January 2027, whose 14th is a Thursday.
@@ -73,3 +74,12 @@ fn hours_of(slot: Slot) -> Set<Int> {
 
 // The numbers of an offer's shifts.
 pub fn numbers_up_to(size: Size) -> List<Int> { List.filled_by(size, index => index + 1) }
+
+// Puts the offer's fourth line in place of "<4>", and so on.
+pub fn with_lines(shifts: [Shift], reply: Str) -> Text {
+  lines = (write_offer(shifts) catch _ { panic("the offer is valid") }).lines().map(it => "{it}")
+
+  var text = "{reply}"
+  for number in 1..=shifts.size { text = text.replace("<{number}>", lines[number]) }
+  text
+}
