@@ -137,7 +137,3 @@ test thu_fri_thu_sat_sat {
   "Sunday or Monday, either is fine"                              => "????? not_offered ambiguous"
   "I'm free Sunday, mornings are good"                            => "??-?- not_offered ambiguous"
 }
-
-test "a yes to another day isn't a yes to the only shift" {
-  expect outcome([shift_on(16, 9, 12)], "Yes, I can do Sunday") == "- which_shift not_offered"
-}

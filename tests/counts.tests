@@ -1,9 +1,33 @@
-// A number may say how many shifts the next clause lists.
+// A number may say how many shifts, and not which.
 
-import ./helpers/outcomes { clauses_set_aside, tue_thu_fri_sat_sat }
+import ./helpers/outcomes { clauses_set_aside, thu_fri_thu_sat_sat, tue_thu_fri_sat_sat }
 import ./helpers/samples { long_week }
 
-// A lone number comes before a list of just that many.
+// A number may be a count with no list after it.
+test thu_fri_thu_sat_sat {
+  "I can do 2 shifts"   => "-?--- which_shift"
+  "I can do two"        => "-?--- which_shift"
+  "yes to 1 and 2, one" => "??--- which_shift"
+}
+
+// The first number says how many shifts, and not which.
+test thu_fri_thu_sat_sat {
+  "I can do two, Thursday and Saturday" => "????? which_shift"
+  "I can do 2: 1 and 3"                 => "???-- which_shift"
+  "I can do 2, 1 and 3"                 => "???-- which_shift"
+  "I can only do 1, Friday"             => "??--- which_shift"
+  "Friday and Saturday, 1 only"         => "??-?? which_shift"
+  "I can do one or two"                 => "??--- which_shift"
+}
+
+// Here it can't be a count.
+test thu_fri_thu_sat_sat {
+  "I can do 2, 3 and 5" => "-YY-Y"
+  "I can do 4, 1 and 3" => "Y-YY-"
+  "1, Thursday morning" => "Y----"
+}
+
+// A lone number comes before a clause that lists just that many.
 test tue_thu_fri_sat_sat {
   "I can do 2. Tuesday and Friday"                 => "???-- which_shift ambiguous"
   "I can do 2! Tuesday and Friday work"            => "???-- which_shift"

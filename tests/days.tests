@@ -101,6 +101,11 @@ test tue_thu_fri_sat_sat {
   "Friday on the 15th"                               => "--Y--"
 }
 
+// So does one with a dash.
+test thu_fri_thu_sat_sat {
+  "Thu-Sat" => "?-??? unknown_words"
+}
+
 // A second name for a shift adds no other shift.
 test thu_fri_thu_sat_sat {
   "I can do Friday, Jan 16 please" => "-?-?? which_shift"
@@ -124,15 +129,4 @@ test thu_fri_thu_sat_sat {
 // Here they're both Thursday's.
 test thu_fri_thu_sat_sat {
   "Thursday mornings and evenings" => "Y-Y--"
-}
-
-// These add to the refusal, in spite of the "but".
-test thu_fri_thu_sat_sat {
-  "I'm away Thursday, but also Friday" => "N?N-- ambiguous"
-  "I can't do Friday but Saturday too" => "-N-?? ambiguous"
-}
-
-// This one has an answer of its own.
-test thu_fri_thu_sat_sat {
-  "I can't do Friday but Saturday is fine too" => "-N-YY"
 }

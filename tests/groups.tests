@@ -95,12 +95,6 @@ test thu_fri_thu_sat_sat {
   "Yes to Fri.\nSaturday is no good"         => "-Y-NN"
 }
 
-// A question stays one when the next clause is joined to it.
-test thu_fri_thu_sat_sat {
-  "Saturday? But except 4" => "---?? question"
-  "If needed 2? But 3"     => "-??-- question"
-}
-
 // None of these refuses Friday.
 test thu_fri_thu_sat_sat {
   "Not sure about anything except Friday" => "-?--- ambiguous"

@@ -1,6 +1,9 @@
 // A clause that's held is set aside once, for the first of its reasons, and holds up every yes.
 
-import ./helpers/outcomes { with_clauses }
+import /shifts { read_reply }
+import /src/reading { Unclear }
+import ./helpers/outcomes { thu_fri_thu_sat_sat, with_clauses }
+import ./helpers/samples { week }
 
 // Each has several reasons to be set aside.
 test with_clauses {
@@ -29,4 +32,31 @@ test with_clauses {
   "Not 5. 1 and 2, 3 doesn't work"             => ("???-N which_shift", ["1 and 2, 3 doesn't work"])
   "Yes to 5. 1 and 2, 3 doesn't work"          => ("???-? which_shift", ["1 and 2, 3 doesn't work"])
   "Can't do Thursday morning but I can do 1pm" => ("-N--? ambiguous", ["I can do 1pm"])
+}
+
+// An unclear clause holds up every yes, unless it's plainly about other shifts.
+test thu_fri_thu_sat_sat {
+  "yes to 1, 2 is my birthday"            => "??--- unknown_words"
+  "yes to 1. 2 is indoors?"               => "??--- unknown_words"
+  "yes to 1. 2 is ok?"                    => "Y?--- question"
+  "yes to 1. Just 2?"                     => "??--- question"
+  "yes to 1. Or 2?"                       => "??--- question"
+  "yes to 1. Monday?"                     => "?---- question"
+  "yes to 1. Is 2 indoors?"               => "??--- unknown_words"
+  "yes to 1, not 9"                       => "Y---- not_offered"
+  "yes to 1, not 2, just kidding"         => "?N--- unknown_words"
+  "yes to 1, leaving at 3"                => "?---- unknown_words"
+  "yes to 1, I'll tell you on Monday"     => "?---- unknown_words"
+  "yes to 1, will confirm Friday"         => "??--- unknown_words"
+  "yes to 1, 2 kids to find a sitter for" => "??--- unknown_words"
+  "yes to 1, not 2 because of choir"      => "??--- unknown_words"
+  "yes to 1, 2 hours max"                 => "??--- unknown_words"
+  "yes to 1, actually I can do 2"         => "??--- unknown_words"
+  "yes to 1, not 2 and tomorow"           => "??--- unknown_words"
+}
+
+test "the coordinator gets the volunteer's own words" {
+  reading = read_reply(week(), "Yes to 1,  2 is Zoë’s recital. Not 1")
+  expect reading.set_aside == [Unclear { phrase: "2 is Zoë’s recital", reason: :unknown_words }]
+  expect reading.decisions[0].phrases == ["Yes to 1", "2 is Zoë’s recital", "Not 1"]
 }

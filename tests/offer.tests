@@ -57,3 +57,5 @@ test "an overlap that the clock times hide is refused" {
   other = each(shift_on(14, 17, 20), shift_on(14, 9, 12), shift_on(14, 11, 15))
   expect write_offer([new_york, other]).lines().size == 4
 }
+
+test "a reply can't be read against a bad offer" { expect read_reply([], "yes") fails :no_shifts }
