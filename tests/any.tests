@@ -1,8 +1,10 @@
 // An "any" or an "either" makes a choice of the shifts after it, whatever comes before it.
 
 import /shifts { read_reply }
-import ./helpers/outcomes { verdict }
-import ./helpers/samples { long_week, sarah_and_dave }
+import /src/vocabulary { phrases }
+import ./helpers/outcomes { outcome, rosters, thu_fri_thu_sat_sat, verdict }
+import ./helpers/phrasing { jumbles, pick_from }
+import ./helpers/samples { Slots, long_week, offer_of, sarah_and_dave }
 
 test verdict {
   "Can't do Friday - any other day is fine"          => "EENEE [1, 2, 4, 5]"
@@ -46,4 +48,68 @@ test verdict {
 test verdict {
   "Sorry 3 any other day"      => "held"
   "3 :( any other day is fine" => "held"
+}
+
+// The "either" is about shifts that the reply has just named, and not about the rest of the offer.
+test thu_fri_thu_sat_sat {
+  "I can't do Friday and Saturday, but I can do one or the other" => "????? ambiguous"
+  "Can't do 1 and 2, not both"                                    => "????? ambiguous"
+  "Sunday or Monday, either is fine"                              => "????? not_offered ambiguous"
+  "I'm free Sunday, mornings are good"                            => "??-?- not_offered ambiguous"
+}
+
+const pauses: List<Text> = [" ", " - ", ": ", " — ", " thanks ", " :( "]
+
+test "no roster has two of the shifts after an any, whatever comes before it" (
+  picks: List<u8>,
+  wording: [u8; 2],
+) {
+  anys = phrases.filter_map((phrase, words) => if words is [:any_one] { copy phrase } else { none })
+  any_one = pick_from(anys, wording[0])
+  pause = pick_from(pauses, wording[1])
+
+  openings: List<Text> = ["Not 3", "I can do 1", "1 and 2", "All but Friday", "No to the rest"]
+  for opening in openings + jumbles(picks.first_items(5)) {
+    for list in ["Saturday", "4 and 5", "the 16th"] {
+      reply = "{opening}{pause}{any_one} {list} would be fine"
+      has_both = rosters(read_reply(long_week(), reply)).any(it => it.has(4) and it.has(5))
+      expect (reply, has_both) == (reply, false)
+    }
+  }
+}
+
+test "after a refusal, an any gives the choice that it gives after a comma" (
+  slots: Slots,
+  wording: [u8; 2],
+) {
+  refusals: List<Text> = [
+    "Not 1",
+    "Can't do Friday",
+    "No Saturday morning",
+    "I'm away Thursday and Friday",
+    "Sorry I can't do 1, 2 or 3",
+    "Neither 1 nor 2",
+  ]
+
+  refusal = pick_from(refusals, wording[0])
+  pause = pick_from(pauses[..4], wording[1])
+  for choice in [
+    "any other day",
+    "anything else",
+    "one of the others",
+    "any morning",
+    "either Saturday shift",
+    "any of 3, 4 and 5",
+    "either Sunday or Thursday",
+    "any time Saturday",
+    "just one of the rest",
+  ] {
+    for ending in [" is fine", " 👍", " if needed", " except 4 works", " is no good", ""] {
+      for shifts in [long_week(), offer_of(slots)] {
+        reply = "{refusal}{pause}{choice}{ending}"
+        expect (reply, outcome(shifts, reply))
+          == (reply, outcome(shifts, "{refusal}, {choice}{ending}"))
+      }
+    }
+  }
 }

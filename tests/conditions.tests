@@ -1,3 +1,5 @@
+// A yes with an "if" or a "maybe" books nothing.
+
 import /shifts { read_reply }
 import ./helpers/outcomes { outcome, thu_fri_thu_sat_sat, to_one_shift }
 import ./helpers/samples { shift_on, week }

@@ -1,3 +1,5 @@
+// The text that goes back to the volunteer.
+
 import /shifts { read_reply, write_offer }
 import ./helpers/outcomes { outcome }
 import ./helpers/samples { week }

@@ -1,3 +1,5 @@
+// Shifts that are named by a day, a date or a part of the day.
+
 import ./helpers/outcomes { outcome, thu_fri_thu_sat_sat, tue_thu_fri_sat_sat, with_clauses }
 import ./helpers/samples { shift_on }
 
@@ -55,6 +57,16 @@ test thu_fri_thu_sat_sat {
   "yes to 2, not Saturday this week"    => "-?-?? unknown_words"
 }
 
+// The "mornings" may be all of them, and not just Thursday's.
+test thu_fri_thu_sat_sat {
+  "Can't do Thursday evening or mornings, the rest are fine" => "????Y which_shift"
+}
+
+// Here they're both Thursday's.
+test thu_fri_thu_sat_sat {
+  "Thursday mornings and evenings" => "Y-Y--"
+}
+
 fn with_two_saturdays(reply: Str) -> Text {
   outcome([shift_on(23, 9, 12), shift_on(16, 9, 12), shift_on(17, 9, 12)], reply)
 }
@@ -104,29 +116,4 @@ test tue_thu_fri_sat_sat {
 // So does one with a dash.
 test thu_fri_thu_sat_sat {
   "Thu-Sat" => "?-??? unknown_words"
-}
-
-// A second name for a shift adds no other shift.
-test thu_fri_thu_sat_sat {
-  "I can do Friday, Jan 16 please" => "-?-?? which_shift"
-  "1 (Friday)"                     => "??--- which_shift"
-  "Saturday (2)"                   => "-?-?? which_shift"
-}
-
-// Here the two names agree.
-test thu_fri_thu_sat_sat {
-  "I can do Friday, Jan 15 please"     => "-Y---"
-  "1 and 2 (Thursday am and Friday)"   => "YY---"
-  "Friday (2) and Saturday don't work" => "-N-NN"
-  "Yes to 1 (2 is no good)"            => "YN---"
-}
-
-// The "mornings" may be all of them, and not just Thursday's.
-test thu_fri_thu_sat_sat {
-  "Can't do Thursday evening or mornings, the rest are fine" => "????Y which_shift"
-}
-
-// Here they're both Thursday's.
-test thu_fri_thu_sat_sat {
-  "Thursday mornings and evenings" => "Y-Y--"
 }

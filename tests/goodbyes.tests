@@ -1,3 +1,5 @@
+// The shifts in "see you Saturday" are never booked by it.
+
 import /shifts { read_reply }
 import ./helpers/outcomes { clauses_set_aside, outcome, tue_thu_fri_sat_sat }
 import ./helpers/samples { long_week, shift_on }

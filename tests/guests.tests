@@ -1,3 +1,5 @@
+// The number in "Friday +1" may count guests.
+
 import ./helpers/outcomes { tue_thu_fri_sat_sat }
 
 // A number after a plus may count guests, unless it carries on a list of numbers.

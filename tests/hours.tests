@@ -1,3 +1,5 @@
+// A range such as "2-4" may be hours, and not shifts.
+
 import ./helpers/outcomes { clauses_set_aside, tue_thu_fri_sat_sat }
 import ./helpers/samples { long_week }
 

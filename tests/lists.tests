@@ -1,7 +1,8 @@
+// Which commas are inside a list, and how much of a list an answer at one end covers.
+
+import ./helpers/outcomes { thu_fri_thu_sat_sat, verdict }
+
 // A list that ends with "and", "or" or "nor" is one list, whatever stands around it.
-
-import ./helpers/outcomes { verdict }
-
 test verdict {
   "Hi Sarah - Tuesday, Thursday and Friday are no good" => "NNN--"
   "Hi Sarah 1, 2 and 3 don't work for me"               => "NNN--"
@@ -93,3 +94,33 @@ test "a list of two after a one of is held" {
 
 expect verdict("One of the Saturday shifts, Friday works too") == "--YEE [4, 5]"
 expect verdict("Can't do either Tuesday, Thursday is fine") == "NY---"
+
+// The answer at one end of a list may cover all of it.
+test thu_fri_thu_sat_sat {
+  "Yes to 1. 2 and the rest are no good"                 => "??--- ambiguous"
+  "Friday and both Saturday shifts maybe"                => "-?-?? ambiguous"
+  "Thursday, Friday, and both Saturday shifts if needed" => "????? ambiguous"
+  "Maybe Friday and either 4 or 5"                       => "-?-?? ambiguous"
+}
+
+// Here it does, whatever dots and brackets the list has.
+test thu_fri_thu_sat_sat {
+  "Hi, 1) and Friday don't work"             => "NN---"
+  "Thurs. and Friday don't work"             => "NNN--"
+  "I can do Fri. and Saturday if needed"     => "-C-CC"
+  "Friday and both Saturday shifts are fine" => "-Y-YY"
+  "2, the rest are no good"                  => "NYNNN"
+  "Yes to Fri.\nSaturday is no good"         => "-Y-NN"
+}
+
+// A courtesy inside a list is at odds with the answer at its end.
+test thu_fri_thu_sat_sat {
+  "Friday please Saturday doesn't work" => "-?-?? ambiguous"
+  "Friday :( and Saturday is fine"      => "-?-?? ambiguous"
+}
+
+// Here the courtesy agrees with the answer.
+test thu_fri_thu_sat_sat {
+  "Friday please and Saturday is fine" => "-Y-YY"
+  "Can't do Friday sorry or Saturday"  => "-N-NN"
+}

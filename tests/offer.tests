@@ -1,3 +1,5 @@
+// The text of an offer, and the offers that are refused.
+
 import /shifts { read_reply, write_offer }
 import /src/offer { Shift }
 import ./helpers/samples { shift_on, week }

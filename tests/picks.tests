@@ -1,7 +1,26 @@
 // Someone who offers a group and then picks from it means the same, however they name the pick.
 
-import ./helpers/outcomes { outcome }
-import ./helpers/samples { long_week }
+import ./helpers/outcomes { outcome, tue_thu_fri_sat_sat }
+import ./helpers/samples { long_week, week }
+
+// A group is in doubt if the reply also picks just some of it.
+test tue_thu_fri_sat_sat {
+  "I'm free Saturday. Put me down for Saturday morning" => "---?? which_shift"
+  "I'm free weekdays. Put me down for Thursday"         => "???-- which_shift"
+  "I'm free Saturday, Saturday morning"                 => "---?? which_shift"
+  "I'm free weekdays. Thursday and Saturday please"     => "???YY which_shift"
+  "Saturday is fine. Sat am please. Sat pm too"         => "---YY"
+  "Saturday is fine. 4 please. Sat pm too"              => "---YY"
+  "Saturday is fine, but not 5. Yes to Sat am"          => "---YN"
+  "Thursday is fine. Saturday morning please"           => "-Y-Y-"
+  "Thursday and Friday. Yes to Friday and Thursday"     => "-YY--"
+  "I'm free Saturday. Saturday morning. See you Sat"    => "---?? which_shift"
+}
+
+test "a pick that reaches outside its group still narrows it" {
+  reply = "I'm free weekdays in the morning. Put me down for Thursday"
+  expect outcome(week(), reply) == "???-- which_shift which_shift"
+}
 
 // Ways to name shifts of the long week, and the numbers that they stand for.
 table Group          | text: Str                       | numbers: Str {

@@ -1,7 +1,14 @@
-// Beside a yes to a day, "the rest" may be just the rest of that day.
+// "The rest" is the rest of the whole offer, and is held if it may be just the rest of a day.
 
-import ./helpers/outcomes { clauses_set_aside, tue_thu_fri_sat_sat }
+import ./helpers/outcomes { clauses_set_aside, thu_fri_thu_sat_sat, tue_thu_fri_sat_sat }
 import ./helpers/samples { long_week }
+
+// These are about Saturday's other shifts.
+test thu_fri_thu_sat_sat {
+  "Can't do 4 but anything else on Saturday works" => "---?? which_shift"
+  "Yes to 4, the rest on Saturday don't work"      => "---?? which_shift"
+  "I can do the others on Saturday I think"        => "---?? which_shift"
+}
 
 // Beside a yes to a day, "the rest" may be just the rest of that day.
 test tue_thu_fri_sat_sat {

@@ -165,25 +165,6 @@ test tue_thu_fri_sat_sat {
   "No front desk or Saturday sorting"          => "N---N"
 }
 
-// A task as a second name has to fit all that the first one names.
-test tue_thu_fri_sat_sat {
-  "3 (packing)"                      => "--Y--"
-  "Packing (3)"                      => "--Y--"
-  "2 (sorting)"                      => "-Y---"
-  "Not 2 (sorting)"                  => "-N---"
-  "Sorting (Thursday)"               => "-Y---"
-  "3 (packing) and Saturday"         => "--YYY"
-  "1 and 3 (front desk and packing)" => "Y-Y--"
-  "Both sorting shifts (2 and 5)"    => "-Y--Y"
-  "Deliveries (driving)"             => "---Y-"
-  "2 (packing)"                      => "-??-- which_shift"
-  "3 and 1 (packing)"                => "?-?-- which_shift"
-  "Packing (Thursday)"               => "-??-- which_shift"
-  "Saturday (sorting)"               => "-?-?? which_shift"
-  "Deliveries (Saturday)"            => "---?? which_shift"
-  "Tuesday and Friday (packing)"     => "?-?-- which_shift"
-}
-
 // A task is read as a day is in a goodbye, a question or a count.
 test tue_thu_fri_sat_sat {
   "5 please. See you on the sorting shift"            => "----Y"

@@ -3,7 +3,7 @@
 import /shifts { read_reply }
 import /src/offer { Shift }
 import /src/reading { Reading }
-import ./samples { long_week, sarah_and_dave, shift_on, week, with_lines }
+import ./samples { long_week, numbers_up_to, sarah_and_dave, shift_on, week, with_lines }
 
 pub fn reading_of(shifts: [Shift], reply: Str, people: [Text] = []) -> Reading {
   read_reply(shifts, reply, people) catch _ { panic("the offer is valid") }
@@ -70,4 +70,16 @@ pub fn verdict(reply: Str) -> Text {
 pub fn needs_the_coordinator(reading: Reading) -> Bool {
   not reading.set_aside.is_empty()
     or reading.decisions.any(it => it.status is :conditional | :contradicted)
+}
+
+// Each has the accepted shifts, and one shift from each of the choices.
+pub fn rosters(reading: Reading) -> List<List<Int>> {
+  numbers = numbers_up_to(reading.decisions.size)
+
+  var found: List<List<Int>> = [numbers.filter(it => reading.decisions[it - 1].status is :accepted)]
+  for choice in reading.choices {
+    found = found.flat_map(roster => choice.map(pick => roster + [pick]))
+  }
+
+  found
 }
