@@ -2,7 +2,8 @@
 
 import /shifts { read_reply }
 import ./helpers/outcomes { thu_fri_thu_sat_sat }
-import ./helpers/samples { week }
+import ./helpers/phrasing { jumbles }
+import ./helpers/samples { Slots, offer_of, week }
 
 // An "or", an "either" or an "any" makes a choice.
 test thu_fri_thu_sat_sat {
@@ -90,4 +91,19 @@ test "the coordinator sees the either-or that a doubtful shift was left out of" 
 
 test "the confirmation promises no choice among shifts that are in doubt" {
   expect not read_reply(week(), "2 or 3. Just kidding").confirmation.contains("We'll book")
+}
+
+test "a shift is in one of the choices exactly when its status is a choice" (
+  slots: Slots,
+  picks: List<u8>,
+) {
+  for shifts in [week(), offer_of(slots)] {
+    for reply in jumbles(picks) {
+      reading = read_reply(shifts, reply)
+      for index, decision in reading.decisions {
+        is_listed = reading.choices.any(choice => choice.has(index + 1))
+        expect (reply, is_listed) == (reply, decision.status is :choice)
+      }
+    }
+  }
 }

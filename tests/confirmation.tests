@@ -1,8 +1,9 @@
 // The text that goes back to the volunteer.
 
 import /shifts { read_reply, write_offer }
-import ./helpers/outcomes { outcome }
-import ./helpers/samples { week }
+import ./helpers/outcomes { booked, outcome }
+import ./helpers/phrasing { jumbles }
+import ./helpers/samples { Slots, offer_of, week }
 
 fn confirm(reply: Str) -> Text { read_reply(week(), reply).confirmation }
 
@@ -49,4 +50,26 @@ test "a quote stays on one line" {
 test "a phone that quotes our own message back books nothing" {
   message = each(write_offer(week()), confirm("1 and 2"), confirm("1 or 2"), confirm("not 1"))
   expect not outcome(week(), each(message, "Liked “{message}”")).contains("Y")
+}
+
+fn told_booked(confirmation: Str) -> List<Int> {
+  var listed = List<Int>(), is_under_heading = false
+  for line in confirmation.lines() {
+    if line.cut(')').0.to_int() is some(number) {
+      if is_under_heading { listed.push(number) }
+    } else {
+      is_under_heading = line == "You're booked for:"
+    }
+  }
+
+  listed
+}
+
+test "the confirmation books just the shifts that were accepted" (slots: Slots, picks: List<u8>) {
+  for shifts in [week(), offer_of(slots)] {
+    for reply in jumbles(picks) {
+      listed = told_booked(read_reply(shifts, reply).confirmation)
+      expect (reply, listed) == (reply, booked(shifts, reply))
+    }
+  }
 }

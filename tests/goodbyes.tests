@@ -1,8 +1,10 @@
 // The shifts in "see you Saturday" are never booked by it.
 
 import /shifts { read_reply }
-import ./helpers/outcomes { clauses_set_aside, outcome, tue_thu_fri_sat_sat }
-import ./helpers/samples { long_week, shift_on }
+import /src/offer { Shift }
+import ./helpers/outcomes { booked, clauses_set_aside, outcome, tue_thu_fri_sat_sat }
+import ./helpers/phrasing { joints, jumbles, pick_from }
+import ./helpers/samples { Slots, long_week, offer_of, shift_on, week }
 
 // A goodbye adds nothing if one of its shifts is offered, and otherwise holds up just those.
 test tue_thu_fri_sat_sat {
@@ -83,4 +85,58 @@ fn to_two_saturdays(reply: Str) -> Text {
 test to_two_saturdays {
   "2 please. See you Saturday"      => "-Y"
   "2 please. See you Saturday 16th" => "?Y which_shift"
+}
+
+const goodbyes: List<Text> = [
+  "see you", "See you on", "see you then", "see you all", "see you soon",
+]
+
+const goodbye_endings: List<Text> = [
+  "",
+  "Saturday",
+  "Friday morning",
+  "the 16th",
+  "in the evening",
+  "Thursday and Saturday",
+  "Thursday, Saturday too",
+  "weekdays but Friday",
+  "Saturday 👍",
+  "Saturday if needed",
+  "shift 2",
+]
+
+fn expect_within(shifts: [Shift], reply: Str, allowed: [Int]) {
+  expect (reply, booked(shifts, reply).filter(number => not allowed.has(number))) == (reply, [])
+}
+
+// Two yeses that overlap are a choice. If a longer reply holds up one of them, the other stands.
+fn freed(shifts: [Shift], reply: Str, longer: Str) -> List<Int> {
+  (before, after) = (outcome(shifts, reply), outcome(shifts, longer))
+  indexes = List.filled_by(shifts.size, index => index)
+  held_up = indexes.filter(at => before[at] == 'E' and after[at] == '?')
+  indexes
+    .filter(at => before[at] == 'E' and held_up.any(other => shifts[other].overlaps(shifts[at])))
+    .map(at => at + 1)
+}
+
+test "a goodbye never adds a booking" (
+  slots: Slots,
+  picks: List<u8>,
+  opening: u8,
+  ending: u8,
+  joint: u8,
+) {
+  goodbye = "{pick_from(goodbyes, opening)} {pick_from(goodbye_endings, ending)}"
+  for shifts in [week(), offer_of(slots)] {
+    for jumble in jumbles(picks.first_items(8)) + ["Hi"] {
+      start = "{jumble}{pick_from(joints, joint)}"
+
+      // If it's set aside, a goodbye holds up as much as a question about its shifts.
+      allowed = booked(shifts, start + "thanks") + booked(shifts, "{start}{goodbye}?")
+      expect_within(shifts, start + goodbye, allowed)
+
+      reply = "{goodbye}. Thanks.\n{jumble}"
+      expect_within(shifts, reply, booked(shifts, jumble) + freed(shifts, jumble, reply))
+    }
+  }
 }

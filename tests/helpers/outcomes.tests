@@ -3,7 +3,9 @@
 import /shifts { read_reply }
 import /src/offer { Shift }
 import /src/reading { Reading }
-import ./samples { long_week, numbers_up_to, sarah_and_dave, shift_on, week, with_lines }
+import ./samples {
+  Slots, long_week, numbers_up_to, offer_of, sarah_and_dave, shift_on, week, with_lines,
+}
 
 pub fn reading_of(shifts: [Shift], reply: Str, people: [Text] = []) -> Reading {
   read_reply(shifts, reply, people) catch _ { panic("the offer is valid") }
@@ -82,4 +84,22 @@ pub fn rosters(reading: Reading) -> List<List<Int>> {
   }
 
   found
+}
+
+pub fn booked(shifts: [Shift], reply: Str) -> List<Int> {
+  marks = outcome(shifts, reply)
+  numbers_up_to(shifts.size).filter(number => marks[number - 1] == 'Y')
+}
+
+// Whatever else the reply says, nothing is booked or left to pick, and the coordinator gets these
+// words.
+pub fn expect_held_up(slots: Slots, reply: Str, words: Str) {
+  for shifts in [long_week(), offer_of(slots)] { expect_held_up_in(shifts, reply, words) }
+}
+
+pub fn expect_held_up_in(shifts: [Shift], reply: Str, words: Str) {
+  reading = reading_of(shifts, reply)
+  is_set_aside = reading.set_aside.any(unclear => unclear.phrase.contains(words))
+  is_booked = reading.decisions.any(decision => decision.status is :accepted)
+  expect (reply, is_booked, reading.choices, is_set_aside) == (reply, false, [], true)
 }

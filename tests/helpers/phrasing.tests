@@ -34,3 +34,6 @@ pub fn jumbles(picks: [u8]) -> List<Text> {
 
   found
 }
+
+// What may stand between two things that a reply says.
+pub const joints: List<Text> = [". ", ", ", " ", " and ", " but ", "\n"]

@@ -72,6 +72,9 @@ fn hours_of(slot: Slot) -> Set<Int> {
   hours
 }
 
+// The number of a shift in either sample offer.
+pub type Number = Int where 1 <= it <= 5
+
 // The numbers of an offer's shifts.
 pub fn numbers_up_to(size: Size) -> List<Int> { List.filled_by(size, index => index + 1) }
 

@@ -1,9 +1,9 @@
 // Plays the scheduler on drawn offers, and checks every roster that it could end up with.
 
 import /shifts { read_reply }
-import /tests/helpers/outcomes { rosters }
+import /tests/helpers/outcomes { booked, rosters }
 import /tests/helpers/phrasing { jumbles, pick_number }
-import /tests/helpers/samples { Slots, offer_of, share_an_hour }
+import /tests/helpers/samples { Number, Slots, offer_of, share_an_hour, week }
 
 // A jumble by itself seldom books much, so it's also tried beside replies that do.
 const offers: List<Text> = ["Hi", "Yes to all", "Yes to 1. Yes to 2 or 3", "1 or 2. 3 or 4"]
@@ -17,6 +17,22 @@ test "no roster has two shifts at once, or one shift twice" (slots: Slots, picks
           clashes = roster[..at].filter(it => share_an_hour(slots[it - 1], slots[number - 1]))
           expect (reply, number, clashes) == (reply, number, [])
         }
+      }
+    }
+  }
+}
+
+// The next two tests do the same for drawn offers, and for the scheduler's picks.
+test "a no, a condition or an either-or is never overridden" (picks: List<u8>, number: Number) {
+  for jumble in jumbles(picks) {
+    for objection in [
+      "Not {number}",
+      "{number} if needed",
+      "Yes to {number} or 3",
+      "Just kidding",
+    ] {
+      for reply in ["{jumble}. {objection}", "{objection}. {jumble}"] {
+        expect (reply, booked(week(), reply).has(number)) == (reply, false)
       }
     }
   }
