@@ -1,7 +1,8 @@
 // Which shifts a yes or a no goes with, and what shifts with neither mean.
 
-import ./helpers/outcomes { outcome, thu_fri_thu_sat_sat, to_one_shift }
-import ./helpers/samples { shift_on }
+import ./helpers/outcomes { expect_only, outcome, thu_fri_thu_sat_sat, to_one_shift }
+import ./helpers/phrasing { list_items }
+import ./helpers/samples { shift_on, week }
 
 // It isn't clear which shifts an answer goes with.
 test thu_fri_thu_sat_sat {
@@ -25,6 +26,16 @@ test thu_fri_thu_sat_sat {
 // This one has an answer of its own.
 test thu_fri_thu_sat_sat {
   "I can't do Friday but Saturday is fine too" => "-N-YY"
+}
+
+test "shifts that are added to a refusal are never booked" {
+  refusal = each("Not 1", "I'm away Thursday", "Sorry, 3 won't work")
+  joint = each(" ", ", ", ". ", " but ", ", however ", "\n")
+  for name in list_items {
+    for addition in ["also {name}", "and {name}", "{name} too", "{name} as well"] {
+      expect_only([], week(), refusal + joint + addition)
+    }
+  }
 }
 
 // A plain answer is about the only shift.

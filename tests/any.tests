@@ -2,9 +2,9 @@
 
 import /shifts { read_reply }
 import /src/vocabulary { phrases }
-import ./helpers/outcomes { outcome, rosters, thu_fri_thu_sat_sat, verdict }
+import ./helpers/outcomes { expect_only, outcome, rosters, thu_fri_thu_sat_sat, verdict }
 import ./helpers/phrasing { jumbles, pick_from }
-import ./helpers/samples { Slots, long_week, offer_of, sarah_and_dave }
+import ./helpers/samples { Slots, long_week, offer_of, sarah_and_dave, week }
 
 test verdict {
   "Can't do Friday - any other day is fine"          => "EENEE [1, 2, 4, 5]"
@@ -56,6 +56,38 @@ test thu_fri_thu_sat_sat {
   "Can't do 1 and 2, not both"                                    => "????? ambiguous"
   "Sunday or Monday, either is fine"                              => "????? not_offered ambiguous"
   "I'm free Sunday, mornings are good"                            => "??-?- not_offered ambiguous"
+}
+
+// Every phrase that can stand for some shifts without naming them, such as "either" or "mornings".
+fn references() -> List<Text> {
+  phrases.filter_map((phrase, words) => {
+    if words is [:any_one | :all | :both | :period(..)] | [:any_one, :period(..)] {
+      copy phrase
+    } else {
+      none
+    }
+  })
+}
+
+test "whatever refers back to shifts that aren't offered books nothing" (slots: Slots, pick: u8) {
+  elsewhere = ["Monday", "I can do Monday or Tuesday", "I'm free on the 30th", "yes to 8 and 9"]
+  opening = pick_from(elsewhere, pick)
+  for shifts in [offer_of(slots), offer_of(slots[..1])] {
+    for answer in references().map(it => "{it} would be fine") + ["yes", "not both"] {
+      expect_only([], shifts, "{opening}, {answer}")
+      expect_only([], shifts, "{answer}. {opening}")
+    }
+  }
+}
+
+test "whatever refers back to shifts that can't all be done books no others" {
+  (list, meant) = each(("1 and 2", [1, 2]), ("Saturday", [4, 5]), ("Friday and 5", [2, 5]))
+  for phrase, words in phrases {
+    if words is not [:any_one] | [:answer(:yes, _), :any_one] { continue }
+    for frame in ["LIST, but ANY", "LIST. ANY would be fine", "LIST but I can do ANY"] {
+      expect_only(meant, week(), "I can't do " + frame.replace("LIST", list).replace("ANY", phrase))
+    }
+  }
 }
 
 const pauses: List<Text> = [" ", " - ", ": ", " — ", " thanks ", " :( "]

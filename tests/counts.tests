@@ -1,7 +1,10 @@
 // A number may say how many shifts, and not which.
 
-import ./helpers/outcomes { clauses_set_aside, thu_fri_thu_sat_sat, tue_thu_fri_sat_sat }
-import ./helpers/samples { long_week }
+import ./helpers/outcomes {
+  clauses_set_aside, expect_only, thu_fri_thu_sat_sat, tue_thu_fri_sat_sat,
+}
+import ./helpers/phrasing { pick_from, pick_number }
+import ./helpers/samples { Slots, long_week, offer_of, week }
 
 // A number may be a count with no list after it.
 test thu_fri_thu_sat_sat {
@@ -71,3 +74,45 @@ test tue_thu_fri_sat_sat {
 }
 
 expect clauses_set_aside(long_week(), "I can do 2! Tuesday and Friday work") == ["I can do 2"]
+
+test "a count before a list is never booked as a shift" {
+  (counts, list, meant) = each(
+    (["1", "one"], "Friday", [2]),
+    (["1", "one"], "Sat pm", [5]),
+    (["2", "two"], "1 and 3", [1, 3]),
+    (["2", "two"], "Thursday and Saturday", [1, 3, 4, 5]),
+    (["2", "two"], "14 Jan am and 5", [1, 5]),
+    (["3", "three"], "1, 2 and 4", [1, 2, 4]),
+    (["3", "three"], "Friday, Sat am and Sat pm", [2, 4, 5]),
+  )
+
+  opening = each("", "I can do ", "I can only do ", "Put me down for ")
+  for count in counts {
+    for joint in [", LIST", ": LIST", " (LIST)", "\nLIST"] {
+      expect_only(meant, week(), opening + count + joint.replace("LIST", list))
+    }
+  }
+}
+
+// A drawn offer may lack some of the shifts that are listed.
+test "a count in a clause of its own books nothing" (slots: Slots, picks: [u8; 4], wording: u8) {
+  names: List<Text> = [
+    "1", "shift 3", "#5", "Thursday", "Fri", "the 16th", "Sat 23 Jan", "Sunday morning",
+    "2 on Friday", "Monday",
+  ]
+
+  frames: List<Text> = ["LIST", "LIST would be fine", "Yes to LIST please", "Maybe LIST"]
+  count = 1 + pick_number(3, wording)
+  listed = picks[..count].map(pick => pick_from(names, pick))
+
+  // "Fri, the 16th" would be two names for one day.
+  list = "{listed[1..].join(", ")} and {listed[0]}".replace(", the", " and the")
+  for opening in ["", "I can do ", "Hi, put me down for ", "Yes to 1 and 4. Maybe "] {
+    for mark in [". ", "! ", "; ", "… ", "... ", "? ", ".\n", ") "] {
+      // That's how the offer numbers its lines.
+      if opening.is_empty() and mark == ") " { continue }
+      reply = "{opening}{count}{mark}{pick_from(frames, wording).replace("LIST", list)}"
+      expect_only([], offer_of(slots), reply)
+    }
+  }
+}

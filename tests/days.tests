@@ -1,7 +1,9 @@
 // Shifts that are named by a day, a date or a part of the day.
 
-import ./helpers/outcomes { outcome, thu_fri_thu_sat_sat, tue_thu_fri_sat_sat, with_clauses }
-import ./helpers/samples { shift_on }
+import ./helpers/outcomes {
+  expect_only, outcome, thu_fri_thu_sat_sat, tue_thu_fri_sat_sat, with_clauses,
+}
+import ./helpers/samples { shift_on, week }
 
 // A day, a date or a part of the day names its shifts.
 test thu_fri_thu_sat_sat {
@@ -67,6 +69,15 @@ test thu_fri_thu_sat_sat {
   "Thursday mornings and evenings" => "Y-Y--"
 }
 
+test "a no to a part of every day isn't narrowed to the day before it" {
+  day = each("Thursday evening", "Thu am", "Saturday afternoon", "the 16th in the morning")
+  mornings = each("mornings", "morning shifts", "in the mornings")
+  joint = each(" or ", " and ", ", ")
+  for answer in ["The rest are fine", "Friday is fine", "Yes to 2"] {
+    expect_only([3, 5], week(), "I can't do {day}{joint}{mornings}. {answer}")
+  }
+}
+
 fn with_two_saturdays(reply: Str) -> Text {
   outcome([shift_on(23, 9, 12), shift_on(16, 9, 12), shift_on(17, 9, 12)], reply)
 }
@@ -116,4 +127,35 @@ test tue_thu_fri_sat_sat {
 // So does one with a dash.
 test thu_fri_thu_sat_sat {
   "Thu-Sat" => "?-??? unknown_words"
+}
+
+test "no shift is booked in a run of days that's refused" {
+  // Each of these takes in Friday, without naming it.
+  run = each(
+    "FIRST to LAST",
+    "FIRST through LAST",
+    "FIRST - LAST",
+    "FIRST--LAST",
+    "FIRST -> LAST",
+    "FIRST~LAST",
+    "FIRST > LAST",
+    "FIRST through to LAST",
+    "FIRST up to LAST",
+    "FIRST until LAST",
+    "FIRST til LAST",
+    "between FIRST and LAST",
+    "from FIRST",
+    "starting FIRST",
+    "beyond FIRST",
+    "FIRST onwards",
+    "FIRST on",
+  )
+
+  absence = "I'm away " + run
+    .replace("FIRST", each("Thursday", "the 14th", "Thu evening"))
+    .replace("LAST", each("Saturday", "the 16th", "Jan 16"))
+  for answer in ["yes to 2", "weekdays are fine", "the rest are fine", "any other day is fine"] {
+    expect_only([1], week(), "{absence}, {answer}")
+    expect_only([1], week(), "{answer} but {absence}")
+  }
 }

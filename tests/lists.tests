@@ -1,6 +1,12 @@
 // Which commas are inside a list, and how much of a list an answer at one end covers.
 
-import ./helpers/outcomes { thu_fri_thu_sat_sat, verdict }
+import /src/offer { Shift }
+import /src/vocabulary { phrases }
+import ./helpers/outcomes {
+  expect_only, expect_undecided, outcome, reading_of, thu_fri_thu_sat_sat, verdict,
+}
+import ./helpers/phrasing { list_items, pick_from }
+import ./helpers/samples { Slots, long_week, offer_of, week }
 
 // A list that ends with "and", "or" or "nor" is one list, whatever stands around it.
 test verdict {
@@ -123,4 +129,145 @@ test thu_fri_thu_sat_sat {
 test thu_fri_thu_sat_sat {
   "Friday please and Saturday is fine" => "-Y-YY"
   "Can't do Friday sorry or Saturday"  => "-N-NN"
+}
+
+test "a no, a maybe or a condition at either end of a list covers all of it" {
+  frame = each(
+    "LIST won't work",
+    "LIST maybe",
+    "LIST if needed",
+    "LIST would be tricky",
+    "I can't do LIST",
+    "I might do LIST",
+  )
+
+  for first in list_items {
+    for last in list_items {
+      // A full stop before the answer may end the sentence, whatever it comes after.
+      ending = last.trim_suffix(".")
+      for list in ["{first} and {ending}", "{first} or {ending}", "2, {first} & {ending}"] {
+        expect_only([], week(), frame.replace("LIST", list))
+      }
+    }
+  }
+}
+
+type ListPicks = List<u8> where 3 <= it.size <= 5
+
+// Pairs of words for the two ends of a list. A no that faces a yes is left to the next test.
+const list_frames: List<Text> = [
+  "LIST won't work",
+  "Hi - LIST won't work",
+  "Thanks LIST ❌",
+  "Sorry LIST are no good",
+  "Only LIST won't work",
+  "👍 LIST won't work",
+  "Not LIST I can do 5",
+  "Not LIST yes to 5",
+  "Not LIST no",
+  "Any day except LIST is fine",
+  "Either LIST works",
+  "One of LIST is fine",
+  "I can do LIST 👍",
+  "I can do LIST not 5",
+  "I can do LIST maybe",
+  "Yes to 5, either LIST works",
+  "Hopefully LIST will work",
+  "Maybe LIST won't work",
+  "See you LIST 👍",
+]
+
+test "a list is read as it is with its last word in place of each comma" (
+  slots: Slots,
+  picks: ListPicks,
+  wording: u8,
+) {
+  // None of these can be a count, or a second name for the one before it.
+  names: List<Text> = [
+    "5", "(5)", "shift 2", "#3", "Tuesday", "Thurs.", "Friday", "3 (packing)", "Sat am", "packing",
+    "Saturday 1pm", "5pm",
+  ]
+
+  groups: List<Text> = ["both Saturday shifts", "all Thursday shifts", "any Saturday shift"]
+  items = List.filled_by(picks.size, at => {
+    pool = if at == 0 { names } else { names.filter(name => name != "(5)") + groups }
+    pick_from(pool, picks[at])
+  })
+
+  word = pick_from(["and", "or", "nor", "&"], wording)
+  ending = "{pick_from(["", ","], wording / 4)} {word} {items[items.size - 1]}"
+  with_commas = items[..items.size - 1].join(", ") + ending.trim_suffix(".")
+  with_words = items.join(" {word} ").trim_suffix(".")
+  for shifts in [long_week(), offer_of(slots)] {
+    for frame in list_frames {
+      reply = frame.replace("LIST", with_commas)
+      expect (reply, decided(shifts, reply))
+        == (reply, decided(shifts, frame.replace("LIST", with_words)))
+    }
+  }
+}
+
+// The shifts that are accepted, the lists to pick from, and whether a clause is set aside.
+fn decided(shifts: [Shift], reply: Str) -> (List<Bool>, List<List<Int>>, Bool) {
+  reading = reading_of(shifts, reply)
+  accepted = reading.decisions.map(it => it.status is :accepted)
+  (accepted, reading.choices, not reading.set_aside.is_empty())
+}
+
+test "a refused list books nothing, whatever stands at its other end" {
+  frame = each(
+    "Hi - LIST won't work",
+    "Only LIST won't work",
+    "Neither LIST works",
+    "None of LIST work",
+    "I can't do LIST 👍",
+    "Nothing but LIST won't work",
+  )
+
+  // After a list that has an answer of its own, an "either" begins a new one.
+  has_a_lead = not frame.starts_with("Hi") and not frame.starts_with("Only")
+  items = list_items.filter(item => not (has_a_lead and item.starts_with("either")))
+  for first in items {
+    for last in items {
+      for word in [" and", " or", ", and"] {
+        expect_only([], week(), frame.replace("LIST", "2, {first}{word} {last.trim_suffix(".")}"))
+      }
+    }
+  }
+}
+
+test "a last no that may be for only part of its list decides nothing" (
+  slots: Slots,
+  picks: [u8; 4],
+) {
+  names: List<Text> = ["1", "shift 2", "#5", "Thursday", "Fri.", "Sat am", "Sunday", "Friday (2)"]
+  [a, b, c, d] = picks.map(pick => pick_from(names, pick)) else panic("there are four picks")
+  for no in ["won't work", "are no good", "❌"] {
+    for opening in ["", "Hi - ", "Thanks ", "Only ", "Either "] {
+      for word in ["and", "or", "&"] {
+        for ending in ["{c}", "and {c}", "{c}, {d}", "{c} {word} {d}"] {
+          list = "{a} {word} {b}, {ending.trim_suffix(".")}"
+          expect_undecided(offer_of(slots), "{opening}{list} {no}")
+        }
+      }
+    }
+
+    for greeting in ["Hi - ", "Thanks ", "Good morning: "] {
+      expect_undecided(offer_of(slots), "{greeting}{a}, {b.trim_suffix(".")} {no}")
+    }
+  }
+}
+
+test "a shift is neither declined for a hedge on the others, nor after a please or a thanks" {
+  for phrase, words in phrases {
+    replies: List<Text> = match words {
+      [:answer(:maybe, :either)] => ["{phrase} anything except Friday", "{phrase} all but 2"]
+      [:courtesy] => ["Friday {phrase} Saturday won't work", "2 {phrase} and 4 no"]
+      else => continue
+    }
+
+    for reply in replies {
+      expect (reply, outcome(week(), reply)[1] == 'N') == (reply, false)
+    }
+  }
 }

@@ -1,7 +1,8 @@
 // Some wordings look like a refusal, but may be asking for the shift.
 
-import ./helpers/outcomes { clauses_set_aside, tue_thu_fri_sat_sat }
-import ./helpers/samples { long_week }
+import ./helpers/outcomes { clauses_set_aside, expect_undecided, tue_thu_fri_sat_sat }
+import ./helpers/phrasing { names_of_shifts, pick_from, pick_number }
+import ./helpers/samples { Slots, long_week, offer_of, week }
 
 // With a "please", a dot or a comma may be missing.
 test tue_thu_fri_sat_sat {
@@ -51,3 +52,24 @@ test tue_thu_fri_sat_sat {
 
 expect clauses_set_aside(long_week(), "Yes to 1, no 2 please") == ["no 2 please"]
 expect clauses_set_aside(long_week(), "Hi, I can do Fri n Sat") == ["I can do Fri n Sat"]
+
+test "a refusal that may be asking for a shift decides nothing" (slots: Slots, pick: u8) {
+  pairs: List<Text> = ["Friday Saturday", "Thu  Sun", "weekdays Saturday", "1 2", "4 9", "one two"]
+  pair = pick_from(pairs, pick)
+  number = pick_number(7, pick)
+  for refusal in ["No {number}", "NO {number} and 5", "Not {pair}", "I can't do {pair}"] {
+    for frame in ["_ please", "_ pls!", "_, plz", "Please _", "Yes to 3. _ please"] {
+      expect_undecided(offer_of(slots), frame.replace("_", refusal))
+    }
+  }
+}
+
+test "an n that may be an and decides nothing" {
+  frame = each("LIST", "I can do LIST", "LIST please", "Yes to 5. LIST would be fine")
+  names = names_of_shifts.flat_map(it => it) + ["#3", "Friday (2)", "the Friday one"]
+  for first in names {
+    for last in names {
+      expect_undecided(week(), frame.replace("LIST", "{first} n {last}"))
+    }
+  }
+}

@@ -1,7 +1,11 @@
 // "The rest" is the rest of the whole offer, and is held if it may be just the rest of a day.
 
-import ./helpers/outcomes { clauses_set_aside, thu_fri_thu_sat_sat, tue_thu_fri_sat_sat }
-import ./helpers/samples { long_week }
+import /src/vocabulary { phrases }
+import ./helpers/outcomes {
+  clauses_set_aside, expect_only, thu_fri_thu_sat_sat, tue_thu_fri_sat_sat,
+}
+import ./helpers/phrasing { pick_from }
+import ./helpers/samples { Slots, long_week, offer_of, week }
 
 // These are about Saturday's other shifts.
 test thu_fri_thu_sat_sat {
@@ -37,3 +41,51 @@ test tue_thu_fri_sat_sat {
 
 expect clauses_set_aside(long_week(), "On Saturday, I can't do 4 but the others are fine")
   == ["the others are fine"]
+
+test "the rest of a day books no other day" {
+  day = each("on Saturday", "Saturday", "the 16th", "on the weekend")
+  frame = each(
+    "Can't do 4 but REST would be fine",
+    "4 please, REST won't work",
+    "I can do REST I think",
+    "Not 4. Yes to REST",
+  )
+
+  for phrase, words in phrases {
+    if words is [.., :rest] {
+      expect_only([4, 5], week(), frame.replace("REST", "{phrase} {day}"))
+    }
+  }
+}
+
+// A drawn offer may have no Saturday, or two.
+test "the rest books nothing beside a yes to a day, wherever the two stand" (
+  slots: Slots,
+  pick: u8,
+) {
+  days: List<Text> = [
+    "On Saturday",
+    "Saturday",
+    "I can do the 16th",
+    "Sat am is fine",
+    "Yes to the weekend",
+    "Yes to 4 on Saturday",
+    "Any Saturday shift",
+    "Nothing but Saturday",
+    "Yes to Saturday not 4",
+    "Not 4 yes to Saturday",
+  ]
+
+  day = pick_from(days, pick)
+  for phrase, words in phrases {
+    if words is not [:rest] | [:any_one, :rest] { continue }
+    for frame in [
+      "DAY, I can't do 4 but REST would be fine",
+      "DAY. Yes to REST",
+      "I can do REST. DAY",
+      "DAY, or I can do REST",
+    ] {
+      expect_only([], offer_of(slots), frame.replace("DAY", day).replace("REST", phrase))
+    }
+  }
+}

@@ -1,6 +1,8 @@
 // A second name for a shift, as in "2 (Friday)", has to agree with the first.
 
-import ./helpers/outcomes { thu_fri_thu_sat_sat, tue_thu_fri_sat_sat }
+import ./helpers/outcomes { expect_only, thu_fri_thu_sat_sat, tue_thu_fri_sat_sat }
+import ./helpers/phrasing { names_of_shifts }
+import ./helpers/samples { week }
 
 // A second name for a shift adds no other shift.
 test thu_fri_thu_sat_sat {
@@ -34,4 +36,16 @@ test tue_thu_fri_sat_sat {
   "Saturday (sorting)"               => "-?-?? which_shift"
   "Deliveries (Saturday)"            => "---?? which_shift"
   "Tuesday and Friday (packing)"     => "?-?-- which_shift"
+}
+
+test "two names for one shift book nothing if they disagree" {
+  frame = each("NAMES", "I can do NAMES please", "NAMES is fine")
+  for names in names_of_shifts {
+    for others in names_of_shifts.filter(it => it != names) {
+      bracketed = names.flat_map(name => others.map(other => "{name} ({other})"))
+      for both in bracketed + ["{names[0]}, {others[1]}", "{names[0]} {others[1]}"] {
+        expect_only([], week(), frame.replace("NAMES", both))
+      }
+    }
+  }
 }

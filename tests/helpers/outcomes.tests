@@ -103,3 +103,19 @@ pub fn expect_held_up_in(shifts: [Shift], reply: Str, words: Str) {
   is_booked = reading.decisions.any(decision => decision.status is :accepted)
   expect (reply, is_booked, reading.choices, is_set_aside) == (reply, false, [], true)
 }
+
+// Every shift that's accepted, or that the scheduler may pick, has to be one of these. The reply
+// may always go to the coordinator.
+pub fn expect_only(meant: [Int], shifts: [Shift], reply: Str) {
+  reading = reading_of(shifts, reply)
+  numbers = numbers_up_to(shifts.size)
+  bookable = numbers.filter(it => reading.decisions[it - 1].status is :accepted | :choice)
+  expect (reply, bookable.filter(it => not meant.has(it))) == (reply, [])
+}
+
+// The coordinator has to read the reply, and until then no shift is booked or turned down.
+pub fn expect_undecided(shifts: [Shift], reply: Str) {
+  reading = reading_of(shifts, reply)
+  decided = reading.decisions.filter(it => it.status is not :unanswered | :unclear)
+  expect (reply, decided, reading.set_aside.is_empty()) == (reply, [], false)
+}

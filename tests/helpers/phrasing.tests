@@ -1,4 +1,4 @@
-// Turns drawn numbers into words.
+// Words to build replies from, and ways to pick among them by a drawn number.
 
 import /src/vocabulary { phrases }
 
@@ -37,3 +37,30 @@ pub fn jumbles(picks: [u8]) -> List<Text> {
 
 // What may stand between two things that a reply says.
 pub const joints: List<Text> = [". ", ", ", " ", " and ", " but ", "\n"]
+
+// Ways to name shifts of week() in a list.
+pub const list_items: List<Text> = [
+  "1",
+  "shift 3",
+  "(1)",
+  "Friday",
+  "Fri.",
+  "Thurs.",
+  "the 15th",
+  "Friday (2)",
+  "Sat. 16 Jan",
+  "Saturday am",
+  "both Saturday shifts",
+  "all Thursday shifts",
+  "either 4 or 5",
+  "any morning",
+  "the rest",
+]
+
+// Each row names one shift of week(). Its first name is a day of the week, and its second is a
+// date.
+pub const names_of_shifts: List<List<Text>> = [
+  ["Thursday", "14 Jan", "1", "Thu am"],
+  ["Fri.", "January 15", "shift 2", "Friday"],
+  ["Saturday", "the 16th", "4", "Sat morning"],
+]
