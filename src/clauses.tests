@@ -5,7 +5,7 @@ fn clauses_in(reply: Str) -> List<Clause> {
 }
 
 fn split(reply: Str) -> Text {
-  clauses_in(reply).map(clause => clause.phrase.text_in(reply)).join(" | ")
+  clauses_in(reply).map(it => "{reply[it.phrase.start..it.phrase.end]}").join(" | ")
 }
 
 test split {

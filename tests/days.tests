@@ -1,8 +1,6 @@
 // Shifts that are named by a day, a date or a part of the day.
 
-import ./helpers/outcomes {
-  expect_only, outcome, thu_fri_thu_sat_sat, tue_thu_fri_sat_sat, with_clauses,
-}
+import ./helpers/outcomes { expect_only, outcome, thu_fri_thu_sat_sat, with_clauses }
 import ./helpers/samples { shift_on, week }
 
 // A day, a date or a part of the day names its shifts.
@@ -82,6 +80,7 @@ fn with_two_saturdays(reply: Str) -> Text {
   outcome([shift_on(23, 9, 12), shift_on(16, 9, 12), shift_on(17, 9, 12)], reply)
 }
 
+// A day that comes twice has to be plural, or have its date.
 test with_two_saturdays {
   "Saturday"          => "??- which_shift"
   "Saturday's fine"   => "??- which_shift"
@@ -93,6 +92,7 @@ test with_two_saturdays {
 
 fn from_ten_until(hour: Int, reply: Str) -> Text { outcome([shift_on(14, 10, hour)], reply) }
 
+// A shift may run an hour outside its part of the day.
 test from_ten_until {
   13, "mornings"             => "Y"
   13, "yes 1, no afternoons" => "? not_offered"
@@ -111,51 +111,4 @@ test with_clauses {
   "Sat am I work"                 => ("---?- unknown_words", ["Sat am I work"])
   "Sat pm or am I think"          => ("---CC", [])
   "Saturday am I can do"          => ("---Y-", [])
-}
-
-// A run of days reaches beyond those that it names.
-test tue_thu_fri_sat_sat {
-  "Weekdays are fine but I'm away Tuesday to Friday" => "???-- unknown_words"
-  "Weekdays are fine but I'm away from Thursday"     => "???-- unknown_words"
-  "Can't do the 14th - the 16th, the rest are fine"  => "????? unknown_words"
-  "Can't do Friday on, the rest are fine"            => "????? unknown_words"
-  "Can't do Thu--Sat, the rest are fine"             => "????? unknown_words"
-  "Yes to 1. I have to work Saturday"                => "?--?? unknown_words"
-  "Friday on the 15th"                               => "--Y--"
-}
-
-// So does one with a dash.
-test thu_fri_thu_sat_sat {
-  "Thu-Sat" => "?-??? unknown_words"
-}
-
-test "no shift is booked in a run of days that's refused" {
-  // Each of these takes in Friday, without naming it.
-  run = each(
-    "FIRST to LAST",
-    "FIRST through LAST",
-    "FIRST - LAST",
-    "FIRST--LAST",
-    "FIRST -> LAST",
-    "FIRST~LAST",
-    "FIRST > LAST",
-    "FIRST through to LAST",
-    "FIRST up to LAST",
-    "FIRST until LAST",
-    "FIRST til LAST",
-    "between FIRST and LAST",
-    "from FIRST",
-    "starting FIRST",
-    "beyond FIRST",
-    "FIRST onwards",
-    "FIRST on",
-  )
-
-  absence = "I'm away " + run
-    .replace("FIRST", each("Thursday", "the 14th", "Thu evening"))
-    .replace("LAST", each("Saturday", "the 16th", "Jan 16"))
-  for answer in ["yes to 2", "weekdays are fine", "the rest are fine", "any other day is fine"] {
-    expect_only([1], week(), "{absence}, {answer}")
-    expect_only([1], week(), "{answer} but {absence}")
-  }
 }

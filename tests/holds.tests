@@ -1,11 +1,11 @@
-// A clause that's held is set aside once, for the first of its reasons, and holds up every yes.
+// When an unclear clause holds up every yes, and which reason the coordinator is given for it.
 
 import /shifts { read_reply }
 import /src/reading { Unclear }
 import ./helpers/outcomes { thu_fri_thu_sat_sat, with_clauses }
 import ./helpers/samples { week }
 
-// Each has several reasons to be set aside.
+// A clause with several reasons is set aside once, for the first of them.
 test with_clauses {
   "Friday +1?"      => ("--?-- question", ["Friday +1?"])
   "Friday +1 Bob?"  => ("--?-- unknown_words", ["Friday +1 Bob?"])

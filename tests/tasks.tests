@@ -98,14 +98,14 @@ test "a blank name is ignored" {
   expect outcome(shifts, "Bob") == "- unknown_words"
 }
 
-fn with_two_saturdays(reply: Str) -> Text {
+fn with_a_van_each_saturday(reply: Str) -> Text {
   outcome(
     [shift_on(16, 9, 12, "Van"), shift_on(23, 9, 12, "Van"), shift_on(23, 13, 16, "Soup")],
     reply,
   )
 }
 
-test with_two_saturdays {
+test with_a_van_each_saturday {
   "Saturday soup"    => "--Y"
   "Not Saturday van" => "??- which_shift"
   "No van Saturdays" => "NN-"
