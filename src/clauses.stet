@@ -4,7 +4,7 @@ import ./anys { with_anys_apart }
 import ./fragments { split_at_breaks }
 import ./goodbyes { with_goodbye_apart }
 import ./lines { with_lines_read }
-import ./lists { Link, joint_between }
+import ./lists { Link, seam_between }
 import ./offer { Offer }
 import ./span { Span }
 import ./tokenizer { tokenize }
@@ -93,10 +93,10 @@ fn joined(fragments: [Clause], offer: Offer) -> List<Clause> {
   var clauses = List<Clause>()
   for at, fragment in fragments {
     if edit clauses.last() is some(clause)
-        and joint_between(clause, fragments[at - 1], fragment, offer) is some(joint) {
-      if joint.keeps_a_comma { clause.words.push(:comma) }
-      if joint.conjunction is some(word) { clause.words.push(word) }
-      if joint.is_in_doubt { clause.has_a_comma_in_doubt = true }
+        and seam_between(clause, fragments[at - 1], fragment, offer) is some(seam) {
+      if seam.keeps_a_comma { clause.words.push(:comma) }
+      if seam.conjunction is some(word) { clause.words.push(word) }
+      if seam.is_in_doubt { clause.has_a_comma_in_doubt = true }
       clause.extend(fragment)
     } else {
       clauses.push(fragment)

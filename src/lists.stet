@@ -1,7 +1,7 @@
 // Decides which commas are inside a list. Ending a clause at one of them would let part of the list
 // escape a "not" or an "either" at its other end.
 //
-// joint_between decides, once the reply is in fragments. It goes by the words on each side of the
+// seam_between decides, once the reply is in fragments. It goes by the words on each side of the
 // comma, and by the comma's link. links_of finds those beforehand, since it needs the whole list.
 
 import ./clauses { Clause }
@@ -11,9 +11,8 @@ import ./tokens { Token }
 import ./vocabulary { Answer, Word, is_please }
 
 // What goes between two fragments of one clause.
-pub data Joint {
-  // A comma that's kept may follow a count, as in "2, Tuesday and Friday", which targets.stet
-  // spots.
+pub data Seam {
+  // targets.stet needs the comma to spot a count, as in "2, Tuesday and Friday".
   keeps_a_comma: Bool,
   // The "and" or "or" that the comma stands for.
   conjunction: Word?,
@@ -21,16 +20,16 @@ pub data Joint {
 }
 
 // Takes the clause so far, its last fragment and the next. Returns none if the clause ends there.
-pub fn joint_between(clause: Clause, before: Clause, after: Clause, offer: Offer) -> Joint? {
+pub fn seam_between(clause: Clause, before: Clause, after: Clause, offer: Offer) -> Seam? {
   conjunction = if after.link is some(:stands_for(word)) { word } else { none }
   if continues_condition(clause, after) or shows_one_list(before, after) {
-    return Joint { keeps_a_comma: true, conjunction }
+    return Seam { keeps_a_comma: true, conjunction }
   }
 
   if after.link is none or after.opening is not :comma { return none }
 
   // Only the link makes one list of them. The comma goes, so a count has to be spotted now.
-  Joint { keeps_a_comma: false, conjunction, is_in_doubt: may_count_the_next(before, after, offer) }
+  Seam { keeps_a_comma: false, conjunction, is_in_doubt: may_count_the_next(before, after, offer) }
 }
 
 // A condition that opens a sentence covers all of it, as in "If needed, I can do 1, and 2 works".
