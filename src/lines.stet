@@ -21,7 +21,10 @@ pub fn with_lines_read(take fragments: List<Clause>, offer: Offer) -> List<Claus
   }
 
   mark_unticked(edit lines, is_whole_offer: pasted.size == offer.shifts.size)
-  lines.flat_map(line => line)
+
+  var marked = List<Clause>()
+  for line in take lines { marked.append(line) }
+  marked
 }
 
 fn lines_of(take fragments: List<Clause>) -> List<List<Clause>> {
